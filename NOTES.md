@@ -1,0 +1,36 @@
+# Notes
+
+## Open questions
+The brief is silent on these. Each says what the app does until the owner decides otherwise.
+
+1. **What if a photographer's rate has dropped below the fee that a canceled day has earned?** Paying the new rate plus the rest of the fee would be paying both, and paying just the new rate would leave them poorer for working. So that one day is offered at the amount of the fee, and the editor is told why before booking.
+2. **What if the desk that took over a day cancels too?** The photographer lost one day, so earns one fee: the highest. The last desk to cancel pays its own fee, and each earlier desk pays what's left of its fee after the later ones.
+3. **May a photographer withdraw a canceled day and keep the fee?** Yes. The cancellation released them.
+4. **Who cancels for an editor who has left?** Nobody, since the brief says that only the booking editor can. Their bookings stand, and are charged.
+
+## Rules that must always hold
+Money
+- When a canceled day is rebooked, the paper pays the day rate and no cancellation fee.
+- What the desks are charged adds up to what the photographers earn, to the cent.
+- A cancellation fee never falls as the date approaches, and is never more than the day rate.
+- No desk is charged more than the rate or the fee that its editor agreed to.
+- A photographer never earns less for a day because it was rebooked, even if it's then canceled again.
+
+Bookings
+- A photographer is never booked twice for one day.
+- Only an editor books: in their own name, for their own desk, on a posted date, at the terms on offer.
+- Only the editor who made a booking can cancel it.
+- A booking keeps the terms that it was made on, and its cancellation fee comes from those.
+- A cancellation is never rewritten, and a day that has passed never changes.
+- Only a photographer sets their own terms and posts their own dates. They can't withdraw a booked date.
+
+Who may see and do what
+
+| Person | Sees | Does |
+|-|-|-|
+| Someone who has just joined | Only that they're waiting for a role | Nothing |
+| Photographer | Their own terms, dates, bookings and monthly statement. Nothing of another photographer's | Sets terms, posts and withdraws dates |
+| Editor | Every photographer's terms and free dates, the fee that the paper owes on a free date, their desk's bookings and charges, and bookings that they made themselves. Not which other desk booked or canceled a day, or for what story | Books for their desk, cancels their own bookings |
+| Manager | Every account, and every desk's charges beside every photographer's earnings | Adds desks, gives roles, invites and disables people, sets the time zone. Can't book or cancel |
+
+## Other rules
