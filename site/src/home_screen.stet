@@ -1,0 +1,25 @@
+// Sends each person to the screen where their work begins.
+import icons { Icon }
+import router
+import ../../src/account
+import ./layout { Shell }
+
+view HomeScreen() at "/" in Shell {
+  live me = await Server.account.me()
+
+  task go_to_work {
+    restart on @me.role
+
+    if @me.role is :manager { router.replace("/newsroom") }
+  }
+
+  <main class="flow narrow">
+    if @me.role is :newcomer {
+      <div class="empty">
+        <Icon name={icons.hourglass}/>
+        <h1>"Welcome, {@me.name}"</h1>
+        <p>"Ask the newsroom's manager to add you as a photographer or an editor."</p>
+      </div>
+    }
+  </main>
+}

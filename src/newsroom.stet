@@ -1,0 +1,36 @@
+// What a manager sets up: the newsroom's desks.
+import calls { Edit }
+import unicode
+import server/backend { Staff, Tx }
+import ./state { State }
+
+pub type DeskName = state.DeskName
+pub data Desk { key id: Text, name: DeskName }
+
+export query desks(_: Staff, db: State) -> List<Desk> {
+  listed = db.desks.all().map(row => Desk { id: row.key(), name: row.value() })
+  listed.sorted_by(desk => unicode.name_key(desk.name))
+}
+
+export mutation add_desk(_: Staff, edit db: State, edit tx: Tx, name: DeskName) -> Text {
+  id = tx.new_id()
+  save_desk(edit db, id, name)
+  id
+}
+
+export mutation rename_desk(_: Staff, edit db: State, id: Text, name: Edit<DeskName>) -> DeskName {
+  saved = db.desks.get(id) else fail calls.not_found("There's no such desk.")
+  new_name = name.over(saved)
+  save_desk(edit db, id, new_name)
+  new_name
+}
+
+fn save_desk(edit db: State, id: Str, name: DeskName) {
+  for row in db.desks.all() {
+    if row.key() != id and unicode.name_key(row.value()) == unicode.name_key(name) {
+      fail calls.invalid("There's already a desk with that name.", field: "name")
+    }
+  }
+
+  db.desks.put(id, name)
+}
