@@ -19,3 +19,6 @@
 .sign-in-again > .row { order: -1 }
 .sign-in-again::backdrop { background: var(--background) }
 fieldset[name=code] { display: contents }
+
+.person { display: flex; align-items: center; gap: 0.75rem; min-width: 0 }
+.person small { display: block; font-weight: 400; white-space: normal }

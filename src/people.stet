@@ -3,10 +3,10 @@
 //
 // Nothing here sets a password or an address, since whoever can do that can sign in as anyone, and
 // read what's private to them. People choose their own passwords, by a link that's mailed to them.
+import calls { Edit }
 import server/backend { After, Staff, Tx }
 import server/members
 import server/password_reset
-import ./account
 import ./account { UserName }
 import ./account_mail
 import ./roles
@@ -25,22 +25,26 @@ pub fn add_first_admin() {
   )
 }
 
+// What someone does at the paper. Only an editor has a desk.
+pub data Job { role: Role = :photographer, desk_id: Text? = none }
+
 pub data Person {
   key id: Text,
   name: Text,
   email: Text,
-  role: Role,
+  job: Job,
   is_invited: Bool,
   is_disabled: Bool,
   may_change: Bool,
 }
 
 export query list(staff: Staff) -> List<Person> {
+  db = database.state()
   database.members().list().items.map(member => Person {
     id: member.id,
-    name: account.name_of(database.state(), member.id),
+    name: db.name_of(member.id),
     email: member.name,
-    role: roles.with_rank(member.role),
+    job: Job { role: roles.with_rank(member.role), desk_id: db.editor_desks.get(member.id) },
     is_invited: member.invited,
     is_disabled: member.disabled,
     may_change: member.id != staff.id,
@@ -50,18 +54,18 @@ export query list(staff: Staff) -> List<Person> {
 // Adds a member, and mails them a link. Until they've used it, inviting them again sends a new one.
 // Checking the mail settings needs a port, which a transaction can't use. So this returns `After`,
 // and Invitation's `save` is the transaction.
-export mutation invite(_: Staff, name: UserName, email: Text, role: Role) -> After<Invitation, ()> {
+export mutation invite(_: Staff, name: UserName, email: Text, job: Job) -> After<Invitation, ()> {
   account_mail.check_can_send()
-  After(Invitation { name, email, role })
+  After(Invitation { name, email, job })
 }
 
-data Invitation { name: UserName, email: Text, role: Role }
+data Invitation { name: UserName, email: Text, job: Job }
 
 Invitation is backend.Change {
   fn save(self, staff: Staff, edit db: State, edit tx: Tx) {
     member = password_reset.invite(edit tx, @email, members.as_staff(staff), database)
-    members.set_role(edit tx, member.id, @role.rank(), members.as_staff(staff), database)
     db.names.put(member.id, @name)
+    _ = give_job(staff, edit db, edit tx, member.id, @job)
   }
 }
 
@@ -69,10 +73,33 @@ Invitation is backend.Change {
 export mutation withdraw(staff: Staff, edit db: State, edit tx: Tx, id: Text) {
   members.withdraw_invitation(edit tx, id, members.as_staff(staff), database)
   db.names.remove(id)
+  db.editor_desks.remove(id)
 }
 
-export mutation set_role(staff: Staff, edit _db: State, edit tx: Tx, id: Text, role: Role) {
-  members.set_role(edit tx, id, role.rank(), members.as_staff(staff), database)
+export mutation set_job(
+  staff: Staff,
+  edit db: State,
+  edit tx: Tx,
+  id: Text,
+  job: Edit<Job>,
+) -> Job {
+  member = tx.members.get(id) else fail calls.not_found("That account has been removed.")
+  saved = Job { role: roles.with_rank(member.role), desk_id: db.editor_desks.get(id) }
+  give_job(staff, edit db, edit tx, id, job.over(saved))
+}
+
+// Returns the job as it was saved.
+fn give_job(staff: Staff, edit db: State, edit tx: Tx, id: Str, job: Job) -> Job {
+  members.set_role(edit tx, id, job.role.rank(), members.as_staff(staff), database)
+  if job.role is not :editor {
+    db.editor_desks.remove(id)
+  } else if job.desk_id is some(desk_id) and db.desks.has(desk_id) {
+    db.editor_desks.put(id, desk_id)
+  } else {
+    fail calls.invalid("Choose the desk that this editor books for.")
+  }
+
+  Job { role: job.role, desk_id: db.editor_desks.get(id) }
 }
 
 // For someone who has left. They're signed out and can't sign in, and their rows stay.

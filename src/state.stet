@@ -15,10 +15,14 @@ pub type DeskName = Text
 pub type State {
   // By user id. Show these to others, and not email addresses.
   pub names: store.Table<Text, UserName> = store.Table(),
-  pub desks: store.Table<Text, DeskName> = store.Table(),  // by id
+  pub desks: store.Table<Text, DeskName> = store.Table(),     // by id
+  pub editor_desks: store.Table<Text, Text> = store.Table(),  // each editor's desk, by their ids
 }
 
 pub State is store.Tables
+
+pub fn State.name_of(self, user_id: Str) -> Text { @names.get(user_id) else "" }
+pub fn State.desk_name(self, desk_id: Str) -> Text { @desks.get(desk_id) else "" }
 
 pub const database = saved_state.Database<State>.new()
 
@@ -39,13 +43,14 @@ pub State is saved_state.Stored {
   // This runs after every change, whichever mutation, job or sign-up made it. If a rule is broken,
   // nothing is saved.
   fn rules(before: State, after: State, edit tx: saved_state.Tx) {
-    State { names, desks } = after
+    State { names, desks, editor_desks } = after
     is_manager = tx.role >= Role.manager.rank()
 
     only_own_name = names.all_changes(before.names, (member_id, _, _) => member_id == tx.user_id)
     tx.guard_rule("only a manager can set someone else's name", only_own_name or is_manager)
 
     is_setup_unchanged = desks.all_changes(before.desks, (_, _, _) => false)
+      and editor_desks.all_changes(before.editor_desks, (_, _, _) => false)
     kept_setup =
       tx.keeps_rule("only a manager sets up the newsroom", is_setup_unchanged or is_manager)
     proved require kept_setup

@@ -18,5 +18,6 @@ test "only a manager can set someone else's name" {
 
 test "only a manager sets up the newsroom" {
   expect is_allowed("max", :manager, db => db.desks.put("arts", "Arts"))
+  expect not is_allowed("ann", :editor, db => db.editor_desks.put("ann", "arts"))
   expect not is_allowed("ann", :editor, db => db.desks.put("arts", "Arts"))
 }

@@ -2,6 +2,7 @@
 import avatar { Avatar }
 import icons { Icon }
 import router
+import widgets/dialog
 import widgets/menus
 import widgets/toasts
 import ../../src/account { Me }
@@ -16,6 +17,7 @@ pub view Layout(children: view()) {
   // An invisible screen keeps its typing and its scroll position.
   <div class.signed-out={Server.session_ended}>
     children()
+    <dialog.ConfirmDialog/>
     <toasts.ToastList/>
   </div>
 
@@ -55,7 +57,9 @@ view AccountMenu(me: Me) {
   <menus.Menu class="ghost" aria-label="Account menu">
     view label() {
       <Avatar name={me.name}/>
-      <span class="account wide-only">{me.name} <small>{words.role(me.role)}</small></span>
+      <span class="account wide-only">
+        {me.name} <small>{me.desk else words.role(me.role)}</small>
+      </span>
     }
     <menus.MenuLink href="/account">"Your account"</menus.MenuLink>
     <menus.MenuItem on.click={Server.sign_out("/")}>"Sign out"</menus.MenuItem>
@@ -74,3 +78,10 @@ pub view Heading(title: Str, lead: Str, children: view()) {
 // An input and its label. If what's typed is refused, Stet puts the reason after the label, inside
 // the div.
 pub view Field(label: Str, ...input) {<div><label>{label} <input .../></label></div>}
+
+pub view PersonLabel(name: Str, detail: Str) {
+  <div class="person">
+    <Avatar name={name}/>
+    <div><strong>{name}</strong> <small>{detail}</small></div>
+  </div>
+}
