@@ -1,0 +1,117 @@
+// One photographer's day: who has booked it, who has canceled it, and what each of them pays. No
+// charge or total is saved, so none can go out of date.
+import time { Date }
+import ../share/money { Money }
+import ../share/terms { Amount, Terms }
+
+pub type Story = Text
+  where not it.is_blank() and it.char_count() <= 200,
+    "Describe the assignment in up to 200 characters."
+
+// A booking has its own copy of the terms, which later changes can't reach.
+pub data Booking { id: Text, editor_id: Text, desk_id: Text, story: Story, terms: Terms }
+
+// `fee` is what the booking's terms asked for, before any reduction.
+pub data Cancellation { booking: Booking, canceled_on: Date, fee: Amount }
+
+// The cancellations are in the order that they were made.
+pub data Day { booking: Booking? = none, cancellations: List<Cancellation> = [] }
+
+// ## What the photographer earns
+
+pub fn Day.earnings(self) -> Amount {
+  if @booking is some(booking) { booking.terms.day_rate } else { @highest_fee(from: 0) }
+}
+
+fn Day.highest_fee(self, from: Size = 0) -> Amount {
+  claim every i in from..@cancellations.size { @cancellations[i].fee <= result }
+  claim result == 0 or any i in from..@cancellations.size { @cancellations[i].fee == result }
+
+  var highest: Amount = 0
+  for i in from..@cancellations.size {
+    if @cancellations[i].fee > highest { highest = @cancellations[i].fee }
+  }
+
+  highest
+}
+
+// ## What the desks pay
+
+// `agreed` is the booking's day rate, or its fee if it was canceled. `amount` is what its desk
+// pays.
+pub data Charge { booking: Booking, canceled_on: Date?, agreed: Amount, amount: Amount }
+
+// Has a charge for each cancellation, and then one for the booking that stands, if there is one.
+pub fn Day.charges(self) -> List<Charge> {
+  // The desks pay what the photographer earns, to the cent.
+  claim result.sum(charge => charge.amount) == @earnings()
+
+  // The paper never pays both the day rate and a cancellation fee.
+  claim if @booking is not none {
+    every charge in result { charge.canceled_on is none or charge.amount == 0 }
+  }
+
+  claim every charge in result { charge.amount <= charge.agreed }
+
+  var charges = List<Charge>()
+  for i, Cancellation { booking, canceled_on, fee } in @cancellations {
+    invariant charges.sum(charge => charge.amount)
+      == if @booking is none { @highest_fee() - @highest_fee(from: i) } else { 0 }
+
+    charges.push(Charge { booking, canceled_on, agreed: fee, amount: @reduced_fee(i) })
+  }
+
+  if @booking is some(booking) {
+    rate = booking.terms.day_rate
+    charges.push(Charge { booking, canceled_on: none, agreed: rate, amount: rate })
+  }
+
+  charges
+}
+
+// What's left of a cancellation's fee after what the desks that took over the day pay for it.
+fn Day.reduced_fee(self, index: Size) -> Amount {
+  require index < @cancellations.size
+
+  if @booking is not none { return 0 }
+  max(0, Money(@cancellations[index].fee) - @highest_fee(from: index + 1))
+}
+
+// ## Booking and canceling
+
+// The terms on which this day can be booked. Since a booking wipes out the fee, the day isn't sold
+// for less than that, even if the photographer has lowered their rate since.
+pub fn Day.terms_on_offer(self, posted: Terms) -> Terms {
+  Terms { day_rate: max(posted.day_rate, @earnings()), steps: posted.steps }
+}
+
+pub fn Booking.cancellation(self, date: Date, today: Date) -> Cancellation {
+  Cancellation {
+    booking: self,
+    canceled_on: today,
+    fee: @terms.fee(time.days_between(today, date)),
+  }
+}
+
+// This day once its booking has been canceled.
+pub fn Day.canceled(self, date: Date, today: Date) -> Day {
+  booking = @booking else return self
+  var cancellations = copy @cancellations
+  cancellations.push(booking.cancellation(date, today))
+  Day { booking: none, cancellations }
+}
+
+// A photographer never earns less because a day was rebooked, even if it's then canceled again.
+pub proof fn rebooking_never_lowers_earnings(
+  free: Day,
+  posted: Terms,
+  booking: Booking,
+  date: Date,
+  today: Date,
+) {
+  require free.booking is none and booking.terms == free.terms_on_offer(posted)
+
+  spec booked = Day { ..free, booking }
+  claim booked.earnings() >= free.earnings()
+  claim booked.canceled(date, today).earnings() >= free.earnings()
+}
