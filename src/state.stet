@@ -1,8 +1,15 @@
 // What the server saves, and the rules that it follows. Rows are held in memory, and each change is
 // synced to a log on disk before the reply is sent.
+part rules
+
+import time { Date }
+import tzdata
 import server/members
+import server/private_rows { Private }
 import server/saved_state
 import server/store
+import ../share/terms { Terms }
+import ./day { Day }
 import ./roles { Role }
 
 // A form shows the message that follows each `where`.
@@ -12,17 +19,42 @@ pub type UserName = Text
 pub type DeskName = Text
   where not it.is_blank() and it.char_count() <= 40, "Enter a name of up to 40 characters."
 
+pub type Specialty = Text where it.char_count() <= 80, "Keep this to 80 characters."
+
+// What a photographer shows to editors.
+pub data RateCard { specialty: Specialty, terms: Terms }
+
+// A date, and a photographer's id.
+pub type DayKey = (Date, Text)
+
 pub type State {
+  pub time_zone: Text = "UTC",
   // By user id. Show these to others, and not email addresses.
   pub names: store.Table<Text, UserName> = store.Table(),
-  pub desks: store.Table<Text, DeskName> = store.Table(),     // by id
-  pub editor_desks: store.Table<Text, Text> = store.Table(),  // each editor's desk, by their ids
+  pub desks: store.Table<Text, DeskName> = store.Table(),       // by id
+  pub editor_desks: store.Table<Text, Text> = store.Table(),    // each editor's desk, by their ids
+  pub rate_cards: store.Table<Text, RateCard> = store.Table(),  // by photographer
+  // When each date was posted. It stays here while it's booked, so a cancellation frees it again.
+  pub posted: store.Table<DayKey, Moment> = store.Table(),
+  // Every day that has ever been booked. Its owner is the photographer.
+  pub days: store.Table<DayKey, Private<Day>> = store.Table(),
 }
 
 pub State is store.Tables
 
 pub fn State.name_of(self, user_id: Str) -> Text { @names.get(user_id) else "" }
 pub fn State.desk_name(self, desk_id: Str) -> Text { @desks.get(desk_id) else "" }
+
+// Notice is counted in the newsroom's calendar days, wherever the server or the person is.
+pub fn date_in(time_zone: Str, now: Moment) -> Date {
+  tzdata.load(time_zone)?.to_local(now).date else panic("a zone is checked before it's saved")
+}
+
+// A day that has no row has never been booked. main.stet lists the functions that may call this.
+pub fn opened(row: Private<Day>?) -> Day {
+  stored = row else return Day {}
+  stored.read(private_rows.read_as(stored.owner)) else panic("its owner can read a row")
+}
 
 pub const database = saved_state.Database<State>.new()
 
@@ -43,16 +75,58 @@ pub State is saved_state.Stored {
   // This runs after every change, whichever mutation, job or sign-up made it. If a rule is broken,
   // nothing is saved.
   fn rules(before: State, after: State, edit tx: saved_state.Tx) {
-    State { names, desks, editor_desks } = after
+    State { time_zone, names, desks, editor_desks, rate_cards, posted: _, days: _ } = after
     is_manager = tx.role >= Role.manager.rank()
+    today = date_in(before.time_zone, tx.now)
 
     only_own_name = names.all_changes(before.names, (member_id, _, _) => member_id == tx.user_id)
     tx.guard_rule("only a manager can set someone else's name", only_own_name or is_manager)
 
-    is_setup_unchanged = desks.all_changes(before.desks, (_, _, _) => false)
+    is_setup_unchanged = time_zone == before.time_zone
+      and desks.all_changes(before.desks, (_, _, _) => false)
       and editor_desks.all_changes(before.editor_desks, (_, _, _) => false)
     kept_setup =
       tx.keeps_rule("only a manager sets up the newsroom", is_setup_unchanged or is_manager)
     proved require kept_setup
+
+    only_own_terms = rate_cards.all_changes(before.rate_cards, (id, _, _) => id == tx.user_id)
+    kept_terms = tx.keeps_rule("only a photographer sets their own terms", only_own_terms)
+    proved require kept_terms
+
+    kept_dates = tx.keeps_rule(
+      "only a photographer posts their dates, and they can't withdraw a booked one",
+      posts_only_own_dates(before, after, tx.user_id, is_manager),
+    )
+    proved require kept_dates
+
+    kept_editor = tx.keeps_rule(
+      "an editor books in their own name, for their own desk",
+      books_as_editor(before, after, tx.user_id),
+    )
+    proved require kept_editor
+
+    kept_offer = tx.keeps_rule(
+      "a booking is for a posted date, at the terms on offer",
+      books_what_is_on_offer(before, after),
+    )
+    proved require kept_offer
+
+    kept_canceling = tx.keeps_rule(
+      "only the booking editor can cancel",
+      cancels_only_own_bookings(before, after, tx.user_id),
+    )
+    proved require kept_canceling
+
+    kept_bookings = tx.keeps_rule(
+      "a booking keeps its terms, and its cancellation fee comes from those",
+      keeps_bookings(before, after, today),
+    )
+    proved require kept_bookings
+
+    kept_past = tx.keeps_rule(
+      "a day that has passed never changes",
+      leaves_past_days_alone(before, after, today),
+    )
+    proved require kept_past
   }
 }

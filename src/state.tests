@@ -1,23 +1,115 @@
 // These tests break each rule in `State.rules` on purpose. The mutations never do, so nothing else
 // would notice if a rule were weakened or removed.
 
-// Returns whether the rules let someone make this edit to an empty State.
-fn is_allowed(user_id: Str, role: Role, make_edit: fn(edit State)) -> Bool {
-  before = State {}
-  var after = copy before, tx = saved_state.fake_tx(user_id, Moment.epoch(), role.rank())
+import ../share/terms { usual_terms }
+import ./day { Booking, march }
+
+const past: DayKey = (march(9), "pia")
+const booked: DayKey = (march(12), "pia")
+const canceled: DayKey = (march(13), "pia")
+const free: DayKey = (march(14), "pia")
+const unposted: DayKey = (march(15), "pia")
+
+const anns_booking = Booking {
+  id: "1",
+  editor_id: "ann",
+  desk_id: "metro",
+  story: "Flood",
+  terms: usual_terms(400),
+}
+
+// It's March 10. Ann and Bo are Metro's editors, and Pia is a photographer.
+fn sample_state() -> State {
+  var db = State {}
+  for editor in ["ann", "bo"] { db.editor_desks.put(editor, "metro") }
+  db.rate_cards.put("pia", RateCard { specialty: "", terms: usual_terms(400) })
+  for key in [past, booked, canceled, free] { db.posted.put(key, Moment.epoch()) }
+  for key in [past, booked, canceled] { force_booking(edit db, key, anns_booking) }
+  force_cancellation(edit db, canceled, 10)
+  db
+}
+
+fn force_booking(edit db: State, key: DayKey, booking: Booking) {
+  db.days.put(key, Private("pia", Day { ..opened(db.days.get(key)), booking }))
+}
+
+fn force_cancellation(edit db: State, key: DayKey, on_day: Int) {
+  db.days.put(key, Private("pia", opened(db.days.get(key)).canceled(key.0, march(on_day))))
+}
+
+fn is_allowed(user_id: Str, make_edit: fn(edit State)) -> Bool {
+  role: Role = match user_id {
+    "max" => :manager
+    "pia" => :photographer
+    else => :editor
+  }
+
+  before = sample_state()
+  var after = copy before, tx = saved_state.fake_tx(user_id, march(10).start_of_day(), role.rank())
   make_edit(edit after)
   saved_state.run_rules(before, after, edit tx)
   tx.broken_rule is none
 }
 
 test "only a manager can set someone else's name" {
-  expect is_allowed("ann", :editor, db => db.names.put("ann", "Ann"))
-  expect not is_allowed("bo", :editor, db => db.names.put("ann", "Ann"))
-  expect is_allowed("max", :manager, db => db.names.put("ann", "Ann"))
+  expect is_allowed(each("ann", "max"), db => db.names.put("ann", "Ann"))
+  expect not is_allowed("bo", db => db.names.put("ann", "Ann"))
 }
 
 test "only a manager sets up the newsroom" {
-  expect is_allowed("max", :manager, db => db.desks.put("arts", "Arts"))
-  expect not is_allowed("ann", :editor, db => db.editor_desks.put("ann", "arts"))
-  expect not is_allowed("ann", :editor, db => db.desks.put("arts", "Arts"))
+  user = each("max", "ann")
+  expect is_allowed(user, db => db.desks.put("arts", "Arts")) == (user == "max")
+  expect is_allowed(user, db => db.editor_desks.put("ann", "arts")) == (user == "max")
+  expect is_allowed(user, db => { db.time_zone = "Asia/Tokyo" }) == (user == "max")
+}
+
+test "only a photographer sets their own terms, and posts their own dates" {
+  (user, card) = (each("pia", "ann", "max"), RateCard { specialty: "", terms: usual_terms(1) })
+  expect is_allowed(user, db => db.rate_cards.put("pia", card)) == (user == "pia")
+  expect is_allowed(user, db => db.posted.put(unposted, Moment.epoch())) == (user == "pia")
+}
+
+test "a photographer can withdraw a free date, but not a booked one" {
+  expect is_allowed("pia", db => db.posted.remove(each(free, canceled)))
+  expect not is_allowed("pia", db => db.posted.remove(booked))
+  expect not is_allowed("ann", db => db.posted.remove(free))
+}
+
+test "an editor books in their own name, for their own desk" {
+  expect is_allowed("ann", db => force_booking(edit db, each(free, canceled), anns_booking))
+  expect not is_allowed("bo", db => force_booking(edit db, free, anns_booking))
+  expect not is_allowed("ann", db => force_booking(edit db, free, Booking {
+    ..anns_booking,
+    desk_id: "arts",
+  }))
+
+  expect not is_allowed("max", db => force_booking(edit db, free, Booking {
+    ..anns_booking,
+    editor_id: "max",
+  }))
+}
+
+test "a booking is for a posted date, at the terms on offer" {
+  cheaper = Booking { ..anns_booking, terms: usual_terms(399) }
+  expect not is_allowed("ann", db => force_booking(edit db, unposted, anns_booking))
+  expect not is_allowed("ann", db => force_booking(edit db, free, cheaper))
+}
+
+test "only the booking editor can cancel" {
+  expect is_allowed("ann", db => force_cancellation(edit db, booked, 10))
+  expect not is_allowed(each("bo", "pia", "max"), db => force_cancellation(edit db, booked, 10))
+}
+
+test "a booking can't be replaced or erased, and a cancellation can't be backdated or erased" {
+  expect not is_allowed("ann", db => force_booking(edit db, booked, Booking {
+    ..anns_booking,
+    id: "2",
+  }))
+
+  expect not is_allowed("ann", db => db.days.remove(each(booked, canceled)))
+  expect not is_allowed("ann", db => force_cancellation(edit db, booked, 1))
+}
+
+test "a day that has passed never changes" {
+  expect not is_allowed("ann", db => force_cancellation(edit db, past, 10))
 }

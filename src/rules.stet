@@ -1,0 +1,52 @@
+// The tests behind `State.rules`. Each compares the State before a change with the one after it.
+part of state
+
+fn all_day_changes(before: State, after: State, rule: fn(DayKey, Day, Day) -> Bool) -> Bool {
+  after.days.all_changes(
+    before.days,
+    (key, old_row, new_row) => rule(key, opened(old_row), opened(new_row)),
+  )
+}
+
+fn leaves_past_days_alone(before: State, after: State, today: Date) -> Bool {
+  after.days.all_changes(before.days, (key, _, _) => key.0 >= today)
+}
+
+fn cancels_only_own_bookings(before: State, after: State, user_id: Str) -> Bool {
+  all_day_changes(before, after, (_, old_day, new_day) => {
+    booking = old_day.booking else return true
+    new_day.booking == booking or booking.editor_id == user_id
+  })
+}
+
+// All that can happen to a booking is that it's canceled, at the fee that its own terms set for
+// today. So it can't be edited, or replaced by a second one.
+fn keeps_bookings(before: State, after: State, today: Date) -> Bool {
+  all_day_changes(before, after, (key, old_day, new_day) => {
+    if old_day.booking is none { return new_day.cancellations == old_day.cancellations }
+    new_day == old_day.canceled(key.0, today)
+  })
+}
+
+fn books_as_editor(before: State, after: State, user_id: Str) -> Bool {
+  all_day_changes(before, after, (_, _, new_day) => {
+    booking = new_day.booking else return true
+    booking.editor_id == user_id and before.editor_desks.get(user_id) == booking.desk_id
+  })
+}
+
+fn books_what_is_on_offer(before: State, after: State) -> Bool {
+  all_day_changes(before, after, (key, old_day, new_day) => {
+    booking = new_day.booking else return true
+    card = before.rate_cards.get(key.1) else return false
+    before.posted.has(key) and booking.terms == old_day.terms_on_offer(card.terms)
+  })
+}
+
+// A manager withdraws the dates of a photographer who has left.
+fn posts_only_own_dates(before: State, after: State, user_id: Str, is_manager: Bool) -> Bool {
+  after.posted.all_changes(before.posted, (key, _, new_row) => {
+    if new_row is not none { return key.1 == user_id }
+    is_manager or (key.1 == user_id and opened(after.days.get(key)).booking is none)
+  })
+}
