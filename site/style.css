@@ -3,7 +3,15 @@
 /* Newsprint and blue pencil. Amber is kept for money that's owed on a canceled day. */
 @palette { color: #1f4e8c; gray: warm }
 
-:root { --radius: 6px; --font-heading: Charter, "Bitstream Charter", Georgia, serif }
+:root {
+  --radius: 6px;
+  --font-heading: Charter, "Bitstream Charter", Georgia, serif;
+  --owed-fill: light-dark(#fbe6b4, #54400f);
+  --owed-edge: light-dark(#c98a0c, #d9a32e);
+}
+
+.with-aside { display: grid; grid-template-columns: minmax(0, 1fr); gap: 2rem; align-items: start }
+@media (min-width: 60rem) { .with-aside { grid-template-columns: minmax(0, 1fr) 21rem } }
 
 .brand { font-family: var(--font-heading); font-size: 1.25rem }
 .account { text-align: start; line-height: 1.2 }

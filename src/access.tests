@@ -1,9 +1,11 @@
 import server/access_test { Customer }
 import server/scenarios { anonymous }
 import server/two_worlds
+import ../share/terms { usual_terms }
 import ./account { joined, signed_in }
 import ./main { play }
 import ./people { invited, Job }
+import ./rate_cards { set_terms }
 
 // This fails if a user can see or change what's another's, or use what's only for staff. It finds
 // each export by itself, so keep it when you replace the example. If the app is meant to share
@@ -38,8 +40,10 @@ fn set_up_users(name: Str) -> Customer {
   (user, signed_out, admin) = (joined(name), joined("old-{name}"), signed_in("admin"))
   expect signed_out.post("/_calls/sign_out", "").status() == 204
   (leaver, leaver_id) = invited("left-{name}", :manager)
+  photographer = invited("pia-{name}", :photographer).0
+  set_terms(photographer, usual_terms(400))
   Customer {
-    people: [user],
+    people: [photographer, user],
     staff: [copy admin],  // They may see every user's data.
     staff_only: ["/_calls/people/* /_calls/newsroom/*"],
     refused: [(signed_out, "/_calls/account/me")],

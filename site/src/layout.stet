@@ -36,6 +36,9 @@ pub view Shell(children: view()) in Layout {
     <header>
       <a class="brand" href="/"><Icon name={icons.aperture}/>"Daybook"</a>
       <nav>
+        if @me.role is :photographer {
+          <NavLink screen="terms"><Icon name={icons.handshake}/>"Terms"</NavLink>
+        }
         if @me.role is :manager {
           <NavLink screen="people"><Icon name={icons.users}/>"People"</NavLink>
           <NavLink screen="newsroom"><Icon name={icons.newspaper}/>"Newsroom"</NavLink>

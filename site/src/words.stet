@@ -1,4 +1,6 @@
 // How the screens word things, so that they all do it alike.
+import locale
+import ../../share/money { currency, Money }
 import ../../src/roles { Role }
 
 pub table role(held: Role) -> Str {
@@ -6,4 +8,10 @@ pub table role(held: Role) -> Str {
   :photographer => "Photographer"
   :editor       => "Editor"
   :manager      => "Manager"
+}
+
+pub fn price(amount: Money) -> Text { locale.money(amount, currency) }
+
+pub fn fee(amount: Money) -> Text {
+  if amount == 0 { "Free" } else { price(amount) }
 }

@@ -1,0 +1,48 @@
+// Shows how a cancellation fee rises as the date approaches.
+import ../../share/terms { Terms }
+import ./words
+
+// A run of days with the same fee, from the most notice to the least. The first has no beginning.
+data Period { most_notice: Int?, key least_notice: Int }
+
+fn periods(terms: Terms) -> List<Period> {
+  var found = List<Period>(), most_notice: Int? = none
+  for step in terms.steps_in_order() {
+    days = step.days_before
+    if most_notice == days or terms.fee(days) == terms.fee(days + 1) { continue }
+    found.push(Period { most_notice, least_notice: days + 1 })
+    most_notice = days
+  }
+
+  found.push(Period { most_notice, least_notice: 0 })
+  found
+}
+
+fn Period.in_days(self) -> Text {
+  most = @most_notice
+    else return if @least_notice == 0 {
+      "At any time"
+    } else {
+      "{@least_notice} or more days before"
+    }
+
+  days = most.with_noun("day", "days")
+  if most == 0 { return "On the day" }
+  if @least_notice == 0 { return "From {days} before" }
+  if @least_notice == most { "{days} before" } else { "{@least_notice} to {days} before" }
+}
+
+pub view FeeLadder(terms: Terms) {
+  <dl class="ladder">
+    for period in periods(terms) {
+      <Rung terms={terms} period={period} label={period.in_days()}/>
+    }
+  </dl>
+}
+
+view Rung(terms: Terms, period: Period, label: Str) {
+  <div style.background-size="{terms.percent(period.least_notice)}% 100%">
+    <dt>{label}</dt>
+    <dd>{words.fee(terms.fee(period.least_notice))}</dd>
+  </div>
+}

@@ -1,0 +1,38 @@
+// A photographer's own terms.
+import calls { Edit }
+import server/backend { User }
+import ../share/terms { max_steps, Terms }
+import ./access
+import ./state { Specialty, State }
+
+pub data RateCard { specialty: Specialty, terms: Terms }
+
+fn shown(saved: state.RateCard?) -> RateCard? {
+  saved.map(card => RateCard { specialty: card.specialty, terms: card.terms })
+}
+
+export query mine(user: User, db: State) -> RateCard? {
+  shown(access.photographer(user).rate_card(db))
+}
+
+// The card is none until it's first saved, and can't be removed after that.
+export mutation save(user: User, edit db: State, change: Edit<RateCard?>) -> RateCard? {
+  photographer = access.photographer(user)
+  card = change.over(shown(photographer.rate_card(db))) else fail calls.invalid("Enter a day rate.")
+  if card.terms.steps.size > max_steps {
+    fail calls.invalid("A fee can have up to {max_steps} steps.")
+  }
+
+  if not card.terms.has_rising_steps() {
+    fail calls.invalid(
+      "The fee has to rise as the date approaches. Give each step its own day, and a higher share than the one before."
+    )
+  }
+
+  db.rate_cards.put(photographer.id, state.RateCard {
+    specialty: card.specialty,
+    terms: card.terms,
+  })
+
+  card
+}

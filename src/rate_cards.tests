@@ -1,0 +1,47 @@
+import test_tabs { css }
+import server/scenarios { TestClient }
+import ../share/terms { Terms, terms_of, usual_terms }
+import ./main { play }
+import ./people { invited }
+
+pub fn set_terms(photographer: TestClient, terms: Terms) {
+  saved = photographer.send(Server.rate_cards.mine())
+  _ = photographer.send(Server.rate_cards.save(Edit.of(saved, some(RateCard {
+    specialty: "News",
+    terms,
+  }))))
+}
+
+test "a photographer sets their terms, and sees what each cancellation would earn"
+    with scenarios, test_tabs {
+  play(() => {
+    pia = invited("pia", :photographer).0
+    tab = pia.open_tab("/terms")
+    tab.type("Day rate", "450.50")
+    expect tab.texts(css(".ladder dt"))
+      == ["8 or more days before", "4 to 7 days before", "1 to 3 days before", "On the day"]
+    expect tab.texts(css(".ladder dd")) == ["Free", "$112.63", "$225.25", "$450.50"]
+
+    tab.click("Remove step 1")
+    tab.click("Add a step")
+    tab.type("Days before, step 3", "14")
+    tab.type("Percent, step 3", "60")
+    tab.click("Save terms")
+    expect tab.has_text(css("form"), "The fee has to rise as the date approaches.")
+    tab.type("Percent, step 3", "10")
+    tab.click("Save terms")
+    expect pia.send(Server.rate_cards.mine())?.terms
+      == terms_of(450.50, [(3, 50), (0, 100), (14, 10)])
+  })
+}
+
+test "terms aren't saved over a change from another device, or with too many steps" with scenarios {
+  play(() => {
+    pia = invited("pia", :photographer).0
+    set_terms(pia, usual_terms(400))
+    stale = Edit<RateCard?>.of(none, RateCard { specialty: "", terms: usual_terms(300) })
+    expect pia.send(Server.rate_cards.save(stale)) fails e and e.code == "changed_elsewhere"
+    six_steps = terms_of(400, [(6, 1), (5, 2), (4, 3), (3, 4), (2, 5), (1, 6)])
+    expect set_terms(pia, six_steps) fails e and e.message == "A fee can have up to 5 steps."
+  })
+}
