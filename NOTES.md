@@ -34,3 +34,5 @@ Who may see and do what
 | Manager | Every account, and every desk's charges beside every photographer's earnings | Adds desks, gives roles, invites and disables people, sets the time zone. Can't book or cancel |
 
 ## Other rules
+- A photographer needs terms before they post dates, and can post from today to two years ahead.
+- A fee has up to five steps, each a whole percentage of the day rate from up to 90 days before. It's rounded to the nearest cent, and half a cent goes up.

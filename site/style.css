@@ -6,6 +6,8 @@
 :root {
   --radius: 6px;
   --font-heading: Charter, "Bitstream Charter", Georgia, serif;
+  --open-fill: light-dark(#e2f1e4, #1b3324);
+  --open-edge: light-dark(#7db58a, #41805a);
   --owed-fill: light-dark(#fbe6b4, #54400f);
   --owed-edge: light-dark(#c98a0c, #d9a32e);
 }

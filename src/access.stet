@@ -1,9 +1,11 @@
 // Who may see and do what. Queries and mutations get their rows from these functions, and don't
 // test the user themselves.
 import calls
+import time { Date }
 import server/backend { User }
+import ./day { Day }
 import ./roles { Role }
-import ./state { RateCard, State }
+import ./state { opened, RateCard, State }
 
 // ## Photographers
 
@@ -19,3 +21,4 @@ pub fn photographer(user: User) -> Photographer {
 }
 
 pub fn Photographer.rate_card(self, db: State) -> RateCard? { db.rate_cards.get(@id) }
+pub fn Photographer.day(self, db: State, date: Date) -> Day { opened(db.days.get((date, @id))) }

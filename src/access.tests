@@ -3,6 +3,7 @@ import server/scenarios { anonymous }
 import server/two_worlds
 import ../share/terms { usual_terms }
 import ./account { joined, signed_in }
+import ./cast { post }
 import ./main { play }
 import ./people { invited, Job }
 import ./rate_cards { set_terms }
@@ -42,6 +43,7 @@ fn set_up_users(name: Str) -> Customer {
   (leaver, leaver_id) = invited("left-{name}", :manager)
   photographer = invited("pia-{name}", :photographer).0
   set_terms(photographer, usual_terms(400))
+  post(photographer, [3, 4, 5])
   Customer {
     people: [photographer, user],
     staff: [copy admin],  // They may see every user's data.

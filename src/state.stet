@@ -46,8 +46,8 @@ pub fn State.name_of(self, user_id: Str) -> Text { @names.get(user_id) else "" }
 pub fn State.desk_name(self, desk_id: Str) -> Text { @desks.get(desk_id) else "" }
 
 // Notice is counted in the newsroom's calendar days, wherever the server or the person is.
-pub fn date_in(time_zone: Str, now: Moment) -> Date {
-  tzdata.load(time_zone)?.to_local(now).date else panic("a zone is checked before it's saved")
+pub fn State.today(self, now: Moment) -> Date {
+  tzdata.load(@time_zone)?.to_local(now).date else panic("a zone is checked before it's saved")
 }
 
 // A day that has no row has never been booked. main.stet lists the functions that may call this.
@@ -77,7 +77,7 @@ pub State is saved_state.Stored {
   fn rules(before: State, after: State, edit tx: saved_state.Tx) {
     State { time_zone, names, desks, editor_desks, rate_cards, posted: _, days: _ } = after
     is_manager = tx.role >= Role.manager.rank()
-    today = date_in(before.time_zone, tx.now)
+    today = before.today(tx.now)
 
     only_own_name = names.all_changes(before.names, (member_id, _, _) => member_id == tx.user_id)
     tx.guard_rule("only a manager can set someone else's name", only_own_name or is_manager)

@@ -10,7 +10,11 @@ view HomeScreen() at "/" in Shell {
   task go_to_work {
     restart on @me.role
 
-    if @me.role is :manager { router.replace("/newsroom") }
+    match @me.role {
+      :photographer => router.replace("/calendar")
+      :manager => router.replace("/newsroom")
+      else => {}
+    }
   }
 
   <main class="flow narrow">

@@ -37,6 +37,7 @@ pub view Shell(children: view()) in Layout {
       <a class="brand" href="/"><Icon name={icons.aperture}/>"Daybook"</a>
       <nav>
         if @me.role is :photographer {
+          <NavLink screen="calendar"><Icon name={icons.calendar_days}/>"Dates"</NavLink>
           <NavLink screen="terms"><Icon name={icons.handshake}/>"Terms"</NavLink>
         }
         if @me.role is :manager {

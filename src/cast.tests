@@ -1,0 +1,41 @@
+// The newsroom that most scenes are played in.
+import server/scenarios { TestClient }
+import ../share/terms { usual_terms }
+import ./account { signed_in }
+import ./availability
+import ./day { march }
+import ./newsroom
+import ./people { invited }
+import ./rate_cards { set_terms }
+
+// Ann and Bo are Metro's editors, and Cy is Sports'. Pia charges 400 a day, and Quin 333.33. Each
+// asks for a quarter of that from a week before, half from three days before, and all on the day.
+pub data Cast {
+  manager: TestClient,
+  ann: TestClient,
+  bo: TestClient,
+  cy: TestClient,
+  pia: TestClient,
+  quin: TestClient,
+}
+
+pub fn Cast.new() -> Cast {
+  manager = signed_in("admin")
+  metro = manager.send(Server.newsroom.add_desk("Metro"))
+  sports = manager.send(Server.newsroom.add_desk("Sports"))
+  (pia, quin) = (invited("pia", :photographer).0, invited("quin", :photographer).0)
+  set_terms(pia, usual_terms(400))
+  set_terms(quin, usual_terms(333.33))
+  Cast {
+    manager,
+    ann: invited("ann", :editor, metro).0,
+    bo: invited("bo", :editor, metro).0,
+    cy: invited("cy", :editor, sports).0,
+    pia,
+    quin,
+  }
+}
+
+pub fn post(photographer: TestClient, days_of_march: [Int]) {
+  photographer.send(Server.availability.set_dates(days_of_march.map(march), true))
+}
