@@ -36,3 +36,5 @@ Who may see and do what
 ## Other rules
 - A photographer needs terms before they post dates, and can post from today to two years ahead.
 - A fee has up to five steps, each a whole percentage of the day rate from up to 90 days before. It's rounded to the nearest cent, and half a cent goes up.
+- A day can be booked or canceled until it ends. If its terms or its fee have changed since the editor saw them, nothing is saved until they've looked again.
+- An editor who moves desks can still cancel what they booked, and the old desk is still charged.

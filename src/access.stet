@@ -3,7 +3,8 @@
 import calls
 import time { Date }
 import server/backend { User }
-import ./day { Day }
+import ./day { Booking, Day }
+import ./ledger { DatedDay, Entry, Period }
 import ./roles { Role }
 import ./state { opened, RateCard, State }
 
@@ -22,3 +23,48 @@ pub fn photographer(user: User) -> Photographer {
 
 pub fn Photographer.rate_card(self, db: State) -> RateCard? { db.rate_cards.get(@id) }
 pub fn Photographer.day(self, db: State, date: Date) -> Day { opened(db.days.get((date, @id))) }
+
+pub fn Photographer.entries(self, db: State, period: Period) -> List<Entry> {
+  claim every entry in result { entry.photographer_id == @id }
+
+  ledger.entries(days_in(db, period)).filter(entry => entry.photographer_id == @id)
+}
+
+// ## Editors
+
+pub check Editor { pub readonly id: Text, pub readonly desk_id: Text }
+
+pub fn editor(db: State, user: User) -> Editor {
+  if user.role == Role.editor.rank() and db.editor_desks.get(user.id) is some(desk_id) {
+    return Editor { id: user.id, desk_id }
+  }
+
+  fail calls.forbidden("That's only for editors.")
+}
+
+pub fn Editor.may_cancel(self, booking: Booking) -> Bool { booking.editor_id == @id }
+
+// An editor who has moved desks still sees what they booked, since nobody else can cancel it.
+pub fn Editor.entries(self, db: State, period: Period) -> List<Entry> {
+  claim every entry in result {
+    entry.charge.booking.desk_id == @desk_id or entry.charge.booking.editor_id == @id
+  }
+
+  ledger.entries(days_in(db, period)).filter(entry => {
+    entry.charge.booking.desk_id == @desk_id or @may_cancel(entry.charge.booking)
+  })
+}
+
+// ## Reading days
+
+// Everyone's days, by date.
+fn days_in(db: State, period: Period) -> List<DatedDay> {
+  var days = List<DatedDay>()
+  for row in db.days.all().from((period.first, "")) {
+    (date, photographer_id) = row.key()
+    if period.last is some(last) and date > last { break }
+    days.push(DatedDay { date, photographer_id, day: opened(row.value()) })
+  }
+
+  days
+}

@@ -55,7 +55,15 @@ export mutation set_dates(
     fail calls.invalid("Change up to a month of dates at a time.")
   }
 
-  for date in dates { change_date(edit db, photographer, now, date, is_posted) }
+  for date in dates {
+    invariant identical(db, State { ..old db, posted: db.posted })
+    invariant every key: state.DayKey {
+      identical(db.posted.row(key), (old db).posted.row(key))
+        or (key.1 == photographer.id and state.opened(db.days.row(key)).booking is none)
+    }
+
+    change_date(edit db, photographer, now, date, is_posted)
+  }
 }
 
 fn change_date(

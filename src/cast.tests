@@ -3,10 +3,12 @@ import server/scenarios { TestClient }
 import ../share/terms { usual_terms }
 import ./account { signed_in }
 import ./availability
+import ./bookings { Quote }
 import ./day { march }
 import ./newsroom
 import ./people { invited }
 import ./rate_cards { set_terms }
+import ./schedule
 
 // Ann and Bo are Metro's editors, and Cy is Sports'. Pia charges 400 a day, and Quin 333.33. Each
 // asks for a quarter of that from a week before, half from three days before, and all on the day.
@@ -17,13 +19,14 @@ pub data Cast {
   cy: TestClient,
   pia: TestClient,
   quin: TestClient,
+  pia_id: Text,
 }
 
 pub fn Cast.new() -> Cast {
   manager = signed_in("admin")
   metro = manager.send(Server.newsroom.add_desk("Metro"))
   sports = manager.send(Server.newsroom.add_desk("Sports"))
-  (pia, quin) = (invited("pia", :photographer).0, invited("quin", :photographer).0)
+  ((pia, pia_id), quin) = (invited("pia", :photographer), invited("quin", :photographer).0)
   set_terms(pia, usual_terms(400))
   set_terms(quin, usual_terms(333.33))
   Cast {
@@ -33,9 +36,15 @@ pub fn Cast.new() -> Cast {
     cy: invited("cy", :editor, sports).0,
     pia,
     quin,
+    pia_id,
   }
 }
 
 pub fn post(photographer: TestClient, days_of_march: [Int]) {
   photographer.send(Server.availability.set_dates(days_of_march.map(march), true))
+}
+
+// What it would cost to cancel the next booking of this editor's desk.
+pub fn first_quote(editor: TestClient) -> Quote {
+  editor.send(Server.schedule.for_desk()).assignments[0].quote
 }

@@ -13,12 +13,20 @@ import server/http
 import server/private_rows
 import server/saved_state
 import ./access
+import ./bookings
 import ./people
 import ./routes
 import ./state { database }
 
 // Only these functions can look inside a day's bookings.
-claim never uses private_rows.read_as except [state.State.rules, access.Photographer.day]
+claim never uses private_rows.read_as except [
+  state.State.rules,
+  access.Photographer.day,
+  access.Photographer.entries,
+  access.Editor.entries,
+  bookings.book,
+  bookings.cancel,
+]
 
 fn main() {
   system.private_file_modes()  // so that this machine's other users can't read what it saves

@@ -4,10 +4,12 @@ import server/http
 import ./account
 import ./account_mail
 import ./availability
+import ./bookings
 import ./newsroom
 import ./people
 import ./rate_cards
 import ./reset
+import ./schedule
 import ./state { database }
 
 // To keep one user from filling the server, add `calls_per_tenant` (`stet doc OVERLOAD`).
@@ -21,10 +23,12 @@ pub fn config() -> http.Config {
 pub fn add(edit router: backend.Router) {
   account.add_routes(edit router)
   availability.add_routes(edit router)
+  bookings.add_routes(edit router)
   newsroom.add_routes(edit router)
   people.add_routes(edit router)
   rate_cards.add_routes(edit router)
   reset.add_routes(edit router)
+  schedule.add_routes(edit router)
   backend.add_sign_out(edit router, database)
   router.background(() => account_mail.send_codes(database))
   router.background(() => account_mail.send_links(database))

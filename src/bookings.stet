@@ -1,0 +1,66 @@
+// Booking a photographer, and canceling.
+import calls { Seen }
+import time { Date }
+import server/backend { Tx, User }
+import server/private_rows { Private }
+import ../share/money { Money }
+import ../share/terms { Terms }
+import ./access
+import ./day { Booking, Day, Story }
+import ./state { opened, State }
+
+// What an editor agrees to by booking.
+pub data Offer { date: Date, photographer_id: Text, terms: Terms }
+
+// What an editor agrees to by canceling. The fee can rise overnight, while their screen is open.
+pub data Quote { date: Date, photographer_id: Text, booking_id: Text, fee: Money }
+
+export mutation book(user: User, edit db: State, edit tx: Tx, seen: Seen<Offer>, story: Story) {
+  editor = access.editor(db, user)
+  Offer { date, photographer_id, .. } = seen.value
+  key = (date, photographer_id)
+  saved = opened(db.days.get(key))
+  if date < db.today(tx.now) { fail calls.invalid("That date has passed.") }
+  if saved.booking is not none { fail calls.invalid("Someone has just booked that day.") }
+  if not db.posted.has(key) {
+    fail calls.invalid("The photographer isn't offering that date.")
+  }
+
+  card = db.rate_cards.get(photographer_id) else panic("posting a date takes terms")
+  terms = saved.terms_on_offer(card.terms)
+  seen.check_unchanged(
+    Offer { date, photographer_id, terms },
+    "The photographer's terms have changed. Check them, and book again.",
+  )
+
+  booking = Booking { id: tx.new_id(), editor_id: editor.id, desk_id: editor.desk_id, story, terms }
+  db.days.put(key, Private(photographer_id, Day { ..saved, booking }))
+}
+
+export mutation cancel(user: User, edit db: State, edit tx: Tx, seen: Seen<Quote>) {
+  editor = access.editor(db, user)
+  Quote { date, photographer_id, booking_id, .. } = seen.value
+  key = (date, photographer_id)
+  today = db.today(tx.now)
+  saved = opened(db.days.get(key))
+  booking = saved.booking else fail already_canceled()
+  if booking.id != booking_id { fail already_canceled() }
+  if not editor.may_cancel(booking) {
+    fail calls.forbidden("Only the editor who made a booking can cancel it.")
+  }
+
+  if date < today {
+    fail calls.invalid("That date has passed, so it can't be canceled.")
+  }
+
+  fee = booking.cancellation(date, today).fee
+  seen.check_unchanged(
+    Quote { date, photographer_id, booking_id, fee },
+    "The fee has changed since you saw it. Check it, and cancel again.",
+  )
+  db.days.put(key, Private(photographer_id, saved.canceled(date, today)))
+}
+
+fn already_canceled() -> calls.CallError {
+  calls.invalid("That booking has already been canceled.")
+}
