@@ -3,10 +3,11 @@
 import calls
 import time { Date }
 import server/backend { User }
+import ../share/terms { Terms }
 import ./day { Booking, Day }
 import ./ledger { DatedDay, Entry, Period }
 import ./roles { Role }
-import ./state { opened, RateCard, State }
+import ./state { DayKey, opened, RateCard, State }
 
 // ## Photographers
 
@@ -43,6 +44,18 @@ pub fn editor(db: State, user: User) -> Editor {
 }
 
 pub fn Editor.may_cancel(self, booking: Booking) -> Bool { booking.editor_id == @id }
+
+// All that an editor may know of a day that another desk may have booked.
+pub type DayStatus = ours | taken | free(Terms)
+
+pub fn Editor.day_status(self, db: State, key: DayKey, posted: Terms) -> DayStatus {
+  day = opened(db.days.get(key))
+  if day.booking is some(booking) {
+    return if booking.desk_id == @desk_id { :ours } else { :taken }
+  }
+
+  :free(day.terms_on_offer(posted))
+}
 
 // An editor who has moved desks still sees what they booked, since nobody else can cancel it.
 pub fn Editor.entries(self, db: State, period: Period) -> List<Entry> {

@@ -1,8 +1,11 @@
 // The newsroom that most scenes are played in.
+import calls { Seen }
+import time { Date }
 import server/scenarios { TestClient }
 import ../share/terms { usual_terms }
 import ./account { signed_in }
 import ./availability
+import ./board
 import ./bookings { Quote }
 import ./day { march }
 import ./newsroom
@@ -47,4 +50,15 @@ pub fn post(photographer: TestClient, days_of_march: [Int]) {
 // What it would cost to cancel the next booking of this editor's desk.
 pub fn first_quote(editor: TestClient) -> Quote {
   editor.send(Server.schedule.for_desk()).assignments[0].quote
+}
+
+pub fn book(editor: TestClient, photographer: Str, day_of_march: Int, story: Str = "Flood") {
+  book_date(editor, photographer, march(day_of_march), story)
+}
+
+pub fn book_date(editor: TestClient, photographer: Str, date: Date, story: Str) {
+  rows = editor.send(Server.board.week(date)).rows
+  row = rows.first_where(it => it.name == photographer) else panic("they aren't on the board")
+  :open(opening) = row.slots[0] else panic("that day isn't open")
+  editor.send(Server.bookings.book(Seen.of(opening.offer), story))
 }

@@ -23,6 +23,7 @@ claim never uses private_rows.read_as except [
   state.State.rules,
   access.Photographer.day,
   access.Photographer.entries,
+  access.Editor.day_status,
   access.Editor.entries,
   bookings.book,
   bookings.cancel,

@@ -4,6 +4,7 @@ import server/http
 import ./account
 import ./account_mail
 import ./availability
+import ./board
 import ./bookings
 import ./newsroom
 import ./people
@@ -23,6 +24,7 @@ pub fn config() -> http.Config {
 pub fn add(edit router: backend.Router) {
   account.add_routes(edit router)
   availability.add_routes(edit router)
+  board.add_routes(edit router)
   bookings.add_routes(edit router)
   newsroom.add_routes(edit router)
   people.add_routes(edit router)

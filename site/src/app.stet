@@ -4,6 +4,7 @@ import calls { CallError }
 import site
 import ./layout { Layout }
 import ./account_screen
+import ./board_screen
 import ./calendar_screen
 import ./home_screen
 import ./newsroom_screen

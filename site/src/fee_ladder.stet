@@ -1,4 +1,5 @@
 // Shows how a cancellation fee rises as the date approaches.
+import time { Date }
 import ../../share/terms { Terms }
 import ./words
 
@@ -32,10 +33,29 @@ fn Period.in_days(self) -> Text {
   if @least_notice == most { "{days} before" } else { "{@least_notice} to {days} before" }
 }
 
+fn Period.in_dates(self, date: Date, today: Date) -> Text {
+  if @most_notice == 0 { return "On the day" }
+  if @most_notice is some(most) and date.plus_days(-most) is some(first) and first > today {
+    return "From {words.date(first)}"
+  }
+
+  last = date.plus_days(-@least_notice) else panic("it's between today and the date")
+  if last == today { "Today" } else { "Through {words.date(last)}" }
+}
+
 pub view FeeLadder(terms: Terms) {
   <dl class="ladder">
     for period in periods(terms) {
       <Rung terms={terms} period={period} label={period.in_days()}/>
+    }
+  </dl>
+}
+
+// The fees that still lie ahead for one date.
+pub view DatedFeeLadder(terms: Terms, date: Date, today: Date) {
+  <dl class="ladder">
+    for period in periods(terms) if period.least_notice <= time.days_between(today, date) {
+      <Rung terms={terms} period={period} label={period.in_dates(date, today)}/>
     }
   </dl>
 }

@@ -13,7 +13,8 @@ view HomeScreen() at "/" in Shell {
     match @me.role {
       :photographer => router.replace("/calendar")
       :manager => router.replace("/newsroom")
-      else => {}
+      :editor => router.replace("/board")
+      :newcomer => {}
     }
   }
 

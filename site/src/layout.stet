@@ -40,6 +40,9 @@ pub view Shell(children: view()) in Layout {
           <NavLink screen="calendar"><Icon name={icons.calendar_days}/>"Dates"</NavLink>
           <NavLink screen="terms"><Icon name={icons.handshake}/>"Terms"</NavLink>
         }
+        if @me.role is :editor {
+          <NavLink screen="board"><Icon name={icons.camera}/>"Find"</NavLink>
+        }
         if @me.role is :manager {
           <NavLink screen="people"><Icon name={icons.users}/>"People"</NavLink>
           <NavLink screen="newsroom"><Icon name={icons.newspaper}/>"Newsroom"</NavLink>

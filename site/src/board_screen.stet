@@ -1,0 +1,116 @@
+// Where an editor finds a photographer.
+import fields
+import icons { Icon }
+import router
+import time { Date }
+import extra/data_table
+import ../../src/board { BoardRow, Opening, Slot, Week }
+import ./booking_dialog { BookingDialog }
+import ./layout { Heading, PersonLabel, Shell }
+import ./words
+
+view BoardScreen(start: Date? = none) at "/board" in Shell {
+  live week = await Server.board.week(start)
+  live openings = @week.rows.flat_map(row => row.slots.filter_map(opening_in))
+  var chosen: Opening? = none
+
+  <main class="flow">
+    <Heading title="Find a photographer" lead="Press an open day to see its terms."/>
+    <WeekTable week={@week} on.choose={@chosen = value}/>
+    if @chosen is some(chosen) {
+      // The dialog follows changes to the terms. If the day has gone, the server says why.
+      current = @openings.first_where(opening => is_same_day(opening, chosen)) else chosen
+      <BookingDialog opening={current} today={@week.today} on.close={@chosen = none}/>
+    }
+  </main>
+}
+
+fn opening_in(slot: Slot) -> Opening? {
+  if slot is :open(opening) { opening } else { none }
+}
+
+fn is_same_day(a: Opening, b: Opening) -> Bool {
+  a.offer.date == b.offer.date and a.offer.photographer_id == b.offer.photographer_id
+}
+
+data TableRow { photographer: BoardRow }
+
+TableRow is fields.Fields
+
+fn columns(dates: [Date]) -> List<data_table.Column> {
+  about: List<data_table.Column> = [
+    data_table.column("photographer.name", "Photographer", also_shows: ["photographer.specialty"]),
+    data_table.column("photographer.day_rate", "Day rate"),
+  ]
+
+  about + dates.map(
+    date => data_table.column("{date}", words.date(date), cell_class: "slot", has_data: false)
+  )
+}
+
+view WeekTable(week: Week, on.choose: Opening) {
+  live rows = week.rows.map(photographer => TableRow { photographer })
+  live table = data_table.table(@rows, row => row.photographer.id, columns(week.dates))
+
+  <section class="board">
+    <header>
+      <h2>"Who is free"</h2>
+      <data_table.Search table={@table} label="Name or specialty"/>
+      if week.dates.first() is some(first) { <WeekPicker first={first} today={week.today}/> }
+    </header>
+    <data_table.Table
+      table={@table}
+      label="Photographers"
+      empty="No photographer has set their terms yet."
+    >
+      view cell(row, field) {
+        BoardRow { name, specialty, day_rate, slots, .. } = row.photographer
+        if field == "photographer.name" {
+          <PersonLabel name={name} detail={specialty}/>
+        } else if field == "photographer.day_rate" {
+          {words.price(day_rate)}
+        } else if week.dates.find_where(date => "{date}" == field) is some(i)
+            and slots.get(i) is some(slot) {
+          <SlotCell slot={slot} on.choose={on.choose(value)}/>
+        }
+      }
+    </data_table.Table>
+    if @table.page_count > 1 { <data_table.Footer table={@table}/> }
+  </section>
+}
+
+view WeekPicker(first: Date, today: Date) {
+  fn show(start: Date?) {
+    if start is some(date) { router.push("/board?start={date}") }
+  }
+
+  <div class="row week-picker">
+    <button
+      class="icon"
+      aria-label="Previous week"
+      disabled={first <= today}
+      on.click={show(first.plus_days(-7))}
+    >
+      <Icon name={icons.chevron_left}/>
+    </button>
+    <input type="date" aria-label="First date" value={first} on.change={show(value)}/>
+    <button class="icon" aria-label="Next week" on.click={show(first.plus_days(7))}>
+      <Icon name={icons.chevron_right}/>
+    </button>
+  </div>
+}
+
+view SlotCell(slot: Slot, on.choose: Opening) {
+  match slot {
+    :not_offered => <span class="muted not-offered" role="img" aria-label="Not offered">"–"</span>
+    :taken => <span class="muted">"Taken"</span>
+    :ours => <a class="badge primary" href="/bookings">"Your desk"</a>
+    :open(opening) => <button
+      class="small open"
+      aria-label="Book {opening.photographer} on {words.date(opening.offer.date)}"
+      on.click={on.choose(opening)}
+    >
+      "Book"
+    </button>
+  }
+}
