@@ -5,6 +5,7 @@ import site
 import ./layout { Layout }
 import ./account_screen
 import ./board_screen
+import ./bookings_screen
 import ./calendar_screen
 import ./home_screen
 import ./newsroom_screen

@@ -2,12 +2,15 @@
 import locale
 import time { YearMonth }
 import ../../src/availability { CalendarDay }
+import ../../src/schedule { Assignment }
+import ./date_leaf { DateLeaf }
 import ./layout { Heading, Shell }
 import ./month_picker { MonthPicker }
 import ./words
 
 view CalendarScreen(month: YearMonth? = none) at "/calendar" in Shell {
   live calendar = await Server.availability.calendar(month)
+  live coming = await Server.schedule.for_photographer()
 
   <main class="flow">
     <Heading
@@ -35,8 +38,29 @@ view CalendarScreen(month: YearMonth? = none) at "/calendar" in Shell {
           }
         </div>
       </div>
+      <ComingUp assignments={@coming.assignments}/>
     </div>
   </main>
+}
+
+view ComingUp(assignments: [Assignment]) {
+  <aside class="stack">
+    <h2>"Coming up"</h2>
+    if assignments.is_empty() { <p class="empty">"Your bookings will be listed here."</p> }
+    <ul class="list">
+      for assignment in assignments {
+        <li>
+          <DateLeaf date={assignment.date}/>
+          <div>
+            <strong>{assignment.story}</strong>
+            <small>
+              "{assignment.editor}, {assignment.desk} · {words.price(assignment.terms.day_rate)}"
+            </small>
+          </div>
+        </li>
+      }
+    </ul>
+  </aside>
 }
 
 view MonthButtons(days: [CalendarDay]) {

@@ -42,6 +42,7 @@ pub view Shell(children: view()) in Layout {
         }
         if @me.role is :editor {
           <NavLink screen="board"><Icon name={icons.camera}/>"Find"</NavLink>
+          <NavLink screen="bookings"><Icon name={icons.calendar_check}/>"Bookings"</NavLink>
         }
         if @me.role is :manager {
           <NavLink screen="people"><Icon name={icons.users}/>"People"</NavLink>

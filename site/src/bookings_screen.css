@@ -1,0 +1,4 @@
+li { flex-wrap: wrap; gap: 0.5rem 1rem }
+.story { flex: 1 1 14rem; overflow-wrap: anywhere }
+.cost { display: grid; flex: 0 0 14rem }
+.action { width: 5rem; margin-inline-start: auto; text-align: end }

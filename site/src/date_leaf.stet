@@ -1,0 +1,11 @@
+import locale
+import time { Date }
+
+// A date, drawn as a leaf from a desk calendar.
+pub view DateLeaf(date: Date) {
+  <span class="leaf" role="img" aria-label={locale.date(date, :full)}>
+    <span class="month">{locale.date(date, :short_month)}</span>
+    <b>"{date.day}"</b>
+    <span>{locale.date(date, :short_weekday)}</span>
+  </span>
+}
