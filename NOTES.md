@@ -38,3 +38,4 @@ Who may see and do what
 - A fee has up to five steps, each a whole percentage of the day rate from up to 90 days before. It's rounded to the nearest cent, and half a cent goes up.
 - A day can be booked or canceled until it ends. If its terms or its fee have changed since the editor saw them, nothing is saved until they've looked again.
 - An editor who moves desks can still cancel what they booked, and the old desk is still charged.
+- A canceled date is on offer again at once, to every desk, including the one that canceled it.

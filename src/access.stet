@@ -3,6 +3,7 @@
 import calls
 import time { Date }
 import server/backend { User }
+import ../share/money { Money }
 import ../share/terms { Terms }
 import ./day { Booking, Day }
 import ./ledger { DatedDay, Entry, Period }
@@ -46,7 +47,8 @@ pub fn editor(db: State, user: User) -> Editor {
 pub fn Editor.may_cancel(self, booking: Booking) -> Bool { booking.editor_id == @id }
 
 // All that an editor may know of a day that another desk may have booked.
-pub type DayStatus = ours | taken | free(Terms)
+pub type DayStatus = ours | taken | free(FreeDay)
+pub data FreeDay { terms: Terms, owed: Money, owed_by_desk: Money }
 
 pub fn Editor.day_status(self, db: State, key: DayKey, posted: Terms) -> DayStatus {
   day = opened(db.days.get(key))
@@ -54,7 +56,12 @@ pub fn Editor.day_status(self, db: State, key: DayKey, posted: Terms) -> DayStat
     return if booking.desk_id == @desk_id { :ours } else { :taken }
   }
 
-  :free(day.terms_on_offer(posted))
+  own_charges = day.charges().filter(charge => charge.booking.desk_id == @desk_id)
+  :free(FreeDay {
+    terms: day.terms_on_offer(posted),
+    owed: day.earnings(),
+    owed_by_desk: own_charges.sum(charge => charge.amount),
+  })
 }
 
 // An editor who has moved desks still sees what they booked, since nobody else can cancel it.

@@ -1,7 +1,10 @@
 import test_tabs { css }
 import server/scenarios { becomes_true, wait }
 import ../share/terms { usual_terms }
-import ./cast { book, Cast, post }
+import ./account { signed_in }
+import ./availability
+import ./cast { book, book_and_cancel, Cast, post }
+import ./day { march }
 import ./main { play }
 import ./rate_cards { set_terms }
 import ./schedule
@@ -71,5 +74,73 @@ test "a rate that rises while an editor is typing takes a second press" with sce
     expect ann.send(Server.schedule.for_desk()).assignments.is_empty()
     tab.click("Book for $900.00")
     expect ann.send(Server.schedule.for_desk()).assignments[0].terms.day_rate == 900
+  })
+}
+
+// ## Days that the paper owes money for
+
+test "the board leads with canceled days that carry a fee and are still on offer"
+    with scenarios, test_tabs {
+  play(() => {
+    Cast { ann, cy, pia, quin, .. } = Cast()
+    post(pia, [6, 8, 20])
+    post(quin, [3])
+    for day in [6, 8, 20] { book_and_cancel(ann, "pia", day) }  // The 20th is free to cancel.
+    book_and_cancel(cy, "quin", 3)
+    pia.send(Server.availability.set_date(march(6), false))
+
+    tab = ann.open_tab("/board")
+    expect tab.texts(css("h2"))[0] == "The paper already owes $266.67 for 2 canceled days"
+    expect tab.texts(css(".owed-days li:first-child dl div > *"))
+      == ["Day rate", "$333.33", "Another desk's fee", "−$166.67", "Extra for the paper", "$166.66"]
+    expect tab.texts(css(".owed-days li:last-child dl div > *"))
+      == ["Day rate", "$400.00", "Your desk's fee", "−$100.00", "Extra for the paper", "$300.00"]
+    expect tab.texts(css("tbody strong")) == ["quin", "pia"]
+
+    tab.click("Take over quin on Wed, Mar 3")
+    tab.type("Assignment", "Harbor fire")
+    tab.click("Book for $333.33")
+    expect tab.texts(css("h2"))[0] == "The paper already owes $100.00 for 1 canceled day"
+    wait(24h * 8)
+    expect signed_in("ann").send(Server.board.owed_days()).is_empty()
+  })
+}
+
+test "an editor who picks someone else is pointed to whoever is owed for that date"
+    with scenarios, test_tabs {
+  play(() => {
+    Cast { ann, cy, pia, quin, .. } = Cast()
+    post(pia, [5])
+    post(quin, [4, 5])
+    book_and_cancel(cy, "pia", 5)
+    tab = ann.open_tab("/board")
+    tab.click("Book quin on Thu, Mar 4")
+    expect not tab.is_visible("Book pia instead")
+    tab.click("Close")
+
+    tab.click("Book quin on Fri, Mar 5")
+    tab.type("Assignment", "Harbor fire")
+    expect tab.has_text(
+      css("dialog"),
+      "already owes pia $100.00 for this date, so booking them adds $300.00.",
+    )
+    tab.click("Book pia instead")
+    expect tab.value("Assignment") == "Harbor fire"
+    tab.click("Book for $400.00")
+    expect ann.send(Server.schedule.for_desk()).assignments[0].photographer == "pia"
+  })
+}
+
+test "a day isn't sold for less than its fee, and the editor is told why"
+    with scenarios, test_tabs {
+  play(() => {
+    Cast { ann, cy, pia, .. } = Cast()
+    post(pia, [3])
+    book_and_cancel(cy, "pia", 3)
+    set_terms(pia, usual_terms(150))
+    tab = ann.open_tab("/board")
+    tab.click("Take over pia on Wed, Mar 3")
+    expect tab.has_text(css("dialog"), "pia now charges $150.00")
+      and tab.is_visible("Book for $200.00")
   })
 }

@@ -62,3 +62,21 @@ pub fn book_date(editor: TestClient, photographer: Str, date: Date, story: Str) 
   :open(opening) = row.slots[0] else panic("that day isn't open")
   editor.send(Server.bookings.book(Seen.of(opening.offer), story))
 }
+
+pub fn cancel(editor: TestClient, photographer: Str, day_of_march: Int) {
+  coming = editor.send(Server.schedule.for_desk()).assignments
+  booked = coming.first_where(
+    it => it.photographer == photographer and it.date == march(day_of_march)
+  ) else panic("there's no such booking")
+  editor.send(Server.bookings.cancel(Seen.of(booked.quote)))
+}
+
+pub fn book_and_cancel(
+  editor: TestClient,
+  photographer: Str,
+  day_of_march: Int,
+  story: Str = "Flood",
+) {
+  book(editor, photographer, day_of_march, story)
+  cancel(editor, photographer, day_of_march)
+}

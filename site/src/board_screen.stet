@@ -7,20 +7,29 @@ import extra/data_table
 import ../../src/board { BoardRow, Opening, Slot, Week }
 import ./booking_dialog { BookingDialog }
 import ./layout { Heading, PersonLabel, Shell }
+import ./owed_days { OwedDays }
 import ./words
 
 view BoardScreen(start: Date? = none) at "/board" in Shell {
   live week = await Server.board.week(start)
-  live openings = @week.rows.flat_map(row => row.slots.filter_map(opening_in))
+  live owed = await Server.board.owed_days()
+  live openings = @owed + @week.rows.flat_map(row => row.slots.filter_map(opening_in))
   var chosen: Opening? = none
 
   <main class="flow">
     <Heading title="Find a photographer" lead="Press an open day to see its terms."/>
+    if not @owed.is_empty() { <OwedDays openings={@owed} on.choose={@chosen = value}/> }
     <WeekTable week={@week} on.choose={@chosen = value}/>
     if @chosen is some(chosen) {
       // The dialog follows changes to the terms. If the day has gone, the server says why.
       current = @openings.first_where(opening => is_same_day(opening, chosen)) else chosen
-      <BookingDialog opening={current} today={@week.today} on.close={@chosen = none}/>
+      <BookingDialog
+        opening={current}
+        owed={@owed}
+        today={@week.today}
+        on.choose={@chosen = value}
+        on.close={@chosen = none}
+      />
     }
   </main>
 }
@@ -107,10 +116,11 @@ view SlotCell(slot: Slot, on.choose: Opening) {
     :ours => <a class="badge primary" href="/bookings">"Your desk"</a>
     :open(opening) => <button
       class="small open"
+      class.owed={opening.owed > 0}
       aria-label="Book {opening.photographer} on {words.date(opening.offer.date)}"
       on.click={on.choose(opening)}
     >
-      "Book"
+      if opening.owed > 0 { "Take over" } else { "Book" }
     </button>
   }
 }

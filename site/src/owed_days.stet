@@ -1,0 +1,62 @@
+// The canceled days that the paper is paying for, which editors are shown before any others.
+import ../../share/money { Money }
+import ../../src/board { Opening }
+import ./date_leaf { DateLeaf }
+import ./words
+
+// How much more the paper pays if this day is booked.
+pub fn extra_cost(opening: Opening) -> Money { Money(opening.offer.terms.day_rate) - opening.owed }
+
+pub view OwedDays(openings: [Opening], on.choose: Opening) {
+  live total = words.price(openings.sum(opening => opening.owed))
+
+  <div class="stack owed-days">
+    <hgroup>
+      <h2>
+        "The paper already owes {@total} for {openings.size.with_noun("canceled day", "canceled days")}"
+      </h2>
+      <p>
+        "Look here first. When you book one, your desk pays the day rate and its cancellation fee is waived."
+      </p>
+    </hgroup>
+    <ul>
+      for opening in openings key (opening.offer.date, opening.offer.photographer_id) {
+        <OwedDay opening={opening} on.choose={on.choose(opening)}/>
+      }
+    </ul>
+  </div>
+}
+
+view OwedDay(opening: Opening, on.choose) {
+  <li class="card">
+    <div class="row">
+      <DateLeaf date={opening.offer.date}/>
+      <div class="who">
+        <strong>{opening.photographer}</strong>
+        <small>{opening.specialty}</small>
+      </div>
+    </div>
+    <Saving opening={opening}/>
+    <button
+      aria-label="Take over {opening.photographer} on {words.date(opening.offer.date)}"
+      on.click={on.choose()}
+    >
+      "Take over this day"
+    </button>
+  </li>
+}
+
+pub view Saving(opening: Opening) {
+  live owed_by_others = opening.owed - opening.owed_by_desk
+
+  <dl class="saving">
+    <div><dt>"Day rate"</dt><dd>{words.price(opening.offer.terms.day_rate)}</dd></div>
+    if opening.owed_by_desk > 0 {
+      <div><dt>"Your desk's fee"</dt><dd>"−{words.price(opening.owed_by_desk)}"</dd></div>
+    }
+    if @owed_by_others > 0 {
+      <div><dt>"Another desk's fee"</dt><dd>"−{words.price(@owed_by_others)}"</dd></div>
+    }
+    <div class="sum"><dt>"Extra for the paper"</dt><dd>{words.price(extra_cost(opening))}</dd></div>
+  </dl>
+}
