@@ -39,3 +39,4 @@ Who may see and do what
 - A day can be booked or canceled until it ends. If its terms or its fee have changed since the editor saw them, nothing is saved until they've looked again.
 - An editor who moves desks can still cancel what they booked, and the old desk is still charged.
 - A canceled date is on offer again at once, to every desk, including the one that canceled it.
+- A charge is on the statement for the month of the booked date, whenever it was booked or canceled. A statement includes days still to come, and is final once its month is over.

@@ -75,6 +75,10 @@ pub fn Editor.entries(self, db: State, period: Period) -> List<Entry> {
   })
 }
 
+pub fn Editor.desk_entries(self, db: State, period: Period) -> List<Entry> {
+  @entries(db, period).filter(entry => entry.charge.booking.desk_id == @desk_id)
+}
+
 // ## Reading days
 
 // Everyone's days, by date.

@@ -1,11 +1,15 @@
 // The charges for a run of days. Every schedule and statement is a selection of these entries.
-import time { Date }
+import time { Date, YearMonth }
 import ./day { Charge, Day }
 
 // With no `last`, it never ends.
 pub data Period { first: Date, last: Date? }
 
 pub fn Period.starting(first: Date) -> Period { Period { first, last: none } }
+
+pub fn Period.of(month: YearMonth) -> Period {
+  Period { first: month.first_day(), last: month.last_day() }
+}
 
 pub data DatedDay { date: Date, photographer_id: Text, day: Day }
 

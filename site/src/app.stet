@@ -12,6 +12,7 @@ import ./newsroom_screen
 import ./people_screen
 import ./reset_screens
 import ./sign_in { SignInForm }
+import ./statement_screens
 import ./terms_screen
 
 // The page's settings, which an ordinary app leaves as they are.

@@ -39,10 +39,12 @@ pub view Shell(children: view()) in Layout {
         if @me.role is :photographer {
           <NavLink screen="calendar"><Icon name={icons.calendar_days}/>"Dates"</NavLink>
           <NavLink screen="terms"><Icon name={icons.handshake}/>"Terms"</NavLink>
+          <NavLink screen="statement"><Icon name={icons.receipt_text}/>"Statement"</NavLink>
         }
         if @me.role is :editor {
           <NavLink screen="board"><Icon name={icons.camera}/>"Find"</NavLink>
           <NavLink screen="bookings"><Icon name={icons.calendar_check}/>"Bookings"</NavLink>
+          <NavLink screen="charges"><Icon name={icons.receipt_text}/>"Charges"</NavLink>
         }
         if @me.role is :manager {
           <NavLink screen="people"><Icon name={icons.users}/>"People"</NavLink>

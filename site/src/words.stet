@@ -3,12 +3,21 @@ import locale
 import time { Date }
 import ../../share/money { currency, Money }
 import ../../src/roles { Role }
+import ../../src/statements { LineKind }
 
 pub table role(held: Role) -> Str {
   :newcomer     => "No role yet"
   :photographer => "Photographer"
   :editor       => "Editor"
   :manager      => "Manager"
+}
+
+pub table line_kind(kind: LineKind) -> Str {
+  :day_rate    => "Day rate"
+  :fee         => "Cancellation fee"
+  :reduced_fee => "Fee reduced by a later one"
+  :waived_fee  => "Fee waived, day rebooked"
+  :no_fee      => "No fee"
 }
 
 pub fn price(amount: Money) -> Text { locale.money(amount, currency) }

@@ -1,0 +1,109 @@
+// The parts that every statement has, whoever it's for.
+import fields
+import extra/data_table
+import ../../share/money { Money }
+import ../../src/statements { Line, LineKind, Statement }
+import ./words
+
+pub view Totals(statement: Statement, label: Str) {
+  live booked = statement.lines.filter(line => line.kind is :day_rate)
+  live canceled = statement.lines.filter(line => line.kind is not :day_rate)
+
+  <dl class="stats">
+    <Figure
+      label={label}
+      amount={statement.total}
+      note={if statement.is_final { "Final" } else { "May change until the month ends" }}
+    />
+    <Figure
+      label="Day rates"
+      amount={@booked.sum(line => line.amount)}
+      note={@booked.size.with_noun("booked day", "booked days")}
+    />
+    <Figure
+      label="Cancellation fees"
+      amount={@canceled.sum(line => line.amount)}
+      note={@canceled.size.with_noun("cancellation", "cancellations")}
+    />
+    <Figure
+      label="Fees taken off"
+      amount={@canceled.sum(line => line.agreed - line.amount)}
+      note="For days that were rebooked"
+    />
+  </dl>
+}
+
+view Figure(label: Str, amount: Money, note: Str) {
+  <div><dt>{label}</dt><dd>{words.price(amount)}</dd><dd>{note}</dd></div>
+}
+
+data LineRow { line: Line }
+
+LineRow is fields.Fields
+
+// `parties` are the columns that say who a line is with.
+pub view LineTable(lines: [Line], parties: [data_table.Column]) {
+  var query = data_table.Query { page_size: 100 }
+  live table = data_table.table(
+    lines.map(line => LineRow { line }),
+    row => row.line.id,
+    columns(parties),
+    @query,
+    on.query: @query = value,
+  )
+
+  if parties.any(column => column.filter) { <data_table.Toolbar table={@table}/> }
+  <data_table.Table table={@table} label="Statement" empty="Nothing is booked in this month.">
+    view cell(row, field) {
+      line = row.line
+      match field {
+        "line.date" => "{words.date(line.date)}"
+        "line.story" => <div class="lines">
+          <span>{line.story}</span> <small>"Booked by {line.editor}"</small>
+        </div>
+        "line.kind" => <KindCell line={line}/>
+        "line.amount" => <AmountCell line={line}/>
+        else => "{@table.cell_text(row, field)}"
+      }
+    }
+  </data_table.Table>
+  if @table.page_count > 1 { <data_table.Footer table={@table}/> }
+}
+
+fn columns(parties: [data_table.Column]) -> List<data_table.Column> {
+  var all: List<data_table.Column> = [data_table.column("line.date", "Date")]
+  all.extend(parties)
+  all.push(data_table.column("line.story", "Assignment", cell_class: "wrap"))
+  all.push(data_table.column("line.kind", "For"))
+  all.push(data_table.column("line.amount", "Amount", cell_class: "card-top"))
+  all
+}
+
+view KindCell(line: Line) {
+  <div class="lines">
+    <span class="status {tone(line.kind)}">{words.line_kind(line.kind)}</span>
+    if line.notice is some(days) {
+      <small class="notice">
+        if days == 0 {
+          "Canceled on the day"
+        } else {
+          "Canceled {days.with_noun("day", "days")} before"
+        }
+      </small>
+    }
+  </div>
+}
+
+table tone(kind: LineKind) -> Literal {
+  :day_rate            => "primary"
+  :fee or :reduced_fee => "warning"
+  :waived_fee          => "success"
+  :no_fee              => "muted"
+}
+
+view AmountCell(line: Line) {
+  <div class="lines amount">
+    <strong>{words.price(line.amount)}</strong>
+    if line.amount != line.agreed { <small>"was {words.price(line.agreed)}"</small> }
+  </div>
+}

@@ -1,0 +1,89 @@
+import test_tabs { css }
+import server/scenarios { kill, move_clock, start }
+import ../share/terms { usual_terms }
+import ./account { signed_in }
+import ./availability
+import ./cast { book, book_and_cancel, book_date, Cast, post }
+import ./main { play }
+import ./rate_cards { set_terms }
+
+// March has a line of every kind, and April has one booking.
+pub fn eventful_month() -> Cast {
+  cast = Cast()
+  Cast { ann, bo, cy, pia, quin, .. } = cast
+  post(pia, [1, 3, 5, 20])
+  post(quin, [4, 31])
+  book(ann, "pia", 1, "Strike")             // 400 to Metro
+  book_and_cancel(ann, "pia", 3, "Vote")    // 200 to Metro, for now
+  book_and_cancel(bo, "pia", 5, "Trial")    // 100 to Metro, for now
+  book_and_cancel(cy, "pia", 20, "Final")   // free
+  book_and_cancel(ann, "quin", 4, "Flood")  // 166.67 to Metro
+  book(cy, "quin", 31, "Relay")             // 333.33 to Sports
+
+  set_terms(pia, usual_terms(300))
+  book_and_cancel(cy, "pia", 3, "Regatta")  // 150 to Sports, which leaves 50 of Metro's 200
+  book(cy, "pia", 5, "Derby")               // 300 to Sports, which waives Metro's 100
+
+  april_first = Date.of(2027, 4, 1) else panic("that's a date")
+  pia.send(Server.availability.set_date(april_first, true))
+  book_date(ann, "pia", april_first, "Parade")
+  cast
+}
+
+test "a photographer's statement has each line and total, after a restart too"
+    with scenarios, test_tabs {
+  play(() => {
+    pia = eventful_month().pia
+    kill()
+    start([])
+    tab = pia.open_tab("/statement")
+    expect tab.texts(css(".stats dt + dd")) == ["$900.00", "$700.00", "$200.00", "$250.00"]
+    expect tab.is_visible("2 booked days") and tab.is_visible("4 cancellations")
+    expect tab.texts(css("td:nth-child(2)"))
+      == ["Metro", "Metro", "Sports", "Metro", "Sports", "Sports"]
+    expect tab.texts(css(".amount strong"))
+      == ["$400.00", "$50.00", "$150.00", "$0.00", "$300.00", "$0.00"]
+    expect tab.texts(css(".amount small")) == ["was $200.00", "was $100.00"]
+    expect tab.texts(css("td .status")) == [
+      "Day rate",
+      "Fee reduced by a later one",
+      "Cancellation fee",
+      "Fee waived, day rebooked",
+      "Day rate",
+      "No fee",
+    ]
+    expect tab.texts(css(".notice"))[0] == "Canceled 2 days before"
+
+    tab.click("Next month")
+    expect tab.texts(css(".amount strong")) == ["$300.00"]
+    tab.click("Next month")
+    expect tab.is_visible("Nothing is booked in this month.")
+  })
+}
+
+test "an editor sees what their own desk is charged" with scenarios, test_tabs {
+  play(() => {
+    cast = eventful_month()
+    (metro, sports) = (cast.bo.open_tab("/charges"), cast.cy.open_tab("/charges"))
+    expect metro.texts(css(".stats dt + dd")) == ["$616.67", "$400.00", "$216.67", "$250.00"]
+    expect metro.texts(css("td.wrap span")) == ["Strike", "Vote", "Flood", "Trial"]
+    expect metro.texts(css("td:nth-child(2)")) == ["pia", "pia", "quin", "pia"]
+    expect sports.texts(css(".stats dt + dd")) == ["$783.33", "$633.33", "$150.00", "$0.00"]
+    expect sports.texts(css("td.wrap span")) == ["Regatta", "Derby", "Final", "Relay"]
+  })
+}
+
+test "a statement is final once its month is over, and new terms leave it alone" with scenarios {
+  play(() => {
+    _ = eventful_month()
+    move_clock(24h * 30)
+    on_last_day = signed_in("pia").send(Server.statements.for_photographer(none))
+    expect not on_last_day.is_final and on_last_day.total == 900
+
+    move_clock(24h)
+    pia = signed_in("pia")
+    set_terms(pia, usual_terms(999))
+    expect pia.send(Server.statements.for_photographer(on_last_day.month))
+      == Statement { ..on_last_day, is_final: true }
+  })
+}
