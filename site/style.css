@@ -32,3 +32,11 @@ fieldset[name=code] { display: contents }
 
 .person { display: flex; align-items: center; gap: 0.75rem; min-width: 0 }
 .person small { display: block; font-weight: 400; white-space: normal }
+
+/* Amounts in a column, with a line above their sum. */
+.sums { display: flex; flex-direction: column; gap: 0.3rem; margin-bottom: 0 }
+.sums > div { display: flex; justify-content: space-between; gap: 1rem }
+.sums dt { font-size: inherit }
+.sums dd { margin: 0; font-variant-numeric: tabular-nums }
+.sum { padding-top: 0.3rem; border-top: 1px solid var(--border) }
+.sum > * { color: var(--foreground); font-weight: 600 }

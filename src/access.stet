@@ -2,7 +2,7 @@
 // test the user themselves.
 import calls
 import time { Date }
-import server/backend { User }
+import server/backend { Staff, User }
 import ../share/money { Money }
 import ../share/terms { Terms }
 import ./day { Booking, Day }
@@ -78,6 +78,10 @@ pub fn Editor.entries(self, db: State, period: Period) -> List<Entry> {
 pub fn Editor.desk_entries(self, db: State, period: Period) -> List<Entry> {
   @entries(db, period).filter(entry => entry.charge.booking.desk_id == @desk_id)
 }
+
+// ## Managers
+
+pub fn every_day(_: Staff, db: State, period: Period) -> List<DatedDay> { days_in(db, period) }
 
 // ## Reading days
 

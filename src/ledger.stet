@@ -1,6 +1,7 @@
 // The charges for a run of days. Every schedule and statement is a selection of these entries.
 import time { Date, YearMonth }
 import ./day { Charge, Day }
+import ../share/money { Money }
 
 // With no `last`, it never ends.
 pub data Period { first: Date, last: Date? }
@@ -27,4 +28,31 @@ pub fn entries(days: [DatedDay]) -> List<Entry> {
   }
 
   found
+}
+
+// Each total is under a desk's or a photographer's id.
+pub data Balance { charged: Map<Text, Money>, earned: Map<Text, Money> }
+
+// The two sides are worked out separately, one from the charges and one from the earnings.
+pub fn balance(days: [DatedDay]) -> Balance {
+  claim result.charged.values().sum() == result.earned.values().sum()
+
+  Balance {
+    charged: totals(entries(days)
+      .map(entry => Share { id: entry.charge.booking.desk_id, amount: entry.charge.amount })),
+    earned: totals(days.map(dated => Share {
+      id: dated.photographer_id,
+      amount: dated.day.earnings(),
+    })),
+  }
+}
+
+data Share { id: Text, amount: Money }
+
+fn totals(shares: [Share]) -> Map<Text, Money> {
+  claim result.values().sum() == shares.sum(share => share.amount)
+
+  var by_id = Map<Text, Money>()
+  for share in shares { by_id.get_or_insert(share.id, 0) += share.amount }
+  by_id
 }

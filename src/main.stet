@@ -25,6 +25,7 @@ claim never uses private_rows.read_as except [
   access.Photographer.entries,
   access.Editor.day_status,
   access.Editor.entries,
+  access.every_day,
   bookings.book,
   bookings.cancel,
 ]

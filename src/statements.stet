@@ -1,7 +1,8 @@
-// A month of a photographer's earnings, or of a desk's charges. A line belongs to the month of the
-// booked date, so a fee and the rebooking that waives it are never on different statements.
+// A month of a photographer's earnings, a desk's charges or the paper's bill. A line belongs to the
+// month of the booked date, so a fee and the rebooking that waives it are never on different
+// statements.
 import time { Date, YearMonth }
-import server/backend { Now, User }
+import server/backend { Now, Staff, User }
 import ../share/money { Money }
 import ./access
 import ./ledger { Entry, Period }
@@ -37,7 +38,30 @@ export query for_desk(user: User, db: State, now: Now, month: YearMonth?) -> Sta
   statement(db, now, month, period => editor.desk_entries(db, period))
 }
 
-pub fn statement(
+pub data Subtotal { key id: Text, name: Text, amount: Money }
+
+pub data PaperStatement {
+  statement: Statement,
+  desks: List<Subtotal>,
+  photographers: List<Subtotal>,
+}
+
+export query for_paper(manager: Staff, db: State, now: Now, month: YearMonth?) -> PaperStatement {
+  whole = statement(db, now, month, period => ledger.entries(access.every_day(manager, db, period)))
+  balance = ledger.balance(access.every_day(manager, db, Period.of(whole.month)))
+  PaperStatement {
+    statement: whole,
+    desks: largest_first(balance.charged, id => db.desk_name(id)),
+    photographers: largest_first(balance.earned, id => db.name_of(id)),
+  }
+}
+
+fn largest_first(totals: Map<Text, Money>, name_of: fn(Str) -> Text) -> List<Subtotal> {
+  subtotals = totals.map((id, amount) => Subtotal { id, name: name_of(id), amount })
+  subtotals.sorted_by(it => -it.amount.units)
+}
+
+fn statement(
   db: State,
   now: Moment,
   month: YearMonth?,

@@ -87,3 +87,16 @@ test "a statement is final once its month is over, and new terms leave it alone"
       == Statement { ..on_last_day, is_final: true }
   })
 }
+
+test "the manager's ledger sets the desks' charges beside the photographers' earnings"
+    with scenarios, test_tabs {
+  play(() => {
+    tab = eventful_month().manager.open_tab("/")
+    expect tab.texts(css(".stats dt + dd")) == ["$1,400.00", "$1,033.33", "$366.67", "$250.00"]
+    expect tab.texts(css("section:first-child .sums div > *"))
+      == ["Sports", "$783.33", "Metro", "$616.67", "Total", "$1,400.00"]
+    expect tab.texts(css("section:last-child .sums div > *"))
+      == ["pia", "$900.00", "quin", "$500.00", "Total", "$1,400.00"]
+    expect tab.count(css(".amount")) == 8
+  })
+}

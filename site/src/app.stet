@@ -8,6 +8,7 @@ import ./board_screen
 import ./bookings_screen
 import ./calendar_screen
 import ./home_screen
+import ./ledger_screen
 import ./newsroom_screen
 import ./people_screen
 import ./reset_screens

@@ -2,6 +2,7 @@
 import icons { Icon }
 import router
 import ../../src/account
+import ../../src/newsroom
 import ./layout { Shell }
 
 view HomeScreen() at "/" in Shell {
@@ -12,7 +13,10 @@ view HomeScreen() at "/" in Shell {
 
     match @me.role {
       :photographer => router.replace("/calendar")
-      :manager => router.replace("/newsroom")
+      :manager => {
+        desks = await Server.newsroom.desks()
+        router.replace(if desks.is_empty() { "/newsroom" } else { "/ledger" })
+      }
       :editor => router.replace("/board")
       :newcomer => {}
     }

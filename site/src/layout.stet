@@ -47,6 +47,7 @@ pub view Shell(children: view()) in Layout {
           <NavLink screen="charges"><Icon name={icons.receipt_text}/>"Charges"</NavLink>
         }
         if @me.role is :manager {
+          <NavLink screen="ledger"><Icon name={icons.scale}/>"Ledger"</NavLink>
           <NavLink screen="people"><Icon name={icons.users}/>"People"</NavLink>
           <NavLink screen="newsroom"><Icon name={icons.newspaper}/>"Newsroom"</NavLink>
         }

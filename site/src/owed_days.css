@@ -10,9 +10,3 @@ ul { display: grid; grid-template-columns: repeat(auto-fill, minmax(15rem, 1fr))
 .card .row { flex-wrap: nowrap }
 .card button { margin-top: auto }
 .who { display: grid; min-width: 0; overflow-wrap: anywhere }
-
-.saving { display: flex; flex-direction: column; gap: 0.15rem; margin: 0 }
-.saving > div { display: flex; justify-content: space-between; gap: 1rem }
-.saving dd { margin: 0; font-variant-numeric: tabular-nums }
-.sum { padding-top: 0.25rem; border-top: 1px solid var(--border) }
-.sum > * { color: var(--foreground); font-weight: 600 }

@@ -49,7 +49,7 @@ view OwedDay(opening: Opening, on.choose) {
 pub view Saving(opening: Opening) {
   live owed_by_others = opening.owed - opening.owed_by_desk
 
-  <dl class="saving">
+  <dl class="sums">
     <div><dt>"Day rate"</dt><dd>{words.price(opening.offer.terms.day_rate)}</dd></div>
     if opening.owed_by_desk > 0 {
       <div><dt>"Your desk's fee"</dt><dd>"−{words.price(opening.owed_by_desk)}"</dd></div>
