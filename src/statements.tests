@@ -100,3 +100,18 @@ test "the manager's ledger sets the desks' charges beside the photographers' ear
     expect tab.count(css(".amount")) == 8
   })
 }
+
+test "a statement downloads as a spreadsheet" with scenarios, test_tabs {
+  play(() => {
+    tab = eventful_month().ann.open_tab("/charges")
+    tab.click("CSV")
+    [file] = tab.downloads() else panic("one file was downloaded")
+    expect file.name == "charges-2027-03.csv"
+    expect file.text().lines()[1..] == [
+      "2027-03-01,Metro,ann,pia,Strike,Day rate,400.00",
+      "2027-03-03,Metro,ann,pia,Vote,Fee reduced by a later one,50.00",
+      "2027-03-04,Metro,ann,quin,Flood,Cancellation fee,166.67",
+      `2027-03-05,Metro,bo,pia,Trial,"Fee waived, day rebooked",0.00`,
+    ]
+  })
+}

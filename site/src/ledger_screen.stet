@@ -3,7 +3,7 @@ import time { YearMonth }
 import extra/data_table
 import ../../src/statements { Subtotal }
 import ./layout { Heading, Shell }
-import ./month_picker { MonthPicker }
+import ./statement_tools { StatementTools }
 import ./statement_views { LineTable, Totals }
 import ./words
 
@@ -16,7 +16,7 @@ view LedgerScreen(month: YearMonth? = none) at "/ledger" in Shell {
 
   <main class="flow">
     <Heading title="Ledger" lead="What each desk is charged, and what each photographer earns.">
-      <MonthPicker screen="ledger" month={@paper.statement.month}/>
+      <StatementTools screen="ledger" statement={@paper.statement}/>
     </Heading>
     <Totals statement={@paper.statement} label="Freelance bill"/>
     <div class="columns">

@@ -4,7 +4,7 @@ import extra/data_table
 import ../../src/account
 import ../../src/statements
 import ./layout { Heading, Shell }
-import ./month_picker { MonthPicker }
+import ./statement_tools { StatementTools }
 import ./statement_views { LineTable, Totals }
 
 view StatementScreen(month: YearMonth? = none) at "/statement" in Shell {
@@ -13,7 +13,7 @@ view StatementScreen(month: YearMonth? = none) at "/statement" in Shell {
 
   <main class="flow">
     <Heading title="Statement" lead="What the paper owes {@me.name} for the month.">
-      <MonthPicker screen="statement" month={@statement.month}/>
+      <StatementTools screen="statement" statement={@statement}/>
     </Heading>
     <Totals statement={@statement} label="Earnings"/>
     <LineTable lines={@statement.lines} parties={[data_table.column("line.desk", "Desk")]}/>
@@ -29,7 +29,7 @@ view ChargesScreen(month: YearMonth? = none) at "/charges" in Shell {
       title="Charges"
       lead="What {@me.desk else "your desk"} is being charged for the month."
     >
-      <MonthPicker screen="charges" month={@statement.month}/>
+      <StatementTools screen="charges" statement={@statement}/>
     </Heading>
     <Totals statement={@statement} label="Charged to your desk"/>
     <LineTable
