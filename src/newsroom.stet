@@ -1,7 +1,8 @@
-// What a manager sets up: the newsroom's desks.
+// What a manager sets up: the newsroom's desks and its time zone.
 import calls { Edit }
+import tzdata
 import unicode
-import server/backend { Staff, Tx }
+import server/backend { Now, Staff, Tx }
 import ./state { State }
 
 pub type DeskName = state.DeskName
@@ -33,4 +34,23 @@ fn save_desk(edit db: State, id: Str, name: DeskName) {
   }
 
   db.desks.put(id, name)
+}
+
+export query time_zone(_: Staff, db: State) -> Text { db.time_zone }
+export query time_zones(_: Staff) -> List<Text> { tzdata.names() }
+
+export mutation set_time_zone(_: Staff, edit db: State, now: Now, zone: Text) {
+  if tzdata.load(zone) is none {
+    fail calls.invalid("There's no such time zone.", field: "zone")
+  }
+
+  old_today = db.today(now)
+  db.time_zone = zone
+
+  // Moving west can make it yesterday again.
+  if db.days.all().from((db.today(now), "")).before((old_today, "")).count() > 0 {
+    fail calls.invalid(
+      "That would reopen a booked day that has ended. Try again after midnight there."
+    )
+  }
 }

@@ -1,6 +1,7 @@
 import test_tabs { css }
-import server/scenarios
+import server/scenarios { wait }
 import ./account { signed_in }
+import ./cast { book, Cast, first_quote, post }
 import ./main { play }
 
 test "a manager adds and renames desks, and no two share a name" with scenarios, test_tabs {
@@ -17,5 +18,37 @@ test "a manager adds and renames desks, and no two share a name" with scenarios,
     tab.type("Desk name", "Arts")
     tab.click("Save name")
     expect tab.texts(css(".list strong")) == ["Arts", "Metro"]
+  })
+}
+
+test "fees rise at midnight in the newsroom's time zone" with scenarios, test_tabs {
+  play(() => {
+    Cast { manager, ann, pia, .. } = Cast()
+    tab = manager.open_tab("/newsroom")
+    tab.type("Time zone", "new york")
+    tab.click("America/New York")
+    tab.click("Save time zone")
+    post(pia, [5])
+    book(ann, "pia", 5)
+
+    wait(19h)  // It's just after 11 at night in New York.
+    expect first_quote(ann).fee == 100
+    wait(1h)
+    expect first_quote(ann).fee == 200
+  })
+}
+
+test "a time zone has to exist, and can't reopen a booked day that has ended" with scenarios {
+  play(() => {
+    Cast { manager, ann, pia, .. } = Cast()
+    expect manager.send(Server.newsroom.set_time_zone("Mars/Olympus")) fails e
+      and e.message == "There's no such time zone."
+    post(pia, [1])
+    book(ann, "pia", 1)
+    wait(15h)
+    moving_west = Server.newsroom.set_time_zone("America/New_York")
+    expect manager.send(moving_west) fails e and e.message.contains("would reopen")
+    wait(5h)
+    manager.send(moving_west)
   })
 }

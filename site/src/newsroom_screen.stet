@@ -1,13 +1,20 @@
 // Where a manager sets up the newsroom.
 import editing { Draft }
+import text_search
+import widgets/combobox
+import widgets/toasts
 import ../../src/newsroom { Desk }
 import ./layout { Heading, Shell }
 
 view NewsroomScreen() at "/newsroom" in Shell {
   live desks = await Server.newsroom.desks()
+  live time_zone = await Server.newsroom.time_zone()
 
   <main class="flow narrow">
-    <Heading title="Newsroom" lead="Add your desks here, and then give people their roles."/>
+    <Heading
+      title="Newsroom"
+      lead="Set up your desks and time zone, and then give people their roles."
+    />
     <section>
       <h2>"Desks"</h2>
       if @desks.is_empty() {
@@ -28,6 +35,13 @@ view NewsroomScreen() at "/newsroom" in Shell {
         </div>
         <button class="primary">"Add desk"</button>
       </form>
+    </section>
+    <section>
+      <h2>"When a day ends"</h2>
+      <p class="muted">
+        "Cancellation fees rise at midnight in this time zone, wherever people are."
+      </p>
+      <TimeZoneForm saved={@time_zone}/>
     </section>
   </main>
 }
@@ -63,4 +77,36 @@ view RenameForm(desk: Desk, on.close) {
     <button>"Save name"</button>
     <button type="button" class="ghost" on.click={on.close()}>"Cancel"</button>
   </form>
+}
+
+view TimeZoneForm(saved: Str) {
+  var search = ""
+  live zones = Server.newsroom.time_zones()
+  live options = @zones.map(
+    names => names.map(zone_option).filter(option => text_search.contains(option.label, @search))
+  )
+
+  <form
+    class="row"
+    on.submit={
+      await Server.newsroom.set_time_zone(form)
+      toasts.show("The time zone is saved.", kind: :success)
+    }
+  >
+    <div>
+      <combobox.SearchableSelect
+        name="zone"
+        aria-label="Time zone"
+        options={@options}
+        initial={zone_option(saved)}
+        required
+        on.search={@search = value}
+      />
+    </div>
+    <button>"Save time zone"</button>
+  </form>
+}
+
+fn zone_option(name: Text) -> combobox.Option {
+  combobox.Option { value: name, label: name.replace("_", " ") }
 }
