@@ -28,6 +28,7 @@ test "fees rise at midnight in the newsroom's time zone" with scenarios, test_ta
     tab.type("Time zone", "new york")
     tab.click("America/New York")
     tab.click("Save time zone")
+    tab.close()
     post(pia, [5])
     book(ann, "pia", 5)
 
