@@ -42,7 +42,7 @@ export query week(user: User, db: State, now: Now, start: Date?) -> Week {
   (editor, today) = (access.editor(db, user), db.today(now))
   first = max(start else today, today)
   dates = first.through(first.plus_days(6) else first)
-  rows = db.rate_cards.all().map(row => BoardRow {
+  var rows = db.rate_cards.all().map(row => BoardRow {
     id: row.key(),
     name: db.name_of(row.key()),
     specialty: row.value().specialty,
@@ -50,11 +50,9 @@ export query week(user: User, db: State, now: Now, start: Date?) -> Week {
     slots: dates.map(date => slot(db, editor, (date, row.key()))),
   })
 
-  Week {
-    today,
-    dates,
-    rows: rows.sorted_by(row => (not row.is_owed(), unicode.name_key(row.name))),
-  }
+  rows.retain(row => row.slots.any(it => it is not :not_offered))
+  rows.sort_by(row => (not row.is_owed(), unicode.name_key(row.name)))
+  Week { today, dates, rows }
 }
 
 fn BoardRow.is_owed(self) -> Bool { @slots.any(it => it is :open(opening) and opening.owed > 0) }

@@ -83,7 +83,7 @@ test "the board leads with canceled days that carry a fee and are still on offer
     with scenarios, test_tabs {
   play(() => {
     Cast { ann, cy, pia, quin, .. } = Cast()
-    post(pia, [6, 8, 20])
+    post(pia, [2, 6, 8, 20])
     post(quin, [3])
     for day in [6, 8, 20] { book_and_cancel(ann, "pia", day) }  // The 20th is free to cancel.
     book_and_cancel(cy, "quin", 3)

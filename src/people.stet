@@ -7,9 +7,10 @@ import calls { Edit }
 import server/backend { After, Staff, Tx }
 import server/members
 import server/password_reset
+import ./access
 import ./account { UserName }
 import ./account_mail
-import ./roles
+import ./ledger { Period }
 import ./roles { Role }
 import ./state { database, State }
 
@@ -85,7 +86,15 @@ export mutation set_job(
 ) -> Job {
   member = tx.members.get(id) else fail calls.not_found("That account has been removed.")
   saved = Job { role: roles.with_rank(member.role), desk_id: db.editor_desks.get(id) }
-  give_job(staff, edit db, edit tx, id, job.over(saved))
+  new_job = job.over(saved)
+  if new_job.role != saved.role and has_bookings_to_come(staff, db, id, tx.now) {
+    fail calls.invalid(
+      "They still have bookings to come. Change their role once those are over or canceled."
+    )
+  }
+
+  if new_job.role is not :photographer { withdraw_dates(edit db, id) }
+  give_job(staff, edit db, edit tx, id, new_job)
 }
 
 // Returns the job as it was saved.
@@ -102,17 +111,35 @@ fn give_job(staff: Staff, edit db: State, edit tx: Tx, id: Str, job: Job) -> Job
   Job { role: job.role, desk_id: db.editor_desks.get(id) }
 }
 
-// For someone who has left. They're signed out and can't sign in, and their rows stay.
+// For someone who has left. They're signed out and can't sign in, and their bookings stay.
 export mutation set_disabled(
   staff: Staff,
-  edit _db: State,
+  edit db: State,
   edit tx: Tx,
   id: Text,
   is_disabled: Bool,
 ) {
   if is_disabled {
     members.disable(edit tx, id, members.as_staff(staff), database)
+    withdraw_dates(edit db, id)
   } else {
     members.enable(edit tx, id, members.as_staff(staff), database)
+  }
+}
+
+fn has_bookings_to_come(staff: Staff, db: State, id: Str, now: Moment) -> Bool {
+  access.every_day(staff, db, Period.starting(db.today(now))).any(dated => {
+    dated.day.booking is some(booking) and (booking.editor_id == id or dated.photographer_id == id)
+  })
+}
+
+fn withdraw_dates(edit db: State, photographer_id: Str) {
+  for key in db.posted.all().keys() {
+    invariant identical(db, State { ..old db, posted: db.posted })
+    invariant every other: state.DayKey {
+      db.posted.row(other) is none or identical(db.posted.row(other), (old db).posted.row(other))
+    }
+
+    if key.1 == photographer_id { db.posted.remove(key) }
   }
 }

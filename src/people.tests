@@ -1,23 +1,26 @@
 import test_tabs { css }
 import server/scenarios { TestClient, anonymous, checkpoint }
 import ./account { mailed_code, Me, signed_in }
+import ./cast { book, book_and_cancel, cancel, Cast, post }
 import ./main { play }
 import ./people
 import ./reset
 import ./roles { Role }
 import ./newsroom
+import ./statements
+import ./board
 
 // Returns someone whom the admin has invited, and their account's id.
 pub fn invited(name: Str, role: Role = :newcomer, desk_id: Text? = none) -> (TestClient, Text) {
   (admin, since) = (signed_in("admin"), checkpoint())
   admin.send(Server.people.invite(name, "{name}@example.com", Job { role, desk_id }))
   anonymous().send(Server.reset.set_password(mailed_code(name, since), "a-password"))
-  (signed_in(name), id_of(admin, name))
+  (signed_in(name), listed(admin, name).id)
 }
 
-fn id_of(staff: TestClient, name: Str) -> Text {
-  everyone = staff.send(Server.people.list())
-  copy (everyone.first_where(it => it.email == "{name}@example.com") else panic("not listed")).id
+fn listed(manager: TestClient, name: Str) -> Person {
+  everyone = manager.send(Server.people.list())
+  everyone.first_where(it => it.email == "{name}@example.com") else panic("not listed")
 }
 
 test "a manager invites an editor, changes their role, and disables them"
@@ -54,8 +57,57 @@ test "a manager invites an editor, changes their role, and disables them"
 test "a manager can disable another, even the first, but not themselves" with scenarios {
   play(() => {
     ((ann, ann_id), first) = (invited("ann", :manager), signed_in("admin"))
-    ann.send(Server.people.set_disabled(id_of(ann, "admin"), true))
+    ann.send(Server.people.set_disabled(listed(ann, "admin").id, true))
     expect first.send(Server.people.list()) fails e and e.kind is :signed_out
     expect ann.send(Server.people.set_disabled(ann_id, true)) fails e and e.kind is :forbidden
+  })
+}
+
+// ## People who move on
+
+fn change_job(manager: TestClient, name: Str, job: Job) {
+  person = listed(manager, name)
+  _ = manager.send(Server.people.set_job(person.id, Edit.of(person.job, job)))
+}
+
+test "an editor who moves desks can still cancel, and the old desk pays" with scenarios {
+  play(() => {
+    Cast { manager, ann, bo, pia, .. } = Cast()
+    post(pia, [5])
+    book(ann, "pia", 5)
+    change_job(manager, "ann", listed(manager, "cy").job)
+    cancel(ann, "pia", 5)
+    expect ann.send(Server.statements.for_desk(none)).lines.is_empty()
+    expect bo.send(Server.statements.for_desk(none)).total == 100
+  })
+}
+
+test "nobody's role is changed while they have a booking to come" with scenarios {
+  play(() => {
+    Cast { manager, ann, pia, .. } = Cast()
+    post(pia, [5])
+    book(ann, "pia", 5)
+    name = each("ann", "pia")
+    expect change_job(manager, name, Job { role: :newcomer }) fails e
+      and e.message.contains("bookings to come")
+    cancel(ann, "pia", 5)
+    change_job(manager, name, Job { role: :newcomer })
+  })
+}
+
+test "a photographer who leaves can't be booked, and keeps what they've earned" with scenarios {
+  play(() => {
+    Cast { manager, ann, pia, pia_id, .. } = Cast()
+    post(pia, [4, 5])
+    book_and_cancel(ann, "pia", 5)
+    if each(true, false) {
+      manager.send(Server.people.set_disabled(pia_id, true))
+    } else {
+      change_job(manager, "pia", Job { role: :newcomer })
+    }
+
+    expect ann.send(Server.board.week(none)).rows.is_empty()
+    expect ann.send(Server.board.owed_days()).is_empty()
+    expect ann.send(Server.statements.for_desk(none)).total == 100
   })
 }

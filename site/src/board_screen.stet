@@ -70,7 +70,7 @@ view WeekTable(week: Week, on.choose: Opening) {
     <data_table.Table
       table={@table}
       label="Photographers"
-      empty="No photographer has set their terms yet."
+      empty="Nobody has posted any of these dates."
     >
       view cell(row, field) {
         BoardRow { name, specialty, day_rate, slots, .. } = row.photographer
