@@ -39,11 +39,10 @@ fn save_desk(edit db: State, id: Str, name: DeskName) {
 export query time_zone(_: Staff, db: State) -> Text { db.time_zone }
 export query time_zones(_: Staff) -> List<Text> { tzdata.names() }
 
-export mutation set_time_zone(_: Staff, edit db: State, now: Now, zone: Text) {
-  if tzdata.load(zone) is none {
-    fail calls.invalid("There's no such time zone.", field: "zone")
-  }
-
+// The zone is optional because the form's field can be left empty.
+export mutation set_time_zone(_: Staff, edit db: State, now: Now, change: Edit<Text?>) -> Text? {
+  zone = change.over(db.time_zone) else fail calls.invalid("Choose a time zone.")
+  if tzdata.load(zone) is none { fail calls.invalid("There's no such time zone.") }
   old_today = db.today(now)
   db.time_zone = zone
 
@@ -53,4 +52,6 @@ export mutation set_time_zone(_: Staff, edit db: State, now: Now, zone: Text) {
       "That would reopen a booked day that has ended. Try again after midnight there."
     )
   }
+
+  zone
 }

@@ -42,14 +42,15 @@ test "fees rise at midnight in the newsroom's time zone" with scenarios, test_ta
 test "a time zone has to exist, and can't reopen a booked day that has ended" with scenarios {
   play(() => {
     Cast { manager, ann, pia, .. } = Cast()
-    expect manager.send(Server.newsroom.set_time_zone("Mars/Olympus")) fails e
-      and e.message == "There's no such time zone."
+    expect manager.send(
+      Server.newsroom.set_time_zone(Edit<Text?>.of("UTC", "Mars/Olympus"))
+    ) fails e and e.message == "There's no such time zone."
     post(pia, [1])
     book(ann, "pia", 1)
     wait(15h)
-    moving_west = Server.newsroom.set_time_zone("America/New_York")
+    moving_west = Server.newsroom.set_time_zone(Edit<Text?>.of("UTC", "America/New_York"))
     expect manager.send(moving_west) fails e and e.message.contains("would reopen")
     wait(5h)
-    manager.send(moving_west)
+    expect manager.send(moving_west) == "America/New_York"
   })
 }

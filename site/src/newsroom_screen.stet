@@ -79,7 +79,8 @@ view RenameForm(desk: Desk, on.close) {
   </form>
 }
 
-view TimeZoneForm(saved: Str) {
+view TimeZoneForm(saved: Text?) {
+  var draft = Draft.of(saved)
   var search = ""
   live zones = Server.newsroom.time_zones()
   live options = @zones.map(
@@ -88,17 +89,19 @@ view TimeZoneForm(saved: Str) {
 
   <form
     class="row"
+    edits={edit @draft}
+    key={1}
     on.submit={
       await Server.newsroom.set_time_zone(form)
       toasts.show("The time zone is saved.", kind: :success)
     }
   >
     <div>
-      <combobox.SearchableSelect
-        name="zone"
+      <combobox.SelectField
+        value={edit @draft}
         aria-label="Time zone"
         options={@options}
-        initial={zone_option(saved)}
+        saved={saved.map(zone_option)}
         required
         on.search={@search = value}
       />
