@@ -7,6 +7,7 @@ import ../share/money { Money }
 import ../share/terms { Terms }
 import ./access
 import ./day { Booking, Day, Story }
+import ./notices
 import ./state { opened, State }
 
 // What an editor agrees to by booking.
@@ -35,6 +36,7 @@ export mutation book(user: User, edit db: State, edit tx: Tx, seen: Seen<Offer>,
 
   booking = Booking { id: tx.new_id(), editor_id: editor.id, desk_id: editor.desk_id, story, terms }
   db.days.put(key, Private(photographer_id, Day { ..saved, booking }))
+  notices.booked(db, edit tx, key, booking)
 }
 
 export mutation cancel(user: User, edit db: State, edit tx: Tx, seen: Seen<Quote>) {
@@ -58,7 +60,10 @@ export mutation cancel(user: User, edit db: State, edit tx: Tx, seen: Seen<Quote
     Quote { date, photographer_id, booking_id, fee },
     "The fee has changed since you saw it. Check it, and cancel again.",
   )
-  db.days.put(key, Private(photographer_id, saved.canceled(date, today)))
+
+  freed = saved.canceled(date, today)
+  db.days.put(key, Private(photographer_id, freed))
+  notices.canceled(db, edit tx, key, booking, freed.earnings())
 }
 
 fn already_canceled() -> calls.CallError {
