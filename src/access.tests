@@ -1,27 +1,72 @@
 import server/access_test { Customer }
-import server/scenarios { anonymous }
+import server/scenarios { anonymous, Reply, TestClient }
 import server/two_worlds
-import ../share/terms { usual_terms }
+import ../share/terms { Rate, usual_terms }
 import ./account { joined, signed_in }
-import ./cast { post }
+import ./cast { book, book_and_cancel, booking, Cast, post }
+import ./day { march }
 import ./main { play }
 import ./people { invited, Job }
 import ./rate_cards { set_terms }
+import ./newsroom
+import ./statements
+import ./availability
 
-// This fails if a user can see or change what's another's, or use what's only for staff. It finds
-// each export by itself, so keep it when you replace the example. If the app is meant to share
-// something, list that here.
+// This fails if a user can see or change what's another's, or use what isn't for their role. It
+// finds each export by itself.
 test "each route keeps users apart" with scenarios {
-  set_time_limit(5m)
+  set_time_limit(10m)
   access_test.run(play, set_up_users, [
     :shared("/_calls/account/join"),
     :shared("/_calls/reset/*"),
+    // Every desk hires from the same photographers.
+    :shared("/_calls/board/* /_calls/bookings/book"),
   ])
 }
 
-// The test above lets a `:shared` route send anything. This one plays a scene twice, changing only
-// a secret, and fails if any route then sends an outsider something different. Copy it for each
-// thing that your app hides, such as a private title or a bid.
+// Each role is refused all but these, so a route that's added later has to be listed.
+const for_everyone = """
+  /_calls/* except /_calls/account/* /_calls/reset/* /_calls/session /_calls/sign_out /_calls/live
+  """
+
+const for_photographers = """
+  /_calls/rate_cards/* /_calls/availability/*
+  /_calls/schedule/for_photographer /_calls/statements/for_photographer
+  """
+const for_editors = """
+  /_calls/board/* /_calls/bookings/* /_calls/schedule/for_desk /_calls/statements/for_desk
+  """
+
+// This is called twice, on one server. Each time it sets up a desk, and a photographer who only
+// works for that desk.
+fn set_up_users(name: Str) -> Customer {
+  (newcomer, signed_out, admin) = (joined(name), joined("old-{name}"), signed_in("admin"))
+  expect signed_out.post("/_calls/sign_out", "").status() == 204
+  (leaver, leaver_id) = invited("left-{name}", :manager)
+  editor = invited("ed-{name}", :editor, admin.send(Server.newsroom.add_desk("Desk {name}"))).0
+  photographer = invited("pia-{name}", :photographer).0
+  set_terms(photographer, usual_terms(400), specialty: "Birds {name}")
+  post(photographer, [3, 4, 5, 6])
+  book(editor, "pia-{name}", 3, "Story {name}")
+  book_and_cancel(editor, "pia-{name}", 4, "Spiked {name}")
+  Customer {
+    people: [copy photographer, copy editor, copy newcomer],
+    staff: [copy admin],  // They may see every user's data.
+    staff_only: ["/_calls/people/* /_calls/newsroom/* /_calls/statements/for_paper"],
+    refused: [
+      (signed_out, "/_calls/account/me"),
+      (newcomer, for_everyone),
+      (photographer, "{for_everyone} {for_photographers}"),
+      (editor, "{for_everyone} {for_editors}"),
+    ],
+    leavers: [(leaver, admin.new_call(Server.people.set_disabled(leaver_id, true)))],
+  }
+}
+
+// ## Secrets
+// Each of these plays a scene twice, changing only a secret, and fails if any route then sends an
+// outsider something different.
+
 test "only a manager can tell what a member's email address is" with scenarios {
   set_time_limit(5m)
   two_worlds.run(play, worlds => {
@@ -35,20 +80,43 @@ test "only a manager can tell what a member's email address is" with scenarios {
   })
 }
 
-// This is called for each of two users, on one server. If the test can't make an export work, it
-// prints a line to add here, and a release waits for that.
-fn set_up_users(name: Str) -> Customer {
-  (user, signed_out, admin) = (joined(name), joined("old-{name}"), signed_in("admin"))
-  expect signed_out.post("/_calls/sign_out", "").status() == 204
-  (leaver, leaver_id) = invited("left-{name}", :manager)
-  photographer = invited("pia-{name}", :photographer).0
-  set_terms(photographer, usual_terms(400))
-  post(photographer, [3, 4, 5])
-  Customer {
-    people: [photographer, user],
-    staff: [copy admin],  // They may see every user's data.
-    staff_only: ["/_calls/people/* /_calls/newsroom/*"],
-    refused: [(signed_out, "/_calls/account/me")],
-    leavers: [(leaver, admin.new_call(Server.people.set_disabled(leaver_id, true)))],
-  }
+test "an editor can't tell who else booked a day, or for what story" with scenarios {
+  set_time_limit(10m)
+  two_worlds.run(play, worlds => {
+    Cast { manager, ann, cy, pia, quin, .. } = Cast()
+    di = invited("di", :editor, manager.send(Server.newsroom.add_desk("Arts"))).0
+    post(pia, [3, 4])
+    book(cy, "pia", 4)
+    (scoop, review) =
+      (booking(ann, "pia", march(3), "Scoop"), booking(di, "pia", march(3), "Review"))
+    _ = worlds.secretly_either(
+      owner: pia,
+      outsiders: [cy, quin],
+      () => ann.post_call(scoop),
+      () => di.post_call(review),
+    )
+    _ = cy.send(Server.statements.for_desk(march(1).year_month()))
+  })
+}
+
+test "a photographer can't tell another's rate, dates or earnings" with scenarios {
+  set_time_limit(10m)
+  two_worlds.run(play, worlds => {
+    cast = Cast()
+    post(cast.quin, [3, 4])
+    _ = worlds.secretly_either(
+      owner: cast.pia,
+      outsiders: [cast.quin, joined("mal"), anonymous()],
+      () => hire_pia(cast, 500, 3),
+      () => hire_pia(cast, 600, 4),
+    )
+    _ = cast.quin.send(Server.availability.calendar(march(1).year_month()))
+    _ = cast.quin.send(Server.statements.for_photographer(march(1).year_month()))
+  })
+}
+
+fn hire_pia(cast: Cast, rate: Rate, day_of_march: Int) -> Reply {
+  set_terms(cast.pia, usual_terms(rate))
+  post(cast.pia, [day_of_march])
+  cast.ann.post_call(booking(cast.ann, "pia", march(day_of_march), "Flood"))
 }

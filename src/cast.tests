@@ -1,5 +1,5 @@
 // The newsroom that most scenes are played in.
-import calls { Seen }
+import calls { ExportCall, Seen }
 import time { Date }
 import server/scenarios { TestClient }
 import ../share/terms { usual_terms }
@@ -53,14 +53,15 @@ pub fn first_quote(editor: TestClient) -> Quote {
 }
 
 pub fn book(editor: TestClient, photographer: Str, day_of_march: Int, story: Str = "Flood") {
-  book_date(editor, photographer, march(day_of_march), story)
+  editor.send(booking(editor, photographer, march(day_of_march), story))
 }
 
-pub fn book_date(editor: TestClient, photographer: Str, date: Date, story: Str) {
+// The call that books a day at the terms that are on the board now.
+pub fn booking(editor: TestClient, photographer: Str, date: Date, story: Str) -> ExportCall<()> {
   rows = editor.send(Server.board.week(date)).rows
   row = rows.first_where(it => it.name == photographer) else panic("they aren't on the board")
   :open(opening) = row.slots[0] else panic("that day isn't open")
-  editor.send(Server.bookings.book(Seen.of(opening.offer), story))
+  Server.bookings.book(Seen.of(opening.offer), story)
 }
 
 pub fn cancel(editor: TestClient, photographer: Str, day_of_march: Int) {

@@ -4,12 +4,9 @@ import ../share/terms { Terms, terms_of, usual_terms }
 import ./main { play }
 import ./people { invited }
 
-pub fn set_terms(photographer: TestClient, terms: Terms) {
+pub fn set_terms(photographer: TestClient, terms: Terms, specialty: Str = "News") {
   saved = photographer.send(Server.rate_cards.mine())
-  _ = photographer.send(Server.rate_cards.save(Edit.of(saved, some(RateCard {
-    specialty: "News",
-    terms,
-  }))))
+  _ = photographer.send(Server.rate_cards.save(Edit.of(saved, some(RateCard { specialty, terms }))))
 }
 
 test "a photographer sets their terms, and sees what each cancellation would earn"

@@ -3,7 +3,7 @@ import server/scenarios { kill, move_clock, start }
 import ../share/terms { usual_terms }
 import ./account { signed_in }
 import ./availability
-import ./cast { book, book_and_cancel, book_date, Cast, post }
+import ./cast { book, book_and_cancel, booking, Cast, post }
 import ./main { play }
 import ./rate_cards { set_terms }
 
@@ -26,7 +26,7 @@ pub fn eventful_month() -> Cast {
 
   april_first = Date.of(2027, 4, 1) else panic("that's a date")
   pia.send(Server.availability.set_date(april_first, true))
-  book_date(ann, "pia", april_first, "Parade")
+  ann.send(booking(ann, "pia", april_first, "Parade"))
   cast
 }
 
