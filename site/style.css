@@ -20,6 +20,7 @@
 .account small { display: block; font-weight: 400 }
 
 .masthead { margin-top: 8vh; padding-bottom: 1rem; border-bottom: 4px double var(--foreground); text-align: center }
+.masthead p { max-width: none }
 .masthead h1 { font-size: 3.5rem; line-height: 1.2 }
 
 .sign-in { width: 100%; max-width: 24rem; margin-inline: auto }
@@ -29,6 +30,8 @@
 .sign-in-again > .row { order: -1 }
 .sign-in-again::backdrop { background: var(--background) }
 fieldset[name=code] { display: contents }
+
+.list small { white-space: normal }
 
 .person { display: flex; align-items: center; gap: 0.75rem; min-width: 0 }
 .person small { display: block; font-weight: 400; white-space: normal }

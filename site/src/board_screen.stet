@@ -1,6 +1,7 @@
 // Where an editor finds a photographer.
 import fields
 import icons { Icon }
+import locale
 import router
 import time { Date }
 import extra/data_table
@@ -64,7 +65,7 @@ view WeekTable(week: Week, on.choose: Opening) {
   <section class="board">
     <header>
       <h2>"Who is free"</h2>
-      <data_table.Search table={@table} label="Name or specialty"/>
+      <div class="search"><data_table.Search table={@table} label="Name or specialty"/></div>
       if week.dates.first() is some(first) { <WeekPicker first={first} today={week.today}/> }
     </header>
     <data_table.Table
@@ -80,7 +81,10 @@ view WeekTable(week: Week, on.choose: Opening) {
           {words.price(day_rate)}
         } else if week.dates.find_where(date => "{date}" == field) is some(i)
             and slots.get(i) is some(slot) {
-          <SlotCell slot={slot} on.choose={on.choose(value)}/>
+          date = week.dates[i]
+          <div class="day" data-weekday={locale.date(date, :short_weekday)} data-day={date.day}>
+            <SlotCell slot={slot} on.choose={on.choose(value)}/>
+          </div>
         }
       }
     </data_table.Table>
@@ -102,7 +106,12 @@ view WeekPicker(first: Date, today: Date) {
     >
       <Icon name={icons.chevron_left}/>
     </button>
-    <input type="date" aria-label="First date" value={first} on.change={show(value)}/>
+    <input
+      type="date"
+      aria-label="First date"
+      value={first}
+      on.change={if value >= today { show(value) }}
+    />
     <button class="icon" aria-label="Next week" on.click={show(first.plus_days(7))}>
       <Icon name={icons.chevron_right}/>
     </button>
@@ -111,9 +120,9 @@ view WeekPicker(first: Date, today: Date) {
 
 view SlotCell(slot: Slot, on.choose: Opening) {
   match slot {
-    :not_offered => <span class="muted not-offered" role="img" aria-label="Not offered">"–"</span>
+    :not_offered => <span class="muted" role="img" aria-label="Not offered">"–"</span>
     :taken => <span class="muted">"Taken"</span>
-    :ours => <a class="badge primary" href="/bookings">"Your desk"</a>
+    :ours => <a class="button small ours" href="/bookings">"Your desk"</a>
     :open(opening) => <button
       class="small open"
       class.owed={opening.owed > 0}

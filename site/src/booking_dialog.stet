@@ -1,5 +1,6 @@
 // Shows an editor all that they're agreeing to, and books the day.
 import calls
+import locale
 import time { Date }
 import widgets/dialog
 import widgets/toasts
@@ -23,7 +24,7 @@ pub view BookingDialog(
 
   <dialog.Dialog aria-label="New booking" on.close={on.close()}>
     <div class="stack">
-      <h2>"{opening.photographer} · {words.date(@date)}"</h2>
+      <hgroup><h2>{opening.photographer}</h2><p>{locale.date(@date, :full)}</p></hgroup>
       if opening.owed > 0 {
         <Saving opening={opening}/>
       } else {

@@ -97,7 +97,7 @@ view CancelDialog(assignment: Assignment, today: Date, on.close) {
         if @fee == 0 {
           "There's no fee for canceling today."
         } else {
-          "{assignment.desk} will be charged {words.price(@fee)}. If any desk rebooks the day, that fee is waived."
+          "{assignment.desk} will be charged {words.price(@fee)}. That's waived if any desk rebooks the day and keeps it."
         }
       </p>
       <DatedFeeLadder terms={assignment.terms} date={assignment.date} today={today}/>

@@ -56,6 +56,7 @@ view ComingUp(assignments: [Assignment]) {
             <small>
               "{assignment.editor}, {assignment.desk} · {words.price(assignment.terms.day_rate)}"
             </small>
+            <small>"If canceled today, the fee is {words.price(assignment.quote.fee)}"</small>
           </div>
         </li>
       }

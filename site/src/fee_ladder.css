@@ -10,5 +10,5 @@
   background: linear-gradient(var(--owed-fill) 0 0) no-repeat var(--muted);
 }
 
-dt { color: var(--foreground); font-weight: 400 }
+dt { color: var(--foreground); font: inherit }
 dd { margin: 0; font-weight: 600; font-variant-numeric: tabular-nums }

@@ -40,7 +40,7 @@ fn Period.in_dates(self, date: Date, today: Date) -> Text {
   }
 
   last = date.plus_days(-@least_notice) else panic("it's between today and the date")
-  if last == today { "Today" } else { "Through {words.date(last)}" }
+  "Through {words.date(last)}"
 }
 
 pub view FeeLadder(terms: Terms) {

@@ -23,7 +23,10 @@ view LedgerScreen(month: YearMonth? = none) at "/ledger" in Shell {
       <Subtotals title="Charged to desks" subtotals={@paper.desks}/>
       <Subtotals title="Earned by photographers" subtotals={@paper.photographers}/>
     </div>
-    <LineTable lines={@paper.statement.lines} parties={@parties}/>
+    <section>
+      <h2>"Every charge"</h2>
+      <LineTable lines={@paper.statement.lines} parties={@parties}/>
+    </section>
   </main>
 }
 

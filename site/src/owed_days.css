@@ -6,6 +6,10 @@
 }
 
 ul { display: grid; grid-template-columns: repeat(auto-fill, minmax(15rem, 1fr)); gap: 0.75rem; margin: 0; padding: 0 }
+@media (max-width: 40rem) {
+  ul { grid-template-columns: none; grid-auto-flow: column; grid-auto-columns: minmax(16rem, 1fr); overflow-x: auto }
+}
+
 .card { display: flex; flex-direction: column; gap: 0.75rem; padding: 1rem }
 .card .row { flex-wrap: nowrap }
 .card button { margin-top: auto }

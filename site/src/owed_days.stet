@@ -15,9 +15,7 @@ pub view OwedDays(openings: [Opening], on.choose: Opening) {
       <h2>
         "The paper already owes {@total} for {openings.size.with_noun("canceled day", "canceled days")}"
       </h2>
-      <p>
-        "Look here first. When you book one, your desk pays the day rate and its cancellation fee is waived."
-      </p>
+      <p>"Look here first. If you book one, your desk pays the day rate and the fee is waived."</p>
     </hgroup>
     <ul>
       for opening in openings key (opening.offer.date, opening.offer.photographer_id) {

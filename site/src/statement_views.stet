@@ -26,9 +26,9 @@ pub view Totals(statement: Statement, label: Str) {
       note={@canceled.size.with_noun("cancellation", "cancellations")}
     />
     <Figure
-      label="Fees taken off"
+      label="Fees waived by rebooking"
       amount={@canceled.sum(line => line.agreed - line.amount)}
-      note="For days that were rebooked"
+      note="Left out of the other figures"
     />
   </dl>
 }
@@ -53,7 +53,12 @@ pub view LineTable(lines: [Line], parties: [data_table.Column]) {
   )
 
   if parties.any(column => column.filter) { <data_table.Toolbar table={@table}/> }
-  <data_table.Table table={@table} label="Statement" empty="Nothing is booked in this month.">
+  <data_table.Table
+    table={@table}
+    class="statement"
+    label="Statement"
+    empty="Nothing is booked in this month."
+  >
     view cell(row, field) {
       line = row.line
       match field {

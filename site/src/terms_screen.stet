@@ -49,7 +49,7 @@ view TermsScreen() at "/terms" in Shell {
                 required
                 value={edit @draft.terms.day_rate}
               />
-              {currency}
+              <span class="muted unit">{currency}</span>
             </span>
           </label>
         </div>
