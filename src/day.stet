@@ -53,6 +53,20 @@ pub fn Day.charges(self) -> List<Charge> {
 
   claim every charge in result { charge.amount <= charge.agreed }
 
+  // Each charge goes to the desk whose booking it's for, and starts from what that desk agreed to.
+  claim result.size == @cancellations.size + (if @booking is none { 0 } else { 1 })
+  claim every i, cancellation in @cancellations {
+    result[i].booking == cancellation.booking
+      and result[i].canceled_on == cancellation.canceled_on
+      and result[i].agreed == cancellation.fee
+  }
+
+  claim if @booking is some(standing) {
+    result.last() is some(last)
+      and last.booking == standing
+      and last.amount == standing.terms.day_rate
+  }
+
   var charges = List<Charge>()
   for i, Cancellation { booking, canceled_on, fee } in @cancellations {
     invariant charges.sum(charge => charge.amount)
@@ -82,6 +96,8 @@ fn Day.reduced_fee(self, index: Size) -> Amount {
 // The terms on which this day can be booked. Since a booking wipes out the fee, the day isn't sold
 // for less than that, even if the photographer has lowered their rate since.
 pub fn Day.terms_on_offer(self, posted: Terms) -> Terms {
+  claim if posted.day_rate >= @earnings() { result == posted }
+
   Terms { day_rate: max(posted.day_rate, @earnings()), steps: posted.steps }
 }
 
@@ -95,6 +111,17 @@ pub fn Booking.cancellation(self, date: Date, today: Date) -> Cancellation {
 
 // This day once its booking has been canceled.
 pub fn Day.canceled(self, date: Date, today: Date) -> Day {
+  // `State.rules` and the mutation both call this, so only these claims would notice a mistake
+  // here.
+  claim result.booking is none
+  claim every i, earlier in @cancellations { result.cancellations.get(i) == earlier }
+  claim if @booking is some(ended) {
+    result.cancellations.size == @cancellations.size + 1
+      and result.cancellations.last() is some(last)
+      and last.booking == ended
+      and last.fee == ended.terms.fee(time.days_between(today, date))
+  }
+
   booking = @booking else return self
   var cancellations = copy @cancellations
   cancellations.push(booking.cancellation(date, today))
