@@ -6,7 +6,7 @@ import ./account { joined, signed_in }
 import ./cast { book, book_and_cancel, booking, Cast, post }
 import ./day { march }
 import ./main { play }
-import ./people { invited, Job }
+import ./people { change_job, invited, Job }
 import ./rate_cards { set_terms }
 import ./newsroom
 import ./statements
@@ -19,6 +19,8 @@ test "each route keeps users apart" with scenarios {
   access_test.run(play, set_up_users, [
     :shared("/_calls/account/join"),
     :shared("/_calls/reset/*"),
+    // A new password can be any text, even one that's another user's id.
+    :shared_input("/_calls/account/change_password", "new_password"),
     // Every desk hires from the same photographers.
     :shared("/_calls/board/* /_calls/bookings/book"),
   ])
@@ -45,6 +47,7 @@ fn set_up_users(name: Str) -> Customer {
   (leaver, leaver_id) = invited("left-{name}", :manager)
   editor = invited("ed-{name}", :editor, admin.send(Server.newsroom.add_desk("Desk {name}"))).0
   photographer = invited("pia-{name}", :photographer).0
+  change_job(admin, "pia-{name}", Job { role: :photographer })
   set_terms(photographer, usual_terms(400), specialty: "Birds {name}")
   post(photographer, [3, 4, 5, 6])
   book(editor, "pia-{name}", 3, "Story {name}")
@@ -77,6 +80,9 @@ test "only a manager can tell what a member's email address is" with scenarios {
       () => admin.post_call(Server.people.invite("Ann", "ann@example.com", Job {})),
       () => admin.post_call(Server.people.invite("Ann", "amy@example.com", Job {})),
     )
+
+    changing_zone = Server.newsroom.set_time_zone(calls.Edit<Text?>.of("UTC", "Asia/Tokyo"))
+    for outsider in [bo, anonymous()] { _ = outsider.post_call(changing_zone) }
   })
 }
 

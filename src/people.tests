@@ -1,5 +1,5 @@
 import test_tabs { css }
-import server/scenarios { TestClient, anonymous, checkpoint }
+import server/scenarios { TestClient, anonymous, becomes_true, checkpoint }
 import ./account { mailed_code, Me, signed_in }
 import ./cast { book, book_and_cancel, cancel, Cast, post }
 import ./main { play }
@@ -63,9 +63,28 @@ test "a manager can disable another, even the first, but not themselves" with sc
   })
 }
 
+test "a newcomer's screen moves on by itself once they have a role" with scenarios, test_tabs {
+  play(() => {
+    tab = invited("pia").0.open_tab("/")
+    change_job(signed_in("admin"), "pia", Job { role: :photographer })
+    expect becomes_true(1m, () => tab.address() == "/calendar")
+  })
+}
+
+test "a manager withdraws an invitation" with scenarios, test_tabs {
+  play(() => {
+    admin = signed_in("admin")
+    admin.send(Server.people.invite("ann", "ann@example.com", Job {}))
+    office = admin.open_tab("/people")
+    office.click("Manage ann@example.com")
+    office.click("Withdraw invitation")
+    expect office.texts(css("tbody strong")) == ["Manager"]
+  })
+}
+
 // ## People who move on
 
-fn change_job(manager: TestClient, name: Str, job: Job) {
+pub fn change_job(manager: TestClient, name: Str, job: Job) {
   person = listed(manager, name)
   _ = manager.send(Server.people.set_job(person.id, Edit.of(person.job, job)))
 }

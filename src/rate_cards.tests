@@ -1,6 +1,7 @@
 import test_tabs { css }
 import server/scenarios { TestClient }
 import ../share/terms { Terms, terms_of, usual_terms }
+import ./cast { Cast }
 import ./main { play }
 import ./people { invited }
 
@@ -40,5 +41,15 @@ test "terms aren't saved over a change from another device, or with too many ste
     expect pia.send(Server.rate_cards.save(stale)) fails e and e.code == "changed_elsewhere"
     six_steps = terms_of(400, [(6, 1), (5, 2), (4, 3), (3, 4), (2, 5), (1, 6)])
     expect set_terms(pia, six_steps) fails e and e.message == "A fee can have up to 5 steps."
+  })
+}
+
+test "only a photographer has terms" with scenarios {
+  play(() => {
+    cast = Cast()
+    change = Edit<RateCard?>.of(none, RateCard { specialty: "", terms: usual_terms(300) })
+    for other in [cast.ann, cast.manager, invited("newcomer").0] {
+      expect other.send(Server.rate_cards.save(change)) fails e and e.kind is :forbidden
+    }
   })
 }
