@@ -28,7 +28,7 @@ Who may see and do what
 
 | Person | Sees | Does |
 |-|-|-|
-| Someone who has just joined | Only that they're waiting for a role | Nothing |
+| Someone who has just joined | Only that they're waiting for a role | Changes their own password, as everyone can |
 | Photographer | Their own terms, dates, bookings and monthly statement. Nothing of another photographer's | Sets terms, posts and withdraws dates |
 | Editor | Every photographer's terms and free dates, the fee that the paper owes on a free date, their desk's bookings and charges, and bookings that they made themselves. Not which other desk booked or canceled a day, or for what story | Books for their desk, cancels their own bookings |
 | Manager | Every account, and every desk's charges beside every photographer's earnings | Adds desks, gives roles, invites and disables people, sets the time zone. Can't book or cancel |
@@ -45,3 +45,4 @@ Who may see and do what
 - The board lists the photographers who have posted or are booked on one of its seven dates.
 - Someone's role can't be changed while they have a booking to come, though they can be disabled. When a photographer is disabled or given another role, their dates are withdrawn, and their bookings and fees stand.
 - A photographer is emailed at each booking and cancellation. They don't confirm a booking, since posting the date was their offer.
+- A statement shows and prints 100 lines at a time. Its totals and its CSV file always cover the whole month, whatever is filtered.
