@@ -23,6 +23,8 @@ test "the board shows who is free, and an editor books from it" with scenarios, 
     expect tab.texts(css("tbody tr:last-child td"))[1..4] == ["$333.33", "–", "Book"]
 
     tab.click("Next week")
+    headers = tab.texts(css("th"))
+    expect headers.size == 9 and headers[2] == "Mon, Mar 8" and headers[8] == "Sun, Mar 14"
     tab.click("Book pia on Fri, Mar 12")
     expect tab.texts(css(".ladder dt"))
       == ["Through Thu, Mar 4", "From Fri, Mar 5", "From Tue, Mar 9", "On the day"]

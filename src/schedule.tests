@@ -39,6 +39,8 @@ test "an editor cancels, and the photographer's calendar follows" with scenarios
     expect calendar.texts(css("aside strong")) == ["Derby", "Flood", "Election"]
     expect calendar.texts(css("aside small"))[..2]
       == ["cy, Sports · $400.00", "If canceled today, the fee is $200.00"]
+    expect calendar.texts(css(".booked > *"))[..6]
+      == ["3", "Sports", "$400.00", "5", "Metro", "$400.00"]
     expect calendar.is_disabled("Fri, Mar 5, booked by Metro")
 
     desk.click("Cancel pia on Fri, Mar 5")

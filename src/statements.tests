@@ -38,6 +38,7 @@ test "a photographer's statement has each line and total, after a restart too"
     start([])
     tab = pia.open_tab("/statement")
     expect tab.texts(css(".stats dt + dd")) == ["$900.00", "$700.00", "$200.00", "$250.00"]
+    expect tab.is_visible("May change until the month ends")
     expect tab.is_visible("2 booked days") and tab.is_visible("4 cancellations")
     expect tab.texts(css("td:nth-child(2)"))
       == ["Metro", "Metro", "Sports", "Metro", "Sports", "Sports"]
