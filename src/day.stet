@@ -96,7 +96,10 @@ fn Day.reduced_fee(self, index: Size) -> Amount {
 // The terms on which this day can be booked. Since a booking wipes out the fee, the day isn't sold
 // for less than that, even if the photographer has lowered their rate since.
 pub fn Day.terms_on_offer(self, posted: Terms) -> Terms {
+  // `State.rules`, the board and the mutation all call this, so they'd share a mistake here.
   claim if posted.day_rate >= @earnings() { result == posted }
+  claim if posted.day_rate < @earnings() { result.day_rate == @earnings() }
+  claim result.steps == posted.steps
 
   Terms { day_rate: max(posted.day_rate, @earnings()), steps: posted.steps }
 }
@@ -141,4 +144,9 @@ pub proof fn rebooking_never_lowers_earnings(
   spec booked = Day { ..free, booking }
   claim booked.earnings() >= free.earnings()
   claim booked.canceled(date, today).earnings() >= free.earnings()
+}
+
+// Taking over a canceled day is never a way to cancel for less than the photographer asks.
+pub proof fn rebooking_never_lowers_a_fee(free: Day, posted: Terms, notice: Int) {
+  claim free.terms_on_offer(posted).fee(notice) >= posted.fee(notice)
 }

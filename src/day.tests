@@ -32,6 +32,12 @@ test "a canceled day isn't sold for less than its fee" {
   expect bill(booked(canceled_by_metro(), "arts", 150)) == ["metro 0.00", "arts 200.00"]
 }
 
+test "a day that's sold for its fee still costs something to cancel" {
+  rebooked = booked(canceled_by_metro(), "arts", 150)
+  expect bill(with_notice(rebooked, 2)) == ["metro 100.00", "arts 100.00"]
+  expect bill(with_notice(rebooked, 0)) == ["metro 0.00", "arts 200.00"]
+}
+
 test "if the second desk cancels too, the first pays what's left of its fee" {
   rebooked = booked(canceled_by_metro(), "arts", 300)
   expect bill(with_notice(rebooked, 2)) == ["metro 50.00", "arts 150.00"]
