@@ -40,6 +40,11 @@ export mutation book(user: User, edit db: State, edit tx: Tx, seen: Seen<Offer>,
 }
 
 export mutation cancel(user: User, edit db: State, edit tx: Tx, seen: Seen<Quote>) {
+  // The mail gives what the saved day earns, which may be an earlier desk's fee.
+  claim before notices.canceled(after, _, day_key, _, earnings) {
+    earnings == opened(after.days.row(day_key)).earnings()
+  }
+
   editor = access.editor(db, user)
   Quote { date, photographer_id, booking_id, .. } = seen.value
   key = (date, photographer_id)

@@ -1,6 +1,8 @@
 import server/scenarios { checkpoint, wait }
-import ./cast { book, cancel, Cast, post }
+import ../share/terms { usual_terms }
+import ./cast { book, book_and_cancel, cancel, Cast, post }
 import ./main { play }
+import ./rate_cards { set_terms }
 
 test "a photographer is mailed when they're booked, and when that's canceled" with scenarios {
   play(() => {
@@ -18,5 +20,24 @@ test "a photographer is mailed when they're booked, and when that's canceled" wi
     expect first.contains("ann (Metro) has booked you for 400.00 USD: Harbor fire")
     expect second.contains("Canceled: Friday, March 5, 2027")
     expect second.contains("Unless the day is rebooked, you earn 100.00 USD for it.")
+  })
+}
+
+test "the mail after a second cancellation gives the higher of the two fees" with scenarios {
+  play(() => {
+    Cast { ann, cy, pia, .. } = Cast()
+    post(pia, [3])
+    book_and_cancel(ann, "pia", 3)  // for 200
+    (new_rate, earnings) = each((Money(300), "200.00"), (Money(500), "250.00"))
+    set_terms(pia, usual_terms(new_rate))
+    book(cy, "pia", 3, "Regatta")
+    wait(1m)
+    since = checkpoint()
+    cancel(cy, "pia", 3)  // for half of the new rate
+    wait(1m)
+
+    [sent] = since.outgoing_calls("MAIL pia@example.com") else panic("Pia gets one mail")
+    expect sent.contains("cy (Sports) has canceled: Regatta")
+    expect sent.contains("you earn {earnings} USD for it.")
   })
 }
