@@ -20,6 +20,14 @@ pub data Day { booking: Booking? = none, cancellations: List<Cancellation> = [] 
 // ## What the photographer earns
 
 pub fn Day.earnings(self) -> Amount {
+  // It's the day rate if a booking stands, and otherwise one fee, the highest.
+  claim if @booking is some(standing) {
+    result == standing.terms.day_rate
+  } else {
+    (every canceled in @cancellations { canceled.fee <= result })
+      and (result == 0 or any canceled in @cancellations { canceled.fee == result })
+  }
+
   if @booking is some(booking) { booking.terms.day_rate } else { @highest_fee(from: 0) }
 }
 
@@ -64,13 +72,28 @@ pub fn Day.charges(self) -> List<Charge> {
   claim if @booking is some(standing) {
     result.last() is some(last)
       and last.booking == standing
+      and last.canceled_on is none
+      and last.agreed == standing.terms.day_rate
       and last.amount == standing.terms.day_rate
+  }
+
+  // The last desk to cancel pays its own fee, and each earlier one pays what's left of its fee
+  // after what the later ones pay.
+  claim if @booking is none {
+    every i, charge in result {
+      charge.amount == max(0, Money(charge.agreed) - result[i + 1..].sum(later => later.amount))
+    }
   }
 
   var charges = List<Charge>()
   for i, Cancellation { booking, canceled_on, fee } in @cancellations {
     invariant charges.sum(charge => charge.amount)
       == if @booking is none { @highest_fee() - @highest_fee(from: i) } else { 0 }
+    invariant if @booking is none {
+      every j in 0..=i {
+        charges[j..].sum(charge => charge.amount) == @highest_fee(from: j) - @highest_fee(from: i)
+      }
+    }
 
     charges.push(Charge { booking, canceled_on, agreed: fee, amount: @reduced_fee(i) })
   }

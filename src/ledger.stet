@@ -17,9 +17,33 @@ pub data DatedDay { date: Date, photographer_id: Text, day: Day }
 // `is_day_booked` says whether any booking stands on the entry's day.
 pub data Entry { date: Date, photographer_id: Text, charge: Charge, is_day_booked: Bool }
 
+// Claims use these three for one desk's or one photographer's part of a total.
+
+pub spec fn charged_to(desk_id: Text, listed: [Entry]) -> Money {
+  listed.sum(entry => if entry.charge.booking.desk_id == desk_id { entry.charge.amount } else { 0 })
+}
+
+pub spec fn paid_to(id: Text, listed: [Entry]) -> Money {
+  listed.sum(entry => if entry.photographer_id == id { entry.charge.amount } else { 0 })
+}
+
+pub spec fn earned_by(id: Text, days: [DatedDay]) -> Money {
+  days.sum(dated => if dated.photographer_id == id { dated.day.earnings() } else { 0 })
+}
+
 pub fn entries(days: [DatedDay]) -> List<Entry> {
   // Over any run of days, the desks are charged what the photographers earn.
   claim result.sum(entry => entry.charge.amount) == days.sum(dated => dated.day.earnings())
+
+  // Each charge is listed once, under its own date and photographer.
+  claim result == days.flat_map(dated => dated.day.charges().map(charge => Entry {
+    date: dated.date,
+    photographer_id: dated.photographer_id,
+    charge,
+    is_day_booked: dated.day.booking is not none,
+  }))
+
+  claim every id: Text { paid_to(id, result) == earned_by(id, days) }
 
   var found = List<Entry>()
   for DatedDay { date, photographer_id, day } in days {
@@ -36,6 +60,8 @@ pub data Balance { charged: Map<Text, Money>, earned: Map<Text, Money> }
 // The two sides are worked out separately, one from the charges and one from the earnings.
 pub fn balance(days: [DatedDay]) -> Balance {
   claim result.charged.values().sum() == result.earned.values().sum()
+  claim every id: Text { (result.charged.get(id) else 0) == charged_to(id, entries(days)) }
+  claim every id: Text { (result.earned.get(id) else 0) == earned_by(id, days) }
 
   Balance {
     charged: totals(entries(days)
@@ -51,6 +77,9 @@ data Share { id: Text, amount: Money }
 
 fn totals(shares: [Share]) -> Map<Text, Money> {
   claim result.values().sum() == shares.sum(share => share.amount)
+  claim every id: Text {
+    (result.get(id) else 0) == shares.filter(share => share.id == id).sum(share => share.amount)
+  }
 
   var by_id = Map<Text, Money>()
   for share in shares { by_id.get_or_insert(share.id, 0) += share.amount }
