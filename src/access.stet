@@ -8,7 +8,7 @@ import ../share/terms { Terms }
 import ./day { Booking, Day }
 import ./ledger { DatedDay, Entry, Period }
 import ./roles { Role }
-import ./state { DayKey, opened, RateCard, State }
+import ./state { DayKey, keys_on, opened, RateCard, State }
 
 // ## Photographers
 
@@ -85,14 +85,23 @@ pub fn every_day(_: Staff, db: State, period: Period) -> List<DatedDay> { days_i
 
 // ## Reading days
 
+pub spec fn saved_days(db: State, period: Period) -> List<DatedDay> {
+  db.days.entries()
+    .filter(row => period.has(row.0.0))
+    .map(row => DatedDay { date: row.0.0, photographer_id: row.0.1, day: opened(row.1) })
+}
+
 // Everyone's days, by date.
 fn days_in(db: State, period: Period) -> List<DatedDay> {
-  var days = List<DatedDay>()
-  for row in db.days.all().from((period.first, "")) {
-    (date, photographer_id) = row.key()
-    if period.last is some(last) and date > last { break }
-    days.push(DatedDay { date, photographer_id, day: opened(row.value()) })
-  }
+  claim identical(result, saved_days(db, period))
 
-  days
+  var walk = db.days.all().from(keys_on(period.first))
+  if period.last is some(last) { walk = walk.through(keys_on(last)) }
+  rows = walk.to_list()
+  spec wanted = db.days.entries().filter(row => period.has(row.0.0))
+  prove every row in rows { period.has(row.0.0) }
+  prove every row in wanted { any found in rows { identical(found, row) } }
+  prove every row in rows { any found in wanted { identical(found, row) } }
+  prove identical(rows, wanted) by { same_members_sorted(rows, wanted, (a, b) => a.0 < b.0) }
+  rows.map(row => DatedDay { date: row.0.0, photographer_id: row.0.1, day: opened(row.1) })
 }

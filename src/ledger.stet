@@ -6,9 +6,15 @@ import ../share/money { Money }
 // With no `last`, it never ends.
 pub data Period { first: Date, last: Date? }
 
+pub spec fn Period.has(self, date: Date) -> Bool {
+  @first <= date and if @last is some(last) { date <= last }
+}
+
 pub fn Period.starting(first: Date) -> Period { Period { first, last: none } }
 
 pub fn Period.of(month: YearMonth) -> Period {
+  claim every date: Date { result.has(date) == (date.year_month() == month) }
+
   Period { first: month.first_day(), last: month.last_day() }
 }
 

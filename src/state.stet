@@ -27,6 +27,18 @@ pub data RateCard { specialty: Specialty, terms: Terms }
 // A date, and a photographer's id.
 pub type DayKey = (Date, Text)
 
+// Every photographer's key for a date, to start or end a walk at.
+pub fn keys_on(date: Date) -> store.Prefix<DayKey> {
+  claim every key: DayKey { result.follows(key) == (key.0 < date) }
+  claim every key: DayKey { result.covers(key) == (key.0 == date) }
+
+  prefix: store.Prefix<DayKey> = date
+  prove every key: DayKey { prefix.follows(key) == (key.0 < date) } by {
+    prove prefix.follows(key) == (key.0 < date)
+  }
+  prefix
+}
+
 pub type State {
   pub time_zone: Text = "UTC",
   // By user id. Show these to others, and not email addresses.
