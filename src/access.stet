@@ -16,6 +16,9 @@ import ./state { DayKey, keys_on, opened, RateCard, State }
 pub check Photographer { pub readonly id: Text }
 
 pub fn photographer(user: User) -> Photographer {
+  claim succeeds == (user.role == Role.photographer.rank())
+  claim if succeeds { result.id == user.id }
+
   if user.role != Role.photographer.rank() {
     fail calls.forbidden("That's only for photographers.")
   }
@@ -28,6 +31,8 @@ pub fn Photographer.day(self, db: State, date: Date) -> Day { opened(db.days.get
 
 pub fn Photographer.entries(self, db: State, period: Period) -> List<Entry> {
   claim every entry in result { entry.photographer_id == @id }
+  claim identical(result, saved_entries(db, period).filter(entry => entry.photographer_id == @id))
+  claim result.sum(entry => entry.charge.amount) == ledger.earned_by(@id, saved_days(db, period))
 
   ledger.entries(days_in(db, period)).filter(entry => entry.photographer_id == @id)
 }
@@ -36,7 +41,14 @@ pub fn Photographer.entries(self, db: State, period: Period) -> List<Entry> {
 
 pub check Editor { pub readonly id: Text, pub readonly desk_id: Text }
 
+pub spec fn is_editor(db: State, user: User) -> Bool {
+  user.role == Role.editor.rank() and db.editor_desks.row(user.id) is not none
+}
+
 pub fn editor(db: State, user: User) -> Editor {
+  claim succeeds == is_editor(db, user)
+  claim if succeeds { result.id == user.id and db.editor_desks.row(user.id) == result.desk_id }
+
   if user.role == Role.editor.rank() and db.editor_desks.get(user.id) is some(desk_id) {
     return Editor { id: user.id, desk_id }
   }
@@ -70,25 +82,55 @@ pub fn Editor.entries(self, db: State, period: Period) -> List<Entry> {
     entry.charge.booking.desk_id == @desk_id or entry.charge.booking.editor_id == @id
   }
 
+  claim identical(result, saved_entries(db, period).filter(entry => {
+    entry.charge.booking.desk_id == @desk_id or entry.charge.booking.editor_id == @id
+  }))
+
   ledger.entries(days_in(db, period)).filter(entry => {
     entry.charge.booking.desk_id == @desk_id or @may_cancel(entry.charge.booking)
   })
 }
 
 pub fn Editor.desk_entries(self, db: State, period: Period) -> List<Entry> {
+  spec saved = saved_entries(db, period)
+  claim identical(result, saved.filter(entry => entry.charge.booking.desk_id == @desk_id))
+  claim result.sum(entry => entry.charge.amount) == ledger.charged_to(@desk_id, saved)
+
+  proof filter_twice(saved, @desk_id, @id)
   @entries(db, period).filter(entry => entry.charge.booking.desk_id == @desk_id)
+}
+
+// Picking an editor's entries first loses none of their desk's.
+proof fn filter_twice(entries: [Entry], desk_id: Text, editor_id: Text) {
+  claim identical(
+    entries
+      .filter(entry => entry.charge.booking.desk_id == desk_id or entry.charge.booking.editor_id == editor_id)
+      .filter(entry => entry.charge.booking.desk_id == desk_id),
+    entries.filter(entry => entry.charge.booking.desk_id == desk_id),
+  )
+
+  if entries.size > 0 { filter_twice(entries[..entries.size - 1], desk_id, editor_id) }
 }
 
 // ## Managers
 
-pub fn every_day(_: Staff, db: State, period: Period) -> List<DatedDay> { days_in(db, period) }
+pub fn every_day(_: Staff, db: State, period: Period) -> List<DatedDay> {
+  claim identical(result, saved_days(db, period))
+
+  days_in(db, period)
+}
 
 // ## Reading days
 
+// Every saved day of a period, once each. Claims say in terms of these two what a person is shown.
 pub spec fn saved_days(db: State, period: Period) -> List<DatedDay> {
   db.days.entries()
     .filter(row => period.has(row.0.0))
     .map(row => DatedDay { date: row.0.0, photographer_id: row.0.1, day: opened(row.1) })
+}
+
+pub spec fn saved_entries(db: State, period: Period) -> List<Entry> {
+  ledger.itemized(saved_days(db, period))
 }
 
 // Everyone's days, by date.

@@ -23,6 +23,16 @@ pub data DatedDay { date: Date, photographer_id: Text, day: Day }
 // `is_day_booked` says whether any booking stands on the entry's day.
 pub data Entry { date: Date, photographer_id: Text, charge: Charge, is_day_booked: Bool }
 
+// Each of the days' charges, once, under its own date and photographer.
+pub spec fn itemized(days: [DatedDay]) -> List<Entry> {
+  days.flat_map(dated => dated.day.charges().map(charge => Entry {
+    date: dated.date,
+    photographer_id: dated.photographer_id,
+    charge,
+    is_day_booked: dated.day.booking is not none,
+  }))
+}
+
 // Claims use these three for one desk's or one photographer's part of a total.
 
 pub spec fn charged_to(desk_id: Text, listed: [Entry]) -> Money {
@@ -41,14 +51,7 @@ pub fn entries(days: [DatedDay]) -> List<Entry> {
   // Over any run of days, the desks are charged what the photographers earn.
   claim result.sum(entry => entry.charge.amount) == days.sum(dated => dated.day.earnings())
 
-  // Each charge is listed once, under its own date and photographer.
-  claim result == days.flat_map(dated => dated.day.charges().map(charge => Entry {
-    date: dated.date,
-    photographer_id: dated.photographer_id,
-    charge,
-    is_day_booked: dated.day.booking is not none,
-  }))
-
+  claim identical(result, itemized(days))
   claim every id: Text { paid_to(id, result) == earned_by(id, days) }
 
   var found = List<Entry>()

@@ -4,8 +4,9 @@
 import time { Date, YearMonth }
 import server/backend { Now, Staff, User }
 import ../share/money { Money }
-import ./access
+import ./access { saved_days, saved_entries }
 import ./ledger { Entry, Period }
+import ./roles { Role }
 import ./state { State }
 
 pub type LineKind = day_rate | fee | reduced_fee | waived_fee | no_fee
@@ -27,13 +28,54 @@ pub data Line {
 // A statement is final once its month is over.
 pub data Statement { month: YearMonth, is_final: Bool, lines: List<Line>, total: Money }
 
+spec fn Statement.is_for(self, asked: YearMonth?, today: Date) -> Bool {
+  @month == (asked else today.year_month()) and @is_final == (@month.last_day() < today)
+}
+
+// It has one line for each entry, in order, and its total is theirs.
+spec fn Statement.lists(self, entries: [Entry], db: State) -> Bool {
+  @lines.size == entries.size
+    and (every i, entry in entries { @lines[i].shows(entry, db) })
+    and @total == @lines.sum(it => it.amount)
+}
+
+spec fn Line.shows(self, entry: Entry, db: State) -> Bool {
+  booking = entry.charge.booking
+  @id == booking.id
+    and @date == entry.date
+    and @story == booking.story
+    and @photographer == (db.names.row(entry.photographer_id) else "")
+    and @desk == (db.desks.row(booking.desk_id) else "")
+    and @editor == (db.names.row(booking.editor_id) else "")
+    and (@kind is :day_rate) == (entry.charge.canceled_on is none)
+    and @agreed == entry.charge.agreed
+    and @amount == entry.charge.amount
+}
+
 // With no month, these give the current one.
 export query for_photographer(user: User, db: State, now: Now, month: YearMonth?) -> Statement {
+  claim succeeds == (user.role == Role.photographer.rank())
+  claim if succeeds {
+    period = Period.of(result.month)
+    own = saved_entries(db, period).filter(entry => entry.photographer_id == user.id)
+    result.is_for(month, db.today(now))
+      and result.lists(own, db)
+      and result.total == ledger.earned_by(user.id, saved_days(db, period))
+  }
+
   photographer = access.photographer(user)
   statement(db, now, month, period => photographer.entries(db, period))
 }
 
 export query for_desk(user: User, db: State, now: Now, month: YearMonth?) -> Statement {
+  claim succeeds == access.is_editor(db, user)
+  claim if succeeds and db.editor_desks.row(user.id) is some(desk_id) {
+    saved = saved_entries(db, Period.of(result.month))
+    result.is_for(month, db.today(now))
+      and result.lists(saved.filter(entry => entry.charge.booking.desk_id == desk_id), db)
+      and result.total == ledger.charged_to(desk_id, saved)
+  }
+
   editor = access.editor(db, user)
   statement(db, now, month, period => editor.desk_entries(db, period))
 }
@@ -47,6 +89,26 @@ pub data PaperStatement {
 }
 
 export query for_paper(manager: Staff, db: State, now: Now, month: YearMonth?) -> PaperStatement {
+  claim succeeds and result.statement.is_for(month, db.today(now))
+  claim if succeeds {
+    saved = saved_entries(db, Period.of(result.statement.month))
+    result.statement.lists(saved, db)
+      and result.desks.sum(it => it.amount) == result.statement.total
+      and every desk in result.desks {
+        desk.amount == ledger.charged_to(desk.id, saved)
+          and desk.name == (db.desks.row(desk.id) else "")
+      }
+  }
+
+  claim if succeeds {
+    days = saved_days(db, Period.of(result.statement.month))
+    result.photographers.sum(it => it.amount) == result.statement.total
+      and every photographer in result.photographers {
+        photographer.amount == ledger.earned_by(photographer.id, days)
+          and photographer.name == (db.names.row(photographer.id) else "")
+      }
+  }
+
   whole = statement(db, now, month, period => ledger.entries(access.every_day(manager, db, period)))
   balance = ledger.balance(access.every_day(manager, db, Period.of(whole.month)))
   PaperStatement {
@@ -57,6 +119,11 @@ export query for_paper(manager: Staff, db: State, now: Now, month: YearMonth?) -
 }
 
 fn largest_first(totals: Map<Text, Money>, name_of: fn(Str) -> Text) -> List<Subtotal> {
+  claim result.sum(it => it.amount) == totals.values().sum()
+  claim every subtotal in result {
+    totals.get(subtotal.id) == subtotal.amount and subtotal.name == name_of(subtotal.id)
+  }
+
   subtotals = totals.map((id, amount) => Subtotal { id, name: name_of(id), amount })
   subtotals.sorted_by(it => -it.amount.units)
 }
@@ -67,6 +134,10 @@ fn statement(
   month: YearMonth?,
   entries_in: fn(Period) -> List<Entry>,
 ) -> Statement {
+  spec entries = entries_in(Period.of(result.month))
+  claim result.is_for(month, db.today(now)) and result.lists(entries, db)
+  claim result.total == entries.sum(entry => entry.charge.amount)
+
   this_month = db.today(now).year_month()
   shown = month else this_month
   lines = entries_in(Period.of(shown)).map(entry => line(db, entry))
@@ -74,6 +145,8 @@ fn statement(
 }
 
 fn line(db: State, entry: Entry) -> Line {
+  claim result.shows(entry, db)
+
   booking = entry.charge.booking
   Line {
     id: booking.id,
