@@ -1,6 +1,8 @@
 // A month of a photographer's earnings, a desk's charges or the paper's bill. A line belongs to the
 // month of the booked date, so a fee and the rebooking that waives it are never on different
 // statements.
+part statement_laws
+
 import time { Date, YearMonth }
 import server/backend { Now, Staff, User }
 import ../share/money { Money }
@@ -60,6 +62,7 @@ export query for_photographer(user: User, db: State, now: Now, month: YearMonth?
     own = saved_entries(db, period).filter(entry => entry.photographer_id == user.id)
     result.is_for(month, db.today(now))
       and result.lists(own, db)
+      and result.total == ledger.paid_to(user.id, saved_entries(db, period))
       and result.total == ledger.earned_by(user.id, saved_days(db, period))
   }
 
