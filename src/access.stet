@@ -63,6 +63,17 @@ pub type DayStatus = ours | taken | free(FreeDay)
 pub data FreeDay { terms: Terms, owed: Money, owed_by_desk: Money }
 
 pub fn Editor.day_status(self, db: State, key: DayKey, posted: Terms) -> DayStatus {
+  spec saved = opened(db.days.row(key))
+  claim match result {
+    :ours => saved.booking?.desk_id == @desk_id
+    :taken => saved.booking is some(standing) and standing.desk_id != @desk_id
+    :free(free) => saved.booking is none
+      and free.terms == saved.terms_on_offer(posted)
+      and free.owed == saved.earnings()
+      and free.owed_by_desk
+        == saved.charges().sum(it => if it.booking.desk_id == @desk_id { it.amount } else { 0 })
+  }
+
   day = opened(db.days.get(key))
   if day.booking is some(booking) {
     return if booking.desk_id == @desk_id { :ours } else { :taken }

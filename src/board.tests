@@ -1,9 +1,10 @@
+import calls { Seen }
 import test_tabs { css }
 import server/scenarios { becomes_true, wait }
-import ../share/terms { usual_terms }
+import ../share/terms { terms_of, usual_terms }
 import ./account { signed_in }
 import ./availability
-import ./cast { book, book_and_cancel, Cast, post }
+import ./cast { book, book_and_cancel, booking, Cast, first_quote, post }
 import ./day { march }
 import ./main { play }
 import ./rate_cards { set_terms }
@@ -105,6 +106,25 @@ test "the board leads with canceled days that carry a fee and are still on offer
     expect tab.texts(css("h2"))[0] == "The paper already owes $100.00 for 1 canceled day"
     wait(24h * 8)
     expect signed_in("ann").send(Server.board.owed_days()).is_empty()
+  })
+}
+
+test "owed days run from today to months ahead, with the larger fee first on each date"
+    with scenarios, test_tabs {
+  play(() => {
+    Cast { ann, cy, pia, quin, .. } = Cast()
+    set_terms(pia, terms_of(300, [(90, 1), (0, 100)]))
+    far = march(1).plus_days(90) else panic("that's a date")
+    pia.send(Server.availability.set_dates([march(1), far], true))
+    post(quin, [1])
+    for name in ["pia", "quin"] { book_and_cancel(cy, name, 1) }
+    cy.send(booking(cy, "pia", far, "Regatta"))
+    cy.send(Server.bookings.cancel(Seen.of(first_quote(cy))))
+
+    tab = ann.open_tab("/board")
+    expect tab.texts(css("h2"))[0] == "The paper already owes $636.33 for 3 canceled days"
+    expect tab.texts(css(".owed-days .who strong")) == ["quin", "pia", "pia"]
+    expect tab.is_visible("Take over pia on Sun, May 30")
   })
 }
 

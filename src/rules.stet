@@ -1,4 +1,5 @@
-// The tests behind `State.rules`. Each compares the State before a change with the one after it.
+// The tests behind `State.rules` and `State.invariants`. Each compares the State before a change
+// with the one after it.
 part of state
 
 fn all_day_changes(before: State, after: State, rule: fn(DayKey, Day, Day) -> Bool) -> Bool {
@@ -49,4 +50,11 @@ fn posts_only_own_dates(before: State, after: State, user_id: Str, is_manager: B
     if new_row is not none { return key.1 == user_id }
     is_manager or (key.1 == user_id and opened(after.days.get(key)).booking is none)
   })
+}
+
+fn posts_with_terms(before: State, after: State) -> Bool {
+  after.rate_cards.all_changes(before.rate_cards, (_, _, new_card) => new_card is not none)
+    and after.posted.all_changes(before.posted, (key, _, new_row) => {
+      new_row is none or after.rate_cards.has(key.1)
+    })
 }

@@ -36,6 +36,7 @@ pub fn keys_on(date: Date) -> store.Prefix<DayKey> {
   prove every key: DayKey { prefix.follows(key) == (key.0 < date) } by {
     prove prefix.follows(key) == (key.0 < date)
   }
+
   prefix
 }
 
@@ -140,5 +141,13 @@ pub State is saved_state.Stored {
       leaves_past_days_alone(before, after, today),
     )
     proved require kept_past
+  }
+
+  // These are true of all the rows, and are tested when a new build starts on them too.
+  fn invariants(before: State, after: State, edit checks: saved_state.Checks) {
+    // Without terms, a day that the paper owes a fee for would drop off the board.
+    kept_cards =
+      checks.keeps_rule("whoever has posted a date has terms", posts_with_terms(before, after))
+    proved require kept_cards
   }
 }

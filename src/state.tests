@@ -40,7 +40,7 @@ fn force_cancellation(edit db: State, key: DayKey, on_day: Int) {
 fn is_allowed(user_id: Str, make_edit: fn(edit State)) -> Bool {
   role: Role = match user_id {
     "max" => :manager
-    "pia" => :photographer
+    "pia" | "quin" => :photographer
     else => :editor
   }
 
@@ -67,6 +67,11 @@ test "only a photographer sets their own terms, and posts their own dates" {
   (user, card) = (each("pia", "ann", "max"), RateCard { specialty: "", terms: usual_terms(1) })
   expect is_allowed(user, db => db.rate_cards.put("pia", card)) == (user == "pia")
   expect is_allowed(user, db => db.posted.put(unposted, Moment.epoch())) == (user == "pia")
+}
+
+test "whoever has posted a date has terms" {
+  expect not is_allowed("pia", db => db.rate_cards.remove("pia"))
+  expect not is_allowed("quin", db => db.posted.put((march(15), "quin"), Moment.epoch()))
 }
 
 test "a photographer can withdraw a free date, but not a booked one" {
