@@ -40,7 +40,7 @@ Who may see and do what
 - An editor who moves desks can still cancel what they booked, and the old desk is still charged.
 - A canceled date is on offer again at once, to every desk, including the one that canceled it.
 - A charge is on the statement for the month of the booked date, whenever it was booked or canceled. A statement includes days still to come, and is final once its month is over.
-- Notice is counted in calendar days in the newsroom's time zone, which is UTC until a manager sets it. A new zone applies to existing bookings too, and is refused while it would reopen a booked day that has ended.
+- Notice is counted in calendar days in the newsroom's time zone, which is UTC until a manager sets it. A new zone applies to existing bookings too, and is refused while it would reopen a month or a booked day that has ended.
 - A desk can be renamed but not removed, and no two share a name. Statements use its current name.
 - The board lists the photographers who have posted or are booked on one of its seven dates.
 - Someone's role can't be changed while they have a booking to come, though they can be disabled. When a photographer is disabled or given another role, their dates are withdrawn, and their bookings and fees stand.

@@ -3,7 +3,7 @@ import calls { Edit }
 import tzdata
 import unicode
 import server/backend { Now, Staff, Tx }
-import ./state { State }
+import ./state { keys_on, State }
 
 pub type DeskName = state.DeskName
 pub data Desk { key id: Text, name: DeskName }
@@ -47,7 +47,12 @@ export mutation set_time_zone(_: Staff, edit db: State, now: Now, change: Edit<T
   db.time_zone = zone
 
   // Moving west can make it yesterday again.
-  if db.days.all().from((db.today(now), "")).before((old_today, "")).count() > 0 {
+  new_today = db.today(now)
+  if new_today.year_month() < old_today.year_month() {
+    fail calls.invalid("That would reopen a month that has ended. Try again after midnight there.")
+  }
+
+  if db.days.all().from(keys_on(new_today)).before(keys_on(old_today)).count() > 0 {
     fail calls.invalid(
       "That would reopen a booked day that has ended. Try again after midnight there."
     )

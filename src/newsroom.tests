@@ -1,5 +1,5 @@
 import test_tabs { css }
-import server/scenarios { wait }
+import server/scenarios { move_clock, wait }
 import ./account { signed_in }
 import ./cast { book, Cast, first_quote, post }
 import ./main { play }
@@ -51,6 +51,19 @@ test "a time zone has to exist, and can't reopen a booked day that has ended" wi
     moving_west = Server.newsroom.set_time_zone(Edit<Text?>.of("UTC", "America/New_York"))
     expect manager.send(moving_west) fails e and e.message.contains("would reopen")
     wait(5h)
+    expect manager.send(moving_west) == "America/New_York"
+  })
+}
+
+test "a time zone can't reopen a month that has ended, even if its last day is free"
+    with scenarios {
+  play(() => {
+    post(Cast().pia, [31])
+    move_clock(24h * 30 + 17h)  // It's 2 in the morning on April 1, and still March in New York.
+    manager = signed_in("admin")
+    moving_west = Server.newsroom.set_time_zone(Edit<Text?>.of("UTC", "America/New_York"))
+    expect manager.send(moving_west) fails e and e.message.contains("would reopen a month")
+    move_clock(each(2h, 24h))  // A day later it only reopens April 1, which nobody has booked.
     expect manager.send(moving_west) == "America/New_York"
   })
 }

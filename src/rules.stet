@@ -13,6 +13,11 @@ fn leaves_past_days_alone(before: State, after: State, today: Date) -> Bool {
   after.days.all_changes(before.days, (key, _, _) => key.0 >= today)
 }
 
+fn reopens_nothing(before: State, new_today: Date, old_today: Date) -> Bool {
+  new_today.year_month() >= old_today.year_month()
+    and before.days.all().from(keys_on(new_today)).before(keys_on(old_today)).count() == 0
+}
+
 fn cancels_only_own_bookings(before: State, after: State, user_id: Str) -> Bool {
   all_day_changes(before, after, (_, old_day, new_day) => {
     booking = old_day.booking else return true

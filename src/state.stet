@@ -141,6 +141,12 @@ pub State is saved_state.Stored {
       leaves_past_days_alone(before, after, today),
     )
     proved require kept_past
+
+    kept_ended = tx.keeps_rule(
+      "a new time zone doesn't reopen a month or a booked day",
+      time_zone == before.time_zone or reopens_nothing(before, after.today(tx.now), today),
+    )
+    proved require kept_ended
   }
 
   // These are true of all the rows, and are tested when a new build starts on them too.

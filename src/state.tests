@@ -37,7 +37,7 @@ fn force_cancellation(edit db: State, key: DayKey, on_day: Int) {
   db.days.put(key, Private("pia", opened(db.days.get(key)).canceled(key.0, march(on_day))))
 }
 
-fn is_allowed(user_id: Str, make_edit: fn(edit State)) -> Bool {
+fn is_allowed(user_id: Str, make_edit: fn(edit State), on_day: Int = 10) -> Bool {
   role: Role = match user_id {
     "max" => :manager
     "pia" | "quin" => :photographer
@@ -45,7 +45,8 @@ fn is_allowed(user_id: Str, make_edit: fn(edit State)) -> Bool {
   }
 
   before = sample_state()
-  var after = copy before, tx = saved_state.fake_tx(user_id, march(10).start_of_day(), role.rank())
+  var after = copy before
+  var tx = saved_state.fake_tx(user_id, march(on_day).start_of_day(), role.rank())
   make_edit(edit after)
   saved_state.run_rules(before, after, edit tx)
   tx.broken_rule is none
@@ -117,4 +118,10 @@ test "a booking can't be replaced or erased, and a cancellation can't be backdat
 
 test "a day that has passed never changes" {
   expect not is_allowed("ann", db => force_cancellation(edit db, past, 10))
+}
+
+test "a new time zone doesn't reopen a month or a booked day" {
+  // At midnight, moving west reopens the day before: February 28, March 8, or the booked March 9.
+  on_day = each(1, 9, 10)
+  expect is_allowed("max", db => { db.time_zone = "America/New_York" }, on_day) == (on_day == 9)
 }
