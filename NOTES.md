@@ -39,7 +39,7 @@ Who may see and do what
 - A day can be booked or canceled until it ends. If its terms or its fee have changed since the editor saw them, nothing is saved until they've looked again.
 - An editor who moves desks can still cancel what they booked, and the old desk is still charged.
 - A canceled date is on offer again at once, to every desk, including the one that canceled it.
-- A charge is on the statement for the month of the booked date, whenever it was booked or canceled. A statement includes days still to come, and is final once its month is over.
+- A charge is on the statement for the month of the booked date, whenever it was booked or canceled. A statement includes days still to come, and is final five minutes after its month is over, so that a change made just before midnight is on it.
 - Notice is counted in calendar days in the newsroom's time zone, which is UTC until a manager sets it. A new zone applies to existing bookings too, and is refused while it would reopen a month or a booked day that has ended.
 - A desk can be renamed but not removed, and no two share a name. Statements use its current name.
 - The board lists the photographers who have posted or are booked on one of its seven dates.

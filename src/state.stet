@@ -2,7 +2,7 @@
 // synced to a log on disk before the reply is sent.
 part rules
 
-import time { Date }
+import time { Date, YearMonth }
 import tzdata
 import server/members
 import server/private_rows { Private }
@@ -61,6 +61,10 @@ pub fn State.desk_name(self, desk_id: Str) -> Text { @desks.get(desk_id) else ""
 // Notice is counted in the newsroom's calendar days, wherever the server or the person is.
 pub fn State.today(self, now: Moment) -> Date {
   tzdata.load(@time_zone)?.to_local(now).date else panic("a zone is checked before it's saved")
+}
+
+pub spec fn State.has_ended(self, month: YearMonth, now: Moment) -> Bool {
+  month.last_day() < @today(now)
 }
 
 // A day that has no row has never been booked. main.stet lists the functions that may call this.

@@ -27,11 +27,14 @@ pub data Line {
   amount: Money,
 }
 
-// A statement is final once its month is over.
+// A change that's made just before midnight doesn't show until it's on the disk.
+const time_to_save = 5m
+
+// A statement is final once its month is over, and its last changes have had time to be saved.
 pub data Statement { month: YearMonth, is_final: Bool, lines: List<Line>, total: Money }
 
-spec fn Statement.is_for(self, asked: YearMonth?, today: Date) -> Bool {
-  @month == (asked else today.year_month()) and @is_final == (@month.last_day() < today)
+spec fn Statement.is_for(self, asked: YearMonth?, db: State, now: Moment) -> Bool {
+  @month == (asked else db.today(now).year_month()) and @is_final == db.has_ended(@month, now - 5m)
 }
 
 // It has one line for each entry, in order, and its total is theirs.
@@ -60,7 +63,7 @@ export query for_photographer(user: User, db: State, now: Now, month: YearMonth?
   claim if succeeds {
     period = Period.of(result.month)
     own = saved_entries(db, period).filter(entry => entry.photographer_id == user.id)
-    result.is_for(month, db.today(now))
+    result.is_for(month, db, now)
       and result.lists(own, db)
       and result.total == ledger.paid_to(user.id, saved_entries(db, period))
       and result.total == ledger.earned_by(user.id, saved_days(db, period))
@@ -74,7 +77,7 @@ export query for_desk(user: User, db: State, now: Now, month: YearMonth?) -> Sta
   claim succeeds == access.is_editor(db, user)
   claim if succeeds and db.editor_desks.row(user.id) is some(desk_id) {
     saved = saved_entries(db, Period.of(result.month))
-    result.is_for(month, db.today(now))
+    result.is_for(month, db, now)
       and result.lists(saved.filter(entry => entry.charge.booking.desk_id == desk_id), db)
       and result.total == ledger.charged_to(desk_id, saved)
   }
@@ -92,7 +95,7 @@ pub data PaperStatement {
 }
 
 export query for_paper(manager: Staff, db: State, now: Now, month: YearMonth?) -> PaperStatement {
-  claim succeeds and result.statement.is_for(month, db.today(now))
+  claim succeeds and result.statement.is_for(month, db, now)
   claim if succeeds {
     saved = saved_entries(db, Period.of(result.statement.month))
     result.statement.lists(saved, db)
@@ -138,13 +141,13 @@ fn statement(
   entries_in: fn(Period) -> List<Entry>,
 ) -> Statement {
   spec entries = entries_in(Period.of(result.month))
-  claim result.is_for(month, db.today(now)) and result.lists(entries, db)
+  claim result.is_for(month, db, now) and result.lists(entries, db)
   claim result.total == entries.sum(entry => entry.charge.amount)
 
-  this_month = db.today(now).year_month()
-  shown = month else this_month
+  shown = month else db.today(now).year_month()
+  is_final = shown < db.today(now - time_to_save).year_month()
   lines = entries_in(Period.of(shown)).map(entry => line(db, entry))
-  Statement { month: shown, is_final: shown < this_month, lines, total: lines.sum(it => it.amount) }
+  Statement { month: shown, is_final, lines, total: lines.sum(it => it.amount) }
 }
 
 fn line(db: State, entry: Entry) -> Line {

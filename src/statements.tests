@@ -1,9 +1,11 @@
+import tasks
 import test_tabs { css }
-import server/scenarios { kill, move_clock, start }
+import server/scenarios { kill, move_clock, set_disk_fault, start, wait }
 import ../share/terms { usual_terms }
 import ./account { signed_in }
 import ./availability
 import ./cast { book, book_and_cancel, booking, Cast, post }
+import ./day { march }
 import ./main { play }
 import ./rate_cards { set_terms }
 
@@ -86,6 +88,30 @@ test "a statement is final once its month is over, and new terms leave it alone"
     set_terms(pia, usual_terms(999))
     expect pia.send(Server.statements.for_photographer(on_last_day.month))
       == Statement { ..on_last_day, is_final: true }
+  })
+}
+
+test "a statement isn't final while a booking from just before midnight is being saved"
+    with scenarios {
+  play(() => {
+    post(Cast().pia, [31])
+    midnight = march(31).start_of_day() + 24h
+    move_clock(24h * 30)
+    (ann, pia) = (signed_in("ann"), signed_in("pia"))
+    last_minute = booking(ann, "pia", march(31), "Fire")
+    reading = Server.statements.for_photographer(march(31).year_month())
+    move_clock(midnight - 1s - Clock.now())
+    set_disk_fault(:slow(3s))
+    [after_saving, meanwhile] = tasks.map_index(2, i => {
+      if i == 0 { ann.send(last_minute) } else { wait(2s) }
+      pia.send(reading)
+    }) else panic("there are two tasks")
+
+    expect (meanwhile.total, after_saving.total) == (0, 400)
+    expect not meanwhile.is_final
+    set_disk_fault(:ok)
+    wait(5m)
+    expect pia.send(reading) == Statement { ..after_saving, is_final: true }
   })
 }
 
