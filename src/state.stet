@@ -67,6 +67,18 @@ pub spec fn State.has_ended(self, month: YearMonth, now: Moment) -> Bool {
   month.last_day() < @today(now)
 }
 
+// What a change at `now` does to the months that had ended: they're still over, and have the same
+// days. `State.rules` proves this of every change.
+pub spec fn keeps_ended_months(before: State, after: State, now: Moment) -> Bool {
+  every month: YearMonth {
+    if before.has_ended(month, now) {
+      after.has_ended(month, now) and every key: DayKey {
+        if key.0.year_month() == month { identical(after.days.row(key), before.days.row(key)) }
+      }
+    }
+  }
+}
+
 // A day that has no row has never been booked. main.stet lists the functions that may call this.
 pub fn opened(row: Private<Day>?) -> Day {
   stored = row else return Day {}
@@ -151,6 +163,10 @@ pub State is saved_state.Stored {
       time_zone == before.time_zone or reopens_nothing(before, after.today(tx.now), today),
     )
     proved require kept_ended
+
+    if not tx.skips_proof {
+      proved require keeps_ended_months(before, after, tx.now)
+    }
   }
 
   // These are true of all the rows, and are tested when a new build starts on them too.

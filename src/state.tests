@@ -125,3 +125,17 @@ test "a new time zone doesn't reopen a month or a booked day" {
   on_day = each(1, 9, 10)
   expect is_allowed("max", db => { db.time_zone = "America/New_York" }, on_day) == (on_day == 9)
 }
+
+// The proofs about final statements take today's date from `State.today`.
+fn today_in(time_zone: Str, now: Str) -> Text {
+  "{State { time_zone }.today(time.parse(now) else panic("that's a time"))}"
+}
+
+test today_in {
+  "America/New_York", "2027-03-01T04:59:59Z" => "2027-02-28"
+  "America/New_York", "2027-03-01T05:00:00Z" => "2027-03-01"
+  "America/New_York", "2027-04-01T03:59:59Z" => "2027-03-31"
+  "America/New_York", "2027-04-01T04:00:00Z" => "2027-04-01"
+  "Asia/Kolkata", "2027-12-31T18:29:59Z"     => "2027-12-31"
+  "Asia/Kolkata", "2027-12-31T18:30:00Z"     => "2028-01-01"
+}

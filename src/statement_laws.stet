@@ -75,3 +75,59 @@ proof fn parts_add_up(
 proof fn each_pays(readers: [User], pays: fn(User) -> Bool, cents: Int) {
   claim readers.sum(user => if pays(user) { cents } else { 0 }) == readers.count(pays) * cents
 }
+
+// Once a month has ended, no change makes any difference to its statements, apart from the names on
+// them. The month has still ended afterward, so the same goes for each later change.
+pub proof fn final_statements_never_change(
+  before: State,
+  after: State,
+  changed_at: Now,
+  month: YearMonth,
+  user: User,
+  manager: Staff,
+  first_read: Now,
+  next_read: Now,
+) {
+  require before.has_ended(month, changed_at)
+  require state.keeps_ended_months(before, after, changed_at)
+
+  claim after.has_ended(month, changed_at)
+  claim if for_photographer(user, before, first_read, month) returns first
+      and for_photographer(user, after, next_read, month) returns next {
+    next.has_same_figures(first)
+  }
+
+  // An editor who has moved reads another desk's statement.
+  claim if after.editor_desks.row(user.id) == before.editor_desks.row(user.id)
+      and for_desk(user, before, first_read, month) returns first
+      and for_desk(user, after, next_read, month) returns next {
+    next.has_same_figures(first)
+  }
+
+  claim if for_paper(manager, before, first_read, month) returns first
+      and for_paper(manager, after, next_read, month) returns next {
+    next.statement.has_same_figures(first.statement)
+  }
+
+  same_rows_give_same_days(before, after, Period.of(month))
+}
+
+spec fn Statement.has_same_figures(self, other: Statement) -> Bool {
+  @total == other.total and @lines.size == other.lines.size and every i, it in @lines {
+    it == Line { ..other.lines[i], photographer: it.photographer, desk: it.desk, editor: it.editor }
+  }
+}
+
+proof fn same_rows_give_same_days(before: State, after: State, period: Period) {
+  require every key: state.DayKey {
+    if period.has(key.0) { identical(after.days.row(key), before.days.row(key)) }
+  }
+
+  claim identical(saved_days(after, period), saved_days(before, period))
+
+  same_members_sorted(
+    after.days.entries().filter(row => period.has(row.0.0)),
+    before.days.entries().filter(row => period.has(row.0.0)),
+    (a, b) => a.0 < b.0,
+  )
+}

@@ -52,7 +52,9 @@ spec fn Line.shows(self, entry: Entry, db: State) -> Bool {
     and @photographer == (db.names.row(entry.photographer_id) else "")
     and @desk == (db.desks.row(booking.desk_id) else "")
     and @editor == (db.names.row(booking.editor_id) else "")
+    and @kind == kind_of(entry)
     and (@kind is :day_rate) == (entry.charge.canceled_on is none)
+    and @notice == entry.charge.canceled_on.map(day => time.days_between(day, entry.date))
     and @agreed == entry.charge.agreed
     and @amount == entry.charge.amount
 }
