@@ -47,7 +47,9 @@ pub spec fn is_editor(db: State, user: User) -> Bool {
 
 pub fn editor(db: State, user: User) -> Editor {
   claim succeeds == is_editor(db, user)
-  claim if succeeds { result.id == user.id and db.editor_desks.row(user.id) == result.desk_id }
+  claim if succeeds {
+    result.id == user.id and db.editor_desks.row(user.id) == result.desk_id
+  }
 
   if user.role == Role.editor.rank() and db.editor_desks.get(user.id) is some(desk_id) {
     return Editor { id: user.id, desk_id }
@@ -115,12 +117,17 @@ pub fn Editor.desk_entries(self, db: State, period: Period) -> List<Entry> {
 proof fn filter_twice(entries: [Entry], desk_id: Text, editor_id: Text) {
   claim identical(
     entries
-      .filter(entry => entry.charge.booking.desk_id == desk_id or entry.charge.booking.editor_id == editor_id)
+      .filter(
+        entry => entry.charge.booking.desk_id == desk_id
+          or entry.charge.booking.editor_id == editor_id
+      )
       .filter(entry => entry.charge.booking.desk_id == desk_id),
     entries.filter(entry => entry.charge.booking.desk_id == desk_id),
   )
 
-  if entries.size > 0 { filter_twice(entries[..entries.size - 1], desk_id, editor_id) }
+  if entries.size > 0 {
+    filter_twice(entries[..entries.size - 1], desk_id, editor_id)
+  }
 }
 
 // ## Managers
@@ -153,8 +160,14 @@ fn days_in(db: State, period: Period) -> List<DatedDay> {
   rows = walk.to_list()
   spec wanted = db.days.entries().filter(row => period.has(row.0.0))
   prove every row in rows { period.has(row.0.0) }
-  prove every row in wanted { any found in rows { identical(found, row) } }
-  prove every row in rows { any found in wanted { identical(found, row) } }
+  prove every row in wanted {
+    any found in rows { identical(found, row) }
+  }
+
+  prove every row in rows {
+    any found in wanted { identical(found, row) }
+  }
+
   prove identical(rows, wanted) by { same_members_sorted(rows, wanted, (a, b) => a.0 < b.0) }
   rows.map(row => DatedDay { date: row.0.0, photographer_id: row.0.1, day: opened(row.1) })
 }

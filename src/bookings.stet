@@ -17,6 +17,31 @@ pub data Offer { date: Date, photographer_id: Text, terms: Terms }
 pub data Quote { date: Date, photographer_id: Text, booking_id: Text, fee: Money }
 
 export mutation book(user: User, edit db: State, edit tx: Tx, seen: Seen<Offer>, story: Story) {
+  spec offer = seen.value
+  spec day_key = (offer.date, offer.photographer_id)
+  spec was = opened((old db).days.row(day_key))
+
+  // Any editor can book a day that's on offer, as long as they've seen its terms.
+  claim succeeds
+    == (access.is_editor(old db, user)
+      and offer.date >= (old db).today((old tx).now)
+      and (old db).posted.row(day_key) is not none
+      and was.booking is none
+      and (old db).rate_cards.row(offer.photographer_id) is some(posted)
+      and offer.terms == was.terms_on_offer(posted.terms))
+
+  claim if succeeds {
+    opened(db.days.row(day_key)).booking is some(made)
+      and made.terms == offer.terms
+      and made.story == story
+  }
+
+  claim db.days.differs_only_at((old db).days, day_key)
+  claim if succeeds { notices.booked.calls.size == 1 }
+  claim before notices.booked(after, _, mailed_key, mailed) {
+    mailed_key == day_key and opened(after.days.row(day_key)).booking == mailed
+  }
+
   editor = access.editor(db, user)
   Offer { date, photographer_id, .. } = seen.value
   key = (date, photographer_id)
@@ -40,9 +65,38 @@ export mutation book(user: User, edit db: State, edit tx: Tx, seen: Seen<Offer>,
 }
 
 export mutation cancel(user: User, edit db: State, edit tx: Tx, seen: Seen<Quote>) {
+  spec quote = seen.value
+  spec day_key = (quote.date, quote.photographer_id)
+  spec was = opened((old db).days.row(day_key))
+  spec notice = time.days_between((old db).today((old tx).now), quote.date)
+
+  // The booking editor can cancel until the day ends, as long as they've seen today's fee.
+  claim succeeds
+    == (access.is_editor(old db, user)
+      and notice >= 0
+      and was.booking is some(standing)
+      and standing.id == quote.booking_id
+      and standing.editor_id == user.id
+      and quote.fee == standing.terms.fee(notice))
+
+  claim if succeeds {
+    day = opened(db.days.row(day_key))
+    day == was.canceled(quote.date, (old db).today((old tx).now))
+      and day.cancellations.last() is some(last)
+      and last.booking.id == quote.booking_id
+      and last.fee == quote.fee
+  }
+
+  // The date stays posted, so it's on offer again at once.
+  claim identical(db.posted, (old db).posted)
+  claim db.days.differs_only_at((old db).days, day_key)
+
   // The mail gives what the saved day earns, which may be an earlier desk's fee.
-  claim before notices.canceled(after, _, day_key, _, earnings) {
-    earnings == opened(after.days.row(day_key)).earnings()
+  claim if succeeds { notices.canceled.calls.size == 1 }
+  claim before notices.canceled(after, _, mailed_key, mailed, earnings) {
+    mailed_key == day_key
+      and was.booking == mailed
+      and earnings == opened(after.days.row(day_key)).earnings()
   }
 
   editor = access.editor(db, user)

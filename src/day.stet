@@ -145,6 +145,7 @@ pub fn Day.canceled(self, date: Date, today: Date) -> Day {
     result.cancellations.size == @cancellations.size + 1
       and result.cancellations.last() is some(last)
       and last.booking == ended
+      and last.canceled_on == today
       and last.fee == ended.terms.fee(time.days_between(today, date))
   }
 
