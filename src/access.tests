@@ -45,7 +45,11 @@ fn set_up_users(name: Str) -> Customer {
   (newcomer, signed_out, admin) = (joined(name), joined("old-{name}"), signed_in("admin"))
   expect signed_out.post("/_calls/sign_out", "").status() == 204
   (leaver, leaver_id) = invited("left-{name}", :manager)
-  editor = invited("ed-{name}", :editor, admin.send(Server.newsroom.add_desk("Desk {name}"))).0
+  desk = admin.send(Server.newsroom.add_desk("Desk {name}"))
+  editor = invited("ed-{name}", :editor, desk).0
+
+  // A request that only works once is only tried by those who have no later part in the set-up.
+  idle_editor = invited("idle-{name}", :editor, desk).0
   photographer = invited("pia-{name}", :photographer).0
   change_job(admin, "pia-{name}", Job { role: :photographer })
   set_terms(photographer, usual_terms(400), specialty: "Birds {name}")
@@ -53,14 +57,14 @@ fn set_up_users(name: Str) -> Customer {
   book(editor, "pia-{name}", 3, "Story {name}")
   book_and_cancel(editor, "pia-{name}", 4, "Spiked {name}")
   Customer {
-    people: [copy photographer, copy editor, copy newcomer],
+    people: [copy photographer, copy editor, copy idle_editor, copy newcomer],
     staff: [copy admin],  // They may see every user's data.
     staff_only: ["/_calls/people/* /_calls/newsroom/* /_calls/statements/for_paper"],
     refused: [
       (signed_out, "/_calls/account/me"),
       (newcomer, for_everyone),
       (photographer, "{for_everyone} {for_photographers}"),
-      (editor, "{for_everyone} {for_editors}"),
+      (idle_editor, "{for_everyone} {for_editors}"),
     ],
     leavers: [(leaver, admin.new_call(Server.people.set_disabled(leaver_id, true)))],
   }
