@@ -3,7 +3,7 @@ import server/scenarios { anonymous, Reply, TestClient }
 import server/two_worlds
 import ../share/terms { Rate, usual_terms }
 import ./account { joined, signed_in }
-import ./cast { book, book_and_cancel, booking, Cast, post }
+import ./cast { book, book_and_cancel, booking, Cast, first_quote, post }
 import ./day { march }
 import ./main { play }
 import ./people { change_job, invited, Job }
@@ -11,6 +11,8 @@ import ./rate_cards { set_terms }
 import ./newsroom
 import ./statements
 import ./availability
+import ./board
+import ./bookings
 
 // This fails if a user can see or change what's another's, or use what isn't for their role. It
 // finds each export by itself.
@@ -107,6 +109,32 @@ test "an editor can't tell who else booked a day, or for what story" with scenar
     )
     _ = cy.send(Server.statements.for_desk(march(1).year_month()))
   })
+}
+
+test "an editor can't tell who else canceled a day, even one whose fee they share" with scenarios {
+  set_time_limit(10m)
+  two_worlds.run(play, worlds => {
+    Cast { manager, ann, cy, pia, quin, .. } = Cast()
+    di = invited("di", :editor, manager.send(Server.newsroom.add_desk("Arts"))).0
+    post(pia, [3])
+    book_and_cancel(cy, "pia", 3)
+    set_terms(pia, usual_terms(300))
+    _ = worlds.secretly_either(
+      owner: pia,
+      outsiders: [cy, quin],
+      () => take_over_and_cancel(ann, "Scoop"),
+      () => take_over_and_cancel(di, "Review"),
+    )
+
+    [opening] = cy.send(Server.board.owed_days()) else panic("one day is owed for")
+    expect (opening.owed, opening.owed_by_desk) == (200, 50)
+    _ = cy.send(Server.statements.for_desk(march(1).year_month()))
+  })
+}
+
+fn take_over_and_cancel(editor: TestClient, story: Str) -> Reply {
+  book(editor, "pia", 3, story)
+  editor.post_call(Server.bookings.cancel(calls.Seen.of(first_quote(editor))))
 }
 
 test "a photographer can't tell another's rate, dates or earnings" with scenarios {

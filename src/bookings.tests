@@ -1,5 +1,5 @@
 import tasks
-import server/scenarios { wait }
+import server/scenarios { checkpoint, wait }
 import ../share/terms { terms_of, usual_terms }
 import ./cast { Cast, first_quote, post }
 import ./day { march }
@@ -7,6 +7,7 @@ import ./main { play }
 import ./rate_cards { set_terms }
 import ./availability
 import ./schedule
+import ./statements
 
 fn booking_pia(cast: Cast, day_of_march: Int) -> calls.ExportCall<()> {
   offer = Offer { date: march(day_of_march), photographer_id: cast.pia_id, terms: usual_terms(400) }
@@ -114,6 +115,31 @@ test "a day that's booked as it's withdrawn is one or the other" with scenarios 
   })
 }
 
+test "a booking that's canceled twice as another desk books it is never paid for twice"
+    with scenarios {
+  play(() => {
+    cast = after_anns_booking()
+    canceling = Server.bookings.cancel(Seen.of(first_quote(cast.ann)))
+    racing = [
+      cast.ann.new_call(canceling),
+      cast.ann.new_call(canceling),
+      cast.cy.new_call(booking_pia(cast, 5)),
+    ]
+    replies = simulate(only: [], () => tasks.map_index(3, i => racing[i].send()))
+    expect replies[..2].count(reply => reply.status() == 200) == 1
+
+    metro = cast.ann.send(Server.statements.for_desk(none)).total
+    sports = cast.cy.send(Server.statements.for_desk(none)).total
+    earned = cast.pia.send(Server.statements.for_photographer(none)).total
+    if replies[2].status() == 200 {
+      expect (metro, sports, earned) == (0, 400, 400)
+    } else {
+      expect replies[2].contains("Someone has just booked that day.")
+      expect (metro, sports, earned) == (100, 0, 100)
+    }
+  })
+}
+
 test "a booking is saved once, even if the server crashes or its disk fails" with scenarios {
   set_time_limit(5m)
   play(() => {
@@ -123,5 +149,22 @@ test "a booking is saved once, even if the server crashes or its disk fails" wit
     _ = simulate(() => same_call.post_call(booking_pia(cast, 5)))
     same_call.send(booking_pia(cast, 5))
     expect cast.pia.send(Server.schedule.for_photographer()).assignments.size == 1
+  })
+}
+
+test "a cancellation is charged once and mailed, even if the server crashes or its disk fails"
+    with scenarios {
+  set_time_limit(5m)
+  play(() => {
+    cast = after_anns_booking()
+    canceling = Server.bookings.cancel(Seen.of(first_quote(cast.ann)))
+    (same_call, since) = (cast.ann.with_header("idempotency-key", "one-cancellation"), checkpoint())
+    _ = simulate(() => same_call.post_call(canceling))
+    same_call.send(canceling)
+    expect cast.pia.send(Server.statements.for_photographer(none)).lines.map(line => line.amount)
+      == [100]
+    wait(1h)
+    expect since.outgoing_calls("MAIL pia@example.com")
+      .any(mail => mail.contains("you earn 100.00"))
   })
 }
