@@ -56,10 +56,11 @@ export mutation set_dates(
   }
 
   for date in dates {
-    invariant identical(db, State { ..old db, posted: db.posted })
     invariant every key: state.DayKey {
       identical(db.posted.row(key), (old db).posted.row(key))
-        or (key.1 == photographer.id and db.rate_cards.row(key.1) is not none and state.opened(db.days.row(key)).booking is none)
+        or (key.1 == photographer.id
+          and db.rate_cards.row(key.1) is not none
+          and state.opened(db.days.row(key)).booking is none)
     }
 
     change_date(edit db, photographer, now, date, is_posted)

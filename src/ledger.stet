@@ -69,7 +69,10 @@ pub data Balance { charged: Map<Text, Money>, earned: Map<Text, Money> }
 // The two sides are worked out separately, one from the charges and one from the earnings.
 pub fn balance(days: [DatedDay]) -> Balance {
   claim result.charged.values().sum() == result.earned.values().sum()
-  claim every id: Text { (result.charged.get(id) else 0) == charged_to(id, entries(days)) }
+  claim every id: Text {
+    (result.charged.get(id) else 0) == charged_to(id, entries(days))
+  }
+
   claim every id: Text { (result.earned.get(id) else 0) == earned_by(id, days) }
 
   Balance {

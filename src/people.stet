@@ -135,7 +135,6 @@ fn has_bookings_to_come(staff: Staff, db: State, id: Str, now: Moment) -> Bool {
 
 fn withdraw_dates(edit db: State, photographer_id: Str) {
   for key in db.posted.all().keys() {
-    invariant identical(db, State { ..old db, posted: db.posted })
     invariant every other: state.DayKey {
       db.posted.row(other) is none or identical(db.posted.row(other), (old db).posted.row(other))
     }

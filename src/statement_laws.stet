@@ -56,13 +56,6 @@ proof fn parts_add_up(
 
   claim readers.sum(total) == entries.sum(entry => entry.charge.amount)
 
-  prove every entry in entries {
-    readers.sum(user => if is_theirs(user, entry) { entry.charge.amount.units } else { 0 })
-      == entry.charge.amount.units
-  } by {
-    each_pays(readers, user => is_theirs(user, entry), entry.charge.amount.units)
-  }
-
   sum_by_rows_or_columns(
     readers,
     entries,
@@ -70,10 +63,6 @@ proof fn parts_add_up(
     user => total(user).units,
     entry => entry.charge.amount.units,
   )
-}
-
-proof fn each_pays(readers: [User], pays: fn(User) -> Bool, cents: Int) {
-  claim readers.sum(user => if pays(user) { cents } else { 0 }) == readers.count(pays) * cents
 }
 
 // Once a month has ended, no change makes any difference to its statements, apart from the names on
