@@ -21,6 +21,19 @@ test "a manager adds and renames desks, and no two share a name" with scenarios,
   })
 }
 
+test "a desk can't be renamed to another's name, but can respell its own" with scenarios {
+  play(() => {
+    manager = signed_in("admin")
+    _ = manager.send(Server.newsroom.add_desk("Metro"))
+    id = manager.send(Server.newsroom.add_desk("Sports"))
+    expect manager.send(
+      Server.newsroom.rename_desk(id, Edit<DeskName>.of("Sports", "METRO"))
+    ) fails e and e.message == "There's already a desk with that name."
+    expect manager.send(Server.newsroom.rename_desk(id, Edit<DeskName>.of("Sports", "SPORTS")))
+      == "SPORTS"
+  })
+}
+
 test "fees rise at midnight in the newsroom's time zone" with scenarios, test_tabs {
   play(() => {
     Cast { manager, ann, pia, .. } = Cast()

@@ -130,3 +130,19 @@ test "a photographer who leaves can't be booked, and keeps what they've earned" 
     expect ann.send(Server.statements.for_desk(none)).total == 100
   })
 }
+
+test "when someone leaves, other people's dates and bookings don't come into it" with scenarios {
+  play(() => {
+    Cast { manager, ann, pia, quin, pia_id, .. } = Cast()
+    for photographer in [pia, quin] { post(photographer, [4, 5]) }
+    book(ann, "quin", 4)
+    book_and_cancel(ann, "quin", 5)
+    if each(true, false) {
+      manager.send(Server.people.set_disabled(pia_id, true))
+    } else {
+      for name in ["pia", "bo"] { change_job(manager, name, Job { role: :newcomer }) }
+    }
+
+    expect ann.send(Server.board.owed_days()).map(it => copy it.photographer) == ["quin"]
+  })
+}

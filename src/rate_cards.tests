@@ -41,6 +41,7 @@ test "terms aren't saved over a change from another device, or with too many ste
     expect pia.send(Server.rate_cards.save(stale)) fails e and e.code == "changed_elsewhere"
     six_steps = terms_of(400, [(6, 1), (5, 2), (4, 3), (3, 4), (2, 5), (1, 6)])
     expect set_terms(pia, six_steps) fails e and e.message == "A fee can have up to 5 steps."
+    expect set_terms(pia, terms_of(400, [(5, 2), (4, 3), (3, 4), (2, 5), (1, 6)])) succeeds
   })
 }
 

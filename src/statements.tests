@@ -76,6 +76,19 @@ test "an editor sees what their own desk is charged" with scenarios, test_tabs {
   })
 }
 
+test "a fee that a later one wipes out isn't called waived, since the day is still free"
+    with scenarios {
+  play(() => {
+    Cast { ann, cy, pia, .. } = Cast()
+    post(pia, [3])
+    for editor in [ann, cy] { book_and_cancel(editor, "pia", 3) }
+    [first, second] =
+      pia.send(Server.statements.for_photographer(none)).lines else panic("there are two lines")
+    expect first.kind is :reduced_fee and first.amount == 0
+    expect second.kind is :fee and second.amount == 200
+  })
+}
+
 test "a statement is final once its month is over, and new terms leave it alone" with scenarios {
   play(() => {
     _ = eventful_month()
@@ -140,5 +153,23 @@ test "a statement downloads as a spreadsheet" with scenarios, test_tabs {
       "2027-03-04,Metro,ann,quin,Flood,Cancellation fee,166.67",
       `2027-03-05,Metro,bo,pia,Trial,"Fee waived, day rebooked",0.00`,
     ]
+  })
+}
+
+test "a long statement shows 100 lines, but its totals and its file have them all"
+    with scenarios, test_tabs {
+  set_time_limit(2m)
+  play(() => {
+    Cast { ann, pia, .. } = Cast()
+    post(pia, List.filled_by(31, i => i + 1))
+    for _ in 0..70 { book_and_cancel(ann, "pia", 20) }  // free
+    for day in 1..=31 { book(ann, "pia", day) }
+
+    tab = pia.open_tab("/statement")
+    expect tab.count(css(".amount")) == 100
+    expect tab.texts(css(".stats dt + dd")) == ["$12,400.00", "$12,400.00", "$0.00", "$0.00"]
+    tab.click("CSV")
+    rows = tab.downloads()[0].text().lines().map(row => "{row}")
+    expect rows.size == 102 and rows[101] == "2027-03-31,Metro,ann,pia,Flood,Day rate,400.00"
   })
 }
