@@ -3,7 +3,7 @@
 ## Open questions
 The brief is silent on these. Each says what the app does until the owner decides otherwise.
 
-1. **What if a photographer's rate has dropped below the fee that a canceled day has earned?** Paying the new rate plus the rest of the fee would be paying both, and paying just the new rate would leave them poorer for working. So that one day is offered at the amount of the fee, and the editor is told why before booking.
+1. **What if a photographer's rate has dropped below the fee that a canceled day has earned?** Paying the new rate plus the rest of the fee would be paying both, and paying just the new rate would leave them poorer for working. So that one day is offered at the amount of the fee, with the photographer's current fee steps, and the editor is told why before booking.
 2. **What if the desk that took over a day cancels too?** The photographer lost one day, so earns one fee: the highest. The last desk to cancel pays its own fee, and each earlier desk pays what's left of its fee after the later ones.
 3. **May a photographer withdraw a canceled day and keep the fee?** Yes. The cancellation released them.
 4. **Who cancels for an editor who has left?** Nobody, since the brief says that only the booking editor can. Their bookings stand, and are charged.
@@ -15,6 +15,8 @@ Money
 - A cancellation fee never falls as the date approaches, and is never more than the day rate.
 - No desk is charged more than the rate or the fee that its editor agreed to.
 - A photographer never earns less for a day because it was rebooked, even if it's then canceled again.
+- A statement that has been shown as final never changes, apart from the names on it.
+- Every canceled day that has a fee owed, and is still on offer, is put before each editor.
 
 Bookings
 - A photographer is never booked twice for one day.
