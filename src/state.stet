@@ -79,6 +79,20 @@ pub spec fn keeps_ended_months(before: State, after: State, now: Moment) -> Bool
   }
 }
 
+// What a change at `now` does to the dates that are posted or have been booked: none that had
+// passed comes back, and none gets cheaper to cancel. `State.rules` proves this of every change
+// too.
+spec fn gives_no_time_back(before: State, after: State, now: Moment) -> Bool {
+  (old_today, new_today) = (before.today(now), after.today(now))
+  every key: DayKey {
+    is_in_use = before.posted.row(key) is not none or before.days.row(key) is not none
+    (if is_in_use and key.0 < old_today { key.0 < new_today })
+      and if key.0 >= new_today and opened(before.days.row(key)).booking is some(booking) {
+        booking.cancellation(key.0, new_today).fee >= booking.cancellation(key.0, old_today).fee
+      }
+  }
+}
+
 // A day that has no row has never been booked. main.stet lists the functions that may call this.
 pub fn opened(row: Private<Day>?) -> Day {
   stored = row else return Day {}
@@ -166,6 +180,7 @@ pub State is saved_state.Stored {
 
     if not tx.skips_proof {
       proved require keeps_ended_months(before, after, tx.now)
+      proved require gives_no_time_back(before, after, tx.now)
     }
   }
 
