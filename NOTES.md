@@ -12,7 +12,7 @@ The brief is silent on these. Each says what the app does until the owner decide
 Money
 - When a canceled day is rebooked, the paper pays the day rate and no cancellation fee.
 - What the desks are charged adds up to what the photographers earn, to the cent.
-- A cancellation fee never falls as the date approaches, and is never more than the day rate.
+- A cancellation fee never falls as the date approaches, or with a new time zone, and is never more than the day rate.
 - No desk is charged more than the rate or the fee that its editor agreed to.
 - A photographer never earns less for a day because it was rebooked, even if it's then canceled again.
 - A statement that has been shown as final never changes, apart from the names on it.
@@ -23,7 +23,7 @@ Bookings
 - Only an editor books: in their own name, for their own desk, on a posted date, at the terms on offer.
 - Only the editor who made a booking can cancel it.
 - A booking keeps the terms that it was made on, and its cancellation fee comes from those.
-- A cancellation is never rewritten, and a day that has passed never changes.
+- A cancellation is never rewritten, and a posted or booked day that has passed never changes or comes back.
 - Only a photographer sets their own terms and posts their own dates. They can't withdraw a booked date.
 
 Who may see and do what
@@ -42,7 +42,7 @@ Who may see and do what
 - An editor who moves desks can still cancel what they booked, and the old desk is still charged.
 - A canceled date is on offer again at once, to every desk, including the one that canceled it.
 - A charge is on the statement for the month of the booked date, whenever it was booked or canceled. A statement includes days still to come, and is final five minutes after its month is over, so that a change made just before midnight is on it.
-- Notice is counted in calendar days in the newsroom's time zone, which is UTC until a manager sets it. A new zone applies to existing bookings too, and is refused while it would reopen a month or a booked day that has ended.
+- Notice is counted in calendar days in the newsroom's time zone, which is UTC until a manager sets it. A new zone applies to existing bookings too, so one in which it's still yesterday is refused until midnight there. A newsroom with nothing posted or booked from yesterday on needn't wait, unless that would reopen a month.
 - A desk can be renamed but not removed, and no two share a name. Statements use its current name.
 - The board lists the photographers who have posted or are booked on one of its seven dates.
 - Someone's role can't be changed while they have a booking to come, though they can be disabled. When a photographer is disabled or given another role, their dates are withdrawn, and their bookings and fees stand.

@@ -42,7 +42,8 @@ For every mutation (`State.rules` and `State.invariants` in src/state.stet):
 - Only the booking editor can cancel.
 - A booking can't be edited or replaced, so nobody is booked twice and later terms can't reach it. Its fee comes from its own terms, and a cancellation is never rewritten.
 - A booking is in its maker's name, for their desk, on a posted date, at the terms on offer.
-- No booking on a date before today is made or canceled, and a new time zone doesn't reopen a month or a booked day.
+- No booking on a date before today is made or canceled.
+- No change, such as a new time zone, makes a booking cheaper to cancel, reopens a month, or brings back a posted or booked day that has passed.
 - Nobody sets another's terms or posts another's dates, and whoever has posted a date has terms. Only a manager can withdraw someone else's date or a booked one, or change the desks or the time zone.
 
 ### Where the proofs stop

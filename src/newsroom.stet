@@ -3,7 +3,7 @@ import calls { Edit }
 import tzdata
 import unicode
 import server/backend { Now, Staff, Tx }
-import ./state { keys_on, State }
+import ./state { State }
 
 pub type DeskName = state.DeskName
 pub data Desk { key id: Text, name: DeskName }
@@ -52,10 +52,9 @@ export mutation set_time_zone(_: Staff, edit db: State, now: Now, change: Edit<T
     fail calls.invalid("That would reopen a month that has ended. Try again after midnight there.")
   }
 
-  if db.days.all().from(keys_on(new_today)).before(keys_on(old_today)).count() > 0 {
-    fail calls.invalid(
-      "That would reopen a booked day that has ended. Try again after midnight there."
-    )
+  // Every booking to come would gain a day's notice, and its fee could fall.
+  if new_today < old_today and db.has_dates_from(new_today) {
+    fail calls.invalid("That would reopen a day that has ended. Try again after midnight there.")
   }
 
   zone

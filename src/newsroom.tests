@@ -77,7 +77,7 @@ test "a time zone can't reopen a month that has ended, even if its last day is f
     manager = signed_in("admin")
     moving_west = Server.newsroom.set_time_zone(Edit<Text?>.of("UTC", "America/New_York"))
     expect manager.send(moving_west) fails e and e.message.contains("would reopen a month")
-    move_clock(each(2h, 24h))  // A day later it only reopens April 1, which nobody has booked.
+    move_clock(each(2h, 24h))  // A day later it only reopens April 1, and no date since is posted.
     expect manager.send(moving_west) == "America/New_York"
   })
 }
@@ -91,10 +91,9 @@ test "a time zone can't lower a fee that has risen, or put a date that has passe
     if is_booked { book(ann, "pia", 2) }
     wait(15h + 30m)  // It's half past midnight on March 2, and still March 1 in New York.
     moving_west = Server.newsroom.set_time_zone(Edit<Text?>.of("UTC", "America/New_York"))
-    is_refused = manager.send(moving_west) fails e and e.message.contains("after midnight there")
+    expect manager.send(moving_west) fails e and e.message.contains("would reopen a day")
     if is_booked { expect first_quote(ann).fee == 400 }
     expect is_booked or ann.send(Server.board.week(none)).rows.is_empty()
-    expect is_refused
 
     wait(5h)
     expect manager.send(moving_west) == "America/New_York"

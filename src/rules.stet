@@ -14,8 +14,8 @@ fn leaves_past_days_alone(before: State, after: State, today: Date) -> Bool {
 }
 
 fn reopens_nothing(before: State, new_today: Date, old_today: Date) -> Bool {
-  new_today.year_month() >= old_today.year_month()
-    and before.days.all().from(keys_on(new_today)).before(keys_on(old_today)).count() == 0
+  new_today >= old_today
+    or (new_today.year_month() == old_today.year_month() and not before.has_dates_from(new_today))
 }
 
 fn cancels_only_own_bookings(before: State, after: State, user_id: Str) -> Bool {

@@ -63,6 +63,11 @@ pub fn State.today(self, now: Moment) -> Date {
   tzdata.load(@time_zone)?.to_local(now).date else panic("a zone is checked before it's saved")
 }
 
+// Whether anyone has posted this date or a later one, or has ever been booked for it.
+pub fn State.has_dates_from(self, first: Date) -> Bool {
+  @posted.all().from(keys_on(first)).count() > 0 or @days.all().from(keys_on(first)).count() > 0
+}
+
 pub spec fn State.has_ended(self, month: YearMonth, now: Moment) -> Bool {
   month.last_day() < @today(now)
 }
@@ -173,7 +178,7 @@ pub State is saved_state.Stored {
     proved require kept_past
 
     kept_ended = tx.keeps_rule(
-      "a new time zone doesn't reopen a month or a booked day",
+      "a new time zone doesn't reopen a month, or turn back the date on posted or booked days",
       time_zone == before.time_zone or reopens_nothing(before, after.today(tx.now), today),
     )
     proved require kept_ended

@@ -46,7 +46,7 @@ fn is_allowed(user_id: Str, make_edit: fn(edit State), on_day: Int = 10) -> Bool
 
   before = sample_state()
   var after = copy before
-  var tx = saved_state.fake_tx(user_id, march(on_day).start_of_day(), role.rank())
+  var tx = saved_state.fake_tx(user_id, march(1).start_of_day() + 24h * (on_day - 1), role.rank())
   make_edit(edit after)
   saved_state.run_rules(before, after, edit tx)
   tx.broken_rule is none
@@ -120,10 +120,12 @@ test "a day that has passed never changes" {
   expect not is_allowed("ann", db => force_cancellation(edit db, past, 10))
 }
 
-test "a new time zone doesn't reopen a month or a booked day" {
-  // At midnight, moving west reopens the day before: February 28, March 8, or the booked March 9.
-  on_day = each(1, 9, 10)
-  expect is_allowed("max", db => { db.time_zone = "America/New_York" }, on_day) == (on_day == 9)
+test "a new time zone doesn't reopen a month, or turn back the date on posted or booked days" {
+  // At midnight, moving west reopens the day before. March 9 is booked, March 14 is the last date
+  // that's posted, and day 32 is April 1.
+  on_day = each(1, 9, 10, 15, 16, 32)
+  expect is_allowed("max", db => { db.time_zone = "America/New_York" }, on_day) == (on_day == 16)
+  expect is_allowed("max", db => { db.time_zone = "Asia/Tokyo" }, on_day)
 }
 
 // The proofs about final statements take today's date from `State.today`.
