@@ -1,4 +1,4 @@
-import server/scenarios { checkpoint, wait }
+import server/scenarios { checkpoint, set_peer, wait }
 import ../share/terms { usual_terms }
 import ./cast { book, book_and_cancel, cancel, Cast, post }
 import ./main { play }
@@ -39,5 +39,26 @@ test "the mail after a second cancellation gives the higher of the two fees" wit
     [sent] = since.outgoing_calls("MAIL pia@example.com") else panic("Pia gets one mail")
     expect sent.contains("cy (Sports) has canceled: Regatta")
     expect sent.contains("you earn {earnings} USD for it.")
+  })
+}
+
+test "a photographer who is rebooked while the mail is down isn't told last that they're canceled"
+    with scenarios {
+  play(() => {
+    Cast { ann, cy, pia, .. } = Cast()
+    post(pia, [5])
+    book(ann, "pia", 5)
+    wait(1m)
+    since = checkpoint()
+    set_peer("smtp", :down)
+    cancel(ann, "pia", 5)
+    wait(20m)
+    book(cy, "pia", 5, "Derby")
+    wait(3m)
+    set_peer("smtp", :ok)
+    wait(1h)
+
+    [first, last] = since.outgoing_calls("MAIL pia@example.com") else panic("Pia gets two mails")
+    expect first.contains("has canceled") and last.contains("has booked you")
   })
 }
