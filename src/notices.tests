@@ -1,4 +1,4 @@
-import server/scenarios { checkpoint, set_peer, wait }
+import server/scenarios { checkpoint, kill, set_peer, start, wait }
 import ../share/terms { usual_terms }
 import ./cast { book, book_and_cancel, cancel, Cast, post }
 import ./main { play }
@@ -60,5 +60,65 @@ test "a photographer who is rebooked while the mail is down isn't told last that
 
     [first, last] = since.outgoing_calls("MAIL pia@example.com") else panic("Pia gets two mails")
     expect first.contains("has canceled") and last.contains("has booked you")
+  })
+}
+
+type Relay = working | slow | refusing | down
+type Pause = at_once | seconds | minutes | restart
+
+// The relay is set, Pia's day is booked or canceled, and then there's a pause.
+type Events = List<(Relay, Pause)> where 2 <= it.size <= 6
+
+test "a photographer gets every mail, in the order that things happened" (events: Events)
+    with scenarios {
+  set_time_limit(5m)
+  play(() => {
+    Cast { ann, pia, .. } = Cast()
+    post(pia, [20])
+    since = checkpoint()
+    var happened = List<Text>()
+    for i, (relay, pause) in events {
+      set_peer(
+        "smtp",
+        response: match relay {
+          :working => :ok
+          :slow => :slow(5s)
+          :refusing => :status(451)
+          :down => :down
+        },
+        optional: true,
+      )
+
+      story = "Story {i / 2}"
+      if i % 2 == 0 {
+        book(ann, "pia", 20, story)
+        happened.push("ann (Metro) has booked you for 400.00 USD: {story}")
+      } else {
+        cancel(ann, "pia", 20)
+        happened.push("ann (Metro) has canceled: {story}")
+      }
+
+      match pause {
+        :at_once => {}
+        :seconds => wait(10s)
+        :minutes => wait(7m)
+        :restart => {
+          kill()
+          start([])
+        }
+      }
+    }
+
+    set_peer("smtp", :ok, optional: true)
+    wait(30m)
+
+    // A mail is sent again if the relay didn't confirm it.
+    var told = List<Text>()
+    for sent in since.outgoing_calls("MAIL pia@example.com") {
+      news = happened.first_where(it => sent.contains(it)) else panic("that never happened")
+      if told.last() != news { told.push(news) }
+    }
+
+    expect told == happened
   })
 }
