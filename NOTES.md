@@ -46,5 +46,5 @@ Who may see and do what
 - A desk can be renamed but not removed, and no two share a name. Statements use its current name.
 - The board lists the photographers who have posted or are booked on one of its seven dates.
 - Someone's role can't be changed while they have a booking to come, though they can be disabled. When a photographer is disabled or given another role, their dates are withdrawn, and their bookings and fees stand.
-- A photographer is emailed at each booking and cancellation. They don't confirm a booking, since posting the date was their offer.
+- A photographer is emailed at each booking and cancellation, in the order that those were made. A mail that can't be sent is tried for three days, and holds up their later ones meanwhile. They don't confirm a booking, since posting the date was their offer.
 - A statement shows and prints 100 lines at a time. Its totals and its CSV file always cover the whole month, whatever is filtered.

@@ -58,7 +58,7 @@ For every mutation (`State.rules` and `State.invariants` in src/state.stet):
 ## What's only tested
 - Working out today's date in the newsroom's time zone.
 - The week on the board, the calendar and the lists of coming bookings. src/model.tests compares those and the statements with a plain model, after each step of generated runs.
-- Whether a fee is labeled as waived or reduced, the mail's wording and delivery, and all that the screens and the CSV file show. That includes putting the owed days at the top of the board.
+- Whether a fee is labeled as waived or reduced, the mail's wording, order and delivery, and all that the screens and the CSV file show. That includes putting the owed days at the top of the board.
 - The limits on posting dates and on fee steps, unique desk names, and what happens when someone's role changes.
 - Which role may make the calls that aren't named above, and that no reply gives away another desk's or photographer's business. The compiler also checks that only the functions listed in src/main.stet open a saved day.
 - People acting at once, in a few orders each, and lost replies, crashes and restarts.

@@ -61,7 +61,7 @@ export mutation book(user: User, edit db: State, edit tx: Tx, seen: Seen<Offer>,
 
   booking = Booking { id: tx.new_id(), editor_id: editor.id, desk_id: editor.desk_id, story, terms }
   db.days.put(key, Private(photographer_id, Day { ..saved, booking }))
-  notices.booked(db, edit tx, key, booking)
+  notices.booked(edit db, edit tx, key, booking)
 }
 
 export mutation cancel(user: User, edit db: State, edit tx: Tx, seen: Seen<Quote>) {
@@ -122,7 +122,7 @@ export mutation cancel(user: User, edit db: State, edit tx: Tx, seen: Seen<Quote
 
   freed = saved.canceled(date, today)
   db.days.put(key, Private(photographer_id, freed))
-  notices.canceled(db, edit tx, key, booking, freed.earnings())
+  notices.canceled(edit db, edit tx, key, booking, freed.earnings())
 }
 
 fn already_canceled() -> calls.CallError {

@@ -122,3 +122,32 @@ test "a photographer gets every mail, in the order that things happened" (events
     expect told == happened
   })
 }
+
+test "a mail that fails for three days doesn't hold up the next any longer" with scenarios {
+  play(() => {
+    Cast { ann, pia, .. } = Cast()
+    post(pia, [20])
+    set_peer("smtp", each(:down, :stall))
+    since = checkpoint()
+    book_and_cancel(ann, "pia", 20)
+    wait(76h)  // The wait goes in jumps, and each try that stalls lasts for one.
+    expect since.was_logged("gave up on a mail to a photographer")
+    set_peer("smtp", :ok)
+    wait(30m)
+    expect since.outgoing_calls("MAIL pia@example.com").last()?.contains("has canceled") == true
+  })
+}
+
+test "a mail that's refused is logged, and the next is tried at once" with scenarios {
+  play(() => {
+    Cast { ann, pia, .. } = Cast()
+    post(pia, [20])
+    set_peer("smtp", :down)
+    since = checkpoint()
+    book_and_cancel(ann, "pia", 20)
+    set_peer("smtp", :status(550))
+    wait(1m)
+    expect since.log_lines().count(line => line.contains("gave up on a mail to a photographer"))
+      == 2
+  })
+}

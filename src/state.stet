@@ -24,6 +24,8 @@ pub type Specialty = Text where it.char_count() <= 80, "Keep this to 80 characte
 // What a photographer shows to editors.
 pub data RateCard { specialty: Specialty, terms: Terms }
 
+pub data Letter { subject: Text, text: Text }
+
 // A date, and a photographer's id.
 pub type DayKey = (Date, Text)
 
@@ -51,12 +53,24 @@ pub type State {
   pub posted: store.Table<DayKey, Moment> = store.Table(),
   // Every day that has ever been booked. Its owner is the photographer.
   pub days: store.Table<DayKey, Private<Day>> = store.Table(),
+  // The mail that's waiting for its turn, by photographer and then oldest first.
+  letters: store.Table<(Text, Text), Letter> = store.Table(),
 }
 
 pub State is store.Tables
 
 pub fn State.name_of(self, user_id: Str) -> Text { @names.get(user_id) else "" }
 pub fn State.desk_name(self, desk_id: Str) -> Text { @desks.get(desk_id) else "" }
+
+pub fn State.hold_letter(edit self, edit tx: saved_state.Tx, photographer_id: Str, letter: Letter) {
+  @letters.insert((photographer_id, tx.new_id()), letter)
+}
+
+pub fn State.take_oldest_letter(edit self, photographer_id: Str) -> Letter? {
+  [(key, letter)] = @letters.all().under(photographer_id).limit(1).to_list() else return none
+  @letters.remove(key)
+  letter
+}
 
 // Notice is counted in the newsroom's calendar days, wherever the server or the person is.
 pub fn State.today(self, now: Moment) -> Date {
@@ -123,7 +137,7 @@ pub State is saved_state.Stored {
   // This runs after every change, whichever mutation, job or sign-up made it. If a rule is broken,
   // nothing is saved.
   fn rules(before: State, after: State, edit tx: saved_state.Tx) {
-    State { time_zone, names, desks, editor_desks, rate_cards, posted: _, days: _ } = after
+    State { time_zone, names, desks, editor_desks, rate_cards, posted: _, days: _, letters: _ } = after
     is_manager = tx.role >= Role.manager.rank()
     today = before.today(tx.now)
 
