@@ -1,7 +1,10 @@
+import tasks
 import test_tabs { css }
-import server/scenarios { TestClient, anonymous, becomes_true, checkpoint }
+import server/scenarios { TestClient, anonymous, becomes_true, checkpoint, wait }
 import ./account { mailed_code, Me, signed_in }
 import ./cast { book, book_and_cancel, cancel, Cast, post }
+import ./availability
+import ./day { march }
 import ./main { play }
 import ./people
 import ./reset
@@ -144,5 +147,23 @@ test "when someone leaves, other people's dates and bookings don't come into it"
     }
 
     expect ann.send(Server.board.owed_days()).map(it => copy it.photographer) == ["quin"]
+  })
+}
+
+test "a date that's on its way as a photographer is made an editor isn't put on offer"
+    with scenarios {
+  play(() => {
+    Cast { manager, ann, pia, .. } = Cast()
+    editing = listed(manager, "ann").job
+    _ = tasks.map_index(2, i => {
+      if i == 0 {
+        _ = pia.with_slow_body(4s).post_call(Server.availability.set_date(march(5), true))
+      } else {
+        wait(1s)
+        change_job(manager, "pia", editing)
+      }
+    })
+
+    expect ann.send(Server.board.week(none)).rows.is_empty()
   })
 }
