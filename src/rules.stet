@@ -57,6 +57,13 @@ fn posts_only_own_dates(before: State, after: State, user_id: Str, is_manager: B
   })
 }
 
+fn offers_only_as_photographer(before: State, after: State, rank: Int?) -> Bool {
+  has_other_role = rank is some(held) and held != Role.photographer.rank()
+  not has_other_role
+    or (after.posted.all_changes(before.posted, (_, _, new_row) => new_row is none)
+      and after.rate_cards.all_changes(before.rate_cards, (_, _, _) => false))
+}
+
 fn posts_with_terms(before: State, after: State) -> Bool {
   after.rate_cards.all_changes(before.rate_cards, (_, _, new_card) => new_card is not none)
     and after.posted.all_changes(before.posted, (key, _, new_row) => {

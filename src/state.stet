@@ -137,7 +137,8 @@ pub State is saved_state.Stored {
   // This runs after every change, whichever mutation, job or sign-up made it. If a rule is broken,
   // nothing is saved.
   fn rules(before: State, after: State, edit tx: saved_state.Tx) {
-    State { time_zone, names, desks, editor_desks, rate_cards, posted: _, days: _, letters: _ } = after
+    State { time_zone, names, desks, editor_desks, rate_cards, posted: _, days: _, letters: _ } =
+      after
     is_manager = tx.role >= Role.manager.rank()
     today = before.today(tx.now)
 
@@ -160,6 +161,13 @@ pub State is saved_state.Stored {
       posts_only_own_dates(before, after, tx.user_id, is_manager),
     )
     proved require kept_dates
+
+    // `tx.role` is the role that they had when the request arrived.
+    kept_role = tx.keeps_rule(
+      "someone who has been given another role can't post dates or set terms",
+      offers_only_as_photographer(before, after, tx.members.get(tx.user_id)?.role),
+    )
+    proved require kept_role
 
     kept_editor = tx.keeps_rule(
       "an editor books in their own name, for their own desk",

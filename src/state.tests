@@ -70,6 +70,28 @@ test "only a photographer sets their own terms, and posts their own dates" {
   expect is_allowed(user, db => db.posted.put(unposted, Moment.epoch())) == (user == "pia")
 }
 
+test "someone who has been given another role can't post dates or set terms" {
+  role = each(Role.all)
+  var accounts = saved_state.fake_tx("", Moment.epoch())
+  id = members.add_account(edit accounts, "pia", members.no_password(), database).id
+  members.set_role(edit accounts, id, role.rank(), members.allowed_by_app(), database)
+
+  // The request arrived while they were a photographer.
+  var tx = saved_state.fake_tx(id, march(10).start_of_day(), Role.photographer.rank())
+  tx.members = accounts.members
+  var before = State {}
+  before.rate_cards.put(id, RateCard { specialty: "", terms: usual_terms(400) })
+  var after = copy before
+  if each(true, false) {
+    after.posted.put((march(15), id), tx.now)
+  } else {
+    after.rate_cards.put(id, RateCard { specialty: "", terms: usual_terms(1) })
+  }
+
+  saved_state.run_rules(before, after, edit tx)
+  expect (tx.broken_rule is none) == (role is :photographer)
+}
+
 test "whoever has posted a date has terms" {
   expect not is_allowed("pia", db => db.rate_cards.remove("pia"))
   expect not is_allowed("quin", db => db.posted.put((march(15), "quin"), Moment.epoch()))
