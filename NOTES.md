@@ -24,7 +24,7 @@ Bookings
 - Only the editor who made a booking can cancel it.
 - A booking keeps the terms that it was made on, and its cancellation fee comes from those.
 - A cancellation is never rewritten, and a posted or booked day that has passed never changes or comes back.
-- Only a photographer sets their own terms and posts their own dates. They can't withdraw a booked date.
+- Only a photographer sets their own terms and posts their own dates. They can't withdraw a booked date, and nobody stays on offer once they have another role.
 
 Who may see and do what
 

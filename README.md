@@ -44,7 +44,8 @@ For every mutation (`State.rules` and `State.invariants` in src/state.stet):
 - A booking is in its maker's name, for their desk, on a posted date, at the terms on offer.
 - No booking on a date before today is made or canceled.
 - No change, such as a new time zone, makes a booking cheaper to cancel, reopens a month, or brings back a posted or booked day that has passed.
-- Nobody sets another's terms or posts another's dates, and whoever has posted a date has terms. Only a manager can withdraw someone else's date or a booked one, or change the desks or the time zone.
+- Nobody sets another's terms or posts another's dates, or does either for themselves unless they're a photographer as it's saved. Whoever has posted a date has terms.
+- Only a manager can withdraw someone else's date or a booked one, or change the desks or the time zone.
 
 ### Where the proofs stop
 - They end at the server's reply, and say nothing of the page. They cover the calls that return, and not one that panics or can't be saved.

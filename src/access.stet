@@ -2,7 +2,7 @@
 // test the user themselves.
 import calls
 import time { Date }
-import server/backend { Staff, User }
+import server/backend { Staff, Tx, User }
 import ../share/money { Money }
 import ../share/terms { Terms }
 import ./day { Booking, Day }
@@ -19,12 +19,23 @@ pub fn photographer(user: User) -> Photographer {
   claim succeeds == (user.role == Role.photographer.rank())
   claim if succeeds { result.id == user.id }
 
-  if user.role != Role.photographer.rank() {
-    fail calls.forbidden("That's only for photographers.")
-  }
+  if user.role != Role.photographer.rank() { fail only_for_photographers() }
 
   Photographer { id: user.id }
 }
+
+// For a mutation. `user.role` is from when the request arrived, and the store only refuses the
+// change if their rank has fallen since, and not if they've become an editor or a manager.
+pub fn still_photographer(user: User, tx: Tx) -> Photographer {
+  claim if succeeds {
+    result.id == user.id and tx.members.get(user.id)?.role == Role.photographer.rank()
+  }
+
+  if tx.members.get(user.id)?.role != Role.photographer.rank() { fail only_for_photographers() }
+  photographer(user)
+}
+
+fn only_for_photographers() -> calls.CallError { calls.forbidden("That's only for photographers.") }
 
 pub fn Photographer.rate_card(self, db: State) -> RateCard? { db.rate_cards.get(@id) }
 pub fn Photographer.day(self, db: State, date: Date) -> Day { opened(db.days.get((date, @id))) }

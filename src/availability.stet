@@ -1,7 +1,7 @@
 // A photographer's calendar, where they post the dates on which they can work.
 import calls
 import time { Date, YearMonth }
-import server/backend { Now, User }
+import server/backend { Now, Tx, User }
 import ../share/money { Money }
 import ./access { Photographer }
 import ./state { State }
@@ -38,19 +38,19 @@ export query calendar(user: User, db: State, now: Now, month: YearMonth?) -> Cal
   Calendar { month: shown, today, has_terms: photographer.rate_card(db) is not none, days }
 }
 
-export mutation set_date(user: User, edit db: State, now: Now, date: Date, is_posted: Bool) {
-  change_date(edit db, access.photographer(user), now, date, is_posted)
+export mutation set_date(user: User, edit db: State, edit tx: Tx, date: Date, is_posted: Bool) {
+  change_date(edit db, access.still_photographer(user, tx), tx.now, date, is_posted)
 }
 
 // If any of the dates is refused, none is changed.
 export mutation set_dates(
   user: User,
   edit db: State,
-  now: Now,
+  edit tx: Tx,
   dates: List<Date>,
   is_posted: Bool,
 ) {
-  photographer = access.photographer(user)
+  photographer = access.still_photographer(user, tx)
   if dates.size > 31 {
     fail calls.invalid("Change up to a month of dates at a time.")
   }
@@ -63,7 +63,7 @@ export mutation set_dates(
           and state.opened(db.days.row(key)).booking is none)
     }
 
-    change_date(edit db, photographer, now, date, is_posted)
+    change_date(edit db, photographer, tx.now, date, is_posted)
   }
 }
 

@@ -150,17 +150,18 @@ test "when someone leaves, other people's dates and bookings don't come into it"
   })
 }
 
-test "a date that's on its way as a photographer is made an editor isn't put on offer"
+test "a date that's on its way as a photographer is given another role isn't put on offer"
     with scenarios {
   play(() => {
     Cast { manager, ann, pia, .. } = Cast()
-    editing = listed(manager, "ann").job
+    job = each(listed(manager, "ann").job, Job { role: :manager })
     _ = tasks.map_index(2, i => {
       if i == 0 {
-        _ = pia.with_slow_body(4s).post_call(Server.availability.set_date(march(5), true))
+        expect pia.with_slow_body(4s).send(Server.availability.set_date(march(5), true)) fails e
+          and e.message == "That's only for photographers."
       } else {
         wait(1s)
-        change_job(manager, "pia", editing)
+        change_job(manager, "pia", job)
       }
     })
 

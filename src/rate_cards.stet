@@ -1,6 +1,6 @@
 // A photographer's own terms.
 import calls { Edit }
-import server/backend { User }
+import server/backend { Tx, User }
 import ../share/terms { max_steps, Terms }
 import ./access
 import ./state { Specialty, State }
@@ -16,8 +16,13 @@ export query mine(user: User, db: State) -> RateCard? {
 }
 
 // The card is none until it's first saved, and can't be removed after that.
-export mutation save(user: User, edit db: State, change: Edit<RateCard?>) -> RateCard? {
-  photographer = access.photographer(user)
+export mutation save(
+  user: User,
+  edit db: State,
+  edit tx: Tx,
+  change: Edit<RateCard?>,
+) -> RateCard? {
+  photographer = access.still_photographer(user, tx)
   card = change.over(shown(photographer.rate_card(db))) else fail calls.invalid("Enter a day rate.")
   if card.terms.steps.size > max_steps {
     fail calls.invalid("A fee can have up to {max_steps} steps.")
