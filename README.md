@@ -50,7 +50,7 @@ For every mutation (`State.rules` and `State.invariants` in src/state.stet):
 ### Where the proofs stop
 - They end at the server's reply, and say nothing of the page. They cover the calls that return, and not one that panics or can't be saved.
 - They trust Stet's store and sign-in, and take today's date from `State.today`, which is only tested.
-- A final statement could still change if the machine's clock were set back into its month, or if the disk took over five minutes to save that month's last change.
+- A final statement could still change if the machine's clock were set back into its month, or if the disk took over five minutes to save that month's last change. NOTES.md asks whether to lock it.
 
 ## What's checked at run time
 - That only a manager sets someone else's name. The proved rules for every mutation are also checked before each change is saved.
