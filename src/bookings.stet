@@ -59,7 +59,16 @@ export mutation book(user: User, edit db: State, edit tx: Tx, seen: Seen<Offer>,
     "The photographer's terms have changed. Check them, and book again.",
   )
 
-  booking = Booking { id: tx.new_id(), editor_id: editor.id, desk_id: editor.desk_id, story, terms }
+  id = tx.new_id()
+  booking = Booking {
+    id,
+    assignment_id: id,
+    editor_id: editor.id,
+    desk_id: editor.desk_id,
+    story,
+    terms,
+  }
+
   db.days.put(key, Private(photographer_id, Day { ..saved, booking }))
   notices.booked(edit db, edit tx, key, booking)
 }

@@ -1,6 +1,7 @@
 // One photographer's day: who has booked it, who has canceled it, and what each of them pays. No
 // charge or total is saved, so none can go out of date.
 import time { Date }
+import server/store
 import ../share/money { Money }
 import ../share/terms { Amount, Terms }
 
@@ -8,8 +9,36 @@ pub type Story = Text
   where not it.is_blank() and it.char_count() <= 200,
     "Describe the assignment in up to 200 characters."
 
-// A booking has its own copy of the terms, which later changes can't reach.
-pub data Booking { id: Text, editor_id: Text, desk_id: Text, story: Story, terms: Terms }
+// A booking has its own copy of the terms, which later changes can't reach. An assignment is all
+// the bookings that have its id, and isn't saved anywhere else.
+pub data Booking {
+  id: Text,
+  assignment_id: Text,
+  editor_id: Text,
+  desk_id: Text,
+  story: Story,
+  terms: Terms,
+}
+
+pub Booking is store.Row {
+  version = 2
+
+  // A booking from before there were assignments is an assignment of one day.
+  fn upgrade(take old: BookingV1) -> Booking {
+    Booking {
+      id: old.id,
+      assignment_id: old.id,
+      editor_id: old.editor_id,
+      desk_id: old.desk_id,
+      story: old.story,
+      terms: old.terms,
+    }
+  }
+}
+
+data BookingV1 { id: Text, editor_id: Text, desk_id: Text, story: Story, terms: Terms }
+
+pub BookingV1 is store.Row
 
 // `fee` is what the booking's terms asked for, before any reduction.
 pub data Cancellation { booking: Booking, canceled_on: Date, fee: Amount }

@@ -5,7 +5,17 @@ pub fn march(day: Int) -> Date { Date.of(2027, 3, day) else panic("March has no 
 
 fn booked(day: Day, desk_id: Str, posted_rate: Rate) -> Day {
   terms = day.terms_on_offer(usual_terms(posted_rate))
-  Day { ..day, booking: Booking { id: desk_id, editor_id: "ann", desk_id, story: "Flood", terms } }
+  Day {
+    ..day,
+    booking: Booking {
+      id: desk_id,
+      assignment_id: desk_id,
+      editor_id: "ann",
+      desk_id,
+      story: "Flood",
+      terms,
+    },
+  }
 }
 
 fn with_notice(day: Day, notice: Int) -> Day { day.canceled(march(20), march(20 - notice)) }
@@ -56,4 +66,10 @@ test "three desks that cancel share one fee, the highest" {
   thrice = with_notice(booked(twice, "sports", 300), 1)
   expect bill(thrice) == ["metro 50.00", "arts 0.00", "sports 150.00"]
   expect thrice.earnings() == 200
+}
+
+test "a booking from before there were assignments is an assignment of its own" (saved: BookingV1) {
+  BookingV1 { id, editor_id, desk_id, story, terms } = saved
+  expect Booking.upgrade(saved)
+    == Booking { id, assignment_id: id, editor_id, desk_id, story, terms }
 }

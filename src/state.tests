@@ -12,6 +12,7 @@ const unposted: DayKey = (march(15), "pia")
 
 const anns_booking = Booking {
   id: "1",
+  assignment_id: "1",
   editor_id: "ann",
   desk_id: "metro",
   story: "Flood",
