@@ -4,6 +4,7 @@ import calls
 import time { Date }
 import server/backend { Staff, Tx, User }
 import ../share/money { Money }
+import ../share/plan { Drop, FreeDay, Step }
 import ../share/terms { Terms }
 import ./day { Booking, Day }
 import ./ledger { DatedDay, Entry, Period }
@@ -73,7 +74,6 @@ pub fn Editor.may_cancel(self, booking: Booking) -> Bool { booking.editor_id == 
 
 // All that an editor may know of a day that another desk may have booked.
 pub type DayStatus = ours | taken | free(FreeDay)
-pub data FreeDay { terms: Terms, owed: Money, owed_by_desk: Money }
 
 pub fn Editor.day_status(self, db: State, key: DayKey, posted: Terms) -> DayStatus {
   spec saved = opened(db.days.row(key))
@@ -92,12 +92,51 @@ pub fn Editor.day_status(self, db: State, key: DayKey, posted: Terms) -> DayStat
     return if booking.desk_id == @desk_id { :ours } else { :taken }
   }
 
-  own_charges = day.charges().filter(charge => charge.booking.desk_id == @desk_id)
   :free(FreeDay {
     terms: day.terms_on_offer(posted),
     owed: day.earnings(),
-    owed_by_desk: own_charges.sum(charge => charge.amount),
+    owed_by_desk: day.charged_to(@desk_id),
   })
+}
+
+// What it would do to drop a day, or none if that isn't in this editor's assignment. An editor who
+// has moved sees only the fee, since their old desk's other charges are no longer their business.
+pub fn Editor.drop(self, db: State, key: DayKey, assignment_id: Text?, today: Date) -> Drop? {
+  day = opened(db.days.get(key))
+  booking = try day.booking
+  if booking.assignment_id != assignment_id or not @may_cancel(booking) { return none }
+
+  fee = Money(booking.cancellation(key.0, today).fee)
+  is_own_desk = booking.desk_id == @desk_id
+  returning = if is_own_desk { day.canceled(key.0, today).charged_to(@desk_id) - fee } else { 0 }
+  Drop { terms: booking.terms, fee, returning }
+}
+
+// One assignment's part in a day: its booking, if that stands, and how often it has dropped the
+// day.
+pub data AssignmentDay { date: Date, booking: Booking?, drops: Int }
+
+// The days from today on that a step's assignment has, or has had.
+pub fn Editor.assignment_days(self, db: State, step: Step, today: Date) -> List<AssignmentDay> {
+  id = step.assignment_id else return []
+  days = days_in(db, Period.starting(today))
+    .filter(dated => dated.photographer_id == step.photographer_id)
+    .map(dated => part_in(dated, id))
+    .filter(day => day.booking is not none or day.drops > 0)
+  if days.any(day => day.booking is some(booking) and not @may_cancel(booking)) {
+    fail calls.forbidden("Only the editor who booked an assignment can change it.")
+  }
+
+  days
+}
+
+fn part_in(dated: DatedDay, assignment_id: Str) -> AssignmentDay {
+  Day { booking, cancellations } = dated.day
+  AssignmentDay {
+    date: dated.date,
+    booking: if booking?.assignment_id == assignment_id { booking } else { none },
+    drops: cancellations.count(it => it.booking.assignment_id == assignment_id),
+  }
 }
 
 // An editor who has moved desks still sees what they booked, since nobody else can cancel it.

@@ -1,9 +1,10 @@
 import server/access_test { Customer }
 import server/scenarios { anonymous, Reply, TestClient }
 import server/two_worlds
+import ../share/plan { Step }
 import ../share/terms { Rate, usual_terms }
 import ./account { joined, signed_in }
-import ./cast { book, book_and_cancel, booking, Cast, first_quote, post }
+import ./cast { adding, book, book_and_cancel, booking, Cast, first_quote, post }
 import ./day { march }
 import ./main { play }
 import ./people { change_job, invited, Job }
@@ -13,6 +14,7 @@ import ./statements
 import ./availability
 import ./board
 import ./bookings
+import ./plans
 
 // This fails if a user can see or change what's another's, or use what isn't for their role. It
 // finds each export by itself.
@@ -38,7 +40,8 @@ const for_photographers = """
   /_calls/schedule/for_photographer /_calls/statements/for_photographer
   """
 const for_editors = """
-  /_calls/board/* /_calls/bookings/* /_calls/schedule/for_desk /_calls/statements/for_desk
+  /_calls/board/* /_calls/plans/* /_calls/bookings/*
+  /_calls/schedule/for_desk /_calls/statements/for_desk
   """
 
 // This is called twice, on one server. Each time it sets up a desk, and a photographer who only
@@ -95,7 +98,7 @@ test "only a manager can tell what a member's email address is" with scenarios {
 test "an editor can't tell who else booked a day, or for what story" with scenarios {
   set_time_limit(10m)
   two_worlds.run(play, worlds => {
-    Cast { manager, ann, cy, pia, quin, .. } = Cast()
+    Cast { manager, ann, cy, pia, quin, pia_id, .. } = Cast()
     di = invited("di", :editor, manager.send(Server.newsroom.add_desk("Arts"))).0
     post(pia, [3, 4])
     book(cy, "pia", 4)
@@ -107,6 +110,7 @@ test "an editor can't tell who else booked a day, or for what story" with scenar
       () => ann.post_call(scoop),
       () => di.post_call(review),
     )
+    _ = cy.send(Server.plans.preview(Step { photographer_id: pia_id, picks: adding([3, 4]) }))
     _ = cy.send(Server.statements.for_desk(march(1).year_month()))
   })
 }
@@ -114,7 +118,7 @@ test "an editor can't tell who else booked a day, or for what story" with scenar
 test "an editor can't tell who else canceled a day, even one whose fee they share" with scenarios {
   set_time_limit(10m)
   two_worlds.run(play, worlds => {
-    Cast { manager, ann, cy, pia, quin, .. } = Cast()
+    Cast { manager, ann, cy, pia, quin, pia_id, .. } = Cast()
     di = invited("di", :editor, manager.send(Server.newsroom.add_desk("Arts"))).0
     post(pia, [3])
     book_and_cancel(cy, "pia", 3)
@@ -128,6 +132,7 @@ test "an editor can't tell who else canceled a day, even one whose fee they shar
 
     [opening] = cy.send(Server.board.owed_days()) else panic("one day is owed for")
     expect (opening.owed, opening.owed_by_desk) == (200, 50)
+    _ = cy.send(Server.plans.preview(Step { photographer_id: pia_id, picks: adding([3]) }))
     _ = cy.send(Server.statements.for_desk(march(1).year_month()))
   })
 }

@@ -2,6 +2,7 @@
 import calls { ExportCall, Seen }
 import time { Date }
 import server/scenarios { TestClient }
+import ../share/plan { Pick }
 import ../share/terms { usual_terms }
 import ./account { signed_in }
 import ./availability
@@ -45,6 +46,14 @@ pub fn Cast.new() -> Cast {
 
 pub fn post(photographer: TestClient, days_of_march: [Int]) {
   photographer.send(Server.availability.set_dates(days_of_march.map(march), true))
+}
+
+pub fn adding(days_of_march: [Int]) -> List<Pick> {
+  days_of_march.map(day => Pick { date: march(day), move: :add })
+}
+
+pub fn dropping(days_of_march: [Int]) -> List<Pick> {
+  days_of_march.map(day => Pick { date: march(day), move: :drop })
 }
 
 // What it would cost to cancel the next booking of this editor's desk.

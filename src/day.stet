@@ -135,6 +135,10 @@ pub fn Day.charges(self) -> List<Charge> {
   charges
 }
 
+pub fn Day.charged_to(self, desk_id: Str) -> Money {
+  @charges().sum(charge => if charge.booking.desk_id == desk_id { charge.amount } else { 0 })
+}
+
 // What's left of a cancellation's fee after what the desks that took over the day pay for it.
 fn Day.reduced_fee(self, index: Size) -> Amount {
   require index < @cancellations.size

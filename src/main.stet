@@ -24,6 +24,8 @@ claim never uses private_rows.read_as except [
   access.Photographer.day,
   access.Photographer.entries,
   access.Editor.day_status,
+  access.Editor.drop,
+  access.Editor.assignment_days,
   access.Editor.entries,
   access.every_day,
   bookings.book,

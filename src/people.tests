@@ -92,12 +92,16 @@ pub fn change_job(manager: TestClient, name: Str, job: Job) {
   _ = manager.send(Server.people.set_job(person.id, Edit.of(person.job, job)))
 }
 
+pub fn move_to_sports(manager: TestClient, name: Str) {
+  change_job(manager, name, listed(manager, "cy").job)
+}
+
 test "an editor who moves desks can still cancel, and the old desk pays" with scenarios {
   play(() => {
     Cast { manager, ann, bo, pia, .. } = Cast()
     post(pia, [5])
     book(ann, "pia", 5)
-    change_job(manager, "ann", listed(manager, "cy").job)
+    move_to_sports(manager, "ann")
     cancel(ann, "pia", 5)
     expect ann.send(Server.statements.for_desk(none)).lines.is_empty()
     expect bo.send(Server.statements.for_desk(none)).total == 100

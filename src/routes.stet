@@ -9,6 +9,7 @@ import ./bookings
 import ./newsroom
 import ./notices
 import ./people
+import ./plans
 import ./rate_cards
 import ./reset
 import ./schedule
@@ -30,6 +31,7 @@ pub fn add(edit router: backend.Router) {
   bookings.add_routes(edit router)
   newsroom.add_routes(edit router)
   people.add_routes(edit router)
+  plans.add_routes(edit router)
   rate_cards.add_routes(edit router)
   reset.add_routes(edit router)
   schedule.add_routes(edit router)

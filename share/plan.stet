@@ -1,0 +1,70 @@
+// What an editor has picked, and what that would do. They confirm the plan that they were shown.
+import time { Date }
+import ./money { Money }
+import ./terms { Terms }
+
+// The most booked days that an assignment can have from today on.
+pub const max_days = 31
+
+pub type Move = add | drop
+pub data Pick { key date: Date, move: Move }
+
+// With no `assignment_id`, this books a new assignment.
+pub data Step { photographer_id: Text, assignment_id: Text? = none, picks: List<Pick> }
+
+// `owed` is the fee that booking the day waives, and `owed_by_desk` is the part of that which falls
+// on the desk that's asking.
+pub data FreeDay { terms: Terms, owed: Money, owed_by_desk: Money }
+
+// `returning` is how much of the desk's earlier fees for the day would come back.
+pub data Drop { terms: Terms, fee: Money, returning: Money }
+
+pub table Obstacle | words: Str {
+  passed           | "Now in the past"
+  taken            | "Already booked"
+  withdrawn        | "Not on offer"
+  not_held         | "No longer in this assignment"
+}
+
+pub type Effect = adds(FreeDay) | drops(Drop) | blocked(Obstacle)
+pub data Line { key date: Date, effect: Effect }
+
+// A day from today on that an assignment has, or has had. `drops` counts its cancellations, so that
+// a day that was dropped and added again isn't taken for the one that the editor saw.
+pub data AssignedDay { date: Date, is_booked: Bool, drops: Int }
+
+pub data Desk { id: Text, name: Text }
+
+pub data Plan {
+  step: Step,
+  today: Date,
+  desk: Desk?,  // None if the editor has moved, and the assignment is their old desk's.
+  usual_rate: Money?,
+  assigned: List<AssignedDay>,
+  lines: List<Line>,  // One for each pick.
+}
+
+pub fn Line.desk_change(self) -> Money {
+  match @effect {
+    :adds(day) => Money(day.terms.day_rate) - day.owed_by_desk
+    :drops(drop) => drop.fee + drop.returning - Money(drop.terms.day_rate)
+    :blocked(_) => 0
+  }
+}
+
+// How much the desk's charges go up, over all months.
+pub fn Plan.desk_change(self) -> Money { @lines.sum(line => line.desk_change()) }
+
+// As in " Already booked: Tue, Mar 9; Wed, Mar 10.", and empty if nothing is in the way.
+pub fn obstacles(lines: [Line], format: fn(Date) -> Text) -> Text {
+  Obstacle.all
+    .map(obstacle => {
+      dates = lines.filter(line => line.effect == :blocked(obstacle)).map(line => line.date)
+      listing(obstacle.words, dates, format)
+    })
+    .join("")
+}
+
+fn listing(heading: Str, dates: [Date], format: fn(Date) -> Text) -> Text {
+  if dates.is_empty() { "" } else { " {heading}: {dates.sorted().map(format).join("; ")}." }
+}

@@ -1,0 +1,94 @@
+// Works out what booking or changing an assignment would do, before the editor confirms it.
+import calls
+import time { Date }
+import zone
+import server/backend { Now, User }
+import ../share/money { Money }
+import ../share/plan { AssignedDay, Desk, Effect, Line, max_days, obstacles, Pick, Plan, Step }
+import ./access { Editor }
+import ./state { State }
+
+export query preview(user: User, db: State, now: Now, step: Step) -> Plan {
+  plan_for(db, access.editor(db, user), db.today(now), step)
+}
+
+// This fails if the step as a whole isn't allowed. A day that can't be had only blocks its line.
+pub fn plan_for(db: State, editor: Editor, today: Date, step: Step) -> Plan {
+  days = editor.assignment_days(db, step, today)
+  if step.picks.is_empty() { fail calls.invalid("Pick at least one day.") }
+  if has_repeats(step.picks) { fail calls.invalid("A date can only be picked once.") }
+
+  has_moved = days.any(day => day.booking is some(booking) and booking.desk_id != editor.desk_id)
+  added = step.picks.count(pick => pick.move is :add)
+  if added > 0 and has_moved {
+    fail calls.forbidden("You've moved desks, so you can't add days to this assignment.")
+  }
+
+  assigned = days.map(day => AssignedDay {
+    date: day.date,
+    is_booked: day.booking is not none,
+    drops: day.drops,
+  })
+
+  if added > 0 and added + kept_dates(assigned, step.picks).size > max_days {
+    fail calls.invalid("An assignment can have up to {max_days} days from today on.")
+  }
+
+  lines = step.picks.map(pick => Line {
+    date: pick.date,
+    effect: effect_of(db, editor, today, step, pick),
+  })
+
+  if step.assignment_id is not none and not assigned.any(day => day.is_booked) {
+    fail calls.invalid(
+      "This assignment is over, so it can't be changed.{obstacles(lines, short_date)}"
+    )
+  }
+
+  Plan {
+    step,
+    today,
+    desk: if has_moved {
+      none
+    } else {
+      Desk { id: editor.desk_id, name: db.desk_name(editor.desk_id) }
+    },
+    usual_rate: db.rate_cards.get(step.photographer_id).map(card => Money(card.terms.day_rate)),
+    assigned,
+    lines,
+  }
+}
+
+fn has_repeats(picks: [Pick]) -> Bool {
+  var dates = Set<Date>()
+  for pick in picks {
+    if dates.has(pick.date) { return true }
+    dates.add(pick.date)
+  }
+
+  false
+}
+
+pub fn kept_dates(assigned: [AssignedDay], picks: [Pick]) -> List<Date> {
+  assigned
+    .filter(day => day.is_booked and not picks.any(pick => pick.date == day.date))
+    .map(day => day.date)
+}
+
+fn effect_of(db: State, editor: Editor, today: Date, step: Step, pick: Pick) -> Effect {
+  key = (pick.date, step.photographer_id)
+  if pick.date < today { return :blocked(:passed) }
+  if pick.move is :drop {
+    return :drops(editor.drop(db, key, step.assignment_id, today) else return :blocked(:not_held))
+  }
+
+  card = db.rate_cards.get(step.photographer_id) else return :blocked(:withdrawn)
+  match editor.day_status(db, key, card.terms) {
+    :ours | :taken => :blocked(:taken)
+    :free(_) if not db.posted.has(key) => :blocked(:withdrawn)
+    :free(free) => :adds(free)
+  }
+}
+
+// As in "Fri, Mar 5".
+pub fn short_date(date: Date) -> Text { zone.format("%a, %b %-d", date.start_of_day()) }

@@ -1,0 +1,83 @@
+import server/scenarios { TestClient }
+import ../share/plan { Drop, FreeDay }
+import ../share/terms { usual_terms }
+import ./cast { adding, book, book_and_cancel, Cast, dropping, post }
+import ./day { march }
+import ./main { play }
+import ./people { move_to_sports }
+import ./rate_cards { set_terms }
+import ./schedule
+
+fn preview_of(editor: TestClient, step: Step) -> Plan { editor.send(Server.plans.preview(step)) }
+
+// A step for the first assignment on Ann's list.
+fn anns_step(cast: Cast, picks: [Pick]) -> Step {
+  assignment_id = cast.ann.send(Server.schedule.for_desk()).assignments[0].id
+  Step { photographer_id: cast.pia_id, assignment_id, picks }
+}
+
+test "a plan has each day's rate, the fee that it waives, and what's in the way" with scenarios {
+  play(() => {
+    cast = Cast()
+    post(cast.pia, [2, 3, 4, 5])
+    book_and_cancel(cast.cy, "pia", 2)
+    book_and_cancel(cast.bo, "pia", 3)
+    book(cast.cy, "pia", 4)
+    yesterday = Pick { date: march(1).plus_days(-1) else panic("that's a date"), move: :add }
+    picks = adding([2, 3, 4, 5, 6]) + dropping([7]) + [yesterday]
+    shown = preview_of(cast.ann, Step { photographer_id: cast.pia_id, picks })
+
+    terms = usual_terms(400)
+    expect shown.lines.map(line => copy line.effect) == [
+      :adds(FreeDay { terms, owed: 200, owed_by_desk: 0 }),
+      :adds(FreeDay { terms, owed: 200, owed_by_desk: 200 }),
+      :blocked(:taken),
+      :adds(FreeDay { terms, owed: 0, owed_by_desk: 0 }),
+      :blocked(:withdrawn),
+      :blocked(:not_held),
+      :blocked(:passed),
+    ]
+    expect shown.desk?.name == "Metro" and shown.desk_change() == 1000
+  })
+}
+
+test "a drop counts the desk's own fee that comes back, unless the editor has moved"
+    with scenarios {
+  play(() => {
+    cast = Cast()
+    post(cast.pia, [4])
+    is_own_fee = each(true, false)
+    book_and_cancel(if is_own_fee { cast.bo } else { cast.cy }, "pia", 4)
+    set_terms(cast.pia, usual_terms(150))
+    book(cast.ann, "pia", 4)
+    step = anns_step(cast, dropping([4]))
+    expect preview_of(cast.ann, step).desk_change() == if is_own_fee { 0 } else { -100 }
+
+    move_to_sports(cast.manager, "ann")
+    shown = preview_of(cast.ann, step)
+    expect shown.desk is none
+    expect shown.lines[0].effect == :drops(Drop { terms: usual_terms(200), fee: 100, returning: 0 })
+  })
+}
+
+test "only its own editor sees a plan for an assignment" with scenarios {
+  play(() => {
+    cast = Cast()
+    post(cast.pia, [4, 5])
+    book(cast.ann, "pia", 4)
+    step = anns_step(cast, each(dropping([4]), adding([5])))
+    for other in [cast.bo, cast.cy, cast.pia, cast.manager] {
+      expect preview_of(other, step) fails e and e.kind is :forbidden
+    }
+  })
+}
+
+test "a step can't drop a day of the editor's other assignment" with scenarios {
+  play(() => {
+    cast = Cast()
+    post(cast.pia, [4, 5])
+    for day in [4, 5] { book(cast.ann, "pia", day) }
+    expect preview_of(cast.ann, anns_step(cast, dropping([5]))).lines[0].effect
+      == :blocked(:not_held)
+  })
+}
