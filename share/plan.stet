@@ -55,6 +55,32 @@ pub fn Line.desk_change(self) -> Money {
 // How much the desk's charges go up, over all months.
 pub fn Plan.desk_change(self) -> Money { @lines.sum(line => line.desk_change()) }
 
+// Whether it can be carried out, and would do just what the editor saw. A kept day that has passed
+// since then makes no difference.
+pub fn Plan.is_as_seen(self, seen: Plan) -> Bool {
+  @lines.all(line => line.effect is not :blocked(_))
+    and @lines == seen.lines
+    and @desk?.id == seen.desk?.id
+    and @assigned == seen.assigned.filter(day => day.date >= @today)
+}
+
+// Tells the editor which dates aren't as they saw them.
+pub fn Plan.what_changed(self, seen: Plan, format: fn(Date) -> Text) -> Text {
+  repriced = @lines.filter(line => line.effect is not :blocked(_) and not seen.lines.has(line))
+  altered = @assigned.filter(day => not seen.assigned.has(day))
+  [
+    "Nothing was saved.",
+    obstacles(@lines, format),
+    listing("The terms or the fee have changed", repriced.map(line => line.date), format),
+    listing("The assignment was changed elsewhere", altered.map(day => day.date), format),
+    if @desk?.id == seen.desk?.id { "" } else { " You've moved desks." },
+    " Check the new figures, and confirm again.",
+  ].join("")
+}
+
+// The code of the refusal that has that message.
+pub const stale = "stale"
+
 // As in " Already booked: Tue, Mar 9; Wed, Mar 10.", and empty if nothing is in the way.
 pub fn obstacles(lines: [Line], format: fn(Date) -> Text) -> Text {
   Obstacle.all

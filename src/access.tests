@@ -4,7 +4,7 @@ import server/two_worlds
 import ../share/plan { Step }
 import ../share/terms { Rate, usual_terms }
 import ./account { joined, signed_in }
-import ./cast { adding, book, book_and_cancel, booking, Cast, first_quote, post }
+import ./cast { adding, book, book_and_cancel, book_days, booking, Cast, first_quote, post }
 import ./day { march }
 import ./main { play }
 import ./people { change_job, invited, Job }
@@ -58,8 +58,8 @@ fn set_up_users(name: Str) -> Customer {
   photographer = invited("pia-{name}", :photographer).0
   change_job(admin, "pia-{name}", Job { role: :photographer })
   set_terms(photographer, usual_terms(400), specialty: "Birds {name}")
-  post(photographer, [3, 4, 5, 6])
-  book(editor, "pia-{name}", 3, "Story {name}")
+  post(photographer, [3, 4, 5, 6, 7])
+  book_days(editor, "pia-{name}", [3, 7], "Story {name}")
   book_and_cancel(editor, "pia-{name}", 4, "Spiked {name}")
   Customer {
     people: [copy photographer, copy editor, copy idle_editor, copy newcomer],

@@ -3,9 +3,11 @@ import time { Date }
 import unicode
 import server/backend { Now, User }
 import ../share/money { Money }
+import ../share/terms { Terms }
 import ./access { Editor }
-import ./bookings { Offer }
 import ./state { DayKey, keys_on, opened, State }
+
+pub data Offer { date: Date, photographer_id: Text, terms: Terms }
 
 // A day that can be booked. `owed` is the cancellation fee that the paper pays if nobody does, and
 // `owed_by_desk` is the part of that which falls on the desk that's asking.

@@ -9,6 +9,7 @@ import ./day { march }
 import ./main { play }
 import ./rate_cards { set_terms }
 import ./schedule
+import ./bookings
 
 test "the board shows who is free, and an editor books from it" with scenarios, test_tabs {
   play(() => {
@@ -60,7 +61,8 @@ test "an editor is told if the day is taken while they're typing" with scenarios
     tab.type("Assignment", "Harbor fire")
     book(cy, "pia", 4)
     tab.click("Book for $400.00")
-    expect tab.is_visible("Someone has just booked that day.")
+    wait(1s)
+    expect tab.has_text(css("[role=alert]"), "Nothing was saved. Already booked: Thu, Mar 4.")
   })
 }
 
@@ -73,7 +75,9 @@ test "a rate that rises while an editor is typing takes a second press" with sce
     tab.type("Assignment", "Harbor fire")
     set_terms(pia, usual_terms(900))
     expect becomes_true(15s, () => tab.is_visible("Book for $900.00"))
-    tab.click("Book for $900.00")
+    tab.double_click("Book for $900.00")
+    wait(1s)
+    expect tab.has_text(css("[role=alert]"), "The terms or the fee have changed: Thu, Mar 4.")
     expect ann.send(Server.schedule.for_desk()).assignments.is_empty()
     tab.click("Book for $900.00")
     expect ann.send(Server.schedule.for_desk()).assignments[0].terms.day_rate == 900

@@ -4,73 +4,53 @@ import time { Date }
 import server/backend { Tx, User }
 import server/private_rows { Private }
 import ../share/money { Money }
-import ../share/terms { Terms }
-import ./access
-import ./day { Booking, Day, Story }
-import ./notices
+import ../share/plan { Line, Plan }
+import ./access { Editor }
+import ./day { Assignment, Day, Story }
+import ./notices { ChangedDay, News }
+import ./plans
 import ./state { opened, State }
-
-// What an editor agrees to by booking.
-pub data Offer { date: Date, photographer_id: Text, terms: Terms }
 
 // What an editor agrees to by canceling. The fee can rise overnight, while their screen is open.
 pub data Quote { date: Date, photographer_id: Text, booking_id: Text, fee: Money }
 
-export mutation book(user: User, edit db: State, edit tx: Tx, seen: Seen<Offer>, story: Story) {
-  spec offer = seen.value
-  spec day_key = (offer.date, offer.photographer_id)
-  spec was = opened((old db).days.row(day_key))
-
-  // Any editor can book a day that's on offer, as long as they've seen its terms.
-  claim succeeds
-    == (access.is_editor(old db, user)
-      and offer.date >= (old db).today((old tx).now)
-      and (old db).posted.row(day_key) is not none
-      and was.booking is none
-      and (old db).rate_cards.row(offer.photographer_id) is some(posted)
-      and offer.terms == was.terms_on_offer(posted.terms))
-
-  claim if succeeds {
-    opened(db.days.row(day_key)).booking is some(made)
-      and made.terms == offer.terms
-      and made.story == story
-  }
-
-  claim db.days.differs_only_at((old db).days, day_key)
-  claim if succeeds { notices.booked.calls.size == 1 }
-  claim before notices.booked(after, _, mailed_key, mailed) {
-    mailed_key == day_key and opened(after.days.row(day_key)).booking == mailed
-  }
-
+// Books a new assignment.
+export mutation book(user: User, edit db: State, edit tx: Tx, seen: Seen<Plan>, story: Story) {
   editor = access.editor(db, user)
-  Offer { date, photographer_id, .. } = seen.value
-  key = (date, photographer_id)
-  saved = opened(db.days.get(key))
-  if date < db.today(tx.now) { fail calls.invalid("That date has passed.") }
-  if saved.booking is not none { fail calls.invalid("Someone has just booked that day.") }
-  if not db.posted.has(key) {
-    fail calls.invalid("The photographer isn't offering that date.")
-  }
-
-  card = db.rate_cards.get(photographer_id) else panic("posting a date takes terms")
-  terms = saved.terms_on_offer(card.terms)
-  seen.check_unchanged(
-    Offer { date, photographer_id, terms },
-    "The photographer's terms have changed. Check them, and book again.",
-  )
-
-  id = tx.new_id()
-  booking = Booking {
-    id,
-    assignment_id: id,
+  if seen.value.step.assignment_id is not none { fail calls.invalid("That's already booked.") }
+  agreed = confirmed(db, editor, db.today(tx.now), seen.value)
+  carry_out(edit db, edit tx, agreed, Assignment {
+    id: tx.new_id(),
     editor_id: editor.id,
     desk_id: editor.desk_id,
     story,
-    terms,
+  })
+}
+
+// Works the plan out again, since any part of what the page sent may be stale or made up.
+fn confirmed(db: State, editor: Editor, today: Date, seen: Plan) -> Plan {
+  current = plans.plan_for(db, editor, today, seen.step)
+  if not current.is_as_seen(seen) {
+    fail calls.invalid(current.what_changed(seen, plans.short_date)).with_code(plan.stale)
   }
 
-  db.days.put(key, Private(photographer_id, Day { ..saved, booking }))
-  notices.booked(edit db, edit tx, key, booking)
+  current
+}
+
+fn carry_out(edit db: State, edit tx: Tx, agreed: Plan, assignment: Assignment) {
+  photographer_id = agreed.step.photographer_id
+  var changed = List<ChangedDay>()
+  for Line { date, effect } in agreed.lines {
+    key = (date, photographer_id)
+    saved = opened(db.days.get(key))
+    :adds(free) = effect else panic("a new assignment only adds days")
+    day = Day { ..saved, booking: assignment.booking(tx.new_id(), free.terms) }
+    changed.push(ChangedDay { date, is_booked: day.booking is not none, earnings: day.earnings() })
+    db.days.put(key, Private(photographer_id, day))
+  }
+
+  kept = plans.kept_dates(agreed.assigned, agreed.step.picks)
+  notices.tell(edit db, edit tx, photographer_id, News { assignment, changed, kept })
 }
 
 export mutation cancel(user: User, edit db: State, edit tx: Tx, seen: Seen<Quote>) {
@@ -101,11 +81,12 @@ export mutation cancel(user: User, edit db: State, edit tx: Tx, seen: Seen<Quote
   claim db.days.differs_only_at((old db).days, day_key)
 
   // The mail gives what the saved day earns, which may be an earlier desk's fee.
-  claim if succeeds { notices.canceled.calls.size == 1 }
-  claim before notices.canceled(after, _, mailed_key, mailed, earnings) {
-    mailed_key == day_key
-      and was.booking == mailed
-      and earnings == opened(after.days.row(day_key)).earnings()
+  claim if succeeds { notices.tell.calls.size == 1 }
+  claim before notices.tell(after, _, mailed_id, news) {
+    mailed_id == quote.photographer_id
+      and was.booking?.assignment() == news.assignment
+      and news.changed.size == 1
+      and news.changed[0].earnings == opened(after.days.row(day_key)).earnings()
   }
 
   editor = access.editor(db, user)
@@ -131,7 +112,12 @@ export mutation cancel(user: User, edit db: State, edit tx: Tx, seen: Seen<Quote
 
   freed = saved.canceled(date, today)
   db.days.put(key, Private(photographer_id, freed))
-  notices.canceled(edit db, edit tx, key, booking, freed.earnings())
+  changed = [ChangedDay { date, is_booked: false, earnings: freed.earnings() }]
+  notices.tell(edit db, edit tx, photographer_id, News {
+    assignment: booking.assignment(),
+    changed,
+    kept: [],
+  })
 }
 
 fn already_canceled() -> calls.CallError {

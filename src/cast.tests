@@ -2,7 +2,7 @@
 import calls { ExportCall, Seen }
 import time { Date }
 import server/scenarios { TestClient }
-import ../share/plan { Pick }
+import ../share/plan { Pick, Plan, Step }
 import ../share/terms { usual_terms }
 import ./account { signed_in }
 import ./availability
@@ -11,6 +11,7 @@ import ./bookings { Quote }
 import ./day { march }
 import ./newsroom
 import ./people { invited }
+import ./plans
 import ./rate_cards { set_terms }
 import ./schedule
 
@@ -67,10 +68,25 @@ pub fn book(editor: TestClient, photographer: Str, day_of_march: Int, story: Str
 
 // The call that books a day at the terms that are on the board now.
 pub fn booking(editor: TestClient, photographer: Str, date: Date, story: Str) -> ExportCall<()> {
-  rows = editor.send(Server.board.week(date)).rows
+  shown = new_plan(editor, photographer, [Pick { date, move: :add }])
+  Server.bookings.book(Seen.of(shown), story)
+}
+
+// What an editor is shown before they book a new assignment.
+pub fn new_plan(editor: TestClient, photographer: Str, picks: [Pick]) -> Plan {
+  rows = editor.send(Server.board.week(picks[0].date)).rows
   row = rows.first_where(it => it.name == photographer) else panic("they aren't on the board")
-  :open(opening) = row.slots[0] else panic("that day isn't open")
-  Server.bookings.book(Seen.of(opening.offer), story)
+  editor.send(Server.plans.preview(Step { photographer_id: row.id, picks }))
+}
+
+pub fn book_days(
+  editor: TestClient,
+  photographer: Str,
+  days_of_march: [Int],
+  story: Str = "Flood",
+) {
+  shown = new_plan(editor, photographer, adding(days_of_march))
+  editor.send(Server.bookings.book(Seen.of(shown), story))
 }
 
 pub fn cancel(editor: TestClient, photographer: Str, day_of_march: Int) {

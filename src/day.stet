@@ -40,6 +40,17 @@ data BookingV1 { id: Text, editor_id: Text, desk_id: Text, story: Story, terms: 
 
 pub BookingV1 is store.Row
 
+// What an assignment's bookings have in common, apart from their photographer.
+pub data Assignment { id: Text, editor_id: Text, desk_id: Text, story: Story }
+
+pub fn Assignment.booking(self, id: Str, terms: Terms) -> Booking {
+  Booking { id, assignment_id: @id, editor_id: @editor_id, desk_id: @desk_id, story: @story, terms }
+}
+
+pub fn Booking.assignment(self) -> Assignment {
+  Assignment { id: @assignment_id, editor_id: @editor_id, desk_id: @desk_id, story: @story }
+}
+
 // `fee` is what the booking's terms asked for, before any reduction.
 pub data Cancellation { booking: Booking, canceled_on: Date, fee: Amount }
 

@@ -4,15 +4,17 @@ import calls { Seen }
 import time { Date }
 import server/scenarios { move_clock, TestClient }
 import ../share/money { Money }
+import ../share/plan { FreeDay, Pick }
 import ../share/terms { Terms, terms_of }
 import ./account { signed_in }
 import ./availability
 import ./board
-import ./bookings { Offer, Quote }
+import ./bookings { Quote }
 import ./day { march }
 import ./main { play }
 import ./newsroom
 import ./people { change_job, invited, Job }
+import ./plans
 import ./rate_cards { set_terms }
 import ./schedule
 import ./statements { Statement }
@@ -156,12 +158,21 @@ fn take_step(office: Office, edit model: Model, step: Step) {
 fn book(office: Office, edit model: Model, editor: Editor, shift: Shift) {
   (price, rate) = (model.prices[Int(shift.photographer)], model.rate_on_offer(shift))
   photographer_id = office.photographers[Int(shift.photographer)].1
-  offer = Offer { date: date_of(shift.day), photographer_id, terms: price.terms(rate) }
+  step = plan.Step { photographer_id, picks: [Pick { date: date_of(shift.day), move: :add }] }
+  var shown = office.editors[Int(editor)].send(Server.plans.preview(step))
+  desk = model.desks[Int(editor)]
+  shown.lines[0].effect = :adds(FreeDay {
+    terms: price.terms(rate),
+    owed: Money.units(model.earnings(shift)),
+    owed_by_desk: Money.units(model.bill(shift)
+      .sum(((it, paid)) => if it.desk == desk { paid } else { 0 })),
+  })
+
   is_allowed =
     shift.day >= model.today and model.is_posted[Int(shift)] and model.standing(shift) is none
   expect_outcome(
     office.editors[Int(editor)],
-    Server.bookings.book(Seen.of(offer), "Flood"),
+    Server.bookings.book(Seen.of(shown), "Flood"),
     is_allowed,
   )
   if is_allowed {

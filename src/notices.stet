@@ -1,20 +1,21 @@
-// The mail that tells a photographer of a booking or a cancellation. Each is saved in the change
-// that it reports, so a crash can't lose it.
+// The mail that tells a photographer which days were booked or canceled. Each is saved in the
+// change that it reports, so a crash can't lose it.
 //
 // A photographer goes by their newest mail, and jobs run in any order. So each photographer has
 // just one job at a time, and their later mail waits in the State.
 import json { Json }
 import logging
 import smtp
+import time { Date }
 import zone
 import server/backend { Tx }
 import server/jobs
 import server/mail
 import ../share/money { currency, Money }
 import ./account_mail
-import ./day { Booking }
+import ./day { Assignment }
 import ./mail_settings { Mailer }
-import ./state { database, DayKey, Letter, State }
+import ./state { database, Letter, State }
 
 data Notice { photographer_id: Text, subject: Text, text: Text }
 
@@ -27,30 +28,60 @@ Notices is jobs.Queue {
   Value = Notice
 }
 
-pub fn booked(edit db: State, edit tx: Tx, key: DayKey, booking: Booking) {
-  price = "{booking.terms.day_rate} {currency}"
-  news = "{who(db, booking)} has booked you for {price}: {booking.story}"
-  queue(edit db, edit tx, key, "Booked", news)
-}
+// `earnings` is a booked day's rate, or what a canceled one earns unless it's rebooked.
+pub data ChangedDay { date: Date, is_booked: Bool, earnings: Money }
 
-pub fn canceled(edit db: State, edit tx: Tx, key: DayKey, booking: Booking, earnings: Money) {
-  outcome = "Unless the day is rebooked, you earn {earnings} {currency} for it."
-  news = "{who(db, booking)} has canceled: {booking.story}\n\n{outcome}"
-  queue(edit db, edit tx, key, "Canceled", news)
-}
+// What one step did to an assignment. `kept` is its other days from today on.
+pub data News { assignment: Assignment, changed: List<ChangedDay>, kept: List<Date> }
 
-fn who(db: State, booking: Booking) -> Text {
-  "{db.name_of(booking.editor_id)} ({db.desk_name(booking.desk_id)})"
-}
-
-fn queue(edit db: State, edit tx: Tx, key: DayKey, event: Str, text: Str) {
-  (date, photographer_id) = key
-  subject = "{event}: {zone.format("%A, %B %-d, %Y", date.start_of_day())}"
-  db.hold_letter(edit tx, photographer_id, Letter { subject, text })
+pub fn tell(edit db: State, edit tx: Tx, photographer_id: Str, news: News) {
+  db.hold_letter(edit tx, photographer_id, letter(db, news))
   if Notices {}.count_for(tx, photographer_id) == 0 {
     start_next(edit db, edit tx, photographer_id)
   }
 }
+
+fn letter(db: State, news: News) -> Letter {
+  Assignment { editor_id, desk_id, story, .. } = news.assignment
+  who = "{db.name_of(editor_id)} ({db.desk_name(desk_id)})"
+  days = news.changed.sorted_by(day => day.date)
+  first = days.first() else panic("a step has at least one day")
+  (booked, canceled) = (days.filter(day => day.is_booked), days.filter(day => not day.is_booked))
+  (event, deed) = match (news.kept.size, booked.size, canceled.size) {
+    (0, _, 0) => ("Booked", "has booked you")
+    (0, 0, _) => ("Canceled", "has canceled")
+    else => ("Changed", "has changed your days")
+  }
+
+  others = if days.size == 1 {
+    ""
+  } else {
+    " and {(days.size - 1).with_noun("more day", "more days")}"
+  }
+
+  text = if days.size > 1 or not news.kept.is_empty() {
+    "{who} {deed}: {story}"
+      + section("Booked", booked.map(with_earnings))
+      + section(
+        "Canceled, with what you earn unless the day is rebooked",
+        canceled.map(with_earnings),
+      )
+      + section("Kept", news.kept.sorted().map(long_date))
+  } else if first.is_booked {
+    "{who} {deed} for {first.earnings} {currency}: {story}"
+  } else {
+    "{who} {deed}: {story}\n\nUnless the day is rebooked, you earn {first.earnings} {currency} for it."
+  }
+
+  Letter { subject: "{event}: {long_date(first.date)}{others}", text }
+}
+
+fn section(heading: Str, lines: [Text]) -> Text {
+  if lines.is_empty() { "" } else { "\n\n{heading}:\n- {lines.join("\n- ")}" }
+}
+
+fn with_earnings(day: ChangedDay) -> Text { "{long_date(day.date)}: {day.earnings} {currency}" }
+fn long_date(date: Date) -> Text { zone.format("%A, %B %-d, %Y", date.start_of_day()) }
 
 fn start_next(edit db: State, edit tx: Tx, photographer_id: Str) {
   Letter { subject, text } = db.take_oldest_letter(photographer_id) else return

@@ -1,8 +1,18 @@
-import server/scenarios { checkpoint, kill, set_peer, start, wait }
+import server/scenarios { Checkpoint, checkpoint, kill, set_peer, start, wait }
 import ../share/terms { usual_terms }
-import ./cast { book, book_and_cancel, cancel, Cast, post }
+import ./cast { book, book_and_cancel, book_days, cancel, Cast, post }
 import ./main { play }
 import ./rate_cards { set_terms }
+import ./statements
+
+// The subject and the lines of the one mail that Pia has been sent, apart from its link.
+pub fn mail_to_pia(since: Checkpoint) -> List<Text> {
+  wait(1m)
+  [sent] = since.outgoing_calls("MAIL pia@example.com") else panic("Pia gets one mail")
+  body = sent.body.utf8_lossy()
+  lines = body.lines().filter(line => not line.is_blank() and not line.starts_with("Your calendar"))
+  [sent.header("subject")] + lines.map(line => "{line}")
+}
 
 test "a photographer is mailed when they're booked, and when that's canceled" with scenarios {
   play(() => {
@@ -20,6 +30,25 @@ test "a photographer is mailed when they're booked, and when that's canceled" wi
     expect first.contains("ann (Metro) has booked you for 400.00 USD: Harbor fire")
     expect second.contains("Canceled: Friday, March 5, 2027")
     expect second.contains("Unless the day is rebooked, you earn 100.00 USD for it.")
+  })
+}
+
+test "several days that are booked at once get one mail, which lists them by date" with scenarios {
+  play(() => {
+    Cast { ann, pia, .. } = Cast()
+    post(pia, [3, 4, 5])
+    since = checkpoint()
+    book_days(ann, "pia", [5, 3, 4])
+    expect mail_to_pia(since) == [
+      "Booked: Wednesday, March 3, 2027 and 2 more days",
+      "ann (Metro) has booked you: Flood",
+      "Booked:",
+      "- Wednesday, March 3, 2027: 400.00 USD",
+      "- Thursday, March 4, 2027: 400.00 USD",
+      "- Friday, March 5, 2027: 400.00 USD",
+    ]
+    expect ann.send(Server.statements.for_desk(none)).lines.map(line => line.amount)
+      == [400, 400, 400]
   })
 }
 

@@ -10,6 +10,7 @@ import ./state { State }
 // `quote` has the fee for canceling today.
 pub data Assignment {
   key id: Text,
+  assignment_id: Text,
   date: Date,
   story: Text,
   photographer: Text,
@@ -40,6 +41,7 @@ fn schedule(db: State, today: Date, entries: [Entry], may_cancel: fn(Entry) -> B
     booking = charge.booking
     Assignment {
       id: booking.id,
+      assignment_id: booking.assignment_id,
       date,
       story: booking.story,
       photographer: db.name_of(photographer_id),

@@ -27,7 +27,6 @@ view BoardScreen(start: Date? = none) at "/board" in Shell {
       <BookingDialog
         opening={current}
         owed={@owed}
-        today={@week.today}
         on.choose={@chosen = value}
         on.close={@chosen = none}
       />

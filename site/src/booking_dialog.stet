@@ -1,26 +1,23 @@
 // Shows an editor all that they're agreeing to, and books the day.
-import calls
 import locale
-import time { Date }
 import widgets/dialog
 import widgets/toasts
+import ../../share/money { Money }
+import ../../share/plan { Pick, Step }
 import ../../src/board { Opening }
-import ../../src/bookings
-import ./fee_ladder { DatedFeeLadder }
 import ./layout { Field }
 import ./owed_days { extra_cost, Saving }
+import ./planning { planning, PlanSummary }
 import ./words
 
 // `owed` is every day that the paper owes a fee for. `on.choose` switches to one of them.
-pub view BookingDialog(
-  opening: Opening,
-  owed: [Opening],
-  today: Date,
-  on.choose: Opening,
-  on.close,
-) {
+pub view BookingDialog(opening: Opening, owed: [Opening], on.choose: Opening, on.close) {
   live date = opening.offer.date
   var story = ""
+  live planned = planning(Step {
+    photographer_id: opening.offer.photographer_id,
+    picks: [Pick { date: @date, move: :add }],
+  })
 
   <dialog.Dialog aria-label="New booking" on.close={on.close()}>
     <div class="stack">
@@ -32,15 +29,10 @@ pub view BookingDialog(
           <Suggestion opening={other} on.choose={on.choose(other)}/>
         }
       }
-      if opening.offer.terms.day_rate > opening.usual_rate {
-        <small>
-          "{opening.photographer} now charges {words.price(opening.usual_rate)}, but a day isn't sold for less than the fee that it has already earned."
-        </small>
-      }
       <BookingForm
         key={opening.offer.photographer_id}
-        opening={opening}
-        today={today}
+        photographer={opening.photographer}
+        planned={@planned}
         story={edit @story}
         on.close={on.close()}
       />
@@ -58,14 +50,15 @@ view Suggestion(opening: Opening, on.choose) {
   </div>
 }
 
-view BookingForm(opening: Opening, today: Date, edit story: Text, on.close) {
-  live offer = opening.offer
-  live decision = calls.deciding_on(@offer)
+view BookingForm(photographer: Str, planned: planning, edit story: Text, on.close) {
+  live lines = planned.plan?.lines else []
+  live days = @lines.filter_map(line => if line.effect is :adds(day) { day } else { none })
 
   <form
     on.submit={
-      await Server.bookings.book(@decision.seen, form)
-      toasts.show("{opening.photographer} is booked for {words.date(@offer.date)}.", kind: :success)
+      dates = words.dates(@lines.map(line => line.date))
+      await planned.book(form)
+      toasts.show("{photographer} is booked for {dates}.", kind: :success)
       on.close()
     }
   >
@@ -78,14 +71,15 @@ view BookingForm(opening: Opening, today: Date, edit story: Text, on.close) {
       autofocus
       autocomplete="off"
     />
-    <div class="stack">
-      <h3>"If you cancel"</h3>
-      <DatedFeeLadder terms={@offer.terms} date={@offer.date} today={today}/>
-      <small>"These terms are fixed once you book, and only you can cancel."</small>
-    </div>
+    <PlanSummary planned={planned} photographer={photographer}/>
     <footer>
       <button type="button" on.click={on.close()}>"Close"</button>
-      <button class="primary">"Book for {words.price(@offer.terms.day_rate)}"</button>
+      <button class="primary" disabled={not planned.is_ready}>
+        "Book"
+        if not @days.is_empty() {
+          " for {words.price(@days.sum(day => Money(day.terms.day_rate)))}"
+        }
+      </button>
     </footer>
   </form>
 }

@@ -30,3 +30,8 @@ pub fn fee(amount: Money) -> Text {
 pub fn date(day: Date) -> Text {
   "{locale.date(day, :short_weekday)}, {locale.date(day, :month_and_day)}"
 }
+
+// As in "Fri, Mar 5" or "3 days".
+pub fn dates(days: [Date]) -> Text {
+  if days is [only] { date(only) } else { "{days.size} days" }
+}

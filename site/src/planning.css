@@ -1,0 +1,1 @@
+dt small { display: block }

@@ -1,0 +1,137 @@
+// Shows an editor what their picks would do, and has them confirm just that.
+import calls { Seen }
+import ../../share/money { Money }
+import ../../share/plan { FreeDay, Line, Plan, stale, Step }
+import ../../src/bookings
+import ../../src/day { Story }
+import ../../src/plans
+import ./fee_ladder { DatedFeeLadder, FeeLadder }
+import ./words
+
+pub helper planning(step: Step) {
+  live latest = Server.plans.preview(step)
+  live previous = calls.keep_previous(@latest)
+
+  // The figures follow other people's changes, which the editor may not notice. So this is the plan
+  // as it was when they last picked a day, or were told what had changed.
+  var noticed: Plan? = none
+
+  pub live problem = @latest.failure?.message
+  pub live plan = if @problem is none { @previous.value } else { none }
+  pub live is_ready = @plan?.step == step
+
+  task notice_picks {
+    restart on @plan
+
+    if @plan is some(shown) and @noticed?.step != shown.step { @noticed = shown }
+  }
+
+  pub fn book(story: Story) {
+    seen = await agreed()
+    await Server.bookings.book(seen, story) catch e { refused(e) }
+  }
+
+  fn agreed() -> Seen<Plan> {
+    shown = copy (@plan else panic("it's only confirmed once it's ready"))
+    if @noticed is some(earlier) and not shown.is_as_seen(earlier) {
+      message = shown.what_changed(earlier, words.date)
+      await sleep(500ms)  // so that the rest of a double click doesn't confirm the new figures
+      @noticed = shown
+      fail calls.invalid(message)
+    }
+
+    Seen.of(shown)
+  }
+
+  fn refused(error: calls.CallError) {
+    if error.code == stale { @noticed = @plan }
+    fail error
+  }
+}
+
+pub view PlanSummary(planned: planning, photographer: Str) {
+  if planned.problem is some(problem) { <p class="alert">{problem}</p> }
+  if planned.plan is some(shown) {
+    <dl class="sums plan" aria-busy={not planned.is_ready}>
+      for line in shown.lines { <PlanLine line={line}/> }
+      if shown.desk is some(desk) {
+        <div class="sum" role="status">
+          <dt>"{desk.name}'s charges"</dt>
+          <dd>{up_or_down(shown.desk_change())}</dd>
+        </div>
+      }
+    </dl>
+    <AddedTerms shown={shown} photographer={photographer}/>
+  }
+}
+
+fn up_or_down(change: Money) -> Text {
+  if change == 0 { return "No change" }
+  if change > 0 { "Up {words.price(change)}" } else { "Down {words.price(-change)}" }
+}
+
+view PlanLine(line: Line) {
+  live date = words.date(line.date)
+
+  <div>
+    match line.effect {
+      :adds(day) => {
+        <dt>
+          "Book {@date}"
+          if day.owed > 0 { <small>{waiver(day)}</small> }
+        </dt>
+        <dd>{words.price(day.terms.day_rate)}</dd>
+      }
+      :drops(drop) => {
+        <dt>
+          "Drop {@date}"
+          if drop.returning > 0 {
+            <small>"{words.price(drop.returning)} of your desk's earlier fee comes back"</small>
+          }
+        </dt>
+        <dd>
+          if drop.fee == 0 { "No fee" } else { "{words.price(drop.fee)} fee" }
+        </dd>
+      }
+      :blocked(obstacle) => {
+        <dt><del>{@date}</del></dt> <dd class="danger">{obstacle.words}</dd>
+      }
+    }
+  </div>
+}
+
+fn waiver(day: FreeDay) -> Text {
+  fee = words.price(day.owed)
+  if day.owed_by_desk == 0 { return "Waives another desk's fee of {fee}" }
+  if day.owed_by_desk == day.owed { return "Waives your desk's fee of {fee}" }
+  "Waives a fee of {fee}, of which your desk owes {words.price(day.owed_by_desk)}"
+}
+
+// The added days all have the same fee steps, but one that has earned a fee may cost more.
+view AddedTerms(shown: Plan, photographer: Str) {
+  live added = shown.lines.filter_map(line => {
+    if line.effect is :adds(day) { (line.date, copy day.terms) } else { none }
+  })
+
+  live by_rate = Map.of(@added, ((_, terms)) => (terms.day_rate.units, copy terms))
+
+  if shown.usual_rate is some(usual) and @added.any(((_, terms)) => terms.day_rate > usual) {
+    <small>
+      "{photographer} now charges {words.price(usual)}, but a day isn't sold for less than the fee that it has already earned."
+    </small>
+  }
+  if not @added.is_empty() {
+    <div class="stack">
+      if @added is [(date, terms)] {
+        <h3>"If you cancel {if shown.lines.size > 1 { words.date(date) } else { "" }}"</h3>
+        <DatedFeeLadder terms={terms} date={date} today={shown.today}/>
+      } else {
+        for _, terms in @by_rate {
+          <h3>"If you cancel a day of {words.price(terms.day_rate)}"</h3>
+          <FeeLadder terms={terms}/>
+        }
+      }
+      <small>"These terms are fixed once you book, and only you can cancel."</small>
+    </div>
+  }
+}
