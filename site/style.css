@@ -43,3 +43,7 @@ fieldset[name=code] { display: contents }
 .sums dd { margin: 0; font-variant-numeric: tabular-nums }
 .sum { padding-top: 0.3rem; border-top: 1px solid var(--border) }
 .sum > * { color: var(--foreground); font-weight: 600 }
+
+/* It's pinned to the top, so that the days don't move under the pointer as its figures grow. */
+dialog.planner { width: 48rem; margin-top: 1.5rem; --column-width: 17rem }
+.planner .columns { align-items: start }

@@ -1,5 +1,5 @@
 // Where an editor looks for a photographer.
-import time { Date }
+import time { Date, YearMonth }
 import unicode
 import server/backend { Now, User }
 import ../share/money { Money }
@@ -120,6 +120,20 @@ export query week(user: User, db: State, now: Now, start: Date?) -> Week {
   rows.retain(row => row.slots.any(it => it is not :not_offered))
   rows.sort_by(row => (not row.is_owed(), unicode.name_key(row.name)))
   Week { today, dates, rows }
+}
+
+// One photographer's slot for each date of a month.
+export query month(
+  user: User,
+  db: State,
+  now: Now,
+  photographer_id: Text,
+  shown: YearMonth,
+) -> List<Slot> {
+  (editor, today) = (access.editor(db, user), db.today(now))
+  shown.first_day().through(shown.last_day()).map(date => {
+    if date < today { :not_offered } else { slot(db, editor, (date, photographer_id)) }
+  })
 }
 
 fn BoardRow.is_owed(self) -> Bool { @slots.any(it => it is :open(opening) and opening.owed > 0) }

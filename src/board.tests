@@ -4,11 +4,13 @@ import server/scenarios { becomes_true, wait }
 import ../share/terms { terms_of, usual_terms }
 import ./account { signed_in }
 import ./availability
-import ./cast { book, book_and_cancel, booking, Cast, first_quote, post }
+import ./cast { book, book_and_cancel, booking, Cast, first_quote, post, spring }
 import ./day { march }
 import ./main { play }
+import ./plans
 import ./rate_cards { set_terms }
 import ./schedule
+import ./statements
 import ./bookings
 
 test "the board shows who is free, and an editor books from it" with scenarios, test_tabs {
@@ -81,6 +83,94 @@ test "a rate that rises while an editor is typing takes a second press" with sce
     expect ann.send(Server.schedule.for_desk()).assignments.is_empty()
     tab.click("Book for $900.00")
     expect ann.send(Server.schedule.for_desk()).assignments[0].terms.day_rate == 900
+  })
+}
+
+// ## Several days
+
+test "an editor picks days in two months, sees those with a fee, and confirms once"
+    with scenarios, test_tabs {
+  play(() => {
+    Cast { ann, bo, cy, pia, .. } = Cast.all_posted()
+    book_and_cancel(cy, "pia", 3)
+    book_and_cancel(bo, "pia", 5)
+    book(cy, "pia", 6)
+    tab = ann.open_tab("/board")
+    tab.click("Book pia on Thu, Mar 4")
+    expect tab.texts(css(".picker .owed")) == ["3 Fee", "5 Fee"]
+    expect tab.is_disabled("Add Sat, Mar 6")
+    for day in [
+      "Fri, Mar 5, fee of $100.00 owed",
+      "Wed, Mar 3, fee of $200.00 owed",
+      "Thu, Mar 4",
+    ] {
+      tab.click("Add {day}")
+    }
+
+    tab.click("Next month")
+    tab.click("Add Fri, Apr 2")
+    expect tab.texts(css(".plan div > *")) == [
+      "Book Wed, Mar 3 Waives another desk's fee of $200.00",
+      "$400.00",
+      "Book Fri, Mar 5 Waives your desk's fee of $100.00",
+      "$400.00",
+      "Book Fri, Apr 2",
+      "$400.00",
+      "Metro's charges",
+      "Up $1,100.00",
+    ]
+    expect tab.texts(css(".ladder dd")) == ["Free", "$100.00", "$200.00", "$400.00"]
+    tab.type("Assignment", "Trial")
+    tab.click("Book for $1,200.00")
+    expect tab.is_visible("pia is booked for 3 days.")
+    expect ann.send(Server.statements.for_desk(none)).total == 800
+    expect pia.send(Server.statements.for_photographer(spring(32).year_month())).total == 400
+  })
+}
+
+test "an editor who loses a day keeps their description and their other picks"
+    with scenarios, test_tabs {
+  play(() => {
+    Cast { ann, cy, .. } = Cast.all_posted()
+    tab = ann.open_tab("/board")
+    tab.click("Book pia on Tue, Mar 2")
+    for day in ["Wed, Mar 3", "Thu, Mar 4"] { tab.click("Add {day}") }
+    tab.type("Assignment", "Trial")
+
+    // The page may or may not have heard of it by the time that they press.
+    has_heard = each(true, false)
+    if not has_heard { tab.set_network(:offline) }
+    book(cy, "pia", 3, "Derby")
+    wait(3s)
+    expect tab.is_visible("Already booked") == has_heard
+    tab.set_network(:ok)
+    tab.click(css("dialog button.primary"))
+    wait(1s)
+    expect tab.texts(css("[role=alert]")) == [
+      "Nothing was saved. Already booked: Wed, Mar 3. Check the new figures, and confirm again.",
+    ]
+    expect ann.send(Server.statements.for_desk(none)).lines.is_empty()
+    expect tab.texts(css(".plan dd")) == ["$400.00", "$400.00", "Up $800.00"]
+    tab.click("Book for $800.00")
+    expect ann.send(Server.statements.for_desk(none)).lines.map(it => (it.date.day, copy it.story))
+      == [(2, "Trial"), (4, "Trial")]
+  })
+}
+
+test "an editor is told when they've picked no days, or too many" with scenarios, test_tabs {
+  play(() => {
+    tab = Cast.all_posted().ann.open_tab("/board")
+    tab.click("Book pia on Mon, Mar 1")
+    tab.click("Add Mon, Mar 1")
+    expect tab.is_visible("Pick at least one day.") and tab.is_disabled("Book")
+    for day in 1..=31 { tab.click("Add {plans.short_date(march(day))}") }
+    expect tab.is_visible("Up $12,400.00")
+    tab.click("Next month")
+    tab.click("Add Thu, Apr 1")
+    expect tab.is_visible("An assignment can have up to 31 days from today on.")
+    expect tab.is_disabled("Book")
+    tab.click("Add Thu, Apr 1")
+    expect not tab.is_disabled("Book for $12,400.00")
   })
 }
 

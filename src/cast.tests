@@ -49,12 +49,27 @@ pub fn post(photographer: TestClient, days_of_march: [Int]) {
   photographer.send(Server.availability.set_dates(days_of_march.map(march), true))
 }
 
-pub fn adding(days_of_march: [Int]) -> List<Pick> {
-  days_of_march.map(day => Pick { date: march(day), move: :add })
+// Both have posted every date in March and April.
+pub fn Cast.all_posted() -> Cast {
+  cast = Cast()
+  for photographer in [cast.pia, cast.quin] {
+    for dates in march(1).through(spring(61)).chunks(31) {
+      photographer.send(Server.availability.set_dates(dates, true))
+    }
+  }
+
+  cast
 }
 
-pub fn dropping(days_of_march: [Int]) -> List<Pick> {
-  days_of_march.map(day => Pick { date: march(day), move: :drop })
+// Days are counted on from March, so day 32 is April 1.
+pub fn spring(day: Int) -> Date { march(1).plus_days(day - 1) else panic("that's a date") }
+
+pub fn adding(days: [Int]) -> List<Pick> {
+  days.map(day => Pick { date: spring(day), move: :add })
+}
+
+pub fn dropping(days: [Int]) -> List<Pick> {
+  days.map(day => Pick { date: spring(day), move: :drop })
 }
 
 // What it would cost to cancel the next booking of this editor's desk.
@@ -82,10 +97,10 @@ pub fn new_plan(editor: TestClient, photographer: Str, picks: [Pick]) -> Plan {
 pub fn book_days(
   editor: TestClient,
   photographer: Str,
-  days_of_march: [Int],
+  days: [Int],
   story: Str = "Flood",
 ) {
-  shown = new_plan(editor, photographer, adding(days_of_march))
+  shown = new_plan(editor, photographer, adding(days))
   editor.send(Server.bookings.book(Seen.of(shown), story))
 }
 

@@ -2,7 +2,6 @@ import server/scenarios { TestClient }
 import ../share/plan { Drop, FreeDay }
 import ../share/terms { usual_terms }
 import ./cast { adding, book, book_and_cancel, Cast, dropping, post }
-import ./day { march }
 import ./main { play }
 import ./people { move_to_sports }
 import ./rate_cards { set_terms }
@@ -23,8 +22,7 @@ test "a plan has each day's rate, the fee that it waives, and what's in the way"
     book_and_cancel(cast.cy, "pia", 2)
     book_and_cancel(cast.bo, "pia", 3)
     book(cast.cy, "pia", 4)
-    yesterday = Pick { date: march(1).plus_days(-1) else panic("that's a date"), move: :add }
-    picks = adding([2, 3, 4, 5, 6]) + dropping([7]) + [yesterday]
+    picks = adding([2, 3, 4, 5, 6]) + dropping([7]) + adding([0])
     shown = preview_of(cast.ann, Step { photographer_id: cast.pia_id, picks })
 
     terms = usual_terms(400)

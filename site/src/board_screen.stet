@@ -14,32 +14,16 @@ import ./words
 view BoardScreen(start: Date? = none) at "/board" in Shell {
   live week = await Server.board.week(start)
   live owed = await Server.board.owed_days()
-  live openings = @owed + @week.rows.flat_map(row => row.slots.filter_map(opening_in))
   var chosen: Opening? = none
 
   <main class="flow">
-    <Heading title="Find a photographer" lead="Press an open day to see its terms."/>
+    <Heading title="Find a photographer" lead="Press an open day to see its terms, and to pick more days."/>
     if not @owed.is_empty() { <OwedDays openings={@owed} on.choose={@chosen = value}/> }
     <WeekTable week={@week} on.choose={@chosen = value}/>
     if @chosen is some(chosen) {
-      // The dialog follows changes to the terms. If the day has gone, the server says why.
-      current = @openings.first_where(opening => is_same_day(opening, chosen)) else chosen
-      <BookingDialog
-        opening={current}
-        owed={@owed}
-        on.choose={@chosen = value}
-        on.close={@chosen = none}
-      />
+      <BookingDialog opening={chosen} owed={@owed} on.choose={@chosen = value} on.close={@chosen = none}/>
     }
   </main>
-}
-
-fn opening_in(slot: Slot) -> Opening? {
-  if slot is :open(opening) { opening } else { none }
-}
-
-fn is_same_day(a: Opening, b: Opening) -> Bool {
-  a.offer.date == b.offer.date and a.offer.photographer_id == b.offer.photographer_id
 }
 
 data TableRow { photographer: BoardRow }

@@ -1,85 +1,86 @@
-// Shows an editor all that they're agreeing to, and books the day.
+// Lets an editor pick an assignment's days, shows all that they're agreeing to, and books it.
 import locale
 import widgets/dialog
 import widgets/toasts
 import ../../share/money { Money }
-import ../../share/plan { Pick, Step }
+import ../../share/plan { Pick }
 import ../../src/board { Opening }
+import ./day_picker { DayPicker }
 import ./layout { Field }
 import ./owed_days { extra_cost, Saving }
 import ./planning { planning, PlanSummary }
 import ./words
 
-// `owed` is every day that the paper owes a fee for. `on.choose` switches to one of them.
+// `opening` is the day that was pressed. `owed` is every day that the paper owes a fee for, and
+// `on.choose` switches to the photographer of one of them.
 pub view BookingDialog(opening: Opening, owed: [Opening], on.choose: Opening, on.close) {
-  live date = opening.offer.date
-  var story = ""
-  live planned = planning(Step {
-    photographer_id: opening.offer.photographer_id,
-    picks: [Pick { date: @date, move: :add }],
+  live offer = opening.offer
+  live planned = planning(@offer.photographer_id, none, [Pick { date: @offer.date, move: :add }])
+  live dates = @planned.step.picks.map(pick => pick.date)
+  live price = (@planned.plan?.lines else []).sum(line => {
+    if line.effect is :adds(day) { Money(day.terms.day_rate) } else { 0 }
   })
+  var story = ""
 
-  <dialog.Dialog aria-label="New booking" on.close={on.close()}>
-    <div class="stack">
-      <hgroup><h2>{opening.photographer}</h2><p>{locale.date(@date, :full)}</p></hgroup>
-      if opening.owed > 0 {
-        <Saving opening={opening}/>
-      } else {
-        for other in owed if other.offer.date == @date key other.offer.photographer_id {
-          <Suggestion opening={other} on.choose={on.choose(other)}/>
-        }
+  <dialog.Dialog class="planner" aria-label="New booking" on.close={on.close()}>
+    <form
+      on.submit={
+        await @planned.book(form)
+        toasts.show("{opening.photographer} is booked for {words.dates(@dates)}.", kind: :success)
+        on.close()
       }
-      <BookingForm
-        key={opening.offer.photographer_id}
-        photographer={opening.photographer}
-        planned={@planned}
-        story={edit @story}
-        on.close={on.close()}
+    >
+      <hgroup>
+        <h2>{opening.photographer}</h2>
+        <p>if @dates is [date] { {locale.date(date, :full)} } else { {words.dates(@dates)} }</p>
+      </hgroup>
+      <Field
+        label="Assignment"
+        name="story"
+        value={edit @story}
+        placeholder="What, where and when"
+        required
+        autofocus
+        autocomplete="off"
       />
-    </div>
+      <div class="columns">
+        <DayPicker planned={@planned} first_month={@offer.date.year_month()}/>
+        <div class="stack">
+          <OwedForDates
+            photographer_id={@offer.photographer_id}
+            owed={owed.filter(it => @dates.has(it.offer.date))}
+            is_one_day={@dates.size == 1}
+            on.choose={on.choose(value)}
+          />
+          <PlanSummary planned={@planned} photographer={opening.photographer}/>
+        </div>
+      </div>
+      <footer>
+        <button type="button" on.click={on.close()}>"Close"</button>
+        <button class="primary" disabled={not @planned.is_ready}>
+          if @price == 0 { "Book" } else { "Book for {words.price(@price)}" }
+        </button>
+      </footer>
+    </form>
   </dialog.Dialog>
 }
 
-view Suggestion(opening: Opening, on.choose) {
-  <div class="alert warning">
-    <p>
-      "The paper already owes {opening.photographer} {words.price(opening.owed)} for this date, "
-      "so booking them adds {words.price(extra_cost(opening))}. "
-      <button class="link" on.click={on.choose()}>"Book {opening.photographer} instead"</button>
-    </p>
-  </div>
-}
+// Points to whoever else is owed for a picked date, unless this photographer is owed for it too.
+view OwedForDates(photographer_id: Str, owed: [Opening], is_one_day: Bool, on.choose: Opening) {
+  live own = owed.filter(it => it.offer.photographer_id == photographer_id)
 
-view BookingForm(photographer: Str, planned: planning, edit story: Text, on.close) {
-  live lines = planned.plan?.lines else []
-  live days = @lines.filter_map(line => if line.effect is :adds(day) { day } else { none })
-
-  <form
-    on.submit={
-      dates = words.dates(@lines.map(line => line.date))
-      await planned.book(form)
-      toasts.show("{photographer} is booked for {dates}.", kind: :success)
-      on.close()
-    }
-  >
-    <Field
-      label="Assignment"
-      name="story"
-      value={edit @story}
-      placeholder="What, where and when"
-      required
-      autofocus
-      autocomplete="off"
-    />
-    <PlanSummary planned={planned} photographer={photographer}/>
-    <footer>
-      <button type="button" on.click={on.close()}>"Close"</button>
-      <button class="primary" disabled={not planned.is_ready}>
-        "Book"
-        if not @days.is_empty() {
-          " for {words.price(@days.sum(day => Money(day.terms.day_rate)))}"
-        }
-      </button>
-    </footer>
-  </form>
+  if is_one_day and @own is [only] { <Saving opening={only}/> }
+  for other in owed key (other.offer.date, other.offer.photographer_id) {
+    if @own.any(it => it.offer.date == other.offer.date) { continue }
+    when = if is_one_day { "this date" } else { words.date(other.offer.date) }
+    <div class="alert warning">
+      <p>
+        "The paper already owes {other.photographer} {words.price(other.owed)} for {when}, "
+        "so booking them adds {words.price(extra_cost(other))}. "
+        <button type="button" class="link" on.click={on.choose(other)}>
+          "Book {other.photographer} instead"
+        </button>
+      </p>
+    </div>
+  }
 }

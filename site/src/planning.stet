@@ -1,15 +1,18 @@
 // Shows an editor what their picks would do, and has them confirm just that.
 import calls { Seen }
+import time { Date }
 import ../../share/money { Money }
-import ../../share/plan { FreeDay, Line, Plan, stale, Step }
+import ../../share/plan { FreeDay, Line, Move, Pick, Plan, stale, Step }
 import ../../src/bookings
 import ../../src/day { Story }
 import ../../src/plans
 import ./fee_ladder { DatedFeeLadder, FeeLadder }
 import ./words
 
-pub helper planning(step: Step) {
-  live latest = Server.plans.preview(step)
+pub helper planning(photographer_id: Str, assignment_id: Text?, first_picks: [Pick]) {
+  var picks: List<Pick> = first_picks
+  pub live step = Step { photographer_id, assignment_id, picks: @picks.sorted_by(pick => pick.date) }
+  live latest = Server.plans.preview(@step)
   live previous = calls.keep_previous(@latest)
 
   // The figures follow other people's changes, which the editor may not notice. So this is the plan
@@ -18,12 +21,20 @@ pub helper planning(step: Step) {
 
   pub live problem = @latest.failure?.message
   pub live plan = if @problem is none { @previous.value } else { none }
-  pub live is_ready = @plan?.step == step
+  pub live is_ready = @plan?.step == @step
 
   task notice_picks {
     restart on @plan
 
     if @plan is some(shown) and @noticed?.step != shown.step { @noticed = shown }
+  }
+
+  pub fn has(date: Date, move: Move) -> Bool { @picks.has(Pick { date, move }) }
+
+  pub fn toggle(date: Date, move: Move) {
+    was_picked = has(date, move)
+    @picks.retain(pick => pick.date != date)
+    if not was_picked { @picks.push(Pick { date, move }) }
   }
 
   pub fn book(story: Story) {
@@ -36,7 +47,7 @@ pub helper planning(step: Step) {
     if @noticed is some(earlier) and not shown.is_as_seen(earlier) {
       message = shown.what_changed(earlier, words.date)
       await sleep(500ms)  // so that the rest of a double click doesn't confirm the new figures
-      @noticed = shown
+      start_from(shown)
       fail calls.invalid(message)
     }
 
@@ -44,8 +55,16 @@ pub helper planning(step: Step) {
   }
 
   fn refused(error: calls.CallError) {
-    if error.code == stale { @noticed = @plan }
+    if error.code == stale and @plan is some(current) { start_from(copy current) }
     fail error
+  }
+
+  // Once they've been told what changed, the editor keeps every pick that's still possible.
+  fn start_from(current: Plan) {
+    @noticed = current
+    @picks.retain(pick => {
+      not current.lines.any(line => line.date == pick.date and line.effect is :blocked(_))
+    })
   }
 }
 
