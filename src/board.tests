@@ -82,7 +82,7 @@ test "a rate that rises while an editor is typing takes a second press" with sce
     expect tab.has_text(css("[role=alert]"), "The terms or the fee have changed: Thu, Mar 4.")
     expect ann.send(Server.schedule.for_desk()).assignments.is_empty()
     tab.click("Book for $900.00")
-    expect ann.send(Server.schedule.for_desk()).assignments[0].terms.day_rate == 900
+    expect ann.send(Server.schedule.for_desk()).assignments[0].days[0].terms.day_rate == 900
   })
 }
 

@@ -67,7 +67,8 @@ test "new terms don't reach a booking, and old ones can't be booked" with scenar
   play(() => {
     cast = after_anns_booking()
     set_terms(cast.pia, terms_of(900, [(30, 100)]))
-    expect cast.ann.send(Server.schedule.for_desk()).assignments[0].terms == usual_terms(400)
+    expect cast.ann.send(Server.schedule.for_desk()).assignments[0].days[0].terms
+      == usual_terms(400)
     expect first_quote(cast.ann).fee == 100
     expect cast.ann.send(booking_pia(cast, cast.ann, 3)) fails e
       and e.message.contains("The terms or the fee have changed: Wed, Mar 3.")

@@ -74,7 +74,7 @@ pub fn dropping(days: [Int]) -> List<Pick> {
 
 // What it would cost to cancel the next booking of this editor's desk.
 pub fn first_quote(editor: TestClient) -> Quote {
-  editor.send(Server.schedule.for_desk()).assignments[0].quote
+  editor.send(Server.schedule.for_desk()).assignments[0].days[0].quote
 }
 
 pub fn book(editor: TestClient, photographer: Str, day_of_march: Int, story: Str = "Flood") {
@@ -106,9 +106,8 @@ pub fn book_days(
 
 pub fn cancel(editor: TestClient, photographer: Str, day_of_march: Int) {
   coming = editor.send(Server.schedule.for_desk()).assignments
-  booked = coming.first_where(
-    it => it.photographer == photographer and it.date == march(day_of_march)
-  ) else panic("there's no such booking")
+  days = coming.filter(it => it.photographer == photographer).flat_map(it => copy it.days)
+  booked = days.first_where(it => it.date == march(day_of_march)) else panic("there's no such booking")
   editor.send(Server.bookings.cancel(Seen.of(booked.quote)))
 }
 

@@ -291,9 +291,10 @@ fn expect_schedule(office: Office, model: Model, editor: Editor) {
     })
 
   shown = office.editors[Int(editor)].send(Server.schedule.for_desk()).assignments
-  expect shown.map(it => (it.date, it.quote.fee.units, it.may_cancel)) == coming.map(
-    it => (date_of(it.shift.day), it.fee(it.shift.day - model.today), it.editor == editor)
-  )
+  expect shown.map(it => (it.days[0].date, it.days[0].quote.fee.units, it.may_change))
+    == coming.map(
+      it => (date_of(it.shift.day), it.fee(it.shift.day - model.today), it.editor == editor)
+    )
 }
 
 type Steps = List<Step> where 12 <= it.size <= 24

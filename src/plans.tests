@@ -11,7 +11,7 @@ fn preview_of(editor: TestClient, step: Step) -> Plan { editor.send(Server.plans
 
 // A step for the first assignment on Ann's list.
 fn anns_step(cast: Cast, picks: [Pick]) -> Step {
-  assignment_id = cast.ann.send(Server.schedule.for_desk()).assignments[0].assignment_id
+  assignment_id = cast.ann.send(Server.schedule.for_desk()).assignments[0].id
   Step { photographer_id: cast.pia_id, assignment_id, picks }
 }
 

@@ -1,6 +1,7 @@
-// The bookings that are still to come.
+// The assignments that have days still to come.
 import time { Date }
 import server/backend { Now, User }
+import ../share/money { Money }
 import ../share/terms { Terms }
 import ./access
 import ./bookings { Quote }
@@ -8,17 +9,19 @@ import ./ledger { Entry, Period }
 import ./state { State }
 
 // `quote` has the fee for canceling today.
+pub data BookedDay { key date: Date, terms: Terms, quote: Quote }
+
+// `days` and `total` leave out the days that have passed.
 pub data Assignment {
   key id: Text,
-  assignment_id: Text,
-  date: Date,
   story: Text,
+  photographer_id: Text,
   photographer: Text,
   desk: Text,
   editor: Text,
-  terms: Terms,
-  quote: Quote,
-  may_cancel: Bool,
+  days: List<BookedDay>,
+  total: Money,
+  may_change: Bool,
 }
 
 pub data Schedule { today: Date, assignments: List<Assignment> }
@@ -34,29 +37,34 @@ export query for_desk(user: User, db: State, now: Now) -> Schedule {
   schedule(db, today, entries, entry => editor.may_cancel(entry.charge.booking))
 }
 
-fn schedule(db: State, today: Date, entries: [Entry], may_cancel: fn(Entry) -> Bool) -> Schedule {
-  standing = entries.filter(entry => entry.charge.canceled_on is none)
-  assignments = standing.map(entry => {
+// The entries are in date order, so each assignment takes its place from its next day.
+fn schedule(db: State, today: Date, entries: [Entry], may_change: fn(Entry) -> Bool) -> Schedule {
+  var assignments = Map<Text, Assignment>()
+  for entry in entries {
     Entry { date, photographer_id, charge, .. } = entry
+    if charge.canceled_on is not none { continue }
     booking = charge.booking
-    Assignment {
-      id: booking.id,
-      assignment_id: booking.assignment_id,
-      date,
+    edit assignment = assignments.get_or_insert(booking.assignment_id, Assignment {
+      id: booking.assignment_id,
       story: booking.story,
+      photographer_id,
       photographer: db.name_of(photographer_id),
       desk: db.desk_name(booking.desk_id),
       editor: db.name_of(booking.editor_id),
-      terms: booking.terms,
-      quote: Quote {
-        date,
-        photographer_id,
-        booking_id: booking.id,
-        fee: booking.cancellation(date, today).fee,
-      },
-      may_cancel: may_cancel(entry),
-    }
-  })
+      days: [],
+      total: 0,
+      may_change: may_change(entry),
+    })
 
-  Schedule { today, assignments }
+    fee = booking.cancellation(date, today).fee
+    assignment.days.push(BookedDay {
+      date,
+      terms: booking.terms,
+      quote: Quote { date, photographer_id, booking_id: booking.id, fee },
+    })
+
+    assignment.total += charge.amount
+  }
+
+  Schedule { today, assignments: assignments.values() }
 }

@@ -1,7 +1,9 @@
 import test_tabs { css }
-import server/scenarios { becomes_true, wait }
-import ./cast { book, Cast, post }
+import server/scenarios { becomes_true, move_clock, wait }
+import ./account { signed_in }
+import ./cast { book, book_days, Cast, post }
 import ./main { play }
+import ./statements
 
 fn busy_newsroom() -> Cast {
   cast = Cast()
@@ -29,6 +31,54 @@ test "a desk's bookings show what canceling costs now, and when that rises"
       "Rises to $100.00 on Sat, Mar 13",
     ]
     expect not tab.is_visible("Cancel pia on Sat, Mar 20")
+  })
+}
+
+test "each list shows an assignment once, with its days and their total" with scenarios, test_tabs {
+  play(() => {
+    Cast { ann, bo, pia, .. } = Cast.all_posted()
+    book_days(ann, "pia", [3, 4, 5])
+    for editor in [ann, bo] {
+      tab = editor.open_tab("/bookings")
+      expect tab.texts(css(".story > *")) == ["Flood", "pia · 3 days, $1,200.00 · booked by ann"]
+      expect tab.texts(css(".leaf b")) == ["3", "4", "5"]
+      expect tab.texts(css(".rate")) == ["$400.00", "$400.00", "$400.00"]
+      expect tab.texts(css(".cost span"))
+        == ["$200.00 to cancel today", "$200.00 to cancel today", "$100.00 to cancel today"]
+    }
+
+    calendar = pia.open_tab("/calendar")
+    expect calendar.texts(css("aside strong")) == ["Flood"]
+    expect calendar.texts(css("aside .leaf b")) == ["3", "4", "5"]
+    expect calendar.texts(css("aside small")) == [
+      "ann, Metro · 3 days, $1,200.00",
+      "If canceled today, the fee is $200.00",
+      "If canceled today, the fee is $200.00",
+      "If canceled today, the fee is $100.00",
+    ]
+    expect ann.send(Server.statements.for_desk(none)).lines.size == 3
+  })
+}
+
+fn outline(coming: Schedule) -> List<Text> {
+  coming.assignments.map(
+    it => "{it.story} {it.days.map(day => "{day.date.day}").join(",")} {it.total}"
+  )
+}
+
+test "an assignment is listed by its next day, without the days that have passed" with scenarios {
+  play(() => {
+    ann = Cast.all_posted().ann
+    book_days(ann, "pia", [2, 9], "Trial")
+    book_days(ann, "pia", [33, 1, 10], "Flood")
+    book_days(ann, "pia", [5], "Trial")
+    expect outline(ann.send(Server.schedule.for_desk()))
+      == ["Flood 1,10,2 1200.00", "Trial 2,9 800.00", "Trial 5 400.00"]
+
+    move_clock(48h)
+    later: List<Text> = ["Trial 5 400.00", "Trial 9 400.00", "Flood 10,2 800.00"]
+    expect outline(signed_in("ann").send(Server.schedule.for_desk())) == later
+    expect outline(signed_in("pia").send(Server.schedule.for_photographer())) == later
   })
 }
 

@@ -5,7 +5,7 @@ import widgets/dialog
 import widgets/toasts
 import ../../share/money { Money }
 import ../../src/bookings
-import ../../src/schedule { Assignment }
+import ../../src/schedule { Assignment, BookedDay }
 import ./date_leaf { DateLeaf }
 import ./fee_ladder { DatedFeeLadder }
 import ./layout { Heading, Shell }
@@ -26,29 +26,38 @@ view BookingsScreen() at "/bookings" in Shell {
     }
     <ul class="list" tabindex="-1">
       for assignment in @coming.assignments {
-        <BookingRow assignment={assignment} today={@coming.today}/>
+        <AssignmentRow assignment={assignment} today={@coming.today}/>
       }
     </ul>
   </main>
 }
 
-view BookingRow(assignment: Assignment, today: Date) {
-  var is_canceling = false
-
+view AssignmentRow(assignment: Assignment, today: Date) {
   <li>
-    <DateLeaf date={assignment.date}/>
     <div class="story">
       <strong>{assignment.story}</strong>
       <small>
-        "{assignment.photographer} · {words.price(assignment.terms.day_rate)} · booked by {assignment.editor}"
+        "{assignment.photographer} · {words.days_and_total(assignment)} · booked by {assignment.editor}"
       </small>
     </div>
-    <CancelingCost assignment={assignment} today={today}/>
+    <ul class="days">
+      for day in assignment.days { <DayRow assignment={assignment} day={day} today={today}/> }
+    </ul>
+  </li>
+}
+
+view DayRow(assignment: Assignment, day: BookedDay, today: Date) {
+  var is_canceling = false
+
+  <li>
+    <DateLeaf date={day.date}/>
+    <span class="rate">{words.price(day.terms.day_rate)}</span>
+    <CancelingCost booked={day} today={today}/>
     <span class="action">
-      if assignment.may_cancel {
+      if assignment.may_change {
         <button
           class="small"
-          aria-label="Cancel {assignment.photographer} on {words.date(assignment.date)}"
+          aria-label="Cancel {assignment.photographer} on {words.date(day.date)}"
           on.click={@is_canceling = true}
         >
           "Cancel…"
@@ -56,14 +65,14 @@ view BookingRow(assignment: Assignment, today: Date) {
       }
     </span>
     if @is_canceling {
-      <CancelDialog assignment={assignment} today={today} on.close={@is_canceling = false}/>
+      <CancelDialog assignment={assignment} day={day} today={today} on.close={@is_canceling = false}/>
     }
   </li>
 }
 
-view CancelingCost(assignment: Assignment, today: Date) {
-  live fee = assignment.quote.fee
-  live rises_on = today.through(assignment.date).first_where(day => fee_on(assignment, day) > @fee)
+view CancelingCost(booked: BookedDay, today: Date) {
+  live fee = booked.quote.fee
+  live rises_on = today.through(booked.date).first_where(day => fee_on(booked, day) > @fee)
 
   <p class="cost">
     <span>"{words.fee(@fee)} to cancel today"</span>
@@ -71,19 +80,19 @@ view CancelingCost(assignment: Assignment, today: Date) {
       is_tomorrow = today.plus_days(1) == day
       when = if is_tomorrow { "tomorrow" } else { "on {words.date(day)}" }
       <small class.warning={is_tomorrow}>
-        "Rises to {words.price(fee_on(assignment, day))} {when}"
+        "Rises to {words.price(fee_on(booked, day))} {when}"
       </small>
     }
   </p>
 }
 
-fn fee_on(assignment: Assignment, day: Date) -> Money {
-  assignment.terms.fee(time.days_between(day, assignment.date))
+fn fee_on(booked: BookedDay, day: Date) -> Money {
+  booked.terms.fee(time.days_between(day, booked.date))
 }
 
-view CancelDialog(assignment: Assignment, today: Date, on.close) {
-  live decision = calls.deciding_on(assignment.quote)
-  live fee = assignment.quote.fee
+view CancelDialog(assignment: Assignment, day: BookedDay, today: Date, on.close) {
+  live decision = calls.deciding_on(day.quote)
+  live fee = day.quote.fee
 
   <dialog.AlertDialog aria-label="Cancellation" on.close={on.close()}>
     <form
@@ -92,7 +101,7 @@ view CancelDialog(assignment: Assignment, today: Date, on.close) {
         toasts.show("The booking is canceled.", kind: :success)
       }
     >
-      <h2>"Cancel {assignment.photographer} on {words.date(assignment.date)}?"</h2>
+      <h2>"Cancel {assignment.photographer} on {words.date(day.date)}?"</h2>
       <p>
         if @fee == 0 {
           "There's no fee for canceling today."
@@ -100,7 +109,7 @@ view CancelDialog(assignment: Assignment, today: Date, on.close) {
           "{assignment.desk} will be charged {words.price(@fee)}. That's waived if any desk rebooks the day and keeps it."
         }
       </p>
-      <DatedFeeLadder terms={assignment.terms} date={assignment.date} today={today}/>
+      <DatedFeeLadder terms={day.terms} date={day.date} today={today}/>
       <footer>
         <button type="button" autofocus on.click={on.close()}>"Keep the booking"</button>
         <button class="danger">

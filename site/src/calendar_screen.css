@@ -25,6 +25,9 @@
 .day.booked { background: var(--primary); color: var(--primary-foreground) }
 .day:enabled:hover { border-color: var(--foreground) }
 
+.coming-day { display: flex; align-items: center; gap: 0.75rem; margin-top: 0.5rem }
+.coming-day small { display: block }
+
 @media (max-width: 40rem) {
   .day { height: 4rem; padding: 0.25rem; font-size: 0.7rem }
 }

@@ -50,13 +50,18 @@ view ComingUp(assignments: [Assignment]) {
     <ul class="list">
       for assignment in assignments {
         <li>
-          <DateLeaf date={assignment.date}/>
           <div>
             <strong>{assignment.story}</strong>
-            <small>
-              "{assignment.editor}, {assignment.desk} · {words.price(assignment.terms.day_rate)}"
-            </small>
-            <small>"If canceled today, the fee is {words.price(assignment.quote.fee)}"</small>
+            <small>"{assignment.editor}, {assignment.desk} · {words.days_and_total(assignment)}"</small>
+            for day in assignment.days {
+              <div class="coming-day">
+                <DateLeaf date={day.date}/>
+                <div>
+                  {words.price(day.terms.day_rate)}
+                  <small>"If canceled today, the fee is {words.price(day.quote.fee)}"</small>
+                </div>
+              </div>
+            }
           </div>
         </li>
       }

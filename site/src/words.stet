@@ -3,6 +3,7 @@ import locale
 import time { Date }
 import ../../share/money { currency, Money }
 import ../../src/roles { Role }
+import ../../src/schedule { Assignment }
 import ../../src/statements { LineKind }
 
 pub table role(held: Role) -> Str {
@@ -34,4 +35,10 @@ pub fn date(day: Date) -> Text {
 // As in "Fri, Mar 5" or "3 days".
 pub fn dates(days: [Date]) -> Text {
   if days is [only] { date(only) } else { "{days.size} days" }
+}
+
+// As in "$400.00" or "3 days, $1,200.00".
+pub fn days_and_total(assignment: Assignment) -> Text {
+  (count, total) = (assignment.days.size, price(assignment.total))
+  if count == 1 { total } else { "{count} days, {total}" }
 }
