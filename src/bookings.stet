@@ -1,4 +1,5 @@
-// Booking a photographer, and canceling.
+// Booking an assignment, and changing it. Each is one change to the store, so it happens whole or
+// not at all.
 import calls { Seen }
 import time { Date }
 import server/backend { Tx, User }
@@ -27,6 +28,16 @@ export mutation book(user: User, edit db: State, edit tx: Tx, seen: Seen<Plan>, 
   })
 }
 
+// Drops some of an assignment's days, and adds others.
+export mutation change(user: User, edit db: State, edit tx: Tx, seen: Seen<Plan>) {
+  (editor, today) = (access.editor(db, user), db.today(tx.now))
+  agreed = confirmed(db, editor, today, seen.value)
+  days = editor.assignment_days(db, agreed.step, today)
+  next = days.first_where(day => day.booking is not none)?.booking
+    else fail calls.invalid("There's no assignment to change.")
+  carry_out(edit db, edit tx, agreed, next.assignment())
+}
+
 // Works the plan out again, since any part of what the page sent may be stale or made up.
 fn confirmed(db: State, editor: Editor, today: Date, seen: Plan) -> Plan {
   current = plans.plan_for(db, editor, today, seen.step)
@@ -43,8 +54,12 @@ fn carry_out(edit db: State, edit tx: Tx, agreed: Plan, assignment: Assignment) 
   for Line { date, effect } in agreed.lines {
     key = (date, photographer_id)
     saved = opened(db.days.get(key))
-    :adds(free) = effect else panic("a new assignment only adds days")
-    day = Day { ..saved, booking: assignment.booking(tx.new_id(), free.terms) }
+    day = match effect {
+      :adds(free) => Day { ..saved, booking: assignment.booking(tx.new_id(), free.terms) }
+      :drops(_) => saved.canceled(date, agreed.today)
+      :blocked(_) => panic("a plan that's blocked isn't confirmed")
+    }
+
     changed.push(ChangedDay { date, is_booked: day.booking is not none, earnings: day.earnings() })
     db.days.put(key, Private(photographer_id, day))
   }

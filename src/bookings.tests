@@ -1,12 +1,19 @@
 import tasks
-import server/scenarios { TestClient, checkpoint, wait }
+import server/scenarios { TestClient, checkpoint, move_clock, wait }
 import ../share/plan { FreeDay, Step }
 import ../share/terms { terms_of, usual_terms }
-import ./cast { adding, book_days, Cast, first_quote, post }
+import ./account { signed_in }
+import ./cast {
+  adding, book_and_cancel, book_days, Cast, change_plan, changing, dropping, first_quote, new_plan,
+  post, spring, step_for,
+}
 import ./day { march }
 import ./main { play }
+import ./notices { mail_to_pia }
+import ./people { move_to_sports }
 import ./rate_cards { set_terms }
 import ./availability
+import ./board
 import ./schedule
 import ./statements
 
@@ -181,5 +188,203 @@ test "a cancellation is charged once and mailed, even if the server crashes or i
     wait(1h)
     expect since.outgoing_calls("MAIL pia@example.com")
       .any(mail => mail.contains("you earn 100.00"))
+  })
+}
+
+// ## Assignments of several days
+
+// Ann has booked Pia for March 3, 4 and 5, and the mail about that has gone.
+pub fn after_the_flood() -> Cast {
+  cast = Cast.all_posted()
+  book_days(cast.ann, "pia", [3, 4, 5])
+  wait(1m)
+  cast
+}
+
+// Each line's rate or fee, and then how much the desk's charges move.
+fn figures(shown: Plan) -> Text {
+  amounts = shown.lines.map(line => match line.effect {
+    :adds(day) if day.owed > 0 => "{day.terms.day_rate} waives {day.owed}"
+    :adds(day) => "{day.terms.day_rate}"
+    :drops(drop) => "fee {drop.fee}"
+    :blocked(obstacle) => "{obstacle.name}"
+  })
+
+  "{amounts.join(", ")} => {shown.desk_change()}"
+}
+
+pub fn march_charges(editor: TestClient) -> Money {
+  editor.send(Server.statements.for_desk(march(1).year_month())).total
+}
+
+// The days and the rates of the first assignment on an editor's list.
+fn days_held(editor: TestClient) -> List<(Int, Money)> {
+  first = editor.send(Server.schedule.for_desk()).assignments[0]
+  first.days.map(day => (day.date.day, Money(day.terms.day_rate)))
+}
+
+test "an assignment is postponed in one step, and another desk takes over a dropped day"
+    with scenarios {
+  play(() => {
+    Cast { ann, cy, pia, .. } = after_the_flood()
+    set_terms(pia, usual_terms(450))
+    (postponing, since) = (change_plan(ann, adding([9, 8]) + dropping([4, 3])), checkpoint())
+    expect figures(postponing) == "450.00, 450.00, fee 200.00, fee 200.00 => 500.00"
+    ann.send(changing(postponing))
+    expect days_held(ann) == [(5, 400), (8, 450), (9, 450)] and march_charges(ann) == 1700
+    expect ann.send(Server.board.owed_days()).map(it => (it.offer.date.day, it.owed))
+      == [(3, 200), (4, 200)]
+    expect mail_to_pia(since) == [
+      "Changed: Wednesday, March 3, 2027 and 3 more days",
+      "ann (Metro) has changed your days: Flood",
+      "Booked:",
+      "- Monday, March 8, 2027: 450.00 USD",
+      "- Tuesday, March 9, 2027: 450.00 USD",
+      "Canceled, with what you earn unless the day is rebooked:",
+      "- Wednesday, March 3, 2027: 200.00 USD",
+      "- Thursday, March 4, 2027: 200.00 USD",
+      "Kept:",
+      "- Friday, March 5, 2027",
+    ]
+
+    taking_over = new_plan(cy, "pia", adding([2, 3]))
+    expect figures(taking_over) == "450.00, 450.00 waives 200.00 => 900.00"
+    cy.send(Server.bookings.book(Seen.of(taking_over), "Derby"))
+    expect (march_charges(ann), march_charges(cy)) == (1500, 900)
+    expect pia.send(Server.statements.for_photographer(none)).total == 2400
+  })
+}
+
+test "if one day has been taken, nothing is saved or mailed" with scenarios {
+  play(() => {
+    Cast { ann, cy, .. } = after_the_flood()
+    postponing = change_plan(ann, dropping([3, 4, 5]) + adding([8, 9, 10]))
+    book_days(cy, "pia", [9], "Derby")
+    wait(1m)
+    since = checkpoint()
+    expect ann.send(changing(postponing)) fails e
+      and e.message
+        == "Nothing was saved. Already booked: Tue, Mar 9. Check the new figures, and confirm again."
+    expect days_held(ann) == [(3, 400), (4, 400), (5, 400)] and march_charges(ann) == 1200
+
+    again = change_plan(ann, dropping([3, 4, 5]) + adding([8, 10, 11]))
+    expect figures(again) == "fee 200.00, fee 200.00, fee 100.00, 400.00, 400.00, 400.00 => 500.00"
+    ann.send(changing(again))
+    expect march_charges(ann) == 1700
+    expect mail_to_pia(since).has("- Thursday, March 11, 2027: 400.00 USD")
+  })
+}
+
+test "the figure counts the desk's own fee as it's waived, and as it comes back" with scenarios {
+  play(() => {
+    Cast { ann, bo, pia, .. } = Cast.all_posted()
+    book_and_cancel(bo, "pia", 4)
+    set_terms(pia, usual_terms(150))
+    booking = new_plan(ann, "pia", adding([4, 5]))
+    expect figures(booking) == "200.00 waives 200.00, 150.00 => 150.00"
+    ann.send(Server.bookings.book(Seen.of(booking), "Flood"))
+    expect march_charges(ann) == 350
+    wait(1m)
+
+    (canceling, since) = (change_plan(ann, dropping([4, 5])), checkpoint())
+    expect figures(canceling) == "fee 100.00, fee 37.50 => -112.50"
+    ann.send(changing(canceling))
+    expect march_charges(ann) == 237.50
+    expect mail_to_pia(since) == [
+      "Canceled: Thursday, March 4, 2027 and 1 more day",
+      "ann (Metro) has canceled: Flood",
+      "Canceled, with what you earn unless the day is rebooked:",
+      "- Thursday, March 4, 2027: 200.00 USD",
+      "- Friday, March 5, 2027: 37.50 USD",
+    ]
+  })
+}
+
+test "an assignment that's under way is dropped across two months, and is then over"
+    with scenarios {
+  play(() => {
+    booker = Cast.all_posted().ann
+    booking = new_plan(booker, "quin", adding([30, 31, 32, 33, 36]))
+    expect booking.desk_change() == 1666.65
+    booker.send(Server.bookings.book(Seen.of(booking), "Trial"))
+    move_clock(24h * 29)
+    (ann, quin) = (signed_in("ann"), signed_in("quin"))
+    before_midnight = change_plan(ann, dropping([30, 31, 32, 33, 36]))
+    move_clock(15h)
+    expect ann.send(changing(before_midnight)) fails e
+      and e.message.contains(
+        "Now in the past: Tue, Mar 30. The terms or the fee have changed: Wed, Mar 31."
+      )
+
+    (canceling, extending) =
+      (change_plan(ann, dropping([31, 32, 33, 36])), change_plan(ann, adding([40])))
+    expect figures(canceling) == "fee 333.33, fee 166.67, fee 166.67, fee 83.33 => -583.32"
+    ann.send(changing(canceling))
+    expect [31, 32].map(
+      day => quin.send(Server.statements.for_photographer(spring(day).year_month())).total
+    ) == [666.66, 416.67]
+    expect ann.send(Server.schedule.for_desk()).assignments.is_empty()
+    expect quin.send(Server.schedule.for_photographer()).assignments.is_empty()
+    expect ann.send(changing(extending)) fails e and e.message.contains("This assignment is over")
+  })
+}
+
+test "only its own editor changes an assignment, and after a move they can only drop days"
+    with scenarios {
+  play(() => {
+    Cast { manager, ann, bo, cy, pia, .. } = after_the_flood()
+    for picks in [dropping([5]), adding([8])] {
+      shown = change_plan(ann, picks)
+      for other in [bo, cy, pia, manager] {
+        expect other.send(changing(shown)) fails e and e.kind is :forbidden
+      }
+    }
+
+    both = change_plan(ann, dropping([5]) + adding([8]))
+    move_to_sports(manager, "ann")
+    expect ann.send(changing(both)) fails e and e.message.contains("You've moved desks")
+    expect march_charges(bo) == 1200
+
+    (shortening, since) = (change_plan(ann, dropping([5])), checkpoint())
+    expect shortening.desk is none
+      and shortening.lines[0].effect is :drops(drop)
+      and drop.fee == 100
+    ann.send(changing(shortening))
+    expect (march_charges(bo), march_charges(ann)) == (900, 0)
+    expect mail_to_pia(since) == [
+      "Changed: Friday, March 5, 2027",
+      "ann (Metro) has changed your days: Flood",
+      "Canceled, with what you earn unless the day is rebooked:",
+      "- Friday, March 5, 2027: 100.00 USD",
+      "Kept:",
+      "- Wednesday, March 3, 2027",
+      "- Thursday, March 4, 2027",
+    ]
+  })
+}
+
+test "an assignment has up to 31 days from today on, and a step has each date once" with scenarios {
+  play(() => {
+    ann = Cast.all_posted().ann
+    book_days(ann, "pia", List.filled_by(31, i => i + 1))
+    expect march_charges(ann) == 12_400
+
+    moving = change_plan(ann, dropping([31]) + adding([32]))
+    for (picks, reason) in [
+      (adding([32]), "up to 31 days"),
+      (adding([]), "at least one day"),
+      (dropping([20]) + adding([20]), "only be picked once"),
+      (dropping([20, 20]), "only be picked once"),
+    ] {
+      forged = Plan { ..moving, step: step_for(ann, picks) }
+      expect ann.send(changing(forged)) fails e and e.message.contains(reason)
+    }
+
+    expect figures(moving) == "fee 0.00, 400.00 => 0.00"
+    ann.send(changing(moving))
+    move_clock(24h)
+    next_day = signed_in("ann")
+    next_day.send(changing(change_plan(next_day, adding([33]))))
+    expect days_held(next_day).size == 31
   })
 }

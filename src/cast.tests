@@ -104,6 +104,19 @@ pub fn book_days(
   editor.send(Server.bookings.book(Seen.of(shown), story))
 }
 
+// A step for the first assignment on this editor's list.
+pub fn step_for(editor: TestClient, picks: [Pick]) -> Step {
+  first = editor.send(Server.schedule.for_desk()).assignments[0]
+  Step { photographer_id: first.photographer_id, assignment_id: first.id, picks }
+}
+
+// What an editor is shown before they change that assignment.
+pub fn change_plan(editor: TestClient, picks: [Pick]) -> Plan {
+  editor.send(Server.plans.preview(step_for(editor, picks)))
+}
+
+pub fn changing(shown: Plan) -> ExportCall<()> { Server.bookings.change(Seen.of(shown)) }
+
 pub fn cancel(editor: TestClient, photographer: Str, day_of_march: Int) {
   coming = editor.send(Server.schedule.for_desk()).assignments
   days = coming.filter(it => it.photographer == photographer).flat_map(it => copy it.days)

@@ -29,6 +29,7 @@ claim never uses private_rows.read_as except [
   access.Editor.entries,
   access.every_day,
   bookings.book,
+  bookings.change,
   bookings.cancel,
 ]
 

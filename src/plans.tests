@@ -1,19 +1,12 @@
 import server/scenarios { TestClient }
 import ../share/plan { Drop, FreeDay }
 import ../share/terms { usual_terms }
-import ./cast { adding, book, book_and_cancel, Cast, dropping, post }
+import ./cast { adding, book, book_and_cancel, Cast, dropping, post, step_for }
 import ./main { play }
 import ./people { move_to_sports }
 import ./rate_cards { set_terms }
-import ./schedule
 
 fn preview_of(editor: TestClient, step: Step) -> Plan { editor.send(Server.plans.preview(step)) }
-
-// A step for the first assignment on Ann's list.
-fn anns_step(cast: Cast, picks: [Pick]) -> Step {
-  assignment_id = cast.ann.send(Server.schedule.for_desk()).assignments[0].id
-  Step { photographer_id: cast.pia_id, assignment_id, picks }
-}
 
 test "a plan has each day's rate, the fee that it waives, and what's in the way" with scenarios {
   play(() => {
@@ -48,7 +41,7 @@ test "a drop counts the desk's own fee that comes back, unless the editor has mo
     book_and_cancel(if is_own_fee { cast.bo } else { cast.cy }, "pia", 4)
     set_terms(cast.pia, usual_terms(150))
     book(cast.ann, "pia", 4)
-    step = anns_step(cast, dropping([4]))
+    step = step_for(cast.ann, dropping([4]))
     expect preview_of(cast.ann, step).desk_change() == if is_own_fee { 0 } else { -100 }
 
     move_to_sports(cast.manager, "ann")
@@ -63,7 +56,7 @@ test "only its own editor sees a plan for an assignment" with scenarios {
     cast = Cast()
     post(cast.pia, [4, 5])
     book(cast.ann, "pia", 4)
-    step = anns_step(cast, each(dropping([4]), adding([5])))
+    step = step_for(cast.ann, each(dropping([4]), adding([5])))
     for other in [cast.bo, cast.cy, cast.pia, cast.manager] {
       expect preview_of(other, step) fails e and e.kind is :forbidden
     }
@@ -75,7 +68,7 @@ test "a step can't drop a day of the editor's other assignment" with scenarios {
     cast = Cast()
     post(cast.pia, [4, 5])
     for day in [4, 5] { book(cast.ann, "pia", day) }
-    expect preview_of(cast.ann, anns_step(cast, dropping([5]))).lines[0].effect
+    expect preview_of(cast.ann, step_for(cast.ann, dropping([5]))).lines[0].effect
       == :blocked(:not_held)
   })
 }
