@@ -33,12 +33,11 @@ pub data Line { key date: Date, effect: Effect }
 // a day that was dropped and added again isn't taken for the one that the editor saw.
 pub data AssignedDay { date: Date, is_booked: Bool, drops: Int }
 
-pub data Desk { id: Text, name: Text }
-
 pub data Plan {
   step: Step,
   today: Date,
-  desk: Desk?,  // None if the editor has moved, and the assignment is their old desk's.
+  desk: Text,
+  desk_id: Text?,  // None if the editor has moved, and the assignment is their old desk's.
   usual_rate: Money?,
   assigned: List<AssignedDay>,
   lines: List<Line>,  // One for each pick.
@@ -60,7 +59,7 @@ pub fn Plan.desk_change(self) -> Money { @lines.sum(line => line.desk_change()) 
 pub fn Plan.is_as_seen(self, seen: Plan) -> Bool {
   @lines.all(line => line.effect is not :blocked(_))
     and @lines == seen.lines
-    and @desk?.id == seen.desk?.id
+    and @desk_id == seen.desk_id
     and @assigned == seen.assigned.filter(day => day.date >= @today)
 }
 
@@ -73,7 +72,7 @@ pub fn Plan.what_changed(self, seen: Plan, format: fn(Date) -> Text) -> Text {
     obstacles(@lines, format),
     listing("The terms or the fee have changed", repriced.map(line => line.date), format),
     listing("The assignment was changed elsewhere", altered.map(day => day.date), format),
-    if @desk?.id == seen.desk?.id { "" } else { " You've moved desks." },
+    if @desk_id == seen.desk_id { "" } else { " You've moved desks." },
     " Check the new figures, and confirm again.",
   ].join("")
 }

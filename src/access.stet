@@ -72,6 +72,11 @@ pub fn editor(db: State, user: User) -> Editor {
 
 pub fn Editor.may_cancel(self, booking: Booking) -> Bool { booking.editor_id == @id }
 
+// An editor only books for the desk that they're at now.
+pub fn Editor.may_add_to(self, booking: Booking) -> Bool {
+  @may_cancel(booking) and booking.desk_id == @desk_id
+}
+
 // All that an editor may know of a day that another desk may have booked.
 pub type DayStatus = ours | taken | free(FreeDay)
 

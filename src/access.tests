@@ -4,7 +4,9 @@ import server/two_worlds
 import ../share/plan { Step }
 import ../share/terms { Rate, usual_terms }
 import ./account { joined, signed_in }
-import ./cast { adding, book, book_and_cancel, book_days, booking, Cast, first_quote, post }
+import ./cast {
+  adding, book, book_and_cancel, book_days, booking, Cast, change_plan, changing, first_quote, post,
+}
 import ./day { march }
 import ./main { play }
 import ./people { change_job, invited, Job }
@@ -13,7 +15,6 @@ import ./newsroom
 import ./statements
 import ./availability
 import ./board
-import ./bookings
 import ./plans
 
 // This fails if a user can see or change what's another's, or use what isn't for their role. It
@@ -27,6 +28,7 @@ test "each route keeps users apart" with scenarios {
     :shared_input("/_calls/account/change_password", "new_password"),
     // Every desk hires from the same photographers.
     :shared("/_calls/board/* /_calls/bookings/book"),
+    :shared_input("/_calls/plans/preview", "photographer_id"),
   ])
 }
 
@@ -55,10 +57,12 @@ fn set_up_users(name: Str) -> Customer {
 
   // A request that only works once is only tried by those who have no later part in the set-up.
   idle_editor = invited("idle-{name}", :editor, desk).0
-  photographer = invited("pia-{name}", :photographer).0
+  (photographer, photographer_id) = invited("pia-{name}", :photographer)
   change_job(admin, "pia-{name}", Job { role: :photographer })
   set_terms(photographer, usual_terms(400), specialty: "Birds {name}")
-  post(photographer, [3, 4, 5, 6, 7])
+  post(photographer, [3, 4, 7])
+  post(photographer, [5, 6])
+  _ = editor.send(Server.board.month(photographer_id, march(1).year_month()))
   book_days(editor, "pia-{name}", [3, 7], "Story {name}")
   book_and_cancel(editor, "pia-{name}", 4, "Spiked {name}")
   Customer {
@@ -73,6 +77,15 @@ fn set_up_users(name: Str) -> Customer {
     ],
     leavers: [(leaver, admin.new_call(Server.people.set_disabled(leaver_id, true)))],
   }
+}
+
+// The test above can't repeat a first saving of terms for a newcomer.
+test "a newcomer can't save terms" with scenarios {
+  play(() => {
+    card = rate_cards.RateCard { specialty: "Birds", terms: usual_terms(400) }
+    saving = Server.rate_cards.save(calls.Edit.of(none, some(card)))
+    expect joined("mal").send(saving) fails e and e.kind is :forbidden
+  })
 }
 
 // ## Secrets
@@ -102,6 +115,7 @@ test "an editor can't tell who else booked a day, or for what story" with scenar
     di = invited("di", :editor, manager.send(Server.newsroom.add_desk("Arts"))).0
     post(pia, [3, 4])
     book(cy, "pia", 4)
+    extending = change_plan(cy, adding([3]))
     (scoop, review) =
       (booking(ann, "pia", march(3), "Scoop"), booking(di, "pia", march(3), "Review"))
     _ = worlds.secretly_either(
@@ -111,6 +125,8 @@ test "an editor can't tell who else booked a day, or for what story" with scenar
       () => di.post_call(review),
     )
     _ = cy.send(Server.plans.preview(Step { photographer_id: pia_id, picks: adding([3, 4]) }))
+    expect cy.post_call(changing(extending)).contains("Already booked: Wed, Mar 3.")
+    cy.send(changing(first_quote(cy)))
     _ = cy.send(Server.statements.for_desk(march(1).year_month()))
   })
 }
@@ -139,7 +155,7 @@ test "an editor can't tell who else canceled a day, even one whose fee they shar
 
 fn take_over_and_cancel(editor: TestClient, story: Str) -> Reply {
   book(editor, "pia", 3, story)
-  editor.post_call(Server.bookings.cancel(calls.Seen.of(first_quote(editor))))
+  editor.post_call(changing(first_quote(editor)))
 }
 
 test "a photographer can't tell another's rate, dates or earnings" with scenarios {

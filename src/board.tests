@@ -1,17 +1,15 @@
-import calls { Seen }
 import test_tabs { css }
 import server/scenarios { becomes_true, wait }
 import ../share/terms { terms_of, usual_terms }
 import ./account { signed_in }
 import ./availability
-import ./cast { book, book_and_cancel, booking, Cast, first_quote, post, spring }
+import ./cast { book, book_and_cancel, booking, Cast, changing, first_quote, post, spring }
 import ./day { march }
 import ./main { play }
 import ./plans
 import ./rate_cards { set_terms }
 import ./schedule
 import ./statements
-import ./bookings
 
 test "the board shows who is free, and an editor books from it" with scenarios, test_tabs {
   play(() => {
@@ -213,7 +211,7 @@ test "owed days run from today to months ahead, with the larger fee first on eac
     post(quin, [1])
     for name in ["pia", "quin"] { book_and_cancel(cy, name, 1) }
     cy.send(booking(cy, "pia", far, "Regatta"))
-    cy.send(Server.bookings.cancel(Seen.of(first_quote(cy))))
+    cy.send(changing(first_quote(cy)))
 
     tab = ann.open_tab("/board")
     expect tab.texts(css("h2"))[0] == "The paper already owes $636.33 for 3 canceled days"

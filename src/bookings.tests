@@ -5,7 +5,7 @@ import ../share/terms { terms_of, usual_terms }
 import ./account { signed_in }
 import ./cast {
   adding, book_and_cancel, book_days, Cast, change_plan, changing, dropping, first_quote, new_plan,
-  post, spring, step_for,
+  plan_of, post, spring, step_for,
 }
 import ./day { march }
 import ./main { play }
@@ -16,6 +16,7 @@ import ./availability
 import ./board
 import ./schedule
 import ./statements
+import ../share/money { Money }
 
 // Books a day at 400, whatever is on offer now, as if the editor had been shown that.
 fn booking_pia(
@@ -25,7 +26,7 @@ fn booking_pia(
   owed: Money = 0,
 ) -> calls.ExportCall<()> {
   step = Step { photographer_id: cast.pia_id, picks: adding([day_of_march]) }
-  var shown = editor.send(Server.plans.preview(step))
+  var shown = plan_of(editor, step)
   shown.lines[0].effect = :adds(FreeDay { terms: usual_terms(400), owed, owed_by_desk: 0 })
   Server.bookings.book(Seen.of(shown), "Flood")
 }
@@ -55,7 +56,7 @@ test "only an editor can book, and only a date that's posted and free" with scen
 test "only the booking editor can cancel, and only once" with scenarios {
   play(() => {
     cast = after_anns_booking()
-    canceling = Server.bookings.cancel(Seen.of(first_quote(cast.ann)))
+    canceling = changing(first_quote(cast.ann))
     for other in [cast.bo, cast.cy, cast.pia, cast.manager] {
       expect other.send(canceling) fails e and e.kind is :forbidden
     }
@@ -66,7 +67,8 @@ test "only the booking editor can cancel, and only once" with scenarios {
 
     // A screen that still shows the first booking mustn't cancel the second.
     book_days(cast.ann, "pia", [5])
-    expect cast.ann.send(canceling) fails e and e.message.contains("already been canceled")
+    expect cast.ann.send(canceling) fails e
+      and e.message.contains("No longer in this assignment: Fri, Mar 5.")
   })
 }
 
@@ -76,10 +78,10 @@ test "new terms don't reach a booking, and old ones can't be booked" with scenar
     set_terms(cast.pia, terms_of(900, [(30, 100)]))
     expect cast.ann.send(Server.schedule.for_desk()).assignments[0].days[0].terms
       == usual_terms(400)
-    expect first_quote(cast.ann).fee == 100
+    expect figures(first_quote(cast.ann)) == "fee 100.00 => -300.00"
     expect cast.ann.send(booking_pia(cast, cast.ann, 3)) fails e
       and e.message.contains("The terms or the fee have changed: Wed, Mar 3.")
-    cast.ann.send(Server.bookings.cancel(Seen.of(first_quote(cast.ann))))
+    cast.ann.send(changing(first_quote(cast.ann)))
   })
 }
 
@@ -88,9 +90,10 @@ test "nobody is charged a fee that rose overnight without seeing it" with scenar
     ann = after_anns_booking().ann
     yesterdays = first_quote(ann)
     wait(15h)
-    expect ann.send(Server.bookings.cancel(Seen.of(yesterdays))) fails e
-      and e.message.contains("The fee has changed")
-    expect (yesterdays.fee, first_quote(ann).fee) == (100, 200)
+    expect ann.send(changing(yesterdays)) fails e
+      and e.message.contains("The terms or the fee have changed: Fri, Mar 5.")
+    expect figures(yesterdays) == "fee 100.00 => -300.00"
+    expect figures(first_quote(ann)) == "fee 200.00 => -200.00"
   })
 }
 
@@ -100,10 +103,10 @@ test "a day can be booked until it ends, and can't be booked or canceled after" 
     post(cast.pia, [1, 2])
     cast.ann.send(booking_pia(cast, cast.ann, 1))
     quote = first_quote(cast.ann)
-    expect quote.fee == 400
+    expect figures(quote) == "fee 400.00 => 0.00"
     wait(15h)
-    expect cast.ann.send(Server.bookings.cancel(Seen.of(quote))) fails e
-      and e.message.contains("That date has passed")
+    expect cast.ann.send(changing(quote)) fails e
+      and e.message.contains("Now in the past: Mon, Mar 1.")
     expect cast.ann.send(Server.schedule.for_desk()).assignments.is_empty()
     wait(24h)
     expect cast.ann.send(booking_pia(cast, cast.ann, 2)) fails e
@@ -140,7 +143,7 @@ test "a booking that's canceled twice as another desk books it is never paid for
     with scenarios {
   play(() => {
     cast = after_anns_booking()
-    canceling = Server.bookings.cancel(Seen.of(first_quote(cast.ann)))
+    canceling = changing(first_quote(cast.ann))
     racing = [
       cast.ann.new_call(canceling),
       cast.ann.new_call(canceling),
@@ -179,7 +182,7 @@ test "a cancellation is charged once and mailed, even if the server crashes or i
   set_time_limit(5m)
   play(() => {
     cast = after_anns_booking()
-    canceling = Server.bookings.cancel(Seen.of(first_quote(cast.ann)))
+    canceling = changing(first_quote(cast.ann))
     (same_call, since) = (cast.ann.with_header("idempotency-key", "one-cancellation"), checkpoint())
     _ = simulate(() => same_call.post_call(canceling))
     same_call.send(canceling)
@@ -346,7 +349,7 @@ test "only its own editor changes an assignment, and after a move they can only 
     expect march_charges(bo) == 1200
 
     (shortening, since) = (change_plan(ann, dropping([5])), checkpoint())
-    expect shortening.desk is none
+    expect shortening.desk_id is none
       and shortening.lines[0].effect is :drops(drop)
       and drop.fee == 100
     ann.send(changing(shortening))

@@ -2,12 +2,13 @@
 import calls { ExportCall, Seen }
 import time { Date }
 import server/scenarios { TestClient }
+import ../share/money { Money }
 import ../share/plan { Pick, Plan, Step }
 import ../share/terms { usual_terms }
 import ./account { signed_in }
 import ./availability
 import ./board
-import ./bookings { Quote }
+import ./bookings
 import ./day { march }
 import ./newsroom
 import ./people { invited }
@@ -64,17 +65,21 @@ pub fn Cast.all_posted() -> Cast {
 // Days are counted on from March, so day 32 is April 1.
 pub fn spring(day: Int) -> Date { march(1).plus_days(day - 1) else panic("that's a date") }
 
-pub fn adding(days: [Int]) -> List<Pick> {
-  days.map(day => Pick { date: spring(day), move: :add })
-}
+pub fn adding(days: [Int]) -> List<Pick> { days.map(day => Pick { date: spring(day), move: :add }) }
 
 pub fn dropping(days: [Int]) -> List<Pick> {
   days.map(day => Pick { date: spring(day), move: :drop })
 }
 
 // What it would cost to cancel the next booking of this editor's desk.
-pub fn first_quote(editor: TestClient) -> Quote {
-  editor.send(Server.schedule.for_desk()).assignments[0].days[0].quote
+pub fn first_fee(editor: TestClient) -> Money {
+  editor.send(Server.schedule.for_desk()).assignments[0].days[0].fee
+}
+
+// What an editor is shown before they cancel that booking.
+pub fn first_quote(editor: TestClient) -> Plan {
+  next = editor.send(Server.schedule.for_desk()).assignments[0].days[0]
+  change_plan(editor, [Pick { date: next.date, move: :drop }])
 }
 
 pub fn book(editor: TestClient, photographer: Str, day_of_march: Int, story: Str = "Flood") {
@@ -87,19 +92,21 @@ pub fn booking(editor: TestClient, photographer: Str, date: Date, story: Str) ->
   Server.bookings.book(Seen.of(shown), story)
 }
 
+pub fn plan_of(editor: TestClient, step: Step) -> Plan {
+  match editor.send(Server.plans.preview(step)) {
+    :planned(shown) => shown
+    :refused(reason) => panic("{reason}")
+  }
+}
+
 // What an editor is shown before they book a new assignment.
 pub fn new_plan(editor: TestClient, photographer: Str, picks: [Pick]) -> Plan {
   rows = editor.send(Server.board.week(picks[0].date)).rows
   row = rows.first_where(it => it.name == photographer) else panic("they aren't on the board")
-  editor.send(Server.plans.preview(Step { photographer_id: row.id, picks }))
+  plan_of(editor, Step { photographer_id: row.id, picks })
 }
 
-pub fn book_days(
-  editor: TestClient,
-  photographer: Str,
-  days: [Int],
-  story: Str = "Flood",
-) {
+pub fn book_days(editor: TestClient, photographer: Str, days: [Int], story: Str = "Flood") {
   shown = new_plan(editor, photographer, adding(days))
   editor.send(Server.bookings.book(Seen.of(shown), story))
 }
@@ -112,16 +119,24 @@ pub fn step_for(editor: TestClient, picks: [Pick]) -> Step {
 
 // What an editor is shown before they change that assignment.
 pub fn change_plan(editor: TestClient, picks: [Pick]) -> Plan {
-  editor.send(Server.plans.preview(step_for(editor, picks)))
+  plan_of(editor, step_for(editor, picks))
 }
 
 pub fn changing(shown: Plan) -> ExportCall<()> { Server.bookings.change(Seen.of(shown)) }
 
 pub fn cancel(editor: TestClient, photographer: Str, day_of_march: Int) {
   coming = editor.send(Server.schedule.for_desk()).assignments
-  days = coming.filter(it => it.photographer == photographer).flat_map(it => copy it.days)
-  booked = days.first_where(it => it.date == march(day_of_march)) else panic("there's no such booking")
-  editor.send(Server.bookings.cancel(Seen.of(booked.quote)))
+  booked = coming.first_where(it => {
+    it.photographer == photographer and it.days.any(day => day.date == march(day_of_march))
+  }) else panic("there's no such booking")
+
+  step = Step {
+    photographer_id: booked.photographer_id,
+    assignment_id: booked.id,
+    picks: dropping([day_of_march]),
+  }
+
+  editor.send(changing(plan_of(editor, step)))
 }
 
 pub fn book_and_cancel(

@@ -30,7 +30,6 @@ claim never uses private_rows.read_as except [
   access.every_day,
   bookings.book,
   bookings.change,
-  bookings.cancel,
 ]
 
 fn main() {

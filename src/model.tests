@@ -9,12 +9,12 @@ import ../share/terms { Terms, terms_of }
 import ./account { signed_in }
 import ./availability
 import ./board
-import ./bookings { Quote }
+import ./bookings
+import ./cast { plan_of }
 import ./day { march }
 import ./main { play }
 import ./newsroom
 import ./people { change_job, invited, Job }
-import ./plans
 import ./rate_cards { set_terms }
 import ./schedule
 import ./statements { Statement }
@@ -159,7 +159,7 @@ fn book(office: Office, edit model: Model, editor: Editor, shift: Shift) {
   (price, rate) = (model.prices[Int(shift.photographer)], model.rate_on_offer(shift))
   photographer_id = office.photographers[Int(shift.photographer)].1
   step = plan.Step { photographer_id, picks: [Pick { date: date_of(shift.day), move: :add }] }
-  var shown = office.editors[Int(editor)].send(Server.plans.preview(step))
+  var shown = plan_of(office.editors[Int(editor)], step)
   desk = model.desks[Int(editor)]
   shown.lines[0].effect = :adds(FreeDay {
     terms: price.terms(rate),
@@ -180,22 +180,25 @@ fn book(office: Office, edit model: Model, editor: Editor, shift: Shift) {
   }
 }
 
-// Even an editor who couldn't see the booking sends its real id.
+// Even an editor who couldn't see the booking sends its real plan.
 fn cancel(office: Office, edit model: Model, editor: Editor, shift: Shift) {
   index = model.standing(shift) else return
   (date, notice) = (date_of(shift.day), shift.day - model.today)
-  (photographer, photographer_id) = office.photographers[Int(shift.photographer)]
-  lines = photographer.send(Server.statements.for_photographer(date.year_month())).lines
-  booking_id = lines.last()?.id else panic("a booking has a line")
-  quote = Quote {
-    date,
+  if notice < 0 { return }
+  owner = office.editors[Int(model.hires[index].editor)]
+  photographer_id = office.photographers[Int(shift.photographer)].1
+  assignment_id = owner.send(Server.schedule.for_desk()).assignments
+    .first_where(it => it.photographer_id == photographer_id and it.days[0].date == date)?.id
+  shown = plan_of(owner, plan.Step {
     photographer_id,
-    booking_id,
-    fee: Money.units(model.hires[index].fee(notice)),
-  }
+    assignment_id,
+    picks: [Pick { date, move: :drop }],
+  })
 
-  is_allowed = notice >= 0 and model.hires[index].editor == editor
-  expect_outcome(office.editors[Int(editor)], Server.bookings.cancel(Seen.of(quote)), is_allowed)
+  expect shown.lines[0].effect is :drops(drop) and drop.fee.units == model.hires[index].fee(notice)
+
+  is_allowed = model.hires[index].editor == editor
+  expect_outcome(office.editors[Int(editor)], Server.bookings.change(Seen.of(shown)), is_allowed)
   if is_allowed { model.hires[index].notice = notice }
 }
 
@@ -291,10 +294,9 @@ fn expect_schedule(office: Office, model: Model, editor: Editor) {
     })
 
   shown = office.editors[Int(editor)].send(Server.schedule.for_desk()).assignments
-  expect shown.map(it => (it.days[0].date, it.days[0].quote.fee.units, it.may_change))
-    == coming.map(
-      it => (date_of(it.shift.day), it.fee(it.shift.day - model.today), it.editor == editor)
-    )
+  expect shown.map(it => (it.days[0].date, it.days[0].fee.units, it.may_change)) == coming.map(
+    it => (date_of(it.shift.day), it.fee(it.shift.day - model.today), it.editor == editor)
+  )
 }
 
 type Steps = List<Step> where 12 <= it.size <= 24

@@ -2,7 +2,7 @@ import test_tabs { css }
 import server/scenarios { move_clock, wait }
 import ./account { signed_in }
 import ./board
-import ./cast { book, Cast, first_quote, post }
+import ./cast { book, Cast, first_fee, post }
 import ./main { play }
 
 test "a manager adds and renames desks, and no two share a name" with scenarios, test_tabs {
@@ -47,9 +47,9 @@ test "fees rise at midnight in the newsroom's time zone" with scenarios, test_ta
     book(ann, "pia", 5)
 
     wait(19h)  // It's just after 11 at night in New York.
-    expect first_quote(ann).fee == 100
+    expect first_fee(ann) == 100
     wait(1h)
-    expect first_quote(ann).fee == 200
+    expect first_fee(ann) == 200
   })
 }
 
@@ -92,7 +92,7 @@ test "a time zone can't lower a fee that has risen, or put a date that has passe
     wait(15h + 30m)  // It's half past midnight on March 2, and still March 1 in New York.
     moving_west = Server.newsroom.set_time_zone(Edit<Text?>.of("UTC", "America/New_York"))
     expect manager.send(moving_west) fails e and e.message.contains("would reopen a day")
-    if is_booked { expect first_quote(ann).fee == 400 }
+    if is_booked { expect first_fee(ann) == 400 }
     expect is_booked or ann.send(Server.board.week(none)).rows.is_empty()
 
     wait(5h)

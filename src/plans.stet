@@ -4,12 +4,19 @@ import time { Date }
 import zone
 import server/backend { Now, User }
 import ../share/money { Money }
-import ../share/plan { AssignedDay, Desk, Effect, Line, max_days, obstacles, Pick, Plan, Step }
+import ../share/plan { AssignedDay, Effect, Line, max_days, obstacles, Pick, Plan, Step }
 import ./access { Editor }
 import ./state { State }
 
-export query preview(user: User, db: State, now: Now, step: Step) -> Plan {
-  plan_for(db, access.editor(db, user), db.today(now), step)
+// A page keeps showing a query's last result if a later run fails. So a step that has stopped being
+// possible gets an answer, which takes its plan off the screen.
+pub type Preview = planned(Plan) | refused(reason: Text)
+
+export query preview(user: User, db: State, now: Now, step: Step) -> Preview {
+  :planned(plan_for(db, access.editor(db, user), db.today(now), step) catch e {
+    if e.kind is :invalid { return :refused(e.message) }
+    fail e
+  })
 }
 
 // This fails if the step as a whole isn't allowed. A day that can't be had only blocks its line.
@@ -18,10 +25,10 @@ pub fn plan_for(db: State, editor: Editor, today: Date, step: Step) -> Plan {
   if step.picks.is_empty() { fail calls.invalid("Pick at least one day.") }
   if has_repeats(step.picks) { fail calls.invalid("A date can only be picked once.") }
 
-  has_moved = days.any(day => day.booking is some(booking) and booking.desk_id != editor.desk_id)
+  has_moved = days.any(day => day.booking is some(booking) and not editor.may_add_to(booking))
   added = step.picks.count(pick => pick.move is :add)
   if added > 0 and has_moved {
-    fail calls.forbidden("You've moved desks, so you can't add days to this assignment.")
+    fail calls.invalid("You've moved desks, so you can't add days to this assignment.")
   }
 
   assigned = days.map(day => AssignedDay {
@@ -48,11 +55,8 @@ pub fn plan_for(db: State, editor: Editor, today: Date, step: Step) -> Plan {
   Plan {
     step,
     today,
-    desk: if has_moved {
-      none
-    } else {
-      Desk { id: editor.desk_id, name: db.desk_name(editor.desk_id) }
-    },
+    desk: db.desk_name(editor.desk_id),
+    desk_id: if has_moved { none } else { editor.desk_id },
     usual_rate: db.rate_cards.get(step.photographer_id).map(card => Money(card.terms.day_rate)),
     assigned,
     lines,

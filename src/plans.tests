@@ -1,12 +1,10 @@
-import server/scenarios { TestClient }
+import server/scenarios
 import ../share/plan { Drop, FreeDay }
 import ../share/terms { usual_terms }
-import ./cast { adding, book, book_and_cancel, Cast, dropping, post, step_for }
+import ./cast { adding, book, book_and_cancel, Cast, dropping, plan_of, post, step_for }
 import ./main { play }
 import ./people { move_to_sports }
 import ./rate_cards { set_terms }
-
-fn preview_of(editor: TestClient, step: Step) -> Plan { editor.send(Server.plans.preview(step)) }
 
 test "a plan has each day's rate, the fee that it waives, and what's in the way" with scenarios {
   play(() => {
@@ -16,7 +14,7 @@ test "a plan has each day's rate, the fee that it waives, and what's in the way"
     book_and_cancel(cast.bo, "pia", 3)
     book(cast.cy, "pia", 4)
     picks = adding([2, 3, 4, 5, 6]) + dropping([7]) + adding([0])
-    shown = preview_of(cast.ann, Step { photographer_id: cast.pia_id, picks })
+    shown = plan_of(cast.ann, Step { photographer_id: cast.pia_id, picks })
 
     terms = usual_terms(400)
     expect shown.lines.map(line => copy line.effect) == [
@@ -28,7 +26,7 @@ test "a plan has each day's rate, the fee that it waives, and what's in the way"
       :blocked(:not_held),
       :blocked(:passed),
     ]
-    expect shown.desk?.name == "Metro" and shown.desk_change() == 1000
+    expect shown.desk == "Metro" and shown.desk_change() == 1000
   })
 }
 
@@ -42,11 +40,11 @@ test "a drop counts the desk's own fee that comes back, unless the editor has mo
     set_terms(cast.pia, usual_terms(150))
     book(cast.ann, "pia", 4)
     step = step_for(cast.ann, dropping([4]))
-    expect preview_of(cast.ann, step).desk_change() == if is_own_fee { 0 } else { -100 }
+    expect plan_of(cast.ann, step).desk_change() == if is_own_fee { 0 } else { -100 }
 
     move_to_sports(cast.manager, "ann")
-    shown = preview_of(cast.ann, step)
-    expect shown.desk is none
+    shown = plan_of(cast.ann, step)
+    expect shown.desk_id is none
     expect shown.lines[0].effect == :drops(Drop { terms: usual_terms(200), fee: 100, returning: 0 })
   })
 }
@@ -58,7 +56,7 @@ test "only its own editor sees a plan for an assignment" with scenarios {
     book(cast.ann, "pia", 4)
     step = step_for(cast.ann, each(dropping([4]), adding([5])))
     for other in [cast.bo, cast.cy, cast.pia, cast.manager] {
-      expect preview_of(other, step) fails e and e.kind is :forbidden
+      expect plan_of(other, step) fails e and e.kind is :forbidden
     }
   })
 }
@@ -68,7 +66,7 @@ test "a step can't drop a day of the editor's other assignment" with scenarios {
     cast = Cast()
     post(cast.pia, [4, 5])
     for day in [4, 5] { book(cast.ann, "pia", day) }
-    expect preview_of(cast.ann, step_for(cast.ann, dropping([5]))).lines[0].effect
+    expect plan_of(cast.ann, step_for(cast.ann, dropping([5]))).lines[0].effect
       == :blocked(:not_held)
   })
 }

@@ -3,13 +3,12 @@ import time { Date }
 import server/backend { Now, User }
 import ../share/money { Money }
 import ../share/terms { Terms }
-import ./access
-import ./bookings { Quote }
+import ./access { Editor }
 import ./ledger { Entry, Period }
 import ./state { State }
 
-// `quote` has the fee for canceling today.
-pub data BookedDay { key date: Date, terms: Terms, quote: Quote }
+// `fee` is for canceling today.
+pub data BookedDay { key date: Date, terms: Terms, fee: Money }
 
 // `days` and `total` leave out the days that have passed.
 pub data Assignment {
@@ -22,23 +21,24 @@ pub data Assignment {
   days: List<BookedDay>,
   total: Money,
   may_change: Bool,
+  may_add: Bool,
 }
 
 pub data Schedule { today: Date, assignments: List<Assignment> }
 
 export query for_photographer(user: User, db: State, now: Now) -> Schedule {
   today = db.today(now)
-  schedule(db, today, access.photographer(user).entries(db, Period.starting(today)), _ => false)
+  schedule(db, today, access.photographer(user).entries(db, Period.starting(today)), none)
 }
 
 export query for_desk(user: User, db: State, now: Now) -> Schedule {
   (editor, today) = (access.editor(db, user), db.today(now))
   entries = editor.entries(db, Period.starting(today))
-  schedule(db, today, entries, entry => editor.may_cancel(entry.charge.booking))
+  schedule(db, today, entries, editor)
 }
 
 // The entries are in date order, so each assignment takes its place from its next day.
-fn schedule(db: State, today: Date, entries: [Entry], may_change: fn(Entry) -> Bool) -> Schedule {
+fn schedule(db: State, today: Date, entries: [Entry], editor: Editor?) -> Schedule {
   var assignments = Map<Text, Assignment>()
   for entry in entries {
     Entry { date, photographer_id, charge, .. } = entry
@@ -53,16 +53,12 @@ fn schedule(db: State, today: Date, entries: [Entry], may_change: fn(Entry) -> B
       editor: db.name_of(booking.editor_id),
       days: [],
       total: 0,
-      may_change: may_change(entry),
+      may_change: editor?.may_cancel(booking) == true,
+      may_add: editor?.may_add_to(booking) == true,
     })
 
     fee = booking.cancellation(date, today).fee
-    assignment.days.push(BookedDay {
-      date,
-      terms: booking.terms,
-      quote: Quote { date, photographer_id, booking_id: booking.id, fee },
-    })
-
+    assignment.days.push(BookedDay { date, terms: booking.terms, fee })
     assignment.total += charge.amount
   }
 

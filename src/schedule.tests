@@ -1,9 +1,14 @@
 import test_tabs { css }
 import server/scenarios { becomes_true, move_clock, wait }
 import ./account { signed_in }
-import ./cast { book, book_days, Cast, post }
+import ./cast {
+  adding, book, book_and_cancel, book_days, Cast, change_plan, changing, dropping, post,
+}
 import ./main { play }
-import ./statements
+import ./people { move_to_sports }
+import ./rate_cards { set_terms }
+import ./bookings { after_the_flood, march_charges }
+import ../share/terms { usual_terms }
 
 fn busy_newsroom() -> Cast {
   cast = Cast()
@@ -40,7 +45,8 @@ test "each list shows an assignment once, with its days and their total" with sc
     book_days(ann, "pia", [3, 4, 5])
     for editor in [ann, bo] {
       tab = editor.open_tab("/bookings")
-      expect tab.texts(css(".story > *")) == ["Flood", "pia · 3 days, $1,200.00 · booked by ann"]
+      expect tab.texts(css(".story strong, .story small"))
+        == ["Flood", "pia · 3 days, $1,200.00 · booked by ann"]
       expect tab.texts(css(".leaf b")) == ["3", "4", "5"]
       expect tab.texts(css(".rate")) == ["$400.00", "$400.00", "$400.00"]
       expect tab.texts(css(".cost span"))
@@ -56,7 +62,7 @@ test "each list shows an assignment once, with its days and their total" with sc
       "If canceled today, the fee is $200.00",
       "If canceled today, the fee is $100.00",
     ]
-    expect ann.send(Server.statements.for_desk(none)).lines.size == 3
+    expect march_charges(bo) == 1200
   })
 }
 
@@ -113,8 +119,95 @@ test "a dialog that's left open past midnight doesn't cancel at the higher fee"
     tab.click("Cancel pia on Fri, Mar 5")
     wait(15m)
     tab.click(css("button.danger"))
+    wait(1s)
+    expect tab.has_text(css("[role=alert]"), "The terms or the fee have changed: Fri, Mar 5.")
     expect ann.send(Server.schedule.for_desk()).assignments[0].story == "Flood"
     tab.click("Cancel for $200.00")
     expect tab.texts(css(".story strong")) == ["Election"]
+  })
+}
+
+// ## Changing an assignment
+
+test "an editor postpones an assignment, and picks again when one day is taken"
+    with scenarios, test_tabs {
+  play(() => {
+    Cast { ann, bo, cy, .. } = after_the_flood()
+    expect not bo.open_tab("/bookings").is_visible("Change Flood")
+    tab = ann.open_tab("/bookings")
+    tab.click("Change Flood")
+    expect tab.is_disabled("Confirm the change")
+    tab.click("Select all remaining days")
+    expect tab.is_visible("Cancel for $500.00") and tab.is_visible("Down $700.00")
+    for day in ["Mon, Mar 8", "Tue, Mar 9", "Wed, Mar 10"] { tab.click("Add {day}") }
+    book(cy, "pia", 9, "Derby")
+    wait(each(0s, 3s))
+    tab.click("Confirm the change")
+    wait(1s)
+    expect tab.has_text(css("[role=alert]"), "Already booked: Tue, Mar 9.")
+    expect not tab.screen().contains("Sports") and not tab.screen().contains("Derby")
+    expect march_charges(ann) == 1200
+
+    tab.click("Add Thu, Mar 11")
+    expect tab.texts(css(".plan div > *")) == [
+      "Drop Wed, Mar 3", "$200.00 fee",
+      "Drop Thu, Mar 4", "$200.00 fee",
+      "Drop Fri, Mar 5", "$100.00 fee",
+      "Book Mon, Mar 8", "$400.00",
+      "Book Wed, Mar 10", "$400.00",
+      "Book Thu, Mar 11", "$400.00",
+      "Metro's charges", "Up $500.00",
+    ]
+    tab.click("Confirm the change")
+    expect tab.count(css("dialog")) == 0 and tab.texts(css(".leaf b")) == ["8", "10", "11"]
+    expect march_charges(ann) == 1700
+  })
+}
+
+test "an editor is told that their desk's earlier fee comes back" with scenarios, test_tabs {
+  play(() => {
+    Cast { ann, bo, pia, .. } = Cast.all_posted()
+    book_and_cancel(bo, "pia", 4)
+    set_terms(pia, usual_terms(150))
+    book_days(ann, "pia", [4, 5])
+    tab = ann.open_tab("/bookings")
+    tab.click("Change Flood")
+    for day in ["Thu, Mar 4", "Fri, Mar 5"] { tab.click("Drop {day}") }
+    expect tab.texts(css(".plan dd")) == ["$100.00 fee", "$37.50 fee", "Down $112.50"]
+    expect tab.texts(css(".plan small")) == ["$100.00 of your desk's earlier fee comes back"]
+    tab.click("Cancel for $137.50")
+    expect tab.is_visible("2 days are canceled.") and tab.is_visible("Your desk has nobody booked.")
+  })
+}
+
+test "an editor who has moved desks sees only the fees, and no days to add"
+    with scenarios, test_tabs {
+  play(() => {
+    Cast { manager, ann, bo, .. } = after_the_flood()
+    move_to_sports(manager, "ann")
+    tab = ann.open_tab("/bookings")
+    tab.click("Cancel pia on Fri, Mar 5")
+    expect tab.texts(css(".plan div > *")) == ["Drop Fri, Mar 5", "$100.00 fee"]
+    expect tab.count(css(".picker")) == 0
+    tab.click("Cancel for $100.00")
+    expect march_charges(bo) == 900
+  })
+}
+
+test "an editor is told which dates were changed in another window" with scenarios, test_tabs {
+  play(() => {
+    ann = after_the_flood().ann
+    tab = ann.open_tab("/bookings")
+    tab.click("Cancel pia on Fri, Mar 5")
+    ann.send(changing(change_plan(ann, dropping([3]) + adding([9]))))
+    wait(each(0s, 3s))
+    tab.click("Cancel for $100.00")
+    wait(1s)
+    expect tab.has_text(css("[role=alert]"), "changed elsewhere: Wed, Mar 3; Tue, Mar 9.")
+    expect tab.is_checked("Drop Fri, Mar 5") and march_charges(ann) == 1400
+
+    ann.send(changing(change_plan(ann, dropping([4, 5, 9]))))
+    expect becomes_true(15s, () => tab.has_text(css("dialog"), "This assignment is over"))
+    expect tab.is_disabled("Confirm the change")
   })
 }

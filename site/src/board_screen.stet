@@ -17,11 +17,19 @@ view BoardScreen(start: Date? = none) at "/board" in Shell {
   var chosen: Opening? = none
 
   <main class="flow">
-    <Heading title="Find a photographer" lead="Press an open day to see its terms, and to pick more days."/>
+    <Heading
+      title="Find a photographer"
+      lead="Press an open day to see its terms, and to pick more days."
+    />
     if not @owed.is_empty() { <OwedDays openings={@owed} on.choose={@chosen = value}/> }
     <WeekTable week={@week} on.choose={@chosen = value}/>
     if @chosen is some(chosen) {
-      <BookingDialog opening={chosen} owed={@owed} on.choose={@chosen = value} on.close={@chosen = none}/>
+      <BookingDialog
+        opening={chosen}
+        owed={@owed}
+        on.choose={@chosen = value}
+        on.close={@chosen = none}
+      />
     }
   </main>
 }

@@ -20,6 +20,7 @@ pub view BookingDialog(opening: Opening, owed: [Opening], on.choose: Opening, on
   live price = (@planned.plan?.lines else []).sum(line => {
     if line.effect is :adds(day) { Money(day.terms.day_rate) } else { 0 }
   })
+
   var story = ""
 
   <dialog.Dialog class="planner" aria-label="New booking" on.close={on.close()}>
@@ -32,7 +33,9 @@ pub view BookingDialog(opening: Opening, owed: [Opening], on.choose: Opening, on
     >
       <hgroup>
         <h2>{opening.photographer}</h2>
-        <p>if @dates is [date] { {locale.date(date, :full)} } else { {words.dates(@dates)} }</p>
+        <p>
+          if @dates is [date] { {locale.date(date, :full)} } else { {words.dates(@dates)} }
+        </p>
       </hgroup>
       <Field
         label="Assignment"

@@ -52,13 +52,15 @@ view ComingUp(assignments: [Assignment]) {
         <li>
           <div>
             <strong>{assignment.story}</strong>
-            <small>"{assignment.editor}, {assignment.desk} · {words.days_and_total(assignment)}"</small>
+            <small>
+              "{assignment.editor}, {assignment.desk} · {words.days_and_total(assignment)}"
+            </small>
             for day in assignment.days {
               <div class="coming-day">
                 <DateLeaf date={day.date}/>
                 <div>
                   {words.price(day.terms.day_rate)}
-                  <small>"If canceled today, the fee is {words.price(day.quote.fee)}"</small>
+                  <small>"If canceled today, the fee is {words.price(day.fee)}"</small>
                 </div>
               </div>
             }

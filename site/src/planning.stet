@@ -11,7 +11,13 @@ import ./words
 
 pub helper planning(photographer_id: Str, assignment_id: Text?, first_picks: [Pick]) {
   var picks: List<Pick> = first_picks
-  pub live step = Step { photographer_id, assignment_id, picks: @picks.sorted_by(pick => pick.date) }
+
+  pub live step = Step {
+    photographer_id,
+    assignment_id,
+    picks: @picks.sorted_by(pick => pick.date),
+  }
+
   live latest = Server.plans.preview(@step)
   live previous = calls.keep_previous(@latest)
 
@@ -19,8 +25,18 @@ pub helper planning(photographer_id: Str, assignment_id: Text?, first_picks: [Pi
   // as it was when they last picked a day, or were told what had changed.
   var noticed: Plan? = none
 
-  pub live problem = @latest.failure?.message
-  pub live plan = if @problem is none { @previous.value } else { none }
+  pub live problem: Text? = if @previous.value is some(:refused(reason)) {
+    reason
+  } else {
+    @latest.failure?.message
+  }
+
+  pub live plan: Plan? = if @problem is none and @previous.value is some(:planned(shown)) {
+    shown
+  } else {
+    none
+  }
+
   pub live is_ready = @plan?.step == @step
 
   task notice_picks {
@@ -40,6 +56,11 @@ pub helper planning(photographer_id: Str, assignment_id: Text?, first_picks: [Pi
   pub fn book(story: Story) {
     seen = await agreed()
     await Server.bookings.book(seen, story) catch e { refused(e) }
+  }
+
+  pub fn change() {
+    seen = await agreed()
+    await Server.bookings.change(seen) catch e { refused(e) }
   }
 
   fn agreed() -> Seen<Plan> {
@@ -73,9 +94,9 @@ pub view PlanSummary(planned: planning, photographer: Str) {
   if planned.plan is some(shown) {
     <dl class="sums plan" aria-busy={not planned.is_ready}>
       for line in shown.lines { <PlanLine line={line}/> }
-      if shown.desk is some(desk) {
+      if shown.desk_id is not none {
         <div class="sum" role="status">
-          <dt>"{desk.name}'s charges"</dt>
+          <dt>"{shown.desk}'s charges"</dt>
           <dd>{up_or_down(shown.desk_change())}</dd>
         </div>
       }

@@ -1,0 +1,2 @@
+h2 { overflow-wrap: anywhere }
+.drops { display: grid; grid-template-columns: repeat(auto-fill, minmax(7rem, 1fr)); gap: 0.5rem }

@@ -1,0 +1,122 @@
+// Lets an editor drop some of an assignment's days and add others, and shows what that costs.
+import time { Date }
+import widgets/dialog
+import widgets/toasts
+import ../../share/plan { Pick }
+import ../../src/schedule { Assignment }
+import ./day_picker { DayPicker }
+import ./fee_ladder { DatedFeeLadder }
+import ./planning { planning, PlanSummary }
+import ./words
+
+// The days in `first_drops` start out selected.
+pub view ChangeDialog(assignment: Assignment, first_drops: [Date], today: Date, on.close) {
+  live planned = planning(assignment.photographer_id, assignment.id, first_drops.map(date => Pick {
+    date,
+    move: :drop,
+  }))
+
+  live is_adding = @planned.step.picks.any(pick => pick.move is :add)
+  live drops = (@planned.plan?.lines else []).filter_map(line => {
+    if line.effect is :drops(drop) { (line.date, copy drop) } else { none }
+  })
+
+  live fees = @drops.sum(((_, drop)) => drop.fee)
+  live is_canceling = not @is_adding and not @drops.is_empty()
+
+  <dialog.Dialog class="planner" aria-label="Change of days" on.close={on.close()}>
+    <form
+      on.submit={
+        done = if @is_canceling and @drops.size == 1 {
+          "The booking is canceled."
+        } else {
+          if @is_canceling { "{@drops.size} days are canceled." } else { "The days are changed." }
+        }
+
+        await @planned.change()
+        toasts.show(done, kind: :success)
+        on.close()
+      }
+    >
+      <hgroup>
+        <h2>{assignment.story}</h2><p>"{assignment.photographer}, for {assignment.desk}"</p>
+      </hgroup>
+      <div class="columns">
+        <div class="stack">
+          <DaysToDrop assignment={assignment} planned={@planned}/>
+          if assignment.may_add or @is_adding {
+            <h3>"Add days"</h3>
+            <DayPicker
+              planned={@planned}
+              first_month={(assignment.days.last()?.date else today).year_month()}
+            />
+          } else {
+            <small>"You've moved desks, so you can't add days for {assignment.desk}."</small>
+          }
+        </div>
+        <div class="stack">
+          <PlanSummary planned={@planned} photographer={assignment.photographer}/>
+          if @is_canceling {
+            <p>
+              if @fees == 0 {
+                "There's no fee for canceling today."
+              } else {
+                "{assignment.desk} will be charged {words.price(@fees)}. A day's fee is waived if any desk rebooks it and keeps it."
+              }
+            </p>
+            if @drops is [(date, drop)] {
+              <DatedFeeLadder
+                terms={drop.terms}
+                date={date}
+                today={@planned.plan?.today else today}
+              />
+            }
+          }
+        </div>
+      </div>
+      <footer>
+        <button type="button" on.click={on.close()}>"Keep it as it is"</button>
+        <button
+          class={if @is_canceling { "danger" } else { "primary" }}
+          disabled={not @planned.is_ready}
+        >
+          if not @is_canceling {
+            "Confirm the change"
+          } else if @fees == 0 {
+            "Cancel for free"
+          } else {
+            "Cancel for {words.price(@fees)}"
+          }
+        </button>
+      </footer>
+    </form>
+  </dialog.Dialog>
+}
+
+view DaysToDrop(assignment: Assignment, planned: planning) {
+  fn select_all() {
+    for day in assignment.days {
+      if not planned.has(day.date, :drop) { planned.toggle(day.date, :drop) }
+    }
+  }
+
+  <div class="row">
+    <h3>"Drop days"</h3>
+    <button type="button" class="small end" on.click={select_all()}>
+      "Select all remaining days"
+    </button>
+  </div>
+  <div class="drops" role="group" aria-label="Days to drop">
+    for day in assignment.days {
+      <label>
+        <input
+          type="checkbox"
+          aria-label="Drop {words.date(day.date)}"
+          checked={planned.has(day.date, :drop)}
+          on.change={planned.toggle(day.date, :drop)}
+        />
+        {words.date(day.date)}
+      </label>
+    }
+  </div>
+}
