@@ -391,3 +391,119 @@ test "an assignment has up to 31 days from today on, and a step has each date on
     expect days_held(next_day).size == 31
   })
 }
+
+type Meanwhile = withdrawn | new_rate | new_fee_owed | dropped_and_added | added_and_dropped | moved
+
+test "a step is refused, with its dates, if anything that it rests on has changed" with scenarios {
+  play(() => {
+    Cast { manager, ann, cy, pia, .. } = after_the_flood()
+    ann.send(changing(change_plan(ann, adding([20]))))
+    meanwhile = each(Meanwhile.all)
+    call = if meanwhile is :moved {
+      Server.bookings.book(Seen.of(new_plan(ann, "pia", adding([6, 7]))), "Trial")
+    } else {
+      changing(change_plan(ann, dropping([5]) + adding([6, 7])))
+    }
+
+    reason = match meanwhile {
+      :withdrawn => {
+        pia.send(Server.availability.set_date(march(7), false))
+        "Not on offer: Sun, Mar 7."
+      }
+      :new_rate => {
+        set_terms(pia, usual_terms(399.99))
+        "The terms or the fee have changed: Sat, Mar 6; Sun, Mar 7."
+      }
+      :new_fee_owed => {
+        book_and_cancel(cy, "pia", 6, "Derby")
+        "The terms or the fee have changed: Sat, Mar 6."
+      }
+      :dropped_and_added => {
+        for picks in [dropping([20]), adding([20])] { ann.send(changing(change_plan(ann, picks))) }
+        "The assignment was changed elsewhere: Sat, Mar 20."
+      }
+      :added_and_dropped => {
+        for picks in [adding([21]), dropping([21])] { ann.send(changing(change_plan(ann, picks))) }
+        "The assignment was changed elsewhere: Sun, Mar 21."
+      }
+      :moved => {
+        move_to_sports(manager, "ann")
+        "You've moved desks."
+      }
+    }
+
+    wait(1m)
+    (since, reading) = (checkpoint(), Server.statements.for_photographer(none))
+    before = pia.send(reading)
+    expect ann.send(call) fails e
+      and e.message == "Nothing was saved. {reason} Check the new figures, and confirm again."
+    wait(1m)
+    expect pia.send(reading) == before and since.outgoing_calls("MAIL").is_empty()
+  })
+}
+
+test "a kept day that passes doesn't make a step stale, unless it was the last" with scenarios {
+  play(() => {
+    ann = Cast.all_posted().ann
+    has_more = each(true, false)
+    book_days(ann, "pia", if has_more { [1, 2] } else { [1] })
+    extending = changing(change_plan(ann, adding([20])))
+    wait(15h)
+    if has_more {
+      ann.send(extending)
+      expect days_held(ann) == [(2, 400), (20, 400)]
+    } else {
+      expect ann.send(extending) fails e and e.message.contains("This assignment is over")
+    }
+  })
+}
+
+test "a plan for a change can't be booked as new, nor a new one sent as a change" with scenarios {
+  play(() => {
+    ann = after_the_flood().ann
+    renaming = Server.bookings.book(Seen.of(change_plan(ann, adding([8]))), "Trial")
+    for call in [renaming, changing(new_plan(ann, "pia", adding([8])))] {
+      expect ann.send(call) fails e and e.kind is :invalid
+    }
+  })
+}
+
+test "of editors whose steps overlap, each gets all of their days or none" with scenarios {
+  play(() => {
+    Cast { ann, bo, cy, pia, .. } = after_the_flood()
+    racing = [
+      ann.new_call(changing(change_plan(ann, dropping([3]) + adding([8, 9])))),
+      ann.new_call(changing(change_plan(ann, dropping([5]) + adding([12])))),
+      bo.new_call(Server.bookings.book(Seen.of(new_plan(bo, "pia", adding([11, 10]))), "Trial")),
+      cy.new_call(Server.bookings.book(Seen.of(new_plan(cy, "pia", adding([9, 10]))), "Derby")),
+    ]
+    replies = simulate(only: [], () => tasks.map_index(4, i => racing[i].send()))
+    won = replies.map(reply => reply.status() == 200)
+    expect won[0] != won[1] and won[2] != won[3] and not (won[0] and won[3])
+
+    held = pia.send(Server.schedule.for_photographer()).assignments
+      .map(it => it.days.map(day => Int(day.date.day)))
+    expect held
+      == [if won[0] { [4, 5, 8, 9] } else { [3, 4, 12] }, if won[2] { [10, 11] } else { [9, 10] }]
+  })
+}
+
+test "a change is saved whole or not at all, and mailed, even if the server crashes or its disk fails"
+    with scenarios {
+  set_time_limit(5m)
+  play(() => {
+    cast = Cast()
+    post(cast.pia, [3, 4, 5, 8, 9])
+    book_days(cast.ann, "pia", [3, 4, 5])
+    postponing = changing(change_plan(cast.ann, dropping([3, 4]) + adding([8, 9])))
+    (same_call, since) = (cast.ann.with_header("idempotency-key", "one-change"), checkpoint())
+    _ = simulate(() => same_call.post_call(postponing))
+    expect (days_held(cast.ann).map(it => it.0), march_charges(cast.ann)) is ([3, 4, 5], 1200)
+      | ([5, 8, 9], 1600)
+
+    same_call.send(postponing)
+    expect days_held(cast.ann).map(it => it.0) == [5, 8, 9] and march_charges(cast.ann) == 1600
+    wait(1h)
+    expect since.outgoing_calls("MAIL pia@example.com").any(mail => mail.contains("Kept:"))
+  })
+}

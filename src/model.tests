@@ -4,7 +4,7 @@ import calls { Seen }
 import time { Date }
 import server/scenarios { move_clock, TestClient }
 import ../share/money { Money }
-import ../share/plan { FreeDay, Pick }
+import ../share/plan { AssignedDay, Drop, FreeDay, Line, Move, Pick, Plan }
 import ../share/terms { Terms, terms_of }
 import ./account { signed_in }
 import ./availability
@@ -32,6 +32,7 @@ table Price | cents: Int | early: Int | late: Int {
 
 // Days are counted from March 28, when the scene begins, so day 3 is the month's last.
 table Shift     | photographer: Photographer | day: Int {
+  pia_earlier   | :pia                       | 1
   pia_in_march  | :pia                       | 3
   quin_in_march | :quin                      | 3
   pia_in_april  | :pia                       | 4
@@ -46,7 +47,15 @@ fn Price.terms(self, cents: Int) -> Terms {
 // ## The model
 
 // `notice` is none until it's canceled.
-data Hire { shift: Shift, editor: Editor, desk: Desk, price: Price, rate: Int, notice: Int? = none }
+data Hire {
+  assignment: Size,
+  shift: Shift,
+  editor: Editor,
+  desk: Desk,
+  price: Price,
+  rate: Int,
+  notice: Int? = none,
+}
 
 fn Hire.fee(self, notice: Int) -> Int {
   percent = if notice <= 1 { @price.late } else if notice <= 3 { @price.early } else { 0 }
@@ -57,10 +66,11 @@ fn Hire.agreed(self) -> Int { @notice.map(days => @fee(days)) else @rate }
 
 data Model {
   today: Int = 0,
-  desks: List<Desk> = [:metro, :metro, :sports],  // by editor
-  prices: List<Price> = [:usual, :odd],           // by photographer
-  is_posted: List<Bool> = [true, true, true],     // by shift
+  desks: List<Desk> = [:metro, :metro, :sports],     // by editor
+  prices: List<Price> = [:usual, :odd],              // by photographer
+  is_posted: List<Bool> = [true, true, true, true],  // by shift
   hires: List<Hire> = [],
+  assignment_ids: List<Text> = [],
 }
 
 fn Model.standing(self, shift: Shift) -> Size? {
@@ -89,6 +99,48 @@ fn Model.bill(self, shift: Shift) -> List<(Hire, Int)> {
   bill
 }
 
+fn Model.charged(self, desk: Desk, shift: Shift) -> Int {
+  @bill(shift).sum(((hire, paid)) => if hire.desk == desk { paid } else { 0 })
+}
+
+fn Model.hire(edit self, editor: Editor, shift: Shift, assignment: Size) {
+  (price, rate) = (@prices[Int(shift.photographer)], @rate_on_offer(shift))
+  @hires.push(Hire { assignment, shift, editor, desk: @desks[Int(editor)], price, rate })
+}
+
+fn Model.release(edit self, shift: Shift) {
+  @hires[@standing(shift) else panic("it's booked")].notice = shift.day - @today
+}
+
+// What an editor would be shown for a day, if nothing were in the way.
+fn Model.line(self, desk: Desk, shift: Shift, move: Move) -> Line {
+  date = date_of(shift.day)
+  if move is :drop and @standing(shift) is some(i) {
+    var after = copy self
+    after.release(shift)
+    (hire, fee) = (@hires[i], after.hires[i].agreed())
+    return Line {
+      date,
+      effect: :drops(Drop {
+        terms: hire.price.terms(hire.rate),
+        fee: Money.units(fee),
+        returning: Money.units(
+          if hire.desk == desk { after.charged(desk, shift) - fee } else { 0 }
+        ),
+      }),
+    }
+  }
+
+  Line {
+    date,
+    effect: :adds(FreeDay {
+      terms: @prices[Int(shift.photographer)].terms(@rate_on_offer(shift)),
+      owed: Money.units(@earnings(shift)),
+      owed_by_desk: Money.units(@charged(desk, shift)),
+    }),
+  }
+}
+
 // ## Taking a step in both
 
 data Office {
@@ -113,7 +165,19 @@ fn Office.new(model: Model) -> Office {
   Office { manager, desk_ids, editors, photographers }
 }
 
+// Which of Pia's three shifts are picked, as bits.
+type Picked = Int where 0 <= it <= 7
+
+fn pias_shifts(picked: Picked) -> List<Shift> {
+  shifts = Shift.all.filter(shift => shift.photographer is :pia)
+  [2, 0, 1].filter(i => (picked >> i) & 1 == 1).map(i => shifts[i])
+}
+
+// `change` has an editor, or else its own, drop or add each picked day of Pia's newest assignment.
 type Step =
+  | book_several(Editor, Picked)
+  | change(Editor?, Picked)
+  | change_again(Picked, Picked)
   | book(Editor, Shift)
   | cancel(Editor, Shift)
   | book_and_cancel(Editor, Shift)
@@ -124,6 +188,14 @@ type Step =
 
 fn take_step(office: Office, edit model: Model, step: Step) {
   match step {
+    :book_several(editor, picked) => {
+      confirm(office, edit model, editor, :pia, none, pias_shifts(picked).map(it => (it, Move.add)))
+    }
+    :change(editor, picked) => change(office, edit model, editor, picked)
+    :change_again(first, second) => {
+      change(office, edit model, none, first)
+      change(office, edit model, none, second)
+    }
     :book(editor, shift) => book(office, edit model, editor, shift)
     :cancel(editor, shift) => cancel(office, edit model, editor, shift)
     :book_and_cancel(editor, shift) => {
@@ -156,50 +228,94 @@ fn take_step(office: Office, edit model: Model, step: Step) {
 }
 
 fn book(office: Office, edit model: Model, editor: Editor, shift: Shift) {
-  (price, rate) = (model.prices[Int(shift.photographer)], model.rate_on_offer(shift))
-  photographer_id = office.photographers[Int(shift.photographer)].1
-  step = plan.Step { photographer_id, picks: [Pick { date: date_of(shift.day), move: :add }] }
-  var shown = plan_of(office.editors[Int(editor)], step)
-  desk = model.desks[Int(editor)]
-  shown.lines[0].effect = :adds(FreeDay {
-    terms: price.terms(rate),
-    owed: Money.units(model.earnings(shift)),
-    owed_by_desk: Money.units(model.bill(shift)
-      .sum(((it, paid)) => if it.desk == desk { paid } else { 0 })),
-  })
-
-  is_allowed =
-    shift.day >= model.today and model.is_posted[Int(shift)] and model.standing(shift) is none
-  expect_outcome(
-    office.editors[Int(editor)],
-    Server.bookings.book(Seen.of(shown), "Flood"),
-    is_allowed,
-  )
-  if is_allowed {
-    model.hires.push(Hire { shift, editor, desk: model.desks[Int(editor)], price, rate })
-  }
+  confirm(office, edit model, editor, shift.photographer, none, [(shift, :add)])
 }
 
-// Even an editor who couldn't see the booking sends its real plan.
 fn cancel(office: Office, edit model: Model, editor: Editor, shift: Shift) {
-  index = model.standing(shift) else return
-  (date, notice) = (date_of(shift.day), shift.day - model.today)
-  if notice < 0 { return }
-  owner = office.editors[Int(model.hires[index].editor)]
-  photographer_id = office.photographers[Int(shift.photographer)].1
-  assignment_id = owner.send(Server.schedule.for_desk()).assignments
-    .first_where(it => it.photographer_id == photographer_id and it.days[0].date == date)?.id
-  shown = plan_of(owner, plan.Step {
-    photographer_id,
-    assignment_id,
-    picks: [Pick { date, move: :drop }],
+  assignment = model.hires[model.standing(shift) else return].assignment
+  confirm(office, edit model, editor, shift.photographer, assignment, [(shift, :drop)])
+}
+
+fn change(office: Office, edit model: Model, editor: Editor?, picked: Picked) {
+  newest = copy (model.hires.last_where(it => it.shift.photographer is :pia) else return)
+  moves = pias_shifts(picked).map(shift => {
+    is_held = model.standing(shift) is some(i) and model.hires[i].assignment == newest.assignment
+    (shift, if is_held { Move.drop } else { Move.add })
   })
 
-  expect shown.lines[0].effect is :drops(drop) and drop.fee.units == model.hires[index].fee(notice)
+  confirm(office, edit model, editor else newest.editor, :pia, newest.assignment, moves)
+}
 
-  is_allowed = model.hires[index].editor == editor
-  expect_outcome(office.editors[Int(editor)], Server.bookings.change(Seen.of(shown)), is_allowed)
-  if is_allowed { model.hires[index].notice = notice }
+// The plan comes from the model, so even an editor who couldn't see it sends the real figures.
+fn confirm(
+  office: Office,
+  edit model: Model,
+  editor: Editor,
+  photographer: Photographer,
+  assignment: Size?,
+  moves: [(Shift, Move)],
+) {
+  (client, desk) = (office.editors[Int(editor)], model.desks[Int(editor)])
+  hires = model.hires.filter(it => it.assignment == assignment and it.shift.day >= model.today)
+  has_moved = hires.any(it => it.desk != desk)
+  step = plan.Step {
+    photographer_id: office.photographers[Int(photographer)].1,
+    assignment_id: assignment.map(i => copy model.assignment_ids[i]),
+    picks: moves.map(((shift, move)) => Pick { date: date_of(shift.day), move }),
+  }
+
+  expected = Plan {
+    step,
+    today: date_of(model.today),
+    desk: desk.name,
+    desk_id: if has_moved { none } else { office.desk_ids[Int(desk)] },
+    usual_rate: Money.units(model.prices[Int(photographer)].cents),
+    assigned: Shift.all
+      .filter(shift => hires.any(it => it.shift == shift))
+      .map(shift => AssignedDay {
+        date: date_of(shift.day),
+        is_booked: hires.any(it => it.shift == shift and it.notice is none),
+        drops: hires.count(it => it.shift == shift and it.notice is not none),
+      }),
+    lines: moves.map(((shift, move)) => model.line(desk, shift, move)),
+  }
+
+  is_allowed = not moves.is_empty()
+    and (assignment is none or hires.any(it => it.notice is none and it.editor == editor))
+    and moves.all(
+      ((shift, move)) => shift.day >= model.today and match move {
+        :add => not has_moved and model.is_posted[Int(shift)] and model.standing(shift) is none
+        :drop => hires.any(it => it.shift == shift and it.notice is none)
+      }
+    )
+  if is_allowed { expect plan_of(client, step) == expected }
+
+  seen = Seen.of(expected)
+  call = if assignment is none {
+    Server.bookings.book(seen, "Flood")
+  } else {
+    Server.bookings.change(seen)
+  }
+
+  expect_outcome(client, call, is_allowed)
+  if not is_allowed { return }
+
+  // The model takes the days one at a time.
+  charged_before = Shift.all.sum(shift => model.charged(desk, shift))
+  for (shift, move) in moves {
+    match move {
+      :add => model.hire(editor, shift, assignment else model.assignment_ids.size)
+      :drop => model.release(shift)
+    }
+  }
+
+  rise = Shift.all.sum(shift => model.charged(desk, shift)) - charged_before
+  expect has_moved or expected.desk_change().units == rise
+  if assignment is none {
+    listed = client.send(Server.schedule.for_desk()).assignments
+    made = listed.first_where(it => not model.assignment_ids.has(it.id)) else panic("it's listed")
+    model.assignment_ids.push(made.id)
+  }
 }
 
 fn expect_outcome(client: TestClient, call: calls.ExportCall<()>, is_allowed: Bool) {
@@ -272,8 +388,7 @@ fn expect_board(office: Office, model: Model, editor: Editor) {
         and opening.offer.terms
           == model.prices[Int(shift.photographer)].terms(model.rate_on_offer(shift))
         and opening.owed.units == model.earnings(shift)
-        and opening.owed_by_desk.units
-          == model.bill(shift).sum(((it, paid)) => if it.desk == desk { paid } else { 0 })
+        and opening.owed_by_desk.units == model.charged(desk, shift)
       if model.earnings(shift) > 0 { owed.push(shift) }
     } else {
       expect slot is :not_offered
@@ -294,9 +409,19 @@ fn expect_schedule(office: Office, model: Model, editor: Editor) {
     })
 
   shown = office.editors[Int(editor)].send(Server.schedule.for_desk()).assignments
-  expect shown.map(it => (it.days[0].date, it.days[0].fee.units, it.may_change)) == coming.map(
-    it => (date_of(it.shift.day), it.fee(it.shift.day - model.today), it.editor == editor)
-  )
+  assignments = Set.of(coming.map(it => it.assignment))
+  expect shown.size == assignments.size
+  for i in 1..shown.size { expect shown[i - 1].days[0].date <= shown[i].days[0].date }
+  for assignment in assignments {
+    hires = coming.filter(it => it.assignment == assignment)
+    listed =
+      shown.first_where(it => it.id == model.assignment_ids[assignment]) else panic("it's listed")
+    expect listed.days.map(it => (it.date, it.terms.day_rate.units, it.fee.units))
+      == hires.map(it => (date_of(it.shift.day), it.rate, it.fee(it.shift.day - model.today)))
+    expect listed.total.units == hires.sum(it => it.rate)
+    expect listed.may_change == (hires[0].editor == editor)
+    expect listed.may_add == (listed.may_change and hires[0].desk == model.desks[Int(editor)])
+  }
 }
 
 type Steps = List<Step> where 12 <= it.size <= 24
