@@ -1,7 +1,7 @@
 // What an editor has picked, and what that would do. They confirm the plan that they were shown.
 import time { Date }
 import ./money { Money }
-import ./terms { Terms }
+import ./terms { Amount, Terms }
 
 // The most booked days that an assignment can have from today on.
 pub const max_days = 31
@@ -14,10 +14,10 @@ pub data Step { photographer_id: Text, assignment_id: Text? = none, picks: List<
 
 // `owed` is the fee that booking the day waives, and `owed_by_desk` is the part of that which falls
 // on the desk that's asking.
-pub data FreeDay { terms: Terms, owed: Money, owed_by_desk: Money }
+pub data FreeDay { terms: Terms, owed: Amount, owed_by_desk: Amount }
 
 // `returning` is how much of the desk's earlier fees for the day would come back.
-pub data Drop { terms: Terms, fee: Money, returning: Money }
+pub data Drop { terms: Terms, fee: Amount, returning: Amount }
 
 pub table Obstacle | words: Str {
   passed           | "Now in the past"
@@ -46,7 +46,7 @@ pub data Plan {
 pub fn Line.desk_change(self) -> Money {
   match @effect {
     :adds(day) => Money(day.terms.day_rate) - day.owed_by_desk
-    :drops(drop) => drop.fee + drop.returning - Money(drop.terms.day_rate)
+    :drops(drop) => Money(drop.fee) + drop.returning - drop.terms.day_rate
     :blocked(_) => 0
   }
 }

@@ -107,6 +107,11 @@ pub fn Editor.day_status(self, db: State, key: DayKey, posted: Terms) -> DayStat
 // What it would do to drop a day, or none if that isn't in this editor's assignment. An editor who
 // has moved sees only the fee, since their old desk's other charges are no longer their business.
 pub fn Editor.drop(self, db: State, key: DayKey, assignment_id: Text?, today: Date) -> Drop? {
+  spec standing = opened(db.days.row(key)).booking
+  claim (result is not none)
+    == (standing is some(own) and own.editor_id == @id and own.assignment_id == assignment_id)
+  claim if result is some(shown) and standing?.desk_id != @desk_id { shown.returning == 0 }
+
   day = opened(db.days.get(key))
   booking = try day.booking
   if booking.assignment_id != assignment_id or not @may_cancel(booking) { return none }
@@ -121,26 +126,65 @@ pub fn Editor.drop(self, db: State, key: DayKey, assignment_id: Text?, today: Da
 // day.
 pub data AssignmentDay { date: Date, booking: Booking?, drops: Int }
 
+// The booking that a step's assignment has on a date.
+pub spec fn held(db: State, step: Step, date: Date) -> Booking? {
+  booking = try opened(db.days.row((date, step.photographer_id))).booking
+  if booking.assignment_id == step.assignment_id { booking } else { none }
+}
+
 // The days from today on that a step's assignment has, or has had.
 pub fn Editor.assignment_days(self, db: State, step: Step, today: Date) -> List<AssignmentDay> {
+  claim succeeds == every date: Date {
+    if date >= today and held(db, step, date) is some(booking) { booking.editor_id == @id }
+  }
+
+  claim if succeeds {
+    every day in result {
+      day.date >= today and day.booking == held(db, step, day.date)
+    }
+  }
+
+  claim if succeeds {
+    every date: Date {
+      if date >= today and held(db, step, date) is not none {
+        any day in result { day.date == date }
+      }
+    }
+  }
+
   id = step.assignment_id else return []
-  days = days_in(db, Period.starting(today))
-    .filter(dated => dated.photographer_id == step.photographer_id)
-    .map(dated => part_in(dated, id))
-    .filter(day => day.booking is not none or day.drops > 0)
-  if days.any(day => day.booking is some(booking) and not @may_cancel(booking)) {
-    fail calls.forbidden("Only the editor who booked an assignment can change it.")
+  keys = db.days.all().from(keys_on(today)).keys()
+  var days = List<AssignmentDay>()
+  for done, key in keys {
+    invariant every day in days {
+      day.date >= today
+        and day.booking == held(db, step, day.date)
+        and if day.booking is some(booking) { booking.editor_id == @id }
+    }
+
+    invariant every earlier in keys[..done] {
+      if earlier.1 == step.photographer_id and held(db, step, earlier.0) is not none {
+        any day in days { day.date == earlier.0 }
+      }
+    }
+
+    if key.1 != step.photographer_id { continue }
+    day = part_in(opened(db.days.get(key)), key.0, id)
+    if day.booking is some(booking) and not @may_cancel(booking) {
+      fail calls.forbidden("Only the editor who booked an assignment can change it.")
+    }
+
+    if day.booking is not none or day.drops > 0 { days.push(day) }
   }
 
   days
 }
 
-fn part_in(dated: DatedDay, assignment_id: Str) -> AssignmentDay {
-  Day { booking, cancellations } = dated.day
+fn part_in(day: Day, date: Date, assignment_id: Str) -> AssignmentDay {
   AssignmentDay {
-    date: dated.date,
-    booking: if booking?.assignment_id == assignment_id { booking } else { none },
-    drops: cancellations.count(it => it.booking.assignment_id == assignment_id),
+    date,
+    booking: if day.booking?.assignment_id == assignment_id { day.booking } else { none },
+    drops: day.cancellations.count(it => it.booking.assignment_id == assignment_id),
   }
 }
 
@@ -163,6 +207,8 @@ pub fn Editor.desk_entries(self, db: State, period: Period) -> List<Entry> {
   spec saved = saved_entries(db, period)
   claim identical(result, saved.filter(entry => entry.charge.booking.desk_id == @desk_id))
   claim result.sum(entry => entry.charge.amount) == ledger.charged_to(@desk_id, saved)
+  claim ledger.charged_to(@desk_id, saved)
+    == saved_days(db, period).sum(dated => dated.day.share_of(@desk_id))
 
   proof filter_twice(saved, @desk_id, @id)
   @entries(db, period).filter(entry => entry.charge.booking.desk_id == @desk_id)

@@ -125,8 +125,18 @@ pub fn Day.charges(self) -> List<Charge> {
     }
   }
 
+  claim every id: Text {
+    result.sum(charge => if charge.booking.desk_id == id { charge.amount } else { 0 })
+      == @share_of(id)
+  }
+
   var charges = List<Charge>()
   for i, Cancellation { booking, canceled_on, fee } in @cancellations {
+    invariant every id: Text {
+      charges.sum(charge => if charge.booking.desk_id == id { charge.amount } else { 0 })
+        == if @booking is none { @fees_of(id, i) } else { 0 }
+    }
+
     invariant charges.sum(charge => charge.amount)
       == if @booking is none { @highest_fee() - @highest_fee(from: i) } else { 0 }
     invariant if @booking is none {
@@ -147,7 +157,24 @@ pub fn Day.charges(self) -> List<Charge> {
 }
 
 pub fn Day.charged_to(self, desk_id: Str) -> Money {
+  claim result == @share_of(desk_id)
+
   @charges().sum(charge => if charge.booking.desk_id == desk_id { charge.amount } else { 0 })
+}
+
+// The same without building a list, so that a claim can add it up over any number of days.
+pub spec fn Day.share_of(self, desk_id: Str) -> Money {
+  if @booking is some(standing) {
+    if standing.desk_id == desk_id { standing.terms.day_rate } else { 0 }
+  } else {
+    @fees_of(desk_id, @cancellations.size)
+  }
+}
+
+spec fn Day.fees_of(self, desk_id: Str, count: Int) -> Money {
+  range_list(0, count).sum(i => {
+    if @cancellations[i].booking.desk_id == desk_id { Money(@reduced_fee(i)) } else { 0 }
+  })
 }
 
 // What's left of a cancellation's fee after what the desks that took over the day pay for it.

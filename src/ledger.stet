@@ -53,6 +53,9 @@ pub fn entries(days: [DatedDay]) -> List<Entry> {
 
   claim identical(result, itemized(days))
   claim every id: Text { paid_to(id, result) == earned_by(id, days) }
+  claim every id: Text {
+    charged_to(id, result) == days.sum(dated => dated.day.share_of(id))
+  }
 
   var found = List<Entry>()
   for DatedDay { date, photographer_id, day } in days {

@@ -32,9 +32,15 @@ Notices is jobs.Queue {
 pub data ChangedDay { date: Date, is_booked: Bool, earnings: Money }
 
 // What one step did to an assignment. `kept` is its other days from today on.
-pub data News { assignment: Assignment, changed: List<ChangedDay>, kept: List<Date> }
+pub data News {
+  photographer_id: Text,
+  assignment: Assignment,
+  changed: List<ChangedDay>,
+  kept: List<Date>,
+}
 
-pub fn tell(edit db: State, edit tx: Tx, photographer_id: Str, news: News) {
+pub fn tell(edit db: State, edit tx: Tx, news: News) {
+  photographer_id = news.photographer_id
   db.hold_letter(edit tx, photographer_id, letter(db, news))
   if Notices {}.count_for(tx, photographer_id) == 0 {
     start_next(edit db, edit tx, photographer_id)

@@ -1,18 +1,27 @@
 // Works out what booking or changing an assignment would do, before the editor confirms it.
+part plan_rules
+
 import calls
 import time { Date }
 import zone
 import server/backend { Now, User }
 import ../share/money { Money }
 import ../share/plan { AssignedDay, Effect, Line, max_days, obstacles, Pick, Plan, Step }
-import ./access { Editor }
-import ./state { State }
+import ./access { Editor, held }
+import ./state { opened, State }
 
 // A page keeps showing a query's last result if a later run fails. So a step that has stopped being
 // possible gets an answer, which takes its plan off the screen.
 pub type Preview = planned(Plan) | refused(reason: Text)
 
 export query preview(user: User, db: State, now: Now, step: Step) -> Preview {
+  claim if succeeds {
+    access.editor(db, user) returns editor and match result {
+      :planned(shown) => shown.step == step and is_true(shown, db, editor, db.today(now))
+      :refused(_) => not is_allowed(db, editor, db.today(now), step)
+    }
+  }
+
   :planned(plan_for(db, access.editor(db, user), db.today(now), step) catch e {
     if e.kind is :invalid { return :refused(e.message) }
     fail e
@@ -21,6 +30,21 @@ export query preview(user: User, db: State, now: Now, step: Step) -> Preview {
 
 // This fails if the step as a whole isn't allowed. A day that can't be had only blocks its line.
 pub fn plan_for(db: State, editor: Editor, today: Date, step: Step) -> Plan {
+  claim succeeds == is_allowed(db, editor, today, step)
+  claim if succeeds {
+    result.step == step
+      and result.today == today
+      and is_true(result, db, editor, today)
+      and result.assigned == assigned_now(db, editor, today, step)
+  }
+
+  claim if succeeds {
+    every date: Date {
+      result.assigned.any(day => day.date == date and day.is_booked)
+        == (date >= today and held(db, step, date) is not none)
+    }
+  }
+
   days = editor.assignment_days(db, step, today)
   if step.picks.is_empty() { fail calls.invalid("Pick at least one day.") }
   if has_repeats(step.picks) { fail calls.invalid("A date can only be picked once.") }
@@ -64,8 +88,15 @@ pub fn plan_for(db: State, editor: Editor, today: Date, step: Step) -> Plan {
 }
 
 fn has_repeats(picks: [Pick]) -> Bool {
+  claim result == not picks.all_distinct(pick => pick.date)
+
   var dates = Set<Date>()
-  for pick in picks {
+  for done, pick in picks {
+    invariant picks[..done].all_distinct(it => it.date)
+    invariant every date: Date {
+      dates.has(date) == any i in 0..done { picks[i].date == date }
+    }
+
     if dates.has(pick.date) { return true }
     dates.add(pick.date)
   }
@@ -74,12 +105,20 @@ fn has_repeats(picks: [Pick]) -> Bool {
 }
 
 pub fn kept_dates(assigned: [AssignedDay], picks: [Pick]) -> List<Date> {
+  claim every date: Date {
+    result.has(date)
+      == (assigned.any(day => day.date == date and day.is_booked)
+        and not picks.any(pick => pick.date == date))
+  }
+
   assigned
     .filter(day => day.is_booked and not picks.any(pick => pick.date == day.date))
     .map(day => day.date)
 }
 
 fn effect_of(db: State, editor: Editor, today: Date, step: Step, pick: Pick) -> Effect {
+  claim is_effect_of(result, pick, db, editor, today, step)
+
   key = (pick.date, step.photographer_id)
   if pick.date < today { return :blocked(:passed) }
   if pick.move is :drop {

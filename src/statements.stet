@@ -84,6 +84,12 @@ export query for_desk(user: User, db: State, now: Now, month: YearMonth?) -> Sta
       and result.total == ledger.charged_to(desk_id, saved)
   }
 
+  // The figure that an editor is shown before a step is in terms of these shares.
+  claim if succeeds and db.editor_desks.row(user.id) is some(desk_id) {
+    result.total
+      == saved_days(db, Period.of(result.month)).sum(dated => dated.day.share_of(desk_id))
+  }
+
   editor = access.editor(db, user)
   statement(db, now, month, period => editor.desk_entries(db, period))
 }

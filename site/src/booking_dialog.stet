@@ -24,6 +24,7 @@ pub view BookingDialog(opening: Opening, owed: [Opening], on.choose: Opening, on
   var story = ""
 
   <dialog.Dialog class="planner" aria-label="New booking" on.close={on.close()}>
+    // allow(unchecked-edit): the description is always new, and replaces nothing
     <form
       on.submit={
         await @planned.book(form)

@@ -72,6 +72,7 @@ pub helper planning(photographer_id: Str, assignment_id: Text?, first_picks: [Pi
       fail calls.invalid(message)
     }
 
+    // allow(unchecked-edit): the test above does what `deciding_on` would, and names the dates
     Seen.of(shown)
   }
 
