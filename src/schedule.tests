@@ -211,3 +211,24 @@ test "an editor is told which dates were changed in another window" with scenari
     expect tab.is_disabled("Confirm the change")
   })
 }
+
+test "an editor who selects every day before midnight keeps those that haven't passed"
+    with scenarios, test_tabs {
+  play(() => {
+    ann = Cast.all_posted().ann
+    book_days(ann, "quin", [1, 2, 3, 4, 7])
+    wait(14h + 50m)
+    tab = ann.open_tab("/bookings")
+    tab.click("Change Flood")
+    tab.click("Select all remaining days")
+    wait(15m)
+    tab.click(css("button.danger"))
+    wait(1s)
+    expect tab.has_text(css("[role=alert]"), "Now in the past: Mon, Mar 1.")
+    expect march_charges(ann) == 1666.65
+    expect tab.texts(css(".plan dd"))
+      == ["$333.33 fee", "$166.67 fee", "$166.67 fee", "$83.33 fee", "Down $583.32"]
+    tab.click("Cancel for $750.00")
+    expect march_charges(ann) == 1083.33
+  })
+}
