@@ -2,11 +2,11 @@
 
 A newsroom's book of freelance photographers' days, written in Stet.
 
-- **Photographers** post dates, a day rate and a cancellation fee that rises as the date approaches. They're emailed when they're booked or canceled, and get a monthly statement.
-- **Editors** book and cancel for their desk, and see what it's charged. They're shown first the canceled days that the paper already owes a fee for, since rebooking one waives that fee.
+- **Photographers** post dates, a day rate and a cancellation fee that rises as the date approaches. They get one mail each time that days are booked or canceled, and a monthly statement.
+- **Editors** book assignments of up to 31 days for their desk, and shorten, extend or postpone one in a single step. Before they confirm, they see how much the desk's charges will move. They're shown first the canceled days that the paper already owes a fee for, since rebooking one waives that fee.
 - **A manager** adds the desks, gives people their roles, and sees the desks' charges beside the photographers' earnings. Managers can demote or disable each other.
 
-NOTES.md has the rules, and the questions that the brief left open.
+NOTES.md has the rules, and the questions that are still open.
 
 ## Starting it
 This needs Node 22.15 or later.
@@ -33,10 +33,13 @@ For what the server sends (src/statements.stet, src/statement_laws.stet, src/boa
 - Once a month has ended, no change alters its statements' lines or totals, apart from the names on them. A statement is only called final when its month had ended five minutes before.
 - An editor is sent every posted, free day from today on that has a fee owed, and no others: once each, soonest first, with its terms and its fee.
 
-For booking and canceling (src/bookings.stet):
-- A booking is accepted just when an editor asks for a posted, free day that hasn't passed, at the terms on offer. It's saved with the terms that they sent.
-- A cancellation is accepted just when the booking editor, still an editor, asks before the day has passed, at today's fee. It's saved with the fee that they sent.
-- Neither touches another day. Each asks for one mail, about that booking, and a cancellation's is given what the day then earns.
+For booking an assignment and changing one (src/plans.stet and src/bookings.stet, in the terms of src/plan_rules.stet and src/booking_rules.stet):
+- The plan that an editor is sent has each added day at the terms on offer, with the fee that it waives, and each dropped day at today's fee under its own terms. A day is marked as impossible just when it is. An editor who has moved isn't sent their old desk's earlier fees for a day that they drop.
+- A step is accepted just when an editor sends a plan that's still true, and in which every day is possible. It needs at least one day, and no date twice. A change also needs the assignment's own editor and a booked day from today on. To add days, the editor has to be at its desk still, and the added and kept days can come to 31 at most.
+- A step that's refused changes nothing, and asks for no mail.
+- One that's accepted leaves each of its days as booking or canceling that day alone would, at the terms or the fee that were sent, and touches no other day. The added days share the assignment's description, editor and desk.
+- The desk's charges, over all days, move by exactly the plan's figure. An editor who has moved gets no figure.
+- It asks for one mail, to that photographer, which is given each changed day with what it then earns, and the coming days that were kept.
 
 For every mutation (`State.rules` and `State.invariants` in src/state.stet):
 - Only the booking editor can cancel.
@@ -50,7 +53,7 @@ For every mutation (`State.rules` and `State.invariants` in src/state.stet):
 ### Where the proofs stop
 - They end at the server's reply, and say nothing of the page. They cover the calls that return, and not one that panics or can't be saved.
 - They trust Stet's store and sign-in, and take today's date from `State.today`, which is only tested.
-- A final statement could still change if the machine's clock were set back into its month, or if the disk took over five minutes to save that month's last change. NOTES.md asks whether to lock it.
+- A final statement could still change if the machine's clock were set back into its month, or if the disk took over five minutes to save that month's last change. The owner has accepted that limit.
 
 ## What's checked at run time
 - That only a manager sets someone else's name. The proved rules for every mutation are also checked before each change is saved.
@@ -58,16 +61,19 @@ For every mutation (`State.rules` and `State.invariants` in src/state.stet):
 
 ## What's only tested
 - Working out today's date in the newsroom's time zone.
-- The week on the board, the calendar and the lists of coming bookings. src/model.tests compares those and the statements with a plain model, after each step of generated runs.
+- The week on the board, the calendar and the lists of coming assignments. src/model.tests compares those, the plans and the statements with a plain model that takes days one at a time, after each step of generated runs.
+- The month of days to pick from, and which dates a refusal names.
+- Noticing that a day was dropped and added again elsewhere, which leaves an assignment with the same days.
+- That a booking from an earlier release becomes an assignment of one day.
 - Whether a fee is labeled as waived or reduced, the mail's wording, order and delivery, and all that the screens and the CSV file show. That includes putting the owed days at the top of the board.
 - The limits on posting dates and on fee steps, unique desk names, and what happens when someone's role changes.
 - Which role may make the calls that aren't named above, and that no reply gives away another desk's or photographer's business. The compiler also checks that only the functions listed in src/main.stet open a saved day.
 - People acting at once, in a few orders each, and lost replies, crashes and restarts.
 
 ## Finding your way
-Start with src/day.stet, which has the arithmetic, src/state.stet, which has the data and its rules, and src/access.stet, which says who may see what. Most other files in src/ export what the screens in site/src/ call.
+Start with src/day.stet, which has the arithmetic, src/state.stet, which has the data and its rules, and src/access.stet, which says who may see what. src/plans.stet works out what an editor's picks would do, and src/bookings.stet does it. Most other files in src/ export what the screens in site/src/ call.
 
-The page uses Stet's look, data table, dialogs, menus, toasts, combobox, avatars and icons. The month calendar, the fee ladder and the short sums are plain markup, since they have no rows to sort, search or filter, which is what extra/data_table is for. Coming bookings use the look's list, since they're an agenda in date order.
+The page uses Stet's look, data table, dialogs, menus, toasts, combobox, avatars and icons. The month calendar, the fee ladder and the short sums are plain markup, since they have no rows to sort, search or filter, which is what extra/data_table is for. Coming bookings use the look's list, since they're an agenda in date order. Days are picked in a month's grid, and not with the combobox's MultiSelect, which is for typing to search a list and wouldn't show which days are free or next to each other.
 
 ## Putting it online
 Stet's pages are experimental, and `stet doc KNOWN.pages` lists their known bugs.
@@ -75,6 +81,6 @@ Stet's pages are experimental, and `stet doc KNOWN.pages` lists their known bugs
 For a hosting service, run `stet release --verify --target x86_64-linux-gnu` and then `stet deploy docker`, which adds a Dockerfile and out/backup. Ship everything in out/, and give it these settings. `stet doc DEPLOY BACKUPS` has the rest.
 - HOST=0.0.0.0 serves other machines, and PORT is 8080 by default. HOSTS lists the names that people call it by, separated by commas, such as notes.example.com or a router's nas.lan or nas.fritz.box. The server refuses any other, apart from an address or a local name such as localhost.
 - STET_BEHIND_PROXY=https says that a proxy in front of it handles TLS. With no proxy, as on a local network, set it to `none`. Passwords and cookies then travel unencrypted.
-- DATA is the folder that it saves in, which has to be on a disk that lasts. After the first start, set DATA_THERE=1, so that it won't start empty if that disk is missing. Back it up with `out/backup --from FOLDER --to NEW_FOLDER`, and never with cp.
+- DATA is the folder that it saves in, which has to be on a disk that lasts. After the first start, set DATA_THERE=1, so that it won't start empty if that disk is missing. A release from before assignments can't open the data once this one has, so take a backup before you upgrade. Back it up with `out/backup --from FOLDER --to NEW_FOLDER`, and never with cp.
 - ADMIN_EMAIL and ADMIN_PASSWORD add a manager. Use an address that's yours, since its mail can reset the password. If no manager can sign in, a new address adds another.
 - SMTP is the mail relay's HOST:PORT, and SMTP_LOGIN is user:password@HOST if it needs a login. MAIL_FROM is the sender's address, and SITE_URL is where a mail's links lead.
