@@ -124,6 +124,7 @@ test "an editor can't tell who else booked a day, or for what story" with scenar
       () => ann.post_call(scoop),
       () => di.post_call(review),
     )
+    _ = cy.send(Server.board.month(pia_id, march(1).year_month()))
     _ = cy.send(Server.plans.preview(Step { photographer_id: pia_id, picks: adding([3, 4]) }))
     expect cy.post_call(changing(extending)).contains("Already booked: Wed, Mar 3.")
     cy.send(changing(first_quote(cy)))
@@ -148,6 +149,7 @@ test "an editor can't tell who else canceled a day, even one whose fee they shar
 
     [opening] = cy.send(Server.board.owed_days()) else panic("one day is owed for")
     expect (opening.owed, opening.owed_by_desk) == (200, 50)
+    _ = cy.send(Server.board.month(pia_id, march(1).year_month()))
     _ = cy.send(Server.plans.preview(Step { photographer_id: pia_id, picks: adding([3]) }))
     _ = cy.send(Server.statements.for_desk(march(1).year_month()))
   })
