@@ -1,10 +1,10 @@
 # Notes
 
 ## Open questions
-The ticket on assignments is silent on these. Each says what the app does until the owner decides otherwise.
+Each says what the app does until the owner decides otherwise.
 
-1. **Does a change go stale when a day that it keeps passes, or gets dearer to cancel?** No, since no figure depends on a kept day. It's only refused if that leaves the assignment over. The alternative is to have the editor confirm again after midnight.
-2. **Should an editor who has moved desks be told how a drop affects their new desk?** They see only the fees, as the ticket says. But if the day was taken over from their new desk, part of that desk's earlier fee can come back, and they aren't shown that.
+1. **Should a correction reach a month that has ended?** The ticket has it reach every line, but a final statement must never change, and the ticket doesn't lift that rule. So it doesn't: if an assignment runs from March into April and is corrected in April, March's lines keep the description that they had as March ended. The story then has one wording in each month. The alternative is to let a final statement's descriptions change, as its names can.
+2. **Is a correction stale if the description was changed elsewhere, and then changed back?** No, since the text that it replaces is just what the editor saw. The alternative is to count corrections, and have the editor save again.
 
 ## Rules that must always hold
 Money
@@ -15,17 +15,19 @@ Money
 - A photographer never earns less for a day because it was rebooked, even if it's then canceled again.
 - Every desk's charges and every photographer's earnings are just what booking and canceling a step's days one at a time would give.
 - If nothing else happens in between, a desk's charges move by exactly the figure that its editor was shown.
-- A statement that has been shown as final never changes, apart from the names on it. Being final goes by the server's clock, so this doesn't hold if that's set back into the month, or if a save takes over five minutes.
+- A correction of a description changes no date, rate, fee or total, and no other assignment.
+- A statement that has been shown as final never changes, apart from the names on it. That includes its descriptions. Being final goes by the server's clock, so this doesn't hold if that's set back into the month, or if a save takes over five minutes.
 - Every canceled day that has a fee owed, and is still on offer, is put before each editor.
 
 Bookings
 - A photographer is never booked twice for one day.
 - Only an editor books: in their own name, for their own desk, on a posted date, at the terms on offer.
-- Only the editor who made a booking can cancel it, or change its assignment.
-- An assignment has one photographer, description, editor and desk, and up to 31 booked days from today on. Each day is a booking, with its own terms, fee and statement line.
+- Only the editor who made a booking can cancel it, change its assignment or correct its description.
+- A cancellation ends only the very booking that its editor saw, and not a later one for the same day.
+- An assignment has one photographer, editor and desk, one description in the months that haven't ended, and up to 31 booked days from today on. Each day is a booking, with its own terms, fee and statement line.
 - A *step*, which books an assignment or changes one, happens whole or not at all, even when editors act at once or the server stops.
 - A booking keeps the terms that it was made on, and its cancellation fee comes from those.
-- A cancellation is never rewritten, and a posted or booked day that has passed never changes or comes back.
+- A cancellation is never rewritten, and a posted or booked day that has passed never changes or comes back. Only their descriptions can be corrected, until their month ends.
 - Only a photographer sets their own terms and posts their own dates. They can't withdraw a booked date, and nobody stays on offer once they have another role.
 
 Who may see and do what
@@ -34,7 +36,7 @@ Who may see and do what
 |-|-|-|
 | Someone who has just joined | Only that they're waiting for a role | Changes their own password, as everyone can |
 | Photographer | Their own terms, dates, bookings and monthly statement. Nothing of another photographer's | Sets terms, posts and withdraws dates |
-| Editor | Every photographer's terms and free dates, the fee that the paper owes on a free date, their desk's bookings and charges, and bookings that they made themselves. Not which other desk booked or canceled a day, or for what story | Books for their desk, changes and cancels their own assignments |
+| Editor | Every photographer's terms and free dates, the fee that the paper owes on a free date, their desk's bookings and charges, and bookings that they made themselves. Not which other desk booked or canceled a day, or for what story | Books for their desk, changes, corrects and cancels their own assignments |
 | Manager | Every account, and every desk's charges beside every photographer's earnings | Adds desks, gives roles, invites and disables people, sets the time zone. Can't book or cancel |
 
 ## Other rules
@@ -46,7 +48,12 @@ Who may see and do what
 - An assignment with no booked day from today on is over, and can't be changed.
 - Before confirming, the editor sees each added day's rate and any fee that it waives, each dropped day's fee, and how much their desk's charges go up or down over all months. That counts the desk's own earlier fees that are waived or come back.
 - A step is stale if one of its days has been taken, withdrawn or has passed, if such a day's terms or fee have changed, if the assignment was changed elsewhere, or if the editor has moved desks meanwhile. Nothing is then saved or mailed. The editor is told which dates, and sees the new figures before confirming again. They keep their description, and every pick that's still possible.
-- An editor who moves desks can still drop what they booked, and the old desk is still charged. They see only those days' fees, and can't add days for the old desk.
+- A kept day that passes, or gets dearer to cancel, doesn't make a step stale. The step is only refused if that leaves the assignment over.
+- An editor who moves desks can still drop what they booked, and the old desk is still charged. They see only those days' fees, even if a drop brings back part of their new desk's earlier fee, and can't add days for the old desk.
+- From Bookings, an assignment's editor can correct its description until it's over, even after moving desks. The field starts with the present text, and takes what a booking does: up to 200 characters, and not a blank.
+- A correction replaces the description in the lists, the statements, the ledger and the CSV files, for days that were worked or dropped too, apart from those in a month that has ended. Days that are added later get it too.
+- If the description isn't the one that the editor saw, nothing is saved or mailed. They're shown the present one, and keep what they typed. Saving the same text changes nothing, and sends no mail.
+- A correction doesn't make a step stale, and a step doesn't make a correction stale.
 - Nobody cancels for an editor who has left. Their bookings stand, and are charged.
 - The lists of coming bookings show an assignment once, with its coming days and their total, in the order of its next day.
 - If a photographer's rate has dropped below the fee that a canceled day has earned, that day is offered at the amount of the fee, with their current fee steps. The editor is told why before booking.
@@ -62,5 +69,6 @@ Who may see and do what
 - A desk pays the usual fee to cancel a disabled photographer. Their booked dates are withdrawn too, and stay so if they're enabled again, until they post them again.
 - A photographer who is disabled or has another role can't see their statements, even if they're owed money. The manager's ledger has their lines.
 - A photographer gets one mail for each step, in the order that those were made. It lists by date the days booked with their rates, the days canceled with what each earns unless it's rebooked, and the coming days that were kept. If that comes to just one day, it's a sentence and not a list.
+- They get one mail for each correction, in order with the others. It has the old description, the new one and the assignment's coming days.
 - A mail that can't be sent is tried for three days, and holds up their later ones meanwhile. They don't confirm a booking, since posting the date was their offer.
 - A statement shows and prints 100 lines at a time. Its totals and its CSV file always cover the whole month, whatever is filtered.
