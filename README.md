@@ -38,6 +38,7 @@ For booking an assignment and changing one (src/plans.stet and src/bookings.stet
 - A step is accepted just when an editor sends a plan that's still true, and in which every day is possible. It needs at least one day, and no date twice. A change also needs the assignment's own editor and a booked day from today on. To add days, the editor has to be at its desk still, and the added and kept days can come to 31 at most.
 - A step that's refused changes nothing, and asks for no mail.
 - One that's accepted leaves each of its days as booking or canceling that day alone would, at the terms or the fee that were sent, and touches no other day. The added days share the assignment's description, editor and desk.
+- A cancellation ends only the very booking that its editor was sent, even if the day has been dropped and added again since. That goes by the booking's id, and trusts Stet's store never to give one out twice.
 - The desk's charges, over all days, move by exactly the plan's figure. An editor who has moved gets no figure.
 - It asks for one mail, to that photographer, which is given each changed day with what it then earns, and the coming days that were kept.
 
@@ -63,7 +64,7 @@ For every mutation (`State.rules` and `State.invariants` in src/state.stet):
 - Working out today's date in the newsroom's time zone.
 - The week on the board, the calendar and the lists of coming assignments. src/model.tests compares those, the plans and the statements with a plain model that takes days one at a time, after each step of generated runs.
 - The month of days to pick from, and which dates a refusal names.
-- Noticing that a day was dropped and added again elsewhere, which leaves an assignment with the same days.
+- Noticing that a day which a step keeps was dropped and added again elsewhere, which leaves an assignment with the same days.
 - That a booking from an earlier release becomes an assignment of one day.
 - Whether a fee is labeled as waived or reduced, the mail's wording, order and delivery, and all that the screens and the CSV file show. That includes putting the owed days at the top of the board.
 - The limits on posting dates and on fee steps, unique desk names, and what happens when someone's role changes.

@@ -16,8 +16,9 @@ pub data Step { photographer_id: Text, assignment_id: Text? = none, picks: List<
 // on the desk that's asking.
 pub data FreeDay { terms: Terms, owed: Amount, owed_by_desk: Amount }
 
-// `returning` is how much of the desk's earlier fees for the day would come back.
-pub data Drop { terms: Terms, fee: Amount, returning: Amount }
+// `booking_id` is the booking that it ends, and `returning` is how much of the desk's earlier fees
+// for the day would come back.
+pub data Drop { booking_id: Text, terms: Terms, fee: Amount, returning: Amount }
 
 pub table Obstacle | words: Str {
   passed           | "Now in the past"
@@ -51,6 +52,15 @@ pub fn Line.desk_change(self) -> Money {
   }
 }
 
+// A day that was dropped and added again is another booking, but may cost just the same.
+fn Line.has_figures_of(self, other: Line) -> Bool {
+  if @effect is :drops(own) and other.effect is :drops(theirs) {
+    return @date == other.date and own == Drop { ..theirs, booking_id: own.booking_id }
+  }
+
+  self == other
+}
+
 // How much the desk's charges go up, over all months.
 pub fn Plan.desk_change(self) -> Money { @lines.sum(line => line.desk_change()) }
 
@@ -65,7 +75,10 @@ pub fn Plan.is_as_seen(self, seen: Plan) -> Bool {
 
 // Tells the editor which dates aren't as they saw them.
 pub fn Plan.what_changed(self, seen: Plan, format: fn(Date) -> Text) -> Text {
-  repriced = @lines.filter(line => line.effect is not :blocked(_) and not seen.lines.has(line))
+  repriced = @lines.filter(line => {
+    line.effect is not :blocked(_) and not seen.lines.any(earlier => earlier.has_figures_of(line))
+  })
+
   altered = @assigned.filter(day => not seen.assigned.has(day))
   [
     "Nothing was saved.",

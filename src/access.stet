@@ -119,7 +119,7 @@ pub fn Editor.drop(self, db: State, key: DayKey, assignment_id: Text?, today: Da
   fee = Money(booking.cancellation(key.0, today).fee)
   is_own_desk = booking.desk_id == @desk_id
   returning = if is_own_desk { day.canceled(key.0, today).charged_to(@desk_id) - fee } else { 0 }
-  Drop { terms: booking.terms, fee, returning }
+  Drop { booking_id: booking.id, terms: booking.terms, fee, returning }
 }
 
 // One assignment's part in a day: its booking, if that stands, and how often it has dropped the

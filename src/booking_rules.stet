@@ -46,8 +46,39 @@ spec fn is_done(line: Line, was: Day, day: Day, today: Date, assignment: Assignm
       and made.editor_id == assignment.editor_id
       and made.desk_id == assignment.desk_id
       and made.story == assignment.story
-    :drops(_) => day.booking is none and day == was.canceled(line.date, today)
+    :drops(_) => day.booking is none
+      and was.canceled(line.date, today) returns _
+      and day == was.canceled(line.date, today)
     :blocked(_) => false
+  }
+}
+
+// The booking that stood on a dropped day is the one that its line names, and is now the day's last
+// cancellation, at the line's fee.
+spec fn ends_what_was_seen(line: Line, was: Day, day: Day) -> Bool {
+  if line.effect is :drops(drop) {
+    was.booking is some(ended)
+      and ended.id == drop.booking_id
+      and day.cancellations.last() is some(last)
+      and last.booking == ended
+      and last.fee == drop.fee
+  } else {
+    was.booking is none
+  }
+}
+
+proof fn true_plan_ends_what_was_seen(
+  shown: Plan,
+  before: State,
+  after: State,
+  editor: Editor,
+  today: Date,
+  assignment: Assignment,
+) {
+  require plans.is_true(shown, before, editor, today)
+  require is_carried_out(shown, before, after, today, assignment)
+  claim every line in shown.lines {
+    ends_what_was_seen(line, day_in(before, shown, line.date), day_in(after, shown, line.date))
   }
 }
 

@@ -66,6 +66,13 @@ export mutation change(user: User, edit db: State, edit tx: Tx, seen: Seen<Plan>
     }
   }
 
+  // A cancellation ends the very booking that the editor saw, and an added day ends none.
+  claim if succeeds {
+    every line in shown.lines {
+      ends_what_was_seen(line, day_in(old db, shown, line.date), day_in(db, shown, line.date))
+    }
+  }
+
   // The dates stay posted, so a dropped one is on offer again at once.
   claim identical(db.posted, (old db).posted)
 
@@ -107,6 +114,7 @@ export mutation change(user: User, edit db: State, edit tx: Tx, seen: Seen<Plan>
   }
 
   prove books_as(user, old db, db)
+  proof true_plan_ends_what_was_seen(shown, old db, db, booker, today, next.assignment())
   notices.tell(edit db, edit tx, news_of(db, agreed, next.assignment()))
 }
 

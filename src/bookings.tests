@@ -442,6 +442,26 @@ test "a step is refused, with its dates, if anything that it rests on has change
   })
 }
 
+test "a cancellation doesn't end a later booking of the same day, in the same assignment"
+    with scenarios {
+  play(() => {
+    ann = after_the_flood().ann
+    first = change_plan(ann, dropping([5]))
+    for picks in [dropping([5]), adding([5])] { ann.send(changing(change_plan(ann, picks))) }
+    expect ann.send(changing(first)) fails e
+      and e.message
+        == "Nothing was saved. The assignment was changed elsewhere: Fri, Mar 5. Check the new figures, and confirm again."
+
+    // With the rest of the plan brought up to date, only the booking's id tells them apart.
+    second = change_plan(ann, dropping([5]))
+    expect ann.send(changing(Plan { ..second, lines: first.lines })) fails e
+      and e.code == plan.stale
+    expect march_charges(ann) == 1200
+    ann.send(changing(second))
+    expect march_charges(ann) == 900
+  })
+}
+
 test "a kept day that passes doesn't make a step stale, unless it was the last" with scenarios {
   play(() => {
     ann = Cast.all_posted().ann

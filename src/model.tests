@@ -46,8 +46,9 @@ fn Price.terms(self, cents: Int) -> Terms {
 
 // ## The model
 
-// `notice` is none until it's canceled.
+// `notice` is none until it's canceled. The server chooses the `id`.
 data Hire {
+  id: Text,
   assignment: Size,
   shift: Shift,
   editor: Editor,
@@ -103,9 +104,9 @@ fn Model.charged(self, desk: Desk, shift: Shift) -> Int {
   @bill(shift).sum(((hire, paid)) => if hire.desk == desk { paid } else { 0 })
 }
 
-fn Model.hire(edit self, editor: Editor, shift: Shift, assignment: Size) {
+fn Model.hire(edit self, id: Str, editor: Editor, shift: Shift, assignment: Size) {
   (price, rate) = (@prices[Int(shift.photographer)], @rate_on_offer(shift))
-  @hires.push(Hire { assignment, shift, editor, desk: @desks[Int(editor)], price, rate })
+  @hires.push(Hire { id, assignment, shift, editor, desk: @desks[Int(editor)], price, rate })
 }
 
 fn Model.release(edit self, shift: Shift) {
@@ -122,6 +123,7 @@ fn Model.line(self, desk: Desk, shift: Shift, move: Move) -> Line {
     return Line {
       date,
       effect: :drops(Drop {
+        booking_id: hire.id,
         terms: hire.price.terms(hire.rate),
         fee: Money.units(fee),
         returning: Money.units(
@@ -304,7 +306,11 @@ fn confirm(
   charged_before = Shift.all.sum(shift => model.charged(desk, shift))
   for (shift, move) in moves {
     match move {
-      :add => model.hire(editor, shift, assignment else model.assignment_ids.size)
+      :add => {
+        id = newest_id(office, shift)
+        expect not model.hires.any(it => it.id == id)
+        model.hire(id, editor, shift, assignment else model.assignment_ids.size)
+      }
       :drop => model.release(shift)
     }
   }
@@ -316,6 +322,12 @@ fn confirm(
     made = listed.first_where(it => not model.assignment_ids.has(it.id)) else panic("it's listed")
     model.assignment_ids.push(made.id)
   }
+}
+
+fn newest_id(office: Office, shift: Shift) -> Text {
+  (date, photographer) = (date_of(shift.day), office.photographers[Int(shift.photographer)].0)
+  lines = photographer.send(Server.statements.for_photographer(date.year_month())).lines
+  lines.last_where(line => line.date == date)?.id else panic("it has a line")
 }
 
 fn expect_outcome(client: TestClient, call: calls.ExportCall<()>, is_allowed: Bool) {

@@ -80,6 +80,7 @@ spec fn is_effect_of(
       and free.owed_by_desk == day.share_of(editor.desk_id)
     :drops(drop) => pick.move is :drop
       and day.booking is some(booking)
+      and drop.booking_id == booking.id
       and drop.terms == booking.terms
       and drop.fee == booking.terms.fee(time.days_between(today, pick.date))
       and drop.returning

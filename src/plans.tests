@@ -5,6 +5,7 @@ import ./cast { adding, book, book_and_cancel, Cast, dropping, plan_of, post, st
 import ./main { play }
 import ./people { move_to_sports }
 import ./rate_cards { set_terms }
+import ./statements
 
 test "a plan has each day's rate, the fee that it waives, and what's in the way" with scenarios {
   play(() => {
@@ -45,7 +46,9 @@ test "a drop counts the desk's own fee that comes back, unless the editor has mo
     move_to_sports(cast.manager, "ann")
     shown = plan_of(cast.ann, step)
     expect shown.desk_id is none
-    expect shown.lines[0].effect == :drops(Drop { terms: usual_terms(200), fee: 100, returning: 0 })
+    booking_id = cast.pia.send(Server.statements.for_photographer(none)).lines[1].id
+    expect shown.lines[0].effect
+      == :drops(Drop { booking_id, terms: usual_terms(200), fee: 100, returning: 0 })
   })
 }
 
