@@ -245,3 +245,44 @@ pub proof fn rebooking_never_lowers_earnings(
 pub proof fn rebooking_never_lowers_a_fee(free: Day, posted: Terms, notice: Int) {
   claim free.terms_on_offer(posted).fee(notice) >= posted.fee(notice)
 }
+
+// ## Correcting a description
+
+pub fn Booking.is_in(self, assignment: Assignment) -> Bool {
+  @assignment_id == assignment.id and @editor_id == assignment.editor_id
+}
+
+fn Booking.corrected(self, assignment: Assignment) -> Booking {
+  if @is_in(assignment) { Booking { ..self, story: assignment.story } } else { self }
+}
+
+// This day once the assignment's bookings have its description, whether they stand or were
+// canceled.
+pub fn Day.corrected(self, assignment: Assignment) -> Day {
+  Day {
+    booking: @booking.map(booking => booking.corrected(assignment)),
+    cancellations: @cancellations.map(canceled => Cancellation {
+      ..canceled,
+      booking: canceled.booking.corrected(assignment),
+    }),
+  }
+}
+
+// Whether `later` is this day in all but its descriptions, and `allows` each booking's later one.
+pub fn Day.is_reworded_as(self, later: Day, allows: fn(Booking, Str) -> Bool) -> Bool {
+  is_same_booking = match (@booking, later.booking) {
+    (some(was), some(now)) => now == Booking { ..was, story: now.story } and allows(was, now.story)
+    (none, none) => true
+    else => false
+  }
+
+  if not is_same_booking or later.cancellations.size != @cancellations.size { return false }
+  for i, was in @cancellations {
+    now = later.cancellations[i]
+    story = now.booking.story
+    if now != Cancellation { ..was, booking: Booking { ..was.booking, story } } { return false }
+    if not allows(was.booking, story) { return false }
+  }
+
+  true
+}

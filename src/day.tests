@@ -68,6 +68,14 @@ test "three desks that cancel share one fee, the highest" {
   expect thrice.earnings() == 200
 }
 
+test "a correction rewords its own assignment's bookings on a shared day, and no charge" {
+  shared = booked(with_notice(booked(canceled_by_metro(), "arts", 300), 2), "metro", 450)
+  corrected =
+    shared.corrected(Assignment { id: "metro", editor_id: "ann", desk_id: "metro", story: "Storm" })
+  expect corrected.charges().map(charge => "{charge.booking.story}") == ["Storm", "Flood", "Storm"]
+  expect bill(corrected) == ["metro 0.00", "arts 0.00", "metro 450.00"]
+}
+
 test "a booking from before there were assignments is an assignment of its own" (saved: BookingV1) {
   BookingV1 { id, editor_id, desk_id, story, terms } = saved
   expect Booking.upgrade(saved)

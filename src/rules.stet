@@ -2,15 +2,38 @@
 // with the one after it.
 part of state
 
+// A correction changes some of a day's descriptions, and nothing else.
+fn is_correction(old_day: Day, new_day: Day) -> Bool {
+  new_day != old_day and old_day.is_reworded_as(new_day, (_, _) => true)
+}
+
+fn all_corrections(before: State, after: State, rule: fn(DayKey, Day, Day) -> Bool) -> Bool {
+  after.days.all_changes(before.days, (key, old_row, new_row) => {
+    (old_day, new_day) = (opened(old_row), opened(new_row))
+    not is_correction(old_day, new_day) or rule(key, old_day, new_day)
+  })
+}
+
+// Tests every change to a day that isn't a correction.
 fn all_day_changes(before: State, after: State, rule: fn(DayKey, Day, Day) -> Bool) -> Bool {
-  after.days.all_changes(
-    before.days,
-    (key, old_row, new_row) => rule(key, opened(old_row), opened(new_row)),
-  )
+  after.days.all_changes(before.days, (key, old_row, new_row) => {
+    (old_day, new_day) = (opened(old_row), opened(new_row))
+    is_correction(old_day, new_day) or rule(key, old_day, new_day)
+  })
+}
+
+fn corrects_only_own_bookings(before: State, after: State, user_id: Str) -> Bool {
+  all_corrections(before, after, (_, old_day, new_day) => {
+    old_day.is_reworded_as(new_day, (was, story) => story == was.story or was.editor_id == user_id)
+  })
+}
+
+fn corrects_no_ended_month(before: State, after: State, today: Date) -> Bool {
+  all_corrections(before, after, (key, _, _) => key.0 >= today.year_month().first_day())
 }
 
 fn leaves_past_days_alone(before: State, after: State, today: Date) -> Bool {
-  after.days.all_changes(before.days, (key, _, _) => key.0 >= today)
+  all_day_changes(before, after, (key, _, _) => key.0 >= today)
 }
 
 fn reopens_nothing(before: State, new_today: Date, old_today: Date) -> Bool {
@@ -25,8 +48,8 @@ fn cancels_only_own_bookings(before: State, after: State, user_id: Str) -> Bool 
   })
 }
 
-// All that can happen to a booking is that it's canceled, at the fee that its own terms set for
-// today. So it can't be edited, or replaced by a second one.
+// Apart from a correction, all that can happen to a booking is that it's canceled, at the fee that
+// its own terms set for today. So it can't be edited, or replaced by a second one.
 fn keeps_bookings(before: State, after: State, today: Date) -> Bool {
   all_day_changes(before, after, (key, old_day, new_day) => {
     if old_day.booking is none { return new_day.cancellations == old_day.cancellations }

@@ -194,10 +194,22 @@ pub State is saved_state.Stored {
     proved require kept_bookings
 
     kept_past = tx.keeps_rule(
-      "a day that has passed never changes",
+      "a day that has passed never changes, apart from its descriptions",
       leaves_past_days_alone(before, after, today),
     )
     proved require kept_past
+
+    kept_correcting = tx.keeps_rule(
+      "only the booking editor can correct a description",
+      corrects_only_own_bookings(before, after, tx.user_id),
+    )
+    proved require kept_correcting
+
+    kept_final = tx.keeps_rule(
+      "a month that has ended keeps its descriptions",
+      corrects_no_ended_month(before, after, today),
+    )
+    proved require kept_final
 
     kept_ended = tx.keeps_rule(
       "a new time zone doesn't reopen a month, or turn back the date on posted or booked days",

@@ -2,7 +2,7 @@
 // would notice if a rule were weakened or removed.
 
 import ../share/terms { usual_terms }
-import ./day { Booking, march }
+import ./day { Assignment, Booking, march }
 
 const past: DayKey = (march(9), "pia")
 const booked: DayKey = (march(12), "pia")
@@ -36,6 +36,11 @@ fn force_booking(edit db: State, key: DayKey, booking: Booking) {
 
 fn force_cancellation(edit db: State, key: DayKey, on_day: Int) {
   db.days.put(key, Private("pia", opened(db.days.get(key)).canceled(key.0, march(on_day))))
+}
+
+fn force_correction(edit db: State, key: DayKey) {
+  storm = Assignment { ..anns_booking.assignment(), story: "Storm" }
+  db.days.put(key, Private("pia", opened(db.days.get(key)).corrected(storm)))
 }
 
 fn is_allowed(user_id: Str, make_edit: fn(edit State), on_day: Int = 10) -> Bool {
@@ -141,6 +146,37 @@ test "a booking can't be replaced or erased, and a cancellation can't be backdat
 
 test "a day that has passed never changes" {
   expect not is_allowed("ann", db => force_cancellation(edit db, past, 10))
+}
+
+test "only the booking editor can correct a description" {
+  (user, key) = (each("ann", "bo", "pia", "max"), each(past, booked, canceled))
+  expect is_allowed(user, db => force_correction(edit db, key)) == (user == "ann")
+}
+
+test "a month that has ended keeps its descriptions" {
+  (key, on_day) = (each(past, canceled), each(31, 32))
+  expect is_allowed("ann", db => force_correction(edit db, key), on_day) == (on_day == 31)
+}
+
+test "nothing else can change along with a description" {
+  storm = Booking { ..anns_booking, story: "Storm" }
+  altered = each(
+    Booking { ..storm, id: "2" },
+    Booking { ..storm, assignment_id: "2" },
+    Booking { ..storm, editor_id: "bo" },
+    Booking { ..storm, desk_id: "arts" },
+    Booking { ..storm, terms: usual_terms(399) },
+  )
+  expect not is_allowed("ann", db => force_booking(edit db, each(past, booked), altered))
+
+  ended = storm.cancellation(canceled.0, march(10))
+  cancellations: List<day.Cancellation> = each(
+    [day.Cancellation { ..ended, booking: altered }],
+    [day.Cancellation { ..ended, fee: 0 }],
+    [day.Cancellation { ..ended, canceled_on: march(9) }],
+    [ended, ended],
+  )
+  expect not is_allowed("ann", db => db.days.put(canceled, Private("pia", Day { cancellations })))
 }
 
 test "a new time zone doesn't reopen a month, or turn back the date on posted or booked days" {
