@@ -42,7 +42,7 @@ const for_photographers = """
   /_calls/schedule/for_photographer /_calls/statements/for_photographer
   """
 const for_editors = """
-  /_calls/board/* /_calls/plans/* /_calls/bookings/*
+  /_calls/board/* /_calls/plans/* /_calls/bookings/* /_calls/corrections/*
   /_calls/schedule/for_desk /_calls/statements/for_desk
   """
 

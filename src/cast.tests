@@ -1,5 +1,5 @@
 // The newsroom that most scenes are played in.
-import calls { ExportCall, Seen }
+import calls { Edit, ExportCall, Seen }
 import time { Date }
 import server/scenarios { TestClient }
 import ../share/money { Money }
@@ -9,7 +9,8 @@ import ./account { signed_in }
 import ./availability
 import ./board
 import ./bookings
-import ./day { march }
+import ./corrections
+import ./day { march, Story }
 import ./newsroom
 import ./people { invited }
 import ./plans
@@ -123,6 +124,16 @@ pub fn change_plan(editor: TestClient, picks: [Pick]) -> Plan {
 }
 
 pub fn changing(shown: Plan) -> ExportCall<()> { Server.bookings.change(Seen.of(shown)) }
+
+// The call that corrects the first assignment on this editor's list, as it's described there now.
+pub fn correcting(editor: TestClient, story: Story) -> ExportCall<Story> {
+  first = editor.send(Server.schedule.for_desk()).assignments[0]
+  Server.corrections.correct(first.photographer_id, first.id, Edit<Story>.of(first.story, story))
+}
+
+pub fn correct(editor: TestClient, story: Story) {
+  expect editor.send(correcting(editor, story)) == story
+}
 
 pub fn cancel(editor: TestClient, photographer: Str, day_of_march: Int) {
   coming = editor.send(Server.schedule.for_desk()).assignments

@@ -14,6 +14,7 @@ import server/private_rows
 import server/saved_state
 import ./access
 import ./bookings
+import ./corrections
 import ./people
 import ./routes
 import ./state { database }
@@ -30,6 +31,7 @@ claim never uses private_rows.read_as except [
   access.every_day,
   bookings.book,
   bookings.change,
+  corrections.correct,
 ]
 
 fn main() {

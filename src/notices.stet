@@ -1,5 +1,5 @@
-// The mail that tells a photographer which days were booked or canceled. Each is saved in the
-// change that it reports, so a crash can't lose it.
+// The mail that tells a photographer which days were booked or canceled, or that a description was
+// corrected. Each is saved in the change that it reports, so a crash can't lose it.
 //
 // A photographer goes by their newest mail, and jobs run in any order. So each photographer has
 // just one job at a time, and their later mail waits in the State.
@@ -13,7 +13,7 @@ import server/jobs
 import server/mail
 import ../share/money { currency, Money }
 import ./account_mail
-import ./day { Assignment }
+import ./day { Assignment, Story }
 import ./mail_settings { Mailer }
 import ./state { database, Letter, State }
 
@@ -39,17 +39,31 @@ pub data News {
   kept: List<Date>,
 }
 
+// `assignment` has the new description, and `coming` is its booked days from today on.
+pub data Correction {
+  photographer_id: Text,
+  assignment: Assignment,
+  old_story: Story,
+  coming: List<Date>,
+}
+
 pub fn tell(edit db: State, edit tx: Tx, news: News) {
-  photographer_id = news.photographer_id
-  db.hold_letter(edit tx, photographer_id, letter(db, news))
+  queue(edit db, edit tx, news.photographer_id, step_letter(db, news))
+}
+
+pub fn tell_of_correction(edit db: State, edit tx: Tx, correction: Correction) {
+  queue(edit db, edit tx, correction.photographer_id, correction_letter(db, correction))
+}
+
+fn queue(edit db: State, edit tx: Tx, photographer_id: Str, letter: Letter) {
+  db.hold_letter(edit tx, photographer_id, letter)
   if Notices {}.count_for(tx, photographer_id) == 0 {
     start_next(edit db, edit tx, photographer_id)
   }
 }
 
-fn letter(db: State, news: News) -> Letter {
-  Assignment { editor_id, desk_id, story, .. } = news.assignment
-  who = "{db.name_of(editor_id)} ({db.desk_name(desk_id)})"
+fn step_letter(db: State, news: News) -> Letter {
+  (who, story) = (booker(db, news.assignment), news.assignment.story)
   days = news.changed.sorted_by(day => day.date)
   first = days.first() else panic("a step has at least one day")
   (booked, canceled) = (days.filter(day => day.is_booked), days.filter(day => not day.is_booked))
@@ -57,12 +71,6 @@ fn letter(db: State, news: News) -> Letter {
     (0, _, 0) => ("Booked", "has booked you")
     (0, 0, _) => ("Canceled", "has canceled")
     else => ("Changed", "has changed your days")
-  }
-
-  others = if days.size == 1 {
-    ""
-  } else {
-    " and {(days.size - 1).with_noun("more day", "more days")}"
   }
 
   text = if days.size > 1 or not news.kept.is_empty() {
@@ -79,7 +87,27 @@ fn letter(db: State, news: News) -> Letter {
     "{who} {deed}: {story}\n\nUnless the day is rebooked, you earn {first.earnings} {currency} for it."
   }
 
-  Letter { subject: "{event}: {long_date(first.date)}{others}", text }
+  Letter { subject: subject_for(event, first.date, days.size), text }
+}
+
+fn correction_letter(db: State, correction: Correction) -> Letter {
+  Correction { assignment, old_story, coming, .. } = correction
+  first = coming.min() else panic("an assignment that's over isn't corrected")
+  Letter {
+    subject: subject_for("Corrected", first, coming.size),
+    text: "{booker(db, assignment)} has corrected your assignment's description."
+      + "\n\nIt was: {old_story}\nIt's now: {assignment.story}"
+      + section("Coming days", coming.sorted().map(long_date)),
+  }
+}
+
+fn booker(db: State, assignment: Assignment) -> Text {
+  "{db.name_of(assignment.editor_id)} ({db.desk_name(assignment.desk_id)})"
+}
+
+fn subject_for(event: Str, first: Date, day_count: Int) -> Text {
+  others = (day_count - 1).with_noun("more day", "more days")
+  "{event}: {long_date(first)}{if day_count == 1 { "" } else { " and {others}" }}"
 }
 
 fn section(heading: Str, lines: [Text]) -> Text {

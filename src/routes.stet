@@ -6,6 +6,7 @@ import ./account_mail
 import ./availability
 import ./board
 import ./bookings
+import ./corrections
 import ./newsroom
 import ./notices
 import ./people
@@ -29,6 +30,7 @@ pub fn add(edit router: backend.Router) {
   availability.add_routes(edit router)
   board.add_routes(edit router)
   bookings.add_routes(edit router)
+  corrections.add_routes(edit router)
   newsroom.add_routes(edit router)
   people.add_routes(edit router)
   plans.add_routes(edit router)
