@@ -1,10 +1,9 @@
 # Notes
 
 ## Open questions
-Each says what the app does until the owner decides otherwise.
+This says what the app does until the owner decides otherwise.
 
 1. **Should a correction reach a month that has ended?** The ticket has it reach every line, but a final statement must never change, and the ticket doesn't lift that rule. So it doesn't: if an assignment runs from March into April and is corrected in April, March's lines keep the description that they had as March ended. The story then has one wording in each month. The alternative is to let a final statement's descriptions change, as its names can.
-2. **Is a correction stale if the description was changed elsewhere, and then changed back?** No, since the text that it replaces is just what the editor saw. The alternative is to count corrections, and have the editor save again.
 
 ## Rules that must always hold
 Money
@@ -52,7 +51,7 @@ Who may see and do what
 - An editor who moves desks can still drop what they booked, and the old desk is still charged. They see only those days' fees, even if a drop brings back part of their new desk's earlier fee, and can't add days for the old desk.
 - From Bookings, an assignment's editor can correct its description until it's over, even after moving desks. The field starts with the present text, and takes what a booking does: up to 200 characters, and not a blank.
 - A correction replaces the description in the lists, the statements, the ledger and the CSV files, for days that were worked or dropped too, apart from those in a month that has ended. Days that are added later get it too.
-- If the description isn't the one that the editor saw, nothing is saved or mailed. They're shown the present one, and keep what they typed. Saving the same text changes nothing, and sends no mail.
+- If the description was corrected elsewhere since the editor saw it, even if it was then changed back, nothing is saved or mailed. They're shown the present one, and keep what they typed. Saving the same text changes nothing, and sends no mail.
 - A correction doesn't make a step stale, and a step doesn't make a correction stale.
 - Nobody cancels for an editor who has left. Their bookings stand, and are charged.
 - The lists of coming bookings show an assignment once, with its coming days and their total, in the order of its next day.

@@ -1,5 +1,5 @@
 // The newsroom that most scenes are played in.
-import calls { Edit, ExportCall, Seen }
+import calls { ExportCall, Seen }
 import time { Date }
 import server/scenarios { TestClient }
 import ../share/money { Money }
@@ -9,7 +9,7 @@ import ./account { signed_in }
 import ./availability
 import ./board
 import ./bookings
-import ./corrections
+import ./corrections { Description }
 import ./day { march, Story }
 import ./newsroom
 import ./people { invited }
@@ -125,14 +125,23 @@ pub fn change_plan(editor: TestClient, picks: [Pick]) -> Plan {
 
 pub fn changing(shown: Plan) -> ExportCall<()> { Server.bookings.change(Seen.of(shown)) }
 
-// The call that corrects the first assignment on this editor's list, as it's described there now.
-pub fn correcting(editor: TestClient, story: Story) -> ExportCall<Story> {
+// What an editor is shown before they correct the first assignment on their list.
+pub fn first_description(editor: TestClient) -> Description {
   first = editor.send(Server.schedule.for_desk()).assignments[0]
-  Server.corrections.correct(first.photographer_id, first.id, Edit<Story>.of(first.story, story))
+  Description {
+    photographer_id: first.photographer_id,
+    assignment_id: first.id,
+    story: first.story,
+    corrections: first.corrections,
+  }
+}
+
+pub fn correcting(shown: Description, story: Story) -> ExportCall<()> {
+  Server.corrections.correct(Seen.of(shown), story)
 }
 
 pub fn correct(editor: TestClient, story: Story) {
-  expect editor.send(correcting(editor, story)) == story
+  editor.send(correcting(first_description(editor), story))
 }
 
 pub fn cancel(editor: TestClient, photographer: Str, day_of_march: Int) {

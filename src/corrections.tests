@@ -3,7 +3,8 @@ import ../share/terms { usual_terms }
 import ./account { signed_in }
 import ./bookings { march_charges }
 import ./cast {
-  adding, book_days, Cast, change_plan, changing, correct, correcting, dropping, spring,
+  adding, book_days, Cast, change_plan, changing, correct, correcting, dropping, first_description,
+  spring,
 }
 import ./main { play }
 import ./notices { mail_to_pia }
@@ -70,16 +71,16 @@ test "a correction reaches the days that were worked, dropped and added later" w
 test "a correction leaves other assignments alone, even on its days or with its description"
     with scenarios {
   play(() => {
-    Cast { ann, cy, pia, quin, pia_id, .. } = Cast.all_posted()
+    Cast { ann, cy, pia, quin, .. } = Cast.all_posted()
     book_days(ann, "pia", [3, 4])
-    flood = ann.send(Server.schedule.for_desk()).assignments[0].id
+    flood = first_description(ann)
     ann.send(changing(change_plan(ann, dropping([3]))))
     book_days(cy, "pia", [3], "Derby")
     book_days(ann, "quin", [3])
     book_days(ann, "pia", [32])
     wait(1m)
     since = checkpoint()
-    _ = ann.send(Server.corrections.correct(pia_id, flood, Edit<Story>.of("Flood", "Storm")))
+    ann.send(correcting(flood, "Storm"))
     wait(1m)
 
     expect earnings(pia) == ["3 Storm 0.00", "3 Derby 400.00", "4 Storm 400.00"]
@@ -95,20 +96,19 @@ test "a correction leaves other assignments alone, even on its days or with its 
 test "only its own editor corrects an assignment, even after a move, until it's over"
     with scenarios {
   play(() => {
-    Cast { manager, ann, bo, cy, pia, pia_id, .. } = after_the_slip()
-    (to_storm, flood) =
-      (correcting(ann, "Storm"), ann.send(Server.schedule.for_desk()).assignments[0].id)
+    Cast { manager, ann, bo, cy, pia, .. } = after_the_slip()
+    to_storm = correcting(first_description(ann), "Storm")
     for other in [bo, cy, pia, manager] {
       expect other.send(to_storm) fails e and e.kind is :forbidden
     }
 
     move_to_sports(manager, "ann")
     move_clock(24h * 4)
-    expect signed_in("ann").send(to_storm) == "Storm"
+    signed_in("ann").send(to_storm)
     expect (march_charges(signed_in("bo")), march_charges(signed_in("ann"))) == (1200, 0)
 
+    too_late = correcting(first_description(signed_in("ann")), "Gale")
     move_clock(24h)
-    too_late = Server.corrections.correct(pia_id, flood, Edit<Story>.of("Storm", "Gale"))
     expect signed_in("ann").send(too_late) fails e and e.message.contains("This assignment is over")
     expect charges(signed_in("bo")) == ["3 Storm 400.00", "4 Storm 400.00", "5 Storm 400.00"]
   })
@@ -117,7 +117,7 @@ test "only its own editor corrects an assignment, even after a move, until it's 
 test "an assignment whose days have all been dropped can't be corrected" with scenarios {
   play(() => {
     ann = after_the_slip().ann
-    to_storm = correcting(ann, "Storm")
+    to_storm = correcting(first_description(ann), "Storm")
     ann.send(changing(change_plan(ann, dropping([3, 4, 5]))))
     expect ann.send(to_storm) fails e and e.message.contains("This assignment is over")
   })
@@ -126,26 +126,31 @@ test "an assignment whose days have all been dropped can't be corrected" with sc
 test "a correction doesn't make a change of days stale, nor the reverse" with scenarios {
   play(() => {
     ann = after_the_slip().ann
-    (moving, to_storm) =
-      (changing(change_plan(ann, dropping([3]) + adding([8]))), correcting(ann, "Storm"))
+    (moving, to_storm) = (
+      changing(change_plan(ann, dropping([3]) + adding([8]))),
+      correcting(first_description(ann), "Storm"),
+    )
     is_corrected_first = each(true, false)
-    if is_corrected_first { _ = ann.send(to_storm) }
+    if is_corrected_first { ann.send(to_storm) }
     ann.send(moving)
-    if not is_corrected_first { _ = ann.send(to_storm) }
+    if not is_corrected_first { ann.send(to_storm) }
     expect charges(ann) == ["3 Storm 200.00", "4 Storm 400.00", "5 Storm 400.00", "8 Storm 400.00"]
   })
 }
 
-test "a description that was corrected elsewhere isn't overwritten" with scenarios {
+test "a description that was corrected elsewhere isn't overwritten, even if it was changed back"
+    with scenarios {
   play(() => {
     ann = after_the_slip().ann
-    to_gale = correcting(ann, "Gale")
+    to_gale = correcting(first_description(ann), "Gale")
     correct(ann, "Storm")
+    present: Story = each("Storm", mill_lane)
+    correct(ann, present)
     wait(1m)
     since = checkpoint()
     expect ann.send(to_gale) fails e and e.code == "changed_elsewhere"
     wait(1m)
-    expect charges(ann)[0] == "3 Storm 400.00" and since.outgoing_calls("MAIL").is_empty()
+    expect charges(ann)[0] == "3 {present} 400.00" and since.outgoing_calls("MAIL").is_empty()
   })
 }
 

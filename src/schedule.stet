@@ -4,6 +4,7 @@ import server/backend { Now, User }
 import ../share/money { Money }
 import ../share/terms { Terms }
 import ./access { Editor }
+import ./day { Story }
 import ./ledger { Entry, Period }
 import ./state { State }
 
@@ -13,7 +14,8 @@ pub data BookedDay { key date: Date, terms: Terms, fee: Money }
 // `days` and `total` leave out the days that have passed.
 pub data Assignment {
   key id: Text,
-  story: Text,
+  story: Story,
+  corrections: Int,  // how many the story has had
   photographer_id: Text,
   photographer: Text,
   desk: Text,
@@ -47,6 +49,7 @@ fn schedule(db: State, today: Date, entries: [Entry], editor: Editor?) -> Schedu
     edit assignment = assignments.get_or_insert(booking.assignment_id, Assignment {
       id: booking.assignment_id,
       story: booking.story,
+      corrections: db.corrections_of(booking.assignment_id),
       photographer_id,
       photographer: db.name_of(photographer_id),
       desk: db.desk_name(booking.desk_id),

@@ -53,6 +53,8 @@ pub type State {
   pub posted: store.Table<DayKey, Moment> = store.Table(),
   // Every day that has ever been booked. Its owner is the photographer.
   pub days: store.Table<DayKey, Private<Day>> = store.Table(),
+  // How many times each assignment's description has been corrected, by its id.
+  pub corrections: store.Table<Text, Int> = store.Table(),
   // The mail that's waiting for its turn, by photographer and then oldest first.
   letters: store.Table<(Text, Text), Letter> = store.Table(),
 }
@@ -61,6 +63,10 @@ pub State is store.Tables
 
 pub fn State.name_of(self, user_id: Str) -> Text { @names.get(user_id) else "" }
 pub fn State.desk_name(self, desk_id: Str) -> Text { @desks.get(desk_id) else "" }
+
+pub fn State.corrections_of(self, assignment_id: Str) -> Int {
+  @corrections.get(assignment_id) else 0
+}
 
 pub fn State.hold_letter(edit self, edit tx: saved_state.Tx, photographer_id: Str, letter: Letter) {
   @letters.insert((photographer_id, tx.new_id()), letter)
@@ -137,8 +143,18 @@ pub State is saved_state.Stored {
   // This runs after every change, whichever mutation, job or sign-up made it. If a rule is broken,
   // nothing is saved.
   fn rules(before: State, after: State, edit tx: saved_state.Tx) {
-    State { time_zone, names, desks, editor_desks, rate_cards, posted: _, days: _, letters: _ } =
-      after
+    State {
+      time_zone,
+      names,
+      desks,
+      editor_desks,
+      rate_cards,
+      posted: _,
+      days: _,
+      corrections: _,
+      letters: _,
+    } = after
+
     is_manager = tx.role >= Role.manager.rank()
     today = before.today(tx.now)
 
