@@ -1,3 +1,4 @@
+import test_tabs { css }
 import server/scenarios { checkpoint, move_clock, TestClient, wait }
 import ../share/terms { usual_terms }
 import ./account { signed_in }
@@ -170,5 +171,139 @@ test "a month keeps the description that it had as it ended" with scenarios {
 
     expect pia.send(reading) == ended and outline(ended) == ["30 Storm 400.00", "31 Storm 0.00"]
     expect earnings(pia) == ["1 Gale 400.00", "2 Gale 400.00"]
+  })
+}
+
+// ## On the page
+
+test "an editor corrects a slip, and every list, statement and file has the new description"
+    with scenarios, test_tabs {
+  play(() => {
+    Cast { manager, ann, bo, pia, .. } = Cast.all_posted()
+    since_booking = checkpoint()
+    book_days(ann, "pia", [3, 4, 5], "Flod")
+    expect mail_to_pia(since_booking)[1] == "ann (Metro) has booked you: Flod"
+    expect not bo.open_tab("/bookings").is_visible("Correct Flod")
+
+    (tab, since) = (ann.open_tab("/bookings"), checkpoint())
+    tab.click("Correct Flod")
+    expect tab.value("Description") == "Flod" and tab.is_focused("Description")
+    tab.type("Description", mill_lane)
+    tab.press("enter")
+    expect tab.count(css("dialog")) == 0 and tab.is_visible("The description is saved.")
+    for list in [tab, bo.open_tab("/bookings")] {
+      expect list.texts(css(".story strong, .story small"))
+        == [mill_lane, "pia · 3 days, $1,200.00 · booked by ann"]
+    }
+
+    calendar = pia.open_tab("/calendar")
+    expect calendar.texts(css("aside strong")) == [mill_lane]
+    expect calendar.texts(css("aside small"))[0] == "ann, Metro · 3 days, $1,200.00"
+    for statement in [
+      bo.open_tab("/charges"), pia.open_tab("/statement"), manager.open_tab("/ledger"),
+    ] {
+      expect statement.texts(css("td.wrap span")) == [mill_lane, mill_lane, mill_lane]
+      expect statement.texts(css(".stats dt + dd"))[0] == "$1,200.00"
+      statement.click("CSV")
+      expect statement.downloads()[0].text().lines()[1..] == [
+        `2027-03-03,Metro,ann,pia,"Flood, Mill Lane, 8 am",Day rate,400.00`,
+        `2027-03-04,Metro,ann,pia,"Flood, Mill Lane, 8 am",Day rate,400.00`,
+        `2027-03-05,Metro,ann,pia,"Flood, Mill Lane, 8 am",Day rate,400.00`,
+      ]
+    }
+
+    expect mail_to_pia(since) == [
+      "Corrected: Wednesday, March 3, 2027 and 2 more days",
+      "ann (Metro) has corrected your assignment's description.",
+      "It was: Flod",
+      "It's now: Flood, Mill Lane, 8 am",
+      "Coming days:",
+      "- Wednesday, March 3, 2027",
+      "- Thursday, March 4, 2027",
+      "- Friday, March 5, 2027",
+    ]
+  })
+}
+
+test "a description has up to 200 characters, and saving the same one sends no mail"
+    with scenarios, test_tabs {
+  play(() => {
+    ann = after_the_slip().ann
+    (tab, since, before) = (ann.open_tab("/bookings"), checkpoint(), first_description(ann))
+    tab.click("Correct {mill_lane}")
+    for text in ["", "  ", "é".repeat(201)] {
+      tab.type("Description", text)
+      tab.click("Save description")
+      expect tab.count(css(".field-error")) == 1 and tab.value("Description") == text
+    }
+
+    expect tab.is_visible("Describe the assignment in up to 200 characters.")
+    tab.click("Keep it as it is")
+    tab.click("Correct {mill_lane}")
+    expect tab.value("Description") == mill_lane
+    tab.click("Save description")
+    wait(1m)
+    expect tab.count(css("dialog")) == 0 and first_description(ann) == before
+    expect since.outgoing_calls("MAIL").is_empty()
+
+    tab.click("Correct {mill_lane}")
+    tab.type("Description", "é".repeat(200))
+    tab.click("Save description")
+    expect tab.texts(css(".story strong")) == ["é".repeat(200)]
+  })
+}
+
+test "a second window is shown the first's correction, and a third still drops its day"
+    with scenarios, test_tabs {
+  play(() => {
+    ann = after_the_slip().ann
+    (first, second, third) =
+      (ann.open_tab("/bookings"), ann.open_tab("/bookings"), ann.open_tab("/bookings"))
+    for tab in [first, second] { tab.click("Correct {mill_lane}") }
+    third.click("Cancel pia on Fri, Mar 5")
+    is_typed_early = each(true, false)
+    if is_typed_early { second.type("Description", "Gale") }
+    first.type("Description", "Storm")
+    first.click("Save description")
+    wait(each(0s, 3s))  // before the second window has heard of it, and after
+    if not is_typed_early { second.type("Description", "Gale") }
+    if each(true, false) {
+      second.click("Save description")
+    } else {
+      second.double_click("Save description")
+    }
+
+    wait(1m)
+    expect second.texts(css("dialog strong")) == ["Storm"] and second.value("Description") == "Gale"
+    expect second.has_text(css("[role=alert]"), "has changed")
+    expect first_description(ann).story == "Storm"
+
+    since_refusal = checkpoint()
+    second.click("Save description")
+    expect mail_to_pia(since_refusal)[2..4] == ["It was: Storm", "It's now: Gale"]
+    since = checkpoint()
+    third.click("Cancel for $100.00")
+    expect third.count(css("dialog")) == 0 and march_charges(ann) == 900
+    expect mail_to_pia(since)[1] == "ann (Metro) has changed your days: Gale"
+  })
+}
+
+test "an editor who has moved can correct on the last day, and is told when it's over"
+    with scenarios, test_tabs {
+  play(() => {
+    Cast { manager, ann, .. } = Cast.all_posted()
+    book_days(ann, "pia", [1])
+    move_to_sports(manager, "ann")
+    wait(14h + 50m)
+    tab = ann.open_tab("/bookings")
+    tab.click("Correct Flood")
+    tab.type("Description", "Storm")
+    tab.click("Save description")
+    tab.click("Correct Storm")
+    tab.type("Description", "Gale")
+    wait(15m)
+    tab.click("Save description")
+    expect tab.has_text(css("[role=alert]"), "This assignment is over")
+    expect tab.value("Description") == "Gale"
   })
 }

@@ -3,6 +3,7 @@ import time { Date }
 import ../../share/money { Money }
 import ../../src/schedule { Assignment, BookedDay }
 import ./change_dialog { ChangeDialog }
+import ./correction_dialog { CorrectionDialog }
 import ./date_leaf { DateLeaf }
 import ./layout { Heading, Shell }
 import ./words
@@ -10,6 +11,7 @@ import ./words
 view BookingsScreen() at "/bookings" in Shell {
   live coming = await Server.schedule.for_desk()
   var changing: (Assignment, List<Date>)? = none
+  var correcting: Assignment? = none
 
   <main class="flow">
     <Heading
@@ -27,26 +29,36 @@ view BookingsScreen() at "/bookings" in Shell {
           assignment={assignment}
           today={@coming.today}
           on.change={@changing = (assignment, value)}
+          on.correct={@correcting = assignment}
         />
       }
     </ul>
     if @changing is some((chosen, first_drops)) {
-      // The dialog stays open if the assignment ends meanwhile, to say so.
-      current = @coming.assignments.first_where(it => it.id == chosen.id)
-        else Assignment { ..chosen, days: [] }
       <ChangeDialog
         key={chosen.id}
-        assignment={current}
+        assignment={latest(chosen, @coming.assignments)}
         first_drops={first_drops}
         today={@coming.today}
         on.close={@changing = none}
       />
     }
+    if @correcting is some(chosen) {
+      <CorrectionDialog
+        key={chosen.id}
+        assignment={latest(chosen, @coming.assignments)}
+        on.close={@correcting = none}
+      />
+    }
   </main>
 }
 
+// A dialog stays open if its assignment ends meanwhile, to say so.
+fn latest(chosen: Assignment, coming: [Assignment]) -> Assignment {
+  coming.first_where(it => it.id == chosen.id) else Assignment { ..chosen, days: [] }
+}
+
 // `on.change` is given the days to start out dropping.
-view AssignmentRow(assignment: Assignment, today: Date, on.change: List<Date>) {
+view AssignmentRow(assignment: Assignment, today: Date, on.change: List<Date>, on.correct) {
   <li>
     <div class="story">
       <strong>{assignment.story}</strong>
@@ -54,9 +66,14 @@ view AssignmentRow(assignment: Assignment, today: Date, on.change: List<Date>) {
         "{assignment.photographer} · {words.days_and_total(assignment)} · booked by {assignment.editor}"
       </small>
       if assignment.may_change {
-        <button class="small" aria-label="Change {assignment.story}" on.click={on.change([])}>
-          "Change days…"
-        </button>
+        <div class="row">
+          <button class="small" aria-label="Change {assignment.story}" on.click={on.change([])}>
+            "Change days…"
+          </button>
+          <button class="small" aria-label="Correct {assignment.story}" on.click={on.correct()}>
+            "Correct description…"
+          </button>
+        </div>
       }
     </div>
     <ul class="days">

@@ -1,0 +1,1 @@
+strong { overflow-wrap: anywhere }
