@@ -5,7 +5,8 @@ import ../share/plan { Step }
 import ../share/terms { Rate, usual_terms }
 import ./account { joined, signed_in }
 import ./cast {
-  adding, book, book_and_cancel, book_days, booking, Cast, change_plan, changing, first_quote, post,
+  adding, book, book_and_cancel, book_days, booking, Cast, change_plan, changing, correct,
+  first_quote, post,
 }
 import ./day { march }
 import ./main { play }
@@ -64,6 +65,7 @@ fn set_up_users(name: Str) -> Customer {
   post(photographer, [5, 6])
   _ = editor.send(Server.board.month(photographer_id, march(1).year_month()))
   book_days(editor, "pia-{name}", [3, 7], "Story {name}")
+  correct(editor, "Story {name}")  // With the same text, it works more than once.
   book_and_cancel(editor, "pia-{name}", 4, "Spiked {name}")
   Customer {
     people: [copy photographer, copy editor, copy idle_editor, copy newcomer],
@@ -126,6 +128,7 @@ test "an editor can't tell who else booked a day, or for what story" with scenar
     )
     _ = cy.send(Server.board.month(pia_id, march(1).year_month()))
     _ = cy.send(Server.plans.preview(Step { photographer_id: pia_id, picks: adding([3, 4]) }))
+    correct(cy, "Derby")
     expect cy.post_call(changing(extending)).contains("Already booked: Wed, Mar 3.")
     cy.send(changing(first_quote(cy)))
     _ = cy.send(Server.statements.for_desk(march(1).year_month()))
@@ -137,8 +140,9 @@ test "an editor can't tell who else canceled a day, even one whose fee they shar
   two_worlds.run(play, worlds => {
     Cast { manager, ann, cy, pia, quin, pia_id, .. } = Cast()
     di = invited("di", :editor, manager.send(Server.newsroom.add_desk("Arts"))).0
-    post(pia, [3])
-    book_and_cancel(cy, "pia", 3)
+    post(pia, [3, 4])
+    book_days(cy, "pia", [3, 4])
+    cy.send(changing(first_quote(cy)))
     set_terms(pia, usual_terms(300))
     _ = worlds.secretly_either(
       owner: pia,
@@ -149,6 +153,7 @@ test "an editor can't tell who else canceled a day, even one whose fee they shar
 
     [opening] = cy.send(Server.board.owed_days()) else panic("one day is owed for")
     expect (opening.owed, opening.owed_by_desk) == (200, 50)
+    correct(cy, "Derby")  // which rewords the day that they share
     _ = cy.send(Server.board.month(pia_id, march(1).year_month()))
     _ = cy.send(Server.plans.preview(Step { photographer_id: pia_id, picks: adding([3]) }))
     _ = cy.send(Server.statements.for_desk(march(1).year_month()))

@@ -1,11 +1,12 @@
+import tasks
 import test_tabs { css }
-import server/scenarios { checkpoint, move_clock, TestClient, wait }
+import server/scenarios { checkpoint, move_clock, set_peer, TestClient, wait }
 import ../share/terms { usual_terms }
 import ./account { signed_in }
 import ./bookings { march_charges }
 import ./cast {
   adding, book_days, Cast, change_plan, changing, correct, correcting, dropping, first_description,
-  spring,
+  post, spring,
 }
 import ./main { play }
 import ./notices { mail_to_pia }
@@ -171,6 +172,67 @@ test "a month keeps the description that it had as it ended" with scenarios {
 
     expect pia.send(reading) == ended and outline(ended) == ["30 Storm 400.00", "31 Storm 0.00"]
     expect earnings(pia) == ["1 Gale 400.00", "2 Gale 400.00"]
+  })
+}
+
+test "a correction's mail keeps its place while the mail is down" with scenarios {
+  play(() => {
+    (ann, since) = (after_the_slip().ann, checkpoint())
+    set_peer("smtp", :down)
+    ann.send(changing(change_plan(ann, dropping([5]))))
+    wait(20m)
+    correct(ann, "Storm")
+    wait(3m)
+    ann.send(changing(change_plan(ann, adding([8]))))
+    set_peer("smtp", :ok)
+    wait(1h)
+    expect since.outgoing_calls("MAIL").map(mail => mail.header("subject")) == [
+      "Changed: Friday, March 5, 2027",
+      "Corrected: Wednesday, March 3, 2027 and 1 more day",
+      "Changed: Monday, March 8, 2027",
+    ]
+  })
+}
+
+test "of two corrections at once, one is saved, and it reaches the days that are changed meanwhile"
+    with scenarios {
+  play(() => {
+    ann = after_the_slip().ann
+    (shown, since) = (first_description(ann), checkpoint())
+    racing = [
+      ann.new_call(correcting(shown, "Storm")),
+      ann.new_call(correcting(shown, "Gale")),
+      ann.new_call(changing(change_plan(ann, dropping([3]) + adding([8])))),
+    ]
+    replies = simulate(only: [], () => tasks.map_index(3, i => racing[i].send()))
+    won = replies.map(reply => reply.status() == 200)
+    expect won[0] != won[1] and won[2]
+
+    story = if won[0] { "Storm" } else { "Gale" }
+    expect charges(ann)
+      == ["3 {story} 200.00", "4 {story} 400.00", "5 {story} 400.00", "8 {story} 400.00"]
+    wait(1m)
+    expect since.outgoing_calls("MAIL").size == 2
+  })
+}
+
+test "a correction is saved whole or not at all, and mailed, even if the server crashes or its disk fails"
+    with scenarios {
+  set_time_limit(5m)
+  play(() => {
+    Cast { ann, pia, .. } = Cast()
+    post(pia, [3, 4])
+    book_days(ann, "pia", [3, 4])
+    to_storm = correcting(first_description(ann), "Storm")
+    (same_call, since) = (ann.with_header("idempotency-key", "one-correction"), checkpoint())
+    _ = simulate(() => same_call.post_call(to_storm))
+    expect charges(ann).count(line => line.contains("Storm")) is 0 | 2
+
+    same_call.send(to_storm)
+    expect charges(ann) == ["3 Storm 400.00", "4 Storm 400.00"]
+    expect first_description(ann).corrections == 1
+    wait(1h)
+    expect since.outgoing_calls("MAIL pia@example.com").any(mail => mail.contains("now: Storm"))
   })
 }
 

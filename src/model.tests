@@ -10,8 +10,9 @@ import ./account { signed_in }
 import ./availability
 import ./board
 import ./bookings
-import ./cast { plan_of }
-import ./day { march }
+import ./cast { correcting, plan_of }
+import ./corrections { Description }
+import ./day { march, Story }
 import ./main { play }
 import ./newsroom
 import ./people { change_job, invited, Job }
@@ -22,6 +23,12 @@ import ./statements { Statement }
 type Editor = ann | bo | cy
 type Desk = metro | sports
 type Photographer = pia | quin
+
+table Wording | story: Story {
+  flood       | "Flood"
+  storm       | "Storm"
+  gale        | "Gale"
+}
 
 // `early` is the percentage from three days before, and `late` from one day before.
 table Price | cents: Int | early: Int | late: Int {
@@ -50,6 +57,7 @@ fn Price.terms(self, cents: Int) -> Terms {
 data Hire {
   id: Text,
   assignment: Size,
+  wording: Wording,
   shift: Shift,
   editor: Editor,
   desk: Desk,
@@ -72,6 +80,11 @@ data Model {
   is_posted: List<Bool> = [true, true, true, true],  // by shift
   hires: List<Hire> = [],
   assignment_ids: List<Text> = [],
+  corrections: List<(Size, Wording)> = [],  // each with its assignment
+}
+
+fn Model.wording(self, assignment: Size) -> Wording {
+  @corrections.last_where(it => it.0 == assignment)?.1 else :flood
 }
 
 fn Model.standing(self, shift: Shift) -> Size? {
@@ -106,7 +119,17 @@ fn Model.charged(self, desk: Desk, shift: Shift) -> Int {
 
 fn Model.hire(edit self, id: Str, editor: Editor, shift: Shift, assignment: Size) {
   (price, rate) = (@prices[Int(shift.photographer)], @rate_on_offer(shift))
-  @hires.push(Hire { id, assignment, shift, editor, desk: @desks[Int(editor)], price, rate })
+  wording = @wording(assignment)
+  @hires.push(Hire {
+    id,
+    assignment,
+    wording,
+    shift,
+    editor,
+    desk: @desks[Int(editor)],
+    price,
+    rate,
+  })
 }
 
 fn Model.release(edit self, shift: Shift) {
@@ -176,10 +199,12 @@ fn pias_shifts(picked: Picked) -> List<Shift> {
 }
 
 // `change` has an editor, or else its own, drop or add each picked day of Pia's newest assignment.
+// `correct` is for the assignment that last booked a shift.
 type Step =
   | book_several(Editor, Picked)
   | change(Editor?, Picked)
   | change_again(Picked, Picked)
+  | correct(Editor?, Shift, Wording)
   | book(Editor, Shift)
   | cancel(Editor, Shift)
   | book_and_cancel(Editor, Shift)
@@ -198,6 +223,7 @@ fn take_step(office: Office, edit model: Model, step: Step) {
       change(office, edit model, none, first)
       change(office, edit model, none, second)
     }
+    :correct(editor, shift, wording) => correct(office, edit model, editor, shift, wording)
     :book(editor, shift) => book(office, edit model, editor, shift)
     :cancel(editor, shift) => cancel(office, edit model, editor, shift)
     :book_and_cancel(editor, shift) => {
@@ -246,6 +272,35 @@ fn change(office: Office, edit model: Model, editor: Editor?, picked: Picked) {
   })
 
   confirm(office, edit model, editor else newest.editor, :pia, newest.assignment, moves)
+}
+
+fn correct(office: Office, edit model: Model, editor: Editor?, shift: Shift, wording: Wording) {
+  Hire { assignment, editor: booker, .. } =
+    copy (model.hires.last_where(it => it.shift == shift) else return)
+  shown = Description {
+    photographer_id: office.photographers[Int(shift.photographer)].1,
+    assignment_id: model.assignment_ids[assignment],
+    story: model.wording(assignment).story,
+    corrections: model.corrections.count(it => it.0 == assignment),
+  }
+
+  is_allowed = (editor else booker) == booker and model.hires.any(it => {
+    it.assignment == assignment and it.notice is none and it.shift.day >= model.today
+  })
+
+  expect_outcome(
+    office.editors[Int(editor else booker)],
+    correcting(shown, wording.story),
+    is_allowed,
+  )
+  if not is_allowed or wording == model.wording(assignment) { return }
+
+  model.corrections.push((assignment, wording))
+  has_march_ended = model.today > 3
+  for edit hire in model.hires {
+    is_final = has_march_ended and hire.shift.day <= 3
+    if hire.assignment == assignment and not is_final { hire.wording = wording }
+  }
 }
 
 // The plan comes from the model, so even an editor who couldn't see it sends the real figures.
@@ -347,6 +402,7 @@ fn expect_lines(statement: Statement, model: Model, is_theirs: fn(Hire) -> Bool)
   for i, (hire, paid) in bill {
     line = statement.lines[i]
     expect line.date == date_of(hire.shift.day) and line.notice == hire.notice
+    expect line.story == hire.wording.story
     expect line.photographer == hire.shift.photographer.name
     expect line.desk == hire.desk.name and line.editor == hire.editor.name
     expect line.agreed.units == hire.agreed() and line.amount.units == paid
@@ -430,6 +486,8 @@ fn expect_schedule(office: Office, model: Model, editor: Editor) {
       shown.first_where(it => it.id == model.assignment_ids[assignment]) else panic("it's listed")
     expect listed.days.map(it => (it.date, it.terms.day_rate.units, it.fee.units))
       == hires.map(it => (date_of(it.shift.day), it.rate, it.fee(it.shift.day - model.today)))
+    expect listed.story == model.wording(assignment).story
+    expect listed.corrections == model.corrections.count(it => it.0 == assignment)
     expect listed.total.units == hires.sum(it => it.rate)
     expect listed.may_change == (hires[0].editor == editor)
     expect listed.may_add == (listed.may_change and hires[0].desk == model.desks[Int(editor)])
@@ -440,6 +498,20 @@ type Steps = List<Step> where 12 <= it.size <= 24
 
 test "the server agrees with a plain list of bookings" (steps: Steps) with scenarios {
   set_time_limit(10m)
+  compare(steps)
+}
+
+// Generated steps seldom reach April with an assignment under way.
+test "they agree on a correction on each day around the end of a month" with scenarios {
+  days_passed = List.filled(each(0..=5), Step.next_day)
+  compare(
+    [Step.book_several(:ann, 7), :change(none, 2), :book(:cy, :pia_in_march)]
+      + days_passed
+      + [Step.correct(none, :pia_in_april, :storm)]
+  )
+}
+
+fn compare(steps: [Step]) {
   play(() => {
     move_clock(24h * 27)
     var model = Model {}
