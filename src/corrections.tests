@@ -12,7 +12,6 @@ import ./main { play }
 import ./notices { mail_to_pia }
 import ./people { move_to_sports }
 import ./rate_cards { set_terms }
-import ./schedule
 import ./statements { Statement }
 
 const mill_lane = "Flood, Mill Lane, 8 am"

@@ -259,6 +259,11 @@ fn Booking.corrected(self, assignment: Assignment) -> Booking {
 // This day once the assignment's bookings have its description, whether they stand or were
 // canceled.
 pub fn Day.corrected(self, assignment: Assignment) -> Day {
+  claim @is_reworded_as(
+    result,
+    (was, story) => story == if was.is_in(assignment) { assignment.story } else { was.story },
+  )
+
   Day {
     booking: @booking.map(booking => booking.corrected(assignment)),
     cancellations: @cancellations.map(canceled => Cancellation {
@@ -285,4 +290,21 @@ pub fn Day.is_reworded_as(self, later: Day, allows: fn(Booking, Str) -> Bool) ->
   }
 
   true
+}
+
+// The photographer earns the same for both, and each desk pays the same.
+pub spec fn Day.costs_the_same_as(self, other: Day) -> Bool {
+  @earnings() == other.earnings()
+    and every desk_id: Text { @share_of(desk_id) == other.share_of(desk_id) }
+}
+
+pub proof fn rewording_moves_no_money(was: Day, day: Day) {
+  require was.is_reworded_as(day, (_, _) => true)
+  claim day.costs_the_same_as(was)
+
+  prove every from in 0..=was.cancellations.size {
+    day.highest_fee(from: from) == was.highest_fee(from: from)
+  }
+
+  prove every i in 0..was.cancellations.size { day.reduced_fee(i) == was.reduced_fee(i) }
 }

@@ -29,7 +29,9 @@ pub view CorrectionDialog(assignment: Assignment, on.close) {
       </hgroup>
       if assignment.corrections != @first_seen {
         <p class="alert warning" role="status">
-          <span>"It was corrected elsewhere, and is now: " <strong>{assignment.story}</strong></span>
+          <span>
+            "It was corrected elsewhere, and is now: " <strong>{assignment.story}</strong>
+          </span>
         </p>
       }
       <Field
