@@ -2,8 +2,8 @@
 
 A newsroom's book of freelance photographers' days, written in Stet.
 
-- **Photographers** post dates, a day rate and a cancellation fee that rises as the date approaches. They get one mail each time that days are booked or canceled, and a monthly statement.
-- **Editors** book assignments of up to 31 days for their desk, and shorten, extend or postpone one in a single step. Before they confirm, they see how much the desk's charges will move. They're shown first the canceled days that the paper already owes a fee for, since rebooking one waives that fee.
+- **Photographers** post dates, a day rate and a cancellation fee that rises as the date approaches. They get one mail each time that days are booked or canceled or a description is corrected, and a monthly statement.
+- **Editors** book assignments of up to 31 days for their desk, and shorten, extend or postpone one in a single step. Before they confirm, they see how much the desk's charges will move. They can also correct an assignment's description. They're shown first the canceled days that the paper already owes a fee for, since rebooking one waives that fee.
 - **A manager** adds the desks, gives people their roles, and sees the desks' charges beside the photographers' earnings. Managers can demote or disable each other.
 
 NOTES.md has the rules, and the questions that are still open.
@@ -30,7 +30,7 @@ For what the server sends (src/statements.stet, src/statement_laws.stet, src/boa
 - A photographer's or a desk's statement has a line for each of their charges in the month, and no others. Each has its booking's date, names and amount, and the total is their sum.
 - The totals on the desks' statements add up to those on the photographers', if they're read with no change in between. That counts everyone who has a line, so where one of them has left, see the manager's ledger.
 - That ledger has every line. Each subtotal is under the right name, and each side adds up to the bill.
-- Once a month has ended, no change alters its statements' lines or totals, apart from the names on them. A statement is only called final when its month had ended five minutes before.
+- Once a month has ended, no change alters its statements' lines, descriptions or totals, apart from the names on them. A statement is only called final when its month had ended five minutes before.
 - An editor is sent every posted, free day from today on that has a fee owed, and no others: once each, soonest first, with its terms and its fee.
 
 For booking an assignment and changing one (src/plans.stet and src/bookings.stet, in the terms of src/plan_rules.stet and src/booking_rules.stet):
@@ -42,9 +42,15 @@ For booking an assignment and changing one (src/plans.stet and src/bookings.stet
 - The desk's charges, over all days, move by exactly the plan's figure. An editor who has moved gets no figure.
 - It asks for one mail, to that photographer, which is given each changed day with what it then earns, and the coming days that were kept.
 
+For correcting a description (src/corrections.stet, in the terms of src/correction_rules.stet):
+- A correction is accepted just when the assignment's own editor sends it, at any desk, while it has a booked day from today on. It has to come with the present description and the present count of corrections, which each new description raises by one.
+- The new description is on each of that editor's bookings for the assignment, whether they're to come, worked or dropped, apart from those in a month that has ended. No other booking's description changes, and nothing else about any day.
+- On every day, the photographer earns what they did, and each desk pays what it did.
+- It asks for one mail, to that photographer, which is given both descriptions and just the coming days. One that's refused, or has the same text, changes nothing and asks for no mail.
+
 For every mutation (`State.rules` and `State.invariants` in src/state.stet):
-- Only the booking editor can cancel.
-- A booking can't be edited or replaced, so nobody is booked twice and later terms can't reach it. Its fee comes from its own terms, and a cancellation is never rewritten.
+- Only the booking editor can cancel, or correct a description.
+- Apart from its description, a booking can't be edited or replaced, so nobody is booked twice and later terms can't reach it. Its fee comes from its own terms, and nothing but its description is ever rewritten in a cancellation.
 - A booking is in its maker's name, for their desk, on a posted date, at the terms on offer.
 - No booking on a date before today is made or canceled.
 - No change, such as a new time zone, makes a booking cheaper to cancel, reopens a month, or brings back a posted or booked day that has passed.
@@ -65,6 +71,7 @@ For every mutation (`State.rules` and `State.invariants` in src/state.stet):
 - The week on the board, the calendar and the lists of coming assignments. src/model.tests compares those, the plans and the statements with a plain model that takes days one at a time, after each step of generated runs.
 - The month of days to pick from, and which dates a refusal names.
 - Noticing that a day which a step keeps was dropped and added again elsewhere, which leaves an assignment with the same days.
+- That a correction doesn't make a change of days stale, and that the lists of coming assignments show its description and count.
 - That a booking from an earlier release becomes an assignment of one day.
 - Whether a fee is labeled as waived or reduced, the mail's wording, order and delivery, and all that the screens and the CSV file show. That includes putting the owed days at the top of the board.
 - The limits on posting dates and on fee steps, unique desk names, and what happens when someone's role changes.
@@ -72,7 +79,7 @@ For every mutation (`State.rules` and `State.invariants` in src/state.stet):
 - People acting at once, in a few orders each, and lost replies, crashes and restarts.
 
 ## Finding your way
-Start with src/day.stet, which has the arithmetic, src/state.stet, which has the data and its rules, and src/access.stet, which says who may see what. src/plans.stet works out what an editor's picks would do, and src/bookings.stet does it. Most other files in src/ export what the screens in site/src/ call.
+Start with src/day.stet, which has the arithmetic, src/state.stet, which has the data and its rules, and src/access.stet, which says who may see what. src/plans.stet works out what an editor's picks would do, and src/bookings.stet does it. src/corrections.stet corrects a description. Most other files in src/ export what the screens in site/src/ call.
 
 The page uses Stet's look, data table, dialogs, menus, toasts, combobox, avatars and icons. The month calendar, the fee ladder and the short sums are plain markup, since they have no rows to sort, search or filter, which is what extra/data_table is for. Coming bookings use the look's list, since they're an agenda in date order. Days are picked in a month's grid, and not with the combobox's MultiSelect, which is for typing to search a list and wouldn't show which days are free or next to each other.
 
@@ -82,6 +89,6 @@ Stet's pages are experimental, and `stet doc KNOWN.pages` lists their known bugs
 For a hosting service, run `stet release --verify --target x86_64-linux-gnu` and then `stet deploy docker`, which adds a Dockerfile and out/backup. Ship everything in out/, and give it these settings. `stet doc DEPLOY BACKUPS` has the rest.
 - HOST=0.0.0.0 serves other machines, and PORT is 8080 by default. HOSTS lists the names that people call it by, separated by commas, such as notes.example.com or a router's nas.lan or nas.fritz.box. The server refuses any other, apart from an address or a local name such as localhost.
 - STET_BEHIND_PROXY=https says that a proxy in front of it handles TLS. With no proxy, as on a local network, set it to `none`. Passwords and cookies then travel unencrypted.
-- DATA is the folder that it saves in, which has to be on a disk that lasts. After the first start, set DATA_THERE=1, so that it won't start empty if that disk is missing. A release from before assignments can't open the data once this one has, so take a backup before you upgrade. Back it up with `out/backup --from FOLDER --to NEW_FOLDER`, and never with cp.
+- DATA is the folder that it saves in, which has to be on a disk that lasts. After the first start, set DATA_THERE=1, so that it won't start empty if that disk is missing. A release from before descriptions could be corrected can't open the data once this one has, so take a backup before you upgrade. Back it up with `out/backup --from FOLDER --to NEW_FOLDER`, and never with cp.
 - ADMIN_EMAIL and ADMIN_PASSWORD add a manager. Use an address that's yours, since its mail can reset the password. If no manager can sign in, a new address adds another.
 - SMTP is the mail relay's HOST:PORT, and SMTP_LOGIN is user:password@HOST if it needs a login. MAIL_FROM is the sender's address, and SITE_URL is where a mail's links lead.
