@@ -27,4 +27,4 @@ NOTES.md allows each of these, and some were settled before. Each was tried, and
 ### What's called proved
 Nothing claims that a new booking or assignment gets a new id. In a copy of the project, `stet prove` still passed when a day that's added again got its old booking's id, and when all of an editor's assignments also shared one id. A test failed for each. So the ticket's request, to prove that a cancellation ends only the booking that its editor saw, is met only as far as the ids differ.
 
-The claims on `change` also let an added day and the mail take their description from any of the assignment's booked days. That includes one in a month that has ended, which keeps its wording from before a correction. The program does use the corrected one.
+The claims on `change` also let an added day and the mail take their description from any of the assignment's booked days. That includes one in a month that has ended, which keeps its wording from before a correction. The program does use the corrected one, but no plain test checks that.
