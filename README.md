@@ -34,21 +34,21 @@ For what the server sends (src/statements.stet, src/statement_laws.stet, src/boa
 - An editor is sent every posted, free day from today on that has a fee owed, and no others: once each, soonest first, with its terms and its fee.
 
 For booking an assignment and changing one (src/plans.stet and src/bookings.stet, in the terms of src/plan_rules.stet and src/booking_rules.stet):
-- The plan that an editor is sent has each added day at the terms on offer, with the fee that it waives, and each dropped day at today's fee under its own terms. A day is marked as impossible just when it is. An editor who has moved isn't sent their old desk's earlier fees for a day that they drop.
-- A step is accepted just when an editor sends a plan that's still true, and in which every day is possible. It needs at least one day, and no date twice. A change also needs the assignment's own editor and a booked day from today on. To add days, the editor has to be at its desk still, and the added and kept days can come to 31 at most.
+- Before a *step*, which books an assignment or changes its days, the editor is sent a *plan*. It has each added day at the terms on offer, with the fee that it waives, and each dropped day at today's fee under its own terms. A day is marked as impossible when it can't be added or dropped, and never otherwise.
+- A step is accepted if its plan is still true and every day in it is possible. It needs at least one day, and no date twice. A change also needs the assignment's own editor, and a booked day from today on. To add days, the editor has to be at its desk still, and the added and kept days can come to 31 at most. Any other step is refused.
 - A step that's refused changes nothing, and asks for no mail.
 - One that's accepted leaves each of its days as booking or canceling that day alone would, at the terms or the fee that were sent, and touches no other day. The added days share the assignment's description, editor and desk.
-- A cancellation ends only the very booking that its editor was sent, even if the day has been dropped and added again since. That goes by the booking's id, and trusts Stet's store never to give one out twice.
-- The desk's charges, over all days, move by exactly the plan's figure. An editor who has moved gets no figure.
-- It asks for one mail, to that photographer, which is given each changed day with what it then earns, and the coming days that were kept.
+- A cancellation ends only the booking that its editor was sent, going by its id.
+- The desk's charges, over all days, move by exactly the plan's figure. An editor who has moved desks gets no such figure. They're sent only the fees for the days that they drop, and their old desk may pay more, if an earlier fee comes back.
+- An accepted step asks for one mail to the photographer. It's given each changed day with what that day then earns, and the coming days that were kept.
 
 For correcting a description (src/corrections.stet, in the terms of src/correction_rules.stet):
-- A correction is accepted just when the assignment's own editor sends it, at any desk, while it has a booked day from today on. It has to come with the present description and the present count of corrections, which each new description raises by one.
+- The assignment's own editor can correct it, at any desk, while it has a booked day from today on, unless it has been corrected since they saw it. Any other correction is refused.
 - The new description is on each of that editor's bookings for the assignment, whether they're to come, worked or dropped, apart from those in a month that has ended. No other booking's description changes, and nothing else about any day.
 - On every day, the photographer earns what they did, and each desk pays what it did.
-- It asks for one mail, to that photographer, which is given both descriptions and just the coming days. One that's refused, or has the same text, changes nothing and asks for no mail.
+- A correction asks for one mail to the photographer, which is given both descriptions and just the coming days. One that's refused, or has the same text, changes nothing and asks for no mail.
 
-For every mutation (`State.rules` and `State.invariants` in src/state.stet):
+For every change that's saved (`State.rules` and `State.invariants` in src/state.stet):
 - Only the booking editor can cancel, or correct a description.
 - Apart from its description, a booking can't be edited or replaced, so nobody is booked twice and later terms can't reach it. Its fee comes from its own terms, and nothing but its description is ever rewritten in a cancellation.
 - A booking is in its maker's name, for their desk, on a posted date, at the terms on offer.
@@ -60,10 +60,12 @@ For every mutation (`State.rules` and `State.invariants` in src/state.stet):
 ### Where the proofs stop
 - They end at the server's reply, and say nothing of the page. They cover the calls that return, and not one that panics or can't be saved.
 - They trust Stet's store and sign-in, and take today's date from `State.today`, which is only tested.
+- They tell bookings and assignments apart by their ids, and it's only tested that each new one gets an id of its own. That matters when a day is dropped and added again, and for keeping a correction out of an editor's other assignments.
+- They don't rule out that a day added after a correction gets the old description, from a month that has ended. Only generated tests try that, and they seldom reach it.
 - A final statement could still change if the machine's clock were set back into its month, or if the disk took over five minutes to save that month's last change. The owner has accepted that limit.
 
 ## What's checked at run time
-- That only a manager sets someone else's name. The proved rules for every mutation are also checked before each change is saved.
+- That only a manager sets someone else's name. The proved rules for every change are also checked before each one is saved.
 - The ranges of rates, steps and texts, as a request is read.
 
 ## What's only tested
