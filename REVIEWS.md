@@ -28,3 +28,35 @@ NOTES.md allows each of these, and some were settled before. Each was tried, and
 Nothing claims that a new booking or assignment gets a new id. In a copy of the project, `stet prove` still passed when a day that's added again got its old booking's id, and when all of an editor's assignments also shared one id. A test failed for each. So the ticket's request, to prove that a cancellation ends only the booking that its editor saw, is met only as far as the ids differ.
 
 The claims on `change` also let an added day and the mail take their description from any of the assignment's booked days. That includes one in a month that has ended, which keeps its wording from before a correction. The program does use the corrected one, but no plain test checks that.
+
+## 2027-01-08, second review, at 0e0ed99
+Two bugs, in the mail and in the ledger's search. Neither changes a charge. The code is the same as at the first review, so its bug is still open.
+
+### Bugs
+**1. A booking's mail is dropped after one try if the relay refuses it, even for a cause that passes.**
+- Input: the built server, with a small SMTP relay on the same machine. Ann books Pia for two days ahead, while the relay answers Pia's address with `552 5.2.2 Mailbox full`. Five seconds later it accepts her mail again.
+- Right answer: Pia gets the mail on a later try. NOTES.md says "A mail that can't be sent is tried for three days", with no exception. She doesn't confirm a booking, so unless she opens her calendar, that mail is how she learns of it.
+- What it did: it logged "gave up on a mail to a photographer", and nothing had come after 11 minutes. The booking stood, and Ann wasn't told. It did the same for `550 relay not permitted`, which is a mistake in the relay's setup, and so would lose every photographer's mail until it's mended. After `452 4.2.2 Mailbox full`, and six other replies, the mail came within about five minutes.
+- A test in src/notices.tests expects a 550 to be given up at once, so that much was meant. But neither NOTES.md nor README.md tells the owner.
+
+**2. The ledger's search doesn't find some of the words that its lines show.**
+- Input: Cy books Pia for the next four days and drops them all, for $700 in fees. The manager's ledger has four lines that say "Booked by cy" and "Cancellation fee". The manager types `Cancellation fee` in Search, and then `cy`.
+- Right answer: those four lines, both times. The same box finds lines by "Day rate", which is in the same column, and by the description that "Booked by cy" is under. It has no other way to pick out an editor's lines.
+- What it did: it showed no lines, as if the month had no cancellation fees and Cy had booked nothing. `$200.00` finds none either, though three lines show it. Seen in Chromium against the built server, and on other data in a scene.
+
+### For the owner to decide
+Each was tried. The last four are rules that NOTES.md already has.
+1. **"Free" can mean a $200 charge.** Ann drops March 3 for $200. Pia changes to a fee only on the day, and Ann rebooks it. Bookings then says "Free to cancel today", and the button says "Cancel for free", but Metro is left paying $200. The dialog's figures do say that the earlier fee comes back. Pia's list says "If canceled today, the fee is $0.00", though she'd earn $200.
+2. **The lists of coming bookings show no year.** Dates can be posted two years ahead, and March 3, 2028 appears as "Mar 3, Fri". In March 2027, that reads as this week.
+3. **The paper can owe a fee for a day that no desk can take over.** Pia withdrew a canceled day, and kept her $200. Cy canceled a photographer who had been disabled, and Sports paid $200. Neither day was on the board.
+4. **A disabled photographer can't see what they're owed,** as with that $200.
+5. **Two photographers with one name can't be told apart on the ledger.** Its Photographer filter shows both people's lines as one person's.
+6. **Setting the clock back reopens a final statement.** At 01:00 on April 1, Metro's March was final at $400. With the clock two hours back, Ann canceled March 31 and Cy took it over, and it fell to $0.
+
+### What was tried
+- **Upgrading** the data of three earlier versions (a735995, cd1753a and 0f71e84), each killed with mail waiting. The ledger was the same afterward, and an old booking could be corrected and changed. For the last two, all the waiting mail then came, in order. Each old build refused the upgraded data, and left it whole.
+- **Mail over SMTP,** with nine kinds of refusal. One photographer's refused mail didn't hold up another's.
+- **Accounts:** two managers disabling each other at once, inviting someone twice, disabling an invitee, withdrawing an invitation that was used, and people joining behind the manager's open dialog.
+- **The page:** seven screens and a dialog at a phone's width; real double clicks on the buttons that open the booking and canceling dialogs; typing a date on the board; "Book … instead" with several days, one of them taken; a booking's reply lost in a two-minute outage; late and offline presses on the calendar; terms in two windows; a reload while typing; a description of Unicode spaces; and the ledger's sorting and filters, with punctuation in a desk's name.
+- **`stet release`** passed on a clean clone.
+- **Not tried:** a relay with TLS or a login. Nor were `--verify`, `stet deploy docker` and out/backup, whose tools this copy of the toolchain lacks.
