@@ -167,16 +167,44 @@ test "a mail that fails for three days doesn't hold up the next any longer" with
   })
 }
 
-test "a mail that's refused is logged, and the next is tried at once" with scenarios {
+// The first word of each subject, for the mail that the relay has taken.
+fn mailed(name: Str, since: Checkpoint) -> List<Text> {
+  since.outgoing_calls("MAIL {name}@example.com").map(sent => "{sent.header("subject").cut(':').0}")
+}
+
+fn given_up(since: Checkpoint) -> Int {
+  since.log_lines().count(line => line.contains("gave up on a mail to a photographer"))
+}
+
+test "mail that's refused for two hours then arrives, in order" with scenarios {
   play(() => {
     Cast { ann, pia, .. } = Cast()
     post(pia, [20])
-    set_peer("smtp", :down)
+    set_peer("smtp", :status(each(552, 550)))
     since = checkpoint()
     book_and_cancel(ann, "pia", 20)
-    set_peer("smtp", :status(550))
-    wait(1m)
-    expect since.log_lines().count(line => line.contains("gave up on a mail to a photographer"))
-      == 2
+    wait(2h)
+    set_peer("smtp", :ok)
+    wait(15m)
+    expect mailed("pia", since) == ["Booked", "Canceled"]
+    expect given_up(since) == 0
+  })
+}
+
+test "a mail that's refused is only given up after three days, and the next is then tried"
+    with scenarios {
+  play(() => {
+    Cast { ann, pia, .. } = Cast()
+    post(pia, [20])
+    set_peer("smtp", :status(each(552, 550)))
+    since = checkpoint()
+    book_and_cancel(ann, "pia", 20)
+    wait(72h - 1m)
+    expect given_up(since) == 0
+    wait(20m)
+    expect given_up(since) == 1
+    set_peer("smtp", :ok)
+    wait(15m)
+    expect mailed("pia", since) == ["Canceled"] and given_up(since) == 1
   })
 }
