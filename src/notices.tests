@@ -1,6 +1,12 @@
-import server/scenarios { Checkpoint, checkpoint, kill, set_peer, start, wait }
+import server/scenarios {
+  Checkpoint, checkpoint, kill, move_clock, PeerResponse, set_peer, start, wait,
+}
 import ../share/terms { usual_terms }
-import ./cast { book, book_and_cancel, book_days, cancel, Cast, post }
+import ./account { signed_in }
+import ./cast {
+  adding, book, book_and_cancel, book_days, cancel, Cast, change_plan, changing, correct, dropping,
+  post,
+}
 import ./main { play }
 import ./rate_cards { set_terms }
 import ./statements
@@ -206,5 +212,58 @@ test "a mail that's refused is only given up after three days, and the next is t
     set_peer("smtp", :ok)
     wait(15m)
     expect mailed("pia", since) == ["Canceled"] and given_up(since) == 1
+  })
+}
+
+// Every reply that SMTP has for turning a mail down, and every way of giving none.
+fn failures() -> List<PeerResponse> {
+  deferrals: List<Int> = [421, 450, 451, 452, 454, 455]
+  refusals: List<Int> = [500, 501, 502, 503, 504, 521, 530, 535, 550, 551, 552, 553, 554, 555, 556]
+  (deferrals + refusals).map(code => PeerResponse.status(code)) + [:down, :drop, :stall]
+}
+
+// A mail is sent again if the relay didn't confirm it.
+fn without_repeats(subjects: [Text]) -> List<Text> { Set.of(subjects).keys() }
+
+test "whatever the relay does, mail of every kind is kept for three days, and holds up nobody else's"
+    with scenarios {
+  set_time_limit(5m)
+  play(() => {
+    Cast { ann, pia, quin, .. } = Cast()
+    for photographer in [pia, quin] { post(photographer, [20, 21]) }
+    set_peer("smtp", each(failures()))
+    since = checkpoint()
+    book(ann, "pia", 20)
+    ann.send(changing(change_plan(ann, adding([21]))))
+    correct(ann, "Storm")
+    ann.send(changing(change_plan(ann, dropping([20, 21]))))
+    wait(5m)
+    move_clock(71h)
+    wait(5m)
+
+    set_peer("smtp", :ok)
+    book(signed_in("cy"), "quin", 20)
+    wait(2m)
+    expect mailed("quin", since) == ["Booked"]
+    wait(20m)
+    expect without_repeats(mailed("pia", since)) == ["Booked", "Changed", "Corrected", "Canceled"]
+    expect given_up(since) == 0
+  })
+}
+
+test "a mail isn't given up for the time that the server was stopped" with scenarios {
+  play(() => {
+    Cast { ann, pia, .. } = Cast()
+    post(pia, [20])
+    set_peer("smtp", :status(451))
+    since = checkpoint()
+    book(ann, "pia", 20)
+    wait(1m)
+    kill()
+    set_peer("smtp", :ok)
+    move_clock(80h)
+    start([])
+    wait(15m)
+    expect mailed("pia", since) == ["Booked"]
   })
 }
