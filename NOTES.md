@@ -3,7 +3,7 @@
 ## Open questions
 This says what the app does until the owner decides otherwise.
 
-1. **Should a correction reach a month that has ended?** The ticket has it reach every line, but a final statement must never change, and the ticket doesn't lift that rule. So it doesn't: if an assignment runs from March into April and is corrected in April, March's lines keep the description that they had as March ended. The story then has one wording in each month. The alternative is to let a final statement's descriptions change, as its names can.
+1. **Should a refused invitation or password link be tried for three days too?** "A photographer's mail" is taken to be the mail about their bookings. The mail for signing in is the same for every role, and Stet's sign-in sends it. It doesn't wait behind a photographer's other mail, and is given up at once if the relay refuses the address, so it has to be asked for again. To change that, the app would have to handle the secret links itself (`password_reset.send_codes`).
 
 ## Rules that must always hold
 Money
@@ -29,6 +29,9 @@ Bookings
 - A cancellation is never rewritten, and a posted or booked day that has passed never changes or comes back. Only their descriptions can be corrected, until their month ends.
 - Only a photographer sets their own terms and posts their own dates. They can't withdraw a booked date, and nobody stays on offer once they have another role.
 
+Mail
+- A photographer's mail is tried for three days before it's given up, whatever the relay answers, and arrives in order.
+
 Who may see and do what
 
 | Person | Sees | Does |
@@ -50,7 +53,7 @@ Who may see and do what
 - A kept day that passes, or gets dearer to cancel, doesn't make a step stale. The step is only refused if that leaves the assignment over.
 - An editor who moves desks can still drop what they booked, and the old desk is still charged. They see only those days' fees, even if a drop brings back part of their new desk's earlier fee, and can't add days for the old desk.
 - From Bookings, an assignment's editor can correct its description until it's over, even after moving desks. The field starts with the present text, and takes what a booking does: up to 200 characters, and not a blank.
-- A correction replaces the description in the lists, the statements, the ledger and the CSV files, for days that were worked or dropped too, apart from those in a month that has ended. Days that are added later get it too.
+- A correction replaces the description in the lists, the statements, the ledger and the CSV files, for days that were worked or dropped too, apart from those in a month that has ended, which keep the wording that they had. Days that are added later get it too.
 - If the description was corrected elsewhere since the editor saw it, even if it was then changed back, nothing is saved or mailed. They're shown the present one, and keep what they typed. Saving the same text changes nothing, and sends no mail.
 - A correction doesn't make a step stale, and a step doesn't make a correction stale.
 - Nobody cancels for an editor who has left. Their bookings stand, and are charged.
@@ -69,5 +72,6 @@ Who may see and do what
 - A photographer who is disabled or has another role can't see their statements, even if they're owed money. The manager's ledger has their lines.
 - A photographer gets one mail for each step, in the order that those were made. It lists by date the days booked with their rates, the days canceled with what each earns unless it's rebooked, and the coming days that were kept. If that comes to just one day, it's a sentence and not a list.
 - They get one mail for each correction, in order with the others. It has the old description, the new one and the assignment's coming days.
-- A mail that can't be sent is tried for three days, and holds up their later ones meanwhile. They don't confirm a booking, since posting the date was their offer.
+- A mail that can't be sent holds up their later ones, but no other photographer's. Each mail's three days begin when its turn comes, and it's only given up when a try fails after those.
+- A photographer doesn't confirm a booking, since posting the date was their offer.
 - A statement shows and prints 100 lines at a time. Its totals and its CSV file always cover the whole month, whatever is filtered.

@@ -94,3 +94,5 @@ For a hosting service, run `stet release --verify --target x86_64-linux-gnu` and
 - DATA is the folder that it saves in, which has to be on a disk that lasts. After the first start, set DATA_THERE=1, so that it won't start empty if that disk is missing. A release from before descriptions could be corrected can't open the data once this one has, so take a backup before you upgrade. Back it up with `out/backup --from FOLDER --to NEW_FOLDER`, and never with cp.
 - ADMIN_EMAIL and ADMIN_PASSWORD add a manager. Use an address that's yours, since its mail can reset the password. If no manager can sign in, a new address adds another.
 - SMTP is the mail relay's HOST:PORT, and SMTP_LOGIN is user:password@HOST if it needs a login. MAIL_FROM is the sender's address, and SITE_URL is where a mail's links lead.
+
+If the relay is down or refuses a mail about a photographer's bookings, that mail is tried for three days, while their later ones wait. It's then given up, and the next is tried. The only record of that is in the server's log, on standard error: look for "gave up on a mail to a photographer", which is followed by the last try's error. The booking stands, and is on their calendar.

@@ -136,10 +136,6 @@ pub fn send_queued() {
 
 // A job that the queue gave up on wouldn't start the next. So to give up, this logs and returns.
 fn send(mailer: Mailer, site_url: Href, job: jobs.Job<Notice>) {
-  if job.earlier_tries > 0 and Clock.now() > job.added_at + 72h {
-    return log_unsent("it has failed for three days")
-  }
-
   member = database.members().get(job.value.photographer_id) else return
   address = smtp.Address.parse_international(member.name) else return log_unsent("bad address")
   calendar: Href = "{site_url}/calendar"
@@ -151,8 +147,12 @@ fn send(mailer: Mailer, site_url: Href, job: jobs.Job<Notice>) {
   }
 
   match mail.try_send_smtp(mailer.relay, job.idempotency_key, message) {
-    :give_up(reason, _) => log_unsent("{reason}")
-    verdict => jobs.require_sent(verdict)
+    :done(_) => {}
+    // Even a refusal that's worded as final may pass, as when a mailbox is full.
+    :give_up(reason, _) | :retry(reason) | :busy(reason) | :outcome_unknown(reason) => {
+      if job.earlier_tries == 0 or Clock.now() <= job.added_at + 72h { fail reason }
+      log_unsent("it has failed for three days: {reason}")
+    }
   }
 }
 

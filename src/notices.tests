@@ -267,3 +267,22 @@ test "a mail isn't given up for the time that the server was stopped" with scena
     expect mailed("pia", since) == ["Booked"]
   })
 }
+
+test "whatever the relay does, a mail is given up once, after three days" with scenarios {
+  set_time_limit(5m)
+  play(() => {
+    Cast { ann, pia, .. } = Cast()
+    post(pia, [20])
+    set_peer("smtp", each(failures()))
+    since = checkpoint()
+    book_and_cancel(ann, "pia", 20)
+    wait(5m)
+    move_clock(72h)
+    for _ in 0..3 { wait(10m) }
+    expect given_up(since) == 1
+    set_peer("smtp", :ok)
+    later = checkpoint()
+    wait(15m)
+    expect mailed("pia", later) == ["Canceled"] and given_up(since) == 1
+  })
+}
