@@ -1,0 +1,123 @@
+// What the screens say that canceling costs, on a day that has been canceled before.
+import test_tabs { css }
+import server/scenarios
+import ../share/money { Money }
+import ../share/terms { terms_of, usual_terms }
+import ./bookings { march_charges }
+import ./cast { book, book_and_cancel, book_days, Cast }
+import ./main { play }
+import ./people { move_to_sports }
+import ./rate_cards { set_terms }
+import ./statements
+
+const own_fees_only = "These are the booking's own fees. Your desk's earlier fee can come back too."
+const may_pay_more = "Metro may pay more, if an earlier fee comes back."
+
+// Ann has dropped March 3 for 200, and Pia now only asks for a fee on the day.
+fn after_anns_drop() -> Cast {
+  cast = Cast.all_posted()
+  book_and_cancel(cast.ann, "pia", 3)
+  set_terms(cast.pia, terms_of(400, [(0, 100)]))
+  cast
+}
+
+fn pias_earnings(cast: Cast) -> Money {
+  cast.pia.send(Server.statements.for_photographer(none)).total
+}
+
+fn pias_list(cast: Cast) -> List<Text> {
+  cast.pia.open_tab("/calendar").texts(css(".coming-day small"))
+}
+
+test "canceling isn't free if the desk's own earlier fee comes back" with scenarios, test_tabs {
+  play(() => {
+    cast = after_anns_drop()
+    book(cast.ann, "pia", 3)
+    for editor in [cast.ann, cast.bo] {
+      expect editor.open_tab("/bookings").texts(css(".cost > *"))
+        == ["$200.00 to cancel today", "Rises to $400.00 on Wed, Mar 3"]
+    }
+
+    expect pias_list(cast) == ["If canceled today, the fee is $200.00"]
+    tab = cast.ann.open_tab("/bookings")
+    tab.click("Cancel pia on Wed, Mar 3")
+    expect tab.has_text(css("dialog"), "Metro will be charged $200.00.")
+    expect tab.texts(css(".plan dd")) == ["$0.00 fee", "Down $200.00"]
+    expect tab.texts(css(".ladder dd")) == ["$0.00", "$400.00"] and tab.is_visible(own_fees_only)
+    tab.click("Cancel for $200.00")
+    expect (march_charges(cast.ann), pias_earnings(cast)) == (200, 200)
+  })
+}
+
+test "another desk's fee doesn't count for the editor, but does for the photographer"
+    with scenarios, test_tabs {
+  play(() => {
+    cast = after_anns_drop()
+    book(cast.cy, "pia", 3)
+    expect pias_list(cast) == ["If canceled today, the fee is $200.00"]
+    tab = cast.cy.open_tab("/bookings")
+    expect tab.texts(css(".cost > *")) == ["Free to cancel today", "Rises to $400.00 on Wed, Mar 3"]
+    tab.click("Cancel pia on Wed, Mar 3")
+    expect tab.is_visible("There's no fee for canceling today.")
+    expect tab.texts(css(".plan dd")) == ["No fee", "Down $400.00"]
+    expect tab.texts(css(".ladder dd")) == ["Free", "$400.00"] and not tab.is_visible(own_fees_only)
+    tab.click("Cancel for free")
+    expect (march_charges(cast.cy), march_charges(cast.ann)) == (0, 200)
+  })
+}
+
+test "a cost doesn't rise until the booking's fee passes the one that comes back"
+    with scenarios, test_tabs {
+  play(() => {
+    Cast { ann, pia, .. } = Cast.all_posted()
+    set_terms(pia, terms_of(400, [(7, 50), (0, 100)]))
+    book_and_cancel(ann, "pia", 6)
+    set_terms(pia, usual_terms(400))
+    book_days(ann, "pia", [6, 7])
+    tab = ann.open_tab("/bookings")
+    expect tab.texts(css(".cost > *")) == [
+      "$200.00 to cancel today",
+      "Rises to $400.00 on Sat, Mar 6",
+      "$100.00 to cancel today",
+      "Rises to $200.00 on Thu, Mar 4",
+    ]
+    tab.click("Change Flood")
+    tab.click("Select all remaining days")
+    expect tab.has_text(css("dialog"), "Metro will be charged $300.00.")
+    expect tab.is_visible("Down $500.00")
+    tab.click("Cancel for $300.00")
+    expect march_charges(ann) == 300
+  })
+}
+
+test "an editor who has moved is told the same, whether or not an earlier fee comes back"
+    with scenarios, test_tabs {
+  play(() => {
+    Cast { manager, ann, bo, pia, .. } = Cast.all_posted()
+    has_earlier_fee = each(true, false)
+    if has_earlier_fee { book_and_cancel(bo, "pia", 3) }
+    set_terms(pia, terms_of(400, [(7, 10)]))
+    book(ann, "pia", 3)
+    move_to_sports(manager, "ann")
+    tab = ann.open_tab("/bookings")
+    expect tab.texts(css(".cost > *")) == ["The booking's fee is $40.00 today", may_pay_more]
+    tab.click("Cancel pia on Wed, Mar 3")
+    expect tab.has_text(css("dialog"), "The booking's fee is $40.00 today. {may_pay_more}")
+    expect not tab.screen().contains("$200.00") and not tab.screen().contains("$160.00")
+    tab.click("Cancel for $40.00")
+    expect march_charges(bo) == if has_earlier_fee { 200 } else { 40 }
+  })
+}
+
+test "the fee steps for a new booking say when the desk's earlier fee would come back too"
+    with scenarios, test_tabs {
+  play(() => {
+    cast = after_anns_drop()
+    is_own_fee = each(true, false)
+    tab = (if is_own_fee { cast.bo } else { cast.cy }).open_tab("/board")
+    tab.click("Take over pia on Wed, Mar 3")
+    if each(true, false) { tab.click("Add Thu, Mar 4") }
+    expect tab.texts(css(".ladder dd")) == [if is_own_fee { "$0.00" } else { "Free" }, "$400.00"]
+    expect tab.is_visible(own_fees_only) == is_own_fee
+  })
+}
