@@ -1,10 +1,10 @@
 // What the screens say that canceling costs, on a day that has been canceled before.
 import test_tabs { css }
-import server/scenarios
+import server/scenarios { move_clock }
 import ../share/money { Money }
-import ../share/terms { terms_of, usual_terms }
+import ../share/terms { Terms, terms_of, usual_terms }
 import ./bookings { march_charges }
-import ./cast { book, book_and_cancel, book_days, Cast }
+import ./cast { book, book_and_cancel, book_days, Cast, post }
 import ./main { play }
 import ./people { move_to_sports }
 import ./rate_cards { set_terms }
@@ -119,5 +119,91 @@ test "the fee steps for a new booking say when the desk's earlier fee would come
     if each(true, false) { tab.click("Add Thu, Mar 4") }
     expect tab.texts(css(".ladder dd")) == [if is_own_fee { "$0.00" } else { "Free" }, "$400.00"]
     expect tab.is_visible(own_fees_only) == is_own_fee
+  })
+}
+
+// ## Any history
+
+type Offer = usual | cheap | only_on_the_day | steep | slight
+
+fn Offer.terms(self) -> Terms {
+  match self {
+    :usual => usual_terms(400)
+    :cheap => usual_terms(133.33)
+    :only_on_the_day => terms_of(400, [(0, 100)])
+    :steep => terms_of(450, [(7, 60), (2, 90)])
+    :slight => terms_of(400, [(7, 10)])
+  }
+}
+
+data EarlierDrop { is_metros: Bool, offer: Offer }
+type History = List<EarlierDrop> where 1 <= it.size <= 3
+type DaysLater = Int where 0 <= it <= 4
+
+// Every figure comes from the screens, and is compared with the statements afterward.
+test "whatever a day's history, everyone is shown what canceling it then comes to" (
+  history: History,
+  offer: Offer,
+  days_later: DaysLater,
+  has_moved: Bool,
+) with scenarios, test_tabs {
+  set_time_limit(10m)
+  play(() => {
+    cast = Cast()
+    post(cast.pia, [5, 6])
+    for earlier in history {
+      set_terms(cast.pia, earlier.offer.terms())
+      book_and_cancel(if earlier.is_metros { cast.bo } else { cast.cy }, "pia", 5)
+    }
+
+    set_terms(cast.pia, offer.terms())
+    book_days(cast.ann, "pia", [5, 6])
+    if has_moved { move_to_sports(cast.manager, "ann") }
+    move_clock(24h * days_later)
+
+    for_metro = cast.bo.open_tab("/bookings").texts(css(".cost span"))
+    for_pia = pias_list(cast)
+    tab = cast.ann.open_tab("/bookings")
+    for_ann = tab.texts(css(".cost span"))
+    tab.click("Change Flood")
+    tab.click("Select all remaining days")
+    (screen, button) = (tab.screen(), tab.texts(css("button.danger"))[0])
+    tab.click(button)
+
+    charged = cast.bo.send(Server.statements.for_desk(none)).lines
+    earned = cast.pia.send(Server.statements.for_photographer(none)).lines
+    paid = day_totals(charged)
+    expect for_metro == paid.map(it => "{if it == 0 { "Free" } else { "${it}" }} to cancel today")
+    expect for_pia == day_totals(earned).map(it => "If canceled today, the fee is ${it}")
+    if has_moved {
+      own_fees = charged.filter(line => line.editor == "ann").map(line => line.agreed)
+      expect for_ann == own_fees.map(it => "The booking's fee is ${it} today")
+      expect screen.contains("The booking's fee is ${own_fees.sum()} today. {may_pay_more}")
+    } else if paid.sum() == 0 {
+      expect for_ann == for_metro and button == "Cancel for free"
+    } else {
+      expect for_ann == for_metro and button == "Cancel for ${paid.sum()}"
+      expect screen.contains("Metro will be charged ${paid.sum()}.")
+    }
+  })
+}
+
+fn day_totals(lines: [statements.Line]) -> List<Money> {
+  [5, 6].map(day => lines.filter(line => line.date.day == day).sum(line => line.amount))
+}
+
+test "an editor who has moved is never told that canceling is free" with scenarios, test_tabs {
+  play(() => {
+    cast = after_anns_drop()
+    day = each(3, 4)  // An earlier fee only comes back on the first.
+    book(cast.ann, "pia", day)
+    move_to_sports(cast.manager, "ann")
+    tab = cast.ann.open_tab("/bookings")
+    expect tab.is_visible(may_pay_more)
+    tab.click("Change Flood")
+    tab.click("Select all remaining days")
+    expect tab.has_text(css("dialog"), "The booking's fee is $0.00 today. {may_pay_more}")
+    screen = tab.screen().lower_ascii()
+    expect not ["free", "no fee", "for $0.00"].any(it => screen.contains(it))
   })
 }

@@ -91,6 +91,10 @@ fn Model.standing(self, shift: Shift) -> Size? {
   @hires.find_where(hire => hire.shift == shift and hire.notice is none)
 }
 
+fn Model.coming(self) -> List<Hire> {
+  Shift.all.filter(it => it.day >= @today).filter_map(it => @standing(it).map(i => copy @hires[i]))
+}
+
 fn Model.earnings(self, shift: Shift) -> Int {
   if @standing(shift) is some(i) { return @hires[i].rate }
   @hires.filter(hire => hire.shift == shift).map(hire => hire.agreed()).max() else 0
@@ -134,6 +138,19 @@ fn Model.hire(edit self, id: Str, editor: Editor, shift: Shift, assignment: Size
 
 fn Model.release(edit self, shift: Shift) {
   @hires[@standing(shift) else panic("it's booked")].notice = shift.day - @today
+}
+
+fn Model.if_canceled(self, shift: Shift, on_day: Int) -> Model {
+  var after = Model { ..self, today: on_day }
+  after.release(shift)
+  after
+}
+
+// What an editor at `desk` is told that it costs to cancel on a day. Once they've moved, that's
+// just the booking's fee.
+fn Model.cost(self, desk: Desk, hire: Hire, on_day: Int) -> Int {
+  if hire.desk != desk { return hire.fee(hire.shift.day - on_day) }
+  @if_canceled(hire.shift, on_day).charged(desk, hire.shift)
 }
 
 // What an editor would be shown for a day, if nothing were in the way.
@@ -470,12 +487,8 @@ fn expect_board(office: Office, model: Model, editor: Editor) {
 }
 
 fn expect_schedule(office: Office, model: Model, editor: Editor) {
-  coming = Shift.all
-    .filter_map(shift => model.standing(shift).map(i => copy model.hires[i]))
-    .filter(it => {
-      it.shift.day >= model.today and (it.desk == model.desks[Int(editor)] or it.editor == editor)
-    })
-
+  desk = model.desks[Int(editor)]
+  coming = model.coming().filter(it => it.desk == desk or it.editor == editor)
   shown = office.editors[Int(editor)].send(Server.schedule.for_desk()).assignments
   assignments = Set.of(coming.map(it => it.assignment))
   expect shown.size == assignments.size
@@ -485,13 +498,22 @@ fn expect_schedule(office: Office, model: Model, editor: Editor) {
     listed =
       shown.first_where(it => it.id == model.assignment_ids[assignment]) else panic("it's listed")
     expect listed.days.map(it => (it.date, it.terms.day_rate.units, it.fee.units))
-      == hires.map(it => (date_of(it.shift.day), it.rate, it.fee(it.shift.day - model.today)))
+      == hires.map(it => (date_of(it.shift.day), it.rate, model.cost(desk, it, model.today)))
     expect listed.story == model.wording(assignment).story
     expect listed.corrections == model.corrections.count(it => it.0 == assignment)
     expect listed.total.units == hires.sum(it => it.rate)
     expect listed.may_change == (hires[0].editor == editor)
-    expect listed.may_add == (listed.may_change and hires[0].desk == model.desks[Int(editor)])
+    expect listed.may_add == (listed.may_change and hires[0].desk == desk)
   }
+}
+
+fn expect_coming_days(office: Office, model: Model, photographer: Photographer) {
+  shown = office.photographers[Int(photographer)].0.send(Server.schedule.for_photographer())
+  hires = model.coming().filter(it => it.shift.photographer == photographer)
+  expect shown.assignments.flat_map(it => it.days.map(day => (day.date, day.fee.units))).sorted()
+    == hires.map(
+      it => (date_of(it.shift.day), model.if_canceled(it.shift, model.today).earnings(it.shift))
+    )
 }
 
 type Steps = List<Step> where 12 <= it.size <= 24
@@ -511,6 +533,22 @@ test "they agree on a correction on each day around the end of a month" with sce
   )
 }
 
+// Nor do they often book a day again for a lower fee, and then let days pass.
+test "they agree on a day whose earlier fees would come back" with scenarios {
+  shift = Shift.pia_in_march
+  compare([
+    Step.book_and_cancel(each(Editor.bo, :cy), shift),
+    :set_price(:pia, :odd),
+    :book_and_cancel(each(Editor.bo, :cy), shift),
+    :set_price(:pia, each(Price.low, :odd)),
+    :book(:ann, shift),
+    :move_desk(:ann, :sports),
+    :next_day,
+    :next_day,
+    :cancel(:ann, shift),
+  ])
+}
+
 fn compare(steps: [Step]) {
   play(() => {
     move_clock(24h * 27)
@@ -520,6 +558,7 @@ fn compare(steps: [Step]) {
       take_step(office, edit model, step)
       expect_statements(office, model)
       for shift in Shift.all { expect_calendar(office, model, shift) }
+      for photographer in Photographer.all { expect_coming_days(office, model, photographer) }
       for editor in Editor.all {
         expect_board(office, model, editor)
         expect_schedule(office, model, editor)

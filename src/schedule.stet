@@ -6,7 +6,7 @@ import ../share/terms { Terms }
 import ./access { Editor }
 import ./day { Story }
 import ./ledger { Entry, Period }
-import ./state { State }
+import ./state { opened, State }
 
 // `fee` is for canceling today.
 pub data BookedDay { key date: Date, terms: Terms, fee: Money }
@@ -29,11 +29,37 @@ pub data Assignment {
 pub data Schedule { today: Date, assignments: List<Assignment> }
 
 export query for_photographer(user: User, db: State, now: Now) -> Schedule {
+  // Each figure is what the photographer would earn for that day.
+  claim if succeeds {
+    result.today == db.today(now) and every assignment in result.assignments {
+      every listed in assignment.days {
+        if opened(db.days.row((listed.date, user.id))).canceled(listed.date, result.today) returns freed {
+          listed.fee == freed.earnings()
+        }
+      }
+    }
+  }
+
   today = db.today(now)
   schedule(db, today, access.photographer(user).entries(db, Period.starting(today)), none)
 }
 
 export query for_desk(user: User, db: State, now: Now) -> Schedule {
+  // Each figure is what the desk would be left paying for that day. An editor who has moved gets
+  // only the booking's own fee.
+  claim if succeeds and db.editor_desks.row(user.id) is some(desk_id) {
+    result.today == db.today(now) and every assignment in result.assignments {
+      every listed in assignment.days {
+        saved = opened(db.days.row((listed.date, assignment.photographer_id)))
+        saved.booking is some(booking) and if booking.desk_id == desk_id {
+          if saved.canceled(listed.date, result.today) returns freed { listed.fee == freed.share_of(desk_id) }
+        } else {
+          booking.editor_id == user.id and listed.fee == booking.terms.fee(time.days_between(result.today, listed.date))
+        }
+      }
+    }
+  }
+
   (editor, today) = (access.editor(db, user), db.today(now))
   entries = editor.entries(db, Period.starting(today))
   schedule(db, today, entries, editor)
