@@ -14,6 +14,7 @@ Money
 - A photographer never earns less for a day because it was rebooked, even if it's then canceled again.
 - Every desk's charges and every photographer's earnings are just what booking and canceling a step's days one at a time would give.
 - If nothing else happens in between, a desk's charges move by exactly the figure that its editor was shown.
+- If nothing else happens in between, the cost of canceling that a desk's editor is shown is what that desk then pays for those days, and the figure that the photographer is shown is what they earn.
 - A correction of a description changes no date, rate, fee or total, and no other assignment.
 - A statement that has been shown as final never changes, apart from the names on it. That includes its descriptions. Being final goes by the server's clock, so this doesn't hold if that's set back into the month, or if a save takes over five minutes.
 - Every canceled day that has a fee owed, and is still on offer, is put before each editor.
@@ -49,9 +50,11 @@ Who may see and do what
 - One step can drop some days and add others. A dropped day is an ordinary cancellation, an added day is an ordinary booking at the terms on offer now, and a kept day is untouched. A step with no days, or with a date twice, is refused.
 - An assignment with no booked day from today on is over, and can't be changed.
 - Before confirming, the editor sees each added day's rate and any fee that it waives, each dropped day's fee, and how much their desk's charges go up or down over all months. That counts the desk's own earlier fees that are waived or come back.
+- The cost of canceling, on Bookings and in the dialog's sentence and button, counts the desk's own earlier fees that come back, and no other desk's. "Rises to" gives the next day on which that cost goes up.
+- A table of fee steps gives the booking's own terms. If the desk's earlier fee could come back too, it says so, and calls no step free.
 - A step is stale if one of its days has been taken, withdrawn or has passed, if such a day's terms or fee have changed, if the assignment was changed elsewhere, or if the editor has moved desks meanwhile. Nothing is then saved or mailed. The editor is told which dates, and sees the new figures before confirming again. They keep their description, and every pick that's still possible.
 - A kept day that passes, or gets dearer to cancel, doesn't make a step stale. The step is only refused if that leaves the assignment over.
-- An editor who moves desks can still drop what they booked, and the old desk is still charged. They see only those days' fees, even if a drop brings back part of their new desk's earlier fee, and can't add days for the old desk.
+- An editor who moves desks can still drop what they booked, and the old desk is still charged. They can't add days for it. They see only the booking's own fees, even if a drop brings back part of their new desk's earlier fee. They're always told that the old desk may pay more, and never that canceling is free.
 - From Bookings, an assignment's editor can correct its description until it's over, even after moving desks. The field starts with the present text, and takes what a booking does: up to 200 characters, and not a blank.
 - A correction replaces the description in the lists, the statements, the ledger and the CSV files, for days that were worked or dropped too, apart from those in a month that has ended, which keep the wording that they had. Days that are added later get it too.
 - If the description was corrected elsewhere since the editor saw it, even if it was then changed back, nothing is saved or mailed. They're shown the present one, and keep what they typed. Saving the same text changes nothing, and sends no mail.

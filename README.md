@@ -26,12 +26,13 @@ For every day (src/day.stet, share/terms.stet):
 - Rebooking a day never lowers what the photographer earns for it, even if it's then canceled again.
 - A fee is the highest step reached, to the nearest cent. It never falls as the date approaches, or exceeds the day rate.
 
-For what the server sends (src/statements.stet, src/statement_laws.stet, src/board.stet):
+For what the server sends (src/statements.stet, src/statement_laws.stet, src/board.stet, src/schedule.stet):
 - A photographer's or a desk's statement has a line for each of their charges in the month, and no others. Each has its booking's date, names and amount, and the total is their sum.
 - The totals on the desks' statements add up to those on the photographers', if they're read with no change in between. That counts everyone who has a line, so where one of them has left, see the manager's ledger.
 - That ledger has every line. Each subtotal is under the right name, and each side adds up to the bill.
 - Once a month has ended, no change alters its statements' lines, descriptions or totals, apart from the names on them. A statement is only called final when its month had ended five minutes before.
 - An editor is sent every posted, free day from today on that has a fee owed, and no others: once each, soonest first, with its terms and its fee.
+- Each day on a list of coming bookings has what canceling it today would come to. A photographer is sent what they'd earn, and an editor what their desk would be left paying. An editor who has moved is sent only the booking's own fee. Which days are listed, and when and how far a cost rises, are only tested.
 
 For booking an assignment and changing one (src/plans.stet and src/bookings.stet, in the terms of src/plan_rules.stet and src/booking_rules.stet):
 - Before a *step*, which books an assignment or changes its days, the editor is sent a *plan*. It has each added day at the terms on offer, with the fee that it waives, and each dropped day at today's fee under its own terms. A day is marked as impossible when it can't be added or dropped, and never otherwise.
@@ -71,6 +72,7 @@ For every change that's saved (`State.rules` and `State.invariants` in src/state
 ## What's only tested
 - Working out today's date in the newsroom's time zone.
 - The week on the board, the calendar and the lists of coming assignments. src/model.tests compares those, the plans and the statements with a plain model that takes days one at a time, after each step of generated runs.
+- That the dialog's sentence and button add up the plan's figures, and that an editor who has moved is never told that canceling is free. src/canceling.tests draws a day's history, reads the screens, cancels, and compares them with the statements.
 - The month of days to pick from, and which dates a refusal names.
 - Noticing that a day which a step keeps was dropped and added again elsewhere, which leaves an assignment with the same days.
 - That a correction doesn't make a change of days stale, and that the lists of coming assignments show its description and count.

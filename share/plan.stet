@@ -20,6 +20,9 @@ pub data FreeDay { terms: Terms, owed: Amount, owed_by_desk: Amount }
 // for the day would come back.
 pub data Drop { booking_id: Text, terms: Terms, fee: Amount, returning: Amount }
 
+// What the desk is left paying for the day.
+pub fn Drop.cost(self) -> Money { Money(@fee) + @returning }
+
 pub table Obstacle | words: Str {
   passed           | "Now in the past"
   taken            | "Already booked"
@@ -47,7 +50,7 @@ pub data Plan {
 pub fn Line.desk_change(self) -> Money {
   match @effect {
     :adds(day) => Money(day.terms.day_rate) - day.owed_by_desk
-    :drops(drop) => Money(drop.fee) + drop.returning - drop.terms.day_rate
+    :drops(drop) => drop.cost() - drop.terms.day_rate
     :blocked(_) => 0
   }
 }

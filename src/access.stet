@@ -104,22 +104,29 @@ pub fn Editor.day_status(self, db: State, key: DayKey, posted: Terms) -> DayStat
   })
 }
 
-// What it would do to drop a day, or none if that isn't in this editor's assignment. An editor who
-// has moved sees only the fee, since their old desk's other charges are no longer their business.
+// What the editor's desk would be left paying for a day if its booking were canceled on `today`, or
+// none if they can't see one there. An editor who has moved gets only the booking's fee, since
+// their old desk's other charges are no longer their business.
+pub fn Editor.cost_of_canceling(self, db: State, key: DayKey, today: Date) -> Money? {
+  day = opened(db.days.get(key))
+  booking = try day.booking
+  if booking.desk_id == @desk_id { return day.canceled(key.0, today).charged_to(@desk_id) }
+  if @may_cancel(booking) { Money(booking.cancellation(key.0, today).fee) } else { none }
+}
+
+// What it would do to drop a day, or none if that isn't in this editor's assignment.
 pub fn Editor.drop(self, db: State, key: DayKey, assignment_id: Text?, today: Date) -> Drop? {
   spec standing = opened(db.days.row(key)).booking
   claim (result is not none)
     == (standing is some(own) and own.editor_id == @id and own.assignment_id == assignment_id)
   claim if result is some(shown) and standing?.desk_id != @desk_id { shown.returning == 0 }
 
-  day = opened(db.days.get(key))
-  booking = try day.booking
+  booking = try opened(db.days.get(key)).booking
   if booking.assignment_id != assignment_id or not @may_cancel(booking) { return none }
 
   fee = Money(booking.cancellation(key.0, today).fee)
-  is_own_desk = booking.desk_id == @desk_id
-  returning = if is_own_desk { day.canceled(key.0, today).charged_to(@desk_id) - fee } else { 0 }
-  Drop { booking_id: booking.id, terms: booking.terms, fee, returning }
+  cost = try @cost_of_canceling(db, key, today)
+  Drop { booking_id: booking.id, terms: booking.terms, fee, returning: cost - fee }
 }
 
 // One assignment's part in a day: its booking, if that stands, and how often it has dropped the

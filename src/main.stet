@@ -25,6 +25,7 @@ claim never uses private_rows.read_as except [
   access.Photographer.day,
   access.Photographer.entries,
   access.Editor.day_status,
+  access.Editor.cost_of_canceling,
   access.Editor.drop,
   access.Editor.assignment_days,
   access.Editor.entries,

@@ -153,6 +153,15 @@ fn Model.cost(self, desk: Desk, hire: Hire, on_day: Int) -> Int {
   @if_canceled(hire.shift, on_day).charged(desk, hire.shift)
 }
 
+fn Model.next_rise(self, desk: Desk, hire: Hire) -> (Date, Int)? {
+  for day in @today..=hire.shift.day {
+    cost = @cost(desk, hire, day)
+    if cost > @cost(desk, hire, @today) { return (date_of(day), cost) }
+  }
+
+  none
+}
+
 // What an editor would be shown for a day, if nothing were in the way.
 fn Model.line(self, desk: Desk, shift: Shift, move: Move) -> Line {
   date = date_of(shift.day)
@@ -499,6 +508,8 @@ fn expect_schedule(office: Office, model: Model, editor: Editor) {
       shown.first_where(it => it.id == model.assignment_ids[assignment]) else panic("it's listed")
     expect listed.days.map(it => (it.date, it.terms.day_rate.units, it.fee.units))
       == hires.map(it => (date_of(it.shift.day), it.rate, model.cost(desk, it, model.today)))
+    expect listed.days.map(it => it.rise.map(rise => (rise.date, rise.fee.units)))
+      == hires.map(it => model.next_rise(desk, it))
     expect listed.story == model.wording(assignment).story
     expect listed.corrections == model.corrections.count(it => it.0 == assignment)
     expect listed.total.units == hires.sum(it => it.rate)

@@ -175,7 +175,7 @@ test "an editor is told that their desk's earlier fee comes back" with scenarios
     for day in ["Thu, Mar 4", "Fri, Mar 5"] { tab.click("Drop {day}") }
     expect tab.texts(css(".plan dd")) == ["$100.00 fee", "$37.50 fee", "Down $112.50"]
     expect tab.texts(css(".plan small")) == ["$100.00 of your desk's earlier fee comes back"]
-    tab.click("Cancel for $137.50")
+    tab.click("Cancel for $237.50")
     expect tab.is_visible("2 days are canceled.") and tab.is_visible("Your desk has nobody booked.")
   })
 }

@@ -1,6 +1,5 @@
 // A desk's coming bookings, and what it would cost to cancel each.
 import time { Date }
-import ../../share/money { Money }
 import ../../src/schedule { Assignment, BookedDay }
 import ./change_dialog { ChangeDialog }
 import ./correction_dialog { CorrectionDialog }
@@ -88,7 +87,7 @@ view DayRow(assignment: Assignment, day: BookedDay, today: Date, on.cancel) {
   <li>
     <DateLeaf date={day.date}/>
     <span class="rate">{words.price(day.terms.day_rate)}</span>
-    <CancelingCost booked={day} today={today}/>
+    <CancelingCost assignment={assignment} booked={day} today={today}/>
     <span class="action">
       if assignment.may_change {
         <button
@@ -103,22 +102,22 @@ view DayRow(assignment: Assignment, day: BookedDay, today: Date, on.cancel) {
   </li>
 }
 
-view CancelingCost(booked: BookedDay, today: Date) {
-  live fee = booked.fee
-  live rises_on = today.through(booked.date).first_where(day => fee_on(booked, day) > @fee)
+view CancelingCost(assignment: Assignment, booked: BookedDay, today: Date) {
+  live has_moved = assignment.may_change and not assignment.may_add
 
   <p class="cost">
-    <span>"{words.fee(@fee)} to cancel today"</span>
-    if @rises_on is some(day) {
-      is_tomorrow = today.plus_days(1) == day
-      when = if is_tomorrow { "tomorrow" } else { "on {words.date(day)}" }
-      <small class.warning={is_tomorrow}>
-        "Rises to {words.price(fee_on(booked, day))} {when}"
-      </small>
+    <span>
+      if @has_moved {
+        {words.own_fee(booked.fee)}
+      } else {
+        "{words.fee(booked.fee)} to cancel today"
+      }
+    </span>
+    if booked.rise is some(rise) {
+      is_tomorrow = today.plus_days(1) == rise.date
+      when = if is_tomorrow { "tomorrow" } else { "on {words.date(rise.date)}" }
+      <small class.warning={is_tomorrow}>"Rises to {words.price(rise.fee)} {when}"</small>
     }
+    if @has_moved { <small>{words.may_pay_more(assignment.desk)}</small> }
   </p>
-}
-
-fn fee_on(booked: BookedDay, day: Date) -> Money {
-  booked.terms.fee(time.days_between(day, booked.date))
 }

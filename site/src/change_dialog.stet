@@ -5,7 +5,7 @@ import widgets/toasts
 import ../../share/plan { Pick }
 import ../../src/schedule { Assignment }
 import ./day_picker { DayPicker }
-import ./fee_ladder { DatedFeeLadder }
+import ./fee_ladder { DatedFeeLadder, EarlierFeeNote }
 import ./planning { planning, PlanSummary }
 import ./words
 
@@ -21,7 +21,8 @@ pub view ChangeDialog(assignment: Assignment, first_drops: [Date], today: Date, 
     if line.effect is :drops(drop) { (line.date, copy drop) } else { none }
   })
 
-  live fees = @drops.sum(((_, drop)) => drop.fee)
+  live cost = @drops.sum(((_, drop)) => drop.cost())
+  live has_moved = @planned.plan is some(shown) and shown.desk_id is none
   live is_canceling = not @is_adding and not @drops.is_empty()
 
   <dialog.Dialog class="planner" aria-label="Change of days" on.close={on.close()}>
@@ -58,10 +59,12 @@ pub view ChangeDialog(assignment: Assignment, first_drops: [Date], today: Date, 
           <PlanSummary planned={@planned} photographer={assignment.photographer}/>
           if @is_canceling {
             <p>
-              if @fees == 0 {
+              if @has_moved {
+                "{words.own_fee(@cost)}. {words.may_pay_more(assignment.desk)}"
+              } else if @cost == 0 {
                 "There's no fee for canceling today."
               } else {
-                "{assignment.desk} will be charged {words.price(@fees)}. A day's fee is waived if any desk rebooks it and keeps it."
+                "{assignment.desk} will be charged {words.price(@cost)}. A day's fee is waived if any desk rebooks it and keeps it."
               }
             </p>
             if @drops is [(date, drop)] {
@@ -69,7 +72,9 @@ pub view ChangeDialog(assignment: Assignment, first_drops: [Date], today: Date, 
                 terms={drop.terms}
                 date={date}
                 today={@planned.plan?.today else today}
+                is_whole_cost={not @has_moved and drop.returning == 0}
               />
+              if drop.returning > 0 { <EarlierFeeNote/> }
             }
           }
         </div>
@@ -82,10 +87,12 @@ pub view ChangeDialog(assignment: Assignment, first_drops: [Date], today: Date, 
         >
           if not @is_canceling {
             "Confirm the change"
-          } else if @fees == 0 {
-            "Cancel for free"
+          } else if @cost > 0 {
+            "Cancel for {words.price(@cost)}"
+          } else if @has_moved {
+            "Confirm the cancellation"
           } else {
-            "Cancel for {words.price(@fees)}"
+            "Cancel for free"
           }
         </button>
       </footer>

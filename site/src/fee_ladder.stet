@@ -43,26 +43,40 @@ fn Period.in_dates(self, date: Date, today: Date) -> Text {
   "Through {words.date(last)}"
 }
 
-pub view FeeLadder(terms: Terms) {
+// `is_whole_cost` is false if a desk may pay more than these fees, and no rung is then called free.
+pub view FeeLadder(terms: Terms, is_whole_cost: Bool = true) {
   <dl class="ladder">
     for period in periods(terms) {
-      <Rung terms={terms} period={period} label={period.in_days()}/>
+      <Rung terms={terms} period={period} label={period.in_days()} is_whole_cost={is_whole_cost}/>
     }
   </dl>
 }
 
 // The fees that still lie ahead for one date.
-pub view DatedFeeLadder(terms: Terms, date: Date, today: Date) {
+pub view DatedFeeLadder(terms: Terms, date: Date, today: Date, is_whole_cost: Bool) {
   <dl class="ladder">
     for period in periods(terms) if period.least_notice <= time.days_between(today, date) {
-      <Rung terms={terms} period={period} label={period.in_dates(date, today)}/>
+      <Rung
+        terms={terms}
+        period={period}
+        label={period.in_dates(date, today)}
+        is_whole_cost={is_whole_cost}
+      />
     }
   </dl>
 }
 
-view Rung(terms: Terms, period: Period, label: Str) {
+view Rung(terms: Terms, period: Period, label: Str, is_whole_cost: Bool) {
+  live fee = terms.fee(period.least_notice)
+
   <div style.background-size="{terms.percent(period.least_notice)}% 100%">
     <dt>{label}</dt>
-    <dd>{words.fee(terms.fee(period.least_notice))}</dd>
+    <dd>
+      {if is_whole_cost { words.fee(@fee) } else { words.price(@fee) }}
+    </dd>
   </div>
+}
+
+pub view EarlierFeeNote() {
+  <small>"These are the booking's own fees. Your desk's earlier fee can come back too."</small>
 }

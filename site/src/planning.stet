@@ -6,7 +6,7 @@ import ../../share/plan { FreeDay, Line, Move, Pick, Plan, stale, Step }
 import ../../src/bookings
 import ../../src/day { Story }
 import ../../src/plans
-import ./fee_ladder { DatedFeeLadder, FeeLadder }
+import ./fee_ladder { DatedFeeLadder, EarlierFeeNote, FeeLadder }
 import ./words
 
 pub helper planning(photographer_id: Str, assignment_id: Text?, first_picks: [Pick]) {
@@ -94,7 +94,9 @@ pub view PlanSummary(planned: planning, photographer: Str) {
   if planned.problem is some(problem) { <p class="alert">{problem}</p> }
   if planned.plan is some(shown) {
     <dl class="sums plan" aria-busy={not planned.is_ready}>
-      for line in shown.lines { <PlanLine line={line}/> }
+      for line in shown.lines {
+        <PlanLine line={line} has_moved={shown.desk_id is none}/>
+      }
       if shown.desk_id is not none {
         <div class="sum" role="status">
           <dt>"{shown.desk}'s charges"</dt>
@@ -111,7 +113,7 @@ fn up_or_down(change: Money) -> Text {
   if change > 0 { "Up {words.price(change)}" } else { "Down {words.price(-change)}" }
 }
 
-view PlanLine(line: Line) {
+view PlanLine(line: Line, has_moved: Bool) {
   live date = words.date(line.date)
 
   <div>
@@ -131,7 +133,7 @@ view PlanLine(line: Line) {
           }
         </dt>
         <dd>
-          if drop.fee == 0 { "No fee" } else { "{words.price(drop.fee)} fee" }
+          if drop.cost() == 0 and not has_moved { "No fee" } else { "{words.price(drop.fee)} fee" }
         </dd>
       }
       :blocked(obstacle) => {
@@ -156,6 +158,13 @@ view AddedTerms(shown: Plan, photographer: Str) {
 
   live by_rate = Map.of(@added, ((_, terms)) => (terms.day_rate.units, copy terms))
 
+  // No earlier fee comes back once the booking's own has reached the highest of them.
+  live may_come_back = shown.lines.any(line => {
+    line.effect is :adds(day)
+      and day.owed_by_desk > 0
+      and day.terms.fee(time.days_between(shown.today, line.date)) < day.owed
+  })
+
   if shown.usual_rate is some(usual) and @added.any(((_, terms)) => terms.day_rate > usual) {
     <small>
       "{photographer} now charges {words.price(usual)}, but a day isn't sold for less than the fee that it has already earned."
@@ -165,13 +174,19 @@ view AddedTerms(shown: Plan, photographer: Str) {
     <div class="stack">
       if @added is [(date, terms)] {
         <h3>"If you cancel {if shown.lines.size > 1 { words.date(date) } else { "" }}"</h3>
-        <DatedFeeLadder terms={terms} date={date} today={shown.today}/>
+        <DatedFeeLadder
+          terms={terms}
+          date={date}
+          today={shown.today}
+          is_whole_cost={not @may_come_back}
+        />
       } else {
         for _, terms in @by_rate {
           <h3>"If you cancel a day of {words.price(terms.day_rate)}"</h3>
-          <FeeLadder terms={terms}/>
+          <FeeLadder terms={terms} is_whole_cost={not @may_come_back}/>
         }
       }
+      if @may_come_back { <EarlierFeeNote/> }
       <small>"These terms are fixed once you book, and only you can cancel."</small>
     </div>
   }
