@@ -1,7 +1,7 @@
 import test_tabs { css }
-import server/scenarios { TestClient }
+import server/scenarios { TestClient, wait }
 import ../share/terms { Terms, terms_of, usual_terms }
-import ./cast { Cast }
+import ./cast { book, Cast, first_fee, post }
 import ./main { play }
 import ./people { invited }
 
@@ -30,6 +30,33 @@ test "a photographer sets their terms, and sees what each cancellation would ear
     tab.click("Save terms")
     expect pia.send(Server.rate_cards.mine())?.terms
       == terms_of(450.50, [(3, 50), (0, 100), (14, 10)])
+  })
+}
+
+test "a double click removes one step, and two presses remove two" with scenarios, test_tabs {
+  play(() => {
+    Cast { ann, pia, .. } = Cast()
+    post(pia, [3])
+    tab = pia.open_tab("/terms")
+    is_double_click = each(true, false)
+    if is_double_click {
+      tab.double_click("Remove step 1")
+    } else {
+      tab.click("Remove step 1")
+      wait(2s)
+      tab.click("Remove step 1")
+    }
+
+    tab.click("Save terms")
+    expect pia.send(Server.rate_cards.mine())?.terms
+      == if is_double_click {
+        terms_of(400, [(3, 50), (0, 100)])
+      } else {
+        terms_of(400, [(0, 100)])
+      }
+
+    book(ann, "pia", 3)
+    expect first_fee(ann) == if is_double_click { 200 } else { 0 }
   })
 }
 
