@@ -60,6 +60,28 @@ test "a double click removes one step, and two presses remove two" with scenario
   })
 }
 
+test "a double click removes just the step that was pressed, whichever it is and however many there are"
+    with scenarios, test_tabs {
+  set_time_limit(2m)
+  play(() => {
+    pia = invited("pia", :photographer).0
+    var steps = List.filled_by(each(1..=max_steps), i => (9 - i, 10 * (i + 1)))
+
+    // The last one is typed but not saved.
+    set_terms(pia, terms_of(400, steps[..steps.size - 1]))
+    (tab, (days_before, percent)) = (pia.open_tab("/terms"), steps[steps.size - 1])
+    tab.click("Add a step")
+    tab.type("Days before, step {steps.size}", "{days_before}")
+    tab.type("Percent, step {steps.size}", "{percent}")
+
+    pressed = each(0..steps.size)
+    tab.double_click("Remove step {pressed + 1}")
+    tab.click("Save terms")
+    _ = steps.remove(pressed)
+    expect pia.send(Server.rate_cards.mine())?.terms == terms_of(400, steps)
+  })
+}
+
 test "terms aren't saved over a change from another device, or with too many steps" with scenarios {
   play(() => {
     pia = invited("pia", :photographer).0
