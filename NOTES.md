@@ -45,6 +45,7 @@ Who may see and do what
 ## Other rules
 - A photographer needs terms before they post dates, and can post from today to two years ahead.
 - A fee has up to five steps, each a whole percentage of the day rate from up to 90 days before. It's rounded to the nearest cent, and half a cent goes up.
+- A double click on a step's × removes just that step.
 - A day can be booked or canceled until it ends.
 - An assignment's days needn't be consecutive, or in one month. A booking from before there were assignments is an assignment of one day.
 - One step can drop some days and add others. A dropped day is an ordinary cancellation, an added day is an ordinary booking at the terms on offer now, and a kept day is untouched. A step with no days, or with a date twice, is refused.

@@ -72,7 +72,7 @@ view TermsScreen() at "/terms" in Shell {
 }
 
 view StepFields(edit steps: Draft<List<FeeStep>>) {
-  <fieldset class="stack">
+  <fieldset class="stack" tabindex="-1">
     <legend>"Cancellation fee"</legend>
     for i, _ in @steps key i {
       <div class="row step">
@@ -89,7 +89,10 @@ view StepFields(edit steps: Draft<List<FeeStep>>) {
           value={edit @steps[i].percent}
         />
         <span>"%" <span class="wide-only">" of the day rate"</span></span>
+        // A step has no id, so the next one moves into this row. The key gives it a new button, and
+        // the page then drops the rest of a double click.
         <button
+          key={@steps.size}
           type="button"
           class="ghost icon"
           aria-label="Remove step {i + 1}"
