@@ -4,7 +4,9 @@ import server/scenarios { kill, move_clock, set_disk_fault, start, wait }
 import ../share/terms { usual_terms }
 import ./account { signed_in }
 import ./availability
-import ./cast { book, book_and_cancel, booking, Cast, post }
+import ./cast {
+  book, book_and_cancel, book_days, booking, Cast, change_plan, changing, dropping, post,
+}
 import ./day { march }
 import ./main { play }
 import ./rate_cards { set_terms }
@@ -138,6 +140,36 @@ test "the manager's ledger sets the desks' charges beside the photographers' ear
     expect tab.texts(css("section:last-child .sums div > *"))
       == ["pia", "$900.00", "quin", "$500.00", "Total", "$1,400.00"]
     expect tab.count(css(".amount")) == 8
+  })
+}
+
+test "the ledger's search finds lines by their kind, editor, description, amount and weekday"
+    with scenarios, test_tabs {
+  play(() => {
+    Cast { manager, ann, cy, .. } = Cast.all_posted()
+    book_days(cy, "pia", [2, 3, 4, 5], "Derby")
+    cy.send(changing(change_plan(cy, dropping([2, 3, 4, 5]))))
+    book(ann, "quin", 10)
+    tab = manager.open_tab("/ledger")
+    cys: List<Text> = ["Tue, Mar 2", "Wed, Mar 3", "Thu, Mar 4", "Fri, Mar 5"]
+    searches: List<(Text, List<Text>)> = [
+      ("Cancellation fee", cys),
+      ("cancellation", cys),
+      ("cy", cys),
+      ("Derby", cys),
+      ("$200.00", ["Tue, Mar 2", "Wed, Mar 3", "Thu, Mar 4"]),
+      ("Wed", ["Wed, Mar 3", "Wed, Mar 10"]),
+      ("Day rate", ["Wed, Mar 10"]),
+      ("zebra", []),
+    ]
+    for (typed, dates) in searches {
+      tab.type("Search", typed)
+      wait(1s)
+      expect tab.texts(css("tr:has(.amount) td:first-child")) == dates
+      expect tab.texts(css(".stats dt + dd"))[0] == "$1,033.33"
+    }
+
+    expect not tab.is_visible("Nothing is booked in this month.")
   })
 }
 
