@@ -173,6 +173,31 @@ test "the ledger's search finds lines by their kind, editor, description, amount
   })
 }
 
+// The words are read from the screen, so this covers whatever is added to a line later.
+test "every line of the ledger is found by all that it shows, in capitals or not"
+    with scenarios, test_tabs {
+  set_time_limit(2m)
+  play(() => {
+    cast = eventful_month()
+    set_terms(cast.quin, usual_terms(1234.50))
+    post(cast.quin, [1, 2])
+    for day in [1, 2] {
+      book_and_cancel(cast.bo, "quin", day, "Café \"Zoë\", 2nd floor")
+    }
+
+    tab = cast.manager.open_tab("/ledger")
+    lines = tab.texts(css("tbody tr"))
+    expect lines.size == 10
+    for line in lines {
+      for typed in [copy line, line.upper_ascii(), line.lower_ascii()] {
+        tab.type("Search", typed)
+        wait(1s)
+        expect tab.texts(css("tbody tr")) == [copy line]
+      }
+    }
+  })
+}
+
 test "a statement downloads as a spreadsheet" with scenarios, test_tabs {
   play(() => {
     tab = eventful_month().ann.open_tab("/charges")
