@@ -78,4 +78,5 @@ Who may see and do what
 - They get one mail for each correction, in order with the others. It has the old description, the new one and the assignment's coming days.
 - A mail that can't be sent holds up their later ones, but no other photographer's. Each mail's three days begin when its turn comes, and it's only given up when a try fails after those.
 - A photographer doesn't confirm a booking, since posting the date was their offer.
+- The ledger's search finds a line by any words that it shows, in capitals or not. A line has to have every word that's typed, in any order.
 - A statement shows and prints 100 lines at a time. Its totals and its CSV file always cover the whole month, whatever is filtered.

@@ -37,15 +37,31 @@ view Figure(label: Str, amount: Money, note: Str) {
   <div><dt>{label}</dt><dd>{words.price(amount)}</dd><dd>{note}</dd></div>
 }
 
-data LineRow { line: Line }
+// The search reads a row's fields and not its cells, so all that a cell words is put here.
+data LineRow { line: Line, date: Text, booker: Text, kind: Text, notice: Text?, amount: Text, was: Text? }
 
 LineRow is fields.Fields
+
+fn LineRow.new(line: Line) -> LineRow {
+  LineRow {
+    line,
+    date: words.date(line.date),
+    booker: "Booked by {line.editor}",
+    kind: words.line_kind(line.kind),
+    notice: line.notice.map(days => {
+      if days == 0 { "Canceled on the day" } else { "Canceled {days.with_noun("day", "days")} before" }
+    }),
+    amount: words.price(line.amount),
+    was: if line.amount != line.agreed { "was {words.price(line.agreed)}" } else { none },
+  }
+}
 
 // `parties` are the columns that say who a line is with.
 pub view LineTable(lines: [Line], parties: [data_table.Column]) {
   var query = data_table.Query { page_size: 100 }
+  live rows = lines.map(line => LineRow(line))
   live table = data_table.table(
-    lines.map(line => LineRow { line }),
+    @rows,
     row => row.line.id,
     columns(parties),
     @query,
@@ -60,14 +76,13 @@ pub view LineTable(lines: [Line], parties: [data_table.Column]) {
     empty="Nothing is booked in this month."
   >
     view cell(row, field) {
-      line = row.line
       match field {
-        "line.date" => "{words.date(line.date)}"
+        "line.date" => "{row.date}"
         "line.story" => <div class="lines">
-          <span>{line.story}</span> <small>"Booked by {line.editor}"</small>
+          <span>{row.line.story}</span> <small>{row.booker}</small>
         </div>
-        "line.kind" => <KindCell line={line}/>
-        "line.amount" => <AmountCell line={line}/>
+        "line.kind" => <KindCell row={row}/>
+        "line.amount" => <AmountCell row={row}/>
         else => "{@table.cell_text(row, field)}"
       }
     }
@@ -76,26 +91,18 @@ pub view LineTable(lines: [Line], parties: [data_table.Column]) {
 }
 
 fn columns(parties: [data_table.Column]) -> List<data_table.Column> {
-  var all: List<data_table.Column> = [data_table.column("line.date", "Date")]
+  var all: List<data_table.Column> = [data_table.column("line.date", "Date", also_shows: ["date"])]
   all.extend(parties)
-  all.push(data_table.column("line.story", "Assignment", cell_class: "wrap"))
-  all.push(data_table.column("line.kind", "For"))
-  all.push(data_table.column("line.amount", "Amount", cell_class: "card-top"))
+  all.push(data_table.column("line.story", "Assignment", cell_class: "wrap", also_shows: ["booker"]))
+  all.push(data_table.column("line.kind", "For", also_shows: ["kind", "notice"]))
+  all.push(data_table.column("line.amount", "Amount", cell_class: "card-top", also_shows: ["amount", "was"]))
   all
 }
 
-view KindCell(line: Line) {
+view KindCell(row: LineRow) {
   <div class="lines">
-    <span class="status {tone(line.kind)}">{words.line_kind(line.kind)}</span>
-    if line.notice is some(days) {
-      <small class="notice">
-        if days == 0 {
-          "Canceled on the day"
-        } else {
-          "Canceled {days.with_noun("day", "days")} before"
-        }
-      </small>
-    }
+    <span class="status {tone(row.line.kind)}">{row.kind}</span>
+    if row.notice is some(notice) { <small class="notice">{notice}</small> }
   </div>
 }
 
@@ -106,9 +113,9 @@ table tone(kind: LineKind) -> Literal {
   :no_fee              => "muted"
 }
 
-view AmountCell(line: Line) {
+view AmountCell(row: LineRow) {
   <div class="lines amount">
-    <strong>{words.price(line.amount)}</strong>
-    if line.amount != line.agreed { <small>"was {words.price(line.agreed)}"</small> }
+    <strong>{row.amount}</strong>
+    if row.was is some(was) { <small>{was}</small> }
   </div>
 }
