@@ -1,12 +1,18 @@
 // Which dates the screens show with their year.
+import calls { Edit, Seen }
 import test_tabs { css }
 import time { Date }
-import server/scenarios { move_clock }
+import server/scenarios { move_clock, wait }
+import ../share/plan { Pick, Step }
+import ../share/terms { terms_of }
 import ./account { signed_in }
 import ./availability
-import ./cast { booking, Cast, changing, first_quote }
+import ./bookings
+import ./cast { booking, Cast, change_plan, changing, first_quote, plan_of }
 import ./day { march }
 import ./main { play }
+import ./newsroom
+import ./rate_cards { set_terms }
 
 fn in_2028(month: Int, day: Int) -> Date { Date.of(2028, month, day) else panic("that's a date") }
 
@@ -52,5 +58,78 @@ test "the board shows the year of a canceled day that's in the next one" with sc
     expect tab.texts(css("h2"))[0] == "The paper already owes $100.00 for 1 canceled day"
     expect tab.texts(css(".owed-days .leaf > *")) == ["Jan", "3", "Mon", "2028"]
     expect tab.is_visible("Take over pia on Mon, Jan 3, 2028")
+  })
+}
+
+// Whether each date in January that these texts have is followed by 2028.
+fn years_shown(texts: [Text]) -> List<Bool> {
+  words = texts.join(" ").split(' ').list().map(word => "{word}")
+  var shown = List<Bool>()
+  for i, word in words {
+    if word == "Jan" {
+      shown.push(words[i + 2..min(i + 4, words.size)].any(it => it.starts_with("2028")))
+    }
+  }
+
+  shown
+}
+
+test "every date in the lists, the dialogs and their messages has its year, unless it's the newsroom's"
+    with scenarios, test_tabs {
+  set_time_limit(2m)
+  play(() => {
+    // It's noon on December 31 in UTC, and already 2028 in Auckland.
+    (zone, needs_year) = each(("Europe/London", true), ("Pacific/Auckland", false))
+    Cast { manager, pia_id, .. } = Cast()
+    _ = manager.send(Server.newsroom.set_time_zone(Edit<Text?>.of("UTC", zone)))
+    move_clock(24h * 305 + 3h)
+    (ann, cy, pia, quin) = (signed_in("ann"), signed_in("cy"), signed_in("pia"), signed_in("quin"))
+    for photographer in [pia, quin] {
+      set_terms(photographer, terms_of(400, [(30, 10), (7, 50)]))
+      photographer.send(Server.availability.set_dates(in_2028(1, 20).through(in_2028(1, 23)), true))
+    }
+
+    cy.send(booking(cy, "quin", in_2028(1, 20), "Derby"))
+    cy.send(changing(first_quote(cy)))
+
+    var places = List<(Text, List<Text>)>()
+    board = ann.open_tab("/board?start=2028-01-20")
+    places.push(("canceled days", board.texts(css(".owed-days .leaf > *"))))
+    board.click("Book pia on Thu, Jan 20")
+    board.type("Assignment", "Flood")
+    places.push(("booking a day", board.texts(css("dialog dt"))))
+    board.click("Add Fri, Jan 21")
+    places.push(("booking two", board.texts(css("dialog"))))
+
+    picks = [Pick { date: in_2028(1, 21), move: :add }]
+    stale = Seen.of(plan_of(ann, Step { photographer_id: pia_id, picks }))
+    cy.send(booking(cy, "pia", in_2028(1, 21), "Derby"))
+    ann.send(Server.bookings.book(stale, "Flood")) catch e {
+      places.push(("the server's refusal", ["{e.message}"]))
+    }
+
+    wait(3s)
+    board.click(css("dialog button.primary"))
+    wait(1s)
+    places.push(("the page's refusal", board.texts(css("[role=alert]"))))
+    board.click("Book for $400.00")
+    places.push(("the toast", [board.screen().cut_text("is booked for").1 else ""]))
+
+    desk = ann.open_tab("/bookings")
+    places.push(("the desk's list", desk.texts(css("main"))))
+    places.push(("Pia's list", pia.open_tab("/calendar").texts(css("aside"))))
+    desk.click("Change Flood")
+    desk.click("Select all remaining days")
+    places.push(("canceling", desk.texts(css("dialog"))))
+    desk.click("Add Sat, Jan 22")
+    places.push(("postponing", desk.texts(css("dialog"))))
+    ann.send(changing(first_quote(ann)))
+    wait(3s)
+    places.push(("an assignment that's over", desk.texts(css("dialog .alert"))))
+
+    expect places.size == 11
+    for (place, texts) in places {
+      expect (copy place, Set.of(years_shown(texts)).keys()) == (copy place, [needs_year])
+    }
   })
 }
