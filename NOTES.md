@@ -62,6 +62,7 @@ Who may see and do what
 - A correction doesn't make a step stale, and a step doesn't make a correction stale.
 - Nobody cancels for an editor who has left. Their bookings stand, and are charged.
 - The lists of coming bookings show an assignment once, with its coming days and their total, in the order of its next day.
+- A date outside the newsroom's current year shows its year in those lists, on the board's canceled days, and in the dialogs for booking and changing days, including their messages. A month's grid has it only in its heading.
 - If a photographer's rate has dropped below the fee that a canceled day has earned, that day is offered at the amount of the fee, with their current fee steps. The editor is told why before booking.
 - If the desk that took over a day cancels too, the photographer earns one fee, the highest. The last desk to cancel pays its own fee, and each earlier desk pays what's left of its fee after the later ones.
 - A photographer may withdraw a canceled day, or raise their rate until no desk would take it over, and keeps the fee.

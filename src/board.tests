@@ -161,7 +161,7 @@ test "an editor is told when they've picked no days, or too many" with scenarios
     tab.click("Book pia on Mon, Mar 1")
     tab.click("Add Mon, Mar 1")
     expect tab.is_visible("Pick at least one day.") and tab.is_disabled("Book")
-    for day in 1..=31 { tab.click("Add {plans.short_date(march(day))}") }
+    for day in 1..=31 { tab.click("Add {plans.short_date(march(day), march(1))}") }
     expect tab.is_visible("Up $12,400.00")
     tab.click("Next month")
     tab.click("Add Thu, Apr 1")

@@ -139,7 +139,8 @@ fn confirmed(db: State, editor: Editor, today: Date, seen: Plan) -> Plan {
 
   current = plans.plan_for(db, editor, today, seen.step)
   if not current.is_as_seen(seen) {
-    fail calls.invalid(current.what_changed(seen, plans.short_date)).with_code(plan.stale)
+    message = current.what_changed(seen, date => plans.short_date(date, today))
+    fail calls.invalid(message).with_code(plan.stale)
   }
 
   current

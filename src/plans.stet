@@ -71,9 +71,8 @@ pub fn plan_for(db: State, editor: Editor, today: Date, step: Step) -> Plan {
   })
 
   if step.assignment_id is not none and not assigned.any(day => day.is_booked) {
-    fail calls.invalid(
-      "This assignment is over, so it can't be changed.{obstacles(lines, short_date)}"
-    )
+    in_the_way = obstacles(lines, date => short_date(date, today))
+    fail calls.invalid("This assignment is over, so it can't be changed.{in_the_way}")
   }
 
   Plan {
@@ -133,5 +132,10 @@ fn effect_of(db: State, editor: Editor, today: Date, step: Step, pick: Pick) -> 
   }
 }
 
-// As in "Fri, Mar 5".
-pub fn short_date(date: Date) -> Text { zone.format("%a, %b %-d", date.start_of_day()) }
+// As in "Fri, Mar 5", or "Fri, Mar 3, 2028" in another year than the newsroom's.
+pub fn short_date(date: Date, today: Date) -> Text {
+  zone.format(
+    if date.year == today.year { "%a, %b %-d" } else { "%a, %b %-d, %Y" },
+    date.start_of_day(),
+  )
+}

@@ -21,12 +21,15 @@ view BoardScreen(start: Date? = none) at "/board" in Shell {
       title="Find a photographer"
       lead="Press an open day to see its terms, and to pick more days."
     />
-    if not @owed.is_empty() { <OwedDays openings={@owed} on.choose={@chosen = value}/> }
+    if not @owed.is_empty() {
+      <OwedDays openings={@owed} today={@week.today} on.choose={@chosen = value}/>
+    }
     <WeekTable week={@week} on.choose={@chosen = value}/>
     if @chosen is some(chosen) {
       <BookingDialog
         opening={chosen}
         owed={@owed}
+        today={@week.today}
         on.choose={@chosen = value}
         on.close={@chosen = none}
       />
@@ -45,7 +48,12 @@ fn columns(dates: [Date]) -> List<data_table.Column> {
   ]
 
   about + dates.map(
-    date => data_table.column("{date}", words.date(date), cell_class: "slot", has_data: false)
+    date => data_table.column(
+      "{date}",
+      words.date_without_year(date),
+      cell_class: "slot",
+      has_data: false,
+    )
   )
 }
 
@@ -117,7 +125,7 @@ view SlotCell(slot: Slot, on.choose: Opening) {
     :open(opening) => <button
       class="small open"
       class.owed={opening.owed > 0}
-      aria-label="Book {opening.photographer} on {words.date(opening.offer.date)}"
+      aria-label="Book {opening.photographer} on {words.date_without_year(opening.offer.date)}"
       on.click={on.choose(opening)}
     >
       if opening.owed > 0 { "Take over" } else { "Book" }

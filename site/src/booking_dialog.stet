@@ -1,5 +1,6 @@
 // Lets an editor pick an assignment's days, shows all that they're agreeing to, and books it.
 import locale
+import time { Date }
 import widgets/dialog
 import widgets/toasts
 import ../../share/money { Money }
@@ -13,7 +14,13 @@ import ./words
 
 // `opening` is the day that was pressed. `owed` is every day that the paper owes a fee for, and
 // `on.choose` switches to the photographer of one of them.
-pub view BookingDialog(opening: Opening, owed: [Opening], on.choose: Opening, on.close) {
+pub view BookingDialog(
+  opening: Opening,
+  owed: [Opening],
+  today: Date,
+  on.choose: Opening,
+  on.close,
+) {
   live offer = opening.offer
   live planned = planning(@offer.photographer_id, none, [Pick { date: @offer.date, move: :add }])
   live dates = @planned.step.picks.map(pick => pick.date)
@@ -28,14 +35,17 @@ pub view BookingDialog(opening: Opening, owed: [Opening], on.choose: Opening, on
     <form
       on.submit={
         await @planned.book(form)
-        toasts.show("{opening.photographer} is booked for {words.dates(@dates)}.", kind: :success)
+        toasts.show(
+          "{opening.photographer} is booked for {words.dates(@dates, today)}.",
+          kind: :success,
+        )
         on.close()
       }
     >
       <hgroup>
         <h2>{opening.photographer}</h2>
         <p>
-          if @dates is [date] { {locale.date(date, :full)} } else { {words.dates(@dates)} }
+          if @dates is [date] { {locale.date(date, :full)} } else { {words.dates(@dates, today)} }
         </p>
       </hgroup>
       <Field
@@ -54,6 +64,7 @@ pub view BookingDialog(opening: Opening, owed: [Opening], on.choose: Opening, on
             photographer_id={@offer.photographer_id}
             owed={owed.filter(it => @dates.has(it.offer.date))}
             is_one_day={@dates.size == 1}
+            today={today}
             on.choose={on.choose(value)}
           />
           <PlanSummary planned={@planned} photographer={opening.photographer}/>
@@ -70,13 +81,19 @@ pub view BookingDialog(opening: Opening, owed: [Opening], on.choose: Opening, on
 }
 
 // Points to whoever else is owed for a picked date, unless this photographer is owed for it too.
-view OwedForDates(photographer_id: Str, owed: [Opening], is_one_day: Bool, on.choose: Opening) {
+view OwedForDates(
+  photographer_id: Str,
+  owed: [Opening],
+  is_one_day: Bool,
+  today: Date,
+  on.choose: Opening,
+) {
   live own = owed.filter(it => it.offer.photographer_id == photographer_id)
 
   if is_one_day and @own is [only] { <Saving opening={only}/> }
   for other in owed key (other.offer.date, other.offer.photographer_id) {
     if @own.any(it => it.offer.date == other.offer.date) { continue }
-    when = if is_one_day { "this date" } else { words.date(other.offer.date) }
+    when = if is_one_day { "this date" } else { words.date(other.offer.date, today) }
     <div class="alert warning">
       <p>
         "The paper already owes {other.photographer} {words.price(other.owed)} for {when}, "

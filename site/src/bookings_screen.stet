@@ -85,14 +85,14 @@ view AssignmentRow(assignment: Assignment, today: Date, on.change: List<Date>, o
 
 view DayRow(assignment: Assignment, day: BookedDay, today: Date, on.cancel) {
   <li>
-    <DateLeaf date={day.date}/>
+    <DateLeaf date={day.date} today={today}/>
     <span class="rate">{words.price(day.terms.day_rate)}</span>
     <CancelingCost assignment={assignment} booked={day} today={today}/>
     <span class="action">
       if assignment.may_change {
         <button
           class="small"
-          aria-label="Cancel {assignment.photographer} on {words.date(day.date)}"
+          aria-label="Cancel {assignment.photographer} on {words.date(day.date, today)}"
           on.click={on.cancel()}
         >
           "Cancel…"
@@ -115,7 +115,7 @@ view CancelingCost(assignment: Assignment, booked: BookedDay, today: Date) {
     </span>
     if booked.rise is some(rise) {
       is_tomorrow = today.plus_days(1) == rise.date
-      when = if is_tomorrow { "tomorrow" } else { "on {words.date(rise.date)}" }
+      when = if is_tomorrow { "tomorrow" } else { "on {words.date(rise.date, today)}" }
       <small class.warning={is_tomorrow}>"Rises to {words.price(rise.fee)} {when}"</small>
     }
     if @has_moved { <small>{words.may_pay_more(assignment.desk)}</small> }

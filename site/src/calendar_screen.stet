@@ -1,6 +1,6 @@
 // A photographer's month. Pressing a date posts it or withdraws it.
 import locale
-import time { YearMonth }
+import time { Date, YearMonth }
 import ../../src/availability { CalendarDay }
 import ../../src/schedule { Assignment }
 import ./date_leaf { DateLeaf }
@@ -38,12 +38,12 @@ view CalendarScreen(month: YearMonth? = none) at "/calendar" in Shell {
           }
         </div>
       </div>
-      <ComingUp assignments={@coming.assignments}/>
+      <ComingUp assignments={@coming.assignments} today={@coming.today}/>
     </div>
   </main>
 }
 
-view ComingUp(assignments: [Assignment]) {
+view ComingUp(assignments: [Assignment], today: Date) {
   <aside class="stack">
     <h2>"Coming up"</h2>
     if assignments.is_empty() { <p class="empty">"Your bookings will be listed here."</p> }
@@ -57,7 +57,7 @@ view ComingUp(assignments: [Assignment]) {
             </small>
             for day in assignment.days {
               <div class="coming-day">
-                <DateLeaf date={day.date}/>
+                <DateLeaf date={day.date} today={today}/>
                 <div>
                   {words.price(day.terms.day_rate)}
                   <small>"If canceled today, the fee is {words.price(day.fee)}"</small>
@@ -123,7 +123,7 @@ view DayButton(day: CalendarDay, is_today: Bool) {
 }
 
 fn label(day: CalendarDay) -> Text {
-  date = words.date(day.date)
+  date = words.date_without_year(day.date)
   if day.booked_by is some(desk) { return "{date}, booked by {desk}" }
   if day.earnings > 0 { "{date}, canceled for a fee of {words.price(day.earnings)}" } else { date }
 }

@@ -44,7 +44,7 @@ pub view ChangeDialog(assignment: Assignment, first_drops: [Date], today: Date, 
       </hgroup>
       <div class="columns">
         <div class="stack">
-          <DaysToDrop assignment={assignment} planned={@planned}/>
+          <DaysToDrop assignment={assignment} planned={@planned} today={today}/>
           if assignment.may_add or @is_adding {
             <h3>"Add days"</h3>
             <DayPicker
@@ -100,7 +100,7 @@ pub view ChangeDialog(assignment: Assignment, first_drops: [Date], today: Date, 
   </dialog.Dialog>
 }
 
-view DaysToDrop(assignment: Assignment, planned: planning) {
+view DaysToDrop(assignment: Assignment, planned: planning, today: Date) {
   fn select_all() {
     for day in assignment.days {
       if not planned.has(day.date, :drop) { planned.toggle(day.date, :drop) }
@@ -118,11 +118,11 @@ view DaysToDrop(assignment: Assignment, planned: planning) {
       <label>
         <input
           type="checkbox"
-          aria-label="Drop {words.date(day.date)}"
+          aria-label="Drop {words.date(day.date, today)}"
           checked={planned.has(day.date, :drop)}
           on.change={planned.toggle(day.date, :drop)}
         />
-        {words.date(day.date)}
+        {words.date(day.date, today)}
       </label>
     }
   </div>

@@ -12,3 +12,4 @@
 
 .month { background: var(--foreground); color: var(--background); letter-spacing: 0.06em; text-transform: uppercase }
 b { font: 700 1.35rem / 1.15 var(--font-heading) }
+.year { border-top: 1px solid var(--border); font-weight: 700 }

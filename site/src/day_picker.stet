@@ -51,7 +51,7 @@ view DayButton(planned: planning, date: Date, slot: Slot) {
     type="button"
     class="plain day"
     class.owed={@owed > 0}
-    aria-label="Add {words.date(date)}{@fee_note}"
+    aria-label="Add {words.date_without_year(date)}{@fee_note}"
     aria-pressed={@is_picked}
     disabled={not @is_picked and (slot is not :open(_) or planned.has(date, :drop))}
     on.click={planned.toggle(date, :add)}

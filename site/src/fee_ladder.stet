@@ -36,11 +36,11 @@ fn Period.in_days(self) -> Text {
 fn Period.in_dates(self, date: Date, today: Date) -> Text {
   if @most_notice == 0 { return "On the day" }
   if @most_notice is some(most) and date.plus_days(-most) is some(first) and first > today {
-    return "From {words.date(first)}"
+    return "From {words.date(first, today)}"
   }
 
   last = date.plus_days(-@least_notice) else panic("it's between today and the date")
-  "Through {words.date(last)}"
+  "Through {words.date(last, today)}"
 }
 
 // `is_whole_cost` is false if a desk may pay more than these fees, and no rung is then called free.

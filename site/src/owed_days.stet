@@ -1,4 +1,5 @@
 // The canceled days that the paper is paying for, which editors are shown before any others.
+import time { Date }
 import ../../share/money { Money }
 import ../../src/board { Opening }
 import ./date_leaf { DateLeaf }
@@ -7,7 +8,7 @@ import ./words
 // How much more the paper pays if this day is booked.
 pub fn extra_cost(opening: Opening) -> Money { Money(opening.offer.terms.day_rate) - opening.owed }
 
-pub view OwedDays(openings: [Opening], on.choose: Opening) {
+pub view OwedDays(openings: [Opening], today: Date, on.choose: Opening) {
   live total = words.price(openings.sum(opening => opening.owed))
 
   <div class="stack owed-days">
@@ -19,16 +20,16 @@ pub view OwedDays(openings: [Opening], on.choose: Opening) {
     </hgroup>
     <ul>
       for opening in openings key (opening.offer.date, opening.offer.photographer_id) {
-        <OwedDay opening={opening} on.choose={on.choose(opening)}/>
+        <OwedDay opening={opening} today={today} on.choose={on.choose(opening)}/>
       }
     </ul>
   </div>
 }
 
-view OwedDay(opening: Opening, on.choose) {
+view OwedDay(opening: Opening, today: Date, on.choose) {
   <li class="card">
     <div class="row">
-      <DateLeaf date={opening.offer.date}/>
+      <DateLeaf date={opening.offer.date} today={today}/>
       <div class="who">
         <strong>{opening.photographer}</strong>
         <small>{opening.specialty}</small>
@@ -36,7 +37,7 @@ view OwedDay(opening: Opening, on.choose) {
     </div>
     <Saving opening={opening}/>
     <button
-      aria-label="Take over {opening.photographer} on {words.date(opening.offer.date)}"
+      aria-label="Take over {opening.photographer} on {words.date(opening.offer.date, today)}"
       on.click={on.choose()}
     >
       "Take over this day"

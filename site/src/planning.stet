@@ -66,7 +66,7 @@ pub helper planning(photographer_id: Str, assignment_id: Text?, first_picks: [Pi
   fn agreed() -> Seen<Plan> {
     shown = copy (@plan else panic("it's only confirmed once it's ready"))
     if @noticed is some(earlier) and not shown.is_as_seen(earlier) {
-      message = shown.what_changed(earlier, words.date)
+      message = shown.what_changed(earlier, date => words.date(date, shown.today))
       await sleep(500ms)  // so that the rest of a double click doesn't confirm the new figures
       start_from(shown)
       fail calls.invalid(message)
@@ -95,7 +95,7 @@ pub view PlanSummary(planned: planning, photographer: Str) {
   if planned.plan is some(shown) {
     <dl class="sums plan" aria-busy={not planned.is_ready}>
       for line in shown.lines {
-        <PlanLine line={line} has_moved={shown.desk_id is none}/>
+        <PlanLine line={line} today={shown.today} has_moved={shown.desk_id is none}/>
       }
       if shown.desk_id is not none {
         <div class="sum" role="status">
@@ -113,8 +113,8 @@ fn up_or_down(change: Money) -> Text {
   if change > 0 { "Up {words.price(change)}" } else { "Down {words.price(-change)}" }
 }
 
-view PlanLine(line: Line, has_moved: Bool) {
-  live date = words.date(line.date)
+view PlanLine(line: Line, today: Date, has_moved: Bool) {
+  live date = words.date(line.date, today)
 
   <div>
     match line.effect {
@@ -173,7 +173,9 @@ view AddedTerms(shown: Plan, photographer: Str) {
   if not @added.is_empty() {
     <div class="stack">
       if @added is [(date, terms)] {
-        <h3>"If you cancel {if shown.lines.size > 1 { words.date(date) } else { "" }}"</h3>
+        <h3>
+          "If you cancel {if shown.lines.size > 1 { words.date(date, shown.today) } else { "" }}"
+        </h3>
         <DatedFeeLadder
           terms={terms}
           date={date}

@@ -38,18 +38,30 @@ view Figure(label: Str, amount: Money, note: Str) {
 }
 
 // The search reads a row's fields and not its cells, so all that a cell words is put here.
-data LineRow { line: Line, date: Text, booker: Text, kind: Text, notice: Text?, amount: Text, was: Text? }
+data LineRow {
+  line: Line,
+  date: Text,
+  booker: Text,
+  kind: Text,
+  notice: Text?,
+  amount: Text,
+  was: Text?,
+}
 
 LineRow is fields.Fields
 
 fn LineRow.new(line: Line) -> LineRow {
   LineRow {
     line,
-    date: words.date(line.date),
+    date: words.date_without_year(line.date),
     booker: "Booked by {line.editor}",
     kind: words.line_kind(line.kind),
     notice: line.notice.map(days => {
-      if days == 0 { "Canceled on the day" } else { "Canceled {days.with_noun("day", "days")} before" }
+      if days == 0 {
+        "Canceled on the day"
+      } else {
+        "Canceled {days.with_noun("day", "days")} before"
+      }
     }),
     amount: words.price(line.amount),
     was: if line.amount != line.agreed { "was {words.price(line.agreed)}" } else { none },
@@ -60,13 +72,8 @@ fn LineRow.new(line: Line) -> LineRow {
 pub view LineTable(lines: [Line], parties: [data_table.Column]) {
   var query = data_table.Query { page_size: 100 }
   live rows = lines.map(line => LineRow(line))
-  live table = data_table.table(
-    @rows,
-    row => row.line.id,
-    columns(parties),
-    @query,
-    on.query: @query = value,
-  )
+  live table =
+    data_table.table(@rows, row => row.line.id, columns(parties), @query, on.query: @query = value)
 
   if parties.any(column => column.filter) { <data_table.Toolbar table={@table}/> }
   <data_table.Table
@@ -93,9 +100,13 @@ pub view LineTable(lines: [Line], parties: [data_table.Column]) {
 fn columns(parties: [data_table.Column]) -> List<data_table.Column> {
   var all: List<data_table.Column> = [data_table.column("line.date", "Date", also_shows: ["date"])]
   all.extend(parties)
-  all.push(data_table.column("line.story", "Assignment", cell_class: "wrap", also_shows: ["booker"]))
+  all.push(data_table.column("line.story", "Assignment", cell_class: "wrap", also_shows: [
+    "booker",
+  ]))
   all.push(data_table.column("line.kind", "For", also_shows: ["kind", "notice"]))
-  all.push(data_table.column("line.amount", "Amount", cell_class: "card-top", also_shows: ["amount", "was"]))
+  all.push(data_table.column("line.amount", "Amount", cell_class: "card-top", also_shows: [
+    "amount", "was",
+  ]))
   all
 }
 

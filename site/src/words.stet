@@ -31,14 +31,20 @@ pub fn fee(amount: Money) -> Text {
 pub fn own_fee(amount: Money) -> Text { "The booking's fee is {price(amount)} today" }
 pub fn may_pay_more(desk: Str) -> Text { "{desk} may pay more, if an earlier fee comes back." }
 
-// As in "Fri, Mar 5".
-pub fn date(day: Date) -> Text {
+// As in "Fri, Mar 5", or "Fri, Mar 3, 2028" in another year than the newsroom's.
+pub fn date(day: Date, today: Date) -> Text {
+  if day.year == today.year { return date_without_year(day) }
+  "{locale.date(day, :short_weekday)}, {locale.date(day, :medium)}"
+}
+
+// For a month or a week that has its year above it.
+pub fn date_without_year(day: Date) -> Text {
   "{locale.date(day, :short_weekday)}, {locale.date(day, :month_and_day)}"
 }
 
 // As in "Fri, Mar 5" or "3 days".
-pub fn dates(days: [Date]) -> Text {
-  if days is [only] { date(only) } else { "{days.size} days" }
+pub fn dates(days: [Date], today: Date) -> Text {
+  if days is [only] { date(only, today) } else { "{days.size} days" }
 }
 
 // As in "$400.00" or "3 days, $1,200.00".
