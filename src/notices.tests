@@ -286,3 +286,19 @@ test "whatever the relay does, a mail is given up once, after three days" with s
     expect mailed("pia", later) == ["Canceled"] and given_up(since) == 1
   })
 }
+
+test "whatever the relay did with one photographer's mail, another's goes at once" with scenarios {
+  set_time_limit(5m)
+  play(() => {
+    Cast { ann, pia, quin, .. } = Cast()
+    for photographer in [pia, quin] { post(photographer, [20]) }
+    set_peer("smtp", each(failures()))
+    since = checkpoint()
+    book(ann, "pia", 20)
+    wait(each(5s, 70s))
+    set_peer("smtp", :ok)
+    book(ann, "quin", 20)
+    wait(1s)
+    expect mailed("quin", since) == ["Booked"]
+  })
+}
