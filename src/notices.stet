@@ -127,7 +127,7 @@ pub fn send_queued() {
   (mailer, site_url) = account_mail.read_settings() catch _ { return }
   Notices {}.run(
     database,
-    :one_peer,
+    :peer_per_owner,  // so that a pause for one photographer's mail holds up no other's
     job => send(mailer, site_url, job),
     (db, tx, sent, _) => start_next(edit db, edit tx, sent.photographer_id),
     jobs.Options { give_up: :not_ever },
