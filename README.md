@@ -77,7 +77,8 @@ For every change that's saved (`State.rules` and `State.invariants` in src/state
 - Noticing that a day which a step keeps was dropped and added again elsewhere, which leaves an assignment with the same days.
 - That a correction doesn't make a change of days stale, and that the lists of coming assignments show its description and count.
 - That a booking from an earlier release becomes an assignment of one day.
-- Whether a fee is labeled as waived or reduced, the mail's wording, order and delivery, and all that the screens and the CSV file show. That includes putting the owed days at the top of the board.
+- Whether a fee is labeled as waived or reduced, and all that the screens and the CSV file show. That includes putting the owed days at the top of the board, the years on dates and the ledger's search.
+- The mail's wording, order and delivery, and its three days of tries under each kind of refusal or outage.
 - The limits on posting dates and on fee steps, unique desk names, and what happens when someone's role changes.
 - Which role may make the calls that aren't named above, and that no reply gives away another desk's or photographer's business. The compiler also checks that only the functions listed in src/main.stet open a saved day.
 - People acting at once, in a few orders each, and lost replies, crashes and restarts.
@@ -97,4 +98,4 @@ For a hosting service, run `stet release --verify --target x86_64-linux-gnu` and
 - ADMIN_EMAIL and ADMIN_PASSWORD add a manager. Use an address that's yours, since its mail can reset the password. If no manager can sign in, a new address adds another.
 - SMTP is the mail relay's HOST:PORT, and SMTP_LOGIN is user:password@HOST if it needs a login. MAIL_FROM is the sender's address, and SITE_URL is where a mail's links lead.
 
-If the relay is down or refuses a mail about a photographer's bookings, that mail is tried for three days, while their later ones wait. It's then given up, and the next is tried. The only record of that is in the server's log, on standard error: look for "gave up on a mail to a photographer", which is followed by the last try's error. The booking stands, and is on their calendar.
+If the relay is down or refuses a mail about a photographer's bookings, that mail is tried for three days, while their later ones wait. It's then given up, and the next is tried. The only record of that is in the server's log, on standard error: look for "gave up on a mail to a photographer", which is followed by the last try's error. The booking stands, and is on their calendar. An invitation or a password link isn't tried again if the relay refuses its address, so ask for a new one.
