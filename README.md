@@ -6,7 +6,7 @@ A newsroom's book of freelance photographers' days, written in Stet.
 - **Editors** book assignments of up to 31 days for their desk, and shorten, extend or postpone one in a single step. Before they confirm, they see how much the desk's charges will move. They can also correct an assignment's description. They're shown first the canceled days that the paper already owes a fee for, since rebooking one waives that fee.
 - **A manager** adds the desks, gives people their roles, and sees the desks' charges beside the photographers' earnings. Managers can demote or disable each other.
 
-NOTES.md has the rules, and the questions that are still open.
+NOTES.md has the rules.
 
 ## Starting it
 This needs Node 22.15 or later.
