@@ -3,20 +3,18 @@ import server/scenarios { anonymous, Reply, TestClient }
 import server/two_worlds
 import ../share/plan { Step }
 import ../share/terms { Rate, usual_terms }
-import ./account { joined, signed_in }
 import ./cast {
-  adding, book, book_and_cancel, book_days, booking, Cast, change_plan, changing, correct,
-  first_quote, post,
+  adding, book, book_and_cancel, book_days, booking, Cast, change_job, change_plan, changing,
+  correct, first_quote, invited, joined, march, post, set_terms, signed_in,
 }
-import ./day { march }
 import ./main { play }
-import ./people { change_job, invited, Job }
-import ./rate_cards { set_terms }
+import ./people { Job }
 import ./newsroom
 import ./statements
 import ./availability
 import ./board
 import ./plans
+import ./rate_cards
 
 // This fails if a user can see or change what's another's, or use what isn't for their role. It
 // finds each export by itself.

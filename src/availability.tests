@@ -1,9 +1,7 @@
 import test_tabs { css }
 import server/scenarios
-import ./cast { Cast }
-import ./day { march }
+import ./cast { Cast, invited, march }
 import ./main { play }
-import ./people { invited }
 
 test "a photographer posts and withdraws dates, singly or for a month" with scenarios, test_tabs {
   play(() => {

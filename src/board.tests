@@ -1,13 +1,13 @@
 import test_tabs { css }
 import server/scenarios { becomes_true, wait }
 import ../share/terms { terms_of, usual_terms }
-import ./account { signed_in }
 import ./availability
-import ./cast { book, book_and_cancel, booking, Cast, changing, first_quote, post, spring }
-import ./day { march }
+import ./cast {
+  book, book_and_cancel, booking, Cast, changing, first_quote, march, post, set_terms, signed_in,
+  spring,
+}
 import ./main { play }
 import ./plans
-import ./rate_cards { set_terms }
 import ./schedule
 import ./statements
 

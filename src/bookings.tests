@@ -2,16 +2,12 @@ import tasks
 import server/scenarios { TestClient, checkpoint, move_clock, wait }
 import ../share/plan { FreeDay, Step }
 import ../share/terms { terms_of, usual_terms }
-import ./account { signed_in }
 import ./cast {
-  adding, book_and_cancel, book_days, Cast, change_plan, changing, dropping, first_quote, new_plan,
-  plan_of, post, spring, step_for,
+  adding, after_the_flood, book_and_cancel, book_days, Cast, change_plan, changing, dropping,
+  first_quote, mail_to_pia, march, march_charges, move_to_sports, new_plan, plan_of, post,
+  set_terms, signed_in, spring, step_for,
 }
-import ./day { march }
 import ./main { play }
-import ./notices { mail_to_pia }
-import ./people { move_to_sports }
-import ./rate_cards { set_terms }
 import ./availability
 import ./board
 import ./schedule
@@ -196,14 +192,6 @@ test "a cancellation is charged once and mailed, even if the server crashes or i
 
 // ## Assignments of several days
 
-// Ann has booked Pia for March 3, 4 and 5, and the mail about that has gone.
-pub fn after_the_flood() -> Cast {
-  cast = Cast.all_posted()
-  book_days(cast.ann, "pia", [3, 4, 5])
-  wait(1m)
-  cast
-}
-
 // Each line's rate or fee, and then how much the desk's charges move.
 fn figures(shown: Plan) -> Text {
   amounts = shown.lines.map(line => match line.effect {
@@ -214,10 +202,6 @@ fn figures(shown: Plan) -> Text {
   })
 
   "{amounts.join(", ")} => {shown.desk_change()}"
-}
-
-pub fn march_charges(editor: TestClient) -> Money {
-  editor.send(Server.statements.for_desk(march(1).year_month())).total
 }
 
 // The days and the rates of the first assignment on an editor's list.

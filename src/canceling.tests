@@ -3,11 +3,10 @@ import test_tabs { css }
 import server/scenarios { move_clock }
 import ../share/money { Money }
 import ../share/terms { Terms, terms_of, usual_terms }
-import ./bookings { march_charges }
-import ./cast { book, book_and_cancel, book_days, Cast, post }
+import ./cast {
+  book, book_and_cancel, book_days, Cast, march_charges, move_to_sports, post, set_terms,
+}
 import ./main { play }
-import ./people { move_to_sports }
-import ./rate_cards { set_terms }
 import ./statements
 
 const own_fees_only = "These are the booking's own fees. Your desk's earlier fee can come back too."

@@ -1,21 +1,42 @@
-// The newsroom that most scenes are played in.
-import calls { ExportCall, Seen }
+// The helpers that scenes share. Only two are elsewhere: main.tests has `play`, which starts the
+// server, and share/terms.tests makes terms.
+//
+// `Server.FILE.NAME(…)` makes the call that the page would. A client's `send` sends it and returns
+// the result, or fails as it would on the page. `post_call` returns the whole reply.
+import calls { Edit, ExportCall, Seen }
+import test_tabs { BrowserTab }
 import time { Date }
-import server/scenarios { TestClient }
+import server/scenarios {
+  anonymous, as_user, becomes_true, Checkpoint, checkpoint, last_as_reply, Reply, TestClient, wait,
+}
+import ../share/joining { anyone_may_join }
 import ../share/money { Money }
 import ../share/plan { Pick, Plan, Step }
-import ../share/terms { usual_terms }
-import ./account { signed_in }
+import ../share/terms { Terms, usual_terms }
+import ./account
 import ./availability
 import ./board
 import ./bookings
 import ./corrections { Description }
-import ./day { march, Story }
+import ./day { Story }
 import ./newsroom
-import ./people { invited }
+import ./people { Job, Person }
 import ./plans
-import ./rate_cards { set_terms }
+import ./rate_cards { RateCard }
+import ./reset
+import ./roles { Role }
 import ./schedule
+import ./statements
+
+// ## Dates
+
+// Scenes begin on Monday, March 1, 2027.
+pub fn march(day: Int) -> Date { Date.of(2027, 3, day) else panic("March has no such day") }
+
+// Days are counted on from March, so day 32 is April 1.
+pub fn spring(day: Int) -> Date { march(1).plus_days(day - 1) else panic("that's a date") }
+
+// ## Newsrooms to start from
 
 // Ann and Bo are Metro's editors, and Cy is Sports'. Pia charges 400 a day, and Quin 333.33. Each
 // asks for a quarter of that from a week before, half from three days before, and all on the day.
@@ -47,10 +68,6 @@ pub fn Cast.new() -> Cast {
   }
 }
 
-pub fn post(photographer: TestClient, days_of_march: [Int]) {
-  photographer.send(Server.availability.set_dates(days_of_march.map(march), true))
-}
-
 // Both have posted every date in March and April.
 pub fn Cast.all_posted() -> Cast {
   cast = Cast()
@@ -63,18 +80,110 @@ pub fn Cast.all_posted() -> Cast {
   cast
 }
 
-// Days are counted on from March, so day 32 is April 1.
-pub fn spring(day: Int) -> Date { march(1).plus_days(day - 1) else panic("that's a date") }
+// Ann has booked Pia for March 3, 4 and 5, and the mail about that has gone.
+pub fn after_the_flood() -> Cast {
+  cast = Cast.all_posted()
+  book_days(cast.ann, "pia", [3, 4, 5])
+  wait(1m)
+  cast
+}
+
+// March has a line of every kind, and April has one booking.
+pub fn eventful_month() -> Cast {
+  cast = Cast()
+  Cast { ann, bo, cy, pia, quin, .. } = cast
+  post(pia, [1, 3, 5, 20])
+  post(quin, [4, 31])
+  book(ann, "pia", 1, "Strike")             // 400 to Metro
+  book_and_cancel(ann, "pia", 3, "Vote")    // 200 to Metro, for now
+  book_and_cancel(bo, "pia", 5, "Trial")    // 100 to Metro, for now
+  book_and_cancel(cy, "pia", 20, "Final")   // free
+  book_and_cancel(ann, "quin", 4, "Flood")  // 166.67 to Metro
+  book(cy, "quin", 31, "Relay")             // 333.33 to Sports
+
+  set_terms(pia, usual_terms(300))
+  book_and_cancel(cy, "pia", 3, "Regatta")  // 150 to Sports, which leaves 50 of Metro's 200
+  book(cy, "pia", 5, "Derby")               // 300 to Sports, which waives Metro's 100
+
+  april_first = Date.of(2027, 4, 1) else panic("that's a date")
+  pia.send(Server.availability.set_date(april_first, true))
+  ann.send(booking(ann, "pia", april_first, "Parade"))
+  cast
+}
+
+// ## Accounts
+
+// The settings in `play` add an admin, who is `signed_in("admin")`.
+pub fn signed_in(name: Str) -> TestClient {
+  signing_in = Server.account.sign_in("{name}@example.com", "a-password")
+  as_user(name).with_login(anonymous().post_call(signing_in))
+}
+
+pub fn joined(name: Str) -> TestClient {
+  if not anyone_may_join { return invited(name).0 }
+  since = checkpoint()
+  _ = post_join(name, none)
+  as_user(name).with_login(post_join(name, mailed_code(name, since)))
+}
+
+pub fn post_join(name: Str, code: Text?) -> Reply {
+  anonymous().post_call(Server.account.join(name, "{name}@example.com", "a-password", code))
+}
+
+// Returns the code in the newest mail to them, which starts with that or with a link that ends in
+// it.
+pub fn mailed_code(name: Str, since: Checkpoint) -> Text {
+  to_them: Text = "MAIL {name.lower_ascii()}@example.com"
+  expect becomes_true(20s, () => not since.outgoing_calls(to_them).is_empty())
+  line = copy last_as_reply(since.outgoing_calls(to_them)).body.lines()[0]
+  Text(line.cut('#').1 else line)
+}
+
+pub fn sign_in_by_form(tab: BrowserTab, name: Str, password: Str) {
+  tab.type("Email", "{name}@example.com")
+  tab.type("Password", password)
+  tab.click("Sign in")
+}
+
+// Returns someone whom the admin has invited, and their account's id.
+pub fn invited(name: Str, role: Role = :newcomer, desk_id: Text? = none) -> (TestClient, Text) {
+  (admin, since) = (signed_in("admin"), checkpoint())
+  admin.send(Server.people.invite(name, "{name}@example.com", Job { role, desk_id }))
+  anonymous().send(Server.reset.set_password(mailed_code(name, since), "a-password"))
+  (signed_in(name), listed(admin, name).id)
+}
+
+pub fn listed(manager: TestClient, name: Str) -> Person {
+  everyone = manager.send(Server.people.list())
+  everyone.first_where(it => it.email == "{name}@example.com") else panic("not listed")
+}
+
+pub fn change_job(manager: TestClient, name: Str, job: Job) {
+  person = listed(manager, name)
+  _ = manager.send(Server.people.set_job(person.id, Edit.of(person.job, job)))
+}
+
+pub fn move_to_sports(manager: TestClient, name: Str) {
+  change_job(manager, name, listed(manager, "cy").job)
+}
+
+// ## A photographer's offer
+
+pub fn set_terms(photographer: TestClient, terms: Terms, specialty: Str = "News") {
+  saved = photographer.send(Server.rate_cards.mine())
+  _ = photographer.send(Server.rate_cards.save(Edit.of(saved, some(RateCard { specialty, terms }))))
+}
+
+pub fn post(photographer: TestClient, days_of_march: [Int]) {
+  photographer.send(Server.availability.set_dates(days_of_march.map(march), true))
+}
+
+// ## Booking, changing and correcting
 
 pub fn adding(days: [Int]) -> List<Pick> { days.map(day => Pick { date: spring(day), move: :add }) }
 
 pub fn dropping(days: [Int]) -> List<Pick> {
   days.map(day => Pick { date: spring(day), move: :drop })
-}
-
-// What it would cost to cancel the next booking of this editor's desk.
-pub fn first_fee(editor: TestClient) -> Money {
-  editor.send(Server.schedule.for_desk()).assignments[0].days[0].fee
 }
 
 // What an editor is shown before they cancel that booking.
@@ -167,4 +276,24 @@ pub fn book_and_cancel(
 ) {
   book(editor, photographer, day_of_march, story)
   cancel(editor, photographer, day_of_march)
+}
+
+// ## Reading back
+
+// What it would cost to cancel the next booking of this editor's desk.
+pub fn first_fee(editor: TestClient) -> Money {
+  editor.send(Server.schedule.for_desk()).assignments[0].days[0].fee
+}
+
+pub fn march_charges(editor: TestClient) -> Money {
+  editor.send(Server.statements.for_desk(march(1).year_month())).total
+}
+
+// The subject and the lines of the one mail that Pia has been sent, apart from its link.
+pub fn mail_to_pia(since: Checkpoint) -> List<Text> {
+  wait(1m)
+  [sent] = since.outgoing_calls("MAIL pia@example.com") else panic("Pia gets one mail")
+  body = sent.body.utf8_lossy()
+  lines = body.lines().filter(line => not line.is_blank() and not line.starts_with("Your calendar"))
+  [sent.header("subject")] + lines.map(line => "{line}")
 }

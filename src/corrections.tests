@@ -2,16 +2,11 @@ import tasks
 import test_tabs { css }
 import server/scenarios { checkpoint, move_clock, set_peer, TestClient, wait }
 import ../share/terms { usual_terms }
-import ./account { signed_in }
-import ./bookings { march_charges }
 import ./cast {
   adding, book_days, Cast, change_plan, changing, correct, correcting, dropping, first_description,
-  post, spring,
+  mail_to_pia, march_charges, move_to_sports, post, set_terms, signed_in, spring,
 }
 import ./main { play }
-import ./notices { mail_to_pia }
-import ./people { move_to_sports }
-import ./rate_cards { set_terms }
 import ./statements { Statement }
 
 const mill_lane = "Flood, Mill Lane, 8 am"

@@ -1,7 +1,5 @@
 import ../share/terms { Rate, usual_terms }
-
-// Scenes begin on Monday, March 1, 2027.
-pub fn march(day: Int) -> Date { Date.of(2027, 3, day) else panic("March has no such day") }
+import ./cast { march }
 
 fn booked(day: Day, desk_id: Str, posted_rate: Rate) -> Day {
   terms = day.terms_on_offer(usual_terms(posted_rate))

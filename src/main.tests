@@ -1,7 +1,7 @@
 // Scenes run the real main on a simulated network, disk and clock. cast.tests has their people.
 import test_tabs { css }
 import server/scenarios
-import ./statements { eventful_month }
+import ./cast { eventful_month }
 
 // Starts the server and runs a scene.
 pub fn play(scene: fn()) {

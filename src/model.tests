@@ -6,17 +6,17 @@ import server/scenarios { move_clock, TestClient }
 import ../share/money { Money }
 import ../share/plan { AssignedDay, Drop, FreeDay, Line, Move, Pick, Plan }
 import ../share/terms { Terms, terms_of }
-import ./account { signed_in }
 import ./availability
 import ./board
 import ./bookings
-import ./cast { correcting, plan_of }
+import ./cast {
+  book_and_cancel, change_job, correcting, invited, march, plan_of, set_terms, signed_in,
+}
 import ./corrections { Description }
-import ./day { march, Story }
+import ./day { Story }
 import ./main { play }
 import ./newsroom
-import ./people { change_job, invited, Job }
-import ./rate_cards { set_terms }
+import ./people { Job }
 import ./schedule
 import ./statements { Statement }
 

@@ -1,8 +1,7 @@
 import test_tabs { css }
 import server/scenarios { move_clock, wait }
-import ./account { signed_in }
 import ./board
-import ./cast { book, Cast, first_fee, post }
+import ./cast { book, Cast, first_fee, post, signed_in }
 import ./main { play }
 
 test "a manager adds and renames desks, and no two share a name" with scenarios, test_tabs {

@@ -2,23 +2,12 @@ import server/scenarios {
   Checkpoint, checkpoint, kill, move_clock, PeerResponse, set_peer, start, wait,
 }
 import ../share/terms { usual_terms }
-import ./account { signed_in }
 import ./cast {
   adding, book, book_and_cancel, book_days, cancel, Cast, change_plan, changing, correct, dropping,
-  post,
+  mail_to_pia, post, set_terms, signed_in,
 }
 import ./main { play }
-import ./rate_cards { set_terms }
 import ./statements
-
-// The subject and the lines of the one mail that Pia has been sent, apart from its link.
-pub fn mail_to_pia(since: Checkpoint) -> List<Text> {
-  wait(1m)
-  [sent] = since.outgoing_calls("MAIL pia@example.com") else panic("Pia gets one mail")
-  body = sent.body.utf8_lossy()
-  lines = body.lines().filter(line => not line.is_blank() and not line.starts_with("Your calendar"))
-  [sent.header("subject")] + lines.map(line => "{line}")
-}
 
 test "a photographer is mailed when they're booked, and when that's canceled" with scenarios {
   play(() => {

@@ -1,30 +1,18 @@
 import tasks
 import test_tabs { css }
 import server/scenarios { TestClient, anonymous, becomes_true, checkpoint, wait }
-import ./account { mailed_code, Me, signed_in }
-import ./cast { book, book_and_cancel, cancel, Cast, post }
+import ./account { Me }
 import ./availability
-import ./day { march }
+import ./cast {
+  book, book_and_cancel, cancel, Cast, change_job, invited, listed, mailed_code, march,
+  move_to_sports, post, signed_in,
+}
 import ./main { play }
 import ./people
 import ./reset
-import ./roles { Role }
 import ./newsroom
 import ./statements
 import ./board
-
-// Returns someone whom the admin has invited, and their account's id.
-pub fn invited(name: Str, role: Role = :newcomer, desk_id: Text? = none) -> (TestClient, Text) {
-  (admin, since) = (signed_in("admin"), checkpoint())
-  admin.send(Server.people.invite(name, "{name}@example.com", Job { role, desk_id }))
-  anonymous().send(Server.reset.set_password(mailed_code(name, since), "a-password"))
-  (signed_in(name), listed(admin, name).id)
-}
-
-fn listed(manager: TestClient, name: Str) -> Person {
-  everyone = manager.send(Server.people.list())
-  everyone.first_where(it => it.email == "{name}@example.com") else panic("not listed")
-}
 
 test "a manager invites an editor, changes their role, and disables them"
     with scenarios, test_tabs {
@@ -86,15 +74,6 @@ test "a manager withdraws an invitation" with scenarios, test_tabs {
 }
 
 // ## People who move on
-
-pub fn change_job(manager: TestClient, name: Str, job: Job) {
-  person = listed(manager, name)
-  _ = manager.send(Server.people.set_job(person.id, Edit.of(person.job, job)))
-}
-
-pub fn move_to_sports(manager: TestClient, name: Str) {
-  change_job(manager, name, listed(manager, "cy").job)
-}
 
 test "an editor who moves desks can still cancel, and the old desk pays" with scenarios {
   play(() => {

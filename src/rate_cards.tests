@@ -1,14 +1,8 @@
 import test_tabs { css }
 import server/scenarios { TestClient, wait }
 import ../share/terms { Terms, terms_of, usual_terms }
-import ./cast { book, Cast, first_fee, post }
+import ./cast { book, Cast, first_fee, invited, post, set_terms }
 import ./main { play }
-import ./people { invited }
-
-pub fn set_terms(photographer: TestClient, terms: Terms, specialty: Str = "News") {
-  saved = photographer.send(Server.rate_cards.mine())
-  _ = photographer.send(Server.rate_cards.save(Edit.of(saved, some(RateCard { specialty, terms }))))
-}
 
 test "a photographer sets their terms, and sees what each cancellation would earn"
     with scenarios, test_tabs {

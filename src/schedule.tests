@@ -1,13 +1,10 @@
 import test_tabs { css }
 import server/scenarios { becomes_true, move_clock, wait }
-import ./account { signed_in }
 import ./cast {
-  adding, book, book_and_cancel, book_days, Cast, change_plan, changing, dropping, post,
+  adding, after_the_flood, book, book_and_cancel, book_days, Cast, change_plan, changing, dropping,
+  march_charges, move_to_sports, post, set_terms, signed_in,
 }
 import ./main { play }
-import ./people { move_to_sports }
-import ./rate_cards { set_terms }
-import ./bookings { after_the_flood, march_charges }
 import ../share/terms { usual_terms }
 
 fn busy_newsroom() -> Cast {

@@ -2,7 +2,8 @@
 // would notice if a rule were weakened or removed.
 
 import ../share/terms { usual_terms }
-import ./day { Assignment, Booking, march }
+import ./cast { march }
+import ./day { Assignment, Booking }
 
 const past: DayKey = (march(9), "pia")
 const booked: DayKey = (march(12), "pia")

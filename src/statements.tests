@@ -2,37 +2,11 @@ import tasks
 import test_tabs { css }
 import server/scenarios { kill, move_clock, set_disk_fault, start, wait }
 import ../share/terms { usual_terms }
-import ./account { signed_in }
-import ./availability
 import ./cast {
-  book, book_and_cancel, book_days, booking, Cast, change_plan, changing, dropping, post,
+  book, book_and_cancel, book_days, booking, Cast, change_plan, changing, dropping, eventful_month,
+  march, post, set_terms, signed_in,
 }
-import ./day { march }
 import ./main { play }
-import ./rate_cards { set_terms }
-
-// March has a line of every kind, and April has one booking.
-pub fn eventful_month() -> Cast {
-  cast = Cast()
-  Cast { ann, bo, cy, pia, quin, .. } = cast
-  post(pia, [1, 3, 5, 20])
-  post(quin, [4, 31])
-  book(ann, "pia", 1, "Strike")             // 400 to Metro
-  book_and_cancel(ann, "pia", 3, "Vote")    // 200 to Metro, for now
-  book_and_cancel(bo, "pia", 5, "Trial")    // 100 to Metro, for now
-  book_and_cancel(cy, "pia", 20, "Final")   // free
-  book_and_cancel(ann, "quin", 4, "Flood")  // 166.67 to Metro
-  book(cy, "quin", 31, "Relay")             // 333.33 to Sports
-
-  set_terms(pia, usual_terms(300))
-  book_and_cancel(cy, "pia", 3, "Regatta")  // 150 to Sports, which leaves 50 of Metro's 200
-  book(cy, "pia", 5, "Derby")               // 300 to Sports, which waives Metro's 100
-
-  april_first = Date.of(2027, 4, 1) else panic("that's a date")
-  pia.send(Server.availability.set_date(april_first, true))
-  ann.send(booking(ann, "pia", april_first, "Parade"))
-  cast
-}
 
 test "a photographer's statement has each line and total, after a restart too"
     with scenarios, test_tabs {

@@ -5,14 +5,11 @@ import time { Date }
 import server/scenarios { move_clock, wait }
 import ../share/plan { Pick, Step }
 import ../share/terms { terms_of }
-import ./account { signed_in }
 import ./availability
 import ./bookings
-import ./cast { booking, Cast, change_plan, changing, first_quote, plan_of }
-import ./day { march }
+import ./cast { booking, Cast, changing, first_quote, march, plan_of, set_terms, signed_in }
 import ./main { play }
 import ./newsroom
-import ./rate_cards { set_terms }
 
 fn in_2028(month: Int, day: Int) -> Date { Date.of(2028, month, day) else panic("that's a date") }
 
