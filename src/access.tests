@@ -4,8 +4,8 @@ import server/two_worlds
 import ../share/plan { Step }
 import ../share/terms { Rate, usual_terms }
 import ./cast {
-  adding, book, book_and_cancel, book_days, booking, Cast, change_job, change_plan, changing,
-  correct, first_quote, invited, joined, march, post, set_terms, signed_in,
+  adding, book, book_and_cancel, booking, Cast, change, change_job, change_plan, changing, correct,
+  dropping, in_march, invited, joined, new_plan, post, set_terms, signed_in,
 }
 import ./main { play }
 import ./people { Job }
@@ -61,10 +61,10 @@ fn set_up_users(name: Str) -> Customer {
   set_terms(photographer, usual_terms(400), specialty: "Birds {name}")
   post(photographer, [3, 4, 7])
   post(photographer, [5, 6])
-  _ = editor.send(Server.board.month(photographer_id, march(1).year_month()))
-  book_days(editor, "pia-{name}", [3, 7], "Story {name}")
+  _ = editor.send(Server.board.month(photographer_id, in_march))
+  book(editor, "pia-{name}", [3, 7], "Story {name}")
   correct(editor, "Story {name}")  // With the same text, it works more than once.
-  book_and_cancel(editor, "pia-{name}", 4, "Spiked {name}")
+  book_and_cancel(editor, "pia-{name}", [4], "Spiked {name}")
   Customer {
     people: [copy photographer, copy editor, copy idle_editor, copy newcomer],
     staff: [copy admin],  // They may see every user's data.
@@ -114,22 +114,24 @@ test "an editor can't tell who else booked a day, or for what story" with scenar
     Cast { manager, ann, cy, pia, quin, pia_id, .. } = Cast()
     di = invited("di", :editor, manager.send(Server.newsroom.add_desk("Arts"))).0
     post(pia, [3, 4])
-    book(cy, "pia", 4)
+    book(cy, "pia", [4])
     extending = change_plan(cy, adding([3]))
-    (scoop, review) =
-      (booking(ann, "pia", march(3), "Scoop"), booking(di, "pia", march(3), "Review"))
+    (scoop, review) = (
+      booking(new_plan(ann, "pia", adding([3])), "Scoop"),
+      booking(new_plan(di, "pia", adding([3])), "Review"),
+    )
     _ = worlds.secretly_either(
       owner: pia,
       outsiders: [cy, quin],
       () => ann.post_call(scoop),
       () => di.post_call(review),
     )
-    _ = cy.send(Server.board.month(pia_id, march(1).year_month()))
+    _ = cy.send(Server.board.month(pia_id, in_march))
     _ = cy.send(Server.plans.preview(Step { photographer_id: pia_id, picks: adding([3, 4]) }))
     correct(cy, "Derby")
     expect cy.post_call(changing(extending)).contains("Already booked: Wed, Mar 3.")
-    cy.send(changing(first_quote(cy)))
-    _ = cy.send(Server.statements.for_desk(march(1).year_month()))
+    change(cy, dropping([4]))
+    _ = cy.send(Server.statements.for_desk(in_march))
   })
 }
 
@@ -139,8 +141,8 @@ test "an editor can't tell who else canceled a day, even one whose fee they shar
     Cast { manager, ann, cy, pia, quin, pia_id, .. } = Cast()
     di = invited("di", :editor, manager.send(Server.newsroom.add_desk("Arts"))).0
     post(pia, [3, 4])
-    book_days(cy, "pia", [3, 4])
-    cy.send(changing(first_quote(cy)))
+    book(cy, "pia", [3, 4])
+    change(cy, dropping([3]))
     set_terms(pia, usual_terms(300))
     _ = worlds.secretly_either(
       owner: pia,
@@ -152,15 +154,15 @@ test "an editor can't tell who else canceled a day, even one whose fee they shar
     [opening] = cy.send(Server.board.owed_days()) else panic("one day is owed for")
     expect (opening.owed, opening.owed_by_desk) == (200, 50)
     correct(cy, "Derby")  // which rewords the day that they share
-    _ = cy.send(Server.board.month(pia_id, march(1).year_month()))
+    _ = cy.send(Server.board.month(pia_id, in_march))
     _ = cy.send(Server.plans.preview(Step { photographer_id: pia_id, picks: adding([3]) }))
-    _ = cy.send(Server.statements.for_desk(march(1).year_month()))
+    _ = cy.send(Server.statements.for_desk(in_march))
   })
 }
 
 fn take_over_and_cancel(editor: TestClient, story: Str) -> Reply {
-  book(editor, "pia", 3, story)
-  editor.post_call(changing(first_quote(editor)))
+  book(editor, "pia", [3], story)
+  editor.post_call(changing(change_plan(editor, dropping([3]))))
 }
 
 test "a photographer can't tell another's rate, dates or earnings" with scenarios {
@@ -174,13 +176,13 @@ test "a photographer can't tell another's rate, dates or earnings" with scenario
       () => hire_pia(cast, 500, 3),
       () => hire_pia(cast, 600, 4),
     )
-    _ = cast.quin.send(Server.availability.calendar(march(1).year_month()))
-    _ = cast.quin.send(Server.statements.for_photographer(march(1).year_month()))
+    _ = cast.quin.send(Server.availability.calendar(in_march))
+    _ = cast.quin.send(Server.statements.for_photographer(in_march))
   })
 }
 
 fn hire_pia(cast: Cast, rate: Rate, day_of_march: Int) -> Reply {
   set_terms(cast.pia, usual_terms(rate))
   post(cast.pia, [day_of_march])
-  cast.ann.post_call(booking(cast.ann, "pia", march(day_of_march), "Flood"))
+  cast.ann.post_call(booking(new_plan(cast.ann, "pia", adding([day_of_march]))))
 }

@@ -2,10 +2,7 @@ import test_tabs { css }
 import server/scenarios { becomes_true, wait }
 import ../share/terms { terms_of, usual_terms }
 import ./availability
-import ./cast {
-  book, book_and_cancel, booking, Cast, changing, first_quote, march, post, set_terms, signed_in,
-  spring,
-}
+import ./cast { book, book_and_cancel, Cast, in_april, march, post, set_terms, signed_in }
 import ./main { play }
 import ./plans
 import ./schedule
@@ -16,8 +13,8 @@ test "the board shows who is free, and an editor books from it" with scenarios, 
     Cast { ann, bo, cy, pia, quin, .. } = Cast()
     post(pia, [1, 3, 4, 7, 12])
     post(quin, [2])
-    book(bo, "pia", 3)
-    book(cy, "pia", 4)
+    book(bo, "pia", [3])
+    book(cy, "pia", [4])
     tab = ann.open_tab("/")
     expect tab.texts(css("tbody strong")) == ["pia", "quin"]
     expect tab.texts(css("tbody tr:first-child td"))[1..]
@@ -59,7 +56,7 @@ test "an editor is told if the day is taken while they're typing" with scenarios
     tab = ann.open_tab("/board")
     tab.click("Book pia on Thu, Mar 4")
     tab.type("Assignment", "Harbor fire")
-    book(cy, "pia", 4)
+    book(cy, "pia", [4])
     tab.click("Book for $400.00")
     wait(1s)
     expect tab.has_text(css("[role=alert]"), "Nothing was saved. Already booked: Thu, Mar 4.")
@@ -90,9 +87,9 @@ test "an editor picks days in two months, sees those with a fee, and confirms on
     with scenarios, test_tabs {
   play(() => {
     Cast { ann, bo, cy, pia, .. } = Cast.all_posted()
-    book_and_cancel(cy, "pia", 3)
-    book_and_cancel(bo, "pia", 5)
-    book(cy, "pia", 6)
+    book_and_cancel(cy, "pia", [3])
+    book_and_cancel(bo, "pia", [5])
+    book(cy, "pia", [6])
     tab = ann.open_tab("/board")
     tab.click("Book pia on Thu, Mar 4")
     expect tab.texts(css(".picker .owed")) == ["3 Fee", "5 Fee"]
@@ -122,7 +119,7 @@ test "an editor picks days in two months, sees those with a fee, and confirms on
     tab.click("Book for $1,200.00")
     expect tab.is_visible("pia is booked for 3 days.")
     expect ann.send(Server.statements.for_desk(none)).total == 800
-    expect pia.send(Server.statements.for_photographer(spring(32).year_month())).total == 400
+    expect pia.send(Server.statements.for_photographer(in_april)).total == 400
   })
 }
 
@@ -138,7 +135,7 @@ test "an editor who loses a day keeps their description and their other picks"
     // The page may or may not have heard of it by the time that they press.
     has_heard = each(true, false)
     if not has_heard { tab.set_network(:offline) }
-    book(cy, "pia", 3, "Derby")
+    book(cy, "pia", [3], "Derby")
     wait(3s)
     expect tab.is_visible("Already booked") == has_heard
     tab.set_network(:ok)
@@ -180,8 +177,8 @@ test "the board leads with canceled days that carry a fee and are still on offer
     Cast { ann, cy, pia, quin, .. } = Cast()
     post(pia, [2, 6, 8, 20])
     post(quin, [3])
-    for day in [6, 8, 20] { book_and_cancel(ann, "pia", day) }  // The 20th is free to cancel.
-    book_and_cancel(cy, "quin", 3)
+    for day in [6, 8, 20] { book_and_cancel(ann, "pia", [day]) }  // The 20th is free to cancel.
+    book_and_cancel(cy, "quin", [3])
     pia.send(Server.availability.set_date(march(6), false))
 
     tab = ann.open_tab("/board")
@@ -206,12 +203,10 @@ test "owed days run from today to months ahead, with the larger fee first on eac
   play(() => {
     Cast { ann, cy, pia, quin, .. } = Cast()
     set_terms(pia, terms_of(300, [(90, 1), (0, 100)]))
-    far = march(1).plus_days(90) else panic("that's a date")
-    pia.send(Server.availability.set_dates([march(1), far], true))
+    post(pia, [1, 91])
     post(quin, [1])
-    for name in ["pia", "quin"] { book_and_cancel(cy, name, 1) }
-    cy.send(booking(cy, "pia", far, "Regatta"))
-    cy.send(changing(first_quote(cy)))
+    for name in ["pia", "quin"] { book_and_cancel(cy, name, [1]) }
+    book_and_cancel(cy, "pia", [91], "Regatta")
 
     tab = ann.open_tab("/board")
     expect tab.texts(css("h2"))[0] == "The paper already owes $636.33 for 3 canceled days"
@@ -226,7 +221,7 @@ test "an editor who picks someone else is pointed to whoever is owed for that da
     Cast { ann, cy, pia, quin, .. } = Cast()
     post(pia, [5])
     post(quin, [4, 5])
-    book_and_cancel(cy, "pia", 5)
+    book_and_cancel(cy, "pia", [5])
     tab = ann.open_tab("/board")
     tab.click("Book quin on Thu, Mar 4")
     expect not tab.is_visible("Book pia instead")
@@ -250,7 +245,7 @@ test "a day isn't sold for less than its fee, and the editor is told why"
   play(() => {
     Cast { ann, cy, pia, .. } = Cast()
     post(pia, [3])
-    book_and_cancel(cy, "pia", 3)
+    book_and_cancel(cy, "pia", [3])
     set_terms(pia, usual_terms(150))
     tab = ann.open_tab("/board")
     tab.click("Take over pia on Wed, Mar 3")

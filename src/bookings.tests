@@ -3,9 +3,9 @@ import server/scenarios { TestClient, checkpoint, move_clock, wait }
 import ../share/plan { FreeDay, Step }
 import ../share/terms { terms_of, usual_terms }
 import ./cast {
-  adding, after_the_flood, book_and_cancel, book_days, Cast, change_plan, changing, dropping,
-  first_quote, mail_to_pia, march, march_charges, move_to_sports, new_plan, plan_of, post,
-  set_terms, signed_in, spring, step_for,
+  adding, after_the_flood, book, book_and_cancel, booking, Cast, change, change_plan, changing,
+  dropping, in_april, in_march, mail_to_pia, march, march_charges, move_to_sports, new_plan,
+  plan_of, post, set_terms, signed_in, step_for,
 }
 import ./main { play }
 import ./availability
@@ -24,7 +24,7 @@ fn booking_pia(
   step = Step { photographer_id: cast.pia_id, picks: adding([day_of_march]) }
   var shown = plan_of(editor, step)
   shown.lines[0].effect = :adds(FreeDay { terms: usual_terms(400), owed, owed_by_desk: 0 })
-  Server.bookings.book(Seen.of(shown), "Flood")
+  booking(shown)
 }
 
 // Pia has posted March 3 and 5, and Ann has booked the 5th.
@@ -52,7 +52,7 @@ test "only an editor can book, and only a date that's posted and free" with scen
 test "only the booking editor can cancel, and only once" with scenarios {
   play(() => {
     cast = after_anns_booking()
-    canceling = changing(first_quote(cast.ann))
+    canceling = changing(change_plan(cast.ann, dropping([5])))
     for other in [cast.bo, cast.cy, cast.pia, cast.manager] {
       expect other.send(canceling) fails e and e.kind is :forbidden
     }
@@ -62,7 +62,7 @@ test "only the booking editor can cancel, and only once" with scenarios {
     cast.ann.send(canceling)
 
     // A screen that still shows the first booking mustn't cancel the second.
-    book_days(cast.ann, "pia", [5])
+    book(cast.ann, "pia", [5])
     expect cast.ann.send(canceling) fails e
       and e.message.contains("No longer in this assignment: Fri, Mar 5.")
   })
@@ -74,22 +74,22 @@ test "new terms don't reach a booking, and old ones can't be booked" with scenar
     set_terms(cast.pia, terms_of(900, [(30, 100)]))
     expect cast.ann.send(Server.schedule.for_desk()).assignments[0].days[0].terms
       == usual_terms(400)
-    expect figures(first_quote(cast.ann)) == "fee 100.00 => -300.00"
+    expect figures(change_plan(cast.ann, dropping([5]))) == "fee 100.00 => -300.00"
     expect cast.ann.send(booking_pia(cast, cast.ann, 3)) fails e
       and e.message.contains("The terms or the fee have changed: Wed, Mar 3.")
-    cast.ann.send(changing(first_quote(cast.ann)))
+    change(cast.ann, dropping([5]))
   })
 }
 
 test "nobody is charged a fee that rose overnight without seeing it" with scenarios {
   play(() => {
     ann = after_anns_booking().ann
-    yesterdays = first_quote(ann)
+    yesterdays = change_plan(ann, dropping([5]))
     wait(15h)
     expect ann.send(changing(yesterdays)) fails e
       and e.message.contains("The terms or the fee have changed: Fri, Mar 5.")
     expect figures(yesterdays) == "fee 100.00 => -300.00"
-    expect figures(first_quote(ann)) == "fee 200.00 => -200.00"
+    expect figures(change_plan(ann, dropping([5]))) == "fee 200.00 => -200.00"
   })
 }
 
@@ -98,7 +98,7 @@ test "a day can be booked until it ends, and can't be booked or canceled after" 
     cast = Cast()
     post(cast.pia, [1, 2])
     cast.ann.send(booking_pia(cast, cast.ann, 1))
-    quote = first_quote(cast.ann)
+    quote = change_plan(cast.ann, dropping([1]))
     expect figures(quote) == "fee 400.00 => 0.00"
     wait(15h)
     expect cast.ann.send(changing(quote)) fails e
@@ -139,7 +139,7 @@ test "a booking that's canceled twice as another desk books it is never paid for
     with scenarios {
   play(() => {
     cast = after_anns_booking()
-    canceling = changing(first_quote(cast.ann))
+    canceling = changing(change_plan(cast.ann, dropping([5])))
     racing = [
       cast.ann.new_call(canceling),
       cast.ann.new_call(canceling),
@@ -166,9 +166,9 @@ test "a booking is saved once, even if the server crashes or its disk fails" wit
     cast = Cast()
     post(cast.pia, [5])
     same_call = cast.ann.with_header("idempotency-key", "one-booking")
-    booking = booking_pia(cast, cast.ann, 5)
-    _ = simulate(() => same_call.post_call(booking))
-    same_call.send(booking)
+    hiring = booking_pia(cast, cast.ann, 5)
+    _ = simulate(() => same_call.post_call(hiring))
+    same_call.send(hiring)
     expect cast.pia.send(Server.schedule.for_photographer()).assignments.size == 1
   })
 }
@@ -178,7 +178,7 @@ test "a cancellation is charged once and mailed, even if the server crashes or i
   set_time_limit(5m)
   play(() => {
     cast = after_anns_booking()
-    canceling = changing(first_quote(cast.ann))
+    canceling = changing(change_plan(cast.ann, dropping([5])))
     (same_call, since) = (cast.ann.with_header("idempotency-key", "one-cancellation"), checkpoint())
     _ = simulate(() => same_call.post_call(canceling))
     same_call.send(canceling)
@@ -236,7 +236,7 @@ test "an assignment is postponed in one step, and another desk takes over a drop
 
     taking_over = new_plan(cy, "pia", adding([2, 3]))
     expect figures(taking_over) == "450.00, 450.00 waives 200.00 => 900.00"
-    cy.send(Server.bookings.book(Seen.of(taking_over), "Derby"))
+    cy.send(booking(taking_over, "Derby"))
     expect (march_charges(ann), march_charges(cy)) == (1500, 900)
     expect pia.send(Server.statements.for_photographer(none)).total == 2400
   })
@@ -246,7 +246,7 @@ test "if one day has been taken, nothing is saved or mailed" with scenarios {
   play(() => {
     Cast { ann, cy, .. } = after_the_flood()
     postponing = change_plan(ann, dropping([3, 4, 5]) + adding([8, 9, 10]))
-    book_days(cy, "pia", [9], "Derby")
+    book(cy, "pia", [9], "Derby")
     wait(1m)
     since = checkpoint()
     expect ann.send(changing(postponing)) fails e
@@ -265,11 +265,11 @@ test "if one day has been taken, nothing is saved or mailed" with scenarios {
 test "the figure counts the desk's own fee as it's waived, and as it comes back" with scenarios {
   play(() => {
     Cast { ann, bo, pia, .. } = Cast.all_posted()
-    book_and_cancel(bo, "pia", 4)
+    book_and_cancel(bo, "pia", [4])
     set_terms(pia, usual_terms(150))
-    booking = new_plan(ann, "pia", adding([4, 5]))
-    expect figures(booking) == "200.00 waives 200.00, 150.00 => 150.00"
-    ann.send(Server.bookings.book(Seen.of(booking), "Flood"))
+    shown = new_plan(ann, "pia", adding([4, 5]))
+    expect figures(shown) == "200.00 waives 200.00, 150.00 => 150.00"
+    ann.send(booking(shown))
     expect march_charges(ann) == 350
     wait(1m)
 
@@ -291,9 +291,9 @@ test "an assignment that's under way is dropped across two months, and is then o
     with scenarios {
   play(() => {
     booker = Cast.all_posted().ann
-    booking = new_plan(booker, "quin", adding([30, 31, 32, 33, 36]))
-    expect booking.desk_change() == 1666.65
-    booker.send(Server.bookings.book(Seen.of(booking), "Trial"))
+    shown = new_plan(booker, "quin", adding([30, 31, 32, 33, 36]))
+    expect shown.desk_change() == 1666.65
+    booker.send(booking(shown, "Trial"))
     move_clock(24h * 29)
     (ann, quin) = (signed_in("ann"), signed_in("quin"))
     before_midnight = change_plan(ann, dropping([30, 31, 32, 33, 36]))
@@ -307,8 +307,8 @@ test "an assignment that's under way is dropped across two months, and is then o
       (change_plan(ann, dropping([31, 32, 33, 36])), change_plan(ann, adding([40])))
     expect figures(canceling) == "fee 333.33, fee 166.67, fee 166.67, fee 83.33 => -583.32"
     ann.send(changing(canceling))
-    expect [31, 32].map(
-      day => quin.send(Server.statements.for_photographer(spring(day).year_month())).total
+    expect [in_march, in_april].map(
+      month => quin.send(Server.statements.for_photographer(month)).total
     ) == [666.66, 416.67]
     expect ann.send(Server.schedule.for_desk()).assignments.is_empty()
     expect quin.send(Server.schedule.for_photographer()).assignments.is_empty()
@@ -353,7 +353,7 @@ test "only its own editor changes an assignment, and after a move they can only 
 test "an assignment has up to 31 days from today on, and a step has each date once" with scenarios {
   play(() => {
     ann = Cast.all_posted().ann
-    book_days(ann, "pia", List.filled_by(31, i => i + 1))
+    book(ann, "pia", List.filled_by(31, i => i + 1))
     expect march_charges(ann) == 12_400
 
     moving = change_plan(ann, dropping([31]) + adding([32]))
@@ -371,7 +371,7 @@ test "an assignment has up to 31 days from today on, and a step has each date on
     ann.send(changing(moving))
     move_clock(24h)
     next_day = signed_in("ann")
-    next_day.send(changing(change_plan(next_day, adding([33]))))
+    change(next_day, adding([33]))
     expect days_held(next_day).size == 31
   })
 }
@@ -381,10 +381,10 @@ type Meanwhile = withdrawn | new_rate | new_fee_owed | dropped_and_added | added
 test "a step is refused, with its dates, if anything that it rests on has changed" with scenarios {
   play(() => {
     Cast { manager, ann, cy, pia, .. } = after_the_flood()
-    ann.send(changing(change_plan(ann, adding([20]))))
+    change(ann, adding([20]))
     meanwhile = each(Meanwhile.all)
     call = if meanwhile is :moved {
-      Server.bookings.book(Seen.of(new_plan(ann, "pia", adding([6, 7]))), "Trial")
+      booking(new_plan(ann, "pia", adding([6, 7])), "Trial")
     } else {
       changing(change_plan(ann, dropping([5]) + adding([6, 7])))
     }
@@ -399,15 +399,15 @@ test "a step is refused, with its dates, if anything that it rests on has change
         "The terms or the fee have changed: Sat, Mar 6; Sun, Mar 7."
       }
       :new_fee_owed => {
-        book_and_cancel(cy, "pia", 6, "Derby")
+        book_and_cancel(cy, "pia", [6], "Derby")
         "The terms or the fee have changed: Sat, Mar 6."
       }
       :dropped_and_added => {
-        for picks in [dropping([20]), adding([20])] { ann.send(changing(change_plan(ann, picks))) }
+        for picks in [dropping([20]), adding([20])] { change(ann, picks) }
         "The assignment was changed elsewhere: Sat, Mar 20."
       }
       :added_and_dropped => {
-        for picks in [adding([21]), dropping([21])] { ann.send(changing(change_plan(ann, picks))) }
+        for picks in [adding([21]), dropping([21])] { change(ann, picks) }
         "The assignment was changed elsewhere: Sun, Mar 21."
       }
       :moved => {
@@ -431,7 +431,7 @@ test "a cancellation doesn't end a later booking of the same day, in the same as
   play(() => {
     ann = after_the_flood().ann
     first = change_plan(ann, dropping([5]))
-    for picks in [dropping([5]), adding([5])] { ann.send(changing(change_plan(ann, picks))) }
+    for picks in [dropping([5]), adding([5])] { change(ann, picks) }
     expect ann.send(changing(first)) fails e
       and e.message
         == "Nothing was saved. The assignment was changed elsewhere: Fri, Mar 5. Check the new figures, and confirm again."
@@ -450,7 +450,7 @@ test "a kept day that passes doesn't make a step stale, unless it was the last" 
   play(() => {
     ann = Cast.all_posted().ann
     has_more = each(true, false)
-    book_days(ann, "pia", if has_more { [1, 2] } else { [1] })
+    book(ann, "pia", if has_more { [1, 2] } else { [1] })
     extending = changing(change_plan(ann, adding([20])))
     wait(15h)
     if has_more {
@@ -465,7 +465,7 @@ test "a kept day that passes doesn't make a step stale, unless it was the last" 
 test "a plan for a change can't be booked as new, nor a new one sent as a change" with scenarios {
   play(() => {
     ann = after_the_flood().ann
-    renaming = Server.bookings.book(Seen.of(change_plan(ann, adding([8]))), "Trial")
+    renaming = booking(change_plan(ann, adding([8])), "Trial")
     for call in [renaming, changing(new_plan(ann, "pia", adding([8])))] {
       expect ann.send(call) fails e and e.kind is :invalid
     }
@@ -478,8 +478,8 @@ test "of editors whose steps overlap, each gets all of their days or none" with 
     racing = [
       ann.new_call(changing(change_plan(ann, dropping([3]) + adding([8, 9])))),
       ann.new_call(changing(change_plan(ann, dropping([5]) + adding([12])))),
-      bo.new_call(Server.bookings.book(Seen.of(new_plan(bo, "pia", adding([11, 10]))), "Trial")),
-      cy.new_call(Server.bookings.book(Seen.of(new_plan(cy, "pia", adding([9, 10]))), "Derby")),
+      bo.new_call(booking(new_plan(bo, "pia", adding([11, 10])), "Trial")),
+      cy.new_call(booking(new_plan(cy, "pia", adding([9, 10])), "Derby")),
     ]
     replies = simulate(only: [], () => tasks.map_index(4, i => racing[i].send()))
     won = replies.map(reply => reply.status() == 200)
@@ -498,7 +498,7 @@ test "a change is saved whole or not at all, and mailed, even if the server cras
   play(() => {
     cast = Cast()
     post(cast.pia, [3, 4, 5, 8, 9])
-    book_days(cast.ann, "pia", [3, 4, 5])
+    book(cast.ann, "pia", [3, 4, 5])
     postponing = changing(change_plan(cast.ann, dropping([3, 4]) + adding([8, 9])))
     (same_call, since) = (cast.ann.with_header("idempotency-key", "one-change"), checkpoint())
     _ = simulate(() => same_call.post_call(postponing))

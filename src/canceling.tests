@@ -3,9 +3,7 @@ import test_tabs { css }
 import server/scenarios { move_clock }
 import ../share/money { Money }
 import ../share/terms { Terms, terms_of, usual_terms }
-import ./cast {
-  book, book_and_cancel, book_days, Cast, march_charges, move_to_sports, post, set_terms,
-}
+import ./cast { book, book_and_cancel, Cast, march_charges, move_to_sports, post, set_terms }
 import ./main { play }
 import ./statements
 
@@ -15,7 +13,7 @@ const may_pay_more = "Metro may pay more, if an earlier fee comes back."
 // Ann has dropped March 3 for 200, and Pia now only asks for a fee on the day.
 fn after_anns_drop() -> Cast {
   cast = Cast.all_posted()
-  book_and_cancel(cast.ann, "pia", 3)
+  book_and_cancel(cast.ann, "pia", [3])
   set_terms(cast.pia, terms_of(400, [(0, 100)]))
   cast
 }
@@ -31,7 +29,7 @@ fn pias_list(cast: Cast) -> List<Text> {
 test "canceling isn't free if the desk's own earlier fee comes back" with scenarios, test_tabs {
   play(() => {
     cast = after_anns_drop()
-    book(cast.ann, "pia", 3)
+    book(cast.ann, "pia", [3])
     for editor in [cast.ann, cast.bo] {
       expect editor.open_tab("/bookings").texts(css(".cost > *"))
         == ["$200.00 to cancel today", "Rises to $400.00 on Wed, Mar 3"]
@@ -52,7 +50,7 @@ test "another desk's fee doesn't count for the editor, but does for the photogra
     with scenarios, test_tabs {
   play(() => {
     cast = after_anns_drop()
-    book(cast.cy, "pia", 3)
+    book(cast.cy, "pia", [3])
     expect pias_list(cast) == ["If canceled today, the fee is $200.00"]
     tab = cast.cy.open_tab("/bookings")
     expect tab.texts(css(".cost > *")) == ["Free to cancel today", "Rises to $400.00 on Wed, Mar 3"]
@@ -70,9 +68,9 @@ test "a cost doesn't rise until the booking's fee passes the one that comes back
   play(() => {
     Cast { ann, pia, .. } = Cast.all_posted()
     set_terms(pia, terms_of(400, [(7, 50), (0, 100)]))
-    book_and_cancel(ann, "pia", 6)
+    book_and_cancel(ann, "pia", [6])
     set_terms(pia, usual_terms(400))
-    book_days(ann, "pia", [6, 7])
+    book(ann, "pia", [6, 7])
     tab = ann.open_tab("/bookings")
     expect tab.texts(css(".cost > *")) == [
       "$200.00 to cancel today",
@@ -94,9 +92,9 @@ test "an editor who has moved is told the same, whether or not an earlier fee co
   play(() => {
     Cast { manager, ann, bo, pia, .. } = Cast.all_posted()
     has_earlier_fee = each(true, false)
-    if has_earlier_fee { book_and_cancel(bo, "pia", 3) }
+    if has_earlier_fee { book_and_cancel(bo, "pia", [3]) }
     set_terms(pia, terms_of(400, [(7, 10)]))
-    book(ann, "pia", 3)
+    book(ann, "pia", [3])
     move_to_sports(manager, "ann")
     tab = ann.open_tab("/bookings")
     expect tab.texts(css(".cost > *")) == ["The booking's fee is $40.00 today", may_pay_more]
@@ -152,11 +150,11 @@ test "whatever a day's history, everyone is shown what canceling it then comes t
     post(cast.pia, [5, 6])
     for earlier in history {
       set_terms(cast.pia, earlier.offer.terms())
-      book_and_cancel(if earlier.is_metros { cast.bo } else { cast.cy }, "pia", 5)
+      book_and_cancel(if earlier.is_metros { cast.bo } else { cast.cy }, "pia", [5])
     }
 
     set_terms(cast.pia, offer.terms())
-    book_days(cast.ann, "pia", [5, 6])
+    book(cast.ann, "pia", [5, 6])
     if has_moved { move_to_sports(cast.manager, "ann") }
     move_clock(24h * days_later)
 
@@ -195,7 +193,7 @@ test "an editor who has moved is never told that canceling is free" with scenari
   play(() => {
     cast = after_anns_drop()
     day = each(3, 4)  // An earlier fee only comes back on the first.
-    book(cast.ann, "pia", day)
+    book(cast.ann, "pia", [day])
     move_to_sports(cast.manager, "ann")
     tab = cast.ann.open_tab("/bookings")
     expect tab.is_visible(may_pay_more)

@@ -30,11 +30,14 @@ import ./statements
 
 // ## Dates
 
-// Scenes begin on Monday, March 1, 2027.
-pub fn march(day: Int) -> Date { Date.of(2027, 3, day) else panic("March has no such day") }
+// Scenes begin on Monday, March 1, 2027. Every helper counts its days on from there, so day 32 is
+// April 1.
+pub fn march(day: Int) -> Date {
+  Date.of(2027, 3, 1)?.plus_days(day - 1) else panic("that's a date")
+}
 
-// Days are counted on from March, so day 32 is April 1.
-pub fn spring(day: Int) -> Date { march(1).plus_days(day - 1) else panic("that's a date") }
+pub const in_march = march(1).year_month()
+pub const in_april = march(32).year_month()
 
 // ## Newsrooms to start from
 
@@ -72,7 +75,7 @@ pub fn Cast.new() -> Cast {
 pub fn Cast.all_posted() -> Cast {
   cast = Cast()
   for photographer in [cast.pia, cast.quin] {
-    for dates in march(1).through(spring(61)).chunks(31) {
+    for dates in in_march.first_day().through(in_april.last_day()).chunks(31) {
       photographer.send(Server.availability.set_dates(dates, true))
     }
   }
@@ -83,7 +86,7 @@ pub fn Cast.all_posted() -> Cast {
 // Ann has booked Pia for March 3, 4 and 5, and the mail about that has gone.
 pub fn after_the_flood() -> Cast {
   cast = Cast.all_posted()
-  book_days(cast.ann, "pia", [3, 4, 5])
+  book(cast.ann, "pia", [3, 4, 5])
   wait(1m)
   cast
 }
@@ -94,20 +97,19 @@ pub fn eventful_month() -> Cast {
   Cast { ann, bo, cy, pia, quin, .. } = cast
   post(pia, [1, 3, 5, 20])
   post(quin, [4, 31])
-  book(ann, "pia", 1, "Strike")             // 400 to Metro
-  book_and_cancel(ann, "pia", 3, "Vote")    // 200 to Metro, for now
-  book_and_cancel(bo, "pia", 5, "Trial")    // 100 to Metro, for now
-  book_and_cancel(cy, "pia", 20, "Final")   // free
-  book_and_cancel(ann, "quin", 4, "Flood")  // 166.67 to Metro
-  book(cy, "quin", 31, "Relay")             // 333.33 to Sports
+  book(ann, "pia", [1], "Strike")             // 400 to Metro
+  book_and_cancel(ann, "pia", [3], "Vote")    // 200 to Metro, for now
+  book_and_cancel(bo, "pia", [5], "Trial")    // 100 to Metro, for now
+  book_and_cancel(cy, "pia", [20], "Final")   // free
+  book_and_cancel(ann, "quin", [4], "Flood")  // 166.67 to Metro
+  book(cy, "quin", [31], "Relay")             // 333.33 to Sports
 
   set_terms(pia, usual_terms(300))
-  book_and_cancel(cy, "pia", 3, "Regatta")  // 150 to Sports, which leaves 50 of Metro's 200
-  book(cy, "pia", 5, "Derby")               // 300 to Sports, which waives Metro's 100
+  book_and_cancel(cy, "pia", [3], "Regatta")  // 150 to Sports, which leaves 50 of Metro's 200
+  book(cy, "pia", [5], "Derby")               // 300 to Sports, which waives Metro's 100
 
-  april_first = Date.of(2027, 4, 1) else panic("that's a date")
-  pia.send(Server.availability.set_date(april_first, true))
-  ann.send(booking(ann, "pia", april_first, "Parade"))
+  post(pia, [32])
+  book(ann, "pia", [32], "Parade")
   cast
 }
 
@@ -174,32 +176,71 @@ pub fn set_terms(photographer: TestClient, terms: Terms, specialty: Str = "News"
   _ = photographer.send(Server.rate_cards.save(Edit.of(saved, some(RateCard { specialty, terms }))))
 }
 
-pub fn post(photographer: TestClient, days_of_march: [Int]) {
-  photographer.send(Server.availability.set_dates(days_of_march.map(march), true))
+pub fn post(photographer: TestClient, days: [Int]) {
+  photographer.send(Server.availability.set_dates(days.map(march), true))
 }
 
 // ## Booking, changing and correcting
+// `book`, `change` and `correct` each do the whole job. To act between an editor's seeing and
+// confirming, get what they're shown, and pass that to `booking`, `changing` or `correcting`, which
+// makes the call without sending it. A change or a correction is for their newest assignment.
 
-pub fn adding(days: [Int]) -> List<Pick> { days.map(day => Pick { date: spring(day), move: :add }) }
+pub fn adding(days: [Int]) -> List<Pick> { days.map(day => Pick { date: march(day), move: :add }) }
 
 pub fn dropping(days: [Int]) -> List<Pick> {
-  days.map(day => Pick { date: spring(day), move: :drop })
+  days.map(day => Pick { date: march(day), move: :drop })
 }
 
-// What an editor is shown before they cancel that booking.
-pub fn first_quote(editor: TestClient) -> Plan {
-  next = editor.send(Server.schedule.for_desk()).assignments[0].days[0]
-  change_plan(editor, [Pick { date: next.date, move: :drop }])
+pub fn book(editor: TestClient, photographer: Str, days: [Int], story: Story = "Flood") {
+  editor.send(booking(new_plan(editor, photographer, adding(days)), story))
 }
 
-pub fn book(editor: TestClient, photographer: Str, day_of_march: Int, story: Str = "Flood") {
-  editor.send(booking(editor, photographer, march(day_of_march), story))
+pub fn change(editor: TestClient, picks: [Pick]) {
+  editor.send(changing(change_plan(editor, picks)))
 }
 
-// The call that books a day at the terms that are on the board now.
-pub fn booking(editor: TestClient, photographer: Str, date: Date, story: Str) -> ExportCall<()> {
-  shown = new_plan(editor, photographer, [Pick { date, move: :add }])
+pub fn correct(editor: TestClient, story: Story) {
+  editor.send(correcting(description(editor), story))
+}
+
+pub fn book_and_cancel(editor: TestClient, photographer: Str, days: [Int], story: Story = "Flood") {
+  book(editor, photographer, days, story)
+  change(editor, dropping(days))
+}
+
+pub fn booking(shown: Plan, story: Story = "Flood") -> ExportCall<()> {
   Server.bookings.book(Seen.of(shown), story)
+}
+
+pub fn changing(shown: Plan) -> ExportCall<()> { Server.bookings.change(Seen.of(shown)) }
+
+pub fn correcting(shown: Description, story: Story) -> ExportCall<()> {
+  Server.corrections.correct(Seen.of(shown), story)
+}
+
+pub fn new_plan(editor: TestClient, photographer: Str, picks: [Pick]) -> Plan {
+  rows = editor.send(Server.board.week(picks[0].date)).rows
+  row = rows.first_where(it => it.name == photographer) else panic("they aren't on the board")
+  plan_of(editor, Step { photographer_id: row.id, picks })
+}
+
+pub fn change_plan(editor: TestClient, picks: [Pick]) -> Plan {
+  plan_of(editor, step_for(editor, picks))
+}
+
+pub fn description(editor: TestClient) -> Description {
+  newest = newest_assignment(editor)
+  Description {
+    photographer_id: newest.photographer_id,
+    assignment_id: newest.id,
+    story: newest.story,
+    corrections: newest.corrections,
+  }
+}
+
+pub fn step_for(editor: TestClient, picks: [Pick]) -> Step {
+  newest = newest_assignment(editor)
+  Step { photographer_id: newest.photographer_id, assignment_id: newest.id, picks }
 }
 
 pub fn plan_of(editor: TestClient, step: Step) -> Plan {
@@ -209,73 +250,10 @@ pub fn plan_of(editor: TestClient, step: Step) -> Plan {
   }
 }
 
-// What an editor is shown before they book a new assignment.
-pub fn new_plan(editor: TestClient, photographer: Str, picks: [Pick]) -> Plan {
-  rows = editor.send(Server.board.week(picks[0].date)).rows
-  row = rows.first_where(it => it.name == photographer) else panic("they aren't on the board")
-  plan_of(editor, Step { photographer_id: row.id, picks })
-}
-
-pub fn book_days(editor: TestClient, photographer: Str, days: [Int], story: Str = "Flood") {
-  shown = new_plan(editor, photographer, adding(days))
-  editor.send(Server.bookings.book(Seen.of(shown), story))
-}
-
-// A step for the first assignment on this editor's list.
-pub fn step_for(editor: TestClient, picks: [Pick]) -> Step {
-  first = editor.send(Server.schedule.for_desk()).assignments[0]
-  Step { photographer_id: first.photographer_id, assignment_id: first.id, picks }
-}
-
-// What an editor is shown before they change that assignment.
-pub fn change_plan(editor: TestClient, picks: [Pick]) -> Plan {
-  plan_of(editor, step_for(editor, picks))
-}
-
-pub fn changing(shown: Plan) -> ExportCall<()> { Server.bookings.change(Seen.of(shown)) }
-
-// What an editor is shown before they correct the first assignment on their list.
-pub fn first_description(editor: TestClient) -> Description {
-  first = editor.send(Server.schedule.for_desk()).assignments[0]
-  Description {
-    photographer_id: first.photographer_id,
-    assignment_id: first.id,
-    story: first.story,
-    corrections: first.corrections,
-  }
-}
-
-pub fn correcting(shown: Description, story: Story) -> ExportCall<()> {
-  Server.corrections.correct(Seen.of(shown), story)
-}
-
-pub fn correct(editor: TestClient, story: Story) {
-  editor.send(correcting(first_description(editor), story))
-}
-
-pub fn cancel(editor: TestClient, photographer: Str, day_of_march: Int) {
-  coming = editor.send(Server.schedule.for_desk()).assignments
-  booked = coming.first_where(it => {
-    it.photographer == photographer and it.days.any(day => day.date == march(day_of_march))
-  }) else panic("there's no such booking")
-
-  step = Step {
-    photographer_id: booked.photographer_id,
-    assignment_id: booked.id,
-    picks: dropping([day_of_march]),
-  }
-
-  editor.send(changing(plan_of(editor, step)))
-}
-
-pub fn book_and_cancel(
-  editor: TestClient,
-  photographer: Str,
-  day_of_march: Int,
-  story: Str = "Flood",
-) {
-  book(editor, photographer, day_of_march, story)
-  cancel(editor, photographer, day_of_march)
+// A new id sorts after the earlier ones.
+fn newest_assignment(editor: TestClient) -> schedule.Assignment {
+  own = editor.send(Server.schedule.for_desk()).assignments.filter(it => it.may_change)
+  own.max_by(it => it.id[..]) else panic("they have nothing booked")
 }
 
 // ## Reading back
@@ -286,7 +264,7 @@ pub fn first_fee(editor: TestClient) -> Money {
 }
 
 pub fn march_charges(editor: TestClient) -> Money {
-  editor.send(Server.statements.for_desk(march(1).year_month())).total
+  editor.send(Server.statements.for_desk(in_march)).total
 }
 
 // The subject and the lines of the one mail that Pia has been sent, apart from its link.

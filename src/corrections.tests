@@ -3,8 +3,8 @@ import test_tabs { css }
 import server/scenarios { checkpoint, move_clock, set_peer, TestClient, wait }
 import ../share/terms { usual_terms }
 import ./cast {
-  adding, book_days, Cast, change_plan, changing, correct, correcting, dropping, first_description,
-  mail_to_pia, march_charges, move_to_sports, post, set_terms, signed_in, spring,
+  adding, book, Cast, change, change_plan, changing, correct, correcting, description, dropping,
+  in_april, in_march, mail_to_pia, march_charges, move_to_sports, post, set_terms, signed_in,
 }
 import ./main { play }
 import ./statements { Statement }
@@ -14,7 +14,7 @@ const mill_lane = "Flood, Mill Lane, 8 am"
 // Ann has booked Pia for March 3, 4 and 5 and corrected a slip, and the mail about that has gone.
 fn after_the_slip() -> Cast {
   cast = Cast.all_posted()
-  book_days(cast.ann, "pia", [3, 4, 5], "Flod")
+  book(cast.ann, "pia", [3, 4, 5], "Flod")
   correct(cast.ann, mill_lane)
   wait(1m)
   cast
@@ -35,8 +35,8 @@ fn earnings(photographer: TestClient) -> List<Text> {
 test "a correction reaches the days that were worked, dropped and added later" with scenarios {
   play(() => {
     cast = Cast.all_posted()
-    book_days(cast.ann, "pia", [2, 3, 4, 5])
-    cast.ann.send(changing(change_plan(cast.ann, dropping([5]))))
+    book(cast.ann, "pia", [2, 3, 4, 5])
+    change(cast.ann, dropping([5]))
     set_terms(cast.pia, usual_terms(450))
     wait(1m)
     move_clock(48h)
@@ -52,7 +52,7 @@ test "a correction reaches the days that were worked, dropped and added later" w
       "- Thursday, March 4, 2027",
     ]
 
-    ann.send(changing(change_plan(ann, adding([8]))))
+    change(ann, adding([8]))
     expect charges(ann) == [
       "2 Flood cleanup 400.00",
       "3 Flood cleanup 400.00",
@@ -68,12 +68,12 @@ test "a correction leaves other assignments alone, even on its days or with its 
     with scenarios {
   play(() => {
     Cast { ann, cy, pia, quin, .. } = Cast.all_posted()
-    book_days(ann, "pia", [3, 4])
-    flood = first_description(ann)
-    ann.send(changing(change_plan(ann, dropping([3]))))
-    book_days(cy, "pia", [3], "Derby")
-    book_days(ann, "quin", [3])
-    book_days(ann, "pia", [32])
+    book(ann, "pia", [3, 4])
+    flood = description(ann)
+    change(ann, dropping([3]))
+    book(cy, "pia", [3], "Derby")
+    book(ann, "quin", [3])
+    book(ann, "pia", [32])
     wait(1m)
     since = checkpoint()
     ann.send(correcting(flood, "Storm"))
@@ -82,8 +82,7 @@ test "a correction leaves other assignments alone, even on its days or with its 
     expect earnings(pia) == ["3 Storm 0.00", "3 Derby 400.00", "4 Storm 400.00"]
     expect pia.send(Server.statements.for_photographer(none)).lines[0].kind is :waived_fee
     expect earnings(quin) == ["3 Flood 333.33"]
-    expect outline(ann.send(Server.statements.for_desk(spring(32).year_month())))
-      == ["1 Flood 400.00"]
+    expect outline(ann.send(Server.statements.for_desk(in_april))) == ["1 Flood 400.00"]
     expect since.outgoing_calls("MAIL quin@example.com").is_empty()
     expect (march_charges(ann), march_charges(cy)) == (733.33, 400)
   })
@@ -93,7 +92,7 @@ test "only its own editor corrects an assignment, even after a move, until it's 
     with scenarios {
   play(() => {
     Cast { manager, ann, bo, cy, pia, .. } = after_the_slip()
-    to_storm = correcting(first_description(ann), "Storm")
+    to_storm = correcting(description(ann), "Storm")
     for other in [bo, cy, pia, manager] {
       expect other.send(to_storm) fails e and e.kind is :forbidden
     }
@@ -103,7 +102,7 @@ test "only its own editor corrects an assignment, even after a move, until it's 
     signed_in("ann").send(to_storm)
     expect (march_charges(signed_in("bo")), march_charges(signed_in("ann"))) == (1200, 0)
 
-    too_late = correcting(first_description(signed_in("ann")), "Gale")
+    too_late = correcting(description(signed_in("ann")), "Gale")
     move_clock(24h)
     expect signed_in("ann").send(too_late) fails e and e.message.contains("This assignment is over")
     expect charges(signed_in("bo")) == ["3 Storm 400.00", "4 Storm 400.00", "5 Storm 400.00"]
@@ -113,8 +112,8 @@ test "only its own editor corrects an assignment, even after a move, until it's 
 test "an assignment whose days have all been dropped can't be corrected" with scenarios {
   play(() => {
     ann = after_the_slip().ann
-    to_storm = correcting(first_description(ann), "Storm")
-    ann.send(changing(change_plan(ann, dropping([3, 4, 5]))))
+    to_storm = correcting(description(ann), "Storm")
+    change(ann, dropping([3, 4, 5]))
     expect ann.send(to_storm) fails e and e.message.contains("This assignment is over")
   })
 }
@@ -124,7 +123,7 @@ test "a correction doesn't make a change of days stale, nor the reverse" with sc
     ann = after_the_slip().ann
     (moving, to_storm) = (
       changing(change_plan(ann, dropping([3]) + adding([8]))),
-      correcting(first_description(ann), "Storm"),
+      correcting(description(ann), "Storm"),
     )
     is_corrected_first = each(true, false)
     if is_corrected_first { ann.send(to_storm) }
@@ -138,7 +137,7 @@ test "a description that was corrected elsewhere isn't overwritten, even if it w
     with scenarios {
   play(() => {
     ann = after_the_slip().ann
-    to_gale = correcting(first_description(ann), "Gale")
+    to_gale = correcting(description(ann), "Gale")
     correct(ann, "Storm")
     present: Story = each("Storm", mill_lane)
     correct(ann, present)
@@ -153,14 +152,14 @@ test "a description that was corrected elsewhere isn't overwritten, even if it w
 test "a month keeps the description that it had as it ended" with scenarios {
   play(() => {
     booker = Cast.all_posted().ann
-    book_days(booker, "pia", [30, 31, 32, 33])
-    booker.send(changing(change_plan(booker, dropping([31]))))
+    book(booker, "pia", [30, 31, 32, 33])
+    change(booker, dropping([31]))
     move_clock(24h * 30)
     (ann, pia) = (signed_in("ann"), signed_in("pia"))
-    move_clock(spring(32).start_of_day() - 1m - Clock.now())
+    move_clock(in_april.first_day().start_of_day() - 1m - Clock.now())
     correct(ann, "Storm")
     move_clock(each(2m, 1h))  // before March is shown as final, and after
-    reading = Server.statements.for_photographer(spring(31).year_month())
+    reading = Server.statements.for_photographer(in_march)
     ended = pia.send(reading)
     correct(ann, "Gale")
 
@@ -173,11 +172,11 @@ test "a correction's mail keeps its place while the mail is down" with scenarios
   play(() => {
     (ann, since) = (after_the_slip().ann, checkpoint())
     set_peer("smtp", :down)
-    ann.send(changing(change_plan(ann, dropping([5]))))
+    change(ann, dropping([5]))
     wait(20m)
     correct(ann, "Storm")
     wait(3m)
-    ann.send(changing(change_plan(ann, adding([8]))))
+    change(ann, adding([8]))
     set_peer("smtp", :ok)
     wait(1h)
     expect since.outgoing_calls("MAIL").map(mail => mail.header("subject")) == [
@@ -192,7 +191,7 @@ test "of two corrections at once, one is saved, and it reaches the days that are
     with scenarios {
   play(() => {
     ann = after_the_slip().ann
-    (shown, since) = (first_description(ann), checkpoint())
+    (shown, since) = (description(ann), checkpoint())
     racing = [
       ann.new_call(correcting(shown, "Storm")),
       ann.new_call(correcting(shown, "Gale")),
@@ -216,15 +215,15 @@ test "a correction is saved whole or not at all, and mailed, even if the server 
   play(() => {
     Cast { ann, pia, .. } = Cast()
     post(pia, [3, 4])
-    book_days(ann, "pia", [3, 4])
-    to_storm = correcting(first_description(ann), "Storm")
+    book(ann, "pia", [3, 4])
+    to_storm = correcting(description(ann), "Storm")
     (same_call, since) = (ann.with_header("idempotency-key", "one-correction"), checkpoint())
     _ = simulate(() => same_call.post_call(to_storm))
     expect charges(ann).count(line => line.contains("Storm")) is 0 | 2
 
     same_call.send(to_storm)
     expect charges(ann) == ["3 Storm 400.00", "4 Storm 400.00"]
-    expect first_description(ann).corrections == 1
+    expect description(ann).corrections == 1
     wait(1h)
     expect since.outgoing_calls("MAIL pia@example.com").any(mail => mail.contains("now: Storm"))
   })
@@ -237,7 +236,7 @@ test "an editor corrects a slip, and every list, statement and file has the new 
   play(() => {
     Cast { manager, ann, bo, pia, .. } = Cast.all_posted()
     since_booking = checkpoint()
-    book_days(ann, "pia", [3, 4, 5], "Flod")
+    book(ann, "pia", [3, 4, 5], "Flod")
     expect mail_to_pia(since_booking)[1] == "ann (Metro) has booked you: Flod"
     expect not bo.open_tab("/bookings").is_visible("Correct Flod")
 
@@ -285,7 +284,7 @@ test "a description has up to 200 characters, and saving the same one sends no m
     with scenarios, test_tabs {
   play(() => {
     ann = after_the_slip().ann
-    (tab, since, before) = (ann.open_tab("/bookings"), checkpoint(), first_description(ann))
+    (tab, since, before) = (ann.open_tab("/bookings"), checkpoint(), description(ann))
     tab.click("Correct {mill_lane}")
     for text in ["", "  ", "é".repeat(201)] {
       tab.type("Description", text)
@@ -299,7 +298,7 @@ test "a description has up to 200 characters, and saving the same one sends no m
     expect tab.value("Description") == mill_lane
     tab.click("Save description")
     wait(1m)
-    expect tab.count(css("dialog")) == 0 and first_description(ann) == before
+    expect tab.count(css("dialog")) == 0 and description(ann) == before
     expect since.outgoing_calls("MAIL").is_empty()
 
     tab.click("Correct {mill_lane}")
@@ -332,7 +331,7 @@ test "a second window is shown the first's correction, and a third still drops i
     wait(1m)
     expect second.texts(css("dialog strong")) == ["Storm"] and second.value("Description") == "Gale"
     expect second.has_text(css("[role=alert]"), "has changed")
-    expect first_description(ann).story == "Storm"
+    expect description(ann).story == "Storm"
 
     since_refusal = checkpoint()
     second.click("Save description")
@@ -348,7 +347,7 @@ test "an editor who has moved can correct on the last day, and is told when it's
     with scenarios, test_tabs {
   play(() => {
     Cast { manager, ann, .. } = Cast.all_posted()
-    book_days(ann, "pia", [1])
+    book(ann, "pia", [1])
     move_to_sports(manager, "ann")
     wait(14h + 50m)
     tab = ann.open_tab("/bookings")

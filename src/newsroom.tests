@@ -43,7 +43,7 @@ test "fees rise at midnight in the newsroom's time zone" with scenarios, test_ta
     tab.click("Save time zone")
     tab.close()
     post(pia, [5])
-    book(ann, "pia", 5)
+    book(ann, "pia", [5])
 
     wait(19h)  // It's just after 11 at night in New York.
     expect first_fee(ann) == 100
@@ -59,7 +59,7 @@ test "a time zone has to exist, and can't reopen a booked day that has ended" wi
       Server.newsroom.set_time_zone(Edit<Text?>.of("UTC", "Mars/Olympus"))
     ) fails e and e.message == "There's no such time zone."
     post(pia, [1])
-    book(ann, "pia", 1)
+    book(ann, "pia", [1])
     wait(15h)
     moving_west = Server.newsroom.set_time_zone(Edit<Text?>.of("UTC", "America/New_York"))
     expect manager.send(moving_west) fails e and e.message.contains("would reopen")
@@ -87,7 +87,7 @@ test "a time zone can't lower a fee that has risen, or put a date that has passe
     Cast { manager, ann, pia, .. } = Cast()
     is_booked = each(true, false)
     post(pia, [if is_booked { 2 } else { 1 }])
-    if is_booked { book(ann, "pia", 2) }
+    if is_booked { book(ann, "pia", [2]) }
     wait(15h + 30m)  // It's half past midnight on March 2, and still March 1 in New York.
     moving_west = Server.newsroom.set_time_zone(Edit<Text?>.of("UTC", "America/New_York"))
     expect manager.send(moving_west) fails e and e.message.contains("would reopen a day")

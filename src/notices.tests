@@ -3,8 +3,8 @@ import server/scenarios {
 }
 import ../share/terms { usual_terms }
 import ./cast {
-  adding, book, book_and_cancel, book_days, cancel, Cast, change_plan, changing, correct, dropping,
-  mail_to_pia, post, set_terms, signed_in,
+  adding, book, book_and_cancel, Cast, change, correct, dropping, mail_to_pia, post, set_terms,
+  signed_in,
 }
 import ./main { play }
 import ./statements
@@ -14,9 +14,9 @@ test "a photographer is mailed when they're booked, and when that's canceled" wi
     Cast { ann, pia, .. } = Cast()
     post(pia, [5])
     since = checkpoint()
-    book(ann, "pia", 5, "Harbor fire")
+    book(ann, "pia", [5], "Harbor fire")
     wait(1m)
-    cancel(ann, "pia", 5)
+    change(ann, dropping([5]))
     wait(1m)
 
     expect since.outgoing_calls("MAIL").size == 2
@@ -33,7 +33,7 @@ test "several days that are booked at once get one mail, which lists them by dat
     Cast { ann, pia, .. } = Cast()
     post(pia, [3, 4, 5])
     since = checkpoint()
-    book_days(ann, "pia", [5, 3, 4])
+    book(ann, "pia", [5, 3, 4])
     expect mail_to_pia(since) == [
       "Booked: Wednesday, March 3, 2027 and 2 more days",
       "ann (Metro) has booked you: Flood",
@@ -51,13 +51,13 @@ test "the mail after a second cancellation gives the higher of the two fees" wit
   play(() => {
     Cast { ann, cy, pia, .. } = Cast()
     post(pia, [3])
-    book_and_cancel(ann, "pia", 3)  // for 200
+    book_and_cancel(ann, "pia", [3])  // for 200
     (new_rate, earnings) = each((Money(300), "200.00"), (Money(500), "250.00"))
     set_terms(pia, usual_terms(new_rate))
-    book(cy, "pia", 3, "Regatta")
+    book(cy, "pia", [3], "Regatta")
     wait(1m)
     since = checkpoint()
-    cancel(cy, "pia", 3)  // for half of the new rate
+    change(cy, dropping([3]))  // for half of the new rate
     wait(1m)
 
     [sent] = since.outgoing_calls("MAIL pia@example.com") else panic("Pia gets one mail")
@@ -71,13 +71,13 @@ test "a photographer who is rebooked while the mail is down isn't told last that
   play(() => {
     Cast { ann, cy, pia, .. } = Cast()
     post(pia, [5])
-    book(ann, "pia", 5)
+    book(ann, "pia", [5])
     wait(1m)
     since = checkpoint()
     set_peer("smtp", :down)
-    cancel(ann, "pia", 5)
+    change(ann, dropping([5]))
     wait(20m)
-    book(cy, "pia", 5, "Derby")
+    book(cy, "pia", [5], "Derby")
     wait(3m)
     set_peer("smtp", :ok)
     wait(1h)
@@ -115,10 +115,10 @@ test "a photographer gets every mail, in the order that things happened" (events
 
       story = "Story {i / 2}"
       if i % 2 == 0 {
-        book(ann, "pia", 20, story)
+        book(ann, "pia", [20], story)
         happened.push("ann (Metro) has booked you for 400.00 USD: {story}")
       } else {
-        cancel(ann, "pia", 20)
+        change(ann, dropping([20]))
         happened.push("ann (Metro) has canceled: {story}")
       }
 
@@ -153,7 +153,7 @@ test "a mail that fails for three days doesn't hold up the next any longer" with
     post(pia, [20])
     set_peer("smtp", each(:down, :stall))
     since = checkpoint()
-    book_and_cancel(ann, "pia", 20)
+    book_and_cancel(ann, "pia", [20])
     wait(76h)  // The wait goes in jumps, and each try that stalls lasts for one.
     expect since.was_logged("gave up on a mail to a photographer")
     set_peer("smtp", :ok)
@@ -177,7 +177,7 @@ test "mail that's refused for two hours then arrives, in order" with scenarios {
     post(pia, [20])
     set_peer("smtp", :status(each(552, 550)))
     since = checkpoint()
-    book_and_cancel(ann, "pia", 20)
+    book_and_cancel(ann, "pia", [20])
     wait(2h)
     set_peer("smtp", :ok)
     wait(15m)
@@ -193,7 +193,7 @@ test "a mail that's refused is only given up after three days, and the next is t
     post(pia, [20])
     set_peer("smtp", :status(each(552, 550)))
     since = checkpoint()
-    book_and_cancel(ann, "pia", 20)
+    book_and_cancel(ann, "pia", [20])
     wait(72h - 1m)
     expect given_up(since) == 0
     wait(20m)
@@ -222,16 +222,16 @@ test "whatever the relay does, mail of every kind is kept for three days, and ho
     for photographer in [pia, quin] { post(photographer, [20, 21]) }
     set_peer("smtp", each(failures()))
     since = checkpoint()
-    book(ann, "pia", 20)
-    ann.send(changing(change_plan(ann, adding([21]))))
+    book(ann, "pia", [20])
+    change(ann, adding([21]))
     correct(ann, "Storm")
-    ann.send(changing(change_plan(ann, dropping([20, 21]))))
+    change(ann, dropping([20, 21]))
     wait(5m)
     move_clock(71h)
     wait(5m)
 
     set_peer("smtp", :ok)
-    book(signed_in("cy"), "quin", 20)
+    book(signed_in("cy"), "quin", [20])
     wait(2m)
     expect mailed("quin", since) == ["Booked"]
     wait(20m)
@@ -246,7 +246,7 @@ test "a mail isn't given up for the time that the server was stopped" with scena
     post(pia, [20])
     set_peer("smtp", :status(451))
     since = checkpoint()
-    book(ann, "pia", 20)
+    book(ann, "pia", [20])
     wait(1m)
     kill()
     set_peer("smtp", :ok)
@@ -264,7 +264,7 @@ test "whatever the relay does, a mail is given up once, after three days" with s
     post(pia, [20])
     set_peer("smtp", each(failures()))
     since = checkpoint()
-    book_and_cancel(ann, "pia", 20)
+    book_and_cancel(ann, "pia", [20])
     wait(5m)
     move_clock(72h)
     for _ in 0..3 { wait(10m) }
@@ -283,10 +283,10 @@ test "whatever the relay did with one photographer's mail, another's goes at onc
     for photographer in [pia, quin] { post(photographer, [20]) }
     set_peer("smtp", each(failures()))
     since = checkpoint()
-    book(ann, "pia", 20)
+    book(ann, "pia", [20])
     wait(each(5s, 70s))
     set_peer("smtp", :ok)
-    book(ann, "quin", 20)
+    book(ann, "quin", [20])
     wait(1s)
     expect mailed("quin", since) == ["Booked"]
   })

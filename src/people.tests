@@ -4,7 +4,7 @@ import server/scenarios { TestClient, anonymous, becomes_true, checkpoint, wait 
 import ./account { Me }
 import ./availability
 import ./cast {
-  book, book_and_cancel, cancel, Cast, change_job, invited, listed, mailed_code, march,
+  book, book_and_cancel, Cast, change, change_job, dropping, invited, listed, mailed_code, march,
   move_to_sports, post, signed_in,
 }
 import ./main { play }
@@ -79,9 +79,9 @@ test "an editor who moves desks can still cancel, and the old desk pays" with sc
   play(() => {
     Cast { manager, ann, bo, pia, .. } = Cast()
     post(pia, [5])
-    book(ann, "pia", 5)
+    book(ann, "pia", [5])
     move_to_sports(manager, "ann")
-    cancel(ann, "pia", 5)
+    change(ann, dropping([5]))
     expect ann.send(Server.statements.for_desk(none)).lines.is_empty()
     expect bo.send(Server.statements.for_desk(none)).total == 100
   })
@@ -91,11 +91,11 @@ test "nobody's role is changed while they have a booking to come" with scenarios
   play(() => {
     Cast { manager, ann, pia, .. } = Cast()
     post(pia, [5])
-    book(ann, "pia", 5)
+    book(ann, "pia", [5])
     name = each("ann", "pia")
     expect change_job(manager, name, Job { role: :newcomer }) fails e
       and e.message.contains("bookings to come")
-    cancel(ann, "pia", 5)
+    change(ann, dropping([5]))
     change_job(manager, name, Job { role: :newcomer })
   })
 }
@@ -104,7 +104,7 @@ test "a photographer who leaves can't be booked, and keeps what they've earned" 
   play(() => {
     Cast { manager, ann, pia, pia_id, .. } = Cast()
     post(pia, [4, 5])
-    book_and_cancel(ann, "pia", 5)
+    book_and_cancel(ann, "pia", [5])
     if each(true, false) {
       manager.send(Server.people.set_disabled(pia_id, true))
     } else {
@@ -121,8 +121,8 @@ test "when someone leaves, other people's dates and bookings don't come into it"
   play(() => {
     Cast { manager, ann, pia, quin, pia_id, .. } = Cast()
     for photographer in [pia, quin] { post(photographer, [4, 5]) }
-    book(ann, "quin", 4)
-    book_and_cancel(ann, "quin", 5)
+    book(ann, "quin", [4])
+    book_and_cancel(ann, "quin", [5])
     if each(true, false) {
       manager.send(Server.people.set_disabled(pia_id, true))
     } else {

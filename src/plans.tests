@@ -11,9 +11,9 @@ test "a plan has each day's rate, the fee that it waives, and what's in the way"
   play(() => {
     cast = Cast()
     post(cast.pia, [2, 3, 4, 5])
-    book_and_cancel(cast.cy, "pia", 2)
-    book_and_cancel(cast.bo, "pia", 3)
-    book(cast.cy, "pia", 4)
+    book_and_cancel(cast.cy, "pia", [2])
+    book_and_cancel(cast.bo, "pia", [3])
+    book(cast.cy, "pia", [4])
     picks = adding([2, 3, 4, 5, 6]) + dropping([7]) + adding([0])
     shown = plan_of(cast.ann, Step { photographer_id: cast.pia_id, picks })
 
@@ -37,9 +37,9 @@ test "a drop counts the desk's own fee that comes back, unless the editor has mo
     cast = Cast()
     post(cast.pia, [4])
     is_own_fee = each(true, false)
-    book_and_cancel(if is_own_fee { cast.bo } else { cast.cy }, "pia", 4)
+    book_and_cancel(if is_own_fee { cast.bo } else { cast.cy }, "pia", [4])
     set_terms(cast.pia, usual_terms(150))
-    book(cast.ann, "pia", 4)
+    book(cast.ann, "pia", [4])
     step = step_for(cast.ann, dropping([4]))
     expect plan_of(cast.ann, step).desk_change() == if is_own_fee { 0 } else { -100 }
 
@@ -56,7 +56,7 @@ test "only its own editor sees a plan for an assignment" with scenarios {
   play(() => {
     cast = Cast()
     post(cast.pia, [4, 5])
-    book(cast.ann, "pia", 4)
+    book(cast.ann, "pia", [4])
     step = step_for(cast.ann, each(dropping([4]), adding([5])))
     for other in [cast.bo, cast.cy, cast.pia, cast.manager] {
       expect plan_of(other, step) fails e and e.kind is :forbidden
@@ -68,8 +68,8 @@ test "a step can't drop a day of the editor's other assignment" with scenarios {
   play(() => {
     cast = Cast()
     post(cast.pia, [4, 5])
-    for day in [4, 5] { book(cast.ann, "pia", day) }
-    expect plan_of(cast.ann, step_for(cast.ann, dropping([5]))).lines[0].effect
+    for day in [4, 5] { book(cast.ann, "pia", [day]) }
+    expect plan_of(cast.ann, step_for(cast.ann, dropping([4]))).lines[0].effect
       == :blocked(:not_held)
   })
 }

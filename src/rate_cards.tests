@@ -49,7 +49,7 @@ test "a double click removes one step, and two presses remove two" with scenario
         terms_of(400, [(0, 100)])
       }
 
-    book(ann, "pia", 3)
+    book(ann, "pia", [3])
     expect first_fee(ann) == if is_double_click { 200 } else { 0 }
   })
 }

@@ -1,8 +1,8 @@
 import test_tabs { css }
 import server/scenarios { becomes_true, move_clock, wait }
 import ./cast {
-  adding, after_the_flood, book, book_and_cancel, book_days, Cast, change_plan, changing, dropping,
-  march_charges, move_to_sports, post, set_terms, signed_in,
+  adding, after_the_flood, book, book_and_cancel, Cast, change, dropping, march_charges,
+  move_to_sports, post, set_terms, signed_in,
 }
 import ./main { play }
 import ../share/terms { usual_terms }
@@ -11,10 +11,10 @@ fn busy_newsroom() -> Cast {
   cast = Cast()
   post(cast.pia, [3, 5, 20])
   post(cast.quin, [1])
-  book(cast.bo, "pia", 20, "Election")
-  book(cast.ann, "pia", 5, "Flood")
-  book(cast.cy, "pia", 3, "Derby")
-  book(cast.ann, "quin", 1, "Trial")
+  book(cast.bo, "pia", [20], "Election")
+  book(cast.ann, "pia", [5], "Flood")
+  book(cast.cy, "pia", [3], "Derby")
+  book(cast.ann, "quin", [1], "Trial")
   cast
 }
 
@@ -39,7 +39,7 @@ test "a desk's bookings show what canceling costs now, and when that rises"
 test "each list shows an assignment once, with its days and their total" with scenarios, test_tabs {
   play(() => {
     Cast { ann, bo, pia, .. } = Cast.all_posted()
-    book_days(ann, "pia", [3, 4, 5])
+    book(ann, "pia", [3, 4, 5])
     for editor in [ann, bo] {
       tab = editor.open_tab("/bookings")
       expect tab.texts(css(".story strong, .story small"))
@@ -72,9 +72,9 @@ fn outline(coming: Schedule) -> List<Text> {
 test "an assignment is listed by its next day, without the days that have passed" with scenarios {
   play(() => {
     ann = Cast.all_posted().ann
-    book_days(ann, "pia", [2, 9], "Trial")
-    book_days(ann, "pia", [33, 1, 10], "Flood")
-    book_days(ann, "pia", [5], "Trial")
+    book(ann, "pia", [2, 9], "Trial")
+    book(ann, "pia", [33, 1, 10], "Flood")
+    book(ann, "pia", [5], "Trial")
     expect outline(ann.send(Server.schedule.for_desk()))
       == ["Flood 1,10,2 1200.00", "Trial 2,9 800.00", "Trial 5 400.00"]
 
@@ -137,7 +137,7 @@ test "an editor postpones an assignment, and picks again when one day is taken"
     tab.click("Select all remaining days")
     expect tab.is_visible("Cancel for $500.00") and tab.is_visible("Down $700.00")
     for day in ["Mon, Mar 8", "Tue, Mar 9", "Wed, Mar 10"] { tab.click("Add {day}") }
-    book(cy, "pia", 9, "Derby")
+    book(cy, "pia", [9], "Derby")
     wait(each(0s, 3s))
     tab.click("Confirm the change")
     wait(1s)
@@ -164,9 +164,9 @@ test "an editor postpones an assignment, and picks again when one day is taken"
 test "an editor is told that their desk's earlier fee comes back" with scenarios, test_tabs {
   play(() => {
     Cast { ann, bo, pia, .. } = Cast.all_posted()
-    book_and_cancel(bo, "pia", 4)
+    book_and_cancel(bo, "pia", [4])
     set_terms(pia, usual_terms(150))
-    book_days(ann, "pia", [4, 5])
+    book(ann, "pia", [4, 5])
     tab = ann.open_tab("/bookings")
     tab.click("Change Flood")
     for day in ["Thu, Mar 4", "Fri, Mar 5"] { tab.click("Drop {day}") }
@@ -196,14 +196,14 @@ test "an editor is told which dates were changed in another window" with scenari
     ann = after_the_flood().ann
     tab = ann.open_tab("/bookings")
     tab.click("Cancel pia on Fri, Mar 5")
-    ann.send(changing(change_plan(ann, dropping([3]) + adding([9]))))
+    change(ann, dropping([3]) + adding([9]))
     wait(each(0s, 3s))
     tab.click("Cancel for $100.00")
     wait(1s)
     expect tab.has_text(css("[role=alert]"), "changed elsewhere: Wed, Mar 3; Tue, Mar 9.")
     expect tab.is_checked("Drop Fri, Mar 5") and march_charges(ann) == 1400
 
-    ann.send(changing(change_plan(ann, dropping([4, 5, 9]))))
+    change(ann, dropping([4, 5, 9]))
     expect becomes_true(15s, () => tab.has_text(css("dialog"), "This assignment is over"))
     expect tab.is_disabled("Confirm the change")
   })
@@ -213,7 +213,7 @@ test "an editor who selects every day before midnight keeps those that haven't p
     with scenarios, test_tabs {
   play(() => {
     ann = Cast.all_posted().ann
-    book_days(ann, "quin", [1, 2, 3, 4, 7])
+    book(ann, "quin", [1, 2, 3, 4, 7])
     wait(14h + 50m)
     tab = ann.open_tab("/bookings")
     tab.click("Change Flood")

@@ -3,8 +3,8 @@ import test_tabs { css }
 import server/scenarios { kill, move_clock, set_disk_fault, start, wait }
 import ../share/terms { usual_terms }
 import ./cast {
-  book, book_and_cancel, book_days, booking, Cast, change_plan, changing, dropping, eventful_month,
-  march, post, set_terms, signed_in,
+  adding, book, book_and_cancel, booking, Cast, change, dropping, eventful_month, in_april,
+  in_march, new_plan, post, set_terms, signed_in,
 }
 import ./main { play }
 
@@ -57,7 +57,7 @@ test "a fee that a later one wipes out isn't called waived, since the day is sti
   play(() => {
     Cast { ann, cy, pia, .. } = Cast()
     post(pia, [3])
-    for editor in [ann, cy] { book_and_cancel(editor, "pia", 3) }
+    for editor in [ann, cy] { book_and_cancel(editor, "pia", [3]) }
     [first, second] =
       pia.send(Server.statements.for_photographer(none)).lines else panic("there are two lines")
     expect first.kind is :reduced_fee and first.amount == 0
@@ -84,11 +84,11 @@ test "a statement isn't final while a booking from just before midnight is being
     with scenarios {
   play(() => {
     post(Cast().pia, [31])
-    midnight = march(31).start_of_day() + 24h
+    midnight = in_april.first_day().start_of_day()
     move_clock(24h * 30)
     (ann, pia) = (signed_in("ann"), signed_in("pia"))
-    last_minute = booking(ann, "pia", march(31), "Fire")
-    reading = Server.statements.for_photographer(march(31).year_month())
+    last_minute = booking(new_plan(ann, "pia", adding([31])), "Fire")
+    reading = Server.statements.for_photographer(in_march)
     move_clock(midnight - 1s - Clock.now())
     set_disk_fault(:slow(3s))
     [after_saving, meanwhile] = tasks.map_index(2, i => {
@@ -121,9 +121,9 @@ test "the ledger's search finds lines by their kind, editor, description, amount
     with scenarios, test_tabs {
   play(() => {
     Cast { manager, ann, cy, .. } = Cast.all_posted()
-    book_days(cy, "pia", [2, 3, 4, 5], "Derby")
-    cy.send(changing(change_plan(cy, dropping([2, 3, 4, 5]))))
-    book(ann, "quin", 10)
+    book(cy, "pia", [2, 3, 4, 5], "Derby")
+    change(cy, dropping([2, 3, 4, 5]))
+    book(ann, "quin", [10])
     tab = manager.open_tab("/ledger")
     cys: List<Text> = ["Tue, Mar 2", "Wed, Mar 3", "Thu, Mar 4", "Fri, Mar 5"]
     searches: List<(Text, List<Text>)> = [
@@ -156,7 +156,7 @@ test "every line of the ledger is found by all that it shows, in capitals or not
     set_terms(cast.quin, usual_terms(1234.50))
     post(cast.quin, [1, 2])
     for day in [1, 2] {
-      book_and_cancel(cast.bo, "quin", day, "Café \"Zoë\", 2nd floor")
+      book_and_cancel(cast.bo, "quin", [day], "Café \"Zoë\", 2nd floor")
     }
 
     tab = cast.manager.open_tab("/ledger")
@@ -193,8 +193,8 @@ test "a long statement shows 100 lines, but its totals and its file have them al
   play(() => {
     Cast { ann, pia, .. } = Cast()
     post(pia, List.filled_by(31, i => i + 1))
-    for _ in 0..70 { book_and_cancel(ann, "pia", 20) }  // free
-    for day in 1..=31 { book(ann, "pia", day) }
+    for _ in 0..70 { book_and_cancel(ann, "pia", [20]) }  // free
+    for day in 1..=31 { book(ann, "pia", [day]) }
 
     tab = pia.open_tab("/statement")
     expect tab.count(css(".amount")) == 100

@@ -3,22 +3,25 @@ import calls { Edit, Seen }
 import test_tabs { css }
 import time { Date }
 import server/scenarios { move_clock, wait }
-import ../share/plan { Pick, Step }
 import ../share/terms { terms_of }
-import ./availability
-import ./bookings
-import ./cast { booking, Cast, changing, first_quote, march, plan_of, set_terms, signed_in }
+import ./cast {
+  adding, book, book_and_cancel, booking, Cast, change, dropping, march, new_plan, post, set_terms,
+  signed_in,
+}
 import ./main { play }
 import ./newsroom
 
-fn in_2028(month: Int, day: Int) -> Date { Date.of(2028, month, day) else panic("that's a date") }
+// The number by which cast.tests counts a day of 2028.
+fn in_2028(month: Int, day: Int) -> Int {
+  time.days_between(march(0), Date.of(2028, month, day) else panic("that's a date"))
+}
 
 test "next year's booking shows its year, and this year's doesn't" with scenarios, test_tabs {
   play(() => {
     Cast { ann, pia, .. } = Cast()
-    pia.send(Server.availability.set_dates([march(3), in_2028(3, 3)], true))
-    ann.send(booking(ann, "pia", march(3), "Flood"))
-    ann.send(booking(ann, "pia", in_2028(3, 3), "Election"))
+    post(pia, [3, in_2028(3, 3)])
+    book(ann, "pia", [3], "Flood")
+    book(ann, "pia", [in_2028(3, 3)], "Election")
     (desk, calendar) = (ann.open_tab("/bookings"), pia.open_tab("/calendar"))
     for tab in [desk, calendar] {
       expect tab.texts(css(".leaf > *")) == ["Mar", "3", "Wed", "Mar", "3", "Fri", "2028"]
@@ -48,9 +51,8 @@ test "the board shows the year of a canceled day that's in the next one" with sc
     _ = Cast()
     move_clock(24h * 304)  // to December 30
     ann = signed_in("ann")
-    signed_in("pia").send(Server.availability.set_date(in_2028(1, 3), true))
-    ann.send(booking(ann, "pia", in_2028(1, 3), "Flood"))
-    ann.send(changing(first_quote(ann)))
+    post(signed_in("pia"), [in_2028(1, 3)])
+    book_and_cancel(ann, "pia", [in_2028(1, 3)], "Flood")
     tab = signed_in("cy").open_tab("/board")
     expect tab.texts(css("h2"))[0] == "The paper already owes $100.00 for 1 canceled day"
     expect tab.texts(css(".owed-days .leaf > *")) == ["Jan", "3", "Mon", "2028"]
@@ -77,17 +79,16 @@ test "every date in the lists, the dialogs and their messages has its year, unle
   play(() => {
     // It's noon on December 31 in UTC, and already 2028 in Auckland.
     (zone, needs_year) = each(("Europe/London", true), ("Pacific/Auckland", false))
-    Cast { manager, pia_id, .. } = Cast()
+    manager = Cast().manager
     _ = manager.send(Server.newsroom.set_time_zone(Edit<Text?>.of("UTC", zone)))
     move_clock(24h * 305 + 3h)
     (ann, cy, pia, quin) = (signed_in("ann"), signed_in("cy"), signed_in("pia"), signed_in("quin"))
     for photographer in [pia, quin] {
       set_terms(photographer, terms_of(400, [(30, 10), (7, 50)]))
-      photographer.send(Server.availability.set_dates(in_2028(1, 20).through(in_2028(1, 23)), true))
+      post(photographer, [20, 21, 22, 23].map(day => in_2028(1, day)))
     }
 
-    cy.send(booking(cy, "quin", in_2028(1, 20), "Derby"))
-    cy.send(changing(first_quote(cy)))
+    book_and_cancel(cy, "quin", [in_2028(1, 20)], "Derby")
 
     var places = List<(Text, List<Text>)>()
     board = ann.open_tab("/board?start=2028-01-20")
@@ -98,12 +99,9 @@ test "every date in the lists, the dialogs and their messages has its year, unle
     board.click("Add Fri, Jan 21")
     places.push(("booking two", board.texts(css("dialog"))))
 
-    picks = [Pick { date: in_2028(1, 21), move: :add }]
-    stale = Seen.of(plan_of(ann, Step { photographer_id: pia_id, picks }))
-    cy.send(booking(cy, "pia", in_2028(1, 21), "Derby"))
-    ann.send(Server.bookings.book(stale, "Flood")) catch e {
-      places.push(("the server's refusal", ["{e.message}"]))
-    }
+    stale = booking(new_plan(ann, "pia", adding([in_2028(1, 21)])))
+    book(cy, "pia", [in_2028(1, 21)], "Derby")
+    ann.send(stale) catch e { places.push(("the server's refusal", ["{e.message}"])) }
 
     wait(3s)
     board.click(css("dialog button.primary"))
@@ -120,7 +118,7 @@ test "every date in the lists, the dialogs and their messages has its year, unle
     places.push(("canceling", desk.texts(css("dialog"))))
     desk.click("Add Sat, Jan 22")
     places.push(("postponing", desk.texts(css("dialog"))))
-    ann.send(changing(first_quote(ann)))
+    change(ann, dropping([in_2028(1, 20)]))
     wait(3s)
     places.push(("an assignment that's over", desk.texts(css("dialog .alert"))))
 
