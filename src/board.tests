@@ -2,11 +2,12 @@ import test_tabs { css }
 import server/scenarios { becomes_true, wait }
 import ../share/terms { terms_of, usual_terms }
 import ./availability
-import ./cast { book, book_and_cancel, Cast, in_april, march, post, set_terms, signed_in }
+import ./cast {
+  book, book_and_cancel, Cast, charges, earnings, in_april, march, post, set_terms, signed_in,
+}
 import ./main { play }
 import ./plans
 import ./schedule
-import ./statements
 
 test "the board shows who is free, and an editor books from it" with scenarios, test_tabs {
   play(() => {
@@ -118,8 +119,8 @@ test "an editor picks days in two months, sees those with a fee, and confirms on
     tab.type("Assignment", "Trial")
     tab.click("Book for $1,200.00")
     expect tab.is_visible("pia is booked for 3 days.")
-    expect ann.send(Server.statements.for_desk(none)).total == 800
-    expect pia.send(Server.statements.for_photographer(in_april)).total == 400
+    expect charges(ann).total == 800
+    expect earnings(pia, in_april).total == 400
   })
 }
 
@@ -144,10 +145,10 @@ test "an editor who loses a day keeps their description and their other picks"
     expect tab.texts(css("[role=alert]")) == [
       "Nothing was saved. Already booked: Wed, Mar 3. Check the new figures, and confirm again.",
     ]
-    expect ann.send(Server.statements.for_desk(none)).lines.is_empty()
+    expect charges(ann).lines.is_empty()
     expect tab.texts(css(".plan dd")) == ["$400.00", "$400.00", "Up $800.00"]
     tab.click("Book for $800.00")
-    expect ann.send(Server.statements.for_desk(none)).lines.map(it => (it.date.day, copy it.story))
+    expect charges(ann).lines.map(it => (it.date.day, copy it.story))
       == [(2, "Trial"), (4, "Trial")]
   })
 }

@@ -4,14 +4,13 @@ import ../share/plan { FreeDay, Step }
 import ../share/terms { terms_of, usual_terms }
 import ./cast {
   adding, after_the_flood, book, book_and_cancel, booking, Cast, change, change_plan, changing,
-  dropping, in_april, in_march, mail_to_pia, march, march_charges, move_to_sports, new_plan,
+  charges, dropping, earnings, in_april, in_march, mail_to_pia, march, move_to_sports, new_plan,
   plan_of, post, set_terms, signed_in, step_for,
 }
 import ./main { play }
 import ./availability
 import ./board
 import ./schedule
-import ./statements
 import ../share/money { Money }
 
 // Books a day at 400, whatever is on offer now, as if the editor had been shown that.
@@ -148,9 +147,9 @@ test "a booking that's canceled twice as another desk books it is never paid for
     replies = simulate(only: [], () => tasks.map_index(3, i => racing[i].send()))
     expect replies[..2].count(reply => reply.status() == 200) == 1
 
-    metro = cast.ann.send(Server.statements.for_desk(none)).total
-    sports = cast.cy.send(Server.statements.for_desk(none)).total
-    earned = cast.pia.send(Server.statements.for_photographer(none)).total
+    metro = charges(cast.ann).total
+    sports = charges(cast.cy).total
+    earned = earnings(cast.pia).total
     if replies[2].status() == 200 {
       expect (metro, sports, earned) == (0, 400, 400)
     } else {
@@ -182,8 +181,7 @@ test "a cancellation is charged once and mailed, even if the server crashes or i
     (same_call, since) = (cast.ann.with_header("idempotency-key", "one-cancellation"), checkpoint())
     _ = simulate(() => same_call.post_call(canceling))
     same_call.send(canceling)
-    expect cast.pia.send(Server.statements.for_photographer(none)).lines.map(line => line.amount)
-      == [100]
+    expect earnings(cast.pia).lines.map(line => line.amount) == [100]
     wait(1h)
     expect since.outgoing_calls("MAIL pia@example.com")
       .any(mail => mail.contains("you earn 100.00"))
@@ -218,7 +216,7 @@ test "an assignment is postponed in one step, and another desk takes over a drop
     (postponing, since) = (change_plan(ann, adding([9, 8]) + dropping([4, 3])), checkpoint())
     expect figures(postponing) == "450.00, 450.00, fee 200.00, fee 200.00 => 500.00"
     ann.send(changing(postponing))
-    expect days_held(ann) == [(5, 400), (8, 450), (9, 450)] and march_charges(ann) == 1700
+    expect days_held(ann) == [(5, 400), (8, 450), (9, 450)] and charges(ann).total == 1700
     expect ann.send(Server.board.owed_days()).map(it => (it.offer.date.day, it.owed))
       == [(3, 200), (4, 200)]
     expect mail_to_pia(since) == [
@@ -237,8 +235,8 @@ test "an assignment is postponed in one step, and another desk takes over a drop
     taking_over = new_plan(cy, "pia", adding([2, 3]))
     expect figures(taking_over) == "450.00, 450.00 waives 200.00 => 900.00"
     cy.send(booking(taking_over, "Derby"))
-    expect (march_charges(ann), march_charges(cy)) == (1500, 900)
-    expect pia.send(Server.statements.for_photographer(none)).total == 2400
+    expect (charges(ann).total, charges(cy).total) == (1500, 900)
+    expect earnings(pia).total == 2400
   })
 }
 
@@ -252,12 +250,12 @@ test "if one day has been taken, nothing is saved or mailed" with scenarios {
     expect ann.send(changing(postponing)) fails e
       and e.message
         == "Nothing was saved. Already booked: Tue, Mar 9. Check the new figures, and confirm again."
-    expect days_held(ann) == [(3, 400), (4, 400), (5, 400)] and march_charges(ann) == 1200
+    expect days_held(ann) == [(3, 400), (4, 400), (5, 400)] and charges(ann).total == 1200
 
     again = change_plan(ann, dropping([3, 4, 5]) + adding([8, 10, 11]))
     expect figures(again) == "fee 200.00, fee 200.00, fee 100.00, 400.00, 400.00, 400.00 => 500.00"
     ann.send(changing(again))
-    expect march_charges(ann) == 1700
+    expect charges(ann).total == 1700
     expect mail_to_pia(since).has("- Thursday, March 11, 2027: 400.00 USD")
   })
 }
@@ -270,13 +268,13 @@ test "the figure counts the desk's own fee as it's waived, and as it comes back"
     shown = new_plan(ann, "pia", adding([4, 5]))
     expect figures(shown) == "200.00 waives 200.00, 150.00 => 150.00"
     ann.send(booking(shown))
-    expect march_charges(ann) == 350
+    expect charges(ann).total == 350
     wait(1m)
 
     (canceling, since) = (change_plan(ann, dropping([4, 5])), checkpoint())
     expect figures(canceling) == "fee 100.00, fee 37.50 => -112.50"
     ann.send(changing(canceling))
-    expect march_charges(ann) == 237.50
+    expect charges(ann).total == 237.50
     expect mail_to_pia(since) == [
       "Canceled: Thursday, March 4, 2027 and 1 more day",
       "ann (Metro) has canceled: Flood",
@@ -307,9 +305,7 @@ test "an assignment that's under way is dropped across two months, and is then o
       (change_plan(ann, dropping([31, 32, 33, 36])), change_plan(ann, adding([40])))
     expect figures(canceling) == "fee 333.33, fee 166.67, fee 166.67, fee 83.33 => -583.32"
     ann.send(changing(canceling))
-    expect [in_march, in_april].map(
-      month => quin.send(Server.statements.for_photographer(month)).total
-    ) == [666.66, 416.67]
+    expect (earnings(quin, in_march).total, earnings(quin, in_april).total) == (666.66, 416.67)
     expect ann.send(Server.schedule.for_desk()).assignments.is_empty()
     expect quin.send(Server.schedule.for_photographer()).assignments.is_empty()
     expect ann.send(changing(extending)) fails e and e.message.contains("This assignment is over")
@@ -330,14 +326,14 @@ test "only its own editor changes an assignment, and after a move they can only 
     both = change_plan(ann, dropping([5]) + adding([8]))
     move_to_sports(manager, "ann")
     expect ann.send(changing(both)) fails e and e.message.contains("You've moved desks")
-    expect march_charges(bo) == 1200
+    expect charges(bo).total == 1200
 
     (shortening, since) = (change_plan(ann, dropping([5])), checkpoint())
     expect shortening.desk_id is none
       and shortening.lines[0].effect is :drops(drop)
       and drop.fee == 100
     ann.send(changing(shortening))
-    expect (march_charges(bo), march_charges(ann)) == (900, 0)
+    expect (charges(bo).total, charges(ann).total) == (900, 0)
     expect mail_to_pia(since) == [
       "Changed: Friday, March 5, 2027",
       "ann (Metro) has changed your days: Flood",
@@ -354,7 +350,7 @@ test "an assignment has up to 31 days from today on, and a step has each date on
   play(() => {
     ann = Cast.all_posted().ann
     book(ann, "pia", List.filled_by(31, i => i + 1))
-    expect march_charges(ann) == 12_400
+    expect charges(ann).total == 12_400
 
     moving = change_plan(ann, dropping([31]) + adding([32]))
     for (picks, reason) in [
@@ -417,12 +413,11 @@ test "a step is refused, with its dates, if anything that it rests on has change
     }
 
     wait(1m)
-    (since, reading) = (checkpoint(), Server.statements.for_photographer(none))
-    before = pia.send(reading)
+    (since, before) = (checkpoint(), earnings(pia))
     expect ann.send(call) fails e
       and e.message == "Nothing was saved. {reason} Check the new figures, and confirm again."
     wait(1m)
-    expect pia.send(reading) == before and since.outgoing_calls("MAIL").is_empty()
+    expect earnings(pia) == before and since.outgoing_calls("MAIL").is_empty()
   })
 }
 
@@ -440,9 +435,9 @@ test "a cancellation doesn't end a later booking of the same day, in the same as
     second = change_plan(ann, dropping([5]))
     expect ann.send(changing(Plan { ..second, lines: first.lines })) fails e
       and e.code == plan.stale
-    expect march_charges(ann) == 1200
+    expect charges(ann).total == 1200
     ann.send(changing(second))
-    expect march_charges(ann) == 900
+    expect charges(ann).total == 900
   })
 }
 
@@ -502,11 +497,11 @@ test "a change is saved whole or not at all, and mailed, even if the server cras
     postponing = changing(change_plan(cast.ann, dropping([3, 4]) + adding([8, 9])))
     (same_call, since) = (cast.ann.with_header("idempotency-key", "one-change"), checkpoint())
     _ = simulate(() => same_call.post_call(postponing))
-    expect (days_held(cast.ann).map(it => it.0), march_charges(cast.ann)) is ([3, 4, 5], 1200)
+    expect (days_held(cast.ann).map(it => it.0), charges(cast.ann).total) is ([3, 4, 5], 1200)
       | ([5, 8, 9], 1600)
 
     same_call.send(postponing)
-    expect days_held(cast.ann).map(it => it.0) == [5, 8, 9] and march_charges(cast.ann) == 1600
+    expect days_held(cast.ann).map(it => it.0) == [5, 8, 9] and charges(cast.ann).total == 1600
     wait(1h)
     expect since.outgoing_calls("MAIL pia@example.com").any(mail => mail.contains("Kept:"))
   })

@@ -3,7 +3,7 @@ import test_tabs { css }
 import server/scenarios { move_clock }
 import ../share/money { Money }
 import ../share/terms { Terms, terms_of, usual_terms }
-import ./cast { book, book_and_cancel, Cast, march_charges, move_to_sports, post, set_terms }
+import ./cast { book, book_and_cancel, Cast, charges, earnings, move_to_sports, post, set_terms }
 import ./main { play }
 import ./statements
 
@@ -16,10 +16,6 @@ fn after_anns_drop() -> Cast {
   book_and_cancel(cast.ann, "pia", [3])
   set_terms(cast.pia, terms_of(400, [(0, 100)]))
   cast
-}
-
-fn pias_earnings(cast: Cast) -> Money {
-  cast.pia.send(Server.statements.for_photographer(none)).total
 }
 
 fn pias_list(cast: Cast) -> List<Text> {
@@ -42,7 +38,7 @@ test "canceling isn't free if the desk's own earlier fee comes back" with scenar
     expect tab.texts(css(".plan dd")) == ["$0.00 fee", "Down $200.00"]
     expect tab.texts(css(".ladder dd")) == ["$0.00", "$400.00"] and tab.is_visible(own_fees_only)
     tab.click("Cancel for $200.00")
-    expect (march_charges(cast.ann), pias_earnings(cast)) == (200, 200)
+    expect (charges(cast.ann).total, earnings(cast.pia).total) == (200, 200)
   })
 }
 
@@ -59,7 +55,7 @@ test "another desk's fee doesn't count for the editor, but does for the photogra
     expect tab.texts(css(".plan dd")) == ["No fee", "Down $400.00"]
     expect tab.texts(css(".ladder dd")) == ["Free", "$400.00"] and not tab.is_visible(own_fees_only)
     tab.click("Cancel for free")
-    expect (march_charges(cast.cy), march_charges(cast.ann)) == (0, 200)
+    expect (charges(cast.cy).total, charges(cast.ann).total) == (0, 200)
   })
 }
 
@@ -83,7 +79,7 @@ test "a cost doesn't rise until the booking's fee passes the one that comes back
     expect tab.has_text(css("dialog"), "Metro will be charged $300.00.")
     expect tab.is_visible("Down $500.00")
     tab.click("Cancel for $300.00")
-    expect march_charges(ann) == 300
+    expect charges(ann).total == 300
   })
 }
 
@@ -102,7 +98,7 @@ test "an editor who has moved is told the same, whether or not an earlier fee co
     expect tab.has_text(css("dialog"), "The booking's fee is $40.00 today. {may_pay_more}")
     expect not tab.screen().contains("$200.00") and not tab.screen().contains("$160.00")
     tab.click("Cancel for $40.00")
-    expect march_charges(bo) == if has_earlier_fee { 200 } else { 40 }
+    expect charges(bo).total == if has_earlier_fee { 200 } else { 40 }
   })
 }
 
@@ -167,8 +163,8 @@ test "whatever a day's history, everyone is shown what canceling it then comes t
     (screen, button) = (tab.screen(), tab.texts(css("button.danger"))[0])
     tab.click(button)
 
-    charged = cast.bo.send(Server.statements.for_desk(none)).lines
-    earned = cast.pia.send(Server.statements.for_photographer(none)).lines
+    charged = charges(cast.bo).lines
+    earned = earnings(cast.pia).lines
     paid = day_totals(charged)
     expect for_metro == paid.map(it => "{if it == 0 { "Free" } else { "${it}" }} to cancel today")
     expect for_pia == day_totals(earned).map(it => "If canceled today, the fee is ${it}")

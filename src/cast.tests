@@ -5,7 +5,7 @@
 // the result, or fails as it would on the page. `post_call` returns the whole reply.
 import calls { Edit, ExportCall, Seen }
 import test_tabs { BrowserTab }
-import time { Date }
+import time { Date, YearMonth }
 import server/scenarios {
   anonymous, as_user, becomes_true, Checkpoint, checkpoint, last_as_reply, Reply, TestClient, wait,
 }
@@ -26,7 +26,7 @@ import ./rate_cards { RateCard }
 import ./reset
 import ./roles { Role }
 import ./schedule
-import ./statements
+import ./statements { Statement }
 
 // ## Dates
 
@@ -258,13 +258,18 @@ fn newest_assignment(editor: TestClient) -> schedule.Assignment {
 
 // ## Reading back
 
+// With no month, these two give the current one.
+pub fn charges(editor: TestClient, month: YearMonth? = none) -> Statement {
+  editor.send(Server.statements.for_desk(month))
+}
+
+pub fn earnings(photographer: TestClient, month: YearMonth? = none) -> Statement {
+  photographer.send(Server.statements.for_photographer(month))
+}
+
 // What it would cost to cancel the next booking of this editor's desk.
 pub fn first_fee(editor: TestClient) -> Money {
   editor.send(Server.schedule.for_desk()).assignments[0].days[0].fee
-}
-
-pub fn march_charges(editor: TestClient) -> Money {
-  editor.send(Server.statements.for_desk(in_march)).total
 }
 
 // The subject and the lines of the one mail that Pia has been sent, apart from its link.

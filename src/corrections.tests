@@ -3,8 +3,8 @@ import test_tabs { css }
 import server/scenarios { checkpoint, move_clock, set_peer, TestClient, wait }
 import ../share/terms { usual_terms }
 import ./cast {
-  adding, book, Cast, change, change_plan, changing, correct, correcting, description, dropping,
-  in_april, in_march, mail_to_pia, march_charges, move_to_sports, post, set_terms, signed_in,
+  adding, book, Cast, change, change_plan, changing, charges, correct, correcting, description,
+  dropping, earnings, in_april, in_march, mail_to_pia, move_to_sports, post, set_terms, signed_in,
 }
 import ./main { play }
 import ./statements { Statement }
@@ -22,14 +22,6 @@ fn after_the_slip() -> Cast {
 
 fn outline(statement: Statement) -> List<Text> {
   statement.lines.map(line => "{line.date.day} {line.story} {line.amount}")
-}
-
-fn charges(editor: TestClient) -> List<Text> {
-  outline(editor.send(Server.statements.for_desk(none)))
-}
-
-fn earnings(photographer: TestClient) -> List<Text> {
-  outline(photographer.send(Server.statements.for_photographer(none)))
 }
 
 test "a correction reaches the days that were worked, dropped and added later" with scenarios {
@@ -53,14 +45,14 @@ test "a correction reaches the days that were worked, dropped and added later" w
     ]
 
     change(ann, adding([8]))
-    expect charges(ann) == [
+    expect outline(charges(ann)) == [
       "2 Flood cleanup 400.00",
       "3 Flood cleanup 400.00",
       "4 Flood cleanup 400.00",
       "5 Flood cleanup 100.00",
       "8 Flood cleanup 450.00",
     ]
-    expect march_charges(ann) == 1750
+    expect charges(ann).total == 1750
   })
 }
 
@@ -79,12 +71,12 @@ test "a correction leaves other assignments alone, even on its days or with its 
     ann.send(correcting(flood, "Storm"))
     wait(1m)
 
-    expect earnings(pia) == ["3 Storm 0.00", "3 Derby 400.00", "4 Storm 400.00"]
-    expect pia.send(Server.statements.for_photographer(none)).lines[0].kind is :waived_fee
-    expect earnings(quin) == ["3 Flood 333.33"]
-    expect outline(ann.send(Server.statements.for_desk(in_april))) == ["1 Flood 400.00"]
+    expect outline(earnings(pia)) == ["3 Storm 0.00", "3 Derby 400.00", "4 Storm 400.00"]
+    expect earnings(pia).lines[0].kind is :waived_fee
+    expect outline(earnings(quin)) == ["3 Flood 333.33"]
+    expect outline(charges(ann, in_april)) == ["1 Flood 400.00"]
     expect since.outgoing_calls("MAIL quin@example.com").is_empty()
-    expect (march_charges(ann), march_charges(cy)) == (733.33, 400)
+    expect (charges(ann).total, charges(cy).total) == (733.33, 400)
   })
 }
 
@@ -100,12 +92,13 @@ test "only its own editor corrects an assignment, even after a move, until it's 
     move_to_sports(manager, "ann")
     move_clock(24h * 4)
     signed_in("ann").send(to_storm)
-    expect (march_charges(signed_in("bo")), march_charges(signed_in("ann"))) == (1200, 0)
+    expect (charges(signed_in("bo")).total, charges(signed_in("ann")).total) == (1200, 0)
 
     too_late = correcting(description(signed_in("ann")), "Gale")
     move_clock(24h)
     expect signed_in("ann").send(too_late) fails e and e.message.contains("This assignment is over")
-    expect charges(signed_in("bo")) == ["3 Storm 400.00", "4 Storm 400.00", "5 Storm 400.00"]
+    expect outline(charges(signed_in("bo")))
+      == ["3 Storm 400.00", "4 Storm 400.00", "5 Storm 400.00"]
   })
 }
 
@@ -129,7 +122,8 @@ test "a correction doesn't make a change of days stale, nor the reverse" with sc
     if is_corrected_first { ann.send(to_storm) }
     ann.send(moving)
     if not is_corrected_first { ann.send(to_storm) }
-    expect charges(ann) == ["3 Storm 200.00", "4 Storm 400.00", "5 Storm 400.00", "8 Storm 400.00"]
+    expect outline(charges(ann))
+      == ["3 Storm 200.00", "4 Storm 400.00", "5 Storm 400.00", "8 Storm 400.00"]
   })
 }
 
@@ -145,7 +139,8 @@ test "a description that was corrected elsewhere isn't overwritten, even if it w
     since = checkpoint()
     expect ann.send(to_gale) fails e and e.code == "changed_elsewhere"
     wait(1m)
-    expect charges(ann)[0] == "3 {present} 400.00" and since.outgoing_calls("MAIL").is_empty()
+    expect outline(charges(ann))[0] == "3 {present} 400.00"
+      and since.outgoing_calls("MAIL").is_empty()
   })
 }
 
@@ -159,12 +154,12 @@ test "a month keeps the description that it had as it ended" with scenarios {
     move_clock(in_april.first_day().start_of_day() - 1m - Clock.now())
     correct(ann, "Storm")
     move_clock(each(2m, 1h))  // before March is shown as final, and after
-    reading = Server.statements.for_photographer(in_march)
-    ended = pia.send(reading)
+    ended = earnings(pia, in_march)
     correct(ann, "Gale")
 
-    expect pia.send(reading) == ended and outline(ended) == ["30 Storm 400.00", "31 Storm 0.00"]
-    expect earnings(pia) == ["1 Gale 400.00", "2 Gale 400.00"]
+    expect earnings(pia, in_march) == ended
+      and outline(ended) == ["30 Storm 400.00", "31 Storm 0.00"]
+    expect outline(earnings(pia)) == ["1 Gale 400.00", "2 Gale 400.00"]
   })
 }
 
@@ -202,7 +197,7 @@ test "of two corrections at once, one is saved, and it reaches the days that are
     expect won[0] != won[1] and won[2]
 
     story = if won[0] { "Storm" } else { "Gale" }
-    expect charges(ann)
+    expect outline(charges(ann))
       == ["3 {story} 200.00", "4 {story} 400.00", "5 {story} 400.00", "8 {story} 400.00"]
     wait(1m)
     expect since.outgoing_calls("MAIL").size == 2
@@ -219,10 +214,10 @@ test "a correction is saved whole or not at all, and mailed, even if the server 
     to_storm = correcting(description(ann), "Storm")
     (same_call, since) = (ann.with_header("idempotency-key", "one-correction"), checkpoint())
     _ = simulate(() => same_call.post_call(to_storm))
-    expect charges(ann).count(line => line.contains("Storm")) is 0 | 2
+    expect outline(charges(ann)).count(line => line.contains("Storm")) is 0 | 2
 
     same_call.send(to_storm)
-    expect charges(ann) == ["3 Storm 400.00", "4 Storm 400.00"]
+    expect outline(charges(ann)) == ["3 Storm 400.00", "4 Storm 400.00"]
     expect description(ann).corrections == 1
     wait(1h)
     expect since.outgoing_calls("MAIL pia@example.com").any(mail => mail.contains("now: Storm"))
@@ -338,7 +333,7 @@ test "a second window is shown the first's correction, and a third still drops i
     expect mail_to_pia(since_refusal)[2..4] == ["It was: Storm", "It's now: Gale"]
     since = checkpoint()
     third.click("Cancel for $100.00")
-    expect third.count(css("dialog")) == 0 and march_charges(ann) == 900
+    expect third.count(css("dialog")) == 0 and charges(ann).total == 900
     expect mail_to_pia(since)[1] == "ann (Metro) has changed your days: Gale"
   })
 }

@@ -9,9 +9,7 @@ import ../share/terms { Terms, terms_of }
 import ./availability
 import ./board
 import ./bookings
-import ./cast {
-  book_and_cancel, change_job, correcting, invited, march, plan_of, set_terms, signed_in,
-}
+import ./cast { book_and_cancel, change_job, correcting, earnings, invited, march, plan_of, set_terms, signed_in }
 import ./corrections { Description }
 import ./day { Story }
 import ./main { play }

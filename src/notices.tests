@@ -3,11 +3,10 @@ import server/scenarios {
 }
 import ../share/terms { usual_terms }
 import ./cast {
-  adding, book, book_and_cancel, Cast, change, correct, dropping, mail_to_pia, post, set_terms,
-  signed_in,
+  adding, book, book_and_cancel, Cast, change, charges, correct, dropping, mail_to_pia, post,
+  set_terms, signed_in,
 }
 import ./main { play }
-import ./statements
 
 test "a photographer is mailed when they're booked, and when that's canceled" with scenarios {
   play(() => {
@@ -42,8 +41,7 @@ test "several days that are booked at once get one mail, which lists them by dat
       "- Thursday, March 4, 2027: 400.00 USD",
       "- Friday, March 5, 2027: 400.00 USD",
     ]
-    expect ann.send(Server.statements.for_desk(none)).lines.map(line => line.amount)
-      == [400, 400, 400]
+    expect charges(ann).lines.map(line => line.amount) == [400, 400, 400]
   })
 }
 
@@ -52,7 +50,7 @@ test "the mail after a second cancellation gives the higher of the two fees" wit
     Cast { ann, cy, pia, .. } = Cast()
     post(pia, [3])
     book_and_cancel(ann, "pia", [3])  // for 200
-    (new_rate, earnings) = each((Money(300), "200.00"), (Money(500), "250.00"))
+    (new_rate, earned) = each((Money(300), "200.00"), (Money(500), "250.00"))
     set_terms(pia, usual_terms(new_rate))
     book(cy, "pia", [3], "Regatta")
     wait(1m)
@@ -62,7 +60,7 @@ test "the mail after a second cancellation gives the higher of the two fees" wit
 
     [sent] = since.outgoing_calls("MAIL pia@example.com") else panic("Pia gets one mail")
     expect sent.contains("cy (Sports) has canceled: Regatta")
-    expect sent.contains("you earn {earnings} USD for it.")
+    expect sent.contains("you earn {earned} USD for it.")
   })
 }
 

@@ -4,14 +4,13 @@ import server/scenarios { TestClient, anonymous, becomes_true, checkpoint, wait 
 import ./account { Me }
 import ./availability
 import ./cast {
-  book, book_and_cancel, Cast, change, change_job, dropping, invited, listed, mailed_code, march,
-  move_to_sports, post, signed_in,
+  book, book_and_cancel, Cast, change, change_job, charges, dropping, invited, listed, mailed_code,
+  march, move_to_sports, post, signed_in,
 }
 import ./main { play }
 import ./people
 import ./reset
 import ./newsroom
-import ./statements
 import ./board
 
 test "a manager invites an editor, changes their role, and disables them"
@@ -82,8 +81,8 @@ test "an editor who moves desks can still cancel, and the old desk pays" with sc
     book(ann, "pia", [5])
     move_to_sports(manager, "ann")
     change(ann, dropping([5]))
-    expect ann.send(Server.statements.for_desk(none)).lines.is_empty()
-    expect bo.send(Server.statements.for_desk(none)).total == 100
+    expect charges(ann).lines.is_empty()
+    expect charges(bo).total == 100
   })
 }
 
@@ -113,7 +112,7 @@ test "a photographer who leaves can't be booked, and keeps what they've earned" 
 
     expect ann.send(Server.board.week(none)).rows.is_empty()
     expect ann.send(Server.board.owed_days()).is_empty()
-    expect ann.send(Server.statements.for_desk(none)).total == 100
+    expect charges(ann).total == 100
   })
 }
 

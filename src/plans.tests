@@ -2,10 +2,10 @@ import server/scenarios
 import ../share/plan { Drop, FreeDay }
 import ../share/terms { usual_terms }
 import ./cast {
-  adding, book, book_and_cancel, Cast, dropping, move_to_sports, plan_of, post, set_terms, step_for,
+  adding, book, book_and_cancel, Cast, dropping, earnings, move_to_sports, plan_of, post, set_terms,
+  step_for,
 }
 import ./main { play }
-import ./statements
 
 test "a plan has each day's rate, the fee that it waives, and what's in the way" with scenarios {
   play(() => {
@@ -46,7 +46,7 @@ test "a drop counts the desk's own fee that comes back, unless the editor has mo
     move_to_sports(cast.manager, "ann")
     shown = plan_of(cast.ann, step)
     expect shown.desk_id is none
-    booking_id = cast.pia.send(Server.statements.for_photographer(none)).lines[1].id
+    booking_id = earnings(cast.pia).lines[1].id
     expect shown.lines[0].effect
       == :drops(Drop { booking_id, terms: usual_terms(200), fee: 100, returning: 0 })
   })

@@ -1,8 +1,8 @@
 import test_tabs { css }
 import server/scenarios { becomes_true, move_clock, wait }
 import ./cast {
-  adding, after_the_flood, book, book_and_cancel, Cast, change, dropping, march_charges,
-  move_to_sports, post, set_terms, signed_in,
+  adding, after_the_flood, book, book_and_cancel, Cast, change, charges, dropping, move_to_sports,
+  post, set_terms, signed_in,
 }
 import ./main { play }
 import ../share/terms { usual_terms }
@@ -59,7 +59,7 @@ test "each list shows an assignment once, with its days and their total" with sc
       "If canceled today, the fee is $200.00",
       "If canceled today, the fee is $100.00",
     ]
-    expect march_charges(bo) == 1200
+    expect charges(bo).total == 1200
   })
 }
 
@@ -143,7 +143,7 @@ test "an editor postpones an assignment, and picks again when one day is taken"
     wait(1s)
     expect tab.has_text(css("[role=alert]"), "Already booked: Tue, Mar 9.")
     expect not tab.screen().contains("Sports") and not tab.screen().contains("Derby")
-    expect march_charges(ann) == 1200
+    expect charges(ann).total == 1200
 
     tab.click("Add Thu, Mar 11")
     expect tab.texts(css(".plan div > *")) == [
@@ -157,7 +157,7 @@ test "an editor postpones an assignment, and picks again when one day is taken"
     ]
     tab.click("Confirm the change")
     expect tab.count(css("dialog")) == 0 and tab.texts(css(".leaf b")) == ["8", "10", "11"]
-    expect march_charges(ann) == 1700
+    expect charges(ann).total == 1700
   })
 }
 
@@ -187,7 +187,7 @@ test "an editor who has moved desks sees only the fees, and no days to add"
     expect tab.texts(css(".plan div > *")) == ["Drop Fri, Mar 5", "$100.00 fee"]
     expect tab.count(css(".picker")) == 0
     tab.click("Cancel for $100.00")
-    expect march_charges(bo) == 900
+    expect charges(bo).total == 900
   })
 }
 
@@ -201,7 +201,7 @@ test "an editor is told which dates were changed in another window" with scenari
     tab.click("Cancel for $100.00")
     wait(1s)
     expect tab.has_text(css("[role=alert]"), "changed elsewhere: Wed, Mar 3; Tue, Mar 9.")
-    expect tab.is_checked("Drop Fri, Mar 5") and march_charges(ann) == 1400
+    expect tab.is_checked("Drop Fri, Mar 5") and charges(ann).total == 1400
 
     change(ann, dropping([4, 5, 9]))
     expect becomes_true(15s, () => tab.has_text(css("dialog"), "This assignment is over"))
@@ -222,10 +222,10 @@ test "an editor who selects every day before midnight keeps those that haven't p
     tab.click(css("button.danger"))
     wait(1s)
     expect tab.has_text(css("[role=alert]"), "Now in the past: Mon, Mar 1.")
-    expect march_charges(ann) == 1666.65
+    expect charges(ann).total == 1666.65
     expect tab.texts(css(".plan dd"))
       == ["$333.33 fee", "$166.67 fee", "$166.67 fee", "$83.33 fee", "Down $583.32"]
     tab.click("Cancel for $750.00")
-    expect march_charges(ann) == 1083.33
+    expect charges(ann).total == 1083.33
   })
 }

@@ -3,8 +3,8 @@ import test_tabs { css }
 import server/scenarios { kill, move_clock, set_disk_fault, start, wait }
 import ../share/terms { usual_terms }
 import ./cast {
-  adding, book, book_and_cancel, booking, Cast, change, dropping, eventful_month, in_april,
-  in_march, new_plan, post, set_terms, signed_in,
+  adding, book, book_and_cancel, booking, Cast, change, dropping, earnings, eventful_month,
+  in_april, in_march, new_plan, post, set_terms, signed_in,
 }
 import ./main { play }
 
@@ -58,8 +58,7 @@ test "a fee that a later one wipes out isn't called waived, since the day is sti
     Cast { ann, cy, pia, .. } = Cast()
     post(pia, [3])
     for editor in [ann, cy] { book_and_cancel(editor, "pia", [3]) }
-    [first, second] =
-      pia.send(Server.statements.for_photographer(none)).lines else panic("there are two lines")
+    [first, second] = earnings(pia).lines else panic("there are two lines")
     expect first.kind is :reduced_fee and first.amount == 0
     expect second.kind is :fee and second.amount == 200
   })
@@ -69,14 +68,13 @@ test "a statement is final once its month is over, and new terms leave it alone"
   play(() => {
     _ = eventful_month()
     move_clock(24h * 30)
-    on_last_day = signed_in("pia").send(Server.statements.for_photographer(none))
+    on_last_day = earnings(signed_in("pia"))
     expect not on_last_day.is_final and on_last_day.total == 900
 
     move_clock(24h)
     pia = signed_in("pia")
     set_terms(pia, usual_terms(999))
-    expect pia.send(Server.statements.for_photographer(on_last_day.month))
-      == Statement { ..on_last_day, is_final: true }
+    expect earnings(pia, on_last_day.month) == Statement { ..on_last_day, is_final: true }
   })
 }
 
@@ -88,19 +86,18 @@ test "a statement isn't final while a booking from just before midnight is being
     move_clock(24h * 30)
     (ann, pia) = (signed_in("ann"), signed_in("pia"))
     last_minute = booking(new_plan(ann, "pia", adding([31])), "Fire")
-    reading = Server.statements.for_photographer(in_march)
     move_clock(midnight - 1s - Clock.now())
     set_disk_fault(:slow(3s))
     [after_saving, meanwhile] = tasks.map_index(2, i => {
       if i == 0 { ann.send(last_minute) } else { wait(2s) }
-      pia.send(reading)
+      earnings(pia, in_march)
     }) else panic("there are two tasks")
 
     expect (meanwhile.total, after_saving.total) == (0, 400)
     expect not meanwhile.is_final
     set_disk_fault(:ok)
     wait(5m)
-    expect pia.send(reading) == Statement { ..after_saving, is_final: true }
+    expect earnings(pia, in_march) == Statement { ..after_saving, is_final: true }
   })
 }
 
