@@ -2,9 +2,7 @@ import test_tabs { css }
 import server/scenarios { becomes_true, wait }
 import ../share/terms { terms_of, usual_terms }
 import ./availability
-import ./cast {
-  book, book_and_cancel, Cast, charges, earnings, in_april, march, post, set_terms, signed_in,
-}
+import ./cast { book, book_and_cancel, Cast, charges, earnings, in_april, march, post, set_terms, signed_in }
 import ./main { play }
 import ./plans
 import ./schedule

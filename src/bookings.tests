@@ -4,8 +4,8 @@ import ../share/plan { FreeDay, Step }
 import ../share/terms { terms_of, usual_terms }
 import ./cast {
   adding, after_the_flood, book, book_and_cancel, booking, Cast, change, change_plan, changing,
-  charges, dropping, earnings, in_april, in_march, mail_to_pia, march, move_to_sports, new_plan,
-  plan_of, post, set_terms, signed_in, step_for,
+  charges, dropping, earnings, in_april, in_march, mail_count, mail_to, march, move_to_sports,
+  new_plan, only_mail_to, plan_of, post, set_terms, signed_in, step_for,
 }
 import ./main { play }
 import ./availability
@@ -183,8 +183,7 @@ test "a cancellation is charged once and mailed, even if the server crashes or i
     same_call.send(canceling)
     expect earnings(cast.pia).lines.map(line => line.amount) == [100]
     wait(1h)
-    expect since.outgoing_calls("MAIL pia@example.com")
-      .any(mail => mail.contains("you earn 100.00"))
+    expect mail_to("pia", since).any(mail => mail.says("you earn 100.00"))
   })
 }
 
@@ -219,7 +218,7 @@ test "an assignment is postponed in one step, and another desk takes over a drop
     expect days_held(ann) == [(5, 400), (8, 450), (9, 450)] and charges(ann).total == 1700
     expect ann.send(Server.board.owed_days()).map(it => (it.offer.date.day, it.owed))
       == [(3, 200), (4, 200)]
-    expect mail_to_pia(since) == [
+    expect only_mail_to("pia", since) == [
       "Changed: Wednesday, March 3, 2027 and 3 more days",
       "ann (Metro) has changed your days: Flood",
       "Booked:",
@@ -256,7 +255,7 @@ test "if one day has been taken, nothing is saved or mailed" with scenarios {
     expect figures(again) == "fee 200.00, fee 200.00, fee 100.00, 400.00, 400.00, 400.00 => 500.00"
     ann.send(changing(again))
     expect charges(ann).total == 1700
-    expect mail_to_pia(since).has("- Thursday, March 11, 2027: 400.00 USD")
+    expect only_mail_to("pia", since).has("- Thursday, March 11, 2027: 400.00 USD")
   })
 }
 
@@ -275,7 +274,7 @@ test "the figure counts the desk's own fee as it's waived, and as it comes back"
     expect figures(canceling) == "fee 100.00, fee 37.50 => -112.50"
     ann.send(changing(canceling))
     expect charges(ann).total == 237.50
-    expect mail_to_pia(since) == [
+    expect only_mail_to("pia", since) == [
       "Canceled: Thursday, March 4, 2027 and 1 more day",
       "ann (Metro) has canceled: Flood",
       "Canceled, with what you earn unless the day is rebooked:",
@@ -334,7 +333,7 @@ test "only its own editor changes an assignment, and after a move they can only 
       and drop.fee == 100
     ann.send(changing(shortening))
     expect (charges(bo).total, charges(ann).total) == (900, 0)
-    expect mail_to_pia(since) == [
+    expect only_mail_to("pia", since) == [
       "Changed: Friday, March 5, 2027",
       "ann (Metro) has changed your days: Flood",
       "Canceled, with what you earn unless the day is rebooked:",
@@ -417,7 +416,7 @@ test "a step is refused, with its dates, if anything that it rests on has change
     expect ann.send(call) fails e
       and e.message == "Nothing was saved. {reason} Check the new figures, and confirm again."
     wait(1m)
-    expect earnings(pia) == before and since.outgoing_calls("MAIL").is_empty()
+    expect earnings(pia) == before and mail_count(since) == 0
   })
 }
 
@@ -503,6 +502,6 @@ test "a change is saved whole or not at all, and mailed, even if the server cras
     same_call.send(postponing)
     expect days_held(cast.ann).map(it => it.0) == [5, 8, 9] and charges(cast.ann).total == 1600
     wait(1h)
-    expect since.outgoing_calls("MAIL pia@example.com").any(mail => mail.contains("Kept:"))
+    expect mail_to("pia", since).any(mail => mail.says("Kept:"))
   })
 }

@@ -7,7 +7,7 @@ import calls { Edit, ExportCall, Seen }
 import test_tabs { BrowserTab }
 import time { Date, YearMonth }
 import server/scenarios {
-  anonymous, as_user, becomes_true, Checkpoint, checkpoint, last_as_reply, Reply, TestClient, wait,
+  anonymous, as_user, becomes_true, Checkpoint, checkpoint, Reply, TestClient, wait,
 }
 import ../share/joining { anyone_may_join }
 import ../share/money { Money }
@@ -130,15 +130,6 @@ pub fn joined(name: Str) -> TestClient {
 
 pub fn post_join(name: Str, code: Text?) -> Reply {
   anonymous().post_call(Server.account.join(name, "{name}@example.com", "a-password", code))
-}
-
-// Returns the code in the newest mail to them, which starts with that or with a link that ends in
-// it.
-pub fn mailed_code(name: Str, since: Checkpoint) -> Text {
-  to_them: Text = "MAIL {name.lower_ascii()}@example.com"
-  expect becomes_true(20s, () => not since.outgoing_calls(to_them).is_empty())
-  line = copy last_as_reply(since.outgoing_calls(to_them)).body.lines()[0]
-  Text(line.cut('#').1 else line)
 }
 
 pub fn sign_in_by_form(tab: BrowserTab, name: Str, password: Str) {
@@ -272,11 +263,35 @@ pub fn first_fee(editor: TestClient) -> Money {
   editor.send(Server.schedule.for_desk()).assignments[0].days[0].fee
 }
 
-// The subject and the lines of the one mail that Pia has been sent, apart from its link.
-pub fn mail_to_pia(since: Checkpoint) -> List<Text> {
+// ## Mail
+
+// `lines` leaves out the blank ones, and the link to the calendar.
+pub data Mail { subject: Text, lines: List<Text> }
+
+pub fn Mail.says(self, words: Str) -> Bool { @lines.any(line => line.contains(words)) }
+
+// What the relay has been given for someone, oldest first.
+pub fn mail_to(name: Str, since: Checkpoint) -> List<Mail> {
+  since.outgoing_calls("MAIL {name.lower_ascii()}@example.com").map(sent => {
+    body = sent.body.utf8_lossy()
+    lines = body.lines().filter(it => not it.is_blank() and not it.starts_with("Your calendar"))
+    Mail { subject: sent.header("subject"), lines: lines.map(line => "{line}") }
+  })
+}
+
+// How many it has been given for anyone.
+pub fn mail_count(since: Checkpoint) -> Int { since.outgoing_calls("MAIL").size }
+
+// Waits a minute for just one mail, and gives its subject and then its lines.
+pub fn only_mail_to(name: Str, since: Checkpoint) -> List<Text> {
   wait(1m)
-  [sent] = since.outgoing_calls("MAIL pia@example.com") else panic("Pia gets one mail")
-  body = sent.body.utf8_lossy()
-  lines = body.lines().filter(line => not line.is_blank() and not line.starts_with("Your calendar"))
-  [sent.header("subject")] + lines.map(line => "{line}")
+  [sent] = mail_to(name, since) else panic("they get one mail")
+  [copy sent.subject] + sent.lines
+}
+
+// The code in their newest mail, which starts with that or with a link that ends in it.
+pub fn mailed_code(name: Str, since: Checkpoint) -> Text {
+  expect becomes_true(20s, () => not mail_to(name, since).is_empty())
+  newest = mail_to(name, since).last() else panic("it has come")
+  Text(newest.lines[0].cut('#').1 else newest.lines[0])
 }

@@ -4,7 +4,8 @@ import server/scenarios { checkpoint, move_clock, set_peer, TestClient, wait }
 import ../share/terms { usual_terms }
 import ./cast {
   adding, book, Cast, change, change_plan, changing, charges, correct, correcting, description,
-  dropping, earnings, in_april, in_march, mail_to_pia, move_to_sports, post, set_terms, signed_in,
+  dropping, earnings, in_april, in_march, mail_count, mail_to, move_to_sports, only_mail_to, post,
+  set_terms, signed_in,
 }
 import ./main { play }
 import ./statements { Statement }
@@ -34,7 +35,7 @@ test "a correction reaches the days that were worked, dropped and added later" w
     move_clock(48h)
     (ann, since) = (signed_in("ann"), checkpoint())
     correct(ann, "Flood cleanup")
-    expect mail_to_pia(since) == [
+    expect only_mail_to("pia", since) == [
       "Corrected: Wednesday, March 3, 2027 and 1 more day",
       "ann (Metro) has corrected your assignment's description.",
       "It was: Flood",
@@ -75,7 +76,7 @@ test "a correction leaves other assignments alone, even on its days or with its 
     expect earnings(pia).lines[0].kind is :waived_fee
     expect outline(earnings(quin)) == ["3 Flood 333.33"]
     expect outline(charges(ann, in_april)) == ["1 Flood 400.00"]
-    expect since.outgoing_calls("MAIL quin@example.com").is_empty()
+    expect mail_to("quin", since).is_empty()
     expect (charges(ann).total, charges(cy).total) == (733.33, 400)
   })
 }
@@ -139,8 +140,7 @@ test "a description that was corrected elsewhere isn't overwritten, even if it w
     since = checkpoint()
     expect ann.send(to_gale) fails e and e.code == "changed_elsewhere"
     wait(1m)
-    expect outline(charges(ann))[0] == "3 {present} 400.00"
-      and since.outgoing_calls("MAIL").is_empty()
+    expect outline(charges(ann))[0] == "3 {present} 400.00" and mail_count(since) == 0
   })
 }
 
@@ -174,11 +174,12 @@ test "a correction's mail keeps its place while the mail is down" with scenarios
     change(ann, adding([8]))
     set_peer("smtp", :ok)
     wait(1h)
-    expect since.outgoing_calls("MAIL").map(mail => mail.header("subject")) == [
-      "Changed: Friday, March 5, 2027",
-      "Corrected: Wednesday, March 3, 2027 and 1 more day",
-      "Changed: Monday, March 8, 2027",
-    ]
+    expect mail_count(since) == 3
+      and mail_to("pia", since).map(mail => copy mail.subject) == [
+        "Changed: Friday, March 5, 2027",
+        "Corrected: Wednesday, March 3, 2027 and 1 more day",
+        "Changed: Monday, March 8, 2027",
+      ]
   })
 }
 
@@ -200,7 +201,7 @@ test "of two corrections at once, one is saved, and it reaches the days that are
     expect outline(charges(ann))
       == ["3 {story} 200.00", "4 {story} 400.00", "5 {story} 400.00", "8 {story} 400.00"]
     wait(1m)
-    expect since.outgoing_calls("MAIL").size == 2
+    expect mail_count(since) == 2
   })
 }
 
@@ -220,7 +221,7 @@ test "a correction is saved whole or not at all, and mailed, even if the server 
     expect outline(charges(ann)) == ["3 Storm 400.00", "4 Storm 400.00"]
     expect description(ann).corrections == 1
     wait(1h)
-    expect since.outgoing_calls("MAIL pia@example.com").any(mail => mail.contains("now: Storm"))
+    expect mail_to("pia", since).any(mail => mail.says("now: Storm"))
   })
 }
 
@@ -232,7 +233,7 @@ test "an editor corrects a slip, and every list, statement and file has the new 
     Cast { manager, ann, bo, pia, .. } = Cast.all_posted()
     since_booking = checkpoint()
     book(ann, "pia", [3, 4, 5], "Flod")
-    expect mail_to_pia(since_booking)[1] == "ann (Metro) has booked you: Flod"
+    expect only_mail_to("pia", since_booking)[1] == "ann (Metro) has booked you: Flod"
     expect not bo.open_tab("/bookings").is_visible("Correct Flod")
 
     (tab, since) = (ann.open_tab("/bookings"), checkpoint())
@@ -262,7 +263,7 @@ test "an editor corrects a slip, and every list, statement and file has the new 
       ]
     }
 
-    expect mail_to_pia(since) == [
+    expect only_mail_to("pia", since) == [
       "Corrected: Wednesday, March 3, 2027 and 2 more days",
       "ann (Metro) has corrected your assignment's description.",
       "It was: Flod",
@@ -294,7 +295,7 @@ test "a description has up to 200 characters, and saving the same one sends no m
     tab.click("Save description")
     wait(1m)
     expect tab.count(css("dialog")) == 0 and description(ann) == before
-    expect since.outgoing_calls("MAIL").is_empty()
+    expect mail_count(since) == 0
 
     tab.click("Correct {mill_lane}")
     tab.type("Description", "é".repeat(200))
@@ -330,11 +331,11 @@ test "a second window is shown the first's correction, and a third still drops i
 
     since_refusal = checkpoint()
     second.click("Save description")
-    expect mail_to_pia(since_refusal)[2..4] == ["It was: Storm", "It's now: Gale"]
+    expect only_mail_to("pia", since_refusal)[2..4] == ["It was: Storm", "It's now: Gale"]
     since = checkpoint()
     third.click("Cancel for $100.00")
     expect third.count(css("dialog")) == 0 and charges(ann).total == 900
-    expect mail_to_pia(since)[1] == "ann (Metro) has changed your days: Gale"
+    expect only_mail_to("pia", since)[1] == "ann (Metro) has changed your days: Gale"
   })
 }
 

@@ -3,8 +3,8 @@ import server/scenarios {
 }
 import ../share/terms { usual_terms }
 import ./cast {
-  adding, book, book_and_cancel, Cast, change, charges, correct, dropping, mail_to_pia, post,
-  set_terms, signed_in,
+  adding, book, book_and_cancel, Cast, change, charges, correct, dropping, mail_count, mail_to,
+  only_mail_to, post, set_terms, signed_in,
 }
 import ./main { play }
 
@@ -18,12 +18,12 @@ test "a photographer is mailed when they're booked, and when that's canceled" wi
     change(ann, dropping([5]))
     wait(1m)
 
-    expect since.outgoing_calls("MAIL").size == 2
-    [first, second] = since.outgoing_calls("MAIL pia@example.com") else panic("both are to Pia")
-    expect first.contains("Booked: Friday, March 5, 2027")
-    expect first.contains("ann (Metro) has booked you for 400.00 USD: Harbor fire")
-    expect second.contains("Canceled: Friday, March 5, 2027")
-    expect second.contains("Unless the day is rebooked, you earn 100.00 USD for it.")
+    expect mail_count(since) == 2
+    [first, second] = mail_to("pia", since) else panic("both are to Pia")
+    expect first.subject == "Booked: Friday, March 5, 2027"
+    expect first.says("ann (Metro) has booked you for 400.00 USD: Harbor fire")
+    expect second.subject == "Canceled: Friday, March 5, 2027"
+    expect second.says("Unless the day is rebooked, you earn 100.00 USD for it.")
   })
 }
 
@@ -33,7 +33,7 @@ test "several days that are booked at once get one mail, which lists them by dat
     post(pia, [3, 4, 5])
     since = checkpoint()
     book(ann, "pia", [5, 3, 4])
-    expect mail_to_pia(since) == [
+    expect only_mail_to("pia", since) == [
       "Booked: Wednesday, March 3, 2027 and 2 more days",
       "ann (Metro) has booked you: Flood",
       "Booked:",
@@ -58,9 +58,9 @@ test "the mail after a second cancellation gives the higher of the two fees" wit
     change(cy, dropping([3]))  // for half of the new rate
     wait(1m)
 
-    [sent] = since.outgoing_calls("MAIL pia@example.com") else panic("Pia gets one mail")
-    expect sent.contains("cy (Sports) has canceled: Regatta")
-    expect sent.contains("you earn {earned} USD for it.")
+    [sent] = mail_to("pia", since) else panic("Pia gets one mail")
+    expect sent.says("cy (Sports) has canceled: Regatta")
+    expect sent.says("you earn {earned} USD for it.")
   })
 }
 
@@ -80,8 +80,8 @@ test "a photographer who is rebooked while the mail is down isn't told last that
     set_peer("smtp", :ok)
     wait(1h)
 
-    [first, last] = since.outgoing_calls("MAIL pia@example.com") else panic("Pia gets two mails")
-    expect first.contains("has canceled") and last.contains("has booked you")
+    [first, last] = mail_to("pia", since) else panic("Pia gets two mails")
+    expect first.says("has canceled") and last.says("has booked you")
   })
 }
 
@@ -136,8 +136,8 @@ test "a photographer gets every mail, in the order that things happened" (events
 
     // A mail is sent again if the relay didn't confirm it.
     var told = List<Text>()
-    for sent in since.outgoing_calls("MAIL pia@example.com") {
-      news = happened.first_where(it => sent.contains(it)) else panic("that never happened")
+    for sent in mail_to("pia", since) {
+      news = happened.first_where(it => sent.says(it)) else panic("that never happened")
       if told.last() != news { told.push(news) }
     }
 
@@ -156,13 +156,13 @@ test "a mail that fails for three days doesn't hold up the next any longer" with
     expect since.was_logged("gave up on a mail to a photographer")
     set_peer("smtp", :ok)
     wait(30m)
-    expect since.outgoing_calls("MAIL pia@example.com").last()?.contains("has canceled") == true
+    expect mail_to("pia", since).last()?.says("has canceled") == true
   })
 }
 
-// The first word of each subject, for the mail that the relay has taken.
-fn mailed(name: Str, since: Checkpoint) -> List<Text> {
-  since.outgoing_calls("MAIL {name}@example.com").map(sent => "{sent.header("subject").cut(':').0}")
+// The first word of each mail's subject.
+fn events_mailed(name: Str, since: Checkpoint) -> List<Text> {
+  mail_to(name, since).map(sent => "{sent.subject.cut(':').0}")
 }
 
 fn given_up(since: Checkpoint) -> Int {
@@ -179,7 +179,7 @@ test "mail that's refused for two hours then arrives, in order" with scenarios {
     wait(2h)
     set_peer("smtp", :ok)
     wait(15m)
-    expect mailed("pia", since) == ["Booked", "Canceled"]
+    expect events_mailed("pia", since) == ["Booked", "Canceled"]
     expect given_up(since) == 0
   })
 }
@@ -198,7 +198,7 @@ test "a mail that's refused is only given up after three days, and the next is t
     expect given_up(since) == 1
     set_peer("smtp", :ok)
     wait(15m)
-    expect mailed("pia", since) == ["Canceled"] and given_up(since) == 1
+    expect events_mailed("pia", since) == ["Canceled"] and given_up(since) == 1
   })
 }
 
@@ -231,9 +231,10 @@ test "whatever the relay does, mail of every kind is kept for three days, and ho
     set_peer("smtp", :ok)
     book(signed_in("cy"), "quin", [20])
     wait(2m)
-    expect mailed("quin", since) == ["Booked"]
+    expect events_mailed("quin", since) == ["Booked"]
     wait(20m)
-    expect without_repeats(mailed("pia", since)) == ["Booked", "Changed", "Corrected", "Canceled"]
+    expect without_repeats(events_mailed("pia", since))
+      == ["Booked", "Changed", "Corrected", "Canceled"]
     expect given_up(since) == 0
   })
 }
@@ -251,7 +252,7 @@ test "a mail isn't given up for the time that the server was stopped" with scena
     move_clock(80h)
     start([])
     wait(15m)
-    expect mailed("pia", since) == ["Booked"]
+    expect events_mailed("pia", since) == ["Booked"]
   })
 }
 
@@ -270,7 +271,7 @@ test "whatever the relay does, a mail is given up once, after three days" with s
     set_peer("smtp", :ok)
     later = checkpoint()
     wait(15m)
-    expect mailed("pia", later) == ["Canceled"] and given_up(since) == 1
+    expect events_mailed("pia", later) == ["Canceled"] and given_up(since) == 1
   })
 }
 
@@ -286,6 +287,6 @@ test "whatever the relay did with one photographer's mail, another's goes at onc
     set_peer("smtp", :ok)
     book(ann, "quin", [20])
     wait(1s)
-    expect mailed("quin", since) == ["Booked"]
+    expect events_mailed("quin", since) == ["Booked"]
   })
 }

@@ -3,10 +3,7 @@ import test_tabs { css }
 import server/scenarios { TestClient, anonymous, becomes_true, checkpoint, wait }
 import ./account { Me }
 import ./availability
-import ./cast {
-  book, book_and_cancel, Cast, change, change_job, charges, dropping, invited, listed, mailed_code,
-  march, move_to_sports, post, signed_in,
-}
+import ./cast { book, book_and_cancel, Cast, change, change_job, charges, dropping, invited, listed, mailed_code, march, move_to_sports, post, signed_in }
 import ./main { play }
 import ./people
 import ./reset

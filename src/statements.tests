@@ -2,10 +2,7 @@ import tasks
 import test_tabs { css }
 import server/scenarios { kill, move_clock, set_disk_fault, start, wait }
 import ../share/terms { usual_terms }
-import ./cast {
-  adding, book, book_and_cancel, booking, Cast, change, dropping, earnings, eventful_month,
-  in_april, in_march, new_plan, post, set_terms, signed_in,
-}
+import ./cast { adding, book, book_and_cancel, booking, Cast, change, dropping, earnings, eventful_month, in_april, in_march, new_plan, post, set_terms, signed_in }
 import ./main { play }
 
 test "a photographer's statement has each line and total, after a restart too"
