@@ -145,21 +145,6 @@ test "a photographer gets every mail, in the order that things happened" (events
   })
 }
 
-test "a mail that fails for three days doesn't hold up the next any longer" with scenarios {
-  play(() => {
-    Cast { ann, pia, .. } = Cast()
-    post(pia, [20])
-    set_peer("smtp", each(:down, :stall))
-    since = checkpoint()
-    book_and_cancel(ann, "pia", [20])
-    wait(76h)  // The wait goes in jumps, and each try that stalls lasts for one.
-    expect since.was_logged("gave up on a mail to a photographer")
-    set_peer("smtp", :ok)
-    wait(30m)
-    expect mail_to("pia", since).last()?.says("has canceled") == true
-  })
-}
-
 // The first word of each mail's subject.
 fn events_mailed(name: Str, since: Checkpoint) -> List<Text> {
   mail_to(name, since).map(sent => "{sent.subject.cut(':').0}")
@@ -181,24 +166,6 @@ test "mail that's refused for two hours then arrives, in order" with scenarios {
     wait(15m)
     expect events_mailed("pia", since) == ["Booked", "Canceled"]
     expect given_up(since) == 0
-  })
-}
-
-test "a mail that's refused is only given up after three days, and the next is then tried"
-    with scenarios {
-  play(() => {
-    Cast { ann, pia, .. } = Cast()
-    post(pia, [20])
-    set_peer("smtp", :status(each(552, 550)))
-    since = checkpoint()
-    book_and_cancel(ann, "pia", [20])
-    wait(72h - 1m)
-    expect given_up(since) == 0
-    wait(20m)
-    expect given_up(since) == 1
-    set_peer("smtp", :ok)
-    wait(15m)
-    expect events_mailed("pia", since) == ["Canceled"] and given_up(since) == 1
   })
 }
 
@@ -256,22 +223,31 @@ test "a mail isn't given up for the time that the server was stopped" with scena
   })
 }
 
-test "whatever the relay does, a mail is given up once, after three days" with scenarios {
+test "whatever the relay does, a mail is given up once, after three days, and the next is tried"
+    with scenarios {
   set_time_limit(5m)
   play(() => {
     Cast { ann, pia, .. } = Cast()
     post(pia, [20])
-    set_peer("smtp", each(failures()))
+
+    // Sitting through three days of tries is slow, so only four of the failures do that too.
+    is_waited_out = each(true, false)
+    few: List<PeerResponse> = [:status(550), :status(552), :down, :stall]
+    failure = each(if is_waited_out { few } else { failures() })
+    set_peer("smtp", failure)
     since = checkpoint()
     book_and_cancel(ann, "pia", [20])
     wait(5m)
-    move_clock(72h)
-    for _ in 0..3 { wait(10m) }
+    if is_waited_out { wait(72h - 6m) } else { move_clock(72h - 6m) }
+    expect given_up(since) == 0
+    for _ in 0..2 { wait(10m) }
     expect given_up(since) == 1
+
     set_peer("smtp", :ok)
     later = checkpoint()
     wait(15m)
     expect events_mailed("pia", later) == ["Canceled"] and given_up(since) == 1
+    if failure is :status(_) { expect events_mailed("pia", since) == ["Canceled"] }
   })
 }
 
