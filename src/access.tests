@@ -3,7 +3,10 @@ import server/scenarios { anonymous, Reply, TestClient }
 import server/two_worlds
 import ../share/plan { Step }
 import ../share/terms { Rate, usual_terms }
-import ./cast { adding, book, book_and_cancel, booking, Cast, change, change_job, change_plan, changing, correct, dropping, in_march, invited, joined, new_plan, post, set_terms, signed_in }
+import ./cast {
+  adding, book, book_and_cancel, booking, Cast, change, change_job, change_plan, changing, correct,
+  dropping, in_march, invited, joined, new_plan, post, set_terms, signed_in,
+}
 import ./main { play }
 import ./people { Job }
 import ./newsroom

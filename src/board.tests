@@ -2,7 +2,9 @@ import test_tabs { css }
 import server/scenarios { becomes_true, wait }
 import ../share/terms { terms_of, usual_terms }
 import ./availability
-import ./cast { book, book_and_cancel, Cast, charges, earnings, in_april, march, post, set_terms, signed_in }
+import ./cast {
+  book, book_and_cancel, Cast, charges, earnings, in_april, march, post, set_terms, signed_in,
+}
 import ./main { play }
 import ./plans
 import ./schedule
@@ -250,5 +252,49 @@ test "a day isn't sold for less than its fee, and the editor is told why"
     tab.click("Take over pia on Wed, Mar 3")
     expect tab.has_text(css("dialog"), "pia now charges $150.00")
       and tab.is_visible("Book for $200.00")
+  })
+}
+
+test "days at two rates are booked together, and each rate has its table of fees"
+    with scenarios, test_tabs {
+  play(() => {
+    Cast { ann, cy, pia, .. } = Cast.all_posted()
+    book_and_cancel(cy, "pia", [4])
+    expect charges(cy).total == 200
+    set_terms(pia, usual_terms(150))
+    tab = ann.open_tab("/board")
+    tab.click("Take over pia on Thu, Mar 4")
+    tab.click("Add Fri, Mar 5")
+    expect tab.texts(css(".plan dd")) == ["$200.00", "$150.00", "Up $350.00"]
+    expect tab.texts(css("dialog h3, .ladder dd")) == [
+      "If you cancel a day of $200.00", "Free", "$50.00", "$100.00", "$200.00",
+      "If you cancel a day of $150.00", "Free", "$37.50", "$75.00", "$150.00",
+    ]
+  })
+}
+
+test "an editor is shown their desk's part of a fee that two desks share"
+    with scenarios, test_tabs {
+  play(() => {
+    Cast { ann, bo, cy, pia, .. } = Cast.all_posted()
+    book_and_cancel(ann, "pia", [3])
+    expect charges(ann).total == 200
+    set_terms(pia, usual_terms(300))
+    book_and_cancel(cy, "pia", [3])
+    expect charges(cy).total == 150
+
+    tab = bo.open_tab("/board")
+    expect tab.texts(css(".owed-days dl div > *")) == [
+      "Day rate", "$300.00",
+      "Your desk's fee", "−$50.00",
+      "Another desk's fee", "−$150.00",
+      "Extra for the paper", "$100.00",
+    ]
+    tab.click("Take over pia on Wed, Mar 3")
+    expect tab.is_visible("Waives a fee of $200.00, of which your desk owes $50.00")
+    expect tab.texts(css(".plan .sum > *")) == ["Metro's charges", "Up $250.00"]
+    tab.type("Assignment", "Trial")
+    tab.click("Book for $300.00")
+    expect (charges(bo).total, charges(cy).total, earnings(pia).total) == (300, 0, 300)
   })
 }

@@ -102,6 +102,25 @@ test "an editor who has moved is told the same, whether or not an earlier fee co
   })
 }
 
+test "an editor who has moved sees their own fee rise, while their old desk's cost doesn't"
+    with scenarios, test_tabs {
+  play(() => {
+    Cast { manager, ann, bo, cy, pia, .. } = Cast.all_posted()
+    book_and_cancel(bo, "pia", [3])
+    set_terms(pia, terms_of(400, [(1, 25)]))
+    book(ann, "pia", [3])
+    move_to_sports(manager, "ann")
+    tab = ann.open_tab("/bookings")
+    expect tab.texts(css(".cost > *"))
+      == ["The booking's fee is $0.00 today", "Rises to $100.00 tomorrow", may_pay_more]
+    expect bo.open_tab("/bookings").texts(css(".cost > *")) == ["$200.00 to cancel today"]
+    tab.click("Cancel pia on Wed, Mar 3")
+    tab.click("Confirm the cancellation")
+    expect tab.is_visible("The booking is canceled.")
+    expect (charges(bo).total, charges(cy).total) == (200, 0)
+  })
+}
+
 test "the fee steps for a new booking say when the desk's earlier fee would come back too"
     with scenarios, test_tabs {
   play(() => {

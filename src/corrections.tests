@@ -163,6 +163,25 @@ test "a month keeps the description that it had as it ended" with scenarios {
   })
 }
 
+test "a day that's added after a month has ended gets the corrected description" with scenarios {
+  play(() => {
+    book(Cast.all_posted().ann, "pia", [31, 32, 33], "Flod")
+    wait(1m)
+    move_clock(24h * 31)
+    ann = signed_in("ann")
+    correct(ann, "Flood")
+    wait(1m)
+    since = checkpoint()
+    change(ann, adding([36]))
+
+    expect outline(charges(ann, in_march)) == ["31 Flod 400.00"]
+    expect outline(charges(ann, in_april)) == ["1 Flood 400.00", "2 Flood 400.00", "5 Flood 400.00"]
+    expect (charges(ann, in_march).total, charges(ann, in_april).total) == (400, 1200)
+    expect only_mail_to("pia", since)[..2]
+      == ["Changed: Monday, April 5, 2027", "ann (Metro) has changed your days: Flood"]
+  })
+}
+
 test "a correction's mail keeps its place while the mail is down" with scenarios {
   play(() => {
     (ann, since) = (after_the_slip().ann, checkpoint())

@@ -1,7 +1,7 @@
 import test_tabs { css }
 import server/scenarios { move_clock, wait }
 import ./board
-import ./cast { book, Cast, first_fee, post, signed_in }
+import ./cast { book, Cast, first_fee, march, post, signed_in }
 import ./main { play }
 
 test "a manager adds and renames desks, and no two share a name" with scenarios, test_tabs {
@@ -96,5 +96,23 @@ test "a time zone can't lower a fee that has risen, or put a date that has passe
 
     wait(5h)
     expect manager.send(moving_west) == "America/New_York"
+  })
+}
+
+test "a time zone where it's already tomorrow raises a fee at once, and for good" with scenarios {
+  play(() => {
+    Cast { manager, ann, .. } = Cast.all_posted()
+    book(ann, "pia", [5])
+    expect first_fee(ann) == 100
+    wait(2h)
+    _ = manager.send(Server.newsroom.set_time_zone(Edit<Text?>.of("UTC", "Pacific/Kiritimati")))
+    expect first_fee(ann) == 200
+
+    moving_back = Server.newsroom.set_time_zone(Edit<Text?>.of("Pacific/Kiritimati", "UTC"))
+    expect manager.send(moving_back) fails e and e.message.contains("would reopen a day")
+    wait(march(2).start_of_day() - 1m - Clock.now())
+    expect manager.send(moving_back) fails e and e.message.contains("would reopen a day")
+    wait(2m)
+    expect manager.send(moving_back) == "UTC" and first_fee(ann) == 200
   })
 }

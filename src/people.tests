@@ -3,7 +3,10 @@ import test_tabs { css }
 import server/scenarios { TestClient, anonymous, becomes_true, checkpoint, wait }
 import ./account { Me }
 import ./availability
-import ./cast { book, book_and_cancel, Cast, change, change_job, charges, dropping, invited, listed, mailed_code, march, move_to_sports, post, signed_in }
+import ./cast {
+  book, book_and_cancel, Cast, change, change_job, change_plan, changing, charges, dropping,
+  invited, listed, mailed_code, march, move_to_sports, post, signed_in,
+}
 import ./main { play }
 import ./people
 import ./reset
@@ -110,6 +113,50 @@ test "a photographer who leaves can't be booked, and keeps what they've earned" 
     expect ann.send(Server.board.week(none)).rows.is_empty()
     expect ann.send(Server.board.owed_days()).is_empty()
     expect charges(ann).total == 100
+  })
+}
+
+test "a disabled photographer's canceled day is only on offer once they post it again"
+    with scenarios, test_tabs {
+  play(() => {
+    Cast { manager, ann, cy, pia_id, .. } = Cast.all_posted()
+    book(cy, "pia", [3])
+    manager.send(Server.people.set_disabled(pia_id, true))
+    change(cy, dropping([3]))
+    expect charges(cy).total == 200
+    expect ann.open_tab("/board").count(css(".owed-days")) == 0
+    manager.send(Server.people.set_disabled(pia_id, false))
+    expect ann.open_tab("/board").count(css(".owed-days")) == 0
+
+    post(signed_in("pia"), [3])
+    tab = ann.open_tab("/board")
+    expect tab.texts(css(".owed-days h2")) == ["The paper already owes $200.00 for 1 canceled day"]
+    expect tab.is_visible("Take over pia on Wed, Mar 3")
+  })
+}
+
+test "nobody cancels a disabled editor's days, until they're enabled again"
+    with scenarios, test_tabs {
+  play(() => {
+    Cast { manager, ann, bo, .. } = Cast.all_posted()
+    book(ann, "pia", [20, 21])
+    (canceling, ann_id) =
+      (changing(change_plan(ann, dropping([20, 21]))), listed(manager, "ann").id)
+    manager.send(Server.people.set_disabled(ann_id, true))
+    list = bo.open_tab("/bookings")
+    expect list.texts(css(".leaf b")) == ["20", "21"] and list.count(css("main button")) == 0
+    for other in [bo, manager] {
+      expect other.send(canceling) fails e and e.kind is :forbidden
+    }
+
+    expect charges(bo).total == 800
+
+    manager.send(Server.people.set_disabled(ann_id, false))
+    tab = signed_in("ann").open_tab("/bookings")
+    tab.click("Change Flood")
+    tab.click("Select all remaining days")
+    tab.click("Cancel for free")
+    expect charges(bo).total == 0
   })
 }
 

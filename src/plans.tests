@@ -1,7 +1,10 @@
 import server/scenarios
 import ../share/plan { Drop, FreeDay }
 import ../share/terms { usual_terms }
-import ./cast { adding, book, book_and_cancel, Cast, dropping, earnings, move_to_sports, plan_of, post, set_terms, step_for }
+import ./cast {
+  adding, book, book_and_cancel, Cast, dropping, earnings, move_to_sports, plan_of, post, set_terms,
+  step_for,
+}
 import ./main { play }
 
 test "a plan has each day's rate, the fee that it waives, and what's in the way" with scenarios {

@@ -1,6 +1,9 @@
 import test_tabs { css }
 import server/scenarios { becomes_true, move_clock, wait }
-import ./cast { adding, after_the_flood, book, book_and_cancel, Cast, change, charges, dropping, move_to_sports, post, set_terms, signed_in }
+import ./cast {
+  adding, after_the_flood, book, book_and_cancel, Cast, change, charges, dropping, move_to_sports,
+  post, set_terms, signed_in,
+}
 import ./main { play }
 import ../share/terms { usual_terms }
 

@@ -1,9 +1,14 @@
+import calls { Edit }
 import tasks
 import test_tabs { css }
 import server/scenarios { kill, move_clock, set_disk_fault, start, wait }
 import ../share/terms { usual_terms }
-import ./cast { adding, book, book_and_cancel, booking, Cast, change, dropping, earnings, eventful_month, in_april, in_march, new_plan, post, set_terms, signed_in }
+import ./cast {
+  adding, book, book_and_cancel, booking, Cast, change, dropping, earnings, eventful_month,
+  in_april, in_march, new_plan, post, set_terms, signed_in,
+}
 import ./main { play }
+import ./newsroom { DeskName }
 
 test "a photographer's statement has each line and total, after a restart too"
     with scenarios, test_tabs {
@@ -72,6 +77,25 @@ test "a statement is final once its month is over, and new terms leave it alone"
     pia = signed_in("pia")
     set_terms(pia, usual_terms(999))
     expect earnings(pia, on_last_day.month) == Statement { ..on_last_day, is_final: true }
+  })
+}
+
+test "a final statement has a desk's new name, and the same amounts" with scenarios, test_tabs {
+  play(() => {
+    book(Cast.all_posted().ann, "pia", [31])
+    move_clock(24h * 31)
+    manager = signed_in("admin")
+    metro = manager.send(Server.newsroom.desks())[0]
+    _ = manager.send(Server.newsroom.rename_desk(metro.id, Edit<DeskName>.of("Metro", "City")))
+
+    tab = signed_in("pia").open_tab("/statement?month=2027-03")
+    expect tab.texts(css(".stats dd"))[..2] == ["$400.00", "Final"]
+    expect tab.texts(css("td:nth-child(2)")) == ["City"]
+    tab.click("CSV")
+    expect tab.downloads()[0].text().lines()[1..]
+      == ["2027-03-31,City,ann,pia,Flood,Day rate,400.00"]
+    expect manager.open_tab("/ledger?month=2027-03").texts(css("section:first-child .sums div > *"))
+      == ["City", "$400.00", "Total", "$400.00"]
   })
 }
 

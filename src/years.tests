@@ -4,7 +4,10 @@ import test_tabs { css }
 import time { Date }
 import server/scenarios { move_clock, wait }
 import ../share/terms { terms_of }
-import ./cast { adding, book, book_and_cancel, booking, Cast, change, dropping, march, new_plan, post, set_terms, signed_in }
+import ./cast {
+  adding, book, book_and_cancel, booking, Cast, change, dropping, march, new_plan, post, set_terms,
+  signed_in,
+}
 import ./main { play }
 import ./newsroom
 
