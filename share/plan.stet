@@ -31,7 +31,7 @@ pub table Obstacle | words: Str {
 }
 
 pub type Effect = adds(FreeDay) | drops(Drop) | blocked(Obstacle)
-pub data Line { key date: Date, effect: Effect }
+pub data PlanLine { key date: Date, effect: Effect }
 
 // A day from today on that an assignment has, or has had. `drops` counts its cancellations, so that
 // a day that was dropped and added again isn't taken for the one that the editor saw.
@@ -44,10 +44,10 @@ pub data Plan {
   desk_id: Text?,  // None if the editor has moved, and the assignment is their old desk's.
   usual_rate: Money?,
   assigned: List<AssignedDay>,
-  lines: List<Line>,  // One for each pick.
+  lines: List<PlanLine>,  // One for each pick.
 }
 
-pub fn Line.desk_change(self) -> Money {
+pub fn PlanLine.desk_change(self) -> Money {
   match @effect {
     :adds(day) => Money(day.terms.day_rate) - day.owed_by_desk
     :drops(drop) => drop.cost() - drop.terms.day_rate
@@ -56,7 +56,7 @@ pub fn Line.desk_change(self) -> Money {
 }
 
 // A day that was dropped and added again is another booking, but may cost just the same.
-fn Line.has_figures_of(self, other: Line) -> Bool {
+fn PlanLine.has_figures_of(self, other: PlanLine) -> Bool {
   if @effect is :drops(own) and other.effect is :drops(theirs) {
     return @date == other.date and own == Drop { ..theirs, booking_id: own.booking_id }
   }
@@ -97,7 +97,7 @@ pub fn Plan.what_changed(self, seen: Plan, format: fn(Date) -> Text) -> Text {
 pub const stale = "stale"
 
 // As in " Already booked: Tue, Mar 9; Wed, Mar 10.", and empty if nothing is in the way.
-pub fn obstacles(lines: [Line], format: fn(Date) -> Text) -> Text {
+pub fn obstacles(lines: [PlanLine], format: fn(Date) -> Text) -> Text {
   Obstacle.all
     .map(obstacle => {
       dates = lines.filter(line => line.effect == :blocked(obstacle)).map(line => line.date)

@@ -27,8 +27,8 @@ pub data BoardRow { id: Text, name: Text, specialty: Text, day_rate: Money, slot
 
 pub data Week { today: Date, dates: List<Date>, rows: List<BoardRow> }
 
-// A day is on offer if it's posted and nobody has it. Whoever has posted a date has terms.
-spec fn is_on_offer(db: State, key: DayKey) -> Bool {
+// The day is posted, and nobody has it. Whoever has posted a date has terms.
+spec fn is_free_to_book(db: State, key: DayKey) -> Bool {
   db.posted.row(key) is not none
     and db.rate_cards.row(key.1) is not none
     and opened(db.days.row(key)).booking is none
@@ -56,7 +56,7 @@ export query owed_days(user: User, db: State, now: Now) -> List<Opening> {
   // None is left out, whichever desk canceled it, and however far ahead it is.
   claim if succeeds {
     every key: DayKey {
-      if key.0 >= today and is_on_offer(db, key) and has_fee(db, key) {
+      if key.0 >= today and is_free_to_book(db, key) and has_fee(db, key) {
         any opening in result { opening.day_key() == key }
       }
     }
@@ -65,7 +65,7 @@ export query owed_days(user: User, db: State, now: Now) -> List<Opening> {
   claim if succeeds {
     every opening in result {
       key = opening.day_key()
-      key.0 >= today and is_on_offer(db, key) and has_fee(db, key) and opening.is_true_of(db)
+      key.0 >= today and is_free_to_book(db, key) and has_fee(db, key) and opening.is_true_of(db)
     }
   }
 
@@ -83,7 +83,7 @@ export query owed_days(user: User, db: State, now: Now) -> List<Opening> {
 
   for done, key in keys {
     invariant owed.map(opening => opening.day_key())
-      == keys[..done].filter(it => is_on_offer(db, it) and has_fee(db, it))
+      == keys[..done].filter(it => is_free_to_book(db, it) and has_fee(db, it))
     invariant every opening in owed { opening.offer.date >= today and opening.is_true_of(db) }
 
     if slot(db, editor, key) is :open(opening) and opening.owed > 0 { owed.push(opening) }
@@ -91,11 +91,11 @@ export query owed_days(user: User, db: State, now: Now) -> List<Opening> {
 
   prove owed.all_distinct(opening => opening.day_key())
   prove every opening in owed {
-    is_on_offer(db, opening.day_key()) and has_fee(db, opening.day_key())
+    is_free_to_book(db, opening.day_key()) and has_fee(db, opening.day_key())
   }
 
   prove every key in keys {
-    if is_on_offer(db, key) and has_fee(db, key) {
+    if is_free_to_book(db, key) and has_fee(db, key) {
       any opening in owed { opening.day_key() == key }
     }
   }
@@ -139,7 +139,7 @@ export query month(
 fn BoardRow.is_owed(self) -> Bool { @slots.any(it => it is :open(opening) and opening.owed > 0) }
 
 fn slot(db: State, editor: Editor, key: DayKey) -> Slot {
-  claim (result is :open(_)) == is_on_offer(db, key)
+  claim (result is :open(_)) == is_free_to_book(db, key)
   claim if result is :open(opening) {
     opening.day_key() == key and opening.is_true_of(db) and (opening.owed > 0) == has_fee(db, key)
   }

@@ -37,7 +37,7 @@ spec fn is_carried_out(
     }
 }
 
-spec fn is_done(line: Line, was: Day, day: Day, today: Date, assignment: Assignment) -> Bool {
+spec fn is_done(line: PlanLine, was: Day, day: Day, today: Date, assignment: Assignment) -> Bool {
   match line.effect {
     :adds(free) => day.cancellations == was.cancellations
       and day.booking is some(made)
@@ -55,7 +55,7 @@ spec fn is_done(line: Line, was: Day, day: Day, today: Date, assignment: Assignm
 
 // The booking that stood on a dropped day is the one that its line names, and is now the day's last
 // cancellation, at the line's fee.
-spec fn ends_what_was_seen(line: Line, was: Day, day: Day) -> Bool {
+spec fn ends_what_was_seen(line: PlanLine, was: Day, day: Day) -> Bool {
   if line.effect is :drops(drop) {
     was.booking is some(ended)
       and ended.id == drop.booking_id
@@ -89,24 +89,27 @@ spec fn books_as(user: User, before: State, after: State) -> Bool {
         and opened(after.days.row(key)).booking is some(made) {
       made.editor_id == user.id
         and before.editor_desks.row(user.id) == made.desk_id
-        and is_on_offer(before, key, made.terms)
+        and is_posted_on_terms(before, key, made.terms)
     }
   }
 }
 
-spec fn is_on_offer(db: State, key: DayKey, terms: Terms) -> Bool {
+// This says nothing of whether the day is free.
+spec fn is_posted_on_terms(db: State, key: DayKey, terms: Terms) -> Bool {
   db.posted.row(key) is not none
     and db.rate_cards.row(key.1) is some(card)
     and terms == opened(db.days.row(key)).terms_on_offer(card.terms)
 }
 
-// How many cents a desk's charges have gone up by, over every day that has ever been saved.
-spec fn rise(before: State, after: State, desk_id: Text) -> Int? {
+// How many cents a desk's charges have gone up or down by, over every day that has ever been saved.
+spec fn change_in_charges(before: State, after: State, desk_id: Text) -> Int? {
   after.days.sum_change(before.days, row => opened(row).share_of(desk_id).units)
 }
 
 spec fn moves_charges_as_shown(shown: Plan, before: State, after: State) -> Bool {
-  if shown.desk_id is some(desk_id) { rise(before, after, desk_id) == shown.desk_change().units }
+  if shown.desk_id is some(desk_id) {
+    change_in_charges(before, after, desk_id) == shown.desk_change().units
+  }
 }
 
 // Each line's figures are right for the desk that it names.

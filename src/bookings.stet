@@ -6,7 +6,7 @@ import calls { Seen }
 import time { Date }
 import server/backend { Tx, User }
 import server/private_rows { Private }
-import ../share/plan { Line, Plan, Step }
+import ../share/plan { Plan, PlanLine, Step }
 import ../share/terms { Terms }
 import ./access { Editor, held }
 import ./day { Assignment, Day, Story }
@@ -99,7 +99,7 @@ export mutation change(user: User, edit db: State, edit tx: Tx, seen: Seen<Plan>
   prove every line in agreed.lines {
     if line.effect is :adds(free) {
       next.desk_id == booker.desk_id
-        and is_on_offer(db, (line.date, shown.step.photographer_id), free.terms)
+        and is_posted_on_terms(db, (line.date, shown.step.photographer_id), free.terms)
     }
   }
 
@@ -109,7 +109,7 @@ export mutation change(user: User, edit db: State, edit tx: Tx, seen: Seen<Plan>
     if day_in(db, shown, line.date).booking is some(made) {
       made.editor_id == booker.id
         and made.desk_id == booker.desk_id
-        and is_on_offer(old db, (line.date, shown.step.photographer_id), made.terms)
+        and is_posted_on_terms(old db, (line.date, shown.step.photographer_id), made.terms)
     }
   }
 
@@ -172,7 +172,8 @@ fn save_days(edit db: State, edit tx: Tx, agreed: Plan, assignment: Assignment) 
     }
 
     invariant if agreed.desk_id is some(desk_id) {
-      rise(old db, db, desk_id) == agreed.lines[..done].sum(it => it.desk_change().units)
+      change_in_charges(old db, db, desk_id)
+        == agreed.lines[..done].sum(it => it.desk_change().units)
     }
 
     key = (line.date, photographer_id)

@@ -200,7 +200,7 @@ test "whatever a day's history, everyone is shown what canceling it then comes t
   })
 }
 
-fn day_totals(lines: [statements.Line]) -> List<Money> {
+fn day_totals(lines: [statements.StatementLine]) -> List<Money> {
   [5, 6].map(day => lines.filter(line => line.date.day == day).sum(line => line.amount))
 }
 

@@ -4,12 +4,14 @@ import calls { Seen }
 import time { Date }
 import server/scenarios { move_clock, TestClient }
 import ../share/money { Money }
-import ../share/plan { AssignedDay, Drop, FreeDay, Line, Move, Pick, Plan }
+import ../share/plan { AssignedDay, Drop, FreeDay, Move, Pick, Plan, PlanLine }
 import ../share/terms { Terms, terms_of }
 import ./availability
 import ./board
 import ./bookings
-import ./cast { book_and_cancel, change_job, correcting, earnings, invited, march, plan_of, set_terms, signed_in }
+import ./cast {
+  book_and_cancel, change_job, correcting, earnings, invited, march, plan_of, set_terms, signed_in,
+}
 import ./corrections { Description }
 import ./day { Story }
 import ./main { play }
@@ -161,13 +163,13 @@ fn Model.next_rise(self, desk: Desk, hire: Hire) -> (Date, Int)? {
 }
 
 // What an editor would be shown for a day, if nothing were in the way.
-fn Model.line(self, desk: Desk, shift: Shift, move: Move) -> Line {
+fn Model.line(self, desk: Desk, shift: Shift, move: Move) -> PlanLine {
   date = date_of(shift.day)
   if move is :drop and @standing(shift) is some(i) {
     var after = copy self
     after.release(shift)
     (hire, fee) = (@hires[i], after.hires[i].agreed())
-    return Line {
+    return PlanLine {
       date,
       effect: :drops(Drop {
         booking_id: hire.id,
@@ -180,7 +182,7 @@ fn Model.line(self, desk: Desk, shift: Shift, move: Move) -> Line {
     }
   }
 
-  Line {
+  PlanLine {
     date,
     effect: :adds(FreeDay {
       terms: @prices[Int(shift.photographer)].terms(@rate_on_offer(shift)),
@@ -394,8 +396,8 @@ fn confirm(
     }
   }
 
-  rise = Shift.all.sum(shift => model.charged(desk, shift)) - charged_before
-  expect has_moved or expected.desk_change().units == rise
+  change_in_charges = Shift.all.sum(shift => model.charged(desk, shift)) - charged_before
+  expect has_moved or expected.desk_change().units == change_in_charges
   if assignment is none {
     listed = client.send(Server.schedule.for_desk()).assignments
     made = listed.first_where(it => not model.assignment_ids.has(it.id)) else panic("it's listed")

@@ -6,7 +6,7 @@ import time { Date }
 import zone
 import server/backend { Now, User }
 import ../share/money { Money }
-import ../share/plan { AssignedDay, Effect, Line, max_days, obstacles, Pick, Plan, Step }
+import ../share/plan { AssignedDay, Effect, max_days, obstacles, Pick, Plan, PlanLine, Step }
 import ./access { Editor, held }
 import ./state { opened, State }
 
@@ -65,7 +65,7 @@ pub fn plan_for(db: State, editor: Editor, today: Date, step: Step) -> Plan {
     fail calls.invalid("An assignment can have up to {max_days} days from today on.")
   }
 
-  lines = step.picks.map(pick => Line {
+  lines = step.picks.map(pick => PlanLine {
     date: pick.date,
     effect: effect_of(db, editor, today, step, pick),
   })

@@ -103,7 +103,12 @@ pub proof fn final_statements_never_change(
 
 spec fn Statement.has_same_figures(self, other: Statement) -> Bool {
   @total == other.total and @lines.size == other.lines.size and every i, it in @lines {
-    it == Line { ..other.lines[i], photographer: it.photographer, desk: it.desk, editor: it.editor }
+    it == StatementLine {
+      ..other.lines[i],
+      photographer: it.photographer,
+      desk: it.desk,
+      editor: it.editor,
+    }
   }
 }
 

@@ -14,7 +14,7 @@ import ./state { State }
 pub type LineKind = day_rate | fee | reduced_fee | waived_fee | no_fee
 
 // `notice` is how many days ahead it was canceled, and `agreed` is the amount before any reduction.
-pub data Line {
+pub data StatementLine {
   key id: Text,
   date: Date,
   story: Text,
@@ -31,7 +31,7 @@ pub data Line {
 const time_to_save = 5m
 
 // A statement is final once its month is over, and its last changes have had time to be saved.
-pub data Statement { month: YearMonth, is_final: Bool, lines: List<Line>, total: Money }
+pub data Statement { month: YearMonth, is_final: Bool, lines: List<StatementLine>, total: Money }
 
 spec fn Statement.is_for(self, asked: YearMonth?, db: State, now: Moment) -> Bool {
   @month == (asked else db.today(now).year_month()) and @is_final == db.has_ended(@month, now - 5m)
@@ -44,7 +44,7 @@ spec fn Statement.lists(self, entries: [Entry], db: State) -> Bool {
     and @total == @lines.sum(it => it.amount)
 }
 
-spec fn Line.shows(self, entry: Entry, db: State) -> Bool {
+spec fn StatementLine.shows(self, entry: Entry, db: State) -> Bool {
   booking = entry.charge.booking
   @id == booking.id
     and @date == entry.date
@@ -158,11 +158,11 @@ fn statement(
   Statement { month: shown, is_final, lines, total: lines.sum(it => it.amount) }
 }
 
-fn line(db: State, entry: Entry) -> Line {
+fn line(db: State, entry: Entry) -> StatementLine {
   claim result.shows(entry, db)
 
   booking = entry.charge.booking
-  Line {
+  StatementLine {
     id: booking.id,
     date: entry.date,
     story: booking.story,

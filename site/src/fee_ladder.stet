@@ -4,22 +4,22 @@ import ../../share/terms { Terms }
 import ./words
 
 // A run of days with the same fee, from the most notice to the least. The first has no beginning.
-data Period { most_notice: Int?, key least_notice: Int }
+data FeeBand { most_notice: Int?, key least_notice: Int }
 
-fn periods(terms: Terms) -> List<Period> {
-  var found = List<Period>(), most_notice: Int? = none
+fn bands(terms: Terms) -> List<FeeBand> {
+  var found = List<FeeBand>(), most_notice: Int? = none
   for step in terms.steps_in_order() {
     days = step.days_before
     if most_notice == days or terms.fee(days) == terms.fee(days + 1) { continue }
-    found.push(Period { most_notice, least_notice: days + 1 })
+    found.push(FeeBand { most_notice, least_notice: days + 1 })
     most_notice = days
   }
 
-  found.push(Period { most_notice, least_notice: 0 })
+  found.push(FeeBand { most_notice, least_notice: 0 })
   found
 }
 
-fn Period.in_days(self) -> Text {
+fn FeeBand.in_days(self) -> Text {
   most = @most_notice
     else return if @least_notice == 0 {
       "At any time"
@@ -33,7 +33,7 @@ fn Period.in_days(self) -> Text {
   if @least_notice == most { "{days} before" } else { "{@least_notice} to {days} before" }
 }
 
-fn Period.in_dates(self, date: Date, today: Date) -> Text {
+fn FeeBand.in_dates(self, date: Date, today: Date) -> Text {
   if @most_notice == 0 { return "On the day" }
   if @most_notice is some(most) and date.plus_days(-most) is some(first) and first > today {
     return "From {words.date(first, today)}"
@@ -46,8 +46,8 @@ fn Period.in_dates(self, date: Date, today: Date) -> Text {
 // `is_whole_cost` is false if a desk may pay more than these fees, and no rung is then called free.
 pub view FeeLadder(terms: Terms, is_whole_cost: Bool = true) {
   <dl class="ladder">
-    for period in periods(terms) {
-      <Rung terms={terms} period={period} label={period.in_days()} is_whole_cost={is_whole_cost}/>
+    for band in bands(terms) {
+      <Rung terms={terms} band={band} label={band.in_days()} is_whole_cost={is_whole_cost}/>
     }
   </dl>
 }
@@ -55,21 +55,21 @@ pub view FeeLadder(terms: Terms, is_whole_cost: Bool = true) {
 // The fees that still lie ahead for one date.
 pub view DatedFeeLadder(terms: Terms, date: Date, today: Date, is_whole_cost: Bool) {
   <dl class="ladder">
-    for period in periods(terms) if period.least_notice <= time.days_between(today, date) {
+    for band in bands(terms) if band.least_notice <= time.days_between(today, date) {
       <Rung
         terms={terms}
-        period={period}
-        label={period.in_dates(date, today)}
+        band={band}
+        label={band.in_dates(date, today)}
         is_whole_cost={is_whole_cost}
       />
     }
   </dl>
 }
 
-view Rung(terms: Terms, period: Period, label: Str, is_whole_cost: Bool) {
-  live fee = terms.fee(period.least_notice)
+view Rung(terms: Terms, band: FeeBand, label: Str, is_whole_cost: Bool) {
+  live fee = terms.fee(band.least_notice)
 
-  <div style.background-size="{terms.percent(period.least_notice)}% 100%">
+  <div style.background-size="{terms.percent(band.least_notice)}% 100%">
     <dt>{label}</dt>
     <dd>
       {if is_whole_cost { words.fee(@fee) } else { words.price(@fee) }}

@@ -2,7 +2,7 @@
 import calls { Seen }
 import time { Date }
 import ../../share/money { Money }
-import ../../share/plan { FreeDay, Line, Move, Pick, Plan, stale, Step }
+import ../../share/plan { FreeDay, Move, Pick, Plan, PlanLine, stale, Step }
 import ../../src/bookings
 import ../../src/day { Story }
 import ../../src/plans
@@ -95,7 +95,7 @@ pub view PlanSummary(planned: planning, photographer: Str) {
   if planned.plan is some(shown) {
     <dl class="sums plan" aria-busy={not planned.is_ready}>
       for line in shown.lines {
-        <PlanLine line={line} today={shown.today} has_moved={shown.desk_id is none}/>
+        <PlanRow line={line} today={shown.today} has_moved={shown.desk_id is none}/>
       }
       if shown.desk_id is not none {
         <div class="sum" role="status">
@@ -113,7 +113,7 @@ fn up_or_down(change: Money) -> Text {
   if change > 0 { "Up {words.price(change)}" } else { "Down {words.price(-change)}" }
 }
 
-view PlanLine(line: Line, today: Date, has_moved: Bool) {
+view PlanRow(line: PlanLine, today: Date, has_moved: Bool) {
   live date = words.date(line.date, today)
 
   <div>

@@ -2,7 +2,7 @@
 import fields
 import extra/data_table
 import ../../share/money { Money }
-import ../../src/statements { Line, LineKind, Statement }
+import ../../src/statements { LineKind, Statement, StatementLine }
 import ./words
 
 pub view Totals(statement: Statement, label: Str) {
@@ -39,7 +39,7 @@ view Figure(label: Str, amount: Money, note: Str) {
 
 // The search reads a row's fields and not its cells, so all that a cell words is put here.
 data LineRow {
-  line: Line,
+  line: StatementLine,
   date: Text,
   booker: Text,
   kind: Text,
@@ -50,7 +50,7 @@ data LineRow {
 
 LineRow is fields.Fields
 
-fn LineRow.new(line: Line) -> LineRow {
+fn LineRow.new(line: StatementLine) -> LineRow {
   LineRow {
     line,
     date: words.date_without_year(line.date),
@@ -69,7 +69,7 @@ fn LineRow.new(line: Line) -> LineRow {
 }
 
 // `parties` are the columns that say who a line is with.
-pub view LineTable(lines: [Line], parties: [data_table.Column]) {
+pub view LineTable(lines: [StatementLine], parties: [data_table.Column]) {
   var query = data_table.Query { page_size: 100 }
   live rows = lines.map(line => LineRow(line))
   live table =
