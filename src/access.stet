@@ -104,14 +104,15 @@ pub fn Editor.day_status(self, db: State, key: DayKey, posted: Terms) -> DayStat
   })
 }
 
-// What the editor's desk would be left paying for a day if its booking were canceled on `today`, or
-// none if they can't see one there. An editor who has moved gets only the booking's fee, since
-// their old desk's other charges are no longer their business.
-pub fn Editor.cost_of_canceling(self, db: State, key: DayKey, today: Date) -> Money? {
+// What a desk would be left paying for a day, if its booking were canceled on `canceled_on`. That's
+// the booking's own fee, and any of the desk's earlier fees that come back. Those aren't counted
+// for an editor who has moved, since their old desk's other charges are no longer their business.
+// It's none if the editor can't see a booking there.
+pub fn Editor.cost_of_canceling(self, db: State, key: DayKey, canceled_on: Date) -> Money? {
   day = opened(db.days.get(key))
   booking = try day.booking
-  if booking.desk_id == @desk_id { return day.canceled(key.0, today).charged_to(@desk_id) }
-  if @may_cancel(booking) { Money(booking.cancellation(key.0, today).fee) } else { none }
+  if booking.desk_id == @desk_id { return day.canceled(key.0, canceled_on).charged_to(@desk_id) }
+  if @may_cancel(booking) { Money(booking.cancellation(key.0, canceled_on).fee) } else { none }
 }
 
 // What it would do to drop a day, or none if that isn't in this editor's assignment.

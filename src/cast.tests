@@ -242,7 +242,7 @@ pub fn plan_of(editor: TestClient, step: Step) -> Plan {
 }
 
 // A new id sorts after the earlier ones.
-fn newest_assignment(editor: TestClient) -> schedule.Assignment {
+fn newest_assignment(editor: TestClient) -> schedule.DeskAssignment {
   own = editor.send(Server.schedule.for_desk()).assignments.filter(it => it.may_change)
   own.max_by(it => it.id[..]) else panic("they have nothing booked")
 }
@@ -259,8 +259,8 @@ pub fn earnings(photographer: TestClient, month: YearMonth? = none) -> Statement
 }
 
 // What it would cost to cancel the next booking of this editor's desk.
-pub fn first_fee(editor: TestClient) -> Money {
-  editor.send(Server.schedule.for_desk()).assignments[0].days[0].fee
+pub fn first_cost(editor: TestClient) -> Money {
+  editor.send(Server.schedule.for_desk()).assignments[0].days[0].cost
 }
 
 // ## Mail

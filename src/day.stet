@@ -198,16 +198,12 @@ pub fn Day.terms_on_offer(self, posted: Terms) -> Terms {
   Terms { day_rate: max(posted.day_rate, @earnings()), steps: posted.steps }
 }
 
-pub fn Booking.cancellation(self, date: Date, today: Date) -> Cancellation {
-  Cancellation {
-    booking: self,
-    canceled_on: today,
-    fee: @terms.fee(time.days_between(today, date)),
-  }
+pub fn Booking.cancellation(self, date: Date, canceled_on: Date) -> Cancellation {
+  Cancellation { booking: self, canceled_on, fee: @terms.fee(time.days_between(canceled_on, date)) }
 }
 
 // This day once its booking has been canceled.
-pub fn Day.canceled(self, date: Date, today: Date) -> Day {
+pub fn Day.canceled(self, date: Date, canceled_on: Date) -> Day {
   // `State.rules` and the mutation both call this, so only these claims would notice a mistake
   // here.
   claim result.booking is none
@@ -216,13 +212,13 @@ pub fn Day.canceled(self, date: Date, today: Date) -> Day {
     result.cancellations.size == @cancellations.size + 1
       and result.cancellations.last() is some(last)
       and last.booking == ended
-      and last.canceled_on == today
-      and last.fee == ended.terms.fee(time.days_between(today, date))
+      and last.canceled_on == canceled_on
+      and last.fee == ended.terms.fee(time.days_between(canceled_on, date))
   }
 
   booking = @booking else return self
   var cancellations = copy @cancellations
-  cancellations.push(booking.cancellation(date, today))
+  cancellations.push(booking.cancellation(date, canceled_on))
   Day { booking: none, cancellations }
 }
 

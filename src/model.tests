@@ -506,9 +506,9 @@ fn expect_schedule(office: Office, model: Model, editor: Editor) {
     hires = coming.filter(it => it.assignment == assignment)
     listed =
       shown.first_where(it => it.id == model.assignment_ids[assignment]) else panic("it's listed")
-    expect listed.days.map(it => (it.date, it.terms.day_rate.units, it.fee.units))
+    expect listed.days.map(it => (it.date, it.terms.day_rate.units, it.cost.units))
       == hires.map(it => (date_of(it.shift.day), it.rate, model.cost(desk, it, model.today)))
-    expect listed.days.map(it => it.rise.map(rise => (rise.date, rise.fee.units)))
+    expect listed.days.map(it => it.rise.map(rise => (rise.date, rise.cost.units)))
       == hires.map(it => model.next_rise(desk, it))
     expect listed.story == model.wording(assignment).story
     expect listed.corrections == model.corrections.count(it => it.0 == assignment)
@@ -521,7 +521,9 @@ fn expect_schedule(office: Office, model: Model, editor: Editor) {
 fn expect_coming_days(office: Office, model: Model, photographer: Photographer) {
   shown = office.photographers[Int(photographer)].0.send(Server.schedule.for_photographer())
   hires = model.coming().filter(it => it.shift.photographer == photographer)
-  expect shown.assignments.flat_map(it => it.days.map(day => (day.date, day.fee.units))).sorted()
+  expect shown.assignments
+      .flat_map(it => it.days.map(day => (day.date, day.earnings_if_canceled.units)))
+      .sorted()
     == hires.map(
       it => (date_of(it.shift.day), model.if_canceled(it.shift, model.today).earnings(it.shift))
     )

@@ -1,7 +1,7 @@
 import test_tabs { css }
 import server/scenarios { move_clock, wait }
 import ./board
-import ./cast { book, Cast, first_fee, march, post, signed_in }
+import ./cast { book, Cast, first_cost, march, post, signed_in }
 import ./main { play }
 
 test "a manager adds and renames desks, and no two share a name" with scenarios, test_tabs {
@@ -46,9 +46,9 @@ test "fees rise at midnight in the newsroom's time zone" with scenarios, test_ta
     book(ann, "pia", [5])
 
     wait(19h)  // It's just after 11 at night in New York.
-    expect first_fee(ann) == 100
+    expect first_cost(ann) == 100
     wait(1h)
-    expect first_fee(ann) == 200
+    expect first_cost(ann) == 200
   })
 }
 
@@ -91,7 +91,7 @@ test "a time zone can't lower a fee that has risen, or put a date that has passe
     wait(15h + 30m)  // It's half past midnight on March 2, and still March 1 in New York.
     moving_west = Server.newsroom.set_time_zone(Edit<Text?>.of("UTC", "America/New_York"))
     expect manager.send(moving_west) fails e and e.message.contains("would reopen a day")
-    if is_booked { expect first_fee(ann) == 400 }
+    if is_booked { expect first_cost(ann) == 400 }
     expect is_booked or ann.send(Server.board.week(none)).rows.is_empty()
 
     wait(5h)
@@ -103,16 +103,16 @@ test "a time zone where it's already tomorrow raises a fee at once, and for good
   play(() => {
     Cast { manager, ann, .. } = Cast.all_posted()
     book(ann, "pia", [5])
-    expect first_fee(ann) == 100
+    expect first_cost(ann) == 100
     wait(2h)
     _ = manager.send(Server.newsroom.set_time_zone(Edit<Text?>.of("UTC", "Pacific/Kiritimati")))
-    expect first_fee(ann) == 200
+    expect first_cost(ann) == 200
 
     moving_back = Server.newsroom.set_time_zone(Edit<Text?>.of("Pacific/Kiritimati", "UTC"))
     expect manager.send(moving_back) fails e and e.message.contains("would reopen a day")
     wait(march(2).start_of_day() - 1m - Clock.now())
     expect manager.send(moving_back) fails e and e.message.contains("would reopen a day")
     wait(2m)
-    expect manager.send(moving_back) == "UTC" and first_fee(ann) == 200
+    expect manager.send(moving_back) == "UTC" and first_cost(ann) == 200
   })
 }

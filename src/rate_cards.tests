@@ -1,7 +1,7 @@
 import test_tabs { css }
 import server/scenarios { TestClient, wait }
 import ../share/terms { Terms, terms_of, usual_terms }
-import ./cast { book, Cast, first_fee, invited, post, set_terms }
+import ./cast { book, Cast, first_cost, invited, post, set_terms }
 import ./main { play }
 
 test "a photographer sets their terms, and sees what each cancellation would earn"
@@ -50,7 +50,7 @@ test "a double click removes one step, and two presses remove two" with scenario
       }
 
     book(ann, "pia", [3])
-    expect first_fee(ann) == if is_double_click { 200 } else { 0 }
+    expect first_cost(ann) == if is_double_click { 200 } else { 0 }
   })
 }
 

@@ -1,5 +1,5 @@
 import test_tabs { css }
-import server/scenarios { becomes_true, move_clock, wait }
+import server/scenarios { becomes_true, move_clock, TestClient, wait }
 import ./cast {
   adding, after_the_flood, book, book_and_cancel, Cast, change, charges, dropping, move_to_sports,
   post, set_terms, signed_in,
@@ -63,10 +63,18 @@ test "each list shows an assignment once, with its days and their total" with sc
   })
 }
 
-fn outline(coming: Schedule) -> List<Text> {
-  coming.assignments.map(
-    it => "{it.story} {it.days.map(day => "{day.date.day}").join(",")} {it.total}"
-  )
+fn outline(story: Str, dates: [Date], total: Money) -> Text {
+  "{story} {dates.map(date => "{date.day}").join(",")} {total}"
+}
+
+fn desks_list(editor: TestClient) -> List<Text> {
+  coming = editor.send(Server.schedule.for_desk()).assignments
+  coming.map(it => outline(it.story, it.days.map(day => day.date), it.total))
+}
+
+fn photographers_list(photographer: TestClient) -> List<Text> {
+  coming = photographer.send(Server.schedule.for_photographer()).assignments
+  coming.map(it => outline(it.story, it.days.map(day => day.date), it.total))
 }
 
 test "an assignment is listed by its next day, without the days that have passed" with scenarios {
@@ -75,13 +83,12 @@ test "an assignment is listed by its next day, without the days that have passed
     book(ann, "pia", [2, 9], "Trial")
     book(ann, "pia", [33, 1, 10], "Flood")
     book(ann, "pia", [5], "Trial")
-    expect outline(ann.send(Server.schedule.for_desk()))
-      == ["Flood 1,10,2 1200.00", "Trial 2,9 800.00", "Trial 5 400.00"]
+    expect desks_list(ann) == ["Flood 1,10,2 1200.00", "Trial 2,9 800.00", "Trial 5 400.00"]
 
     move_clock(48h)
     later: List<Text> = ["Trial 5 400.00", "Trial 9 400.00", "Flood 10,2 800.00"]
-    expect outline(signed_in("ann").send(Server.schedule.for_desk())) == later
-    expect outline(signed_in("pia").send(Server.schedule.for_photographer())) == later
+    expect desks_list(signed_in("ann")) == later
+    expect photographers_list(signed_in("pia")) == later
   })
 }
 

@@ -1,6 +1,6 @@
 // A desk's coming bookings, and what it would cost to cancel each.
 import time { Date }
-import ../../src/schedule { Assignment, BookedDay }
+import ../../src/schedule { DeskAssignment, DeskDay }
 import ./change_dialog { ChangeDialog }
 import ./correction_dialog { CorrectionDialog }
 import ./date_leaf { DateLeaf }
@@ -9,8 +9,8 @@ import ./words
 
 view BookingsScreen() at "/bookings" in Shell {
   live coming = await Server.schedule.for_desk()
-  var changing: (Assignment, List<Date>)? = none
-  var correcting: Assignment? = none
+  var changing: (DeskAssignment, List<Date>)? = none
+  var correcting: DeskAssignment? = none
 
   <main class="flow">
     <Heading
@@ -52,17 +52,17 @@ view BookingsScreen() at "/bookings" in Shell {
 }
 
 // A dialog stays open if its assignment ends meanwhile, to say so.
-fn latest(chosen: Assignment, coming: [Assignment]) -> Assignment {
-  coming.first_where(it => it.id == chosen.id) else Assignment { ..chosen, days: [] }
+fn latest(chosen: DeskAssignment, coming: [DeskAssignment]) -> DeskAssignment {
+  coming.first_where(it => it.id == chosen.id) else DeskAssignment { ..chosen, days: [] }
 }
 
 // `on.change` is given the days to start out dropping.
-view AssignmentRow(assignment: Assignment, today: Date, on.change: List<Date>, on.correct) {
+view AssignmentRow(assignment: DeskAssignment, today: Date, on.change: List<Date>, on.correct) {
   <li>
     <div class="story">
       <strong>{assignment.story}</strong>
       <small>
-        "{assignment.photographer} · {words.days_and_total(assignment)} · booked by {assignment.editor}"
+        "{assignment.photographer} · {words.days_and_total(assignment.days.size, assignment.total)} · booked by {assignment.editor}"
       </small>
       if assignment.may_change {
         <div class="row">
@@ -83,7 +83,7 @@ view AssignmentRow(assignment: Assignment, today: Date, on.change: List<Date>, o
   </li>
 }
 
-view DayRow(assignment: Assignment, day: BookedDay, today: Date, on.cancel) {
+view DayRow(assignment: DeskAssignment, day: DeskDay, today: Date, on.cancel) {
   <li>
     <DateLeaf date={day.date} today={today}/>
     <span class="rate">{words.price(day.terms.day_rate)}</span>
@@ -102,21 +102,21 @@ view DayRow(assignment: Assignment, day: BookedDay, today: Date, on.cancel) {
   </li>
 }
 
-view CancelingCost(assignment: Assignment, booked: BookedDay, today: Date) {
+view CancelingCost(assignment: DeskAssignment, booked: DeskDay, today: Date) {
   live has_moved = assignment.may_change and not assignment.may_add
 
   <p class="cost">
     <span>
       if @has_moved {
-        {words.own_fee(booked.fee)}
+        {words.own_fee(booked.cost)}
       } else {
-        "{words.fee(booked.fee)} to cancel today"
+        "{words.fee(booked.cost)} to cancel today"
       }
     </span>
     if booked.rise is some(rise) {
       is_tomorrow = today.plus_days(1) == rise.date
       when = if is_tomorrow { "tomorrow" } else { "on {words.date(rise.date, today)}" }
-      <small class.warning={is_tomorrow}>"Rises to {words.price(rise.fee)} {when}"</small>
+      <small class.warning={is_tomorrow}>"Rises to {words.price(rise.cost)} {when}"</small>
     }
     if @has_moved { <small>{words.may_pay_more(assignment.desk)}</small> }
   </p>

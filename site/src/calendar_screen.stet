@@ -2,7 +2,7 @@
 import locale
 import time { Date, YearMonth }
 import ../../src/availability { CalendarDay }
-import ../../src/schedule { Assignment }
+import ../../src/schedule { PhotographerAssignment }
 import ./date_leaf { DateLeaf }
 import ./layout { Heading, Shell }
 import ./month_picker { MonthPicker }
@@ -43,7 +43,7 @@ view CalendarScreen(month: YearMonth? = none) at "/calendar" in Shell {
   </main>
 }
 
-view ComingUp(assignments: [Assignment], today: Date) {
+view ComingUp(assignments: [PhotographerAssignment], today: Date) {
   <aside class="stack">
     <h2>"Coming up"</h2>
     if assignments.is_empty() { <p class="empty">"Your bookings will be listed here."</p> }
@@ -53,14 +53,16 @@ view ComingUp(assignments: [Assignment], today: Date) {
           <div>
             <strong>{assignment.story}</strong>
             <small>
-              "{assignment.editor}, {assignment.desk} · {words.days_and_total(assignment)}"
+              "{assignment.editor}, {assignment.desk} · {words.days_and_total(assignment.days.size, assignment.total)}"
             </small>
             for day in assignment.days {
               <div class="coming-day">
                 <DateLeaf date={day.date} today={today}/>
                 <div>
-                  {words.price(day.terms.day_rate)}
-                  <small>"If canceled today, the fee is {words.price(day.fee)}"</small>
+                  {words.price(day.day_rate)}
+                  <small>
+                    "If canceled today, the fee is {words.price(day.earnings_if_canceled)}"
+                  </small>
                 </div>
               </div>
             }

@@ -3,14 +3,14 @@ import time { Date }
 import widgets/dialog
 import widgets/toasts
 import ../../share/plan { Pick }
-import ../../src/schedule { Assignment }
+import ../../src/schedule { DeskAssignment }
 import ./day_picker { DayPicker }
 import ./fee_ladder { DatedFeeLadder, EarlierFeeNote }
 import ./planning { planning, PlanSummary }
 import ./words
 
 // The days in `first_drops` start out selected.
-pub view ChangeDialog(assignment: Assignment, first_drops: [Date], today: Date, on.close) {
+pub view ChangeDialog(assignment: DeskAssignment, first_drops: [Date], today: Date, on.close) {
   live planned = planning(assignment.photographer_id, assignment.id, first_drops.map(date => Pick {
     date,
     move: :drop,
@@ -100,7 +100,7 @@ pub view ChangeDialog(assignment: Assignment, first_drops: [Date], today: Date, 
   </dialog.Dialog>
 }
 
-view DaysToDrop(assignment: Assignment, planned: planning, today: Date) {
+view DaysToDrop(assignment: DeskAssignment, planned: planning, today: Date) {
   fn select_all() {
     for day in assignment.days {
       if not planned.has(day.date, :drop) { planned.toggle(day.date, :drop) }

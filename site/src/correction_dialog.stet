@@ -3,10 +3,10 @@ import calls
 import widgets/dialog
 import widgets/toasts
 import ../../src/corrections { Description }
-import ../../src/schedule { Assignment }
+import ../../src/schedule { DeskAssignment }
 import ./layout { Field }
 
-pub view CorrectionDialog(assignment: Assignment, on.close) {
+pub view CorrectionDialog(assignment: DeskAssignment, on.close) {
   var story: Text = assignment.story
   var first_seen = assignment.corrections
   live decision = calls.deciding_on(Description {

@@ -3,7 +3,6 @@ import locale
 import time { Date }
 import ../../share/money { currency, Money }
 import ../../src/roles { Role }
-import ../../src/schedule { Assignment }
 import ../../src/statements { LineKind }
 
 pub table role(held: Role) -> Str {
@@ -48,7 +47,6 @@ pub fn dates(days: [Date], today: Date) -> Text {
 }
 
 // As in "$400.00" or "3 days, $1,200.00".
-pub fn days_and_total(assignment: Assignment) -> Text {
-  (count, total) = (assignment.days.size, price(assignment.total))
-  if count == 1 { total } else { "{count} days, {total}" }
+pub fn days_and_total(count: Int, total: Money) -> Text {
+  if count == 1 { price(total) } else { "{count} days, {price(total)}" }
 }
