@@ -6,6 +6,10 @@ import ./terms { Amount, Terms }
 // The most booked days that an assignment can have from today on.
 pub const max_days = 31
 
+// Which desk pays for an assignment that an editor can see. It's their old one if they've moved
+// since they booked it. They then can't add days, or see that desk's other charges.
+pub type Payer = own_desk(id: Text) | old_desk
+
 pub type Move = add | drop
 pub data Pick { key date: Date, move: Move }
 
@@ -41,7 +45,7 @@ pub data Plan {
   step: Step,
   today: Date,
   desk: Text,
-  desk_id: Text?,  // None if the editor has moved, and the assignment is their old desk's.
+  payer: Payer,
   usual_rate: Money?,
   assigned: List<AssignedDay>,
   lines: List<PlanLine>,  // One for each pick.
@@ -72,7 +76,7 @@ pub fn Plan.desk_change(self) -> Money { @lines.sum(line => line.desk_change()) 
 pub fn Plan.is_as_seen(self, seen: Plan) -> Bool {
   @lines.all(line => line.effect is not :blocked(_))
     and @lines == seen.lines
-    and @desk_id == seen.desk_id
+    and @payer == seen.payer
     and @assigned == seen.assigned.filter(day => day.date >= @today)
 }
 
@@ -88,7 +92,7 @@ pub fn Plan.what_changed(self, seen: Plan, format: fn(Date) -> Text) -> Text {
     obstacles(@lines, format),
     listing("The terms or the fee have changed", repriced.map(line => line.date), format),
     listing("The assignment was changed elsewhere", altered.map(day => day.date), format),
-    if @desk_id == seen.desk_id { "" } else { " You've moved desks." },
+    if @payer == seen.payer { "" } else { " You've moved desks." },
     " Check the new figures, and confirm again.",
   ].join("")
 }

@@ -4,7 +4,7 @@ import calls
 import time { Date }
 import server/backend { Staff, Tx, User }
 import ../share/money { Money }
-import ../share/plan { Drop, FreeDay, Step }
+import ../share/plan { Drop, FreeDay, Payer, Step }
 import ../share/terms { Terms }
 import ./day { Booking, Day }
 import ./ledger { DatedDay, Entry, Period }
@@ -70,11 +70,12 @@ pub fn editor(db: State, user: User) -> Editor {
   fail calls.forbidden("That's only for editors.")
 }
 
-pub fn Editor.may_cancel(self, booking: Booking) -> Bool { booking.editor_id == @id }
+// Only the editor who made a booking can cancel it, change its assignment or correct its
+// description.
+pub fn Editor.owns(self, booking: Booking) -> Bool { booking.editor_id == @id }
 
-// An editor only books for the desk that they're at now.
-pub fn Editor.may_add_to(self, booking: Booking) -> Bool {
-  @may_cancel(booking) and booking.desk_id == @desk_id
+pub fn Editor.payer_of(self, booking: Booking) -> Payer {
+  if booking.desk_id == @desk_id { :own_desk(@desk_id) } else { :old_desk }
 }
 
 // All that an editor may know of a day that another desk may have booked.
@@ -111,8 +112,11 @@ pub fn Editor.day_status(self, db: State, key: DayKey, posted: Terms) -> DayStat
 pub fn Editor.cost_of_canceling(self, db: State, key: DayKey, canceled_on: Date) -> Money? {
   day = opened(db.days.get(key))
   booking = try day.booking
-  if booking.desk_id == @desk_id { return day.canceled(key.0, canceled_on).charged_to(@desk_id) }
-  if @may_cancel(booking) { Money(booking.cancellation(key.0, canceled_on).fee) } else { none }
+  if @payer_of(booking) is :own_desk(_) {
+    return day.canceled(key.0, canceled_on).charged_to(@desk_id)
+  }
+
+  if @owns(booking) { Money(booking.cancellation(key.0, canceled_on).fee) } else { none }
 }
 
 // What it would do to drop a day, or none if that isn't in this editor's assignment.
@@ -123,7 +127,7 @@ pub fn Editor.drop(self, db: State, key: DayKey, assignment_id: Text?, today: Da
   claim if result is some(shown) and standing?.desk_id != @desk_id { shown.returning == 0 }
 
   booking = try opened(db.days.get(key)).booking
-  if booking.assignment_id != assignment_id or not @may_cancel(booking) { return none }
+  if booking.assignment_id != assignment_id or not @owns(booking) { return none }
 
   fee = Money(booking.cancellation(key.0, today).fee)
   cost = try @cost_of_canceling(db, key, today)
@@ -178,7 +182,7 @@ pub fn Editor.assignment_days(self, db: State, step: Step, today: Date) -> List<
 
     if key.1 != step.photographer_id { continue }
     day = part_in(opened(db.days.get(key)), key.0, id)
-    if day.booking is some(booking) and not @may_cancel(booking) {
+    if day.booking is some(booking) and not @owns(booking) {
       fail calls.forbidden("Only the editor who booked an assignment can change it.")
     }
 
@@ -207,7 +211,7 @@ pub fn Editor.entries(self, db: State, period: Period) -> List<Entry> {
   }))
 
   ledger.entries(days_in(db, period)).filter(entry => {
-    entry.charge.booking.desk_id == @desk_id or @may_cancel(entry.charge.booking)
+    entry.charge.booking.desk_id == @desk_id or @owns(entry.charge.booking)
   })
 }
 

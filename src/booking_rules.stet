@@ -107,14 +107,14 @@ spec fn change_in_charges(before: State, after: State, desk_id: Text) -> Int? {
 }
 
 spec fn moves_charges_as_shown(shown: Plan, before: State, after: State) -> Bool {
-  if shown.desk_id is some(desk_id) {
+  if shown.payer is :own_desk(desk_id) {
     change_in_charges(before, after, desk_id) == shown.desk_change().units
   }
 }
 
 // Each line's figures are right for the desk that it names.
 spec fn is_priced(shown: Plan, db: State) -> Bool {
-  if shown.desk_id is some(desk_id) {
+  if shown.payer is :own_desk(desk_id) {
     every line in shown.lines {
       was = day_in(db, shown, line.date)
       match line.effect {

@@ -124,7 +124,7 @@ fn confirmed(db: State, editor: Editor, today: Date, seen: Plan) -> Plan {
   claim if succeeds {
     result.step == seen.step
       and result.lines == seen.lines
-      and result.desk_id == seen.desk_id
+      and result.payer == seen.payer
       and result.today == today
       and result.assigned == plans.assigned_now(db, editor, today, seen.step)
   }
@@ -149,7 +149,7 @@ fn confirmed(db: State, editor: Editor, today: Date, seen: Plan) -> Plan {
 fn save_days(edit db: State, edit tx: Tx, agreed: Plan, assignment: Assignment) {
   proved require agreed.lines.all_distinct(line => line.date)
   proved require is_priced(agreed, db)
-  proved require agreed.desk_id is none or agreed.desk_id == assignment.desk_id
+  proved require if agreed.payer is :own_desk(desk_id) { desk_id == assignment.desk_id }
   claim is_carried_out(agreed, old db, db, agreed.today, assignment)
   claim moves_charges_as_shown(agreed, old db, db)
 
@@ -171,7 +171,7 @@ fn save_days(edit db: State, edit tx: Tx, agreed: Plan, assignment: Assignment) 
         or (key.1 == photographer_id and any i in 0..done { agreed.lines[i].date == key.0 })
     }
 
-    invariant if agreed.desk_id is some(desk_id) {
+    invariant if agreed.payer is :own_desk(desk_id) {
       change_in_charges(old db, db, desk_id)
         == agreed.lines[..done].sum(it => it.desk_change().units)
     }
@@ -186,7 +186,7 @@ fn save_days(edit db: State, edit tx: Tx, agreed: Plan, assignment: Assignment) 
       :blocked(_) => panic("a plan that's blocked isn't confirmed")
     }
 
-    prove if agreed.desk_id is some(desk_id) {
+    prove if agreed.payer is :own_desk(desk_id) {
       day.share_of(desk_id).units - was.share_of(desk_id).units == line.desk_change().units
     }
 

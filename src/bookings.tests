@@ -328,7 +328,7 @@ test "only its own editor changes an assignment, and after a move they can only 
     expect charges(bo).total == 1200
 
     (shortening, since) = (change_plan(ann, dropping([5])), checkpoint())
-    expect shortening.desk_id is none
+    expect shortening.payer is :old_desk
       and shortening.lines[0].effect is :drops(drop)
       and drop.fee == 100
     ann.send(changing(shortening))

@@ -351,7 +351,7 @@ fn confirm(
     step,
     today: date_of(model.today),
     desk: desk.name,
-    desk_id: if has_moved { none } else { office.desk_ids[Int(desk)] },
+    payer: if has_moved { :old_desk } else { :own_desk(office.desk_ids[Int(desk)]) },
     usual_rate: Money.units(model.prices[Int(photographer)].cents),
     assigned: Shift.all
       .filter(shift => hires.any(it => it.shift == shift))
@@ -514,7 +514,8 @@ fn expect_schedule(office: Office, model: Model, editor: Editor) {
     expect listed.corrections == model.corrections.count(it => it.0 == assignment)
     expect listed.total.units == hires.sum(it => it.rate)
     expect listed.may_change == (hires[0].editor == editor)
-    expect listed.may_add == (listed.may_change and hires[0].desk == desk)
+    expect listed.payer
+      == if hires[0].desk == desk { :own_desk(office.desk_ids[Int(desk)]) } else { :old_desk }
   }
 }
 

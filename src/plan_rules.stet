@@ -46,9 +46,9 @@ pub spec fn is_true(shown: Plan, db: State, editor: Editor, today: Date) -> Bool
         and is_effect_of(line.effect, step.picks[i], db, editor, today, step)
     })
     and if is_for_own_desk(db, editor, today, step) {
-      shown.desk_id == editor.desk_id
+      shown.payer is :own_desk(id) and id == editor.desk_id
     } else {
-      shown.desk_id is none
+      shown.payer is :old_desk
     }
 }
 

@@ -6,7 +6,7 @@ import time { Date }
 import zone
 import server/backend { Now, User }
 import ../share/money { Money }
-import ../share/plan { AssignedDay, Effect, max_days, obstacles, Pick, Plan, PlanLine, Step }
+import ../share/plan { AssignedDay, Effect, max_days, obstacles, Payer, Pick, Plan, PlanLine, Step }
 import ./access { Editor, held }
 import ./state { opened, State }
 
@@ -49,9 +49,11 @@ pub fn plan_for(db: State, editor: Editor, today: Date, step: Step) -> Plan {
   if step.picks.is_empty() { fail calls.invalid("Pick at least one day.") }
   if has_repeats(step.picks) { fail calls.invalid("A date can only be picked once.") }
 
-  has_moved = days.any(day => day.booking is some(booking) and not editor.may_add_to(booking))
+  is_old_desks =
+    days.any(day => day.booking is some(booking) and editor.payer_of(booking) is :old_desk)
+  payer: Payer = if is_old_desks { :old_desk } else { :own_desk(editor.desk_id) }
   added = step.picks.count(pick => pick.move is :add)
-  if added > 0 and has_moved {
+  if added > 0 and payer is :old_desk {
     fail calls.invalid("You've moved desks, so you can't add days to this assignment.")
   }
 
@@ -79,7 +81,7 @@ pub fn plan_for(db: State, editor: Editor, today: Date, step: Step) -> Plan {
     step,
     today,
     desk: db.desk_name(editor.desk_id),
-    desk_id: if has_moved { none } else { editor.desk_id },
+    payer,
     usual_rate: db.rate_cards.get(step.photographer_id).map(card => Money(card.terms.day_rate)),
     assigned,
     lines,

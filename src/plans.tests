@@ -45,7 +45,7 @@ test "a drop counts the desk's own fee that comes back, unless the editor has mo
 
     move_to_sports(cast.manager, "ann")
     shown = plan_of(cast.ann, step)
-    expect shown.desk_id is none
+    expect shown.payer is :old_desk
     booking_id = earnings(cast.pia).lines[1].id
     expect shown.lines[0].effect
       == :drops(Drop { booking_id, terms: usual_terms(200), fee: 100, returning: 0 })

@@ -3,6 +3,7 @@
 import time { Date }
 import server/backend { Now, User }
 import ../share/money { Money }
+import ../share/plan { Payer }
 import ../share/terms { Terms }
 import ./access { Editor }
 import ./day { Booking, Story }
@@ -74,7 +75,7 @@ pub data DeskAssignment {
   days: List<DeskDay>,
   total: Money,
   may_change: Bool,
-  may_add: Bool,
+  payer: Payer,
 }
 
 pub data DeskSchedule { today: Date, assignments: List<DeskAssignment> }
@@ -113,8 +114,8 @@ export query for_desk(user: User, db: State, now: Now) -> DeskSchedule {
       day => desk_day(db, editor, (day.date, group.photographer_id), day.terms, today)
     ),
     total: group.total(),
-    may_change: editor.may_cancel(group.next),
-    may_add: editor.may_add_to(group.next),
+    may_change: editor.owns(group.next),
+    payer: editor.payer_of(group.next),
   })
 
   DeskSchedule { today, assignments }

@@ -103,7 +103,7 @@ view DayRow(assignment: DeskAssignment, day: DeskDay, today: Date, on.cancel) {
 }
 
 view CancelingCost(assignment: DeskAssignment, booked: DeskDay, today: Date) {
-  live has_moved = assignment.may_change and not assignment.may_add
+  live has_moved = assignment.payer is :old_desk
 
   <p class="cost">
     <span>

@@ -22,7 +22,7 @@ pub view ChangeDialog(assignment: DeskAssignment, first_drops: [Date], today: Da
   })
 
   live cost = @drops.sum(((_, drop)) => drop.cost())
-  live has_moved = @planned.plan is some(shown) and shown.desk_id is none
+  live has_moved = @planned.plan?.payer is some(:old_desk)
   live is_canceling = not @is_adding and not @drops.is_empty()
 
   <dialog.Dialog class="planner" aria-label="Change of days" on.close={on.close()}>
@@ -45,7 +45,7 @@ pub view ChangeDialog(assignment: DeskAssignment, first_drops: [Date], today: Da
       <div class="columns">
         <div class="stack">
           <DaysToDrop assignment={assignment} planned={@planned} today={today}/>
-          if assignment.may_add or @is_adding {
+          if assignment.payer is :own_desk(_) or @is_adding {
             <h3>"Add days"</h3>
             <DayPicker
               planned={@planned}

@@ -95,9 +95,9 @@ pub view PlanSummary(planned: planning, photographer: Str) {
   if planned.plan is some(shown) {
     <dl class="sums plan" aria-busy={not planned.is_ready}>
       for line in shown.lines {
-        <PlanRow line={line} today={shown.today} has_moved={shown.desk_id is none}/>
+        <PlanRow line={line} today={shown.today} has_moved={shown.payer is :old_desk}/>
       }
-      if shown.desk_id is not none {
+      if shown.payer is :own_desk(_) {
         <div class="sum" role="status">
           <dt>"{shown.desk}'s charges"</dt>
           <dd>{up_or_down(shown.desk_change())}</dd>
