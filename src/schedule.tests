@@ -164,6 +164,7 @@ test "an editor postpones an assignment, and picks again when one day is taken"
     ]
     tab.click("Confirm the change")
     expect tab.count(css("dialog")) == 0 and tab.texts(css(".leaf b")) == ["8", "10", "11"]
+    expect tab.is_visible("The days are changed.")
     expect charges(ann).total == 1700
   })
 }

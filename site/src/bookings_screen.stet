@@ -1,6 +1,7 @@
 // A desk's coming bookings, and what it would cost to cancel each.
 import time { Date }
 import ../../src/schedule { DeskAssignment, DeskDay }
+import ./canceling
 import ./change_dialog { ChangeDialog }
 import ./correction_dialog { CorrectionDialog }
 import ./date_leaf { DateLeaf }
@@ -103,21 +104,15 @@ view DayRow(assignment: DeskAssignment, day: DeskDay, today: Date, on.cancel) {
 }
 
 view CancelingCost(assignment: DeskAssignment, booked: DeskDay, today: Date) {
-  live has_moved = assignment.payer is :old_desk
-
   <p class="cost">
-    <span>
-      if @has_moved {
-        {words.own_fee(booked.cost)}
-      } else {
-        "{words.fee(booked.cost)} to cancel today"
-      }
-    </span>
+    <span>{canceling.cost_today(assignment.payer, booked.cost)}</span>
     if booked.rise is some(rise) {
       is_tomorrow = today.plus_days(1) == rise.date
       when = if is_tomorrow { "tomorrow" } else { "on {words.date(rise.date, today)}" }
       <small class.warning={is_tomorrow}>"Rises to {words.price(rise.cost)} {when}"</small>
     }
-    if @has_moved { <small>{words.may_pay_more(assignment.desk)}</small> }
+    if canceling.caveat(assignment.payer, assignment.desk) is some(caveat) {
+      <small>{caveat}</small>
+    }
   </p>
 }

@@ -4,8 +4,8 @@ import widgets/dialog
 import widgets/toasts
 import ../../share/plan { Pick }
 import ../../src/schedule { DeskAssignment }
+import ./canceling { Canceling, CancelingSummary }
 import ./day_picker { DayPicker }
-import ./fee_ladder { DatedFeeLadder, EarlierFeeNote }
 import ./planning { planning, PlanSummary }
 import ./words
 
@@ -16,88 +16,61 @@ pub view ChangeDialog(assignment: DeskAssignment, first_drops: [Date], today: Da
     move: :drop,
   }))
 
-  live is_adding = @planned.step.picks.any(pick => pick.move is :add)
-  live drops = (@planned.plan?.lines else []).filter_map(line => {
-    if line.effect is :drops(drop) { (line.date, copy drop) } else { none }
-  })
+  // The plan may still be the one for earlier picks, so this asks the picks whether they add a day.
+  live canceling = if @planned.plan is some(shown) and not @planned.is_adding {
+    Canceling.of(shown)
+  } else {
+    none
+  }
 
-  live cost = @drops.sum(((_, drop)) => drop.cost())
-  live has_moved = @planned.plan?.payer is some(:old_desk)
-  live is_canceling = not @is_adding and not @drops.is_empty()
+  fn confirm() {
+    done = @canceling?.toast() else "The days are changed."  // Saving changes the plan.
+    await @planned.change()
+    toasts.show(done, kind: :success)
+    on.close()
+  }
 
   <dialog.Dialog class="planner" aria-label="Change of days" on.close={on.close()}>
-    <form
-      on.submit={
-        done = if @is_canceling and @drops.size == 1 {
-          "The booking is canceled."
-        } else {
-          if @is_canceling { "{@drops.size} days are canceled." } else { "The days are changed." }
-        }
-
-        await @planned.change()
-        toasts.show(done, kind: :success)
-        on.close()
-      }
-    >
+    <form on.submit={await confirm()}>
       <hgroup>
         <h2>{assignment.story}</h2><p>"{assignment.photographer}, for {assignment.desk}"</p>
       </hgroup>
       <div class="columns">
         <div class="stack">
           <DaysToDrop assignment={assignment} planned={@planned} today={today}/>
-          if assignment.payer is :own_desk(_) or @is_adding {
-            <h3>"Add days"</h3>
-            <DayPicker
-              planned={@planned}
-              first_month={(assignment.days.last()?.date else today).year_month()}
-            />
-          } else {
-            <small>"You've moved desks, so you can't add days for {assignment.desk}."</small>
-          }
+          <DaysToAdd assignment={assignment} planned={@planned} today={today}/>
         </div>
         <div class="stack">
           <PlanSummary planned={@planned} photographer={assignment.photographer}/>
-          if @is_canceling {
-            <p>
-              if @has_moved {
-                "{words.own_fee(@cost)}. {words.may_pay_more(assignment.desk)}"
-              } else if @cost == 0 {
-                "There's no fee for canceling today."
-              } else {
-                "{assignment.desk} will be charged {words.price(@cost)}. A day's fee is waived if any desk rebooks it and keeps it."
-              }
-            </p>
-            if @drops is [(date, drop)] {
-              <DatedFeeLadder
-                terms={drop.terms}
-                date={date}
-                today={@planned.plan?.today else today}
-                is_whole_cost={not @has_moved and drop.returning == 0}
-              />
-              if drop.returning > 0 { <EarlierFeeNote/> }
-            }
+          if @canceling is some(canceling) {
+            <CancelingSummary canceling={canceling} desk={assignment.desk}/>
           }
         </div>
       </div>
       <footer>
         <button type="button" on.click={on.close()}>"Keep it as it is"</button>
         <button
-          class={if @is_canceling { "danger" } else { "primary" }}
+          class={if @canceling is none { "primary" } else { "danger" }}
           disabled={not @planned.is_ready}
         >
-          if not @is_canceling {
-            "Confirm the change"
-          } else if @cost > 0 {
-            "Cancel for {words.price(@cost)}"
-          } else if @has_moved {
-            "Confirm the cancellation"
-          } else {
-            "Cancel for free"
-          }
+          {@canceling?.button() else "Confirm the change"}
         </button>
       </footer>
     </form>
   </dialog.Dialog>
+}
+
+// An editor who moves after picking days to add keeps the picker, so that they can take those out.
+view DaysToAdd(assignment: DeskAssignment, planned: planning, today: Date) {
+  if assignment.payer is :own_desk(_) or planned.is_adding {
+    <h3>"Add days"</h3>
+    <DayPicker
+      planned={planned}
+      first_month={(assignment.days.last()?.date else today).year_month()}
+    />
+  } else {
+    <small>"You've moved desks, so you can't add days for {assignment.desk}."</small>
+  }
 }
 
 view DaysToDrop(assignment: DeskAssignment, planned: planning, today: Date) {

@@ -2,10 +2,11 @@
 import calls { Seen }
 import time { Date }
 import ../../share/money { Money }
-import ../../share/plan { FreeDay, Move, Pick, Plan, PlanLine, stale, Step }
+import ../../share/plan { FreeDay, Move, Payer, Pick, Plan, PlanLine, stale, Step }
 import ../../src/bookings
 import ../../src/day { Story }
 import ../../src/plans
+import ./canceling
 import ./fee_ladder { DatedFeeLadder, EarlierFeeNote, FeeLadder }
 import ./words
 
@@ -38,6 +39,7 @@ pub helper planning(photographer_id: Str, assignment_id: Text?, first_picks: [Pi
   }
 
   pub live is_ready = @plan?.step == @step
+  pub live is_adding = @picks.any(pick => pick.move is :add)
 
   task notice_picks {
     restart on @plan
@@ -95,7 +97,7 @@ pub view PlanSummary(planned: planning, photographer: Str) {
   if planned.plan is some(shown) {
     <dl class="sums plan" aria-busy={not planned.is_ready}>
       for line in shown.lines {
-        <PlanRow line={line} today={shown.today} has_moved={shown.payer is :old_desk}/>
+        <PlanRow line={line} today={shown.today} payer={shown.payer}/>
       }
       if shown.payer is :own_desk(_) {
         <div class="sum" role="status">
@@ -113,7 +115,7 @@ fn up_or_down(change: Money) -> Text {
   if change > 0 { "Up {words.price(change)}" } else { "Down {words.price(-change)}" }
 }
 
-view PlanRow(line: PlanLine, today: Date, has_moved: Bool) {
+view PlanRow(line: PlanLine, today: Date, payer: Payer) {
   live date = words.date(line.date, today)
 
   <div>
@@ -132,9 +134,7 @@ view PlanRow(line: PlanLine, today: Date, has_moved: Bool) {
             <small>"{words.price(drop.returning)} of your desk's earlier fee comes back"</small>
           }
         </dt>
-        <dd>
-          if drop.cost() == 0 and not has_moved { "No fee" } else { "{words.price(drop.fee)} fee" }
-        </dd>
+        <dd>{canceling.drop_fee(payer, drop)}</dd>
       }
       :blocked(obstacle) => {
         <dt><del>{@date}</del></dt> <dd class="danger">{obstacle.words}</dd>

@@ -26,10 +26,6 @@ pub fn fee(amount: Money) -> Text {
   if amount == 0 { "Free" } else { price(amount) }
 }
 
-// An editor who has moved desks is told these two, since they can't see their old desk's charges.
-pub fn own_fee(amount: Money) -> Text { "The booking's fee is {price(amount)} today" }
-pub fn may_pay_more(desk: Str) -> Text { "{desk} may pay more, if an earlier fee comes back." }
-
 // As in "Fri, Mar 5", or "Fri, Mar 3, 2028" in another year than the newsroom's.
 pub fn date(day: Date, today: Date) -> Text {
   if day.year == today.year { return date_without_year(day) }
