@@ -4,9 +4,9 @@ import calls
 import time { Date }
 import server/backend { Staff, Tx, User }
 import ../share/money { Money }
-import ../share/plan { Drop, FreeDay, Payer, Step }
+import ../share/plan { AssignedDay, Drop, FreeDay, Payer }
 import ../share/terms { Terms }
-import ./day { Booking, Day }
+import ./day { Assignment, Booking, Day }
 import ./ledger { DatedDay, Entry, Period }
 import ./roles { Role }
 import ./state { DayKey, keys_on, opened, RateCard, State }
@@ -134,70 +134,105 @@ pub fn Editor.drop(self, db: State, key: DayKey, assignment_id: Text?, today: Da
   Drop { booking_id: booking.id, terms: booking.terms, fee, returning: cost - fee }
 }
 
-// One assignment's part in a day: its booking, if that stands, and how often it has dropped the
-// day.
-pub data AssignmentDay { date: Date, booking: Booking?, drops: Int }
+// What there is of an assignment from today on. `days` has those that it has dropped too.
+//
+// `assignment` is none once it's over. It's read from the next booked day, and not from an earlier
+// one, since a day in a month that has ended keeps its description from before any correction.
+pub data ComingDays { days: List<AssignedDay>, assignment: Assignment?, payer: Payer }
 
-// The booking that a step's assignment has on a date.
-pub spec fn held(db: State, step: Step, date: Date) -> Booking? {
-  booking = try opened(db.days.row((date, step.photographer_id))).booking
-  if booking.assignment_id == step.assignment_id { booking } else { none }
+// The booking that an assignment has on a day.
+pub spec fn booking_in(db: State, key: DayKey, assignment_id: Text?) -> Booking? {
+  booking = try opened(db.days.row(key)).booking
+  if booking.assignment_id == assignment_id { booking } else { none }
 }
 
-// The days from today on that a step's assignment has, or has had.
-pub fn Editor.assignment_days(self, db: State, step: Step, today: Date) -> List<AssignmentDay> {
+// This fails if the assignment is another editor's. A new one has no id yet, and so no days.
+pub fn Editor.coming_days(
+  self,
+  db: State,
+  photographer_id: Text,
+  assignment_id: Text?,
+  today: Date,
+) -> ComingDays {
   claim succeeds == every date: Date {
-    if date >= today and held(db, step, date) is some(booking) { booking.editor_id == @id }
-  }
-
-  claim if succeeds {
-    every day in result {
-      day.date >= today and day.booking == held(db, step, day.date)
+    if date >= today and booking_in(db, (date, photographer_id), assignment_id) is some(booking) {
+      booking.editor_id == @id
     }
   }
 
+  claim if succeeds {
+    result.is_true_of(db, self, photographer_id, assignment_id, today)
+  }
+
+  // No booked day is left out.
   claim if succeeds {
     every date: Date {
-      if date >= today and held(db, step, date) is not none {
-        any day in result { day.date == date }
+      if date >= today and booking_in(db, (date, photographer_id), assignment_id) is some(booking) {
+        result.includes(date, booking)
       }
     }
   }
 
-  id = step.assignment_id else return []
+  var coming = ComingDays { days: [], assignment: none, payer: :own_desk(@desk_id) }
+  if assignment_id is none { return coming }
   keys = db.days.all().from(keys_on(today)).keys()
-  var days = List<AssignmentDay>()
   for done, key in keys {
-    invariant every day in days {
-      day.date >= today
-        and day.booking == held(db, step, day.date)
-        and if day.booking is some(booking) { booking.editor_id == @id }
-    }
-
+    invariant coming.is_true_of(db, self, photographer_id, assignment_id, today)
     invariant every earlier in keys[..done] {
-      if earlier.1 == step.photographer_id and held(db, step, earlier.0) is not none {
-        any day in days { day.date == earlier.0 }
+      if earlier.1 == photographer_id and booking_in(db, earlier, assignment_id) is some(booking) {
+        booking.editor_id == @id and coming.includes(earlier.0, booking)
       }
     }
 
-    if key.1 != step.photographer_id { continue }
-    day = part_in(opened(db.days.get(key)), key.0, id)
-    if day.booking is some(booking) and not @owns(booking) {
-      fail calls.forbidden("Only the editor who booked an assignment can change it.")
-    }
+    if key.1 != photographer_id { continue }
+    day = opened(db.days.get(key))
+    drops = day.cancellations.count(it => it.booking.assignment_id == assignment_id)
+    if day.booking is some(booking) and booking.assignment_id == assignment_id {
+      if not @owns(booking) {
+        fail calls.forbidden("Only the editor who booked an assignment can change it.")
+      }
 
-    if day.booking is not none or day.drops > 0 { days.push(day) }
+      if coming.assignment is none { coming.assignment = booking.assignment() }
+      if @payer_of(booking) is :old_desk { coming.payer = :old_desk }
+      coming.days.push(AssignedDay { date: key.0, is_booked: true, drops })
+    } else if drops > 0 {
+      coming.days.push(AssignedDay { date: key.0, is_booked: false, drops })
+    }
   }
 
-  days
+  coming
 }
 
-fn part_in(day: Day, date: Date, assignment_id: Str) -> AssignmentDay {
-  AssignmentDay {
-    date,
-    booking: if day.booking?.assignment_id == assignment_id { day.booking } else { none },
-    drops: day.cancellations.count(it => it.booking.assignment_id == assignment_id),
-  }
+// All that it says comes from the assignment's bookings from today on.
+spec fn ComingDays.is_true_of(
+  self,
+  db: State,
+  editor: Editor,
+  photographer_id: Text,
+  id: Text?,
+  today: Date,
+) -> Bool {
+  (every day in @days {
+    day.date >= today
+      and day.is_booked == (booking_in(db, (day.date, photographer_id), id) is not none)
+  })
+    and (@assignment is none or any date: Date {
+      date >= today and booking_in(db, (date, photographer_id), id)?.assignment() == @assignment
+    })
+    and match @payer {
+      :own_desk(desk_id) => desk_id == editor.desk_id
+      :old_desk => any date: Date {
+        date >= today
+          and booking_in(db, (date, photographer_id), id) is some(booking)
+          and booking.desk_id != editor.desk_id
+      }
+    }
+}
+
+spec fn ComingDays.includes(self, date: Date, booking: Booking) -> Bool {
+  (any day in @days { day.date == date })
+    and @assignment is not none
+    and if @payer is :own_desk(desk_id) { booking.desk_id == desk_id }
 }
 
 // An editor who has moved desks still sees what they booked, since nobody else can cancel it.

@@ -67,6 +67,7 @@ spec fn ends_what_was_seen(line: PlanLine, was: Day, day: Day) -> Bool {
   }
 }
 
+// A true plan names the booking that stands, and carrying it out cancels just that one.
 proof fn true_plan_ends_what_was_seen(
   shown: Plan,
   before: State,
@@ -92,6 +93,28 @@ spec fn books_as(user: User, before: State, after: State) -> Bool {
         and is_posted_on_terms(before, key, made.terms)
     }
   }
+}
+
+// An added day is at the terms that were on offer, and has the assignment's editor and desk. Those
+// are the user's, since only its own editor can add to it, and only while they're at its desk.
+proof fn true_plan_books_as_its_editor(
+  shown: Plan,
+  before: State,
+  after: State,
+  user: User,
+  editor: Editor,
+  today: Date,
+  assignment: Assignment,
+) {
+  require editor.id == user.id and before.editor_desks.row(user.id) == editor.desk_id
+  require plans.is_true(shown, before, editor, today)
+  require is_carried_out(shown, before, after, today, assignment)
+  require assignment.editor_id == editor.id
+  require every line in shown.lines {
+    if line.effect is :adds(_) { assignment.desk_id == editor.desk_id }
+  }
+
+  claim books_as(user, before, after)
 }
 
 // This says nothing of whether the day is free.

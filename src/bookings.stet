@@ -8,10 +8,10 @@ import server/backend { Tx, User }
 import server/private_rows { Private }
 import ../share/plan { Plan, PlanLine, Step }
 import ../share/terms { Terms }
-import ./access { Editor, held }
+import ./access { Editor }
 import ./day { Assignment, Day, Story }
 import ./notices { ChangedDay, News }
-import ./plans
+import ./plans { held }
 import ./state { DayKey, opened, State }
 
 // Books a new assignment.
@@ -58,10 +58,11 @@ export mutation change(user: User, edit db: State, edit tx: Tx, seen: Seen<Plan>
       and access.editor(old db, user) returns editor
       and may_confirm(shown, old db, editor, today))
 
-  // The added days have the description, the editor and the desk that the assignment had.
+  // The added days have the description, the editor and the desk of one of its coming days.
   claim if succeeds {
     any date: Date {
-      held(old db, shown.step, date) is some(booking)
+      date >= today
+        and held(old db, shown.step, date) is some(booking)
         and is_carried_out(shown, old db, db, today, booking.assignment())
     }
   }
@@ -82,40 +83,21 @@ export mutation change(user: User, edit db: State, edit tx: Tx, seen: Seen<Plan>
   claim if succeeds { notices.tell.calls.size == 1 }
   claim before notices.tell(after, _, news) {
     is_news_of(news, shown, old db, after, today) and any date: Date {
-      held(old db, shown.step, date)?.assignment() == news.assignment
+      date >= today and held(old db, shown.step, date)?.assignment() == news.assignment
     }
   }
 
   booker = access.editor(db, user)
   agreed = confirmed(db, booker, db.today(tx.now), seen.value)
-  days = booker.assignment_days(db, agreed.step, agreed.today)
-  next = days.first_where(day => day.booking is not none)?.booking
+  Step { photographer_id, assignment_id, .. } = agreed.step
+  assignment = booker.coming_days(db, photographer_id, assignment_id, agreed.today).assignment
     else fail calls.invalid("There's no assignment to change.")
-  prove any date: Date {
-    held(db, shown.step, date) is some(booking) and booking.assignment() == next.assignment()
-  }
+  save_days(edit db, edit tx, agreed, assignment)
+  notices.tell(edit db, edit tx, news_of(db, agreed, assignment))
 
-  prove next.editor_id == booker.id
-  prove every line in agreed.lines {
-    if line.effect is :adds(free) {
-      next.desk_id == booker.desk_id
-        and is_posted_on_terms(db, (line.date, shown.step.photographer_id), free.terms)
-    }
-  }
-
-  save_days(edit db, edit tx, agreed, next.assignment())
-  prove is_carried_out(shown, old db, db, today, next.assignment())
-  prove every line in agreed.lines {
-    if day_in(db, shown, line.date).booking is some(made) {
-      made.editor_id == booker.id
-        and made.desk_id == booker.desk_id
-        and is_posted_on_terms(old db, (line.date, shown.step.photographer_id), made.terms)
-    }
-  }
-
-  prove books_as(user, old db, db)
-  proof true_plan_ends_what_was_seen(shown, old db, db, booker, today, next.assignment())
-  notices.tell(edit db, edit tx, news_of(db, agreed, next.assignment()))
+  // These spare the prover a long search for the claims about who books, and what's canceled.
+  proof true_plan_books_as_its_editor(shown, old db, db, user, booker, today, assignment)
+  proof true_plan_ends_what_was_seen(shown, old db, db, booker, today, assignment)
 }
 
 // Works the plan out again, since any part of what the page sent may be stale or made up.

@@ -6,7 +6,6 @@ import calls { Seen }
 import time { Date }
 import server/backend { Tx, User }
 import server/private_rows { Private }
-import ../share/plan { Step }
 import ./access
 import ./day { Assignment, Booking, Day, Story }
 import ./notices { Correction }
@@ -77,16 +76,16 @@ export mutation correct(
 
   Description { photographer_id, assignment_id, .. } = seen.value
   (editor, today) = (access.editor(db, user), db.today(tx.now))
-  days = editor.assignment_days(db, Step { photographer_id, assignment_id, picks: [] }, today)
-  next = days.first_where(day => day.booking is not none)?.booking
-    else fail calls.invalid("This assignment is over, so it can't be corrected.")
+  found = editor.coming_days(db, photographer_id, assignment_id, today)
+  present =
+    found.assignment else fail calls.invalid("This assignment is over, so it can't be corrected.")
 
   corrections = db.corrections_of(assignment_id)
-  seen.check_unchanged(Description { ..seen.value, story: next.story, corrections })
-  if story == next.story { return }
+  seen.check_unchanged(Description { ..seen.value, story: present.story, corrections })
+  if story == present.story { return }
 
   // A month that has ended is left alone, since its statements are final.
-  assignment = Assignment { ..next.assignment(), story }
+  assignment = Assignment { ..present, story }
   reword_from(edit db, today.year_month().first_day(), photographer_id, assignment)
   prove every key: DayKey {
     opened(db.days.row(key)).costs_the_same_as(opened((old db).days.row(key)))
@@ -98,8 +97,8 @@ export mutation correct(
   notices.tell_of_correction(edit db, edit tx, Correction {
     photographer_id,
     assignment,
-    old_story: next.story,
-    coming: days.filter(day => day.booking is not none).map(day => day.date),
+    old_story: present.story,
+    coming: found.days.filter(day => day.is_booked).map(day => day.date),
   })
 }
 

@@ -27,7 +27,7 @@ claim never uses private_rows.read_as except [
   access.Editor.day_status,
   access.Editor.cost_of_canceling,
   access.Editor.drop,
-  access.Editor.assignment_days,
+  access.Editor.coming_days,
   access.Editor.entries,
   access.every_day,
   bookings.book,

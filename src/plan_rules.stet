@@ -1,6 +1,11 @@
 // Which steps are allowed, and what a true plan says. Only claims use these, so they never run.
 part of plans
 
+// The booking that a step's assignment has on a date.
+pub spec fn held(db: State, step: Step, date: Date) -> Booking? {
+  access.booking_in(db, (date, step.photographer_id), step.assignment_id)
+}
+
 // These are the rules about a step as a whole.
 pub spec fn is_allowed(db: State, editor: Editor, today: Date, step: Step) -> Bool {
   added = step.picks.count(pick => pick.move is :add)
@@ -26,12 +31,8 @@ spec fn is_for_own_desk(db: State, editor: Editor, today: Date, step: Step) -> B
 }
 
 pub spec fn assigned_now(db: State, editor: Editor, today: Date, step: Step) -> List<AssignedDay> {
-  if editor.assignment_days(db, step, today) returns days {
-    days.map(day => AssignedDay {
-      date: day.date,
-      is_booked: day.booking is not none,
-      drops: day.drops,
-    })
+  if editor.coming_days(db, step.photographer_id, step.assignment_id, today) returns coming {
+    coming.days
   } else {
     []
   }

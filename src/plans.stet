@@ -6,8 +6,9 @@ import time { Date }
 import zone
 import server/backend { Now, User }
 import ../share/money { Money }
-import ../share/plan { AssignedDay, Effect, max_days, obstacles, Payer, Pick, Plan, PlanLine, Step }
-import ./access { Editor, held }
+import ../share/plan { AssignedDay, Effect, max_days, obstacles, Pick, Plan, PlanLine, Step }
+import ./access { Editor }
+import ./day { Booking }
 import ./state { opened, State }
 
 // A page keeps showing a query's last result if a later run fails. So a step that has stopped being
@@ -45,25 +46,16 @@ pub fn plan_for(db: State, editor: Editor, today: Date, step: Step) -> Plan {
     }
   }
 
-  days = editor.assignment_days(db, step, today)
+  coming = editor.coming_days(db, step.photographer_id, step.assignment_id, today)
   if step.picks.is_empty() { fail calls.invalid("Pick at least one day.") }
   if has_repeats(step.picks) { fail calls.invalid("A date can only be picked once.") }
 
-  is_old_desks =
-    days.any(day => day.booking is some(booking) and editor.payer_of(booking) is :old_desk)
-  payer: Payer = if is_old_desks { :old_desk } else { :own_desk(editor.desk_id) }
   added = step.picks.count(pick => pick.move is :add)
-  if added > 0 and payer is :old_desk {
+  if added > 0 and coming.payer is :old_desk {
     fail calls.invalid("You've moved desks, so you can't add days to this assignment.")
   }
 
-  assigned = days.map(day => AssignedDay {
-    date: day.date,
-    is_booked: day.booking is not none,
-    drops: day.drops,
-  })
-
-  if added > 0 and added + kept_dates(assigned, step.picks).size > max_days {
+  if added > 0 and added + kept_dates(coming.days, step.picks).size > max_days {
     fail calls.invalid("An assignment can have up to {max_days} days from today on.")
   }
 
@@ -72,7 +64,7 @@ pub fn plan_for(db: State, editor: Editor, today: Date, step: Step) -> Plan {
     effect: effect_of(db, editor, today, step, pick),
   })
 
-  if step.assignment_id is not none and not assigned.any(day => day.is_booked) {
+  if step.assignment_id is not none and coming.assignment is none {
     in_the_way = obstacles(lines, date => short_date(date, today))
     fail calls.invalid("This assignment is over, so it can't be changed.{in_the_way}")
   }
@@ -81,9 +73,9 @@ pub fn plan_for(db: State, editor: Editor, today: Date, step: Step) -> Plan {
     step,
     today,
     desk: db.desk_name(editor.desk_id),
-    payer,
+    payer: coming.payer,
     usual_rate: db.rate_cards.get(step.photographer_id).map(card => Money(card.terms.day_rate)),
-    assigned,
+    assigned: coming.days,
     lines,
   }
 }
