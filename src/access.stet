@@ -5,7 +5,6 @@ import time { Date }
 import server/backend { Staff, Tx, User }
 import ../share/money { Money }
 import ../share/plan { AssignedDay, Drop, FreeDay, Payer }
-import ../share/terms { Terms }
 import ./day { Assignment, Booking, Day }
 import ./ledger { DatedDay, Entry, Period }
 import ./roles { Role }
@@ -79,27 +78,34 @@ pub fn Editor.payer_of(self, booking: Booking) -> Payer {
 }
 
 // All that an editor may know of a day that another desk may have booked.
-pub type DayStatus = ours | taken | free(FreeDay)
+pub type DayStatus = not_offered | free(FreeDay) | ours | taken
 
-pub fn Editor.day_status(self, db: State, key: DayKey, posted: Terms) -> DayStatus {
+// The board and the plans both go by this, so they agree on which days can be booked, and at what.
+pub fn Editor.day_status(self, db: State, key: DayKey) -> DayStatus {
   spec saved = opened(db.days.row(key))
   claim match result {
+    :not_offered =>
+      db.rate_cards.row(key.1) is none or (db.posted.row(key) is none and saved.booking is none)
     :ours => saved.booking?.desk_id == @desk_id
     :taken => saved.booking is some(standing) and standing.desk_id != @desk_id
     :free(free) => saved.booking is none
-      and free.terms == saved.terms_on_offer(posted)
+      and db.posted.row(key) is not none
+      and db.rate_cards.row(key.1) is some(card)
+      and free.terms == saved.terms_on_offer(card.terms)
       and free.owed == saved.earnings()
       and free.owed_by_desk
         == saved.charges().sum(it => if it.booking.desk_id == @desk_id { it.amount } else { 0 })
   }
 
+  card = db.rate_cards.get(key.1) else return :not_offered
   day = opened(db.days.get(key))
   if day.booking is some(booking) {
     return if booking.desk_id == @desk_id { :ours } else { :taken }
   }
 
+  if not db.posted.has(key) { return :not_offered }
   :free(FreeDay {
-    terms: day.terms_on_offer(posted),
+    terms: day.terms_on_offer(card.terms),
     owed: day.earnings(),
     owed_by_desk: day.charged_to(@desk_id),
   })

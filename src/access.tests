@@ -152,7 +152,7 @@ test "an editor can't tell who else canceled a day, even one whose fee they shar
     )
 
     [opening] = cy.send(Server.board.owed_days()) else panic("one day is owed for")
-    expect (opening.owed, opening.owed_by_desk) == (200, 50)
+    expect (opening.day.owed, opening.day.owed_by_desk) == (200, 50)
     correct(cy, "Derby")  // which rewords the day that they share
     _ = cy.send(Server.board.month(pia_id, in_march))
     _ = cy.send(Server.plans.preview(Step { photographer_id: pia_id, picks: adding([3]) }))

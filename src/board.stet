@@ -3,27 +3,21 @@ import time { Date, YearMonth }
 import unicode
 import server/backend { Now, User }
 import ../share/money { Money }
-import ../share/terms { Terms }
-import ./access { Editor }
+import ../share/plan { FreeDay }
+import ./access { DayStatus, Editor }
 import ./state { DayKey, keys_on, opened, State }
 
-pub data Offer { date: Date, photographer_id: Text, terms: Terms }
-
-// A day that can be booked. `owed` is the cancellation fee that the paper pays if nobody does, and
-// `owed_by_desk` is the part of that which falls on the desk that's asking.
+// A day that can be booked, and whose it is.
 pub data Opening {
-  offer: Offer,
+  date: Date,
+  photographer_id: Text,
   photographer: Text,
   specialty: Text,
-  usual_rate: Money,
-  owed: Money,
-  owed_by_desk: Money,
+  day: FreeDay,
 }
 
-pub type Slot = not_offered | open(Opening) | ours | taken
-
-// `slots` has one for each of the week's dates.
-pub data BoardRow { id: Text, name: Text, specialty: Text, day_rate: Money, slots: List<Slot> }
+// `days` has one for each of the week's dates.
+pub data BoardRow { id: Text, name: Text, specialty: Text, day_rate: Money, days: List<DayStatus> }
 
 pub data Week { today: Date, dates: List<Date>, rows: List<BoardRow> }
 
@@ -38,14 +32,14 @@ spec fn has_fee(db: State, key: DayKey) -> Bool {
   any canceled in opened(db.days.row(key)).cancellations { canceled.fee > 0 }
 }
 
-spec fn Opening.day_key(self) -> DayKey { (@offer.date, @offer.photographer_id) }
+spec fn Opening.day_key(self) -> DayKey { (@date, @photographer_id) }
 
 // It has the day's own terms and fee.
 spec fn Opening.is_true_of(self, db: State) -> Bool {
-  day = opened(db.days.row(@day_key()))
-  db.rate_cards.row(@offer.photographer_id) is some(card)
-    and @offer.terms == day.terms_on_offer(card.terms)
-    and @owed == day.earnings()
+  saved = opened(db.days.row(@day_key()))
+  db.rate_cards.row(@photographer_id) is some(card)
+    and @day.terms == saved.terms_on_offer(card.terms)
+    and @day.owed == saved.earnings()
 }
 
 // The days that the paper owes a fee for and could still use, soonest first.
@@ -71,7 +65,7 @@ export query owed_days(user: User, db: State, now: Now) -> List<Opening> {
 
   claim if succeeds { result.all_distinct(opening => opening.day_key()) }
   claim if succeeds {
-    every i in 1..result.size { result[i - 1].offer.date <= result[i].offer.date }
+    every i in 1..result.size { result[i - 1].date <= result[i].date }
   }
 
   editor = access.editor(db, user)
@@ -84,9 +78,9 @@ export query owed_days(user: User, db: State, now: Now) -> List<Opening> {
   for done, key in keys {
     invariant owed.map(opening => opening.day_key())
       == keys[..done].filter(it => is_free_to_book(db, it) and has_fee(db, it))
-    invariant every opening in owed { opening.offer.date >= today and opening.is_true_of(db) }
+    invariant every opening in owed { opening.date >= today and opening.is_true_of(db) }
 
-    if slot(db, editor, key) is :open(opening) and opening.owed > 0 { owed.push(opening) }
+    if owed_day(db, editor, key) is some(opening) { owed.push(opening) }
   }
 
   prove owed.all_distinct(opening => opening.day_key())
@@ -100,7 +94,24 @@ export query owed_days(user: User, db: State, now: Now) -> List<Opening> {
     }
   }
 
-  owed.sorted_by(opening => (opening.offer.date, -opening.owed.units))
+  owed.sorted_by(opening => (opening.date, -opening.day.owed.units))
+}
+
+fn owed_day(db: State, editor: Editor, key: DayKey) -> Opening? {
+  claim (result is not none) == (is_free_to_book(db, key) and has_fee(db, key))
+  claim if result is some(opening) { opening.day_key() == key and opening.is_true_of(db) }
+
+  :free(day) = editor.day_status(db, key) else return none
+  if day.owed == 0 { return none }
+  (date, photographer_id) = key
+  card = db.rate_cards.get(photographer_id) else panic("a day is only free if it has terms")
+  Opening {
+    date,
+    photographer_id,
+    photographer: db.name_of(photographer_id),
+    specialty: card.specialty,
+    day,
+  }
 }
 
 // Gives the seven days from `start`, or from today if that's later. The photographers who are owed
@@ -114,49 +125,26 @@ export query week(user: User, db: State, now: Now, start: Date?) -> Week {
     name: db.name_of(row.key()),
     specialty: row.value().specialty,
     day_rate: row.value().terms.day_rate,
-    slots: dates.map(date => slot(db, editor, (date, row.key()))),
+    days: dates.map(date => editor.day_status(db, (date, row.key()))),
   })
 
-  rows.retain(row => row.slots.any(it => it is not :not_offered))
+  rows.retain(row => row.days.any(it => it is not :not_offered))
   rows.sort_by(row => (not row.is_owed(), unicode.name_key(row.name)))
   Week { today, dates, rows }
 }
 
-// One photographer's slot for each date of a month.
+// One photographer's status on each date of a month.
 export query month(
   user: User,
   db: State,
   now: Now,
   photographer_id: Text,
   shown: YearMonth,
-) -> List<Slot> {
+) -> List<DayStatus> {
   (editor, today) = (access.editor(db, user), db.today(now))
   shown.first_day().through(shown.last_day()).map(date => {
-    if date < today { :not_offered } else { slot(db, editor, (date, photographer_id)) }
+    if date < today { :not_offered } else { editor.day_status(db, (date, photographer_id)) }
   })
 }
 
-fn BoardRow.is_owed(self) -> Bool { @slots.any(it => it is :open(opening) and opening.owed > 0) }
-
-fn slot(db: State, editor: Editor, key: DayKey) -> Slot {
-  claim (result is :open(_)) == is_free_to_book(db, key)
-  claim if result is :open(opening) {
-    opening.day_key() == key and opening.is_true_of(db) and (opening.owed > 0) == has_fee(db, key)
-  }
-
-  (date, photographer_id) = key
-  card = db.rate_cards.get(photographer_id) else return :not_offered
-  match editor.day_status(db, key, card.terms) {
-    :ours => :ours
-    :taken => :taken
-    :free(_) if not db.posted.has(key) => :not_offered
-    :free(free) => :open(Opening {
-      offer: Offer { date, photographer_id, terms: free.terms },
-      photographer: db.name_of(photographer_id),
-      specialty: card.specialty,
-      usual_rate: card.terms.day_rate,
-      owed: free.owed,
-      owed_by_desk: free.owed_by_desk,
-    })
-  }
-}
+fn BoardRow.is_owed(self) -> Bool { @days.any(it => it is :free(day) and day.owed > 0) }

@@ -216,7 +216,7 @@ test "an assignment is postponed in one step, and another desk takes over a drop
     expect figures(postponing) == "450.00, 450.00, fee 200.00, fee 200.00 => 500.00"
     ann.send(changing(postponing))
     expect days_held(ann) == [(5, 400), (8, 450), (9, 450)] and charges(ann).total == 1700
-    expect ann.send(Server.board.owed_days()).map(it => (it.offer.date.day, it.owed))
+    expect ann.send(Server.board.owed_days()).map(it => (it.date.day, it.day.owed))
       == [(3, 200), (4, 200)]
     expect only_mail_to("pia", since) == [
       "Changed: Wednesday, March 3, 2027 and 3 more days",

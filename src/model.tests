@@ -474,23 +474,22 @@ fn expect_board(office: Office, model: Model, editor: Editor) {
   var owed = List<Shift>()
   for shift in Shift.all.filter(it => it.day >= model.today) {
     row = rows.first_where(it => it.name == shift.photographer.name)
-    slot = row.map(it => copy it.slots[shift.day - model.today]) else :not_offered
+    status = row.map(it => copy it.days[shift.day - model.today]) else :not_offered
     if model.standing(shift) is some(i) {
-      expect slot == if model.hires[i].desk == desk { :ours } else { :taken }
+      expect status == if model.hires[i].desk == desk { :ours } else { :taken }
     } else if model.is_posted[Int(shift)] {
-      expect slot is :open(opening)
-        and opening.offer.terms
-          == model.prices[Int(shift.photographer)].terms(model.rate_on_offer(shift))
-        and opening.owed.units == model.earnings(shift)
-        and opening.owed_by_desk.units == model.charged(desk, shift)
+      expect status is :free(day)
+        and day.terms == model.prices[Int(shift.photographer)].terms(model.rate_on_offer(shift))
+        and day.owed.units == model.earnings(shift)
+        and day.owed_by_desk.units == model.charged(desk, shift)
       if model.earnings(shift) > 0 { owed.push(shift) }
     } else {
-      expect slot is :not_offered
+      expect status is :not_offered
     }
   }
 
   owed.sort_by(shift => (shift.day, -model.earnings(shift)))
-  expect client.send(Server.board.owed_days()).map(it => (it.offer.date, it.owed.units))
+  expect client.send(Server.board.owed_days()).map(it => (it.date, it.day.owed.units))
     == owed.map(shift => (date_of(shift.day), model.earnings(shift)))
   expect owed.is_empty() or owed.any(shift => shift.photographer.name == rows[0].name)
 }

@@ -118,10 +118,9 @@ fn effect_of(db: State, editor: Editor, today: Date, step: Step, pick: Pick) -> 
     return :drops(editor.drop(db, key, step.assignment_id, today) else return :blocked(:not_held))
   }
 
-  card = db.rate_cards.get(step.photographer_id) else return :blocked(:withdrawn)
-  match editor.day_status(db, key, card.terms) {
+  match editor.day_status(db, key) {
+    :not_offered => :blocked(:withdrawn)
     :ours | :taken => :blocked(:taken)
-    :free(_) if not db.posted.has(key) => :blocked(:withdrawn)
     :free(free) => :adds(free)
   }
 }

@@ -5,7 +5,8 @@ import locale
 import router
 import time { Date }
 import extra/data_table
-import ../../src/board { BoardRow, Opening, Slot, Week }
+import ../../src/access { DayStatus }
+import ../../src/board { BoardRow, Opening, Week }
 import ./booking_dialog { BookingDialog }
 import ./layout { Heading, PersonLabel, Shell }
 import ./owed_days { OwedDays }
@@ -73,16 +74,21 @@ view WeekTable(week: Week, on.choose: Opening) {
       empty="Nobody has posted any of these dates."
     >
       view cell(row, field) {
-        BoardRow { name, specialty, day_rate, slots, .. } = row.photographer
+        BoardRow { name, specialty, day_rate, days, .. } = row.photographer
         if field == "photographer.name" {
           <PersonLabel name={name} detail={specialty}/>
         } else if field == "photographer.day_rate" {
           {words.price(day_rate)}
         } else if week.dates.find_where(date => "{date}" == field) is some(i)
-            and slots.get(i) is some(slot) {
+            and days.get(i) is some(status) {
           date = week.dates[i]
           <div class="day" data-weekday={locale.date(date, :short_weekday)} data-day={date.day}>
-            <SlotCell slot={slot} on.choose={on.choose(value)}/>
+            <DayCell
+              row={row.photographer}
+              date={date}
+              status={status}
+              on.choose={on.choose(value)}
+            />
           </div>
         }
       }
@@ -117,18 +123,24 @@ view WeekPicker(first: Date, today: Date) {
   </div>
 }
 
-view SlotCell(slot: Slot, on.choose: Opening) {
-  match slot {
+view DayCell(row: BoardRow, date: Date, status: DayStatus, on.choose: Opening) {
+  match status {
     :not_offered => <span class="muted" role="img" aria-label="Not offered">"–"</span>
     :taken => <span class="muted">"Taken"</span>
     :ours => <a class="button small ours" href="/bookings">"Your desk"</a>
-    :open(opening) => <button
+    :free(day) => <button
       class="small open"
-      class.owed={opening.owed > 0}
-      aria-label="Book {opening.photographer} on {words.date_without_year(opening.offer.date)}"
-      on.click={on.choose(opening)}
+      class.owed={day.owed > 0}
+      aria-label="Book {row.name} on {words.date_without_year(date)}"
+      on.click={on.choose(Opening {
+        date,
+        photographer_id: row.id,
+        photographer: row.name,
+        specialty: row.specialty,
+        day,
+      })}
     >
-      if opening.owed > 0 { "Take over" } else { "Book" }
+      if day.owed > 0 { "Take over" } else { "Book" }
     </button>
   }
 }

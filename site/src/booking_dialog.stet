@@ -21,8 +21,7 @@ pub view BookingDialog(
   on.choose: Opening,
   on.close,
 ) {
-  live offer = opening.offer
-  live planned = planning(@offer.photographer_id, none, [Pick { date: @offer.date, move: :add }])
+  live planned = planning(opening.photographer_id, none, [Pick { date: opening.date, move: :add }])
   live dates = @planned.step.picks.map(pick => pick.date)
   live price = (@planned.plan?.lines else []).sum(line => {
     if line.effect is :adds(day) { Money(day.terms.day_rate) } else { 0 }
@@ -58,11 +57,11 @@ pub view BookingDialog(
         autocomplete="off"
       />
       <div class="columns">
-        <DayPicker planned={@planned} first_month={@offer.date.year_month()}/>
+        <DayPicker planned={@planned} first_month={opening.date.year_month()}/>
         <div class="stack">
           <OwedForDates
-            photographer_id={@offer.photographer_id}
-            owed={owed.filter(it => @dates.has(it.offer.date))}
+            photographer_id={opening.photographer_id}
+            owed={owed.filter(it => @dates.has(it.date))}
             is_one_day={@dates.size == 1}
             today={today}
             on.choose={on.choose(value)}
@@ -88,15 +87,15 @@ view OwedForDates(
   today: Date,
   on.choose: Opening,
 ) {
-  live own = owed.filter(it => it.offer.photographer_id == photographer_id)
+  live own = owed.filter(it => it.photographer_id == photographer_id)
 
   if is_one_day and @own is [only] { <Saving opening={only}/> }
-  for other in owed key (other.offer.date, other.offer.photographer_id) {
-    if @own.any(it => it.offer.date == other.offer.date) { continue }
-    when = if is_one_day { "this date" } else { words.date(other.offer.date, today) }
+  for other in owed key (other.date, other.photographer_id) {
+    if @own.any(it => it.date == other.date) { continue }
+    when = if is_one_day { "this date" } else { words.date(other.date, today) }
     <div class="alert warning">
       <p>
-        "The paper already owes {other.photographer} {words.price(other.owed)} for {when}, "
+        "The paper already owes {other.photographer} {words.price(other.day.owed)} for {when}, "
         "so booking them adds {words.price(extra_cost(other))}. "
         <button type="button" class="link" on.click={on.choose(other)}>
           "Book {other.photographer} instead"

@@ -2,14 +2,15 @@
 import icons { Icon }
 import locale
 import time { Date, YearMonth }
-import ../../src/board { Slot }
+import ../../src/access { DayStatus }
 import ./planning { planning }
 import ./words
+import ../../src/board
 
 pub view DayPicker(planned: planning, first_month: YearMonth) {
   var month = first_month
   live latest = Server.board.month(planned.step.photographer_id, @month)
-  live slots = @latest else []
+  live statuses = @latest else []
 
   <div class="stack picker" role="group" aria-label="Days to book">
     <div class="row">
@@ -35,16 +36,16 @@ pub view DayPicker(planned: planning, first_month: YearMonth) {
       for weekday in 1..=7 { <small>{locale.weekday_name(weekday, short: true)}</small> }
       for _ in 1..@month.first_day().weekday() { <span></span> }
       for i, date in @month.first_day().through(@month.last_day()) key date {
-        <DayButton planned={planned} date={date} slot={@slots.get(i) else :not_offered}/>
+        <DayButton planned={planned} date={date} status={@statuses.get(i) else :not_offered}/>
       }
     </div>
     <small>"Amber days have a fee that the paper owes, which booking them waives."</small>
   </div>
 }
 
-view DayButton(planned: planning, date: Date, slot: Slot) {
+view DayButton(planned: planning, date: Date, status: DayStatus) {
   live is_picked = planned.has(date, :add)
-  live owed = if slot is :open(opening) { opening.owed } else { 0 }
+  live owed = if status is :free(day) { day.owed } else { 0 }
   live fee_note = if @owed > 0 { ", fee of {words.price(@owed)} owed" } else { "" }
 
   <button
@@ -53,7 +54,7 @@ view DayButton(planned: planning, date: Date, slot: Slot) {
     class.owed={@owed > 0}
     aria-label="Add {words.date_without_year(date)}{@fee_note}"
     aria-pressed={@is_picked}
-    disabled={not @is_picked and (slot is not :open(_) or planned.has(date, :drop))}
+    disabled={not @is_picked and (status is not :free(_) or planned.has(date, :drop))}
     on.click={planned.toggle(date, :add)}
   >
     "{date.day}"

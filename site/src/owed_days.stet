@@ -6,10 +6,12 @@ import ./date_leaf { DateLeaf }
 import ./words
 
 // How much more the paper pays if this day is booked.
-pub fn extra_cost(opening: Opening) -> Money { Money(opening.offer.terms.day_rate) - opening.owed }
+pub fn extra_cost(opening: Opening) -> Money {
+  Money(opening.day.terms.day_rate) - opening.day.owed
+}
 
 pub view OwedDays(openings: [Opening], today: Date, on.choose: Opening) {
-  live total = words.price(openings.sum(opening => opening.owed))
+  live total = words.price(openings.sum(opening => opening.day.owed))
 
   <div class="stack owed-days">
     <hgroup>
@@ -19,7 +21,7 @@ pub view OwedDays(openings: [Opening], today: Date, on.choose: Opening) {
       <p>"Look here first. If you book one, your desk pays the day rate and the fee is waived."</p>
     </hgroup>
     <ul>
-      for opening in openings key (opening.offer.date, opening.offer.photographer_id) {
+      for opening in openings key (opening.date, opening.photographer_id) {
         <OwedDay opening={opening} today={today} on.choose={on.choose(opening)}/>
       }
     </ul>
@@ -29,7 +31,7 @@ pub view OwedDays(openings: [Opening], today: Date, on.choose: Opening) {
 view OwedDay(opening: Opening, today: Date, on.choose) {
   <li class="card">
     <div class="row">
-      <DateLeaf date={opening.offer.date} today={today}/>
+      <DateLeaf date={opening.date} today={today}/>
       <div class="who">
         <strong>{opening.photographer}</strong>
         <small>{opening.specialty}</small>
@@ -37,7 +39,7 @@ view OwedDay(opening: Opening, today: Date, on.choose) {
     </div>
     <Saving opening={opening}/>
     <button
-      aria-label="Take over {opening.photographer} on {words.date(opening.offer.date, today)}"
+      aria-label="Take over {opening.photographer} on {words.date(opening.date, today)}"
       on.click={on.choose()}
     >
       "Take over this day"
@@ -46,12 +48,12 @@ view OwedDay(opening: Opening, today: Date, on.choose) {
 }
 
 pub view Saving(opening: Opening) {
-  live owed_by_others = opening.owed - opening.owed_by_desk
+  live owed_by_others = opening.day.owed - opening.day.owed_by_desk
 
   <dl class="sums">
-    <div><dt>"Day rate"</dt><dd>{words.price(opening.offer.terms.day_rate)}</dd></div>
-    if opening.owed_by_desk > 0 {
-      <div><dt>"Your desk's fee"</dt><dd>"−{words.price(opening.owed_by_desk)}"</dd></div>
+    <div><dt>"Day rate"</dt><dd>{words.price(opening.day.terms.day_rate)}</dd></div>
+    if opening.day.owed_by_desk > 0 {
+      <div><dt>"Your desk's fee"</dt><dd>"−{words.price(opening.day.owed_by_desk)}"</dd></div>
     }
     if @owed_by_others > 0 {
       <div><dt>"Another desk's fee"</dt><dd>"−{words.price(@owed_by_others)}"</dd></div>
