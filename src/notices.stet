@@ -17,6 +17,9 @@ import ./day { Assignment, Story }
 import ./mail_settings { Mailer }
 import ./state { database, Letter, State }
 
+// A Letter whose turn has come, as a job. A waiting Letter has its photographer in its key, but a
+// job has to carry theirs, to address the mail and to start their next. Both types are saved, so
+// merging them would mean converting the mail that's waiting.
 data Notice { photographer_id: Text, subject: Text, text: Text }
 
 Notice is Json { is_saved = true }
@@ -150,10 +153,20 @@ fn send(mailer: Mailer, site_url: Href, job: jobs.Job<Notice>) {
     :done(_) => {}
     // Even a refusal that's worded as final may pass, as when a mailbox is full.
     :give_up(reason, _) | :retry(reason) | :busy(reason) | :outcome_unknown(reason) => {
-      if job.earlier_tries == 0 or Clock.now() <= job.added_at + 72h { fail reason }
+      if deserves_another_try(job) { fail reason }
       log_unsent("it has failed for three days: {reason}")
     }
   }
+}
+
+// README.md and the log line above give this as three days.
+const time_to_keep_trying = 72h
+
+fn deserves_another_try(job: jobs.Job<Notice>) -> Bool {
+  // A mail's time can run out before it's ever tried, if the server is stopped or has no relay set.
+  // One failure then isn't enough to give it up.
+  is_first_try = job.earlier_tries == 0
+  is_first_try or Clock.now() <= job.added_at + time_to_keep_trying
 }
 
 fn log_unsent(reason: LogLine) {

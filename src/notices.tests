@@ -223,6 +223,25 @@ test "a mail isn't given up for the time that the server was stopped" with scena
   })
 }
 
+test "a mail whose first try fails after its three days gets another" with scenarios {
+  play(() => {
+    Cast { ann, pia, .. } = Cast()
+    post(pia, [20])
+    set_peer("smtp", :stall)
+    since = checkpoint()
+    book(ann, "pia", [20])
+    kill()  // A try that's cut short doesn't count.
+    set_peer("smtp", :status(451))
+    move_clock(80h)
+    start([])
+    wait(1s)
+    set_peer("smtp", :ok)
+    later = checkpoint()
+    wait(15m)
+    expect events_mailed("pia", later) == ["Booked"] and given_up(since) == 0
+  })
+}
+
 test "whatever the relay does, a mail is given up once, after three days, and the next is tried"
     with scenarios {
   set_time_limit(5m)

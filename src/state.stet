@@ -24,6 +24,7 @@ pub type Specialty = Text where it.char_count() <= 80, "Keep this to 80 characte
 // What a photographer shows to editors.
 pub data RateCard { specialty: Specialty, terms: Terms }
 
+// A mail to a photographer. When its turn comes, it leaves the State and becomes a `Notice`.
 pub data Letter { subject: Text, text: Text }
 
 // A date, and a photographer's id.
