@@ -82,7 +82,7 @@ fn set_up_users(name: Str) -> Customer {
 // The test above can't repeat a first saving of terms for a newcomer.
 test "a newcomer can't save terms" with scenarios {
   play(() => {
-    card = rate_cards.RateCard { specialty: "Birds", terms: usual_terms(400) }
+    card = rate_cards.RateCardForm { specialty: "Birds", terms: usual_terms(400) }
     saving = Server.rate_cards.save(calls.Edit.of(none, some(card)))
     expect joined("mal").send(saving) fails e and e.kind is :forbidden
   })

@@ -22,7 +22,7 @@ import ./day { Story }
 import ./newsroom
 import ./people { Job, Person }
 import ./plans
-import ./rate_cards { RateCard }
+import ./rate_cards { RateCardForm }
 import ./reset
 import ./roles { Role }
 import ./schedule
@@ -164,7 +164,10 @@ pub fn move_to_sports(manager: TestClient, name: Str) {
 
 pub fn set_terms(photographer: TestClient, terms: Terms, specialty: Str = "News") {
   saved = photographer.send(Server.rate_cards.mine())
-  _ = photographer.send(Server.rate_cards.save(Edit.of(saved, some(RateCard { specialty, terms }))))
+  _ = photographer.send(Server.rate_cards.save(Edit.of(saved, some(RateCardForm {
+    specialty,
+    terms,
+  }))))
 }
 
 pub fn post(photographer: TestClient, days: [Int]) {

@@ -125,7 +125,9 @@ fn effect_of(db: State, editor: Editor, today: Date, step: Step, pick: Pick) -> 
   }
 }
 
-// As in "Fri, Mar 5", or "Fri, Mar 3, 2028" in another year than the newsroom's.
+// As in "Fri, Mar 5", or "Fri, Mar 3, 2028" in another year than the newsroom's. This is for the
+// server's refusals. The page's `words.date` reads the same in American English, but follows the
+// browser's language, which the server doesn't know. So change the two together.
 pub fn short_date(date: Date, today: Date) -> Text {
   zone.format(
     if date.year == today.year { "%a, %b %-d" } else { "%a, %b %-d, %Y" },

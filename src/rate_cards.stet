@@ -3,15 +3,17 @@ import calls { Edit }
 import server/backend { Tx, User }
 import ../share/terms { max_steps, Terms }
 import ./access
-import ./state { Specialty, State }
+import ./state { RateCard, Specialty, State }
 
-pub data RateCard { specialty: Specialty, terms: Terms }
+// What the page may see and set of a RateCard. That's all of it today, but Stet keeps a saved row
+// from being sent or accepted whole, so that a field that's added to it later stays private.
+pub data RateCardForm { specialty: Specialty, terms: Terms }
 
-fn shown(saved: state.RateCard?) -> RateCard? {
-  saved.map(card => RateCard { specialty: card.specialty, terms: card.terms })
+fn shown(saved: RateCard?) -> RateCardForm? {
+  saved.map(card => RateCardForm { specialty: card.specialty, terms: card.terms })
 }
 
-export query mine(user: User, db: State) -> RateCard? {
+export query mine(user: User, db: State) -> RateCardForm? {
   shown(access.photographer(user).rate_card(db))
 }
 
@@ -20,8 +22,8 @@ export mutation save(
   user: User,
   edit db: State,
   edit tx: Tx,
-  change: Edit<RateCard?>,
-) -> RateCard? {
+  change: Edit<RateCardForm?>,
+) -> RateCardForm? {
   photographer = access.still_photographer(user, tx)
   card = change.over(shown(photographer.rate_card(db))) else fail calls.invalid("Enter a day rate.")
   if card.terms.steps.size > max_steps {
@@ -34,10 +36,7 @@ export mutation save(
     )
   }
 
-  db.rate_cards.put(photographer.id, state.RateCard {
-    specialty: card.specialty,
-    terms: card.terms,
-  })
+  db.rate_cards.put(photographer.id, RateCard { specialty: card.specialty, terms: card.terms })
 
   card
 }

@@ -80,7 +80,7 @@ test "terms aren't saved over a change from another device, or with too many ste
   play(() => {
     pia = invited("pia", :photographer).0
     set_terms(pia, usual_terms(400))
-    stale = Edit<RateCard?>.of(none, RateCard { specialty: "", terms: usual_terms(300) })
+    stale = Edit<RateCardForm?>.of(none, RateCardForm { specialty: "", terms: usual_terms(300) })
     expect pia.send(Server.rate_cards.save(stale)) fails e and e.code == "changed_elsewhere"
     six_steps = terms_of(400, [(6, 1), (5, 2), (4, 3), (3, 4), (2, 5), (1, 6)])
     expect set_terms(pia, six_steps) fails e and e.message == "A fee can have up to 5 steps."
@@ -91,7 +91,7 @@ test "terms aren't saved over a change from another device, or with too many ste
 test "only a photographer has terms" with scenarios {
   play(() => {
     cast = Cast()
-    change = Edit<RateCard?>.of(none, RateCard { specialty: "", terms: usual_terms(300) })
+    change = Edit<RateCardForm?>.of(none, RateCardForm { specialty: "", terms: usual_terms(300) })
     for other in [cast.ann, cast.manager, invited("newcomer").0] {
       expect other.send(Server.rate_cards.save(change)) fails e and e.kind is :forbidden
     }

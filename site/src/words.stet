@@ -26,7 +26,8 @@ pub fn fee(amount: Money) -> Text {
   if amount == 0 { "Free" } else { price(amount) }
 }
 
-// As in "Fri, Mar 5", or "Fri, Mar 3, 2028" in another year than the newsroom's.
+// As in "Fri, Mar 5", or "Fri, Mar 3, 2028" in another year than the newsroom's. It follows the
+// browser's language, so the server can't share it, and has `plans.short_date` to match.
 pub fn date(day: Date, today: Date) -> Text {
   if day.year == today.year { return date_without_year(day) }
   "{locale.date(day, :short_weekday)}, {locale.date(day, :medium)}"
