@@ -1,90 +1,76 @@
 # Daybook
 
-A newsroom's book of freelance photographers' days, written in Stet.
+Daybook is a web app for a newsroom whose desks hire the same freelance photographers by the day. When a desk cancels at short notice, it owes the photographer a fee. Daybook works out that fee, and points every editor to the canceled day. If another desk takes the day over, the fee is waived, so the paper never pays twice for it.
 
-- **Photographers** post dates, a day rate and a cancellation fee that rises as the date approaches. They get one mail each time that days are booked or canceled or a description is corrected, and a monthly statement.
-- **Editors** book assignments of up to 31 days for their desk, and shorten, extend or postpone one in a single step. Before they confirm, they see how much the desk's charges will move. They can also correct an assignment's description. They're shown first the canceled days that the paper already owes a fee for, since rebooking one waives that fee.
+- **Photographers** post their dates, a day rate and a cancellation fee that rises as the date approaches. They're mailed about their bookings, and have a monthly statement.
+- **Editors** book an *assignment* of up to 31 days for their desk. They can later drop days, add others or correct its description, and they see what a change costs before they confirm it.
 - **A manager** adds the desks, gives people their roles, and sees the desks' charges beside the photographers' earnings. Managers can demote or disable each other.
 
-NOTES.md has the rules.
+Amounts are in US dollars, which share/money.stet sets. NOTES.md has the rules that must always hold, and the finer points.
 
-## Starting it
-This needs Node 22.15 or later.
+## Trying it
+You need Stet, the language that Daybook is written in, and Node 22.15 or later. Run this in the project's folder:
 
-    ADMIN_EMAIL=you@example.com ADMIN_PASSWORD=a-long-password stet run --watch
+    ADMIN_EMAIL=you@example.com ADMIN_PASSWORD=a-long-password stet run
 
-Sign in at http://127.0.0.1:8081 as that manager. Add desks and set the time zone, and then invite people, or give a role to those who have joined. `stet run` prints the mail in place of sending it. Amounts are in US dollars, which share/money.stet sets.
+The server starts empty, and saves in the folder data/. It prints each mail in the terminal in place of sending it. In this example, Metro books a day and cancels it, and Sports takes it over.
 
-To check a change, run `stet prove --thorough` and `stet test --thorough --scripts`, and `stet accept` if a saved type changed.
+1. **Add two desks.** Open http://127.0.0.1:8080, and sign in with the address and the password above. On Newsroom, add the desks Metro and Sports.
+2. **Invite three people.** On People, press "Invite someone" for each of them. Pia (pia@example.com) is a photographer, Ann (ann@example.com) is an editor at Metro, and Cy (cy@example.com) is an editor at Sports.
+3. **Accept the invitations.** The terminal now has a link for each person. Open each link, set a password, and press "Sign in with it". From here on, sign in as whoever acts next. You sign out from the menu at the top right.
+4. **Pia posts a day.** On Terms, she enters a day rate of 400, keeps the suggested fee, and presses "Save terms". That fee is 25% from 7 days before, 50% from 3 days before and 100% on the day. On Dates, she presses the day after tomorrow.
+5. **Ann books it.** On Find, she presses "Book" in Pia's row, enters Flood as the assignment, and presses "Book for $400.00".
+6. **Ann cancels it.** Bookings says "$200.00 to cancel today". She presses "Cancel…", and then "Cancel for $200.00".
+7. **Cy takes it over.** Find now begins with "The paper already owes $200.00 for 1 canceled day". He presses "Take over this day", enters Derby, and presses "Book for $400.00".
+
+These are the month's totals that each of them sees. If the day is in next month, press the arrow beside the month's name to get there, on Dates and on these screens.
+
+| After step | Ann's Charges (Metro) | Cy's Charges (Sports) | Pia's Statement | Your Ledger |
+|-|-|-|-|-|
+| 5, the booking | $400.00 | $0.00 | $400.00 | $400.00 |
+| 6, the cancellation | $200.00 | $0.00 | $200.00 | $200.00 |
+| 7, the takeover | $0.00 | $400.00 | $400.00 | $400.00 |
+
+Metro's line now says "Fee waived, day rebooked". In a real newsroom, also choose your time zone on Newsroom, since fees rise at its midnight.
 
 ## What's proved
-For every day (src/day.stet, share/terms.stet):
-- On a booked day, the booking's desk pays the day rate, and no desk pays a cancellation fee.
-- On a canceled day, the photographer earns the highest fee. The last desk to cancel pays its own, and each earlier one pays what's left of its fee after the later ones.
-- The desks' charges add up to the photographer's earnings, to the cent, and none is more than its own booking's rate or fee.
-- A canceled day is offered at the photographer's rate, or at its fee if that's higher, and always with their fee steps.
-- Rebooking a day never lowers what the photographer earns for it, even if it's then canceled again.
-- A fee is the highest step reached, to the nearest cent. It never falls as the date approaches, or exceeds the day rate.
+Stet's prover shows that the following is true of the server, for every input.
 
-For what the server sends (src/statements.stet, src/statement_laws.stet, src/board.stet, src/schedule.stet):
-- A photographer's or a desk's statement has a line for each of their charges in the month, and no others. Each has its booking's date, names and amount, and the total is their sum.
-- The totals on the desks' statements add up to those on the photographers', if they're read with no change in between. That counts everyone who has a line, so where one of them has left, see the manager's ledger.
-- That ledger has every line. Each subtotal is under the right name, and each side adds up to the bill.
-- Once a month has ended, no change alters its statements' lines, descriptions or totals, apart from the names on them. A statement is only called final when its month had ended five minutes before.
-- An editor is sent every posted, free day from today on that has a fee owed, and no others: once each, soonest first, with its terms and its fee.
-- Each day on a list of coming bookings has what canceling it today would come to. A photographer is sent what they'd earn, and an editor what their desk would be left paying. An editor who has moved is sent only the booking's own fee. Which days are listed, and when and how far a cost rises, are only tested.
+**Nobody pays twice.** On a booked day, the booking's desk pays the day rate, and no desk pays a fee. On a canceled day, the photographer earns one fee, the highest. The last desk to cancel pays its own, and each earlier desk pays what's left of its fee after the later ones. The desks' charges add up to the photographer's earnings to the cent, and none is more than its booking's rate or fee.
 
-For booking an assignment and changing one (src/plans.stet and src/bookings.stet, in the terms of src/plan_rules.stet and src/booking_rules.stet):
-- Before a *step*, which books an assignment or changes its days, the editor is sent a *plan*. It has each added day at the terms on offer, with the fee that it waives, and each dropped day at today's fee under its own terms. A day is marked as impossible when it can't be added or dropped, and never otherwise.
-- A step is accepted if its plan is still true and every day in it is possible. It needs at least one day, and no date twice. A change also needs the assignment's own editor, and a booked day from today on. To add days, the editor has to be at its desk still, and the added and kept days can come to 31 at most. Any other step is refused.
-- A step that's refused changes nothing, and asks for no mail.
-- One that's accepted leaves each of its days as booking or canceling that day alone would, at the terms or the fee that were sent, and touches no other day. The added days share the assignment's description, editor and desk.
-- A cancellation ends only the booking that its editor was sent, going by its id.
-- The desk's charges, over all days, move by exactly the plan's figure. An editor who has moved desks gets no such figure. They're sent only the fees for the days that they drop, and their old desk may pay more, if an earlier fee comes back.
-- An accepted step asks for one mail to the photographer. It's given each changed day with what that day then earns, and the coming days that were kept.
+**Terms are kept.** A booking keeps the terms that it was made on. Its fee is the highest step reached, to the nearest cent, and never falls as the date approaches or exceeds the day rate. A canceled day is offered with the photographer's present fee steps, at their rate or at the day's fee if that's higher. So rebooking a day never lowers what it earns.
 
-For correcting a description (src/corrections.stet, in the terms of src/correction_rules.stet):
-- The assignment's own editor can correct it, at any desk, while it has a booked day from today on, unless it has been corrected since they saw it. Any other correction is refused.
-- The new description is on each of that editor's bookings for the assignment, whether they're to come, worked or dropped, apart from those in a month that has ended. No other booking's description changes, and nothing else about any day.
-- On every day, the photographer earns what they did, and each desk pays what it did.
-- A correction asks for one mail to the photographer, which is given both descriptions and just the coming days. One that's refused, or has the same text, changes nothing and asks for no mail.
+**Owed days come up.** Every editor is sent each posted, free day from today on that has a fee owed, soonest first.
 
-For every change that's saved (`State.rules` and `State.invariants` in src/state.stet):
-- Only the booking editor can cancel, or correct a description.
-- Apart from its description, a booking can't be edited or replaced, so nobody is booked twice and later terms can't reach it. Its fee comes from its own terms, and nothing but its description is ever rewritten in a cancellation.
-- A booking is in its maker's name, for their desk, on a posted date, at the terms on offer.
-- No booking on a date before today is made or canceled.
-- No change, such as a new time zone, makes a booking cheaper to cancel, reopens a month, or brings back a posted or booked day that has passed.
-- Nobody sets another's terms or posts another's dates, or does either for themselves unless they're a photographer as it's saved. Whoever has posted a date has terms.
-- Only a manager can withdraw someone else's date or a booked one, or change the desks or the time zone.
+**Editors get what they confirm.** Booking an assignment or changing its days is accepted just when the figures that the editor was sent are still true, and the rules allow it. It needs at least one day and no date twice, and each day has to be one that can be added or dropped. Only an assignment's own editor can change it, and they can't add days after moving desks, or beyond 31 coming days. Each day then ends up as if it had been booked or canceled by itself, and a day that's added later takes its description from one of the coming days. The desk's charges move by exactly the figure that was sent. An accepted request asks for one mail to the photographer, and a refused one saves and mails nothing.
+
+**The cost of canceling is right.** For each day on a list of coming bookings, an editor is sent what their desk would be left paying, and a photographer what they would earn. An editor who has moved desks is sent only the booking's own fee, and no figure for their old desk's charges.
+
+**A correction moves no money.** An assignment's own editor can correct its description while it has a day to come, unless it has been corrected since they saw it. That rewords its coming, worked and dropped days, apart from those in a month that has ended, and nothing else. It asks for one mail, and saving the same text changes and mails nothing.
+
+**Statements add up.** A statement has a line for each of the month's charges, and its total is their sum. At any one moment, the desks' totals add up to the photographers', and the manager's ledger has every line. Once a month has ended, nothing changes its statements but the names on them.
+
+**People act only for themselves.** An editor books in their own name and for their own desk, on a posted date that's free, at the terms on offer. Only that editor can cancel, and not once the day has passed. Only a photographer sets their own terms and posts their own dates. Only a manager withdraws someone else's date, or changes the desks or the time zone, and no new zone makes a booking cheaper to cancel or reopens a month.
 
 ### Where the proofs stop
 - They end at the server's reply, and say nothing of the page. They cover the calls that return, and not one that panics or can't be saved.
 - They trust Stet's store and sign-in, and take today's date from `State.today`, which is only tested.
 - They tell bookings and assignments apart by their ids, and it's only tested that each new one gets an id of its own. That matters when a day is dropped and added again, and for keeping a correction out of an editor's other assignments.
-- They don't rule out that a day added after a correction gets the old description, from a month that has ended. Only generated tests try that, and they seldom reach it.
 - A final statement could still change if the machine's clock were set back into its month, or if the disk took over five minutes to save that month's last change. The owner has accepted that limit.
 
-## What's checked at run time
-- That only a manager sets someone else's name. The proved rules for every change are also checked before each one is saved.
-- The ranges of rates, steps and texts, as a request is read.
-
 ## What's only tested
-- Working out today's date in the newsroom's time zone.
-- The week on the board, the calendar and the lists of coming assignments. src/model.tests compares those, the plans and the statements with a plain model that takes days one at a time, after each step of generated runs.
-- That the dialog's sentence and button add up the plan's figures, and that an editor who has moved is never told that canceling is free. src/canceling.tests draws a day's history, reads the screens, cancels, and compares them with the statements.
-- The month of days to pick from, and which dates a refusal names.
-- Noticing that a day which a step keeps was dropped and added again elsewhere, which leaves an assignment with the same days.
-- That a correction doesn't make a change of days stale, and that the lists of coming assignments show its description and count.
-- That a booking from an earlier release becomes an assignment of one day.
-- Whether a fee is labeled as waived or reduced, and all that the screens and the CSV file show. That includes putting the owed days at the top of the board, the years on dates and the ledger's search.
-- The mail's wording, order and delivery, and its three days of tries under each kind of refusal or outage.
-- The limits on posting dates and on fee steps, unique desk names, and what happens when someone's role changes.
-- Which role may make the calls that aren't named above, and that no reply gives away another desk's or photographer's business. The compiler also checks that only the functions listed in src/main.stet open a saved day.
-- People acting at once, in a few orders each, and lost replies, crashes and restarts.
+Everything that the screens, the mail and the CSV files show is only tested, by scenes that run the real page against the real server. So are the mail's order and its three days of tries. One scene follows the example above on several dates.
 
-## Finding your way
-Start with src/day.stet, which has the arithmetic, src/state.stet, which has the data and its rules, and src/access.stet, which says who may see what. src/plans.stet works out what an editor's picks would do, and src/bookings.stet does it. src/corrections.stet corrects a description. Most other files in src/ export what the screens in site/src/ call.
+It's only tested which days are on the week's board, the calendar and the lists of coming bookings, and when a cost next rises. src/model.tests compares those with a plain model, after each action of generated runs. Noticing that an assignment's other days were changed elsewhere is only tested too, as is which dates a refusal names.
+
+Tests also cover who may make each call, and that no reply gives away another desk's or photographer's business. They try the limits on dates and fee steps, desk names, changes of role, people acting at once, lost replies, crashes and restarts. They check that a booking from before there were assignments becomes an assignment of one day.
+
+Two things are checked as the server runs, and not proved: that only a manager sets someone else's name, and that rates, steps and texts are in range.
+
+## Changing it
+Start with src/day.stet, which has the arithmetic, src/state.stet, which has the data and its rules, and src/access.stet, which says who may see what. src/plans.stet works out what an editor's picks would do, and src/bookings.stet does it. Most other files in src/ export what the screens in site/src/ call, and src/cast.tests has the tests' helpers.
+
+To check a change, run `stet prove --thorough` and `stet test --thorough --scripts`, and `stet accept` if a saved type changed.
 
 The page uses Stet's look, data table, dialogs, menus, toasts, combobox, avatars and icons. The month calendar, the fee ladder and the short sums are plain markup, since they have no rows to sort, search or filter, which is what extra/data_table is for. Coming bookings use the look's list, since they're an agenda in date order. Days are picked in a month's grid, and not with the combobox's MultiSelect, which is for typing to search a list and wouldn't show which days are free or next to each other.
 
@@ -98,4 +84,5 @@ For a hosting service, run `stet release --verify --target x86_64-linux-gnu` and
 - ADMIN_EMAIL and ADMIN_PASSWORD add a manager. Use an address that's yours, since its mail can reset the password. If no manager can sign in, a new address adds another.
 - SMTP is the mail relay's HOST:PORT, and SMTP_LOGIN is user:password@HOST if it needs a login. MAIL_FROM is the sender's address, and SITE_URL is where a mail's links lead.
 
+### When mail can't be sent
 If the relay is down or refuses a mail about a photographer's bookings, that mail is tried for three days, while their later ones wait. It's then given up, and the next is tried. The only record of that is in the server's log, on standard error: look for "gave up on a mail to a photographer", which is followed by the last try's error. The booking stands, and is on their calendar. An invitation or a password link isn't tried again if the relay refuses its address, so ask for a new one.

@@ -1,4 +1,4 @@
-// Scenes run the real main on a simulated network, disk and clock. cast.tests has their people.
+// Scenes run the real main on a simulated network, disk and clock. cast.tests has their helpers.
 import test_tabs { css }
 import server/scenarios
 import ./cast { eventful_month }
