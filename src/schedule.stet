@@ -149,16 +149,16 @@ fn next_rise(
 
 // ## What both lists are made from
 
-data BookedDay { date: Date, terms: Terms }
+data BookedDay { date: Date, terms: read Terms }
 
 // One assignment's booked days. `next` is the booking for the first of them.
-data Group { photographer_id: Text, next: Booking, days: List<BookedDay> }
+data Group { photographer_id: Str, next: read Booking, days: List<BookedDay> }
 
 fn Group.total(self) -> Money { @days.sum(day => Money(day.terms.day_rate)) }
 
 // The entries are in date order, so each assignment takes its place from its next day.
 fn by_assignment(entries: [Entry]) -> List<Group> {
-  var groups = Map<Text, Group>()
+  var groups = Map<Str, Group>()
   for Entry { date, photographer_id, charge, .. } in entries {
     if charge.canceled_on is not none { continue }
     booking = charge.booking
