@@ -132,11 +132,6 @@ pub fn Day.charges(self) -> List<Charge> {
 
   var charges = List<Charge>()
   for i, Cancellation { booking, canceled_on, fee } in @cancellations {
-    invariant every id: Text {
-      charges.sum(charge => if charge.booking.desk_id == id { charge.amount } else { 0 })
-        == if @booking is none { @fees_of(id, i) } else { 0 }
-    }
-
     invariant charges.sum(charge => charge.amount)
       == if @booking is none { @highest_fee() - @highest_fee(from: i) } else { 0 }
     invariant if @booking is none {
@@ -297,10 +292,6 @@ pub spec fn Day.costs_the_same_as(self, other: Day) -> Bool {
 pub proof fn rewording_moves_no_money(was: Day, day: Day) {
   require was.is_reworded_as(day, (_, _) => true)
   claim day.costs_the_same_as(was)
-
-  prove every from in 0..=was.cancellations.size {
-    day.highest_fee(from: from) == was.highest_fee(from: from)
-  }
 
   prove every i in 0..was.cancellations.size { day.reduced_fee(i) == was.reduced_fee(i) }
 }
